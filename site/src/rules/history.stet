@@ -1,0 +1,132 @@
+// The filters that one bank has held, and the readings that were taken across them. A reading
+// doesn't name its filter. Its day decides that, so correcting a date moves readings with it.
+import ./readings { Day, Reading }
+
+// A set of filter cells, which is in service from the day it's fitted until the next set is.
+pub data Filter { fitted: Day, type_id: Int }
+
+pub table Refusal   | message: Str {
+  reading_too_early | "No filter had been fitted by that day."
+  same_day          | "Another filter was fitted on that day."
+  strands_readings  | "That would leave earlier readings without a filter."
+  last_filter       | "A bank has to keep at least one filter."
+  gone              | "That has since been changed or removed."
+}
+
+pub type History { pub readonly filters: List<Filter>, pub readonly readings: List<Reading> }
+  claim @filters.size > 0
+  claim every later in 0..@filters.size {
+    every earlier in 0..later { @filters[earlier].fitted < @filters[later].fitted }
+  }
+  claim every reading in @readings { follows(reading, @filters[0]) }
+
+pub fn History.new(first: Filter) -> History { History { filters: [first], readings: [] } }
+
+// Whether the reading was taken after this filter went in.
+fn follows(reading: Reading, filter: Filter) -> Bool {
+  reading.day > filter.fitted or (reading.day == filter.fitted and not reading.is_before_change)
+}
+
+// One filter's time in service, with its readings from oldest to newest.
+pub data Life { filter: Filter, removed: Day?, readings: List<Reading> }
+
+pub fn History.life(self, index: Size) -> Life {
+  require index < @filters.size
+
+  // A filter is never given a reading from before it was fitted, or from after it was removed.
+  claim result.filter == @filters[index]
+  claim every reading in result.readings {
+    reading.day >= @filters[index].fitted
+      and (index + 1 == @filters.size or reading.day <= @filters[index + 1].fitted)
+  }
+
+  Life {
+    filter: @filters[index],
+    removed: @filters.get(index + 1)?.fitted,
+    readings: @readings.filter(reading => @owns(index, reading)).sorted_by(reading => reading.day),
+  }
+}
+
+fn History.owns(self, index: Size, reading: Reading) -> Bool {
+  require index < @filters.size
+
+  is_current = index + 1 == @filters.size
+  follows(reading, @filters[index]) and (is_current or not follows(reading, @filters[index + 1]))
+}
+
+pub proof fn belongs_to_exactly_one_filter(history: History, reading: Reading) {
+  require history.readings.has(reading)
+
+  claim any index in 0..history.filters.size { history.life(index).readings.has(reading) }
+  claim every later in 0..history.filters.size {
+    every earlier in 0..later {
+      not (history.life(earlier).readings.has(reading)
+        and history.life(later).readings.has(reading))
+    }
+  }
+
+  // Its filter is the last one that went in before it was taken.
+  if history.filters.find_last_where(filter => follows(reading, filter)) is some(owner) {
+    prove history.life(owner).readings.has(reading)
+  }
+}
+
+pub fn History.add_reading(edit self, reading: Reading) {
+  claim if reading.day > old @filters[0].fitted { never fails }
+  claim @readings == if succeeds { old @readings + [reading] } else { old @readings }
+  claim @filters == old @filters
+
+  if not follows(reading, @filters[0]) { fail Refusal.reading_too_early }
+  @readings.push(reading)
+}
+
+pub fn History.correct_reading(edit self, wrong: Reading, right: Reading) {
+  position = @readings.find(wrong) else fail Refusal.gone
+  if not follows(right, @filters[0]) { fail Refusal.reading_too_early }
+  @readings[position] = right
+}
+
+pub fn History.remove_reading(edit self, reading: Reading) {
+  position = @readings.find(reading) else fail Refusal.gone
+  _ = @readings.remove(position)
+}
+
+// Records a change. `is_after_readings` says that the old filter keeps what was logged that day.
+pub fn History.fit(edit self, filter: Filter, is_after_readings: Bool = true) {
+  claim if fails { identical(self, old self) } else { @filters.has(filter) }
+  claim @readings.size == old @readings.size
+
+  @set_filters(@filters + [filter])
+  @readings = @readings.map(reading => {
+    if reading.day == filter.fitted {
+      Reading { ..reading, is_before_change: is_after_readings }
+    } else {
+      reading
+    }
+  })
+}
+
+pub fn History.correct_filter(edit self, wrong: Filter, right: Filter) {
+  if not @filters.has(wrong) { fail Refusal.gone }
+  @set_filters(@filters.map(filter => if filter == wrong { right } else { filter }))
+}
+
+// Takes back a change. Its readings go to the filter before it.
+pub fn History.remove_filter(edit self, wrong: Filter) {
+  if not @filters.has(wrong) { fail Refusal.gone }
+  @set_filters(@filters.filter(filter => filter != wrong))
+}
+
+fn History.set_filters(edit self, wanted: [Filter]) {
+  claim if fails { identical(self, old self) } else { is_permutation(@filters, wanted) }
+  claim @readings == old @readings
+
+  filters = wanted.sorted_by(filter => filter.fitted)
+  first = filters.first() else fail Refusal.last_filter
+  for index in 1..filters.size {
+    if filters[index - 1].fitted >= filters[index].fitted { fail Refusal.same_day }
+  }
+
+  if not @readings.all(reading => follows(reading, first)) { fail Refusal.strands_readings }
+  @filters = filters
+}

@@ -1,0 +1,68 @@
+import ./fixtures { day, reading }
+
+fn filter_on(number: Int) -> Filter { Filter { fitted: day(number), type_id: 1 } }
+
+// A filter that was fitted on day 0, and read on these days.
+fn read_on(days: [Int]) -> History {
+  var history = History(filter_on(0))
+  for number in days { history.add_reading(reading(number, 50)) }
+
+  history
+}
+
+fn counts(history: History) -> List<Int> {
+  List.filled_by(history.filters.size, index => history.life(index).readings.size)
+}
+
+test "a change that's logged late takes the readings since then" {
+  var history = read_on([21, 0, 14, 7, 28])
+  history.fit(filter_on(10))
+  expect history.life(0).readings.map(it => it.day) == [day(0), day(7)]
+  expect history.life(1).readings.map(it => it.day) == [day(14), day(21), day(28)]
+  expect history.life(0).removed == day(10) and history.life(1).removed is none
+}
+
+test "the day of a change can have a reading of each filter" {
+  var history = read_on([0, 10])
+  history.fit(filter_on(10))
+  history.add_reading(reading(10, 20))
+  expect counts(history) == [2, 1]
+}
+
+test "a reading of the new filter can be logged before its change is" {
+  var history = read_on([0, 10])
+  history.fit(filter_on(10), is_after_readings: false)
+  expect counts(history) == [1, 1]
+}
+
+test "readings follow a change that's moved or taken back" {
+  var history = read_on([0, 7, 14, 21])
+  history.fit(filter_on(10))
+  history.correct_filter(filter_on(10), filter_on(20))
+  expect counts(history) == [3, 1]
+  history.remove_filter(filter_on(20))
+  expect counts(history) == [4]
+}
+
+test "whatever would leave a reading with no filter, or with two, is refused" {
+  var history = read_on([0, 7])
+  expect history.add_reading(reading(-1, 50)) fails :reading_too_early
+  expect history.add_reading(Reading {
+    ..reading(0, 50),
+    is_before_change: true,
+  }) fails :reading_too_early
+
+  expect history.correct_reading(reading(7, 50), reading(-7, 50)) fails :reading_too_early
+  expect history.fit(filter_on(0)) fails :same_day
+  expect history.correct_filter(filter_on(0), filter_on(1)) fails :strands_readings
+  expect history.remove_filter(filter_on(0)) fails :last_filter
+  history.fit(filter_on(5))
+  expect history.remove_filter(filter_on(0)) fails :strands_readings
+}
+
+test "of two readings that are alike, one is removed at a time" {
+  var history = read_on([7, 7])
+  history.remove_reading(reading(7, 50))
+  expect counts(history) == [1]
+  expect history.remove_reading(reading(8, 50)) fails :gone
+}
