@@ -1,0 +1,102 @@
+// Chooses the week in which to change a filter.
+import time { Date }
+import ./costs { YearlyCost, cheapest_age }
+import ./curve { Curve }
+import ./readings { Day, Point }
+
+pub type MaxPressure = Int where 1 <= it <= 5000, "Enter a pressure from 1 to 5000 Pa."
+pub type MaxWeeks = Int where 1 <= it <= 780, "Enter from 1 to 780 weeks."
+pub data Limits { pressure: MaxPressure, weeks: MaxWeeks }
+
+pub fn Limits.max_age(self) -> Size { @weeks * 7 }
+
+// What it is that a filter runs into first.
+pub type Bound = max_age | projected_limit | measured_limit
+
+// The greatest age, in days, to which a filter may be kept.
+pub data Deadline { age: Size, bound: Bound }
+
+// Whether the curve stays at or under the pressure limit, from the filter's first day to this age.
+pub spec fn stays_under(curve: Curve, limits: Limits, last_age: Int) -> Bool {
+  every age in 1..=last_age { curve.at(age) <= F64(limits.pressure) }
+}
+
+// A reading at the limit ends a filter's life, even if the curve smooths it away.
+pub fn deadline(curve: Curve?, points: [Point], limits: Limits) -> Deadline {
+  claim result.age <= limits.weeks * 7
+  claim if curve is some(known) { stays_under(known, limits, result.age) }
+  claim every point in points {
+    if reaches_limit(point, limits) { result.age <= max(point.age, 0) }
+  }
+
+  // It's no earlier than it has to be.
+  claim match result.bound {
+    :max_age => result.age == limits.weeks * 7
+    :projected_limit => curve is some(known) and not stays_under(known, limits, result.age + 1)
+    :measured_limit => any point in points {
+      reaches_limit(point, limits) and point.age <= result.age
+    }
+  }
+
+  var found = Deadline { age: limits.max_age(), bound: :max_age }
+  if curve is some(known) and last_age_under_limit(known, limits) is some(age) {
+    found = Deadline { age, bound: :projected_limit }
+  }
+
+  for point in points {
+    if reaches_limit(point, limits) and point.age <= found.age {
+      found = Deadline { age: max(point.age, 0), bound: :measured_limit }
+    }
+  }
+
+  found
+}
+
+// Returns none if the filter gets too old first.
+fn last_age_under_limit(curve: Curve, limits: Limits) -> Size? {
+  for age in 1..=limits.max_age() {
+    if not (curve.at(age) <= F64(limits.pressure)) { return age - 1 }
+  }
+
+  none
+}
+
+// Above the common flow, the gauge shows more than the converted pressure, and the filter bears it.
+fn reaches_limit(point: Point, limits: Limits) -> Bool {
+  point.pressure >= F64(limits.pressure) or point.reading.pressure.units >= limits.pressure * 10
+}
+
+// The change is suggested for `day`, and may be made from `first_day` to `last_day`. That's the
+// Monday and Sunday of its week, unless the filter was fitted or has its deadline within it.
+pub data Plan { day: Date, first_day: Date, last_day: Date, deadline: Date }
+
+// Suggests the cheapest day from today to the deadline. With no costs, or once the deadline has
+// passed, it suggests the deadline itself.
+pub fn suggest(fitted: Day, last_age: Size, costs: [YearlyCost], today: Date) -> Plan {
+  require costs.is_empty() or last_age < costs.size
+
+  spec age = time.days_between(fitted, result.day)
+  claim time.days_between(fitted, result.deadline) == last_age
+  claim 0 <= time.days_between(fitted, result.first_day) <= age
+  claim age <= time.days_between(fitted, result.last_day) <= last_age
+  claim every other in max(0, time.days_between(fitted, today))..=last_age {
+    costs.is_empty() or not (costs[other].total() < costs[age].total())
+  }
+
+  earliest = time.days_between(fitted, today).clamp(0, last_age)
+  best = if costs.is_empty() { last_age } else { cheapest_age(costs, earliest, last_age) }
+  day = at_age(fitted, best)
+  monday = best - (day.weekday() - 1)
+  Plan {
+    day,
+    first_day: at_age(fitted, max(monday, 0)),
+    last_day: at_age(fitted, min(monday + 6, last_age)),
+    deadline: at_age(fitted, last_age),
+  }
+}
+
+pub fn at_age(fitted: Date, age: Int) -> Date {
+  claim time.days_between(fitted, result) == age
+
+  fitted.plus_days(age) else panic("no filter lasts until the year 9999")
+}
