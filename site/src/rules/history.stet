@@ -1,24 +1,21 @@
 // The filters that one bank has held, and the readings that were taken across them. A reading
 // doesn't name its filter. Its day decides that, so correcting a date moves readings with it.
+import json { Json }
 import ./readings { Day, Reading }
+import ./refusal { Refusal }
 
 // A set of filter cells, which is in service from the day it's fitted until the next set is.
 pub data Filter { fitted: Day, type_id: Int }
 
-pub table Refusal   | message: Str {
-  reading_too_early | "No filter had been fitted by that day."
-  same_day          | "Another filter was fitted on that day."
-  strands_readings  | "That would leave earlier readings without a filter."
-  last_filter       | "A bank has to keep at least one filter."
-  gone              | "That has since been changed or removed."
-}
-
 pub type History { pub readonly filters: List<Filter>, pub readonly readings: List<Reading> }
   claim @filters.size > 0
+  // allow(slow-guard): A bank gets only a few filters a year.
   claim every later in 0..@filters.size {
     every earlier in 0..later { @filters[earlier].fitted < @filters[later].fitted }
   }
   claim every reading in @readings { follows(reading, @filters[0]) }
+
+pub History is Json
 
 pub fn History.new(first: Filter) -> History { History { filters: [first], readings: [] } }
 

@@ -1,0 +1,84 @@
+// Everything that the page saves about one building.
+import json { Json }
+import ./history { Filter, History }
+import ./plant { FilterType, Housing, Tariff }
+import ./refusal { Refusal }
+
+pub data Bank { housing: Housing, history: History }
+
+pub type Logbook {
+  pub readonly types: Map<Int, FilterType>,
+  pub readonly banks: Map<Int, Bank>,
+  pub tariff: Tariff,
+  pub is_example: Bool = false,
+  next_id: Int,
+}
+  // Every filter's type is on record, and an id is never given out twice.
+  claim every _, bank in @banks {
+    every filter in bank.history.filters { @types.has(filter.type_id) }
+  }
+  claim every id, _ in @types { id < @next_id }
+  claim every id, _ in @banks { id < @next_id }
+
+pub Logbook is Json
+
+pub fn Logbook.new() -> Logbook {
+  Logbook { types: Map(), banks: Map(), tariff: Tariff {}, next_id: 1 }
+}
+
+pub fn Logbook.type_of(self, filter: Filter) -> FilterType {
+  @types.get(filter.type_id) else panic("every filter's type is on record")
+}
+
+pub fn Logbook.add_type(edit self, filter_type: FilterType) -> Int {
+  if @types.any((_, other) => other.name == filter_type.name) { fail Refusal.name_taken }
+  @next_id += 1
+  @types[@next_id - 1] = filter_type
+  @next_id - 1
+}
+
+pub fn Logbook.edit_type(edit self, id: Int, filter_type: FilterType) {
+  if not @types.has(id) { fail Refusal.gone }
+  if @types.any((other_id, other) => other_id != id and other.name == filter_type.name) {
+    fail Refusal.name_taken
+  }
+
+  @types[id] = filter_type
+}
+
+pub fn Logbook.remove_type(edit self, id: Int) {
+  if @banks.any((_, bank) => bank.history.filters.any(filter => filter.type_id == id)) {
+    fail Refusal.type_in_use
+  }
+
+  @types.retain((other, _) => other != id)
+}
+
+pub fn Logbook.add_bank(edit self, housing: Housing, first: Filter) -> Int {
+  if not @types.has(first.type_id) { fail Refusal.gone }
+  if @banks.any((_, other) => other.housing.name == housing.name) { fail Refusal.name_taken }
+  @next_id += 1
+  @banks[@next_id - 1] = Bank { housing, history: History(first) }
+  @next_id - 1
+}
+
+pub fn Logbook.edit_housing(edit self, id: Int, housing: Housing) {
+  bank = @banks.get(id) else fail Refusal.gone
+  if @banks.any((other_id, other) => other_id != id and other.housing.name == housing.name) {
+    fail Refusal.name_taken
+  }
+
+  @banks[id] = Bank { ..copy bank, housing }
+}
+
+pub fn Logbook.remove_bank(edit self, id: Int) { @banks.retain((other, _) => other != id) }
+
+pub fn Logbook.edit_history(edit self, id: Int, change: fn(edit History) fails Refusal) {
+  claim if fails { identical(self, old self) }
+
+  // The change is made to a copy, so that one that's refused leaves no trace.
+  var bank = copy @banks.get(id) else fail Refusal.gone
+  change(edit bank.history)
+  if not bank.history.filters.all(filter => @types.has(filter.type_id)) { fail Refusal.gone }
+  @banks[id] = bank
+}

@@ -1,0 +1,41 @@
+import ./fixtures { bag, bag_id, change_on, day, logbook_with, reading, supply, supply_id }
+
+test "a type can only be removed once no bank has had it" {
+  var logbook = logbook_with([])
+  other = logbook.add_type(FilterType { ..bag, name: "V-bank" })
+  change_on(edit logbook, 10, type_id: other)
+  expect logbook.remove_type(bag_id) fails :type_in_use
+  logbook.remove_bank(supply_id)
+  logbook.remove_type(bag_id)
+  expect logbook.types.keys() == [other]
+}
+
+test "a filter needs a type that's on record" {
+  var logbook = logbook_with([])
+  expect change_on(edit logbook, 10, type_id: 99) fails :gone
+}
+
+test "two banks, or two types, can't share a name" {
+  var logbook = logbook_with([])
+  first = Filter { fitted: day(0), type_id: bag_id }
+  expect logbook.add_type(bag) fails :name_taken
+  expect logbook.add_bank(supply, first) fails :name_taken
+
+  other_type = logbook.add_type(FilterType { ..bag, name: "V-bank" })
+  other_bank = logbook.add_bank(Housing { ..supply, name: "Extract" }, first)
+  expect logbook.edit_type(other_type, bag) fails :name_taken
+  expect logbook.edit_housing(other_bank, supply) fails :name_taken
+  logbook.edit_type(bag_id, bag)
+  logbook.edit_housing(supply_id, supply)
+}
+
+test "a saved logbook reads back, unless it has been made to break a rule" {
+  var logbook = logbook_with([reading(7, 50)])
+  change_on(edit logbook, 10)
+  saved = json.encode(logbook)
+  expect json.try_decode<Logbook>(saved) == logbook
+
+  (from, to) =
+    each(("2026-01-12", "2026-01-01"), ("2026-01-15", "2026-01-05"), (`"type_id":1`, `"type_id":7`))
+  expect json.try_decode<Logbook>(saved.replace(from, to)) is none
+}

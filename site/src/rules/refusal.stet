@@ -1,0 +1,10 @@
+// Why an entry can't go in the log.
+pub table Refusal   | message: Str {
+  reading_too_early | "No filter had been fitted by that day."
+  same_day          | "Another filter was fitted on that day."
+  strands_readings  | "That would leave earlier readings without a filter."
+  last_filter       | "A bank has to keep at least one filter."
+  name_taken        | "That name is already in use."
+  type_in_use       | "A bank has had this type, so its history needs it."
+  gone              | "That has since been changed or removed."
+}
