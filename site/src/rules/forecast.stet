@@ -1,0 +1,118 @@
+// What lies ahead for the filter that a bank has in service.
+import time { Date }
+import ./costs { Prices, YearlyCost, cheapest_age, yearly_costs }
+import ./curve { Curve }
+import ./loading { Loading, loading_of }
+import ./logbook { Bank, Logbook }
+import ./plan { Deadline, Limits, Plan }
+
+// Where a forecast's curve comes from.
+pub type Basis = settled | early | borrowed | no_curve
+
+// The cheapest age at which to change filters that all clog alike, and its cost. `cost_at_limit` is
+// for keeping each of them as long as its limits allow.
+pub data Cycle { age: Size, cost: YearlyCost, cost_at_limit: YearlyCost }
+
+pub data Forecast {
+  key id: Int,
+  bank: Bank,
+  loading: Loading,
+  basis: Basis,
+  curve: Curve?,
+  deadline: Deadline,
+  costs: List<YearlyCost>,  // This has one for each age, or none if there's no curve.
+  cycle: Cycle?,
+  plan: Plan,
+}
+
+pub fn forecast_of(logbook: Logbook, id: Int, bank: Bank, today: Date) -> Forecast {
+  spec filter = bank.history.filters[bank.history.filters.size - 1]
+  spec on_record = logbook.type_of(filter).limits
+  spec last_age = time.days_between(filter.fitted, result.plan.last_day)
+
+  // No day of the suggested week is past the maximum age, or past the projected pressure limit.
+  claim time.days_between(result.plan.day, result.plan.last_day) >= 0
+  claim last_age <= on_record.weeks * 7
+  claim if result.curve is some(known) { plan.stays_under(known, on_record, last_age) }
+
+  // Nobody is told to keep a filter past a day on which its gauge showed the limit.
+  claim every point in result.loading.points {
+    point.reading.pressure.units < on_record.pressure * 10 or last_age <= max(point.age, 0)
+  }
+
+  current = loading_of(logbook, bank, bank.history.filters.size - 1)
+  limits = current.filter_type.limits
+  prices = bank.housing.prices(current.filter_type, logbook.tariff)
+  (basis, curve) = choose_curve(logbook, bank, current)
+  deadline = plan.deadline(curve, current.points, limits)
+  costs = curve.map(known => yearly_costs(known, prices, limits.max_age())) else []
+  cycle = if curve is some(known) { best_cycle(known, limits, prices) } else { none }
+  suggested = plan.suggest(current.life.filter.fitted, deadline.age, costs, today)
+  Forecast { id, bank, loading: current, basis, curve, deadline, costs, cycle, plan: suggested }
+}
+
+// Returns one for each bank, with the next change first.
+pub fn forecasts_of(logbook: Logbook, today: Date) -> List<Forecast> {
+  logbook.banks
+    .map((id, bank) => forecast_of(logbook, id, bank, today))
+    .sorted_by(it => it.plan.day)
+}
+
+// A young filter is expected to clog as the last of its type did here, unless its own few readings
+// would reach the limit sooner.
+fn choose_curve(logbook: Logbook, bank: Bank, current: Loading) -> (Basis, Curve?) {
+  claim if current.curve is not none { result.1 is not none }
+
+  if current.settled_curve() is some(settled) { return (:settled, settled) }
+  limits = current.filter_type.limits
+  match (current.curve, last_settled_curve(logbook, bank, current.life.filter.type_id)) {
+    (none, none) => (:no_curve, none)
+    (some(own), none) => (:early, own)
+    (some(own), some(last)) if longest_life(own, limits) < longest_life(last, limits) =>
+      (:early, own)
+    (_, some(last)) => (:borrowed, last)
+  }
+}
+
+fn last_settled_curve(logbook: Logbook, bank: Bank, type_id: Int) -> Curve? {
+  for index, filter in reverse bank.history.filters {
+    if filter.type_id != type_id { continue }
+    if loading_of(logbook, bank, index).settled_curve() is some(curve) { return curve }
+  }
+
+  none
+}
+
+fn longest_life(curve: Curve, limits: Limits) -> Size { plan.deadline(curve, [], limits).age }
+
+const shortest_cycle = 7
+
+// Returns none for a filter that wouldn't last a week, since nobody would go on fitting those.
+pub fn best_cycle(curve: Curve, limits: Limits, prices: Prices) -> Cycle? {
+  longest = longest_life(curve, limits)
+  if longest < shortest_cycle { return none }
+  costs = yearly_costs(curve, prices, longest)
+  age = cheapest_age(costs, shortest_cycle, longest)
+  Cycle { age, cost: costs[age], cost_at_limit: costs[longest] }
+}
+
+pub const soon_weeks = 4
+
+pub type Urgency = overdue | this_week | soon | later
+
+pub fn Forecast.urgency(self, today: Date) -> Urgency {
+  if today > @plan.deadline { return :overdue }
+  weeks = @weeks_away(today)
+  if weeks == 0 { :this_week } else if weeks <= soon_weeks { :soon } else { :later }
+}
+
+pub fn Forecast.weeks_away(self, today: Date) -> Int {
+  time.days_between(today.monday(), @plan.day.monday()) / 7
+}
+
+pub fn Forecast.age_on(self, day: Date) -> Int {
+  time.days_between(@loading.life.filter.fitted, day)
+}
+
+// Whether it's the cost that decides the day, and not a limit.
+pub fn Forecast.is_economic(self) -> Bool { @plan.day < @plan.deadline }

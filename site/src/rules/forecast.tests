@@ -1,0 +1,70 @@
+import ./fixtures { add_readings, bag, change_on, day, logbook_with, reading, supply_id }
+import ./plant { FilterType }
+import ./readings { Flow, Pascals, Reading }
+
+// These rise by a pascal a day, so they're cheapest at 141 days, and pass 250 Pa after 199.
+fn steady() -> List<Reading> {
+  [
+    reading(0, 50.5), reading(14, 64.5), reading(28, 78.5), reading(42, 92.5), reading(56, 106.5),
+    reading(70, 120.5),
+  ]
+}
+
+fn forecast_on(logbook: Logbook, number: Int) -> Forecast { forecasts_of(logbook, day(number))[0] }
+
+test "a bank's readings and prices lead to its cheapest week" {
+  found = forecast_on(logbook_with(steady()), 70)
+  expect found.basis == :settled and found.is_economic()
+  expect found.plan.day == day(141) and found.plan.deadline == day(199)
+
+  // The mean pressure is 121 Pa, at 3.65 a year for each, and a change costs 100.
+  cycle = found.cycle else panic("there's a curve")
+  expect cycle.cost.total().is_near(121.0 * 3.65 + 100.0 * 365.0 / 141.0, 0.01)
+}
+
+test "a change grows more urgent as its week and its deadline come" {
+  (number, urgency) = each(
+    (111, Urgency.later),
+    (112, :soon),
+    (139, :soon),
+    (140, :this_week),
+    (199, :this_week),
+    (200, :overdue),
+  )
+  expect forecast_on(logbook_with(steady()), number).urgency(day(number)) == urgency
+}
+
+test "a new filter borrows the last curve of its type, until its own is worse" {
+  var logbook = logbook_with(steady())
+  change_on(edit logbook, 100)
+  expect forecast_on(logbook, 100).plan.day == day(241)
+  add_readings(edit logbook, [reading(100, 50), reading(107, 51)])
+  expect forecast_on(logbook, 107).basis == :borrowed
+  add_readings(edit logbook, [reading(114, 110)])
+  expect forecast_on(logbook, 114).basis == :early
+}
+
+test "a filter of another type borrows nothing, and is planned by its age" {
+  var logbook = logbook_with(steady())
+  other = logbook.add_type(FilterType { ..bag, name: "V-bank" })
+  change_on(edit logbook, 100, type_id: other)
+  found = forecast_on(logbook, 100)
+  expect found.basis == :no_curve and found.cycle is none and found.plan.day == day(464)
+}
+
+test "a filter that's over its limit when it's new is due at once, and has no yearly cost" {
+  found = forecast_on(logbook_with([reading(3, 300), reading(9, 301)]), 9)
+  expect found.plan.last_day == day(0) and found.cycle is none
+}
+
+test "readings with the fan stopped change no forecast" (
+  running: List<(u8, Pascals, Flow)>,
+  stopped: List<(u8, Pascals)>,
+  today: u8,
+) {
+  var logbook = logbook_with(steady() + running.map(it => reading(it.0, it.1, flow: it.2)))
+  before = forecast_on(logbook, today)
+  add_readings(edit logbook, stopped.map(it => reading(it.0, it.1, flow: 0)))
+  after = forecast_on(logbook, today)
+  expect after.curve == before.curve and after.plan == before.plan
+}

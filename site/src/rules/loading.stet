@@ -1,0 +1,47 @@
+// How each filter of a bank has clogged, going by its own readings.
+import ./curve { Curve, days_spanned, fit }
+import ./history { Life }
+import ./logbook { Bank, Logbook }
+import ./plant { FilterType }
+import ./readings { Correction, Point }
+
+pub data Loading {
+  life: Life,
+  filter_type: FilterType,
+  correction: Correction,
+  points: List<Point>,
+  curve: Curve?,
+}
+
+pub fn loading_of(logbook: Logbook, bank: Bank, index: Size) -> Loading {
+  require index < bank.history.filters.size
+
+  claim result.life.filter == bank.history.filters[index]
+  claim logbook.types.get(result.life.filter.type_id) == result.filter_type
+
+  // The curve comes from this filter's readings alone, and from none with the fan stopped.
+  claim identical(result.curve, fit(result.points))
+  claim every point in result.points { point.reading.flow > 0 }
+  claim result.points.map(point => point.reading)
+    == bank.history.life(index).readings.filter(it => result.correction.standing(it) == :counted)
+
+  life = bank.history.life(index)
+  filter_type = logbook.type_of(life.filter)
+  correction = bank.housing.correction(filter_type)
+  points = correction.points(life.readings, life.filter.fitted)
+  Loading { life, filter_type, correction, curve: fit(points), points }
+}
+
+// Returns one for each of the bank's filters, with the one in service last.
+pub fn loadings_of(logbook: Logbook, bank: Bank) -> List<Loading> {
+  List.filled_by(bank.history.filters.size, index => loading_of(logbook, bank, index))
+}
+
+pub const settled_points = 4
+pub const settled_weeks = 4
+
+// Returns the curve once it rests on enough readings that one of them can't swing it far.
+pub fn Loading.settled_curve(self) -> Curve? {
+  if @points.size < settled_points or days_spanned(@points) < settled_weeks * 7 { return none }
+  @curve
+}
