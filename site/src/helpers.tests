@@ -1,0 +1,34 @@
+// What the page tests share. Their clock starts on Monday, March 1, 2027, which is day 420.
+import json
+import test_tabs { BrowserTab, open_tab }
+import ./rules/fixtures { add_readings, bag, bag_id, day, reading, supply }
+import ./rules/history { Filter }
+import ./rules/logbook { Logbook }
+import ./rules/plant { Tariff }
+
+// The bank "Supply" got its bags 70 days ago, on December 21. At the common flow they began at
+// 50.4 Pa, and have risen by 1 Pa a day. So they're cheapest at 141 days, which is May 11, and
+// July 8 is their last day under the limit.
+pub fn steady_logbook() -> Logbook {
+  var logbook = Logbook()
+  logbook.tariff = Tariff { kwh_price: 0.25 }
+  _ = logbook.add_type(bag)
+  _ = logbook.add_bank(supply, Filter { fitted: day(350), type_id: bag_id })
+  add_readings(edit logbook, [
+    reading(350, 50.4),
+    reading(364, 16.1, flow: 1800),
+    reading(371, 2, flow: 0),
+    reading(378, 78.4),
+    reading(392, 23.1, flow: 1800),
+    reading(406, 106.4),
+    reading(413, 113.4),
+  ])
+  logbook
+}
+
+pub fn open_with(logbook: Logbook, address: Str) -> BrowserTab {
+  tab = open_tab(address)
+  tab.store(:unsent, "logbook", json.encode(logbook))
+  tab.reload()
+  tab
+}

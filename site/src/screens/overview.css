@@ -1,0 +1,15 @@
+.banks {
+  display: grid;
+  grid-template-columns: repeat(auto-fill, minmax(min(16rem, 100%), 1fr));
+  gap: 1rem;
+  padding: 0;
+  list-style: none;
+}
+
+.bank { position: relative; display: grid; gap: 0.6rem; margin: 0; padding: 1rem; overflow-wrap: anywhere }
+.bank h2 { margin: 0; font-size: 1rem }
+.bank p { margin: 0 }
+.spread, .pressure { display: flex; justify-content: space-between; align-items: baseline; gap: 0.5rem }
+.pressure strong { font-size: 1.5rem; font-weight: 600; line-height: 1 }
+.advice { display: grid }
+.advice strong { color: var(--tone-text); font-weight: 600 }

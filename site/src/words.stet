@@ -1,0 +1,59 @@
+// How figures and dates are written.
+import locale
+import time { Date }
+import ./building
+import ./rules/forecast { Forecast }
+import ./rules/plan { Limits, Plan }
+
+pub fn money(amount: F64) -> Text {
+  locale.money(amount, building.logbook.tariff.currency.code, decimals: 0)
+}
+
+pub fn pascals(pressure: F64) -> Text { "{locale.number(pressure, decimals: 0)} Pa" }
+
+// A curve says little far beyond the limit, as for a filter that nobody has read in a year.
+pub fn projected(pressure: F64, limits: Limits) -> Text {
+  highest = 2.0 * F64(limits.pressure)
+  if pressure > highest { "Over {pascals(highest)}" } else { pascals(pressure) }
+}
+
+pub fn weeks(days: Int) -> Text {
+  if days < 14 { days.with_noun("day", "days") } else { "{(days + 3) / 7} weeks" }
+}
+
+// The year is left out if it's this one.
+pub fn date(day: Date) -> Text {
+  locale.date(day, if day.year == building.today.year { :month_and_day } else { :medium })
+}
+
+pub fn week_of(day: Date) -> Text { "week {day.iso_week().1}" }
+
+pub fn days_of(plan: Plan) -> Text {
+  if plan.first_day == plan.last_day { return date(plan.last_day) }
+  "{locale.date(plan.first_day, :month_and_day)} – {date(plan.last_day)}"
+}
+
+pub fn advice(forecast: Forecast) -> Text {
+  match forecast.urgency(building.today) {
+    :overdue => "Change now"
+    :this_week => "Change by {date(forecast.plan.last_day)}"
+    else => "Change {days_of(forecast.plan)}"
+  }
+}
+
+pub fn reason(forecast: Forecast) -> Str {
+  if forecast.is_economic() { return "Lowest cost" }
+  if forecast.deadline.bound == :max_age { "Maximum age" } else { "Pressure limit" }
+}
+
+pub view DueBadge(forecast: Forecast) {
+  urgency = forecast.urgency(building.today)
+
+  <span class="badge" data-urgency={urgency}>
+    match urgency {
+      :overdue => "Overdue"
+      :this_week => "This week"
+      else => "In {forecast.weeks_away(building.today).with_noun("week", "weeks")}"
+    }
+  </span>
+}
