@@ -14,4 +14,17 @@ main.flow > .stats { margin-bottom: 0.75rem }
 
 .badge[data-urgency]:not([data-urgency=later]) { color: var(--tone-text); background: var(--tone-soft) }
 
+.legend {
+  display: flex;
+  flex-wrap: wrap;
+  gap: 0.25rem 1.1rem;
+  padding: 0;
+  list-style: none;
+  font-size: 0.8rem;
+  color: var(--muted-foreground);
+}
+
+.legend li { display: flex; align-items: center; gap: 0.4rem; margin: 0 }
+.legend li::before { content: ""; width: 0.65rem; height: 0.65rem; border-radius: 50%; background: var(--key) }
+
 /* Each screen has a style sheet of its own, beside its code. */

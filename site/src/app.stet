@@ -2,6 +2,8 @@
 import calls { CallError }
 import icons { Icon }
 import router
+import widgets/tooltips
+import ./screens/bank
 import ./screens/overview
 
 pub view Frame(children: view()) {
@@ -17,6 +19,7 @@ pub view Frame(children: view()) {
       </nav>
     </header>
     <main class="flow">children()</main>
+    <tooltips.Tooltips/>
   </div>
 }
 

@@ -17,6 +17,8 @@ pub fn projected(pressure: F64, limits: Limits) -> Text {
   if pressure > highest { "Over {pascals(highest)}" } else { pascals(pressure) }
 }
 
+pub fn flow(rate: Int) -> Text { "{locale.number(rate)} m³/h" }
+
 pub fn weeks(days: Int) -> Text {
   if days < 14 { days.with_noun("day", "days") } else { "{(days + 3) / 7} weeks" }
 }
@@ -25,8 +27,6 @@ pub fn weeks(days: Int) -> Text {
 pub fn date(day: Date) -> Text {
   locale.date(day, if day.year == building.today.year { :month_and_day } else { :medium })
 }
-
-pub fn week_of(day: Date) -> Text { "week {day.iso_week().1}" }
 
 pub fn days_of(plan: Plan) -> Text {
   if plan.first_day == plan.last_day { return date(plan.last_day) }

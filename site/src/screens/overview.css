@@ -8,6 +8,9 @@
 
 .bank { position: relative; display: grid; gap: 0.6rem; margin: 0; padding: 1rem; overflow-wrap: anywhere }
 .bank h2 { margin: 0; font-size: 1rem }
+.bank h2 a { color: inherit; text-decoration: none }
+.bank h2 a::after { content: ""; position: absolute; inset: 0 }
+.bank:hover { border-color: var(--tone) }
 .bank p { margin: 0 }
 .spread, .pressure { display: flex; justify-content: space-between; align-items: baseline; gap: 0.5rem }
 .pressure strong { font-size: 1.5rem; font-weight: 600; line-height: 1 }

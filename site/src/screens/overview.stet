@@ -70,7 +70,7 @@ view BankCard(forecast: Forecast) {
   <li class="card bank" data-urgency={forecast.urgency(building.today)}>
     <div>
       <div class="spread">
-        <h2>{housing.name}</h2>
+        <h2><a href="/banks/{forecast.id}">{housing.name}</a></h2>
         <DueBadge forecast={forecast}/>
       </div>
       <small class="muted">

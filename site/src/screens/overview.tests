@@ -31,7 +31,7 @@ test "banks are listed by their next change, with the reason for it" {
   expect tab.texts(css(".pressure strong")) == ["120 Pa"]
 }
 
-// At 141 days a year costs 441 + 259, and at 199 days it costs 547 + 183.
+// At 141 days a year costs 441.29 + 258.87, and at 199 days it costs 547.14 + 183.42.
 test "the totals count the banks that have a curve, and say so" {
   tab = open_with(three_banks(), "/")
   expect tab.texts(css(".stats dt + dd")) == ["1", "1", "€700", "€30"]

@@ -1,0 +1,117 @@
+// One bank, with the suggested change and the reasons for it.
+import locale
+import ../app { Frame }
+import ../building
+import ../charts/pressure_chart { ForecastChart }
+import ../rules/forecast { Forecast }
+import ../rules/loading { Loading, settled_points, settled_weeks }
+import ../words { DueBadge }
+
+view BankScreen(id: Int) at "/banks/{id}" in Frame {
+  if building.forecasts.first_where(it => it.id == id) is some(forecast) {
+    <title>{forecast.bank.housing.name}</title>
+    <Heading forecast={forecast}/>
+    <Verdict forecast={forecast}/>
+    <Figures forecast={forecast}/>
+    <div class="columns" data-urgency={forecast.urgency(building.today)}>
+      <section class="wide">
+        <hgroup><h2>"Clogging"</h2><p class="basis">{basis_of(forecast)}</p></hgroup>
+        <ForecastChart forecast={forecast}/>
+      </section>
+    </div>
+  } else {
+    <title>"No such bank"</title>
+    <div class="empty"><h1>"There's no such bank"</h1><a href="/">"See all the banks"</a></div>
+  }
+}
+
+view Heading(forecast: Forecast) {
+  housing = forecast.bank.housing
+
+  <header>
+    <hgroup>
+      <h1>{housing.name}</h1>
+      <p>
+        if not housing.serves.is_blank() { "{housing.serves} · " }
+        "{housing.cells} × {forecast.loading.filter_type.name}, "
+        "fitted {words.date(forecast.loading.life.filter.fitted)}"
+      </p>
+    </hgroup>
+  </header>
+}
+
+view Verdict(forecast: Forecast) {
+  <div class="verdict" data-urgency={forecast.urgency(building.today)}>
+    <p class="week-number"><small>"Week "</small>{forecast.plan.day.iso_week().1}</p>
+    <div>
+      <div class="row"><h2>{words.advice(forecast)}</h2><DueBadge forecast={forecast}/></div>
+      <p class="why">"{cost_sentence(forecast)}{deadline_sentence(forecast)}"</p>
+    </div>
+  </div>
+}
+
+fn cost_sentence(forecast: Forecast) -> Str {
+  if forecast.curve is none or forecast.plan.deadline <= building.today { return "" }
+  if not forecast.is_economic() { return "Changing it any sooner wouldn't save money. " }
+  if forecast.plan.day == building.today {
+    return "The extra fan electricity already outweighs the price of a change. "
+  }
+
+  "From then on, the extra fan electricity outweighs the price of a change. "
+}
+
+fn deadline_sentence(forecast: Forecast) -> Text {
+  day = words.date(forecast.plan.deadline)
+  verb = if forecast.plan.deadline < building.today { "was" } else { "is" }
+  match forecast.deadline.bound {
+    :max_age => "Its last day within the maximum age {verb} {day}."
+    :projected_limit => "By the curve, its last day under the pressure limit {verb} {day}."
+    :measured_limit => "A reading reached the pressure limit on {day}."
+  }
+}
+
+view Figures(forecast: Forecast) {
+  limits = forecast.loading.filter_type.limits
+  age = max(0, forecast.age_on(building.today))
+
+  <dl class="stats">
+    <div>
+      <dt>"Pressure today"</dt>
+      <dd>{forecast.curve.map(curve => words.projected(curve.at(age), limits)) else "–"}</dd>
+      <dd>"by the curve, limit {limits.pressure} Pa"</dd>
+    </div>
+    <div>
+      <dt>"Age"</dt>
+      <dd>{words.weeks(age)}</dd>
+      <dd>"of at most {words.weeks(limits.max_age())}"</dd>
+    </div>
+    if forecast.cycle is some(cycle) {
+      <div>
+        <dt>"Best life"</dt>
+        <dd>{words.weeks(cycle.age)}</dd>
+        <dd>"{locale.number(365.0 / F64(cycle.age), decimals: 1)} changes a year"</dd>
+      </div>
+      <div>
+        <dt>"Yearly cost"</dt>
+        <dd>{words.money(cycle.cost.total())}</dd>
+        <dd>"{words.money(cycle.cost_at_limit.total())} if run to its limit"</dd>
+      </div>
+    }
+  </dl>
+}
+
+fn basis_of(forecast: Forecast) -> Text {
+  enough = "{settled_points} readings over {settled_weeks} weeks"
+  match forecast.basis {
+    :settled => fit_of(forecast.loading)
+    :early => "This is an early estimate, until there are {enough}."
+    :borrowed => "This is the curve of an earlier filter of this type, until there are {enough}."
+    :no_curve => "A curve needs readings from two days, with the fan running."
+  }
+}
+
+fn fit_of(loading: Loading) -> Text {
+  curve = loading.curve else return ""
+  scatter = locale.percent(curve.scatter(loading.points))
+  "Fitted to {loading.points.size} of {loading.life.readings.size} readings, with a scatter of {scatter}."
+}

@@ -1,0 +1,45 @@
+import test_tabs { css }
+import ../helpers { open_with, steady_logbook }
+import ../rules/fixtures { add_readings, change_on, reading }
+
+with test_tabs
+
+test "a bank's card leads to its suggestion and the figures behind it" {
+  tab = open_with(steady_logbook(), "/")
+  tab.click("Supply")
+  expect tab.texts(css(".week-number, .verdict h2")) == ["Week 19", "Change May 10 – May 16"]
+  expect tab.has_text(css(".why"), "its last day under the pressure limit is Jul 8.")
+  expect tab.texts(css(".stats dt + dd")) == ["120 Pa", "10 weeks", "20 weeks", "€700"]
+  expect tab.is_visible("€731 if run to its limit") and tab.is_visible("2.6 changes a year")
+  expect tab.is_visible("Fitted to 6 of 7 readings, with a scatter of 0%.")
+}
+
+// The chart is 208 days wide, and 280 Pa high.
+test "the chart has each reading as it was read and as it's converted, and the suggested week" {
+  tab = open_with(steady_logbook(), "/banks/2")
+  expect tab.count(css(".converted")) == 6 and tab.count(css(".left-out")) == 1
+  expect tab.attribute(css(`.as-read[cx="6.73%"]`), "cy") == "94.25%"
+  expect tab.attribute(css(`.converted[cx="6.73%"]`), "cy") == "77%"
+  expect tab.attribute(css("line.limit"), "y1") == "10.71%"
+  expect tab.attribute(css(".today line"), "x1") == "33.65%"
+  expect tab.attribute(css("rect.week"), "x") == "67.31%"
+  expect tab.attribute(css(".ahead"), "points")?.ends_with(" 100,7.71") == true
+}
+
+test "a reading at the limit calls for a change at once" {
+  var logbook = steady_logbook()
+  add_readings(edit logbook, [reading(419, 250, flow: 5200)])
+  tab = open_with(logbook, "/banks/2")
+  expect tab.texts(css(".verdict h2, .why"))
+    == ["Change now", "A reading reached the pressure limit on Feb 28."]
+}
+
+test "a borrowed curve is said to be one" {
+  var logbook = steady_logbook()
+  change_on(edit logbook, 419)
+  expect open_with(logbook, "/banks/2").has_text(css(".basis"), "an earlier filter of this type")
+}
+
+test "an address for a bank that has gone says so" {
+  expect open_with(steady_logbook(), "/banks/99").is_visible("There's no such bank")
+}
