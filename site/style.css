@@ -2,7 +2,11 @@
 
 @palette { color: #0f766e }
 
-:root { --radius: 10px }
+:root {
+  --radius: 10px;
+  --electricity: light-dark(#d98a12, #f0b04a);
+  --changes: light-dark(#4c6fd0, #8aa6f5);
+}
 
 main.flow > .stats { margin-bottom: 0.75rem }
 .brand img { width: 1.6rem; height: 1.6rem }
@@ -26,5 +30,7 @@ main.flow > .stats { margin-bottom: 0.75rem }
 
 .legend li { display: flex; align-items: center; gap: 0.4rem; margin: 0 }
 .legend li::before { content: ""; width: 0.65rem; height: 0.65rem; border-radius: 50%; background: var(--key) }
+.key-electricity { --key: var(--electricity) }
+.key-changes { --key: var(--changes) }
 
 /* Each screen has a style sheet of its own, beside its code. */

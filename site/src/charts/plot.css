@@ -1,4 +1,4 @@
-.plot { height: 20rem; padding: 1.5rem 1rem 1.9rem 2.5rem }
+.plot { height: var(--plot-height, 17rem); padding: 1.5rem 1rem 1.9rem 2.5rem }
 .plot > svg { display: block; width: 100%; height: 100%; overflow: visible }
 text { font-size: 0.75rem; fill: var(--muted-foreground) }
 .grid { stroke: var(--border) }

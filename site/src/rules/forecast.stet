@@ -10,8 +10,8 @@ import ./plan { Deadline, Limits, Plan }
 pub type Basis = settled | early | borrowed | no_curve
 
 // The cheapest age at which to change filters that all clog alike, and its cost. `cost_at_limit` is
-// for keeping each of them as long as its limits allow.
-pub data Cycle { age: Size, cost: YearlyCost, cost_at_limit: YearlyCost }
+// for keeping each of them to the `longest` age that its limits allow.
+pub data Cycle { age: Size, cost: YearlyCost, longest: Size, cost_at_limit: YearlyCost }
 
 pub data Forecast {
   key id: Int,
@@ -93,7 +93,7 @@ pub fn best_cycle(curve: Curve, limits: Limits, prices: Prices) -> Cycle? {
   if longest < shortest_cycle { return none }
   costs = yearly_costs(curve, prices, longest)
   age = cheapest_age(costs, shortest_cycle, longest)
-  Cycle { age, cost: costs[age], cost_at_limit: costs[longest] }
+  Cycle { age, cost: costs[age], longest, cost_at_limit: costs[longest] }
 }
 
 pub const soon_weeks = 4

@@ -2,6 +2,7 @@
   display: flex;
   align-items: center;
   gap: 1.1rem;
+  margin-bottom: 0.75rem;
   padding: 1rem;
   border-radius: calc(var(--radius) * 1.5);
   background: var(--tone-soft);
@@ -26,3 +27,11 @@
 }
 
 .week-number small { display: block; font-size: 0.75rem; font-weight: 400 }
+
+.charts { display: grid; gap: 2.5rem }
+.charts section { min-width: 0; align-content: start }
+
+@media (min-width: 60rem) {
+  .charts:has(section + section) { grid-template-columns: 5fr 3fr }
+  .clogging { --plot-height: 23rem }
+}

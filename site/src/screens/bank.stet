@@ -2,6 +2,7 @@
 import locale
 import ../app { Frame }
 import ../building
+import ../charts/cost_chart { CostChart }
 import ../charts/pressure_chart { ForecastChart }
 import ../rules/forecast { Forecast }
 import ../rules/loading { Loading, settled_points, settled_weeks }
@@ -13,11 +14,20 @@ view BankScreen(id: Int) at "/banks/{id}" in Frame {
     <Heading forecast={forecast}/>
     <Verdict forecast={forecast}/>
     <Figures forecast={forecast}/>
-    <div class="columns" data-urgency={forecast.urgency(building.today)}>
-      <section class="wide">
+    <div class="charts" data-urgency={forecast.urgency(building.today)}>
+      <section class="stack clogging">
         <hgroup><h2>"Clogging"</h2><p class="basis">{basis_of(forecast)}</p></hgroup>
         <ForecastChart forecast={forecast}/>
       </section>
+      if forecast.cycle is some(cycle) {
+        <section class="stack">
+          <hgroup>
+            <h2>"Yearly cost by life"</h2>
+            <p>"Short lives waste filters, and long ones electricity."</p>
+          </hgroup>
+          <CostChart forecast={forecast} cycle={cycle}/>
+        </section>
+      }
     </div>
   } else {
     <title>"No such bank"</title>
