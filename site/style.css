@@ -8,7 +8,7 @@
   --changes: light-dark(#4c6fd0, #8aa6f5);
 }
 
-main.flow > .stats { margin-bottom: 0.75rem }
+main.flow > .stats { margin-bottom: 2rem }
 .brand img { width: 1.6rem; height: 1.6rem }
 
 /* Whatever stands for a change takes its color from how urgent that is. */
@@ -32,5 +32,10 @@ main.flow > .stats { margin-bottom: 0.75rem }
 .legend li::before { content: ""; width: 0.65rem; height: 0.65rem; border-radius: 50%; background: var(--key) }
 .key-electricity { --key: var(--electricity) }
 .key-changes { --key: var(--changes) }
+
+.form-field { display: grid; gap: 0.2rem }
+.form-field .field-error { margin: 0 }
+.pair { display: grid; grid-template-columns: 1fr 1fr; align-items: start; gap: 1rem }
+.pair :is(input, select) { width: 100%; min-width: 0 }
 
 /* Each screen has a style sheet of its own, beside its code. */

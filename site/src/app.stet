@@ -2,6 +2,7 @@
 import calls { CallError }
 import icons { Icon }
 import router
+import widgets/toasts
 import widgets/tooltips
 import ./screens/bank
 import ./screens/overview
@@ -19,6 +20,7 @@ pub view Frame(children: view()) {
       </nav>
     </header>
     <main class="flow">children()</main>
+    <toasts.ToastList/>
     <tooltips.Tooltips/>
   </div>
 }

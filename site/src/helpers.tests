@@ -1,6 +1,6 @@
 // What the page tests share. Their clock starts on Monday, March 1, 2027, which is day 420.
 import json
-import test_tabs { BrowserTab, open_tab }
+import test_tabs { BrowserTab, css, open_tab }
 import ./rules/fixtures { add_readings, bag, bag_id, day, reading, supply }
 import ./rules/history { Filter }
 import ./rules/logbook { Logbook }
@@ -31,4 +31,16 @@ pub fn open_with(logbook: Logbook, address: Str) -> BrowserTab {
   tab.store(:unsent, "logbook", json.encode(logbook))
   tab.reload()
   tab
+}
+
+// The cells in one column of the table that's showing, counting from 1.
+pub fn cells(tab: BrowserTab, column: Int) -> List<Text> {
+  tab.texts(css("tbody tr > :nth-child({column})"))
+}
+
+// Types each entry into the field with its label, and presses Save.
+pub fn save_form(tab: BrowserTab, entries: [(Str, Str)]) {
+  for (label, text) in entries { tab.type(label, text) }
+
+  tab.click("Save")
 }

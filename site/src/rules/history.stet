@@ -24,6 +24,9 @@ fn follows(reading: Reading, filter: Filter) -> Bool {
   reading.day > filter.fitted or (reading.day == filter.fitted and not reading.is_before_change)
 }
 
+// Whether one filter took another's place on this day.
+pub fn History.is_change_day(self, day: Day) -> Bool { @filters[1..].any(it => it.fitted == day) }
+
 // One filter's time in service, with its readings from oldest to newest.
 pub data Life { filter: Filter, removed: Day?, readings: List<Reading> }
 

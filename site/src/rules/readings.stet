@@ -1,7 +1,7 @@
 // A reading from a filter's gauge, and how it's converted to a common airflow.
 import time { Date }
 
-// The years are limited so that a slip such as 0027 is refused where it's typed.
+// The years are limited so that a slip such as 1027 is refused where it's typed.
 pub type Day = Date where 1990 <= it.year <= 2199, "Enter a date between 1990 and 2199."
 
 pub type Tenths = Decimal(1)

@@ -2,6 +2,7 @@
 pub table Refusal   | message: Str {
   reading_too_early | "No filter had been fitted by that day."
   same_day          | "Another filter was fitted on that day."
+  in_future         | "That day hasn't come yet."
   strands_readings  | "That would leave earlier readings without a filter."
   last_filter       | "A bank has to keep at least one filter."
   name_taken        | "That name is already in use."

@@ -2,7 +2,7 @@
   display: flex;
   align-items: center;
   gap: 1.1rem;
-  margin-bottom: 0.75rem;
+  margin-bottom: 1.75rem;
   padding: 1rem;
   border-radius: calc(var(--radius) * 1.5);
   background: var(--tone-soft);

@@ -1,11 +1,14 @@
 // One bank, with the suggested change and the reasons for it.
+import icons { Icon }
 import locale
 import ../app { Frame }
 import ../building
 import ../charts/cost_chart { CostChart }
 import ../charts/pressure_chart { ForecastChart }
+import ../forms/reading_form { ReadingForm }
 import ../rules/forecast { Forecast }
 import ../rules/loading { Loading, settled_points, settled_weeks }
+import ../tables/reading_table { ReadingTable }
 import ../words { DueBadge }
 
 view BankScreen(id: Int) at "/banks/{id}" in Frame {
@@ -29,6 +32,7 @@ view BankScreen(id: Int) at "/banks/{id}" in Frame {
         </section>
       }
     </div>
+    <section><h2>"Readings"</h2><ReadingTable bank_id={id} bank={forecast.bank}/></section>
   } else {
     <title>"No such bank"</title>
     <div class="empty"><h1>"There's no such bank"</h1><a href="/">"See all the banks"</a></div>
@@ -36,6 +40,8 @@ view BankScreen(id: Int) at "/banks/{id}" in Frame {
 }
 
 view Heading(forecast: Forecast) {
+  var is_adding_reading = false
+
   housing = forecast.bank.housing
 
   <header>
@@ -47,7 +53,13 @@ view Heading(forecast: Forecast) {
         "fitted {words.date(forecast.loading.life.filter.fitted)}"
       </p>
     </hgroup>
+    <button class="primary" on.click={@is_adding_reading = true}>
+      <Icon name={icons.plus}/>"Add a reading"
+    </button>
   </header>
+  if @is_adding_reading {
+    <ReadingForm bank_id={forecast.id} bank={forecast.bank} on.close={@is_adding_reading = false}/>
+  }
 }
 
 view Verdict(forecast: Forecast) {

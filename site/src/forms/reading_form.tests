@@ -1,0 +1,74 @@
+import test_tabs { BrowserTab, css, open_tab }
+import ../helpers { cells, open_with, save_form, steady_logbook }
+
+with test_tabs
+
+const as_saved: List<Text> = ["113 Pa", "106 Pa", "92 Pa", "78 Pa", "Fan stopped", "64 Pa", "50 Pa"]
+
+fn add(tab: BrowserTab, pressure: Str, flow: Str, day: Str = "2027-03-01") {
+  tab.click("Add a reading")
+  expect tab.value(css("[type=date]")) == "2027-03-01"
+  save_form(tab, [
+    ("Pressure drop (Pa)", pressure),
+    ("Airflow (m³/h)", flow),
+    (css("[type=date]"), day),
+  ])
+}
+
+test "a new reading is listed at the common flow, and outlasts a reload" {
+  tab = open_with(steady_logbook(), "/banks/2")
+  add(tab, "30.1", "1800")
+  tab.reload()
+  expect cells(tab, 4) == ["120 Pa"] + as_saved
+  expect tab.texts(css("tbody tr:first-child > *"))[..3] == ["Mar 1, 2027", "30.1", "1,800 m³/h"]
+}
+
+test "a reading with the fan stopped is kept, and doesn't move the suggestion" {
+  tab = open_with(steady_logbook(), "/banks/2")
+  add(tab, "400", "0")
+  expect cells(tab, 4)[0] == "Fan stopped" and tab.is_visible("Change May 10 – May 16")
+}
+
+test "a mistake is explained, and nothing is saved" {
+  (pressure, day, message) = each(
+    ("120", "2027-03-02", "That day hasn't come yet."),
+    ("120", "2026-12-20", "No filter had been fitted by that day."),
+    ("120", "1027-03-01", "Enter a date between 1990 and 2199."),
+    ("-5", "2027-03-01", "Enter a pressure from 0 to 5000 Pa."),
+  )
+  tab = open_with(steady_logbook(), "/banks/2")
+  add(tab, pressure, "3600", day: day)
+  expect tab.is_visible(message)
+  tab.click("Cancel")
+  expect cells(tab, 4) == as_saved
+}
+
+test "a wild reading calls for a change until it's set aside" {
+  tab = open_with(steady_logbook(), "/banks/2")
+  add(tab, "1200", "3600", day: "2027-02-26")
+  expect tab.is_visible("Change now")
+  tab.click("Edit the reading of Feb 26")
+  tab.click("Set it aside, as not to be trusted")
+  tab.click("Save")
+  expect cells(tab, 4) == ["Set aside"] + as_saved and tab.is_visible("Change May 10 – May 16")
+}
+
+test "a deleted reading comes back with Undo" {
+  tab = open_with(steady_logbook(), "/banks/2")
+  tab.click("Edit the reading of Feb 22")
+  tab.click("Delete")
+  expect cells(tab, 4) == as_saved[1..]
+  tab.click("Undo")
+  expect cells(tab, 4) == as_saved
+}
+
+test "two tabs both keep their readings, and Undo doesn't erase the other's" {
+  tab = open_with(steady_logbook(), "/banks/2")
+  other = open_tab("/banks/2")
+  other.click("Add a reading")
+  add(tab, "119", "3600")
+  save_form(other, [("Pressure drop (Pa)", "121"), ("Airflow (m³/h)", "3600")])
+  tab.click("Undo")
+  expect tab.is_visible("That can't be undone, since the log has changed again.")
+  expect cells(tab, 4) == ["121 Pa", "119 Pa"] + as_saved
+}
