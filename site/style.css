@@ -33,6 +33,8 @@ main.flow > .stats { margin-bottom: 2rem }
 .key-electricity { --key: var(--electricity) }
 .key-changes { --key: var(--changes) }
 
+dialog.roomy { width: min(44rem, 100% - 2rem); max-width: none }
+
 .form-field { display: grid; gap: 0.2rem }
 .form-field .field-error { margin: 0 }
 .pair { display: grid; grid-template-columns: 1fr 1fr; align-items: start; gap: 1rem }

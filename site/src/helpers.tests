@@ -33,9 +33,9 @@ pub fn open_with(logbook: Logbook, address: Str) -> BrowserTab {
   tab
 }
 
-// The cells in one column of the table that's showing, counting from 1.
-pub fn cells(tab: BrowserTab, column: Int) -> List<Text> {
-  tab.texts(css("tbody tr > :nth-child({column})"))
+// The cells in one column of a table, counting from 1.
+pub fn cells(tab: BrowserTab, column: Int, table: Str = "Readings") -> List<Text> {
+  tab.texts(css("table[aria-label='{table}'] tbody tr > :nth-child({column})"))
 }
 
 // Types each entry into the field with its label, and presses Save.

@@ -40,6 +40,17 @@ pub view ForecastChart(forecast: Forecast) {
   </ReadingsPlot>
 }
 
+// The chart of a filter that was removed at this age.
+pub view PastChart(loading: Loading, age: Int) {
+  scale = scale_for(loading, age)
+
+  <ReadingsPlot loading={loading} scale={scale} has_week={false}>
+    if loading.curve is some(curve) {
+      <Trace class="curve" points={scale.line(0, age, it => curve.at(it))}/>
+    }
+  </ReadingsPlot>
+}
+
 // There's room for every reading and for the limit, and a little to spare.
 fn scale_for(loading: Loading, last_age: Int) -> Scale {
   limit = F64(loading.filter_type.limits.pressure)

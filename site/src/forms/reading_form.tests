@@ -20,7 +20,7 @@ test "a new reading is listed at the common flow, and outlasts a reload" {
   add(tab, "30.1", "1800")
   tab.reload()
   expect cells(tab, 4) == ["120 Pa"] + as_saved
-  expect tab.texts(css("tbody tr:first-child > *"))[..3] == ["Mar 1, 2027", "30.1", "1,800 m³/h"]
+  expect [1, 2, 3].map(column => cells(tab, column)[0]) == ["Mar 1, 2027", "30.1", "1,800 m³/h"]
 }
 
 test "a reading with the fan stopped is kept, and doesn't move the suggestion" {

@@ -24,6 +24,8 @@ fn follows(reading: Reading, filter: Filter) -> Bool {
   reading.day > filter.fitted or (reading.day == filter.fitted and not reading.is_before_change)
 }
 
+pub fn History.current(self) -> Filter { @filters[@filters.size - 1] }
+
 // Whether one filter took another's place on this day.
 pub fn History.is_change_day(self, day: Day) -> Bool { @filters[1..].any(it => it.fitted == day) }
 
@@ -97,22 +99,34 @@ pub fn History.fit(edit self, filter: Filter, is_after_readings: Bool = true) {
   claim @readings.size == old @readings.size
 
   @set_filters(@filters + [filter])
-  @readings = @readings.map(reading => {
-    if reading.day == filter.fitted {
-      Reading { ..reading, is_before_change: is_after_readings }
-    } else {
-      reading
-    }
-  })
+  @mark_readings(filter.fitted, is_after_readings)
 }
 
-pub fn History.correct_filter(edit self, wrong: Filter, right: Filter) {
+// `is_after_readings` is as for `fit`, if the change moves to another day.
+pub fn History.correct_filter(
+  edit self,
+  wrong: Filter,
+  right: Filter,
+  is_after_readings: Bool = true,
+) {
+  claim @readings.size == old @readings.size
+
   if not @filters.has(wrong) { fail Refusal.gone }
   @set_filters(@filters.map(filter => if filter == wrong { right } else { filter }))
+  if right.fitted != wrong.fitted { @mark_readings(right.fitted, is_after_readings) }
+}
+
+fn History.mark_readings(edit self, day: Day, is_before_change: Bool) {
+  // The first filter took no other's place.
+  if day <= @filters[0].fitted { return }
+  @readings =
+    @readings.map(it => if it.day == day { Reading { ..it, is_before_change } } else { it })
 }
 
 // Takes back a change. Its readings go to the filter before it.
 pub fn History.remove_filter(edit self, wrong: Filter) {
+  claim @readings == old @readings
+
   if not @filters.has(wrong) { fail Refusal.gone }
   @set_filters(@filters.filter(filter => filter != wrong))
 }

@@ -5,9 +5,11 @@ import ../app { Frame }
 import ../building
 import ../charts/cost_chart { CostChart }
 import ../charts/pressure_chart { ForecastChart }
+import ../forms/change_form { ChangeForm }
 import ../forms/reading_form { ReadingForm }
 import ../rules/forecast { Forecast }
 import ../rules/loading { Loading, settled_points, settled_weeks }
+import ../tables/filter_table { FilterTable }
 import ../tables/reading_table { ReadingTable }
 import ../words { DueBadge }
 
@@ -32,6 +34,7 @@ view BankScreen(id: Int) at "/banks/{id}" in Frame {
         </section>
       }
     </div>
+    <section><h2>"Filters"</h2><FilterTable bank_id={id} bank={forecast.bank}/></section>
     <section><h2>"Readings"</h2><ReadingTable bank_id={id} bank={forecast.bank}/></section>
   } else {
     <title>"No such bank"</title>
@@ -39,10 +42,12 @@ view BankScreen(id: Int) at "/banks/{id}" in Frame {
   }
 }
 
-view Heading(forecast: Forecast) {
-  var is_adding_reading = false
+type Form = change | reading
 
-  housing = forecast.bank.housing
+view Heading(forecast: Forecast) {
+  var open_form: Form? = none
+
+  (id, bank, housing) = (forecast.id, forecast.bank, forecast.bank.housing)
 
   <header>
     <hgroup>
@@ -53,12 +58,15 @@ view Heading(forecast: Forecast) {
         "fitted {words.date(forecast.loading.life.filter.fitted)}"
       </p>
     </hgroup>
-    <button class="primary" on.click={@is_adding_reading = true}>
+    <button on.click={@open_form = :change}><Icon name={icons.refresh_cw}/>"Log a change"</button>
+    <button class="primary" on.click={@open_form = :reading}>
       <Icon name={icons.plus}/>"Add a reading"
     </button>
   </header>
-  if @is_adding_reading {
-    <ReadingForm bank_id={forecast.id} bank={forecast.bank} on.close={@is_adding_reading = false}/>
+  match @open_form {
+    some(:change) => <ChangeForm bank_id={id} bank={bank} on.close={@open_form = none}/>
+    some(:reading) => <ReadingForm bank_id={id} bank={bank} on.close={@open_form = none}/>
+    none => {}
   }
 }
 

@@ -1,0 +1,67 @@
+import test_tabs { BrowserTab, css }
+import ../helpers { cells, open_with, save_form, steady_logbook }
+import ../rules/fixtures { add_readings, bag, change_on, reading }
+import ../rules/plant { FilterType }
+
+with test_tabs
+
+// How many readings each filter has, with the newest filter first.
+fn counts(tab: BrowserTab) -> List<Text> { cells(tab, 4, table: "Filters") }
+
+test "a change starts a new life, and the old one can still be seen" {
+  var logbook = steady_logbook()
+  _ = logbook.add_type(FilterType { ..bag, name: "V-bank" })
+  tab = open_with(logbook, "/banks/2")
+  tab.click("Log a change")
+  save_form(tab, [("Filter type", "V-bank")])
+  expect cells(tab, 2, table: "Filters") == ["V-bank", "Bag"]
+  expect cells(tab, 3, table: "Filters") == ["0 days", "10 weeks"]
+  expect cells(tab, 5, table: "Filters") == ["", "113 Pa"]
+  expect tab.is_visible("Change Feb 28, 2028")
+  tab.click("Show the curve from Dec 21, 2026")
+  expect tab.count(css("dialog .converted")) == 6
+}
+
+test "a change that's logged twice, or ahead of time, is refused" {
+  tab = open_with(steady_logbook(), "/banks/2")
+  for _ in 0..2 {
+    tab.click("Log a change")
+    tab.click("Save")
+  }
+
+  expect tab.is_visible("Another filter was fitted on that day.")
+  save_form(tab, [("Fitted on", "2027-03-02")])
+  expect tab.is_visible("That day hasn't come yet.")
+  tab.click("Cancel")
+  expect counts(tab) == ["0", "7"]
+}
+
+test "the engineer says which filter a reading on the day of a change is of" {
+  var logbook = steady_logbook()
+  add_readings(edit logbook, [reading(420, 51)])
+  tab = open_with(logbook, "/banks/2")
+  tab.click("Log a change")
+  tab.click("The old filter keeps that day's 51.0 Pa")
+  tab.click("Save")
+  expect counts(tab) == ["1", "7"]
+  tab.click("Edit the reading of Mar 1")
+  tab.click("Taken before that day's change")
+  tab.click("Save")
+  expect counts(tab) == ["0", "8"]
+}
+
+test "readings follow a change that's moved or deleted" {
+  var logbook = steady_logbook()
+  change_on(edit logbook, 420)
+  tab = open_with(logbook, "/banks/2")
+  tab.click("Edit the change of Mar 1")
+  save_form(tab, [("Fitted on", "2027-02-15")])
+  expect counts(tab) == ["1", "6"]
+  expect cells(tab, 5)[..2] == ["Bag of Feb 15", "Bag of Dec 21, 2026"]
+  tab.click("Edit the change of Feb 15")
+  tab.click("Delete")
+  expect counts(tab) == ["7"]
+  tab.click("Edit the change of Dec 21, 2026")
+  tab.click("Delete")
+  expect tab.is_visible("A bank has to keep at least one filter.")
+}
