@@ -6,23 +6,28 @@ import widgets/toasts
 import widgets/tooltips
 import ./screens/bank
 import ./screens/overview
+import ./screens/setup
 
 pub view Frame(children: view()) {
-  live section = router.segments().first() else "banks"
-
   <div class="shell">
     <header>
       <a class="brand" href="/"><img src="/icon.svg" alt=""/>"Air Filter Loading Log"</a>
       <nav>
-        <a href="/" aria-current={if @section == "banks" { "page" }}>
-          <Icon name={icons.fan}/>"Banks"
-        </a>
+        <NavLink section="banks" href="/"><Icon name={icons.fan}/>"Banks"</NavLink>
+        <NavLink section="setup" href="/setup"><Icon name={icons.settings}/>"Setup"</NavLink>
       </nav>
     </header>
     <main class="flow">children()</main>
     <toasts.ToastList/>
     <tooltips.Tooltips/>
   </div>
+}
+
+view NavLink(section: Str, children: view(), ...a) {
+  is_current = section == (router.segments().first() else "banks")
+  <a aria-current={if is_current { "page" }} ...>
+    children()
+  </a>
 }
 
 view NotFound(error: CallError) at else in Frame {

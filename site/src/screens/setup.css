@@ -1,0 +1,1 @@
+.tariff { max-width: 26rem }

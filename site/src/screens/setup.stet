@@ -1,0 +1,57 @@
+// The prices and limits that every suggestion rests on.
+import editing { Draft }
+import icons { Icon }
+import ../app { Frame }
+import ../building
+import ../forms/form_parts { Field }
+import ../forms/type_form { TypeForm }
+import ../rules/plant { Currency, Tariff }
+import ../tables/type_table { TypeTable }
+
+view Setup() at "/setup" in Frame {
+  var is_adding_type = false
+
+  <title>"Setup"</title>
+  <header>
+    <hgroup><h1>"Setup"</h1><p>"The prices and limits that every suggestion rests on."</p></hgroup>
+  </header>
+  <section><h2>"Electricity"</h2><TariffForm/></section>
+  <section>
+    <header>
+      <h2>"Filter types"</h2>
+      <button on.click={@is_adding_type = true}><Icon name={icons.plus}/>"Add a type"</button>
+    </header>
+    <TypeTable/>
+  </section>
+  if @is_adding_type { <TypeForm on.close={@is_adding_type = false}/> }
+}
+
+view TariffForm() {
+  var draft = Draft.of(building.logbook.tariff)
+
+  fn save(tariff: Tariff) {
+    building.change("Price saved", logbook => logbook.tariff = tariff)
+  }
+
+  <form
+    class="tariff"
+    edits={edit @draft}
+    key="tariff"
+    on.submit={
+      save(form)
+      form.reset()
+    }
+  >
+    <div class="pair">
+      <Field label="Price of a kWh">
+        <input inputmode="decimal" value={edit @draft.kwh_price}/>
+      </Field>
+      <Field label="Currency" hint="Prices aren't converted.">
+        <select value={edit @draft.currency}>
+          for currency in Currency.all { <option value={currency.name}>{currency.code}</option> }
+        </select>
+      </Field>
+    </div>
+    <div><button>"Save the price"</button></div>
+  </form>
+}
