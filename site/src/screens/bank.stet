@@ -5,6 +5,7 @@ import ../app { Frame }
 import ../building
 import ../charts/cost_chart { CostChart }
 import ../charts/pressure_chart { ForecastChart }
+import ../forms/bank_form { EditBankForm }
 import ../forms/change_form { ChangeForm }
 import ../forms/reading_form { ReadingForm }
 import ../rules/forecast { Forecast }
@@ -42,7 +43,7 @@ view BankScreen(id: Int) at "/banks/{id}" in Frame {
   }
 }
 
-type Form = change | reading
+type Form = housing | change | reading
 
 view Heading(forecast: Forecast) {
   var open_form: Form? = none
@@ -58,12 +59,16 @@ view Heading(forecast: Forecast) {
         "fitted {words.date(forecast.loading.life.filter.fitted)}"
       </p>
     </hgroup>
+    <button class="ghost" on.click={@open_form = :housing}>
+      <Icon name={icons.pencil}/>"Edit bank"
+    </button>
     <button on.click={@open_form = :change}><Icon name={icons.refresh_cw}/>"Log a change"</button>
     <button class="primary" on.click={@open_form = :reading}>
       <Icon name={icons.plus}/>"Add a reading"
     </button>
   </header>
   match @open_form {
+    some(:housing) => <EditBankForm id={id} saved={housing} on.close={@open_form = none}/>
     some(:change) => <ChangeForm bank_id={id} bank={bank} on.close={@open_form = none}/>
     some(:reading) => <ReadingForm bank_id={id} bank={bank} on.close={@open_form = none}/>
     none => {}

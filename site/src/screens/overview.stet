@@ -1,18 +1,24 @@
 // The first screen, which has every bank in the order of their next changes.
+import icons { Icon }
 import ../app { Frame }
 import ../building
 import ../charts/sparkline { Sparkline }
+import ../forms/bank_form { AddBank }
 import ../rules/forecast { Forecast, soon_weeks }
 import ../words { DueBadge }
 
 view Overview() at "/" in Frame {
+  var is_adding = false
+
   <title>"Air Filter Loading Log"</title>
   <header>
     <hgroup>
       <h1>"Filter banks"</h1>
       <p>"How far each filter has clogged, and the cheapest week to change it."</p>
     </hgroup>
+    <button on.click={@is_adding = true}><Icon name={icons.plus}/>"Add a bank"</button>
   </header>
+  if @is_adding { <AddBank on.close={@is_adding = false}/> }
   if building.forecasts.is_empty() {
     <div class="empty">
       <h2>"No banks yet"</h2>
