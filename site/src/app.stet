@@ -7,6 +7,7 @@ import widgets/toasts
 import widgets/tooltips
 import ./screens/bank
 import ./screens/overview
+import ./screens/round
 import ./screens/setup
 
 pub view Frame(children: view()) {
@@ -15,6 +16,7 @@ pub view Frame(children: view()) {
       <a class="brand" href="/"><img src="/icon.svg" alt=""/>"Air Filter Loading Log"</a>
       <nav>
         <NavLink section="banks" href="/"><Icon name={icons.fan}/>"Banks"</NavLink>
+        <NavLink section="round" href="/round"><Icon name={icons.clipboard_list}/>"Round"</NavLink>
         <NavLink section="setup" href="/setup"><Icon name={icons.settings}/>"Setup"</NavLink>
       </nav>
     </header>

@@ -4,7 +4,7 @@ import storage
 import time { Date }
 import widgets/toasts
 import ./rules/example { example_logbook }
-import ./rules/forecast { forecasts_of }
+import ./rules/forecast { Forecast, forecasts_of }
 import ./rules/history { History }
 import ./rules/logbook { Logbook }
 import ./rules/refusal { Refusal }
@@ -16,6 +16,8 @@ live saved = storage.slot("logbook", example_logbook(@today), area: :unsent)
 pub live logbook = @saved.value
 pub live forecasts = forecasts_of(@logbook, @today)
 
+pub fn forecast_for(bank_id: Int) -> Forecast? { @forecasts.first_where(it => it.id == bank_id) }
+
 fn local_today() -> Date { locale.local_date(Clock.now()) else time.date(Clock.now()) }
 
 // A tab in a plant room may stay open for weeks.
@@ -26,15 +28,9 @@ task follow_the_date {
   }
 }
 
-// Every change to the logbook comes through here, so that each is announced and can be undone.
+// Makes a change, and announces it with a button to undo it.
 pub fn change(announcement: Str, make_change: pure fn(edit Logbook) fails Refusal) {
-  before = @saved.change(newest => {
-    unchanged = copy newest
-    make_change(edit newest)
-    unchanged
-  })
-
-  offer_undo(announcement, before, @saved.value)
+  announce(announcement, save(make_change))
 }
 
 pub fn change_history(
@@ -45,18 +41,37 @@ pub fn change_history(
   change(announcement, newest => newest.edit_history(bank_id, make_change))
 }
 
-// Undo only goes back from the logbook that its change left, so it never erases later work.
-action offer_undo(announcement: Text, before: Logbook, after: Logbook) {
+action announce(announcement: Text, step: Step) {
   restart if running
 
-  if not await toasts.show_with_button(announcement, "Undo") { return }
+  _ = await offer_undo(announcement, step)
+}
+
+pub type Step { before: Logbook, after: Logbook }
+
+pub fn save(make_change: pure fn(edit Logbook) fails Refusal) -> Step {
+  before = @saved.change(newest => {
+    unchanged = copy newest
+    make_change(edit newest)
+    unchanged
+  })
+
+  Step { before, after: @saved.value }
+}
+
+// Returns whether the step was undone. Undo only goes back from the logbook that the step left, so
+// it never erases later work, such as another tab's.
+pub fn offer_undo(announcement: Str, step: Step) -> Bool {
+  if not await toasts.show_with_button(announcement, "Undo") { return false }
   is_undone = @saved.change(newest => {
-    if newest != after { return false }
-    newest = before
+    if newest != step.after { return false }
+    newest = step.before
     true
   })
 
   if not is_undone {
     toasts.show("That can't be undone, since the log has changed again.", kind: :warning)
   }
+
+  is_undone
 }

@@ -62,7 +62,7 @@ fn last_age_under_limit(curve: Curve, limits: Limits) -> Size? {
 }
 
 // Above the common flow, the gauge shows more than the converted pressure, and the filter bears it.
-fn reaches_limit(point: Point, limits: Limits) -> Bool {
+pub fn reaches_limit(point: Point, limits: Limits) -> Bool {
   point.pressure >= F64(limits.pressure) or point.reading.pressure.units >= limits.pressure * 10
 }
 

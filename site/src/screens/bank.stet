@@ -15,7 +15,7 @@ import ../tables/reading_table { ReadingTable }
 import ../words { DueBadge }
 
 view BankScreen(id: Int) at "/banks/{id}" in Frame {
-  if building.forecasts.first_where(it => it.id == id) is some(forecast) {
+  if building.forecast_for(id) is some(forecast) {
     <title>{forecast.bank.housing.name}</title>
     <Heading forecast={forecast}/>
     <Verdict forecast={forecast}/>

@@ -17,6 +17,9 @@ view Overview() at "/" in Frame {
       <p>"How far each filter has clogged, and the cheapest week to change it."</p>
     </hgroup>
     <button on.click={@is_adding = true}><Icon name={icons.plus}/>"Add a bank"</button>
+    if not building.forecasts.is_empty() {
+      <a class="button primary" href="/round"><Icon name={icons.clipboard_list}/>"Enter a round"</a>
+    }
   </header>
   if @is_adding { <AddBank on.close={@is_adding = false}/> }
   if building.forecasts.is_empty() {

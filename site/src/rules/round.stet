@@ -1,0 +1,69 @@
+// Checks what an engineer types on a round, while they're still standing at the gauge.
+import ./forecast { Forecast }
+import ./plan { reaches_limit }
+import ./readings { Day, Flow, Pascals, Point, Reading, Standing, Tenths }
+
+// One bank's line on the sheet, as it's typed.
+pub data Entry { pressure: Text = "", flow: Text = "", is_stopped: Bool = false }
+
+pub fn Entry.is_blank(self) -> Bool {
+  @pressure.is_blank() and @flow.is_blank() and not @is_stopped
+}
+
+pub table Problem | message: Str {
+  pressure        | "Needs a pressure, such as 85.5"
+  flow            | "Needs an airflow, such as 12000"
+  too_early       | "No filter had been fitted by then"
+}
+
+pub type Line = blank | invalid(Problem) | ready(Reading)
+
+pub fn Entry.line(self, day: Day, first_fitted: Day) -> Line {
+  // An airflow that was typed before the box was ticked can't bring the reading into the curve.
+  claim if @is_stopped and result is :ready(reading) { reading.flow == 0 }
+
+  if @is_blank() { return :blank }
+  if day < first_fitted { return :invalid(:too_early) }
+  if @is_stopped and @pressure.is_blank() { return :ready(Reading { day, pressure: 0, flow: 0 }) }
+  pressure = parse_pressure(@pressure) else return :invalid(:pressure)
+  if @is_stopped { return :ready(Reading { day, pressure, flow: 0 }) }
+  flow = parse_flow(@flow) else return :invalid(:flow)
+  :ready(Reading { day, pressure, flow })
+}
+
+// The decimal mark may be a comma, so 1,200 has to be refused, and not read as 1.2.
+fn parse_pressure(typed: Str) -> Pascals? {
+  text = typed.trim().replace(",", ".")
+  if text.cut('.').1 is some(decimals) and decimals.size > 1 { return none }
+  Pascals.of(try Tenths.read(text))
+}
+
+fn parse_flow(typed: Str) -> Flow? { Flow.of(try typed.replace(" ", "").to_int()) }
+
+pub table Remark | label: Str             | tone: Literal {
+  noted          | "Noted"                | "primary"
+  as_expected    | "As expected"          | "success"
+  high           | "Higher than expected" | "warning"
+  low            | "Lower than expected"  | "warning"
+  at_limit       | "At the limit"         | "danger"
+}
+
+pub type Verdict = earlier_filter | left_out(Standing) | converted(F64, Remark)
+
+// A reading that's further than this from the curve may be a slip, or else a wet or torn filter.
+const tolerance = 0.2
+
+pub fn judge(reading: Reading, forecast: Forecast) -> Verdict {
+  age = forecast.age_on(reading.day)
+  if age < 0 { return :earlier_filter }
+  correction = forecast.loading.correction
+  pressure = correction.apply(reading) else return :left_out(correction.standing(reading))
+  :converted(pressure, remark_on(Point { age, pressure, reading }, forecast))
+}
+
+fn remark_on(point: Point, forecast: Forecast) -> Remark {
+  if reaches_limit(point, forecast.loading.filter_type.limits) { return :at_limit }
+  curve = forecast.curve else return :noted
+  error = point.pressure / curve.at(point.age) - 1.0
+  if error > tolerance { :high } else if error < -tolerance { :low } else { :as_expected }
+}

@@ -1,0 +1,142 @@
+// The sheet on which a round's readings are entered, with a line for each bank.
+import fields
+import router
+import extra/data_table { column }
+import ../app { Frame }
+import ../building
+import ../rules/forecast { Forecast }
+import ../rules/readings { Day }
+import ../rules/round { Entry, Line, judge }
+import ../sheet
+import ../words
+
+pub data Row { id: Int, name: Text }
+pub Row is fields.Fields
+
+const columns = [
+  column("name", "Bank"),
+  column("pressure", "Pressure drop", width: 150, has_data: false),
+  column("flow", "Airflow", width: 180, has_data: false),
+  column("stopped", "Fan stopped", width: 120, has_data: false),
+  column("check", "At common flow", width: 270, has_data: false),
+]
+
+fn line_for(forecast: Forecast) -> Line {
+  day = Day.of(sheet.day) else return :blank
+  sheet.entry_for(forecast.id).line(day, forecast.bank.history.filters[0].fitted)
+}
+
+view Round() at "/round" in Frame {
+  live rows = building.logbook.banks.map((id, bank) => Row { id, name: bank.housing.name })
+  live table = data_table.table(@rows, row => "{row.id}", columns)
+
+  <title>"Round"</title>
+  <header>
+    <hgroup>
+      <h1>"Round"</h1><p>"Enter what each gauge shows, and leave blank any bank that you skip."</p>
+    </hgroup>
+    <input
+      type="date"
+      aria-label="Day of the round"
+      value={sheet.day}
+      on.change={sheet.choose_day(value)}
+    />
+  </header>
+  <data_table.Table table={@table} label="Round" empty="Add a bank, and it gets a line here.">
+    view cell(row, field) {
+      if building.forecast_for(row.id) is some(forecast) {
+        <Cell forecast={forecast} field={field}/>
+      }
+    }
+  </data_table.Table>
+  if @table.page_count > 1 { <data_table.Footer table={@table}/> }
+  <SaveBar/>
+}
+
+view Cell(forecast: Forecast, field: Str) {
+  (id, name) = (forecast.id, forecast.bank.housing.name)
+  entry = sheet.entry_for(id)
+
+  match field {
+    "pressure" => <span class="input">
+      <input
+        inputmode="decimal"
+        aria-label="Pressure drop at {name}"
+        value={entry.pressure}
+        on.input={sheet.enter(id, Entry { ..entry, pressure: value })}
+      />
+      "Pa"
+    </span>
+    "flow" => <span class="input">
+      <input
+        inputmode="numeric"
+        aria-label="Airflow at {name}"
+        disabled={entry.is_stopped}
+        value={entry.flow}
+        on.input={sheet.enter(id, Entry { ..entry, flow: value })}
+      />
+      "m³/h"
+    </span>
+    "stopped" => <input
+      type="checkbox"
+      aria-label="Fan stopped at {name}"
+      checked={entry.is_stopped}
+      on.change={sheet.enter(id, Entry { ..entry, is_stopped: checked })}
+    />
+    "check" => <Check forecast={forecast}/>
+    else => {
+      last_read = forecast.bank.history.readings.map(it => it.day).max()
+      <strong>{name}</strong>
+      if last_read is some(day) { <small class="muted">" last read {words.date(day)}"</small> }
+    }
+  }
+}
+
+view Check(forecast: Forecast) {
+  match line_for(forecast) {
+    :blank => <span class="muted">"–"</span>
+    :invalid(problem) => <span class="warning">{problem.message}</span>
+    :ready(reading) => match judge(reading, forecast) {
+      :earlier_filter => "Goes to an earlier filter"
+      :left_out(standing) => "{standing.label}, so not in the curve"
+      :converted(pressure, remark) => {
+        <strong>"{words.pascals(pressure)} "</strong>
+        <span class="badge {remark.tone}">{remark.label}</span>
+      }
+    }
+  }
+}
+
+view SaveBar() {
+  live lines = building.forecasts.map(it => (it.id, line_for(it)))
+  live ready = @lines.filter_map(((id, line)) => if line is :ready(reading) {
+    some((id, reading))
+  } else {
+    none
+  })
+
+  live unfinished = building.forecasts.filter(it => line_for(it) is :invalid(_))
+  live is_day_valid = Day.of(sheet.day) is not none and sheet.day <= building.today
+
+  <div class="row">
+    <button
+      class="primary"
+      disabled={@ready.is_empty() or not @unfinished.is_empty() or not @is_day_valid}
+      on.click={
+        sheet.log(@ready)
+        router.push("/")
+      }
+    >
+      "Save the round"
+    </button>
+    <span class="progress muted" role="status">
+      if not @is_day_valid {
+        "Choose a day from 1990 to today."
+      } else if @unfinished.first() is some(forecast) {
+        "Finish or clear the line for {forecast.bank.housing.name}."
+      } else {
+        "{@ready.size} of {@lines.size} read"
+      }
+    </span>
+  </div>
+}

@@ -1,0 +1,56 @@
+// The round that's being walked. It's saved at each key, since a phone may drop the tab on the way.
+import json { Json }
+import storage
+import time { Date }
+import ./building
+import ./rules/readings { Reading }
+import ./rules/round { Entry }
+
+data Sheet { day: Date? = none, entries: Map<Int, Entry> = Map() }
+Sheet is Json
+
+live saved = storage.slot("round", Sheet {})
+var chosen_day: Date? = none
+
+// A sheet that has been begun keeps its day, even if it's only saved the next morning.
+pub live is_begun =
+  @saved.value.entries.any((id, entry) => building.logbook.banks.has(id) and not entry.is_blank())
+
+pub live day = (if @is_begun { @saved.value.day } else { @chosen_day }) else building.today
+
+pub fn entry_for(bank_id: Int) -> Entry { @saved.value.entries.get(bank_id) else Entry {} }
+
+pub fn enter(bank_id: Int, entry: Entry) {
+  shown_day = @day
+  @saved.change(sheet => {
+    sheet.day = shown_day
+    sheet.entries[bank_id] = entry
+  })
+}
+
+pub fn choose_day(chosen: Date) {
+  @chosen_day = chosen
+  @saved.change(sheet => sheet.day = chosen)
+}
+
+pub fn clear() {
+  @chosen_day = none
+  @saved.set(Sheet {})
+}
+
+// Each reading comes with its bank's id. They're all logged as one change.
+pub action log(readings: List<(Int, Reading)>) {
+  restart if running
+
+  step = building.save(logbook => {
+    for (bank_id, reading) in readings {
+      logbook.edit_history(bank_id, history => history.add_reading(reading))
+    }
+  })
+
+  // Undo brings the sheet back, so that a wrong day doesn't mean typing it all again.
+  typed = copy @saved.value
+  clear()
+  announcement = "{readings.size.with_noun("reading", "readings")} saved"
+  if await building.offer_undo(announcement, step) and not @is_begun { @saved.set(typed) }
+}
