@@ -18,6 +18,8 @@ main.flow > .stats { margin-bottom: 2rem }
 
 .badge[data-urgency]:not([data-urgency=later]) { color: var(--tone-text); background: var(--tone-soft) }
 
+.spread { display: flex; justify-content: space-between; align-items: baseline; gap: 0.5rem }
+
 .legend {
   display: flex;
   flex-wrap: wrap;

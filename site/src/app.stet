@@ -6,6 +6,7 @@ import widgets/dialog
 import widgets/toasts
 import widgets/tooltips
 import ./screens/bank
+import ./screens/calendar
 import ./screens/overview
 import ./screens/round
 import ./screens/setup
@@ -17,6 +18,9 @@ pub view Frame(children: view()) {
       <nav>
         <NavLink section="banks" href="/"><Icon name={icons.fan}/>"Banks"</NavLink>
         <NavLink section="round" href="/round"><Icon name={icons.clipboard_list}/>"Round"</NavLink>
+        <NavLink section="calendar" href="/calendar">
+          <Icon name={icons.calendar_days}/>"Calendar"
+        </NavLink>
         <NavLink section="setup" href="/setup"><Icon name={icons.settings}/>"Setup"</NavLink>
       </nav>
     </header>

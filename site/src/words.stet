@@ -2,6 +2,7 @@
 import locale
 import time { Date }
 import ./building
+import ./rules/calendar { Change }
 import ./rules/forecast { Forecast }
 import ./rules/plan { Limits, Plan }
 
@@ -28,7 +29,7 @@ pub fn date(day: Date) -> Text {
   locale.date(day, if day.year == building.today.year { :month_and_day } else { :medium })
 }
 
-pub fn days_of(plan: Plan) -> Text {
+fn days_of(plan: Plan) -> Text {
   if plan.first_day == plan.last_day { return date(plan.last_day) }
   "{locale.date(plan.first_day, :month_and_day)} – {date(plan.last_day)}"
 }
@@ -39,6 +40,12 @@ pub fn advice(forecast: Forecast) -> Text {
     :this_week => "Change by {date(forecast.plan.last_day)}"
     else => "Change {days_of(forecast.plan)}"
   }
+}
+
+pub fn when(change: Change, forecast: Forecast) -> Text {
+  if not change.is_first { return "About {locale.date(change.day, :month_and_day)}" }
+  if forecast.urgency(building.today) == :overdue { return "Was due {date(forecast.plan.day)}" }
+  days_of(forecast.plan)
 }
 
 pub fn reason(forecast: Forecast) -> Str {

@@ -20,7 +20,8 @@ pub data Forecast {
   basis: Basis,
   curve: Curve?,
   deadline: Deadline,
-  costs: List<YearlyCost>,  // This has one for each age, or none if there's no curve.
+  prices: Prices,
+  costs: List<YearlyCost>,  // This has one for each age, and is empty if there's no curve.
   cycle: Cycle?,
   plan: Plan,
 }
@@ -48,7 +49,18 @@ pub fn forecast_of(logbook: Logbook, id: Int, bank: Bank, today: Date) -> Foreca
   costs = curve.map(known => yearly_costs(known, prices, limits.max_age())) else []
   cycle = if curve is some(known) { best_cycle(known, limits, prices) } else { none }
   suggested = plan.suggest(current.life.filter.fitted, deadline.age, costs, today)
-  Forecast { id, bank, loading: current, basis, curve, deadline, costs, cycle, plan: suggested }
+  Forecast {
+    id,
+    bank,
+    loading: current,
+    basis,
+    curve,
+    deadline,
+    prices,
+    costs,
+    cycle,
+    plan: suggested,
+  }
 }
 
 // Returns one for each bank, with the next change first.

@@ -12,7 +12,6 @@
 .bank h2 a::after { content: ""; position: absolute; inset: 0 }
 .bank:hover { border-color: var(--tone) }
 .bank p { margin: 0 }
-.spread, .pressure { display: flex; justify-content: space-between; align-items: baseline; gap: 0.5rem }
 .pressure strong { font-size: 1.5rem; font-weight: 600; line-height: 1 }
 .advice { display: grid }
 .advice strong { color: var(--tone-text); font-weight: 600 }

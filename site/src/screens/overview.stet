@@ -87,7 +87,7 @@ view BankCard(forecast: Forecast) {
         {filter_type.name}
       </small>
     </div>
-    <p class="pressure">
+    <p class="pressure spread">
       if forecast.curve is some(curve) {
         <strong>{words.projected(curve.at(age), filter_type.limits)}</strong>
       } else {

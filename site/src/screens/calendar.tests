@@ -1,0 +1,44 @@
+import test_tabs { BrowserTab, css }
+import ../helpers { open_with, steady_logbook }
+import ../rules/fixtures { bag_id, day, supply }
+import ../rules/history { Filter }
+import ../rules/logbook { Logbook }
+import ../rules/plant { Housing }
+
+with test_tabs
+
+// "Attic, east" has five cells, which reached their maximum age on February 23. It has no curve, so
+// its next filter is due 364 days from today.
+fn open_calendar() -> BrowserTab {
+  var logbook = steady_logbook()
+  attic = Housing { ..supply, name: "Attic, east", cells: 5 }
+  _ = logbook.add_bank(attic, Filter { fitted: day(50), type_id: bag_id })
+  open_with(logbook, "/calendar")
+}
+
+test "each month has its changes and their price, and later ones follow every 141 days" {
+  tab = open_calendar()
+  expect tab.is_visible("5 changes in twelve months, for €740 in filters and labor.")
+  expect tab.texts(css(".month:has(a) h2"))
+    == ["March 2027", "May 2027", "September 2027", "February 2028"]
+  expect tab.texts(css(".price")) == ["€220", "€100", "€100", "€320"]
+  expect tab.texts(css(".month a")) == [
+    "Attic, east Was due Feb 23 5 × Bag",
+    "Supply May 10 – May 16 2 × Bag",
+    "Supply About Sep 29",
+    "Supply About Feb 17",
+    "Attic, east About Feb 28",
+  ]
+}
+
+// May 11 is 2.34 months along, and July 8 is 4.24.
+test "the timeline marks each change, and the time left until its limit" {
+  tab = open_calendar()
+  expect tab.count(css(".track:last-child .change")) == 3
+  expect tab.attribute(css(".track:last-child .first"), "style")?.contains("19.49%") == true
+  expect tab.attribute(css(".track:last-child .leeway"), "style")?.contains("15.86%") == true
+}
+
+test "an empty calendar says what to do" {
+  expect open_with(Logbook(), "/calendar").is_visible("Add a bank, and its changes show here.")
+}
