@@ -7,6 +7,7 @@ import widgets/toasts
 import widgets/tooltips
 import ./screens/bank
 import ./screens/calendar
+import ./screens/compare
 import ./screens/overview
 import ./screens/round
 import ./screens/setup
@@ -21,6 +22,7 @@ pub view Frame(children: view()) {
         <NavLink section="calendar" href="/calendar">
           <Icon name={icons.calendar_days}/>"Calendar"
         </NavLink>
+        <NavLink section="compare" href="/compare"><Icon name={icons.scale}/>"Compare"</NavLink>
         <NavLink section="setup" href="/setup"><Icon name={icons.settings}/>"Setup"</NavLink>
       </nav>
     </header>

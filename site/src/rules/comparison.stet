@@ -1,0 +1,105 @@
+// Compares the filter types that a bank could use, with each changed at its own best age.
+import ./costs { YearlyCost }
+import ./curve { Curve }
+import ./forecast { best_cycle }
+import ./history { Filter }
+import ./loading { loadings_of }
+import ./logbook { Bank, Logbook }
+import ./plant { FilterType, Grade, Housing }
+
+// What one type would cost in one bank, as the mean over this many of its `lives`.
+pub data Offer {
+  key type_id: Int,
+  name: Text,
+  cost: YearlyCost,
+  age: Int,
+  lives: Int,
+  is_from_elsewhere: Bool,
+  is_fitted: Bool,
+}
+
+// The cheapest offer is first.
+pub data Comparison { key bank_id: Int, name: Text, grade: Grade, offers: List<Offer> }
+
+// Returns none if the type that's fitted has no cost yet.
+pub fn Comparison.saving(self) -> F64? {
+  fitted = try @offers.first_where(it => it.is_fitted)
+  fitted.cost.total() - @offers[0].cost.total()
+}
+
+// Returns one for each bank, with the greatest saving first.
+pub fn compare_types(logbook: Logbook) -> List<Comparison> {
+  trials = trials_of(logbook)
+  comparisons = logbook.banks.map((id, bank) => compare_at(logbook, id, bank, trials))
+  comparisons.sorted_by(it => -(it.saving() else 0.0))
+}
+
+// A filter that was read often enough to show how its type clogs.
+data Trial { bank_id: Int, housing: Housing, filter: Filter, curve: Curve }
+
+// The newest is first.
+fn trials_of(logbook: Logbook) -> List<Trial> {
+  var trials = List<Trial>()
+  for bank_id, bank in logbook.banks {
+    for loading in loadings_of(logbook, bank) {
+      curve = loading.settled_curve() else continue
+      trials.push(Trial { bank_id, housing: bank.housing, filter: loading.life.filter, curve })
+    }
+  }
+
+  trials.sorted_by(it => it.filter.fitted).reversed()
+}
+
+fn compare_at(logbook: Logbook, bank_id: Int, bank: Bank, trials: [Trial]) -> Comparison {
+  grade = logbook.type_of(bank.history.current()).grade
+  var offers = List<Offer>()
+  for type_id, filter_type in logbook.types {
+    if filter_type.grade != grade { continue }
+    evidence = best_evidence(trials.filter(it => it.filter.type_id == type_id), bank_id)
+    offers.push(offer_from(evidence, logbook, bank_id, bank) else continue)
+  }
+
+  offers.sort_by(it => it.cost.total())
+  Comparison { bank_id, name: bank.housing.name, grade, offers }
+}
+
+const max_lives = 5
+
+// Air differs from one intake to the next, so other banks only count if this one has no trial.
+fn best_evidence(trials: [Trial], bank_id: Int) -> List<Trial> {
+  is_tried_here = trials.any(it => it.bank_id == bank_id)
+  var chosen = trials.filter(it => it.bank_id == bank_id or not is_tried_here)
+  chosen.truncate(min(chosen.size, max_lives))
+  chosen
+}
+
+// The trials are all of one type.
+fn offer_from(trials: [Trial], logbook: Logbook, bank_id: Int, bank: Bank) -> Offer? {
+  newest = try trials.first()
+  filter_type = logbook.type_of(newest.filter)
+  prices = bank.housing.prices(filter_type, logbook.tariff)
+  curves = trials.map(it => it.moved_to(bank.housing, filter_type))
+  cycles = curves.filter_map(curve => best_cycle(curve, filter_type.limits, prices))
+  if cycles.is_empty() { return none }
+  Offer {
+    type_id: newest.filter.type_id,
+    name: filter_type.name,
+    cost: YearlyCost {
+      electricity: cycles.sum(it => it.cost.electricity) / F64(cycles.size),
+      changes: cycles.sum(it => it.cost.changes) / F64(cycles.size),
+    },
+    age: cycles.sum(it => it.age) / cycles.size,
+    lives: cycles.size,
+    is_from_elsewhere: newest.bank_id != bank_id,
+    is_fitted: newest.filter.type_id == bank.history.current().type_id,
+  }
+}
+
+// More air through each cell raises its drop, and more air in a week clogs it sooner.
+fn Trial.moved_to(self, other: Housing, filter_type: FilterType) -> Curve {
+  flow_ratio = flow_per_cell(other) / flow_per_cell(@housing)
+  hours_ratio = F64(other.weekly_hours) / F64(@housing.weekly_hours)
+  @curve.scaled(flow_ratio.pow(F64(filter_type.exponent)), flow_ratio * hours_ratio)
+}
+
+fn flow_per_cell(housing: Housing) -> F64 { F64(housing.common_flow) / F64(housing.cells) }

@@ -1,0 +1,88 @@
+// Each bank's filter types, by what they cost in a year.
+import ../app { Frame }
+import ../building
+import ../rules/comparison { Comparison, Offer, compare_types }
+import ../rules/loading { settled_points, settled_weeks }
+import ../words
+
+view Compare() at "/compare" in Frame {
+  live comparisons = compare_types(building.logbook)
+  live saving = @comparisons.sum(it => it.saving() else 0.0)
+
+  <title>"Filter types by yearly cost"</title>
+  <header>
+    <hgroup>
+      <h1>"Filter types by yearly cost"</h1>
+      <p>
+        "Types of the same grade, each changed at its best age."
+        if @saving > 0.0 {
+          <strong class="total">" Switching could save {words.money(@saving)} a year."</strong>
+        }
+      </p>
+    </hgroup>
+    <ul class="legend">
+      <li class="key-electricity">"Fan electricity"</li>
+      <li class="key-changes">"Filters and labor"</li>
+      <li class="key-estimated">"Estimated from other banks"</li>
+    </ul>
+  </header>
+  if @comparisons.is_empty() {
+    <div class="empty"><p>"Add a bank, and its filter types are compared here."</p></div>
+  }
+  <div class="comparisons">
+    for comparison in @comparisons { <BankComparison comparison={comparison}/> }
+  </div>
+}
+
+view BankComparison(comparison: Comparison) {
+  dearest = max(1.0, comparison.offers.last()?.cost.total() else 0.0)
+
+  <article class="card">
+    <div class="spread">
+      <h2><a href="/banks/{comparison.bank_id}">{comparison.name}</a></h2>
+      <span class="badge">{comparison.grade.label}</span>
+    </div>
+    <p class="finding" class.saves={(comparison.saving() else 0.0) > 0.0}>{finding(comparison)}</p>
+    for offer in comparison.offers { <OfferBar offer={offer} dearest={dearest}/> }
+  </article>
+}
+
+fn finding(comparison: Comparison) -> Text {
+  saving = comparison.saving()
+    else return "The fitted type has no cost yet. That takes {settled_points} readings over {settled_weeks} weeks."
+  cheapest = comparison.offers[0]
+  if comparison.offers.size == 1 { return "There's no other type of this grade to compare yet." }
+  if cheapest.is_fitted { return "The fitted type is the cheapest." }
+  verb = if cheapest.is_from_elsewhere { "might" } else { "would" }
+  "{cheapest.name} {verb} save {words.money(saving)} a year."
+}
+
+view OfferBar(offer: Offer, dearest: F64) {
+  cost = offer.cost
+  place = if offer.is_from_elsewhere { "in other banks" } else { "here" }
+
+  <div class="offer">
+    <div class="spread">
+      <span class="name">
+        {offer.name} if offer.is_fitted { " " <span class="badge primary">"Fitted"</span> }
+      </span>
+      <strong class="cost">{words.money(cost.total())}</strong>
+    </div>
+    <div class="bar" class.estimated={offer.is_from_elsewhere}>
+      <span
+        class="key-electricity"
+        style.width="{(100.0 * cost.electricity / dearest).round_to(1)}%"
+      ></span>
+      <span
+        class="key-changes"
+        style.width="{(100.0 * cost.changes / dearest).round_to(1)}%"
+      ></span>
+    </div>
+    <small class="spread muted">
+      <span class="evidence">
+        "Every {words.weeks(offer.age)}, from {offer.lives.with_noun("filter", "filters")} {place}"
+      </span>
+      <span class="parts">"{words.money(cost.electricity)} + {words.money(cost.changes)}"</span>
+    </small>
+  </div>
+}

@@ -1,0 +1,62 @@
+import test_tabs { css }
+import ../helpers { open_with, steady_logbook }
+import ../rules/fixtures { add_readings, bag, change_on, day, reading, supply }
+import ../rules/history { Filter }
+import ../rules/logbook { Logbook }
+import ../rules/plant { FilterType, Grade, Housing }
+import ../rules/readings { Pascals, Reading }
+
+with test_tabs
+
+fn level_readings(pressure: Pascals) -> List<Reading> {
+  [300, 310, 320, 330].map(number => reading(number, pressure))
+}
+
+// "Attic" has twice the cells of "Supply", and runs half the hours. Its V-bank stays at 100 Pa.
+fn with_attic(grade: Grade) -> Logbook {
+  var logbook = steady_logbook()
+  type_id =
+    logbook.add_type(FilterType { ..bag, name: "V-bank", grade, cell_price: 86, exponent: 1 })
+  attic = Housing { ..supply, name: "Attic", cells: 4, weekly_hours: 84 }
+  bank_id = logbook.add_bank(attic, Filter { fitted: day(300), type_id })
+  add_readings(edit logbook, level_readings(100), bank_id: bank_id)
+  logbook
+}
+
+// In the attic a pascal costs 1.825 a year. A bag there would begin at 12.6 Pa and gain 1/16 Pa a
+// day, so it lasts all 364 days, at a mean of 23.98 Pa. In "Supply", a V-bank would be at 200 Pa.
+test "a type that a bank hasn't tried is scaled from one that has" {
+  tab = open_with(with_attic(:epm1), "/compare")
+  expect tab.texts(css("h2")) == ["Attic", "Supply"]
+  expect tab.texts(css(".name")) == ["Bag", "V-bank Fitted", "Bag Fitted", "V-bank"]
+  expect tab.texts(css(".cost")) == ["€224", "€548", "€700", "€923"]
+  expect tab.texts(css(".parts"))[0] == "€44 + €180"
+  expect tab.texts(css(".evidence"))[0] == "Every 52 weeks, from 1 filter in other banks"
+  expect tab.texts(css(".finding"))
+    == ["Bag might save €323 a year.", "The fitted type is the cheapest."]
+  expect tab.texts(css(".total")) == ["Switching could save €323 a year."]
+
+  bar = css("article:first-child .estimated .key-electricity")
+  expect tab.attribute(bar, "style")?.contains(" 8%") == true
+}
+
+test "a coarser filter is never offered, however cheap it is" {
+  tab = open_with(with_attic(:hepa), "/compare")
+  expect tab.texts(css(".name")) == ["Bag Fitted", "V-bank Fitted"]
+}
+
+// The earlier bag stayed at 100 Pa, which costs 365 + 100.27, and the present one costs 700.15.
+test "a type's cost is the mean over its filters in that bank" {
+  var logbook = steady_logbook()
+  change_on(edit logbook, 300)
+  add_readings(edit logbook, level_readings(100))
+  tab = open_with(logbook, "/compare")
+  expect tab.texts(css(".cost, .evidence")) == ["€583", "Every 36 weeks, from 2 filters here"]
+}
+
+test "a bank's own filters count before another's" {
+  var logbook = with_attic(:epm1)
+  change_on(edit logbook, 300, type_id: 3)
+  add_readings(edit logbook, level_readings(60))
+  expect open_with(logbook, "/compare").is_visible("V-bank would save €289 a year.")
+}
