@@ -14,6 +14,7 @@ pub var today = local_today()
 live saved = storage.slot("logbook", example_logbook(@today), area: :unsent)
 
 pub live logbook = @saved.value
+pub live is_unreadable = @saved.is_unreadable
 pub live forecasts = forecasts_of(@logbook, @today)
 
 pub fn forecast_for(bank_id: Int) -> Forecast? { @forecasts.first_where(it => it.id == bank_id) }

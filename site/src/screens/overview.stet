@@ -1,5 +1,6 @@
 // The first screen, which has every bank in the order of their next changes.
 import icons { Icon }
+import ./backup { ExampleNotice }
 import ../app { Frame }
 import ../building
 import ../charts/sparkline { Sparkline }
@@ -11,6 +12,7 @@ view Overview() at "/" in Frame {
   var is_adding = false
 
   <title>"Air Filter Loading Log"</title>
+  <ExampleNotice/>
   <header>
     <hgroup>
       <h1>"Filter banks"</h1>

@@ -1,6 +1,7 @@
 // The prices and limits that every suggestion rests on.
 import editing { Draft }
 import icons { Icon }
+import ./backup { BackupButtons }
 import ../app { Frame }
 import ../building
 import ../forms/form_parts { Field }
@@ -22,6 +23,13 @@ view Setup() at "/setup" in Frame {
       <button on.click={@is_adding_type = true}><Icon name={icons.plus}/>"Add a type"</button>
     </header>
     <TypeTable/>
+  </section>
+  <section>
+    <hgroup>
+      <h2>"Your log"</h2>
+      <p>"It's kept in this browser alone, so download a backup now and then."</p>
+    </hgroup>
+    <BackupButtons/>
   </section>
   if @is_adding_type { <TypeForm on.close={@is_adding_type = false}/> }
 }

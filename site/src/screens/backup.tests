@@ -1,0 +1,54 @@
+import test_tabs { BrowserTab, css, open_tab, role }
+import ../helpers { open_with, steady_logbook }
+
+with test_tabs
+
+fn choose_backup(tab: BrowserTab, text: Str) {
+  tab.add_file("backup.json", "application/json", text.bytes)
+  tab.type(css("[type=file]"), "backup.json")
+}
+
+test "the example gives way to a log of one's own, for good" {
+  tab = open_tab("/")
+  tab.click("Start your own log")
+  tab.click("Replace")
+  tab.reload()
+  expect tab.is_visible("No banks yet") and not tab.is_visible("Start your own log")
+}
+
+test "a backup carries the log to another browser, and leaves no stale round there" {
+  tab = open_with(steady_logbook(), "/setup")
+  tab.click("Download a backup")
+  other = open_tab("/round", browser: "phone")
+  other.click("Fan stopped at AHU-1 final")
+  other.click("Setup")
+  choose_backup(other, tab.downloads()[0].text())
+  other.click("Replace")
+  other.click("Banks")
+  expect other.texts(css(".advice strong")) == ["Change May 10 – May 16"]
+  for button in ["Setup", "Load the example", "Replace", "Round"] { other.click(button) }
+
+  expect other.is_visible("0 of 8 read")
+}
+
+test "a backup with a reading from before any filter is refused" {
+  tab = open_with(steady_logbook(), "/setup")
+  tab.click("Download a backup")
+  choose_backup(tab, tab.downloads()[0].text().replace("2027-02-22", "2026-02-22"))
+  expect tab.is_visible("That file isn't a sound backup, so nothing has changed.")
+}
+
+test "clearing the log says what it removes, and can be called off" {
+  tab = open_with(steady_logbook(), "/setup")
+  tab.click("Clear the log")
+  expect tab.is_visible("That removes 1 bank and 7 readings.")
+  tab.click("Cancel")
+  tab.click("Banks")
+  expect tab.texts(css(".bank h2")) == ["Supply"]
+}
+
+test "a saved log that can't be read isn't passed off as the example" {
+  tab = open_tab("/")
+  tab.store(:unsent, "logbook", "[1, 2")
+  expect tab.has_text(role(:alert), "couldn't be read")
+}
