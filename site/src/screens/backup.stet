@@ -7,6 +7,7 @@ import widgets/dialog
 import widgets/toasts
 import ../building
 import ../rules/example { example_logbook }
+import ../rules/exports { readings_csv }
 import ../rules/logbook { Logbook }
 import ../sheet
 
@@ -20,6 +21,7 @@ pub view BackupButtons() {
     >
       <Icon name={icons.upload}/>"Restore a backup"
     </uploads.FileButton>
+    <button on.click={download_readings()}><Icon name={icons.sheet}/>"Readings as CSV"</button>
     <button
       class="ghost end"
       on.click={replace_with(example_logbook(building.today), "the example")}
@@ -51,6 +53,10 @@ pub view ExampleNotice() {
 
 fn download_backup() {
   Files.download(File([json.encode(building.logbook)], "filter-log-{building.today}.json"))
+}
+
+fn download_readings() {
+  Files.download(File([readings_csv(building.logbook)], "filter-readings-{building.today}.csv"))
 }
 
 action restore(file: File) {

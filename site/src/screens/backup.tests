@@ -52,3 +52,12 @@ test "a saved log that can't be read isn't passed off as the example" {
   tab.store(:unsent, "logbook", "[1, 2")
   expect tab.has_text(role(:alert), "couldn't be read")
 }
+
+test "the CSV has every reading, with its filter and its converted pressure" {
+  tab = open_with(steady_logbook(), "/setup")
+  tab.click("Readings as CSV")
+  text = tab.downloads()[0].text()
+  expect text.lines().size == 8
+  expect text.lines()[2] == "Supply,Bag,2026-12-21,2027-01-04,16.1,1800,64.4,Counted,"
+  expect text.lines()[3] == "Supply,Bag,2026-12-21,2027-01-11,2.0,0,,Fan stopped,"
+}

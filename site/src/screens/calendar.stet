@@ -1,9 +1,12 @@
 // The year's changes, as a picture and month by month.
+import browser
+import icons { Icon }
 import locale
 import ../app { Frame }
 import ../building
 import ../charts/timeline { Timeline }
 import ../rules/calendar { Month, months_ahead }
+import ../rules/exports { changes_ics }
 import ../words
 
 view Calendar() at "/calendar" in Frame {
@@ -18,6 +21,12 @@ view Calendar() at "/calendar" in Frame {
         "for {words.money(@months.sum(it => it.price()))} in filters and labor."
       </p>
     </hgroup>
+    if not building.forecasts.is_empty() {
+      <button class="ghost" on.click={Window.print()}><Icon name={icons.printer}/>"Print"</button>
+      <button on.click={download_events()}>
+        <Icon name={icons.calendar_plus}/>"Download as .ics"
+      </button>
+    }
   </header>
   if building.forecasts.is_empty() {
     <div class="empty"><p>"Add a bank, and its changes show here."</p></div>
@@ -27,6 +36,10 @@ view Calendar() at "/calendar" in Frame {
       for index, month in @months key index { <MonthCard month={month}/> }
     </div>
   }
+}
+
+fn download_events() {
+  Files.download(File([changes_ics(building.forecasts, building.today)], "filter-changes.ics"))
 }
 
 view MonthCard(month: Month) {

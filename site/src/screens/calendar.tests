@@ -42,3 +42,17 @@ test "the timeline marks each change, and the time left until its limit" {
 test "an empty calendar says what to do" {
   expect open_with(Logbook(), "/calendar").is_visible("Add a bank, and its changes show here.")
 }
+
+test "the calendar file has an event for each suggested change" {
+  tab = open_calendar()
+  tab.click("Download as .ics")
+  text = tab.downloads()[0].text()
+  expect text.lines().filter(line => line.contains("DATE") or line.starts_with("SUMMARY")) == [
+    "DTSTART;VALUE=DATE:20270222",
+    "DTEND;VALUE=DATE:20270302",
+    `SUMMARY:Overdue filter change: Attic\, east`,
+    "DTSTART;VALUE=DATE:20270510",
+    "DTEND;VALUE=DATE:20270517",
+    "SUMMARY:Filter change: Supply",
+  ]
+}
