@@ -39,7 +39,7 @@ dialog.roomy { width: min(44rem, 100% - 2rem); max-width: none }
 
 .form-field { display: grid; gap: 0.2rem }
 .form-field .field-error { margin: 0 }
-.pair { display: grid; grid-template-columns: 1fr 1fr; align-items: start; gap: 1rem }
+.pair { display: grid; grid-template-columns: repeat(auto-fit, minmax(10rem, 1fr)); align-items: start; gap: 1rem }
 .pair :is(input, select) { width: 100%; min-width: 0 }
 
 /* Each screen has a style sheet of its own, beside its code. */

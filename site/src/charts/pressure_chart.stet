@@ -16,7 +16,7 @@ pub view ForecastChart(forecast: Forecast) {
   scale = scale_for(loading, max(age, forecast.deadline.age))
   week_start = scale.x(forecast.age_on(forecast.plan.first_day))
   week_end = scale.x(forecast.age_on(forecast.plan.last_day))
-  week_width = max(week_end - week_start, 0.6)
+  week_width = max(week_end - week_start, 1.5)
 
   <ReadingsPlot loading={loading} scale={scale} has_week={true}>
     <rect

@@ -12,7 +12,7 @@ h2 a:hover { text-decoration: underline }
 .bar { display: flex; gap: 2px; height: 0.85rem }
 .bar span { border-radius: 3px; background-color: var(--key); print-color-adjust: exact }
 
-.estimated span, .key-estimated::before {
+.estimated span, .legend .key-estimated::before {
   background: color-mix(in srgb, var(--key) 25%, transparent);
   box-shadow: inset 0 0 0 1px var(--key);
 }

@@ -59,7 +59,7 @@ fn finding(comparison: Comparison) -> Text {
 
 view OfferBar(offer: Offer, dearest: F64) {
   cost = offer.cost
-  place = if offer.is_from_elsewhere { "in other banks" } else { "here" }
+  place = if offer.is_from_elsewhere { "elsewhere" } else { "here" }
 
   <div class="offer">
     <div class="spread">

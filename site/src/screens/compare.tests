@@ -31,7 +31,7 @@ test "a type that a bank hasn't tried is scaled from one that has" {
   expect tab.texts(css(".name")) == ["Bag", "V-bank Fitted", "Bag Fitted", "V-bank"]
   expect tab.texts(css(".cost")) == ["€224", "€548", "€700", "€923"]
   expect tab.texts(css(".parts"))[0] == "€44 + €180"
-  expect tab.texts(css(".evidence"))[0] == "Every 52 weeks, from 1 filter in other banks"
+  expect tab.texts(css(".evidence"))[0] == "Every 52 weeks, from 1 filter elsewhere"
   expect tab.texts(css(".finding"))
     == ["Bag might save €323 a year.", "The fitted type is the cheapest."]
   expect tab.texts(css(".total")) == ["Switching could save €323 a year."]

@@ -65,7 +65,7 @@ view Cell(forecast: Forecast, field: Str) {
         value={entry.pressure}
         on.input={sheet.enter(id, Entry { ..entry, pressure: value })}
       />
-      "Pa"
+      <span>"Pa"</span>
     </span>
     "flow" => <span class="input">
       <input
@@ -75,7 +75,7 @@ view Cell(forecast: Forecast, field: Str) {
         value={entry.flow}
         on.input={sheet.enter(id, Entry { ..entry, flow: value })}
       />
-      "m³/h"
+      <span>"m³/h"</span>
     </span>
     "stopped" => <input
       type="checkbox"
