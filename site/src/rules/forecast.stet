@@ -35,17 +35,22 @@ pub fn forecast_of(logbook: Logbook, id: Int, bank: Bank, today: Date) -> Foreca
   claim time.days_between(result.plan.day, result.plan.last_day) >= 0
   claim last_age <= on_record.weeks * 7
   claim if result.curve is some(known) { plan.stays_under(known, on_record, last_age) }
+  claim if result.loading.curve is not none { result.curve is not none }
 
   // Nobody is told to keep a filter past a day on which its gauge showed the limit.
-  claim every point in result.loading.points {
-    point.reading.pressure.units < on_record.pressure * 10 or last_age <= max(point.age, 0)
+  claim every reading in result.loading.life.readings {
+    if reading.flow > 0
+        and not reading.is_set_aside
+        and reading.pressure.units >= on_record.pressure * 10 {
+      time.days_between(result.plan.last_day, reading.day) >= 0
+    }
   }
 
   current = loading_of(logbook, bank, bank.history.filters.size - 1)
   limits = current.filter_type.limits
   prices = bank.housing.prices(current.filter_type, logbook.tariff)
   (basis, curve) = choose_curve(logbook, bank, current)
-  deadline = plan.deadline(curve, current.points, limits)
+  deadline = plan.deadline(curve, limits, measured: current.age_at_limit())
   costs = curve.map(known => yearly_costs(known, prices, limits.max_age())) else []
   cycle = if curve is some(known) { best_cycle(known, limits, prices) } else { none }
   suggested = plan.suggest(current.life.filter.fitted, deadline.age, costs, today)
@@ -73,8 +78,6 @@ pub fn forecasts_of(logbook: Logbook, today: Date) -> List<Forecast> {
 // A young filter is expected to clog as the last of its type did here, unless its own few readings
 // would reach the limit sooner.
 fn choose_curve(logbook: Logbook, bank: Bank, current: Loading) -> (Basis, Curve?) {
-  claim if current.curve is not none { result.1 is not none }
-
   if current.settled_curve() is some(settled) { return (:settled, settled) }
   limits = current.filter_type.limits
   match (current.curve, last_settled_curve(logbook, bank, current.life.filter.type_id)) {
@@ -95,7 +98,7 @@ fn last_settled_curve(logbook: Logbook, bank: Bank, type_id: Int) -> Curve? {
   none
 }
 
-fn longest_life(curve: Curve, limits: Limits) -> Size { plan.deadline(curve, [], limits).age }
+fn longest_life(curve: Curve, limits: Limits) -> Size { plan.deadline(curve, limits).age }
 
 const shortest_cycle = 7
 

@@ -34,6 +34,13 @@ test "a change grows more urgent as its week and its deadline come" {
   expect forecast_on(logbook_with(steady()), number).urgency(day(number)) == urgency
 }
 
+test "a reading at the limit is a deadline, whether converted, at a high flow or nearly blocked" {
+  taken =
+    each(reading(30, 62.5, flow: 1800), reading(30, 250, flow: 7200), reading(30, 250, flow: 300))
+  found = forecast_on(logbook_with([reading(40, 260, flow: 300), taken]), 45)
+  expect found.deadline == Deadline { age: 30, bound: :measured_limit }
+}
+
 test "a new filter borrows the last curve of its type, until its own is worse" {
   var logbook = logbook_with(steady())
   change_on(edit logbook, 100)

@@ -1,9 +1,10 @@
 // How each filter of a bank has clogged, going by its own readings.
+import time
 import ./curve { Curve, days_spanned, fit }
 import ./history { Life }
 import ./logbook { Bank, Logbook }
 import ./plant { FilterType }
-import ./readings { Correction, Point }
+import ./readings { Correction, Point, Reading }
 
 pub data Loading {
   life: Life,
@@ -44,4 +45,19 @@ pub const settled_weeks = 4
 pub fn Loading.settled_curve(self) -> Curve? {
   if @points.size < settled_points or days_spanned(@points) < settled_weeks * 7 { return none }
   @curve
+}
+
+// The gauge counts as well as the converted pressure. It shows more above the common flow, and a
+// blocked filter may let too little air through for its reading to be converted.
+pub fn Loading.is_at_limit(self, reading: Reading) -> Bool {
+  if reading.flow == 0 or reading.is_set_aside { return false }
+  limit = @filter_type.limits.pressure
+  if reading.pressure.units >= limit * 10 { return true }
+  @correction.apply(reading) is some(pressure) and pressure >= F64(limit)
+}
+
+// Returns the age at which a reading first reached the limit.
+pub fn Loading.age_at_limit(self) -> Size? {
+  first = try @life.readings.filter(it => @is_at_limit(it)).min_by(it => it.day.day_number())
+  time.days_between(@life.filter.fitted, first.day)
 }

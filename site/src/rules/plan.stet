@@ -2,7 +2,7 @@
 import time { Date }
 import ./costs { YearlyCost, cheapest_age }
 import ./curve { Curve }
-import ./readings { Day, Point }
+import ./readings { Day }
 
 pub type MaxPressure = Int where 1 <= it <= 5000, "Enter a pressure from 1 to 5000 Pa."
 pub type MaxWeeks = Int where 1 <= it <= 780, "Enter from 1 to 780 weeks."
@@ -21,21 +21,18 @@ pub spec fn stays_under(curve: Curve, limits: Limits, last_age: Int) -> Bool {
   every age in 1..=last_age { curve.at(age) <= F64(limits.pressure) }
 }
 
-// A reading at the limit ends a filter's life, even if the curve smooths it away.
-pub fn deadline(curve: Curve?, points: [Point], limits: Limits) -> Deadline {
+// `measured` is the age at which a reading reached the limit. That ends a filter's life, even if
+// the curve smooths it away.
+pub fn deadline(curve: Curve?, limits: Limits, measured: Size? = none) -> Deadline {
   claim result.age <= limits.weeks * 7
   claim if curve is some(known) { stays_under(known, limits, result.age) }
-  claim every point in points {
-    if reaches_limit(point, limits) { result.age <= max(point.age, 0) }
-  }
+  claim if measured is some(age) { result.age <= age }
 
   // It's no earlier than it has to be.
   claim match result.bound {
     :max_age => result.age == limits.weeks * 7
     :projected_limit => curve is some(known) and not stays_under(known, limits, result.age + 1)
-    :measured_limit => any point in points {
-      reaches_limit(point, limits) and point.age <= result.age
-    }
+    :measured_limit => measured == result.age
   }
 
   var found = Deadline { age: limits.max_age(), bound: :max_age }
@@ -43,12 +40,7 @@ pub fn deadline(curve: Curve?, points: [Point], limits: Limits) -> Deadline {
     found = Deadline { age, bound: :projected_limit }
   }
 
-  for point in points {
-    if reaches_limit(point, limits) and point.age <= found.age {
-      found = Deadline { age: max(point.age, 0), bound: :measured_limit }
-    }
-  }
-
+  if measured is some(age) and age <= found.age { found = Deadline { age, bound: :measured_limit } }
   found
 }
 
@@ -59,11 +51,6 @@ fn last_age_under_limit(curve: Curve, limits: Limits) -> Size? {
   }
 
   none
-}
-
-// Above the common flow, the gauge shows more than the converted pressure, and the filter bears it.
-pub fn reaches_limit(point: Point, limits: Limits) -> Bool {
-  point.pressure >= F64(limits.pressure) or point.reading.pressure.units >= limits.pressure * 10
 }
 
 // The change is suggested for `day`, and may be made from `first_day` to `last_day`. That's the

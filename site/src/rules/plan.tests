@@ -1,5 +1,5 @@
 import ./costs { Prices, yearly_costs }
-import ./fixtures { day, reading }
+import ./fixtures { day }
 
 // This is cheapest at 100 days, which is a Wednesday for a filter that's fitted on day 0.
 const straight = Curve { pressure: 50.0, slope: 1.0 }
@@ -9,21 +9,12 @@ fn straight_costs() -> List<YearlyCost> {
 }
 
 test "the deadline is the earlier of the projected limit and the maximum age" {
-  expect deadline(straight, [], Limits { pressure: 200, weeks: 52 })
+  expect deadline(straight, Limits { pressure: 200, weeks: 52 })
     == Deadline { age: 150, bound: :projected_limit }
-  expect deadline(straight, [], Limits { pressure: 200, weeks: 20 })
+  expect deadline(straight, Limits { pressure: 200, weeks: 20 })
     == Deadline { age: 140, bound: :max_age }
-  expect deadline(none, [], Limits { pressure: 200, weeks: 52 }).age == 364
-  expect deadline(straight, [], Limits { pressure: 40, weeks: 52 }).age == 0
-}
-
-test "a reading at the limit is a deadline, whether on the gauge or once it's converted" {
-  point = each(
-    Point { age: 30, pressure: 200.0, reading: reading(30, 100) },
-    Point { age: 30, pressure: 100.0, reading: reading(30, 200) },
-  )
-  expect deadline(straight, [point], Limits { pressure: 200, weeks: 52 })
-    == Deadline { age: 30, bound: :measured_limit }
+  expect deadline(none, Limits { pressure: 200, weeks: 52 }).age == 364
+  expect deadline(straight, Limits { pressure: 40, weeks: 52 }).age == 0
 }
 
 test "the suggestion is the week of the cheapest day" {

@@ -1,7 +1,6 @@
 // Checks what an engineer types on a round, while they're still standing at the gauge.
 import ./forecast { Forecast }
-import ./plan { reaches_limit }
-import ./readings { Day, Flow, Pascals, Point, Reading, Standing, Tenths }
+import ./readings { Day, Flow, Pascals, Reading, Standing, Tenths }
 
 // One bank's line on the sheet, as it's typed.
 pub data Entry { pressure: Text = "", flow: Text = "", is_stopped: Bool = false }
@@ -48,7 +47,7 @@ pub table Remark | label: Str             | tone: Literal {
   at_limit       | "At the limit"         | "danger"
 }
 
-pub type Verdict = earlier_filter | left_out(Standing) | converted(F64, Remark)
+pub type Verdict = earlier_filter | blocked | left_out(Standing) | converted(F64, Remark)
 
 // A reading that's further than this from the curve may be a slip, or else a wet or torn filter.
 const tolerance = 0.2
@@ -56,14 +55,17 @@ const tolerance = 0.2
 pub fn judge(reading: Reading, forecast: Forecast) -> Verdict {
   age = forecast.age_on(reading.day)
   if age < 0 { return :earlier_filter }
-  correction = forecast.loading.correction
-  pressure = correction.apply(reading) else return :left_out(correction.standing(reading))
-  :converted(pressure, remark_on(Point { age, pressure, reading }, forecast))
+  loading = forecast.loading
+  match (loading.correction.apply(reading), loading.is_at_limit(reading)) {
+    (none, true) => :blocked
+    (none, false) => :left_out(loading.correction.standing(reading))
+    (some(pressure), true) => :converted(pressure, :at_limit)
+    (some(pressure), false) => :converted(pressure, compare(pressure, forecast.curve?.at(age)))
+  }
 }
 
-fn remark_on(point: Point, forecast: Forecast) -> Remark {
-  if reaches_limit(point, forecast.loading.filter_type.limits) { return :at_limit }
-  curve = forecast.curve else return :noted
-  error = point.pressure / curve.at(point.age) - 1.0
+fn compare(pressure: F64, projected: F64?) -> Remark {
+  expected = projected else return :noted
+  error = pressure / expected - 1.0
   if error > tolerance { :high } else if error < -tolerance { :low } else { :as_expected }
 }

@@ -98,6 +98,7 @@ view Check(forecast: Forecast) {
     :invalid(problem) => <span class="warning">{problem.message}</span>
     :ready(reading) => match judge(reading, forecast) {
       :earlier_filter => "Goes to an earlier filter"
+      :blocked => <span class="badge danger">"At the limit, with little air"</span>
       :left_out(standing) => "{standing.label}, so not in the curve"
       :converted(pressure, remark) => {
         <strong>"{words.pascals(pressure)} "</strong>

@@ -31,6 +31,7 @@ test "each line is converted and compared with the curve as it's typed" {
     ("90", "3600", "90 Pa Lower than expected"),
     ("62.5", "1800", "250 Pa At the limit"),
     ("3", "500", "Fan too slow, so not in the curve"),
+    ("300", "500", "At the limit, with little air"),
     ("1,200", "3600", "Needs a pressure, such as 85.5"),
     ("120", "3.600", "Needs an airflow, such as 12000"),
   ] {
