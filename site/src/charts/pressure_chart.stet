@@ -29,9 +29,9 @@ pub view ForecastChart(forecast: Forecast) {
     if max_age <= scale.last_age {
       <Upright class="max-age" x={scale.x(max_age)} label="Maximum age" is_label_low={true}/>
     }
-    if forecast.curve is some(curve) {
+    if forecast.trend is some(trend) and forecast.curve is some(curve) {
       last_read = loading.points.last()?.age else 0
-      <Trace class="curve" points={scale.line(0, last_read, it => curve.at(it))}/>
+      <Trace class="curve" points={scale.line(0, last_read, it => trend.at(it))}/>
       <Trace
         class="curve ahead"
         points={scale.line(last_read, scale.last_age, it => curve.at(it))}

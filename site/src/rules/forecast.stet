@@ -18,7 +18,8 @@ pub data Forecast {
   bank: Bank,
   loading: Loading,
   basis: Basis,
-  curve: Curve?,
+  trend: Curve?,
+  curve: Curve?,  // This is the trend, unless the latest reading has lifted it.
   deadline: Deadline,
   prices: Prices,
   costs: List<YearlyCost>,  // This has one for each age, and is empty if there's no curve.
@@ -49,7 +50,8 @@ pub fn forecast_of(logbook: Logbook, id: Int, bank: Bank, today: Date) -> Foreca
   current = loading_of(logbook, bank, bank.history.filters.size - 1)
   limits = current.filter_type.limits
   prices = bank.housing.prices(current.filter_type, logbook.tariff)
-  (basis, curve) = choose_curve(logbook, bank, current)
+  (basis, trend) = choose_trend(logbook, bank, current)
+  curve = trend.map(known => lifted(known, current))
   deadline = plan.deadline(curve, limits, measured: current.age_at_limit())
   costs = curve.map(known => yearly_costs(known, prices, limits.max_age())) else []
   cycle = if curve is some(known) { best_cycle(known, limits, prices) } else { none }
@@ -59,6 +61,7 @@ pub fn forecast_of(logbook: Logbook, id: Int, bank: Bank, today: Date) -> Foreca
     bank,
     loading: current,
     basis,
+    trend,
     curve,
     deadline,
     prices,
@@ -77,7 +80,7 @@ pub fn forecasts_of(logbook: Logbook, today: Date) -> List<Forecast> {
 
 // A young filter is expected to clog as the last of its type did here, unless its own few readings
 // would reach the limit sooner.
-fn choose_curve(logbook: Logbook, bank: Bank, current: Loading) -> (Basis, Curve?) {
+fn choose_trend(logbook: Logbook, bank: Bank, current: Loading) -> (Basis, Curve?) {
   if current.settled_curve() is some(settled) { return (:settled, settled) }
   limits = current.filter_type.limits
   match (current.curve, last_settled_curve(logbook, bank, current.life.filter.type_id)) {
@@ -87,6 +90,17 @@ fn choose_curve(logbook: Logbook, bank: Bank, current: Loading) -> (Basis, Curve
       (:early, own)
     (_, some(last)) => (:borrowed, last)
   }
+}
+
+// A reading that's off the curve by more than this share is more than the gauge's noise.
+pub const tolerance = 0.15
+
+// A fit smooths away a sudden rise, as from building dust. If the latest reading shows one, the
+// forecast goes on from that reading.
+fn lifted(trend: Curve, current: Loading) -> Curve {
+  latest = current.points.last() else return trend
+  height = latest.pressure / max(trend.at(latest.age), 1.0)
+  if height > 1.0 + tolerance { trend.scaled(height, 1.0) } else { trend }
 }
 
 fn last_settled_curve(logbook: Logbook, bank: Bank, type_id: Int) -> Curve? {

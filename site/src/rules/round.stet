@@ -1,5 +1,5 @@
 // Checks what an engineer types on a round, while they're still standing at the gauge.
-import ./forecast { Forecast }
+import ./forecast { Forecast, tolerance }
 import ./readings { Day, Flow, Pascals, Reading, Standing, Tenths }
 
 // One bank's line on the sheet, as it's typed.
@@ -48,9 +48,6 @@ pub table Remark | label: Str             | tone: Literal {
 }
 
 pub type Verdict = earlier_filter | blocked | left_out(Standing) | converted(F64, Remark)
-
-// A reading that's further than this from the curve may be a slip, or else a wet or torn filter.
-const tolerance = 0.2
 
 pub fn judge(reading: Reading, forecast: Forecast) -> Verdict {
   age = forecast.age_on(reading.day)

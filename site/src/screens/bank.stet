@@ -86,7 +86,8 @@ view Verdict(forecast: Forecast) {
 }
 
 fn cost_sentence(forecast: Forecast) -> Str {
-  if forecast.curve is none or forecast.plan.deadline <= building.today { return "" }
+  if forecast.plan.deadline <= building.today { return "" }
+  if forecast.curve is none { return "With no curve yet, this goes by age alone. " }
   if not forecast.is_economic() { return "Changing it any sooner wouldn't save money. " }
   if forecast.plan.day == building.today {
     return "The extra fan electricity already outweighs the price of a change. "
@@ -136,6 +137,10 @@ view Figures(forecast: Forecast) {
 }
 
 fn basis_of(forecast: Forecast) -> Text {
+  if forecast.curve != forecast.trend {
+    return "The latest reading is well above the curve, so the forecast goes on from there."
+  }
+
   enough = "{settled_points} readings over {settled_weeks} weeks"
   match forecast.basis {
     :settled => fit_of(forecast.loading)

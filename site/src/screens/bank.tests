@@ -34,6 +34,14 @@ test "a reading at the limit calls for a change at once" {
     == ["Change now", "A reading reached the pressure limit on Feb 28."]
 }
 
+test "a sudden rise isn't smoothed away" {
+  var logbook = steady_logbook()
+  add_readings(edit logbook, List.filled(8, reading(420, 120.4)) + [reading(420, 240)])
+  tab = open_with(logbook, "/banks/2")
+  expect tab.texts(css(".stats dt + dd"))[0] == "240 Pa" and tab.is_visible("This week")
+  expect tab.has_text(css(".basis"), "well above the curve")
+}
+
 test "a borrowed curve is said to be one" {
   var logbook = steady_logbook()
   change_on(edit logbook, 419)
