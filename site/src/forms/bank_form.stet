@@ -1,4 +1,6 @@
+import calls { Edit }
 import editing { Draft }
+import form_state
 import router
 import widgets/dialog
 import ./change_form { FilterFields }
@@ -51,7 +53,8 @@ pub view EditBankForm(id: Int, saved: Housing, on.close) {
   var draft = Draft.of(saved)
   var refusal: Refusal? = none
 
-  fn save(bank_id: Int, housing: Housing) {
+  fn save(bank_id: Int, edited: Edit<Housing>) {
+    housing = form_state.typed(edited)
     building.change("Bank saved", logbook => logbook.edit_housing(bank_id, trimmed(housing)))
     on.close()
   }

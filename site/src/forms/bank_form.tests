@@ -1,4 +1,4 @@
-import test_tabs { css }
+import test_tabs { css, open_tab }
 import ../helpers { cells, open_with, save_form, steady_logbook }
 import ../rules/logbook { Logbook }
 
@@ -43,4 +43,16 @@ test "deleting a bank asks first, and can be undone" {
   expect tab.is_visible("No banks yet")
   tab.click("Undo")
   expect tab.is_visible("Change May 10 – May 16")
+}
+
+test "a form that's open stops once for another tab's edit, and then keeps both" {
+  tab = open_with(steady_logbook(), "/banks/2")
+  other = open_tab("/banks/2")
+  tab.click("Edit bank")
+  tab.type("Serves", "Stores")
+  other.click("Edit bank")
+  save_form(other, [("Filter cells", "3")])
+  tab.click("Save")
+  tab.click("Save")
+  expect other.is_visible("Stores · 3 × Bag, fitted Dec 21, 2026")
 }

@@ -7,6 +7,7 @@ import ../rules/refusal { Refusal }
 
 // Logs that a bank has had a new filter, or corrects a change that's `saved`.
 pub view ChangeForm(bank_id: Int, bank: Bank, saved: Filter? = none, on.close) {
+  // allow(unchecked-edit): The history refuses to correct what another tab has since changed.
   var draft = Draft.of(saved else Filter { ..bank.history.current(), fitted: building.today })
   var is_after_readings = true
   var refusal: Refusal? = none

@@ -7,6 +7,7 @@ import ../rules/refusal { Refusal }
 
 // Adds a reading to a bank, or corrects one that's `saved`.
 pub view ReadingForm(bank_id: Int, bank: Bank, saved: Reading? = none, on.close) {
+  // allow(unchecked-edit): The history refuses to correct what another tab has since changed.
   var draft = Draft.of(saved).preset((edit new) => if saved is none { new.day.set(building.today) })
   var refusal: Refusal? = none
 

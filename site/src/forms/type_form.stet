@@ -1,4 +1,6 @@
+import calls { Edit }
 import editing { Draft }
+import form_state
 import ./form_parts { DeleteButton, Field, FormDialog, FormEnd }
 import ../building
 import ../rules/plant { FilterType, Grade }
@@ -14,6 +16,9 @@ pub view TypeForm(id: Int? = none, on.close) {
     save_type(id, FilterType { ..entered, name: entered.name.trim() })
     on.close()
   }
+
+  // Taking an Edit makes the form stop once if another tab has changed the type meanwhile.
+  fn save_edit(edited: Edit<FilterType>) { save(form_state.typed(edited)) }
 
   fn delete(known: Int) {
     building.change("Filter type deleted", logbook => logbook.remove_type(known))
@@ -34,7 +39,7 @@ pub view TypeForm(id: Int? = none, on.close) {
     <form
       edits={edit @draft}
       key={id else 0}
-      on.submit={save(form) catch Refusal(why) { @refusal = why }}
+      on.submit={(if id is none { save(form) } else { save_edit(form) }) catch Refusal(why) { @refusal = why }}
     >
       <Field label="Name"><input value={edit @draft.name}/></Field>
       <div class="pair">

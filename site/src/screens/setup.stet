@@ -1,5 +1,7 @@
 // The prices and limits that every suggestion rests on.
+import calls { Edit }
 import editing { Draft }
+import form_state
 import icons { Icon }
 import ./backup { BackupButtons }
 import ../app { Frame }
@@ -37,7 +39,8 @@ view Setup() at "/setup" in Frame {
 view TariffForm() {
   var draft = Draft.of(building.logbook.tariff)
 
-  fn save(tariff: Tariff) {
+  fn save(edited: Edit<Tariff>) {
+    tariff = form_state.typed(edited)
     building.change("Price saved", logbook => logbook.tariff = tariff)
   }
 
