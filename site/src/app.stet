@@ -5,6 +5,7 @@ import router
 import widgets/dialog
 import widgets/toasts
 import widgets/tooltips
+import ./screens/backup { StorageTrouble }
 import ./screens/bank
 import ./screens/calendar
 import ./screens/compare
@@ -26,7 +27,10 @@ pub view Frame(children: view()) {
         <NavLink section="setup" href="/setup"><Icon name={icons.settings}/>"Setup"</NavLink>
       </nav>
     </header>
-    <main class="flow">children()</main>
+    <main class="flow">
+      <StorageTrouble/>
+      children()
+    </main>
     <dialog.ConfirmDialog/>
     <toasts.ToastList/>
     <tooltips.Tooltips/>

@@ -11,10 +11,11 @@ import ./rules/refusal { Refusal }
 
 pub var today = local_today()
 
-live saved = storage.slot("logbook", example_logbook(@today), area: :unsent)
+live saved = storage.slot("logbook", example_logbook(@today), area: :unsent, shows_notice: false)
 
 pub live logbook = @saved.value
 pub live is_unreadable = @saved.is_unreadable
+pub live has_save_failed = @saved.has_failed
 pub live forecasts = forecasts_of(@logbook, @today)
 
 pub fn forecast_for(bank_id: Int) -> Forecast? { @forecasts.first_where(it => it.id == bank_id) }
@@ -63,6 +64,7 @@ pub fn save(make_change: pure fn(edit Logbook) fails Refusal) -> Step {
 // Returns whether the step was undone. Undo only goes back from the logbook that the step left, so
 // it never erases later work, such as another tab's.
 pub fn offer_undo(announcement: Str, step: Step) -> Bool {
+  if @has_save_failed { return false }
   if not await toasts.show_with_button(announcement, "Undo") { return false }
   is_undone = @saved.change(newest => {
     if newest != step.after { return false }

@@ -34,14 +34,25 @@ pub view BackupButtons() {
   </div>
 }
 
-pub view ExampleNotice() {
-  if building.is_unreadable {
+pub view StorageTrouble() {
+  if building.has_save_failed {
+    <p class="alert danger" role="alert">
+      <span>
+        "This browser couldn't save your latest changes, so they'll go when the tab is closed."
+      </span>
+      <button class="link" on.click={download_backup()}>"Download them"</button>
+    </p>
+  } else if building.is_unreadable {
     <p class="alert danger" role="alert">
       <span>
         "The log in this browser couldn't be read, so this is the example. Restore a backup under Setup."
       </span>
     </p>
-  } else if building.logbook.is_example {
+  }
+}
+
+pub view ExampleNotice() {
+  if building.logbook.is_example {
     <div class="example row">
       "This is a made-up laboratory. Try anything you like with it."
       <button class="link end" on.click={replace_with(Logbook(), "an empty one")}>

@@ -1,5 +1,5 @@
 import test_tabs { BrowserTab, css, open_tab, role }
-import ../helpers { open_with, steady_logbook }
+import ../helpers { open_with, save_form, steady_logbook }
 
 with test_tabs
 
@@ -60,4 +60,17 @@ test "the CSV has every reading, with its filter and its converted pressure" {
   expect text.lines().size == 8
   expect text.lines()[2] == "Supply,Bag,2026-12-21,2027-01-04,16.1,1800,64.4,Counted,"
   expect text.lines()[3] == "Supply,Bag,2026-12-21,2027-01-11,2.0,0,,Fan stopped,"
+}
+
+test "a reading that the browser couldn't keep isn't called saved, and can be downloaded" {
+  tab = open_with(steady_logbook(), "/banks/2")
+  is_full = each(false, true)
+  tab.set_storage_full(is_full)
+  tab.click("Add a reading")
+  save_form(tab, [("Pressure drop (Pa)", "123.4"), ("Airflow (m³/h)", "3600")])
+  expect tab.is_visible("Reading saved") != is_full
+  if is_full {
+    tab.click("Download them")
+    expect tab.downloads()[0].text().contains("123.4")
+  }
 }
