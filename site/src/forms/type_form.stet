@@ -39,7 +39,9 @@ pub view TypeForm(id: Int? = none, on.close) {
     <form
       edits={edit @draft}
       key={id else 0}
-      on.submit={(if id is none { save(form) } else { save_edit(form) }) catch Refusal(why) { @refusal = why }}
+      on.submit={(if id is none { save(form) } else { save_edit(form) }) catch Refusal(why) {
+        @refusal = why
+      }}
     >
       <Field label="Name"><input value={edit @draft.name}/></Field>
       <div class="pair">

@@ -36,6 +36,9 @@ pub fn forecast_of(logbook: Logbook, id: Int, bank: Bank, today: Date) -> Foreca
   claim time.days_between(result.plan.day, result.plan.last_day) >= 0
   claim last_age <= on_record.weeks * 7
   claim if result.curve is some(known) { plan.stays_under(known, on_record, last_age) }
+
+  // That's for the filter in service, and a curve that has been fitted to it is never just dropped.
+  claim result.loading.life == bank.history.life(bank.history.filters.size - 1)
   claim if result.loading.curve is not none { result.curve is not none }
 
   // Nobody is told to keep a filter past a day on which its gauge showed the limit.
