@@ -2,6 +2,7 @@
 import calls { CallError }
 import icons { Icon }
 import router
+import site
 import widgets/dialog
 import widgets/toasts
 import widgets/tooltips
@@ -12,6 +13,9 @@ import ./screens/compare
 import ./screens/overview
 import ./screens/round
 import ./screens/setup
+
+// Plant rooms seldom have a signal.
+const config = site.Config { offline: site.Offline { files: ["icon.svg"] } }
 
 pub view Frame(children: view()) {
   <div class="shell">
