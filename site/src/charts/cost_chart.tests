@@ -22,3 +22,8 @@ test "each line ends at its own cost for the longest life" {
     expect tab.attribute(css(line), "points")?.ends_with(end) == true
   }
 }
+
+test "the best life is marked at 141 of the 199 days" {
+  tab = open_with(steady_logbook(), "/banks/2")
+  expect tab.attribute(css("text", text: "Best"), "x") == "70.85%"
+}

@@ -56,3 +56,15 @@ test "a form that's open stops once for another tab's edit, and then keeps both"
   tab.click("Save")
   expect other.is_visible("Stores · 3 × Bag, fitted Dec 21, 2026")
 }
+
+// Half the hours at a quarter of the efficiency double the electricity, and a change doubles too.
+test "a bank's hours, efficiency and labor all go into its cost" {
+  tab = open_with(steady_logbook(), "/banks/2")
+  tab.click("Edit bank")
+  save_form(tab, [
+    ("Running hours a week", "84"),
+    ("Fan efficiency (%)", "15"),
+    ("Labor and disposal for a change (EUR)", "120"),
+  ])
+  expect tab.is_visible("€1,400")
+}

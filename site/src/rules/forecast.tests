@@ -51,6 +51,21 @@ test "a new filter borrows the last curve of its type, until its own is worse" {
   expect forecast_on(logbook, 114).basis == :early
 }
 
+test "of two earlier curves, it's the later that's borrowed" {
+  var logbook = logbook_with(steady() + [101, 110, 120, 130].map(number => reading(number, 70)))
+  for number in [100, 200] { change_on(edit logbook, number) }
+
+  expect forecast_on(logbook, 200).plan.day == day(564)
+}
+
+test "a curve is settled by four readings over four weeks" {
+  for (days, basis) in [([0, 9, 18, 28], Basis.settled), ([0, 9, 18, 27], :early)] {
+    expect forecast_on(logbook_with(days.map(number => reading(number, 70))), 30).basis == basis
+  }
+
+  expect forecast_on(logbook_with(steady()[..3]), 30).basis == :early
+}
+
 test "a filter of another type borrows nothing, and is planned by its age" {
   var logbook = logbook_with(steady())
   other = logbook.add_type(FilterType { ..bag, name: "V-bank" })

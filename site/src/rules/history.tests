@@ -33,6 +33,8 @@ test "a reading of the new filter can be logged before its change is" {
   var history = read_on([0, 10])
   history.fit(filter_on(10), is_after_readings: false)
   expect counts(history) == [1, 1]
+  history.correct_filter(filter_on(10), Filter { fitted: day(10), type_id: 2 })
+  expect counts(history) == [1, 1]
 }
 
 test "readings follow a change that's moved or taken back" {

@@ -1,6 +1,7 @@
 import test_tabs { css }
 import ../helpers { open_with, steady_logbook }
-import ../rules/fixtures { add_readings, change_on, reading }
+import ../rules/fixtures { add_readings, bag, change_on, reading }
+import ../rules/plant { FilterType }
 
 with test_tabs
 
@@ -24,6 +25,16 @@ test "the chart has each reading as it was read and as it's converted, and the s
   expect tab.attribute(css(".today line"), "x1") == "33.65%"
   expect tab.attribute(css("rect.week"), "x") == "67.31%"
   expect tab.attribute(css(".ahead"), "points")?.ends_with(" 100,7.71") == true
+}
+
+// This chart begins on February 28 and is 382 days wide, so June 1 is 93 days along.
+test "the chart marks the months and the maximum age" {
+  var logbook = steady_logbook()
+  type_id = logbook.add_type(FilterType { ..bag, name: "V-bank" })
+  change_on(edit logbook, 419, type_id: type_id)
+  tab = open_with(logbook, "/banks/2")
+  expect tab.attribute(css(".max-age line"), "x1") == "95.29%"
+  expect tab.attribute(css(".tick", text: "Jun ’27"), "x") == "24.35%"
 }
 
 test "a reading at the limit calls for a change at once" {

@@ -60,3 +60,15 @@ test "a bank's own filters count before another's" {
   add_readings(edit logbook, level_readings(60))
   expect open_with(logbook, "/compare").is_visible("V-bank would save €289 a year.")
 }
+
+// Four bags at 100 Pa cost 465.27 each, and the present one 700.15. The oldest was at 200 Pa.
+test "only the five latest filters count" {
+  var logbook = steady_logbook()
+  for start in [0, 50, 100, 150, 200] {
+    change_on(edit logbook, start)
+    pressure: Pascals = if start == 0 { 200 } else { 100 }
+    add_readings(edit logbook, [0, 10, 20, 30].map(age => reading(start + age, pressure)))
+  }
+
+  expect open_with(logbook, "/compare").texts(css(".cost")) == ["€512"]
+}

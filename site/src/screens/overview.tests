@@ -49,6 +49,7 @@ test "a tab that's left open overnight shows what has become overdue" {
   expect tab.is_visible("0 overdue")
   wait(16h)
   expect tab.is_visible("1 overdue") and tab.is_visible("Change now")
+  expect tab.texts(css(".stats dt + dd"))[0] == "1"
 }
 
 test "an empty log says what a bank is" {
