@@ -4,7 +4,7 @@ import ./curve { Curve, days_spanned, fit }
 import ./history { Life }
 import ./logbook { Bank, Logbook }
 import ./plant { FilterType }
-import ./readings { Correction, Point, Reading }
+import ./readings { Correction, Point, Reading, drop_share }
 
 pub data Loading {
   life: Life,
@@ -25,6 +25,12 @@ pub fn loading_of(logbook: Logbook, bank: Bank, index: Size) -> Loading {
   claim every point in result.points { point.reading.flow > 0 }
   claim result.points.map(point => point.reading)
     == bank.history.life(index).readings.filter(it => result.correction.standing(it) == :counted)
+
+  // No curve is fitted to a pressure that's far below both of the two before it.
+  claim every at in 2..result.points.size {
+    not (result.points[at].pressure < drop_share * result.points[at - 1].pressure
+      and result.points[at].pressure < drop_share * result.points[at - 2].pressure)
+  }
 
   life = bank.history.life(index)
   filter_type = logbook.type_of(life.filter)

@@ -41,6 +41,9 @@ pub data Correction { common_flow: CommonFlow, exponent: Exponent }
 // Below a fifth of the common flow, converting would multiply the gauge's error by up to 25.
 const slowest_share = 5
 
+// This is three quarters, less a hair so that rounding can't put exactly three quarters under it.
+pub const drop_share = 0.75 - 1e-12
+
 pub fn Correction.standing(self, reading: Reading) -> Standing {
   claim (result == :fan_stopped) == (reading.flow == 0)
 
