@@ -1,7 +1,7 @@
 // A sudden drop, as each screen shows it.
 import test_tabs { BrowserTab, css }
-import ./helpers { open_with }
-import ./rules/fixtures { add_readings, day, reading }
+import ./helpers { cells, open_with, save_form }
+import ./rules/fixtures { add_readings, change_on, day, reading }
 import ./rules/history { Filter }
 import ./rules/logbook { Logbook }
 import ./rules/plan { Limits }
@@ -50,10 +50,33 @@ test "eighteen good readings leave the filter six weeks" {
   expect figures(open_with(cleanroom([]), "/")) == as_before
 }
 
-test "43.5 Pa for 435 doesn't put the change off" {
-  tab = open_with(cleanroom([at_full_flow(420, 43.5)]), "/")
+// Returns what the round's line says.
+fn type_line(tab: BrowserTab, pressure: Str, flow: Str = "5400") -> Text {
+  tab.type("Pressure drop at Cleanroom", pressure)
+  tab.type("Airflow at Cleanroom", flow)
+  cells(tab, 5, table: "Round")[0]
+}
+
+test "43.5 Pa for 435 doesn't put the change off, and counts once it's corrected" {
+  tab = open_with(cleanroom([]), "/round")
+  expect type_line(tab, "43.5") == "Sudden drop"
+  tab.click("Save the round")
   expect figures(tab) == as_before
   expect tab.has_text(css(".basis"), "Fitted to 18 of 19 readings")
+  expect cells(tab, 4)[..2] == ["Sudden drop", "425 Pa"]
+  expect cells(tab, 5, table: "Filters") == ["425 Pa"]
+  expect tab.count(css(".converted")) == 18
+  expect tab.attribute(css(".left-out"), "data-tip") == "Mar 1: 43.5 Pa at 5,400 m³/h. Sudden drop"
+
+  tab.click("Setup")
+  tab.click("Readings as CSV")
+  expect tab.downloads()[0].text().lines()[19]
+    == "Cleanroom,HEPA,2025-10-13,2027-03-01,43.5,5400,,Sudden drop,"
+
+  tab.visit("/banks/2")
+  tab.click("Edit the reading of Mar 1")
+  save_form(tab, [("Pressure drop (Pa)", "435")])
+  expect cells(tab, 4)[0] == "435 Pa" and tab.has_text(css(".basis"), "Fitted to 19 of 19 readings")
 }
 
 test "34.5 Pa for 345 in the middle of a life changes no figure" {
@@ -66,4 +89,65 @@ test "34.5 Pa for 345 in the middle of a life changes no figure" {
   costs = tab.texts(css(".cost"))
   expect figures(tab) == as_before
   expect costs == ["€3,283"]
+  expect cells(tab, 4)[7..] == ["355 Pa", "Sudden drop", "335 Pa"]
+}
+
+test "311.2 Pa is under three quarters of 415 and of 425" {
+  tab = open_with(cleanroom([at_full_flow(420, 311.2)]), "/")
+  expect figures(tab) == as_before and cells(tab, 4)[0] == "Sudden drop"
+}
+
+test "311.3 Pa isn't under three quarters of 415, so it counts" {
+  tab = open_with(cleanroom([at_full_flow(420, 311.3)]), "/")
+  expect figures(tab)[..2] == ["Change May 31", "416 Pa"] and cells(tab, 4)[0] == "311 Pa"
+}
+
+test "the readings since a change that nobody logged count once it's logged" {
+  added = [at_full_flow(406, 255), at_full_flow(413, 257), at_full_flow(420, 260)]
+  tab = open_with(cleanroom(added), "/")
+  expect figures(tab) == as_before
+  expect cells(tab, 4)[..4] == ["Sudden drop", "Sudden drop", "Sudden drop", "425 Pa"]
+  tab.click("Log a change")
+  save_form(tab, [("Fitted on", "2027-02-10")])
+  expect cells(tab, 4)[..4] == ["260 Pa", "257 Pa", "255 Pa", "425 Pa"]
+  expect figures(tab)[1] == "260 Pa"
+}
+
+test "readings with the fan stopped neither hide a sudden drop nor are one" {
+  added = [reading(406, 2, flow: 0), at_full_flow(413, 43.5), reading(420, 2, flow: 0)]
+  tab = open_with(cleanroom(added), "/")
+  expect figures(tab) == as_before
+  expect cells(tab, 4)[..3] == ["Fan stopped", "Sudden drop", "Fan stopped"]
+}
+
+test "a sudden drop whose gauge showed the limit still makes the change due" {
+  tab = open_with(cleanroom([]), "/round")
+  expect type_line(tab, "455", flow: "54000") == "Sudden drop At the limit"
+  tab.click("Save the round")
+  expect figures(tab) == ["Change by Mar 1", "435 Pa", "€3,283"]
+  expect cells(tab, 4)[0] == "Sudden drop"
+}
+
+// 230 Pa is a sudden drop after 335 and 345, but not after 265 and 275.
+test "a round of an earlier day is judged by the readings before that day" {
+  var logbook = cleanroom([])
+  is_changed = each(false, true)
+  if is_changed { change_on(edit logbook, 401) }
+  tab = open_with(logbook, "/round")
+  tab.type("Day of the round", "2026-06-29")
+  expect type_line(tab, "230")
+    == if is_changed { "Sudden drop for an earlier filter" } else { "Sudden drop" }
+  tab.type("Day of the round", "2025-12-15")
+  expect type_line(tab, "230")
+    == if is_changed { "Goes to an earlier filter" } else { "230 Pa Lower than expected" }
+}
+
+test "two falsely high readings shut out those after them, until one is set aside" {
+  added = [at_full_flow(406, 4300), at_full_flow(413, 4320), at_full_flow(420, 435)]
+  tab = open_with(cleanroom(added), "/banks/2")
+  expect cells(tab, 4)[..3] == ["Sudden drop", "4,320 Pa", "4,300 Pa"]
+  tab.click("Edit the reading of Feb 22")
+  tab.click("Set it aside, as not to be trusted")
+  tab.click("Save")
+  expect cells(tab, 4)[..3] == ["435 Pa", "Set aside", "4,300 Pa"]
 }

@@ -72,11 +72,12 @@ view ReadingsPlot(loading: Loading, scale: Scale, has_week: Bool, children: view
     <line class="limit" x1="0" x2="100%" y1="{limit_y}%" y2="{limit_y}%"/>
     <text x="4" y="{limit_y}%" dy="-6">"Limit {limit} Pa"</text>
     children()
-    for index, reading in loading.life.readings key index {
+    for index, assessment in loading.assessments key index {
+      reading = assessment.reading
       x = scale.x(time.days_between(fitted, reading.day))
       read_y = scale.y(F64(reading.pressure))
       as_read = "{words.date(reading.day)}: {locale.number(F64(reading.pressure))} Pa at {words.flow(reading.flow)}"
-      if loading.correction.apply(reading) is some(pressure) {
+      if assessment.converted is some(pressure) {
         <line class="stem" x1="{x}%" x2="{x}%" y1="{read_y}%" y2="{scale.y(pressure)}%"/>
         <circle class="as-read" cx="{x}%" cy="{read_y}%" r="3" data-tip={as_read}/>
         <circle
@@ -92,7 +93,7 @@ view ReadingsPlot(loading: Loading, scale: Scale, has_week: Bool, children: view
           cx="{x}%"
           cy="{read_y}%"
           r="4"
-          data-tip="{as_read}. {loading.correction.standing(reading).label}"
+          data-tip="{as_read}. {assessment.standing.label}"
         />
       }
     }

@@ -1,5 +1,5 @@
 import ./fixtures { day, reading }
-import ./readings { Correction, Reading }
+import ./readings { Correction, Reading, points_of }
 
 fn point(age: Int, pressure: F64) -> Point { Point { age, pressure, reading: reading(age, 1) } }
 
@@ -47,6 +47,6 @@ test "any readings give a finite curve that never falls" (
   taken: List<Reading>,
   age: u16,
 ) {
-  curve = fit(correction.points(taken, day(0))) else return
+  curve = fit(points_of(taken.map(it => correction.assess(it, [])), day(0))) else return
   expect curve.at(age).is_finite() and curve.at(age) <= curve.at(Int(age) + 1)
 }

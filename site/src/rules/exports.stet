@@ -16,7 +16,8 @@ pub fn readings_csv(logbook: Logbook) -> Text {
   writer.write_row(headings)
   for _, bank in logbook.banks {
     for loading in loadings_of(logbook, bank) {
-      for reading in loading.life.readings {
+      for assessment in loading.assessments {
+        reading = assessment.reading
         writer.write_row([
           bank.housing.name,
           loading.filter_type.name,
@@ -24,8 +25,8 @@ pub fn readings_csv(logbook: Logbook) -> Text {
           "{reading.day}",
           "{reading.pressure}",
           "{reading.flow}",
-          loading.correction.apply(reading)?.to_fixed(1) else "",
-          loading.correction.standing(reading).label,
+          assessment.converted?.to_fixed(1) else "",
+          assessment.standing.label,
           reading.note,
         ])
       }

@@ -4,12 +4,13 @@ import ./curve { Curve, days_spanned, fit }
 import ./history { Life }
 import ./logbook { Bank, Logbook }
 import ./plant { FilterType }
-import ./readings { Correction, Point, Reading, drop_share }
+import ./readings { Assessment, Correction, Point, Reading, drop_share, points_of }
 
 pub data Loading {
   life: Life,
   filter_type: FilterType,
   correction: Correction,
+  assessments: List<Assessment>,  // This has one for each of the life's readings.
   points: List<Point>,
   curve: Curve?,
 }
@@ -23,8 +24,12 @@ pub fn loading_of(logbook: Logbook, bank: Bank, index: Size) -> Loading {
   // The curve comes from this filter's readings alone, and from none with the fan stopped.
   claim identical(result.curve, fit(result.points))
   claim every point in result.points { point.reading.flow > 0 }
+  claim identical(
+    result.assessments,
+    result.correction.assess_all(bank.history.life(index).readings),
+  )
   claim result.points.map(point => point.reading)
-    == bank.history.life(index).readings.filter(it => result.correction.standing(it) == :counted)
+    == result.assessments.filter(it => it.standing == :counted).map(it => it.reading)
 
   // No curve is fitted to a pressure that's far below both of the two before it.
   claim every at in 2..result.points.size {
@@ -35,8 +40,9 @@ pub fn loading_of(logbook: Logbook, bank: Bank, index: Size) -> Loading {
   life = bank.history.life(index)
   filter_type = logbook.type_of(life.filter)
   correction = bank.housing.correction(filter_type)
-  points = correction.points(life.readings, life.filter.fitted)
-  Loading { life, filter_type, correction, curve: fit(points), points }
+  assessments = correction.assess_all(life.readings)
+  points = points_of(assessments, life.filter.fitted)
+  Loading { life, filter_type, correction, assessments, curve: fit(points), points }
 }
 
 // Returns one for each of the bank's filters, with the one in service last.
@@ -53,8 +59,15 @@ pub fn Loading.settled_curve(self) -> Curve? {
   @curve
 }
 
+// What a reading would be if it were logged now, which puts it last among those of its day.
+pub fn Loading.assess_new(self, reading: Reading) -> Assessment {
+  earlier = @points.filter(it => it.reading.day <= reading.day)
+  @correction.assess(reading, earlier.map(it => it.pressure))
+}
+
 // The gauge counts as well as the converted pressure. It shows more above the common flow, and a
-// blocked filter may let too little air through for its reading to be converted.
+// blocked filter may let too little air through for its reading to be converted. A sudden drop can
+// be at the limit too.
 pub fn Loading.is_at_limit(self, reading: Reading) -> Bool {
   if reading.flow == 0 or reading.is_set_aside { return false }
   limit = @filter_type.limits.pressure

@@ -5,6 +5,7 @@ import ./exports { readings_csv }
 import ./fixtures { add_readings, change_on, day, logbook_with, reading, supply_id }
 import ./forecast { forecasts_of }
 import ./readings { Flow, Pascals }
+import ./round { judge }
 
 // Several of these are just three quarters of another, or a tenth under that. The limit is 250 Pa.
 const pressures: List<Pascals> = [100.4, 75.3, 75.2, 10, 56.4, 133.8, 134, 200, 260, 400, 0]
@@ -91,4 +92,15 @@ test "the CSV labels each reading as the model does, and converts just those tha
   rows = csv.rows(readings_csv(logbook_of(readings)), ',')[1..]
   expect rows.map(row => row[7]) == model(readings).map(it => it.1)
   expect rows.all(row => row[6].is_empty() == (row[7] != "Counted"))
+}
+
+test "a round's line is called a sudden drop just if it will be one once it's saved" (
+  draws: List<Draw>,
+  typed: Draw,
+) {
+  (readings, new) = (readings_from(draws), typed.reading())
+  logbook = logbook_of(readings)
+  verdict = judge(new, forecasts_of(logbook, day(84))[0], logbook)
+  saved = model(readings + [new]).last_where(it => it.0 == new) else panic("it was logged")
+  expect (verdict is :sudden_drop(_) | :earlier_filter(true)) == (saved.1 == "Sudden drop")
 }

@@ -33,6 +33,7 @@ pub table Standing | label: Str {
   fan_too_slow     | "Fan too slow"
   no_pressure      | "No pressure"
   set_aside        | "Set aside"
+  sudden_drop      | "Sudden drop"
 }
 
 // How one filter's readings are converted.
@@ -41,10 +42,8 @@ pub data Correction { common_flow: CommonFlow, exponent: Exponent }
 // Below a fifth of the common flow, converting would multiply the gauge's error by up to 25.
 const slowest_share = 5
 
-// This is three quarters, less a hair so that rounding can't put exactly three quarters under it.
-pub const drop_share = 0.75 - 1e-12
-
-pub fn Correction.standing(self, reading: Reading) -> Standing {
+// This leaves out what the filter's other readings say.
+fn Correction.standing_alone(self, reading: Reading) -> Standing {
   claim (result == :fan_stopped) == (reading.flow == 0)
 
   if reading.flow == 0 { return :fan_stopped }
@@ -53,26 +52,66 @@ pub fn Correction.standing(self, reading: Reading) -> Standing {
   if reading.is_set_aside { :set_aside } else { :counted }
 }
 
-// Returns what the gauge would have shown at the common flow, if the reading counts.
+// Returns what the gauge would have shown at the common flow, if the reading would count by itself.
+// Only `assess` can tell whether it does count.
 pub fn Correction.apply(self, reading: Reading) -> F64? {
-  claim (result is not none) == (@standing(reading) == :counted)
+  claim (result is not none) == (@standing_alone(reading) == :counted)
 
-  if @standing(reading) != :counted { return none }
+  if @standing_alone(reading) != :counted { return none }
   speed_up = F64(@common_flow) / F64(reading.flow)
   F64(reading.pressure) * speed_up.pow(F64(@exponent))
+}
+
+// A reading in the light of those before it. It has a pressure at the common flow if it counts.
+pub data Assessment { reading: Reading, standing: Standing, converted: F64? = none }
+
+// This is three quarters, less a hair so that rounding can't put exactly three quarters under it.
+pub const drop_share = 0.75 - 1e-12
+
+// `counted` has the converted pressures of the filter's counted readings before this one.
+pub fn Correction.assess(self, reading: Reading, counted: [F64]) -> Assessment {
+  claim (result.standing == :fan_stopped) == (reading.flow == 0)
+  claim (result.converted is not none) == (result.standing == :counted)
+
+  pressure = @apply(reading) else return Assessment { reading, standing: @standing_alone(reading) }
+  if counted is [.., older, newer]
+      and pressure < drop_share * older
+      and pressure < drop_share * newer {
+    return Assessment { reading, standing: :sudden_drop }
+  }
+
+  Assessment { reading, standing: :counted, converted: pressure }
+}
+
+pub fn counted_pressures(assessments: [Assessment]) -> List<F64> {
+  assessments.filter_map(it => it.converted)
+}
+
+// The readings are all of one filter's, by day, and within a day as they were logged.
+pub fn Correction.assess_all(self, readings: [Reading]) -> List<Assessment> {
+  claim result.size == readings.size
+  claim every at in 0..result.size {
+    identical(result[at], @assess(readings[at], counted_pressures(result[..at])))
+  }
+
+  var assessments = List<Assessment>(), counted = List<F64>()
+  for reading in readings {
+    assessment = @assess(reading, counted)
+    if assessment.converted is some(pressure) { counted.push(pressure) }
+    assessments.push(assessment)
+  }
+
+  assessments
 }
 
 // A reading that counts, with the filter's age in days and the pressure at the common flow.
 pub data Point { age: Int, pressure: F64, reading: Reading }
 
 // Returns all that a curve is fitted to.
-pub fn Correction.points(self, readings: [Reading], fitted: Day) -> List<Point> {
-  claim every point in result { point.reading.flow > 0 }
-  claim result.map(point => point.reading) == readings.filter(it => @standing(it) == :counted)
-
+pub fn points_of(assessments: [Assessment], fitted: Day) -> List<Point> {
   var points = List<Point>()
-  for reading in readings {
-    pressure = @apply(reading) else continue
+  for assessment in assessments {
+    (pressure, reading) = (assessment.converted else continue, assessment.reading)
     points.push(Point { age: time.days_between(fitted, reading.day), pressure, reading })
   }
 

@@ -1,5 +1,7 @@
 // Checks what an engineer types on a round, while they're still standing at the gauge.
 import ./forecast { Forecast, tolerance }
+import ./loading { loading_of }
+import ./logbook { Logbook }
 import ./readings { Day, Flow, Pascals, Reading, Standing, Tenths }
 
 // One bank's line on the sheet, as it's typed.
@@ -47,15 +49,28 @@ pub table Remark | label: Str             | tone: Literal {
   at_limit       | "At the limit"         | "danger"
 }
 
-pub type Verdict = earlier_filter | blocked | left_out(Standing) | converted(F64, Remark)
+pub type Verdict =
+  | earlier_filter(is_sudden_drop: Bool)
+  | sudden_drop(is_at_limit: Bool)
+  | blocked
+  | left_out(Standing)
+  | converted(F64, Remark)
 
-pub fn judge(reading: Reading, forecast: Forecast) -> Verdict {
+pub fn judge(reading: Reading, forecast: Forecast, logbook: Logbook) -> Verdict {
   age = forecast.age_on(reading.day)
-  if age < 0 { return :earlier_filter }
-  loading = forecast.loading
-  match (loading.correction.apply(reading), loading.is_at_limit(reading)) {
+  if age < 0 {
+    bank = forecast.bank
+    index = bank.history.filters.find_last_where(it => it.fitted <= reading.day)
+      else panic("a line from before the first filter isn't ready")
+    standing = loading_of(logbook, bank, index).assess_new(reading).standing
+    return :earlier_filter(standing == :sudden_drop)
+  }
+
+  assessment = forecast.loading.assess_new(reading)
+  match (assessment.converted, forecast.loading.is_at_limit(reading)) {
+    (none, is_at_limit) if assessment.standing == :sudden_drop => :sudden_drop(is_at_limit)
     (none, true) => :blocked
-    (none, false) => :left_out(loading.correction.standing(reading))
+    (none, false) => :left_out(assessment.standing)
     (some(pressure), true) => :converted(pressure, :at_limit)
     (some(pressure), false) => :converted(pressure, compare(pressure, forecast.curve?.at(age)))
   }

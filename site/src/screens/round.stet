@@ -5,8 +5,8 @@ import extra/data_table { column }
 import ../app { Frame }
 import ../building
 import ../rules/forecast { Forecast }
-import ../rules/readings { Day }
-import ../rules/round { Entry, Line, judge }
+import ../rules/readings { Day, Standing }
+import ../rules/round { Entry, Line, Remark, judge }
 import ../sheet
 import ../words
 
@@ -96,8 +96,18 @@ view Check(forecast: Forecast) {
   match line_for(forecast) {
     :blank => <span class="muted">"–"</span>
     :invalid(problem) => <span class="warning">{problem.message}</span>
-    :ready(reading) => match judge(reading, forecast) {
-      :earlier_filter => "Goes to an earlier filter"
+    :ready(reading) => match judge(reading, forecast, building.logbook) {
+      :earlier_filter(false) => "Goes to an earlier filter"
+      :earlier_filter(true) => {
+        <SuddenDrop/>
+        " for an earlier filter"
+      }
+      :sudden_drop(is_at_limit) => {
+        <SuddenDrop/>
+        if is_at_limit {
+          " " <span class="badge danger">{Remark.at_limit.label}</span>
+        }
+      }
       :blocked => <span class="badge danger">"At the limit, with little air"</span>
       :left_out(standing) => "{standing.label}, so not in the curve"
       :converted(pressure, remark) => {
@@ -106,6 +116,10 @@ view Check(forecast: Forecast) {
       }
     }
   }
+}
+
+view SuddenDrop() {
+  <span class="badge warning">{Standing.sudden_drop.label}</span>
 }
 
 view SaveBar() {

@@ -7,7 +7,7 @@ import ../building
 import ../forms/reading_form { ReadingForm }
 import ../rules/loading { loadings_of }
 import ../rules/logbook { Bank }
-import ../rules/readings { Reading, Standing }
+import ../rules/readings { Assessment, Reading, Standing }
 import ../words
 
 pub data Row { number: Int, reading: Reading, converted: F64?, standing: Standing, filter: Text }
@@ -28,9 +28,8 @@ fn rows_of(bank: Bank) -> List<Row> {
   var rows = List<Row>()
   for loading in loadings_of(building.logbook, bank) {
     filter = "{loading.filter_type.name} of {words.date(loading.life.filter.fitted)}"
-    correction = loading.correction
-    for reading in loading.life.readings {
-      (converted, standing) = (correction.apply(reading), correction.standing(reading))
+    for assessment in loading.assessments {
+      Assessment { reading, standing, converted } = assessment
       rows.push(Row { number: rows.size, reading, converted, standing, filter })
     }
   }
