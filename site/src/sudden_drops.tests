@@ -46,8 +46,21 @@ fn figures(tab: BrowserTab) -> List<Text> {
 
 const as_before: List<Text> = ["Change Apr 12", "435 Pa", "€3,283"]
 
+const warning =
+  "The pressure has dropped suddenly. Check the reading, look for a torn filter, or log the change."
+
+// The card and the bank's screen have to agree on this too.
+fn is_warned(tab: BrowserTab) -> Bool {
+  tab.visit("/")
+  is_on_card = tab.has_text(css(".bank"), warning)
+  tab.visit("/banks/2")
+  expect tab.is_visible(warning) == is_on_card
+  is_on_card
+}
+
 test "eighteen good readings leave the filter six weeks" {
-  expect figures(open_with(cleanroom([]), "/")) == as_before
+  tab = open_with(cleanroom([]), "/")
+  expect figures(tab) == as_before and not is_warned(tab)
 }
 
 // Returns what the round's line says.
@@ -61,7 +74,7 @@ test "43.5 Pa for 435 doesn't put the change off, and counts once it's corrected
   tab = open_with(cleanroom([]), "/round")
   expect type_line(tab, "43.5") == "Sudden drop"
   tab.click("Save the round")
-  expect figures(tab) == as_before
+  expect figures(tab) == as_before and is_warned(tab)
   expect tab.has_text(css(".basis"), "Fitted to 18 of 19 readings")
   expect cells(tab, 4)[..2] == ["Sudden drop", "425 Pa"]
   expect cells(tab, 5, table: "Filters") == ["425 Pa"]
@@ -77,6 +90,7 @@ test "43.5 Pa for 435 doesn't put the change off, and counts once it's corrected
   tab.click("Edit the reading of Mar 1")
   save_form(tab, [("Pressure drop (Pa)", "435")])
   expect cells(tab, 4)[0] == "435 Pa" and tab.has_text(css(".basis"), "Fitted to 19 of 19 readings")
+  expect not is_warned(tab)
 }
 
 test "34.5 Pa for 345 in the middle of a life changes no figure" {
@@ -87,36 +101,37 @@ test "34.5 Pa for 345 in the middle of a life changes no figure" {
 
   tab = open_with(logbook, "/compare")
   costs = tab.texts(css(".cost"))
-  expect figures(tab) == as_before
+  expect figures(tab) == as_before and not is_warned(tab)
   expect costs == ["€3,283"]
   expect cells(tab, 4)[7..] == ["355 Pa", "Sudden drop", "335 Pa"]
 }
 
 test "311.2 Pa is under three quarters of 415 and of 425" {
   tab = open_with(cleanroom([at_full_flow(420, 311.2)]), "/")
-  expect figures(tab) == as_before and cells(tab, 4)[0] == "Sudden drop"
+  expect figures(tab) == as_before and cells(tab, 4)[0] == "Sudden drop" and is_warned(tab)
 }
 
 test "311.3 Pa isn't under three quarters of 415, so it counts" {
   tab = open_with(cleanroom([at_full_flow(420, 311.3)]), "/")
   expect figures(tab)[..2] == ["Change May 31", "416 Pa"] and cells(tab, 4)[0] == "311 Pa"
+  expect not is_warned(tab)
 }
 
 test "the readings since a change that nobody logged count once it's logged" {
   added = [at_full_flow(406, 255), at_full_flow(413, 257), at_full_flow(420, 260)]
   tab = open_with(cleanroom(added), "/")
-  expect figures(tab) == as_before
+  expect figures(tab) == as_before and is_warned(tab)
   expect cells(tab, 4)[..4] == ["Sudden drop", "Sudden drop", "Sudden drop", "425 Pa"]
   tab.click("Log a change")
   save_form(tab, [("Fitted on", "2027-02-10")])
   expect cells(tab, 4)[..4] == ["260 Pa", "257 Pa", "255 Pa", "425 Pa"]
-  expect figures(tab)[1] == "260 Pa"
+  expect figures(tab)[1] == "260 Pa" and not is_warned(tab)
 }
 
 test "readings with the fan stopped neither hide a sudden drop nor are one" {
   added = [reading(406, 2, flow: 0), at_full_flow(413, 43.5), reading(420, 2, flow: 0)]
   tab = open_with(cleanroom(added), "/")
-  expect figures(tab) == as_before
+  expect figures(tab) == as_before and is_warned(tab)
   expect cells(tab, 4)[..3] == ["Fan stopped", "Sudden drop", "Fan stopped"]
 }
 
@@ -125,7 +140,7 @@ test "a sudden drop whose gauge showed the limit still makes the change due" {
   expect type_line(tab, "455", flow: "54000") == "Sudden drop At the limit"
   tab.click("Save the round")
   expect figures(tab) == ["Change by Mar 1", "435 Pa", "€3,283"]
-  expect cells(tab, 4)[0] == "Sudden drop"
+  expect cells(tab, 4)[0] == "Sudden drop" and is_warned(tab)
 }
 
 // 230 Pa is a sudden drop after 335 and 345, but not after 265 and 275.
@@ -150,4 +165,18 @@ test "two falsely high readings shut out those after them, until one is set asid
   tab.click("Set it aside, as not to be trusted")
   tab.click("Save")
   expect cells(tab, 4)[..3] == ["435 Pa", "Set aside", "4,300 Pa"]
+}
+
+test "the warning goes when the reading is deleted or set aside, or its filter is taken out" {
+  tab = open_with(cleanroom([at_full_flow(420, 43.5)]), "/banks/2")
+  expect tab.is_visible(warning)
+  for target in each<List<Text>>(
+    ["Edit the reading of Mar 1", "Delete"],
+    ["Edit the reading of Mar 1", "Set it aside, as not to be trusted", "Save"],
+    ["Log a change", "Save"],
+  ) {
+    tab.click(target)
+  }
+
+  expect not tab.is_visible(warning) and not is_warned(tab)
 }

@@ -64,3 +64,11 @@ pub view DueBadge(forecast: Forecast) {
     }
   </span>
 }
+
+pub view DropWarning(forecast: Forecast) {
+  if forecast.loading.has_dropped() {
+    <div class="alert warning">
+      "The pressure has dropped suddenly. Check the reading, look for a torn filter, or log the change."
+    </div>
+  }
+}

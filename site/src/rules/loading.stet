@@ -59,6 +59,16 @@ pub fn Loading.settled_curve(self) -> Curve? {
   @curve
 }
 
+// Whether there's a sudden drop with no counted reading after it.
+pub fn Loading.has_dropped(self) -> Bool {
+  claim result == any at in 0..@assessments.size {
+    @assessments[at].standing == :sudden_drop
+      and every later in at + 1..@assessments.size { @assessments[later].standing != :counted }
+  }
+
+  @assessments.last_where(it => it.standing is :counted | :sudden_drop)?.standing == :sudden_drop
+}
+
 // What a reading would be if it were logged now, which puts it last among those of its day.
 pub fn Loading.assess_new(self, reading: Reading) -> Assessment {
   earlier = @points.filter(it => it.reading.day <= reading.day)

@@ -12,12 +12,13 @@ import ../rules/forecast { Forecast }
 import ../rules/loading { Loading, settled_points, settled_weeks }
 import ../tables/filter_table { FilterTable }
 import ../tables/reading_table { ReadingTable }
-import ../words { DueBadge }
+import ../words { DropWarning, DueBadge }
 
 view BankScreen(id: Int) at "/banks/{id}" in Frame {
   if building.forecast_for(id) is some(forecast) {
     <title>{forecast.bank.housing.name}</title>
     <Heading forecast={forecast}/>
+    <DropWarning forecast={forecast}/>
     <Verdict forecast={forecast}/>
     <Figures forecast={forecast}/>
     <div class="charts" data-urgency={forecast.urgency(building.today)}>

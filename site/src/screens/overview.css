@@ -6,7 +6,7 @@
   list-style: none;
 }
 
-.bank { position: relative; display: grid; gap: 0.6rem; margin: 0; padding: 1rem; overflow-wrap: anywhere }
+.bank { position: relative; display: grid; align-content: start; gap: 0.6rem; margin: 0; padding: 1rem; overflow-wrap: anywhere }
 .bank h2 { margin: 0; font-size: 1rem }
 .bank h2 a { color: inherit; text-decoration: none }
 .bank h2 a::after { content: ""; position: absolute; inset: 0 }

@@ -6,7 +6,7 @@ import ../building
 import ../charts/sparkline { Sparkline }
 import ../forms/bank_form { AddBank }
 import ../rules/forecast { Forecast, soon_weeks }
-import ../words { DueBadge }
+import ../words { DropWarning, DueBadge }
 
 view Overview() at "/" in Frame {
   var is_adding = false
@@ -105,5 +105,6 @@ view BankCard(forecast: Forecast) {
         if forecast.basis is :early | :borrowed { " · early estimate" }
       </small>
     </p>
+    <DropWarning forecast={forecast}/>
   </li>
 }
