@@ -180,3 +180,17 @@ test "the warning goes when the reading is deleted or set aside, or its filter i
 
   expect not tab.is_visible(warning) and not is_warned(tab)
 }
+
+// Rows count from 1, with the newest first.
+fn edit_row(tab: BrowserTab, row: Int) {
+  tab.click(css("table[aria-label='Readings'] tbody tr:nth-child({row}) button"))
+}
+
+test "deleting the second of two like slips clears the warning" {
+  added = [at_full_flow(420, 43.5), at_full_flow(420, 435), at_full_flow(420, 43.5)]
+  tab = open_with(cleanroom(added), "/")
+  expect is_warned(tab)
+  edit_row(tab, 1)
+  tab.click("Delete")
+  expect cells(tab, 4)[..3] == ["435 Pa", "Sudden drop", "425 Pa"] and not is_warned(tab)
+}
