@@ -44,3 +44,8 @@ pub fn save_form(tab: BrowserTab, entries: [(Str, Str)]) {
 
   tab.click("Save")
 }
+
+// Rows count from 1, with the newest first.
+pub fn edit_row(tab: BrowserTab, row: Int) {
+  tab.click(css("table[aria-label='Readings'] tbody tr:nth-child({row}) button"))
+}

@@ -1,6 +1,6 @@
 // A sudden drop, as each screen shows it.
 import test_tabs { BrowserTab, css }
-import ./helpers { cells, open_with, save_form }
+import ./helpers { cells, edit_row, open_with, save_form }
 import ./rules/fixtures { add_readings, change_on, day, reading }
 import ./rules/history { Filter }
 import ./rules/logbook { Logbook }
@@ -179,11 +179,6 @@ test "the warning goes when the reading is deleted or set aside, or its filter i
   }
 
   expect not tab.is_visible(warning) and not is_warned(tab)
-}
-
-// Rows count from 1, with the newest first.
-fn edit_row(tab: BrowserTab, row: Int) {
-  tab.click(css("table[aria-label='Readings'] tbody tr:nth-child({row}) button"))
 }
 
 test "deleting the second of two like slips clears the warning" {

@@ -1,5 +1,7 @@
 import test_tabs { BrowserTab, css, open_tab }
-import ../helpers { cells, open_with, save_form, steady_logbook }
+import ../helpers { cells, edit_row, open_with, save_form, steady_logbook }
+import ../rules/fixtures { add_readings, reading }
+import ../rules/readings { Pascals }
 
 with test_tabs
 
@@ -71,4 +73,24 @@ test "two tabs both keep their readings, and Undo doesn't erase the other's" {
   tab.click("Undo")
   expect tab.is_visible("That can't be undone, since the log has changed again.")
   expect cells(tab, 4) == ["121 Pa", "119 Pa"] + as_saved
+}
+
+test "correcting or deleting a row changes just that row, however many are like it" {
+  pressures: List<Pascals> = [120, each(120, 121), each(120, 121), each(120, 121)]
+  var logbook = steady_logbook()
+  add_readings(edit logbook, pressures.map(it => reading(420, it)))
+  tab = open_with(logbook, "/banks/2")
+  var wanted = cells(tab, 4)
+  row = each(0..pressures.size)
+  edit_row(tab, row + 1)
+  if each(false, true) {
+    tab.click("Delete")
+    _ = wanted.remove(row)
+    wanted.push("50 Pa")  // The oldest comes onto the table's first page.
+  } else {
+    save_form(tab, [("Pressure drop (Pa)", "125")])
+    wanted[row] = "125 Pa"
+  }
+
+  expect cells(tab, 4) == wanted
 }
