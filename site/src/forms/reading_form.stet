@@ -5,8 +5,8 @@ import ../rules/logbook { Bank }
 import ../rules/readings { Reading }
 import ../rules/refusal { Refusal }
 
-// Adds a reading to a bank, or corrects one that's `saved`.
-pub view ReadingForm(bank_id: Int, bank: Bank, saved: Reading? = none, on.close) {
+// Adds a reading to a bank, or corrects one that's `saved`. That has `twin` like it before it.
+pub view ReadingForm(bank_id: Int, bank: Bank, saved: Reading? = none, twin: Size = 0, on.close) {
   // allow(unchecked-edit): The history refuses to correct what another tab has since changed.
   var draft = Draft.of(saved).preset((edit new) => if saved is none { new.day.set(building.today) })
   var refusal: Refusal? = none
@@ -14,12 +14,12 @@ pub view ReadingForm(bank_id: Int, bank: Bank, saved: Reading? = none, on.close)
   fn save(entered: Reading) {
     refuse_future(entered.day)
     is_before_change = entered.is_before_change and bank.history.is_change_day(entered.day)
-    save_reading(bank_id, saved, Reading { ..entered, is_before_change })
+    save_reading(bank_id, saved, twin, Reading { ..entered, is_before_change })
     on.close()
   }
 
   fn delete(reading: Reading) {
-    delete_reading(bank_id, reading)
+    delete_reading(bank_id, reading, twin)
     on.close()
   }
 
@@ -58,13 +58,17 @@ pub view ReadingForm(bank_id: Int, bank: Bank, saved: Reading? = none, on.close)
   </FormDialog>
 }
 
-fn save_reading(bank_id: Int, saved: Reading?, reading: Reading) {
+fn save_reading(bank_id: Int, saved: Reading?, twin: Size, reading: Reading) {
   building.change_history("Reading saved", bank_id, history => match saved {
-    some(wrong) => history.correct_reading(wrong, reading)
+    some(wrong) => history.correct_reading(wrong, reading, twin: twin)
     none => history.add_reading(reading)
   })
 }
 
-fn delete_reading(bank_id: Int, reading: Reading) {
-  building.change_history("Reading deleted", bank_id, history => history.remove_reading(reading))
+fn delete_reading(bank_id: Int, reading: Reading, twin: Size) {
+  building.change_history(
+    "Reading deleted",
+    bank_id,
+    history => history.remove_reading(reading, twin: twin),
+  )
 }

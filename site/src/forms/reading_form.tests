@@ -76,21 +76,20 @@ test "two tabs both keep their readings, and Undo doesn't erase the other's" {
 }
 
 test "correcting or deleting a row changes just that row, however many are like it" {
+  set_time_limit(120s)
   pressures: List<Pascals> = [120, each(120, 121), each(120, 121), each(120, 121)]
   var logbook = steady_logbook()
   add_readings(edit logbook, pressures.map(it => reading(420, it)))
   tab = open_with(logbook, "/banks/2")
-  var wanted = cells(tab, 4)
-  row = each(0..pressures.size)
-  edit_row(tab, row + 1)
-  if each(false, true) {
-    tab.click("Delete")
-    _ = wanted.remove(row)
-    wanted.push("50 Pa")  // The oldest comes onto the table's first page.
-  } else {
+  before = cells(tab, 4)
+  for row in 0..pressures.size {
+    edit_row(tab, row + 1)
     save_form(tab, [("Pressure drop (Pa)", "125")])
-    wanted[row] = "125 Pa"
+    expect cells(tab, 4) == before[..row] + ["125 Pa"] + before[row + 1..]
+    tab.click("Undo")
+    edit_row(tab, row + 1)
+    tab.click("Delete")
+    expect cells(tab, 4) == before[..row] + before[row + 1..] + ["50 Pa"]  // That was on page 2.
+    tab.click("Undo")
   }
-
-  expect cells(tab, 4) == wanted
 }

@@ -82,14 +82,27 @@ pub fn History.add_reading(edit self, reading: Reading) {
   @readings.push(reading)
 }
 
-pub fn History.correct_reading(edit self, wrong: Reading, right: Reading) {
-  position = @readings.find(wrong) else fail Refusal.gone
+// Order within a day can decide what's a sudden drop, so readings that are alike have to be told
+// apart. `twin` says how many just like this one were logged before it.
+fn History.position_of(self, reading: Reading, twin: Size) -> Size? {
+  var passed = 0
+  for position, other in @readings {
+    if other != reading { continue }
+    if passed == twin { return position }
+    passed += 1
+  }
+
+  none
+}
+
+pub fn History.correct_reading(edit self, wrong: Reading, right: Reading, twin: Size = 0) {
+  position = @position_of(wrong, twin) else fail Refusal.gone
   if not follows(right, @filters[0]) { fail Refusal.reading_too_early }
   @readings[position] = right
 }
 
-pub fn History.remove_reading(edit self, reading: Reading) {
-  position = @readings.find(reading) else fail Refusal.gone
+pub fn History.remove_reading(edit self, reading: Reading, twin: Size = 0) {
+  position = @position_of(reading, twin) else fail Refusal.gone
   _ = @readings.remove(position)
 }
 

@@ -67,4 +67,5 @@ test "of two readings that are alike, one is removed at a time" {
   history.remove_reading(reading(7, 50))
   expect counts(history) == [1]
   expect history.remove_reading(reading(8, 50)) fails :gone
+  expect history.remove_reading(reading(7, 50), twin: 1) fails :gone
 }

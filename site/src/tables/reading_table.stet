@@ -37,8 +37,12 @@ fn rows_of(bank: Bank) -> List<Row> {
   rows.reversed()
 }
 
+fn twins_before(row: Row, bank: Bank) -> Size {
+  rows_of(bank).count(it => it.number < row.number and it.reading == row.reading)
+}
+
 pub view ReadingTable(bank_id: Int, bank: Bank) {
-  var editing: Reading? = none
+  var editing: (Reading, Size)? = none
   var query = Query { page_size: 10 }
   live table = data_table.table(
     rows_of(bank),
@@ -61,7 +65,7 @@ pub view ReadingTable(bank_id: Int, bank: Bank) {
         "actions" => <button
           class="ghost icon small"
           aria-label="Edit the reading of {words.date(row.reading.day)}"
-          on.click={@editing = row.reading}
+          on.click={@editing = (row.reading, twins_before(row, bank))}
         >
           <Icon name={icons.pencil}/>
         </button>
@@ -70,7 +74,13 @@ pub view ReadingTable(bank_id: Int, bank: Bank) {
     }
   </data_table.Table>
   <data_table.Footer table={@table}/>
-  if @editing is some(reading) {
-    <ReadingForm bank_id={bank_id} bank={bank} saved={reading} on.close={@editing = none}/>
+  if @editing is some((reading, twin)) {
+    <ReadingForm
+      bank_id={bank_id}
+      bank={bank}
+      saved={reading}
+      twin={twin}
+      on.close={@editing = none}
+    />
   }
 }
