@@ -4,7 +4,7 @@ import ./curve { Curve, days_spanned, fit }
 import ./history { Life }
 import ./logbook { Bank, Logbook }
 import ./plant { FilterType }
-import ./readings { Assessment, Correction, Point, Reading, drop_share, points_of }
+import ./readings { Assessment, Correction, Point, Reading, never_drops, points_of }
 
 pub data Loading {
   life: Life,
@@ -28,14 +28,12 @@ pub fn loading_of(logbook: Logbook, bank: Bank, index: Size) -> Loading {
     result.assessments,
     result.correction.assess_all(bank.history.life(index).readings),
   )
+  claim identical(result.points, points_of(result.assessments, result.life.filter.fitted))
   claim result.points.map(point => point.reading)
     == result.assessments.filter(it => it.standing == :counted).map(it => it.reading)
 
   // No curve is fitted to a pressure that's far below both of the two before it.
-  claim every at in 2..result.points.size {
-    not (result.points[at].pressure < drop_share * result.points[at - 1].pressure
-      and result.points[at].pressure < drop_share * result.points[at - 2].pressure)
-  }
+  claim never_drops(result.points.map(point => point.pressure))
 
   life = bank.history.life(index)
   filter_type = logbook.type_of(life.filter)

@@ -66,12 +66,20 @@ pub fn Correction.apply(self, reading: Reading) -> F64? {
 pub data Assessment { reading: Reading, standing: Standing, converted: F64? = none }
 
 // This is three quarters, less a hair so that rounding can't put exactly three quarters under it.
-pub const drop_share = 0.75 - 1e-12
+const drop_share = 0.75 - 1e-12
 
 // `counted` has the converted pressures of the filter's counted readings before this one.
 pub fn Correction.assess(self, reading: Reading, counted: [F64]) -> Assessment {
   claim (result.standing == :fan_stopped) == (reading.flow == 0)
   claim (result.converted is not none) == (result.standing == :counted)
+
+  // A reading is a sudden drop just if it would otherwise count, and is far below both of the last
+  // two.
+  claim (result.standing == :sudden_drop)
+    == (@apply(reading) is some(found)
+      and counted.size >= 2
+      and every at in counted.size - 2..counted.size { found < drop_share * counted[at] })
+  claim result.standing == :sudden_drop or result.standing == @standing_alone(reading)
 
   pressure = @apply(reading) else return Assessment { reading, standing: @standing_alone(reading) }
   if counted is [.., older, newer]
@@ -87,6 +95,14 @@ pub fn counted_pressures(assessments: [Assessment]) -> List<F64> {
   assessments.filter_map(it => it.converted)
 }
 
+// Whether none of the pressures is far below both of the two before it.
+pub spec fn never_drops(pressures: [F64]) -> Bool {
+  every at in 2..pressures.size {
+    not (pressures[at] < drop_share * pressures[at - 1]
+      and pressures[at] < drop_share * pressures[at - 2])
+  }
+}
+
 // The readings are all of one filter's, by day, and within a day as they were logged.
 pub fn Correction.assess_all(self, readings: [Reading]) -> List<Assessment> {
   claim result.size == readings.size
@@ -94,8 +110,16 @@ pub fn Correction.assess_all(self, readings: [Reading]) -> List<Assessment> {
     identical(result[at], @assess(readings[at], counted_pressures(result[..at])))
   }
 
+  claim never_drops(counted_pressures(result))
+
   var assessments = List<Assessment>(), counted = List<F64>()
-  for reading in readings {
+  for done, reading in readings {
+    invariant assessments.size == done and identical(counted, counted_pressures(assessments))
+    invariant never_drops(counted)
+    invariant every at in 0..done {
+      identical(assessments[at], @assess(readings[at], counted_pressures(assessments[..at])))
+    }
+
     assessment = @assess(reading, counted)
     if assessment.converted is some(pressure) { counted.push(pressure) }
     assessments.push(assessment)
@@ -109,11 +133,83 @@ pub data Point { age: Int, pressure: F64, reading: Reading }
 
 // Returns all that a curve is fitted to.
 pub fn points_of(assessments: [Assessment], fitted: Day) -> List<Point> {
-  var points = List<Point>()
-  for assessment in assessments {
-    (pressure, reading) = (assessment.converted else continue, assessment.reading)
-    points.push(Point { age: time.days_between(fitted, reading.day), pressure, reading })
+  claim identical(result.map(it => it.pressure), counted_pressures(assessments))
+
+  assessments.filter_map(it => it.point(fitted))
+}
+
+fn Assessment.point(self, fitted: Day) -> Point? {
+  Point {
+    age: time.days_between(fitted, @reading.day),
+    pressure: try @converted,
+    reading: @reading,
+  }
+}
+
+// With a sudden drop or without it, a filter's curve is fitted to the very same points.
+pub proof fn sudden_drop_alters_no_curve(
+  correction: Correction,
+  readings: [Reading],
+  others: [Reading],
+  drop: Size,
+  fitted: Day,
+) {
+  require drop < readings.size and others == readings[..drop] + readings[drop + 1..]
+
+  claim if correction.assess_all(readings) returns all
+      and correction.assess_all(others) returns rest
+      and all[drop].standing == :sudden_drop {
+    identical(points_of(all, fitted), points_of(rest, fitted))
   }
 
-  points
+  if correction.assess_all(readings) returns all
+      and correction.assess_all(others) returns rest
+      and all[drop].standing == :sudden_drop {
+    others_stand(correction, all, rest, drop, rest.size)
+    prove identical(all, all[..drop] + [all[drop]] + all[drop + 1..])
+    prove identical(rest, all[..drop] + all[drop + 1..])
+  }
+}
+
+spec fn is_in_order(correction: Correction, assessments: [Assessment]) -> Bool {
+  every at in 0..assessments.size {
+    identical(
+      assessments[at],
+      correction.assess(assessments[at].reading, counted_pressures(assessments[..at])),
+    )
+  }
+}
+
+// Without a reading that doesn't count, the first `done` of the others are assessed as they were.
+proof fn others_stand(
+  correction: Correction,
+  all: [Assessment],
+  rest: [Assessment],
+  drop: Size,
+  done: Size,
+) {
+  require done <= rest.size and drop <= rest.size and all.size == rest.size + 1
+  require is_in_order(correction, all)
+    and is_in_order(correction, rest)
+    and all[drop].converted is none
+  require every at in 0..rest.size {
+    rest[at].reading == all[if at < drop { at } else { at + 1 }].reading
+  }
+
+  claim identical(
+    rest[..done],
+    if done <= drop { all[..done] } else { all[..drop] + all[drop + 1..done + 1] },
+  )
+
+  if done > 0 {
+    last = done - 1
+    others_stand(correction, all, rest, drop, last)
+    if last >= drop {
+      prove identical(all[..done], all[..drop] + [all[drop]] + all[drop + 1..done])
+      prove identical(counted_pressures(rest[..last]), counted_pressures(all[..done]))
+      prove identical(rest[last], all[done])
+    } else {
+      prove identical(rest[last], all[last])
+    }
+  }
 }
