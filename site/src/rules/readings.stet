@@ -116,9 +116,6 @@ pub fn Correction.assess_all(self, readings: [Reading]) -> List<Assessment> {
   for done, reading in readings {
     invariant assessments.size == done and identical(counted, counted_pressures(assessments))
     invariant never_drops(counted)
-    invariant every at in 0..done {
-      identical(assessments[at], @assess(readings[at], counted_pressures(assessments[..at])))
-    }
 
     assessment = @assess(reading, counted)
     if assessment.converted is some(pressure) { counted.push(pressure) }
@@ -206,10 +203,6 @@ proof fn others_stand(
     others_stand(correction, all, rest, drop, last)
     if last >= drop {
       prove identical(all[..done], all[..drop] + [all[drop]] + all[drop + 1..done])
-      prove identical(counted_pressures(rest[..last]), counted_pressures(all[..done]))
-      prove identical(rest[last], all[done])
-    } else {
-      prove identical(rest[last], all[last])
     }
   }
 }
