@@ -43,8 +43,31 @@ is fitted to just those of its own readings that count, and that none of them ha
 page can make, and so is that a filter has no reading from before it was fitted or after it was
 removed (history.stet). A saved log or a backup is checked as it's read, and refused if it breaks this.
 
+**A sudden drop never alters a curve, and never puts a change off.** It's proved that a filter's curve
+is fitted to the same points with a sudden drop among its readings as without it (readings.stet), and
+that no point is under three quarters of both of the two before it (loading.stet). It's proved too
+that the warning is called for just when a drop has no counted reading after it. That a drop changes
+no cost or comparison and puts no change off is tested on generated logs. Putting the readings in
+order, and that exactly three quarters counts, are only tested as well.
+
 The conversion's formula, the comparison, the calendar, the exports, saving, Undo and all that the
 screens show are only tested. Opening without a network was tried by hand.
+
+## Sudden drops
+
+Take a filter's readings by day, and within a day as logged. One that would otherwise count is a
+*sudden drop* if, at the common flow, it's under three quarters of both of that filter's last two
+counted readings before it. It may be a slip, a torn filter or a change that nobody logged.
+
+- It stays in the log, but isn't counted, so it's left out of every curve, cost and comparison. It's
+  labeled "Sudden drop" in the readings, the chart and the CSV, and on the round as it's typed.
+- If the filter in service has one with no counted reading after it, the bank's card and screen warn you.
+- A reading at the limit makes the change due, even if it's a sudden drop.
+- Correcting, deleting or setting aside a reading, or logging a change, decides all this afresh.
+
+The rule has limits. A filter's first two counted readings can't be judged, and smaller slips still
+count. Two falsely high readings in a row make the true ones after them look like sudden drops, so
+those two must be set aside by hand.
 
 ## Decisions where the brief is silent
 
@@ -53,7 +76,7 @@ screens show are only tested. Opening without a network was tried by hand.
 - **Converting.** The pressure is multiplied by (common flow / airflow) to the type's exponent. The
   limit and the electricity go by the common flow, so make that the bank's usual one. Units are metric.
 - **Other readings that are left out** are those under a fifth of the common flow, those of 0 Pa,
-  and those that you set aside.
+  and those that you set aside. These are never called sudden drops.
 - **One reading at the limit,** as read or as converted, makes the change due. If it was a slip,
   correct it or set it aside.
 - **The curve** is exponential, unless six or more readings clearly show a straighter or a sharper
