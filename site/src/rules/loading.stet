@@ -24,6 +24,7 @@ pub fn loading_of(logbook: Logbook, bank: Bank, index: Size) -> Loading {
   // The curve comes from this filter's readings alone, and from none with the fan stopped.
   claim identical(result.curve, fit(result.points))
   claim every point in result.points { point.reading.flow > 0 }
+  claim result.assessments.map(it => it.reading) == bank.history.life(index).readings
   claim identical(
     result.assessments,
     result.correction.assess_all(bank.history.life(index).readings),

@@ -73,8 +73,7 @@ pub fn Correction.assess(self, reading: Reading, counted: [F64]) -> Assessment {
   claim (result.standing == :fan_stopped) == (reading.flow == 0)
   claim (result.converted is not none) == (result.standing == :counted)
 
-  // A reading is a sudden drop just if it would otherwise count, and is far below both of the last
-  // two.
+  // A sudden drop would otherwise count, and is far below both of the last two that do.
   claim (result.standing == :sudden_drop)
     == (@apply(reading) is some(found)
       and counted.size >= 2
@@ -105,7 +104,12 @@ pub spec fn never_drops(pressures: [F64]) -> Bool {
 
 // The readings are all of one filter's, by day, and within a day as they were logged.
 pub fn Correction.assess_all(self, readings: [Reading]) -> List<Assessment> {
-  claim result.size == readings.size
+  claim result.map(it => it.reading) == readings
+  claim every assessment in result {
+    (assessment.converted is not none) == (assessment.standing == :counted)
+      and (assessment.converted is none or assessment.reading.flow > 0)
+  }
+
   claim every at in 0..result.size {
     identical(result[at], @assess(readings[at], counted_pressures(result[..at])))
   }
@@ -130,6 +134,8 @@ pub data Point { age: Int, pressure: F64, reading: Reading }
 
 // Returns all that a curve is fitted to.
 pub fn points_of(assessments: [Assessment], fitted: Day) -> List<Point> {
+  claim result.map(it => it.reading)
+    == assessments.filter(it => it.converted is not none).map(it => it.reading)
   claim identical(result.map(it => it.pressure), counted_pressures(assessments))
 
   assessments.filter_map(it => it.point(fitted))
@@ -168,6 +174,7 @@ pub proof fn sudden_drop_alters_no_curve(
   }
 }
 
+// Whether each reading was assessed by those before it.
 spec fn is_in_order(correction: Correction, assessments: [Assessment]) -> Bool {
   every at in 0..assessments.size {
     identical(
