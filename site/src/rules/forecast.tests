@@ -1,6 +1,6 @@
 import ./fixtures { add_readings, bag, change_on, day, logbook_with, reading, supply_id }
 import ./plant { FilterType }
-import ./readings { Flow, Pascals, Reading }
+import ./readings { Flow, Pascals, Reading, Tenths }
 
 // These rise by a pascal a day, so they're cheapest at 141 days, and pass 250 Pa after 199.
 fn steady() -> List<Reading> {
@@ -39,6 +39,17 @@ test "a reading at the limit is a deadline, whether converted, at a high flow or
     each(reading(30, 62.5, flow: 1800), reading(30, 250, flow: 7200), reading(30, 250, flow: 300))
   found = forecast_on(logbook_with([reading(40, 260, flow: 300), taken]), 45)
   expect found.deadline == Deadline { age: 30, bound: :measured_limit }
+}
+
+// A bag's drop goes as the square of the flow, so each of these is just 250 Pa at 3600 m³/h.
+test "a reading that converts to exactly the limit is a deadline, however the conversion rounds" {
+  for step in 10..50 {
+    (pressure, flow) = (Tenths.units(step * step), 72 * step)
+    at_limit = forecast_on(logbook_with([reading(30, pressure, flow: flow)]), 30)
+    expect at_limit.deadline == Deadline { age: 30, bound: :measured_limit }
+    just_under = forecast_on(logbook_with([reading(30, pressure - 0.1, flow: flow)]), 30)
+    expect just_under.deadline.bound == :max_age
+  }
 }
 
 test "a new filter borrows the last curve of its type, until its own is worse" {

@@ -74,6 +74,9 @@ pub fn Loading.assess_new(self, reading: Reading) -> Assessment {
   @correction.assess(reading, earlier.map(it => it.pressure))
 }
 
+// Converting can round a pressure that's exactly at the limit to a hair under it.
+const hair = 1e-9
+
 // The gauge counts as well as the converted pressure. It shows more above the common flow, and a
 // blocked filter may let too little air through for its reading to be converted. A sudden drop can
 // be at the limit too.
@@ -81,7 +84,7 @@ pub fn Loading.is_at_limit(self, reading: Reading) -> Bool {
   if reading.flow == 0 or reading.is_set_aside { return false }
   limit = @filter_type.limits.pressure
   if reading.pressure.units >= limit * 10 { return true }
-  @correction.apply(reading) is some(pressure) and pressure >= F64(limit)
+  @correction.apply(reading) is some(pressure) and pressure >= F64(limit) - hair
 }
 
 // Returns the age at which a reading first reached the limit.
