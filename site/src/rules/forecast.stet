@@ -2,7 +2,7 @@
 import time { Date }
 import ./costs { Prices, YearlyCost, cheapest_age, yearly_costs }
 import ./curve { Curve }
-import ./loading { Loading, loading_of }
+import ./loading { Loading, loading_of, shows_limit }
 import ./logbook { Bank, Logbook }
 import ./plan { Deadline, Limits, Plan }
 
@@ -41,11 +41,9 @@ pub fn forecast_of(logbook: Logbook, id: Int, bank: Bank, today: Date) -> Foreca
   claim result.loading.life == bank.history.life(bank.history.filters.size - 1)
   claim if result.loading.curve is not none { result.curve is not none }
 
-  // Nobody is told to keep a filter past a day on which its gauge showed the limit.
+  // Nobody is told to keep a filter past a day on which it was at the limit.
   claim every reading in result.loading.life.readings {
-    if reading.flow > 0
-        and not reading.is_set_aside
-        and reading.pressure.units >= on_record.pressure * 10 {
+    if shows_limit(reading, bank.housing, logbook.type_of(filter)) {
       time.days_between(result.plan.last_day, reading.day) >= 0
     }
   }

@@ -3,7 +3,7 @@ import time
 import ./curve { Curve, days_spanned, fit }
 import ./history { Life }
 import ./logbook { Bank, Logbook }
-import ./plant { FilterType }
+import ./plant { FilterType, Housing }
 import ./readings { Assessment, Correction, Point, Reading, never_drops, points_of }
 
 pub data Loading {
@@ -20,6 +20,8 @@ pub fn loading_of(logbook: Logbook, bank: Bank, index: Size) -> Loading {
 
   claim result.life.filter == bank.history.filters[index]
   claim logbook.types.get(result.life.filter.type_id) == result.filter_type
+  claim result.correction
+    == Correction { common_flow: bank.housing.common_flow, exponent: result.filter_type.exponent }
 
   // The curve comes from this filter's readings alone, and from none with the fan stopped.
   claim identical(result.curve, fit(result.points))
@@ -74,6 +76,16 @@ pub fn Loading.assess_new(self, reading: Reading) -> Assessment {
   @correction.assess(reading, earlier.map(it => it.pressure))
 }
 
+// Whether a reading is at the limit, as read or as converted. This says so apart from the code.
+pub spec fn shows_limit(reading: Reading, housing: Housing, filter_type: FilterType) -> Bool {
+  if reading.flow == 0 or reading.is_set_aside { return false }
+  limit = filter_type.limits.pressure
+  if reading.pressure.units >= limit * 10 { return true }
+  if reading.pressure == 0 or reading.flow * 5 < housing.common_flow { return false }
+  speed_up = F64(housing.common_flow) / F64(reading.flow)
+  F64(reading.pressure) * speed_up.pow(F64(filter_type.exponent)) >= F64(limit) - 1e-9
+}
+
 // Converting can round a pressure that's exactly at the limit to a hair under it.
 const hair = 1e-9
 
@@ -89,6 +101,18 @@ pub fn Loading.is_at_limit(self, reading: Reading) -> Bool {
 
 // Returns the age at which a reading first reached the limit.
 pub fn Loading.age_at_limit(self) -> Size? {
+  claim every reading in @life.readings {
+    if @is_at_limit(reading) {
+      result is some(age) and age <= time.days_between(@life.filter.fitted, reading.day)
+    }
+  }
+
+  claim if result is some(age) {
+    any reading in @life.readings {
+      @is_at_limit(reading) and age == time.days_between(@life.filter.fitted, reading.day)
+    }
+  }
+
   first = try @life.readings.filter(it => @is_at_limit(it)).min_by(it => it.day.day_number())
   time.days_between(@life.filter.fitted, first.day)
 }

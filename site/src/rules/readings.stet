@@ -45,6 +45,8 @@ const slowest_share = 5
 // This leaves out what the filter's other readings say.
 fn Correction.standing_alone(self, reading: Reading) -> Standing {
   claim (result == :fan_stopped) == (reading.flow == 0)
+  claim (result == :counted)
+    == (reading.flow * 5 >= @common_flow and reading.pressure > 0 and not reading.is_set_aside)
 
   if reading.flow == 0 { return :fan_stopped }
   if reading.flow * slowest_share < @common_flow { return :fan_too_slow }
