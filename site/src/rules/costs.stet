@@ -37,12 +37,21 @@ pub fn yearly_costs(curve: Curve, prices: Prices, last_age: Size) -> List<Yearly
 // The pressure during the day that ends at this age.
 fn mean_pressure(curve: Curve, age: Int) -> F64 { (curve.at(age - 1) + curve.at(age)) / 2.0 }
 
+// Whether no age from `first` to `last` costs less than `best`, and every later one costs more.
+pub spec fn is_last_cheapest(costs: [YearlyCost], first: Int, last: Int, best: Int) -> Bool {
+  0 <= first <= best <= last < costs.size
+    and (best == first or costs[best].total() <= costs[first].total())
+    and every age in first..best { not (costs[age].total() < costs[best].total()) }
+    and every age in best + 1..=last { not (costs[age].total() <= costs[best].total()) }
+}
+
 // Of ages that cost the same, this takes the latest, which throws the fewest filters away.
 pub fn cheapest_age(costs: [YearlyCost], first: Size, last: Size) -> Size {
   require first <= last < costs.size
 
   claim first <= result <= last
   claim every age in first..=last { not (costs[age].total() < costs[result].total()) }
+  claim is_last_cheapest(costs, first, last, result)
 
   var best = first
   for age in first..=last {

@@ -48,6 +48,31 @@ pub fn forecast_of(logbook: Logbook, id: Int, bank: Bank, today: Date) -> Foreca
     }
   }
 
+  // The deadline is no earlier than it has to be.
+  spec deadline_age = result.deadline.age
+  claim time.days_between(filter.fitted, result.plan.deadline) == deadline_age
+  claim last_age <= deadline_age <= on_record.weeks * 7
+  claim match result.deadline.bound {
+    :max_age => deadline_age == on_record.weeks * 7
+    :projected_limit =>
+      result.curve is some(known) and not plan.stays_under(known, on_record, deadline_age + 1)
+    :measured_limit => any reading in result.loading.life.readings {
+      reading.day == result.plan.deadline
+        and shows_limit(reading, bank.housing, logbook.type_of(filter))
+    }
+  }
+
+  // The costs are those of the forecast's curve, at this bank's prices.
+  claim identical(result.prices, bank.housing.prices(logbook.type_of(filter), logbook.tariff))
+  claim match result.curve {
+    some(known) => identical(result.costs, yearly_costs(known, result.prices, on_record.weeks * 7))
+    none => result.costs.is_empty()
+  }
+
+  // The suggested day is the cheapest from today to the deadline, and the plan is its week.
+  claim plan.is_cheapest(result.plan, filter.fitted, result.costs, today)
+  claim plan.is_whole_week(result.plan, filter.fitted)
+
   current = loading_of(logbook, bank, bank.history.filters.size - 1)
   limits = current.filter_type.limits
   prices = bank.housing.prices(current.filter_type, logbook.tariff)

@@ -101,3 +101,9 @@ test "readings with the fan stopped change no forecast" (
   after = forecast_on(logbook, today)
   expect after.curve == before.curve and after.plan == before.plan
 }
+
+// Any day would be the cheapest of costs that aren't numbers, so the claims rely on this.
+test "any readings give costs that can be compared" (taken: List<(u8, Pascals, Flow)>) {
+  found = forecast_on(logbook_with(taken.map(it => reading(it.0, it.1, flow: it.2))), 0)
+  expect found.costs.all(cost => cost.total().is_finite() and cost.total() > 0.0)
+}

@@ -1,6 +1,6 @@
 // Chooses the week in which to change a filter.
 import time { Date }
-import ./costs { YearlyCost, cheapest_age }
+import ./costs { YearlyCost, cheapest_age, is_last_cheapest }
 import ./curve { Curve }
 import ./readings { Day }
 
@@ -57,6 +57,23 @@ fn last_age_under_limit(curve: Curve, limits: Limits) -> Size? {
 // Monday and Sunday of its week, unless the filter was fitted or has its deadline within it.
 pub data Plan { day: Date, first_day: Date, last_day: Date, deadline: Date }
 
+// Whether the plan's day is the cheapest from today to its deadline. With no costs, or once the
+// deadline has passed, it has to be the deadline itself.
+pub spec fn is_cheapest(plan: Plan, fitted: Day, costs: [YearlyCost], today: Date) -> Bool {
+  (age, last_age) = (time.days_between(fitted, plan.day), time.days_between(fitted, plan.deadline))
+  earliest = max(0, time.days_between(fitted, today))
+  if costs.is_empty() or earliest > last_age { return age == last_age }
+  is_last_cheapest(costs, earliest, last_age, age)
+}
+
+// Whether the plan is all of its day's week, less any days before the fitting or past the deadline.
+pub spec fn is_whole_week(plan: Plan, fitted: Day) -> Bool {
+  monday = time.days_between(fitted, plan.day.monday())
+  time.days_between(fitted, plan.first_day) == max(monday, 0)
+    and time.days_between(fitted, plan.last_day)
+      == min(monday + 6, time.days_between(fitted, plan.deadline))
+}
+
 // Suggests the cheapest day from today to the deadline. With no costs, or once the deadline has
 // passed, it suggests the deadline itself.
 pub fn suggest(fitted: Day, last_age: Size, costs: [YearlyCost], today: Date) -> Plan {
@@ -69,6 +86,8 @@ pub fn suggest(fitted: Day, last_age: Size, costs: [YearlyCost], today: Date) ->
   claim every other in max(0, time.days_between(fitted, today))..=last_age {
     costs.is_empty() or not (costs[other].total() < costs[age].total())
   }
+
+  claim is_cheapest(result, fitted, costs, today) and is_whole_week(result, fitted)
 
   earliest = time.days_between(fitted, today).clamp(0, last_age)
   best = if costs.is_empty() { last_age } else { cheapest_age(costs, earliest, last_age) }
