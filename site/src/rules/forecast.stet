@@ -5,6 +5,7 @@ import ./curve { Curve }
 import ./loading { Loading, loading_of, shows_limit }
 import ./logbook { Bank, Logbook }
 import ./plan { Deadline, Limits, Plan }
+import ./readings { Point }
 
 // Where a forecast's curve comes from.
 pub type Basis = settled | early | borrowed | no_curve
@@ -40,6 +41,21 @@ pub fn forecast_of(logbook: Logbook, id: Int, bank: Bank, today: Date) -> Foreca
   // That's for the filter in service, and a curve that has been fitted to it is never just dropped.
   claim result.loading.life == bank.history.life(bank.history.filters.size - 1)
   claim if result.loading.curve is not none { result.curve is not none }
+
+  // The trend is a curve that `loading_of` fitted in this bank, so only counted readings shape it.
+  claim identical(result.loading, loading_of(logbook, bank, bank.history.filters.size - 1))
+  claim is_trend(result.basis, result.trend, result.loading, logbook, bank)
+
+  // Only the latest counted reading can lift it.
+  claim match result.trend {
+    some(trend) => result.curve is some(known) and is_lifted(known, trend, result.loading.points)
+    none => result.curve is none
+  }
+
+  // A borrowed curve never keeps a filter past the day on which its own curve reaches the limit.
+  claim if result.loading.curve is some(own) and identical(result.curve, result.trend) {
+    plan.stays_under(own, on_record, last_age)
+  }
 
   // Nobody is told to keep a filter past a day on which it was at the limit.
   claim every reading in result.loading.life.readings {
@@ -104,6 +120,39 @@ pub fn forecasts_of(logbook: Logbook, today: Date) -> List<Forecast> {
     .sorted_by(it => it.plan.day)
 }
 
+// Whether this is the trend that the filter in service should have, for the reason that's given.
+spec fn is_trend(
+  basis: Basis,
+  trend: Curve?,
+  current: Loading,
+  logbook: Logbook,
+  bank: Bank,
+) -> Bool {
+  (own, limits) = (current.curve, current.filter_type.limits)
+  if current.settled_curve() is not none { return basis == :settled and identical(trend, own) }
+  last = last_settled_curve(logbook, bank, current.life.filter.type_id)
+  match basis {
+    :settled => false
+    :early => identical(trend, own) and ends_sooner(own, last, limits)
+    :borrowed => identical(trend, last) and last is not none and not ends_sooner(own, last, limits)
+    :no_curve => trend is none and own is none and last is none
+  }
+}
+
+spec fn ends_sooner(curve: Curve?, other: Curve?, limits: Limits) -> Bool {
+  first = curve else return false
+  second = other else return true
+  longest_life(first, limits) < longest_life(second, limits)
+}
+
+// Whether the curve is the trend, raised to the last of the points if that's over 15% above it.
+spec fn is_lifted(curve: Curve, trend: Curve, points: [Point]) -> Bool {
+  if points.is_empty() { return identical(curve, trend) }
+  latest = points[points.size - 1]
+  height = latest.pressure / max(trend.at(latest.age), 1.0)
+  identical(curve, if height > 1.0 + 0.15 { trend.scaled(height, 1.0) } else { trend })
+}
+
 // A young filter is expected to clog as the last of its type did here, unless its own few readings
 // would reach the limit sooner.
 fn choose_trend(logbook: Logbook, bank: Bank, current: Loading) -> (Basis, Curve?) {
@@ -130,6 +179,22 @@ fn lifted(trend: Curve, current: Loading) -> Curve {
 }
 
 fn last_settled_curve(logbook: Logbook, bank: Bank, type_id: Int) -> Curve? {
+  spec filters = bank.history.filters
+  claim if result is none {
+    every index, filter in filters {
+      filter.type_id != type_id or loading_of(logbook, bank, index).settled_curve() is none
+    }
+  } else {
+    any index in 0..filters.size {
+      filters[index].type_id == type_id
+        and identical(result, loading_of(logbook, bank, index).settled_curve())
+        and every later in index + 1..filters.size {
+          filters[later].type_id != type_id
+            or loading_of(logbook, bank, later).settled_curve() is none
+        }
+    }
+  }
+
   for index, filter in reverse bank.history.filters {
     if filter.type_id != type_id { continue }
     if loading_of(logbook, bank, index).settled_curve() is some(curve) { return curve }
@@ -138,7 +203,12 @@ fn last_settled_curve(logbook: Logbook, bank: Bank, type_id: Int) -> Curve? {
   none
 }
 
-fn longest_life(curve: Curve, limits: Limits) -> Size { plan.deadline(curve, limits).age }
+fn longest_life(curve: Curve, limits: Limits) -> Size {
+  claim result <= limits.weeks * 7 and plan.stays_under(curve, limits, result)
+  claim result == limits.weeks * 7 or not plan.stays_under(curve, limits, result + 1)
+
+  plan.deadline(curve, limits).age
+}
 
 const shortest_cycle = 7
 

@@ -107,3 +107,17 @@ test "any readings give costs that can be compared" (taken: List<(u8, Pascals, F
   found = forecast_on(logbook_with(taken.map(it => reading(it.0, it.1, flow: it.2))), 0)
   expect found.costs.all(cost => cost.total().is_finite() and cost.total() > 0.0)
 }
+
+// The claim of this leaves out a curve that has been lifted, whose rounding is hard to follow.
+test "no filter is kept until its own curve is over the limit" (taken: List<(u8, u8)>) {
+  var logbook = logbook_with(steady())
+  change_on(edit logbook, 100)
+  add_readings(
+    edit logbook,
+    taken.map(it => reading(100 + it.0 % 40, Tenths.units(400 + 5 * Int(it.1)))),
+  )
+  found = forecast_on(logbook, 140)
+  own = found.loading.curve else return
+  last_age = found.age_on(found.plan.last_day)
+  expect last_age == 0 or own.at(last_age) <= 250.0
+}

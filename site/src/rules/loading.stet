@@ -56,6 +56,9 @@ pub const settled_weeks = 4
 
 // Returns the curve once it rests on enough readings that one of them can't swing it far.
 pub fn Loading.settled_curve(self) -> Curve? {
+  spec is_settled = @points.size >= 4 and days_spanned(@points) >= 28
+  claim if is_settled { identical(result, @curve) } else { result is none }
+
   if @points.size < settled_points or days_spanned(@points) < settled_weeks * 7 { return none }
   @curve
 }

@@ -74,6 +74,7 @@ const drop_share = 0.75 - 1e-12
 pub fn Correction.assess(self, reading: Reading, counted: [F64]) -> Assessment {
   claim (result.standing == :fan_stopped) == (reading.flow == 0)
   claim (result.converted is not none) == (result.standing == :counted)
+  claim result.converted is none or identical(result.converted, @apply(reading))
 
   // A sudden drop would otherwise count, and is far below both of the last two that do.
   claim (result.standing == :sudden_drop)
@@ -139,6 +140,7 @@ pub fn points_of(assessments: [Assessment], fitted: Day) -> List<Point> {
   claim result.map(it => it.reading)
     == assessments.filter(it => it.converted is not none).map(it => it.reading)
   claim identical(result.map(it => it.pressure), counted_pressures(assessments))
+  claim every point in result { point.age == time.days_between(fitted, point.reading.day) }
 
   assessments.filter_map(it => it.point(fitted))
 }
