@@ -1,6 +1,7 @@
 // The filters that one bank has held, and the readings that were taken across them. A reading
 // doesn't name its filter. Its day decides that, so correcting a date moves readings with it.
 import json { Json }
+import ./proofs/day_order { is_by_day, on_day, sorting_keeps_each_day }
 import ./readings { Day, Reading }
 import ./refusal { Refusal }
 
@@ -36,17 +37,32 @@ pub fn History.life(self, index: Size) -> Life {
   require index < @filters.size
 
   // A filter is never given a reading from before it was fitted, or from after it was removed.
-  claim result.filter == @filters[index]
+  claim result.filter == @filters[index] and result.removed == @filters.get(index + 1)?.fitted
   claim every reading in result.readings {
     reading.day >= @filters[index].fitted
       and (index + 1 == @filters.size or reading.day <= @filters[index + 1].fitted)
   }
 
-  Life {
-    filter: @filters[index],
-    removed: @filters.get(index + 1)?.fitted,
-    readings: @readings.filter(reading => @owns(index, reading)).sorted_by(reading => reading.day),
+  // It has all of this filter's readings and no others, by day, and within a day as logged.
+  claim is_by_day(result.readings)
+  claim every day: Day {
+    on_day(result.readings, day) == on_day(@readings.filter(it => @is_of(index, it)), day)
   }
+
+  readings = @readings.filter(reading => @owns(index, reading)).sorted_by(reading => reading.day)
+  proof filter_same(@readings, it => @owns(index, it), it => @is_of(index, it))
+  proof sorting_keeps_each_day(@readings.filter(it => @owns(index, it)), readings)
+  Life { filter: @filters[index], removed: @filters.get(index + 1)?.fitted, readings }
+}
+
+// Whether the reading was taken while this filter was in. This says so apart from the code.
+pub spec fn History.is_of(self, index: Size, reading: Reading) -> Bool {
+  require index < @filters.size
+
+  if reading.day == @filters[index].fitted { return not reading.is_before_change }
+  if reading.day < @filters[index].fitted { return false }
+  next = @filters.get(index + 1) else return true
+  if reading.day == next.fitted { reading.is_before_change } else { reading.day < next.fitted }
 }
 
 fn History.owns(self, index: Size, reading: Reading) -> Bool {

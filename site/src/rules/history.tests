@@ -1,4 +1,5 @@
 import ./fixtures { day, reading }
+import ./readings { Tenths }
 
 fn filter_on(number: Int) -> Filter { Filter { fitted: day(number), type_id: 1 } }
 
@@ -68,4 +69,13 @@ test "of two readings that are alike, one is removed at a time" {
   expect counts(history) == [1]
   expect history.remove_reading(reading(8, 50)) fails :gone
   expect history.remove_reading(reading(7, 50), twin: 1) fails :gone
+}
+
+test "a filter's readings are by day, and within a day as they were logged" {
+  var history = read_on([])
+  for (number, pressure) in [(7, 3), (0, 2), (7, 1), (0, 4), (7, 2)] {
+    history.add_reading(reading(number, Tenths.units(pressure)))
+  }
+
+  expect history.life(0).readings.map(it => it.pressure.units) == [2, 4, 3, 1, 2]
 }
