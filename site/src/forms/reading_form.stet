@@ -1,25 +1,27 @@
 import editing { Draft }
 import ./form_parts { DeleteButton, Field, FormDialog, FormEnd, refuse_future }
 import ../building
+import ../rules/history { Choice }
 import ../rules/logbook { Bank }
 import ../rules/readings { Reading }
 import ../rules/refusal { Refusal }
 
-// Adds a reading to a bank, or corrects one that's `saved`. That has `twin` like it before it.
-pub view ReadingForm(bank_id: Int, bank: Bank, saved: Reading? = none, twin: Size = 0, on.close) {
+// Adds a reading to a bank, or corrects one that's `saved`.
+pub view ReadingForm(bank_id: Int, bank: Bank, saved: Choice? = none, on.close) {
   // allow(unchecked-edit): The history refuses to correct what another tab has since changed.
-  var draft = Draft.of(saved).preset((edit new) => if saved is none { new.day.set(building.today) })
+  var draft =
+    Draft.of(saved?.reading).preset((edit new) => if saved is none { new.day.set(building.today) })
   var refusal: Refusal? = none
 
   fn save(entered: Reading) {
     refuse_future(entered.day)
     is_before_change = entered.is_before_change and bank.history.is_change_day(entered.day)
-    save_reading(bank_id, saved, twin, Reading { ..entered, is_before_change })
+    save_reading(bank_id, saved, Reading { ..entered, is_before_change })
     on.close()
   }
 
-  fn delete(reading: Reading) {
-    delete_reading(bank_id, reading, twin)
+  fn delete(chosen: Choice) {
+    delete_reading(bank_id, chosen)
     on.close()
   }
 
@@ -50,25 +52,21 @@ pub view ReadingForm(bank_id: Int, bank: Bank, saved: Reading? = none, twin: Siz
         "Set it aside, as not to be trusted"
       </label>
       <FormEnd refusal={@refusal} on.cancel={on.close()}>
-        if saved is some(reading) {
-          <DeleteButton on.click={delete(reading) catch why { @refusal = why }}/>
+        if saved is some(chosen) {
+          <DeleteButton on.click={delete(chosen) catch why { @refusal = why }}/>
         }
       </FormEnd>
     </form>
   </FormDialog>
 }
 
-fn save_reading(bank_id: Int, saved: Reading?, twin: Size, reading: Reading) {
+fn save_reading(bank_id: Int, saved: Choice?, reading: Reading) {
   building.change_history("Reading saved", bank_id, history => match saved {
-    some(wrong) => history.correct_reading(wrong, reading, twin: twin)
+    some(wrong) => history.correct_reading(wrong, reading)
     none => history.add_reading(reading)
   })
 }
 
-fn delete_reading(bank_id: Int, reading: Reading, twin: Size) {
-  building.change_history(
-    "Reading deleted",
-    bank_id,
-    history => history.remove_reading(reading, twin: twin),
-  )
+fn delete_reading(bank_id: Int, chosen: Choice) {
+  building.change_history("Reading deleted", bank_id, history => history.remove_reading(chosen))
 }

@@ -93,3 +93,21 @@ test "correcting or deleting a row changes just that row, however many are like 
     tab.click("Undo")
   }
 }
+
+test "a row that another tab has deleted isn't mistaken for one like it" {
+  var logbook = steady_logbook()
+  add_readings(edit logbook, [reading(420, 120), reading(420, 121), reading(420, 120)])
+  tab = open_with(logbook, "/banks/2")
+  other = open_tab("/banks/2")
+  edit_row(tab, 3)
+  edit_row(other, 3)
+  other.click("Delete")
+  if each(false, true) {
+    tab.click("Delete")
+  } else {
+    save_form(tab, [("Pressure drop (Pa)", "125")])
+  }
+
+  expect cells(other, 4) == ["120 Pa", "121 Pa"] + as_saved
+  expect tab.is_visible("That has since been changed or removed.")
+}

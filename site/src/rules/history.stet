@@ -98,27 +98,43 @@ pub fn History.add_reading(edit self, reading: Reading) {
   @readings.push(reading)
 }
 
-// Order within a day can decide what's a sudden drop, so readings that are alike have to be told
-// apart. `twin` says how many just like this one were logged before it.
-fn History.position_of(self, reading: Reading, twin: Size) -> Size? {
+// A reading that's to be edited. Order within a day can decide what's a sudden drop, so readings
+// that are alike have to be told apart. There were `alike` of them, and `twin` came before this
+// one.
+pub data Choice { reading: Reading, twin: Size = 0, alike: Size = 1 }
+
+pub fn Life.choose(self, row: Size) -> Choice {
+  require row < @readings.size
+
+  reading = @readings[row]
+  Choice {
+    reading,
+    twin: @readings[..row].count(it => it == reading),
+    alike: @readings.count(it => it == reading),
+  }
+}
+
+// If another tab has since added or removed one that's alike, there's no telling which was meant.
+fn History.position_of(self, chosen: Choice) -> Size? {
+  if @readings.count(it => it == chosen.reading) != chosen.alike { return none }
   var passed = 0
   for position, other in @readings {
-    if other != reading { continue }
-    if passed == twin { return position }
+    if other != chosen.reading { continue }
+    if passed == chosen.twin { return position }
     passed += 1
   }
 
   none
 }
 
-pub fn History.correct_reading(edit self, wrong: Reading, right: Reading, twin: Size = 0) {
-  position = @position_of(wrong, twin) else fail Refusal.gone
+pub fn History.correct_reading(edit self, wrong: Choice, right: Reading) {
+  position = @position_of(wrong) else fail Refusal.gone
   if not follows(right, @filters[0]) { fail Refusal.reading_too_early }
   @readings[position] = right
 }
 
-pub fn History.remove_reading(edit self, reading: Reading, twin: Size = 0) {
-  position = @position_of(reading, twin) else fail Refusal.gone
+pub fn History.remove_reading(edit self, chosen: Choice) {
+  position = @position_of(chosen) else fail Refusal.gone
   _ = @readings.remove(position)
 }
 

@@ -55,7 +55,10 @@ test "whatever would leave a reading with no filter, or with two, is refused" {
     is_before_change: true,
   }) fails :reading_too_early
 
-  expect history.correct_reading(reading(7, 50), reading(-7, 50)) fails :reading_too_early
+  expect history.correct_reading(
+    history.life(0).choose(1),
+    reading(-7, 50),
+  ) fails :reading_too_early
   expect history.fit(filter_on(0)) fails :same_day
   expect history.correct_filter(filter_on(0), filter_on(1)) fails :strands_readings
   expect history.remove_filter(filter_on(0)) fails :last_filter
@@ -65,10 +68,13 @@ test "whatever would leave a reading with no filter, or with two, is refused" {
 
 test "of two readings that are alike, one is removed at a time" {
   var history = read_on([7, 7])
-  history.remove_reading(reading(7, 50))
+  first = history.life(0).choose(0)
+  history.remove_reading(first)
   expect counts(history) == [1]
-  expect history.remove_reading(reading(8, 50)) fails :gone
-  expect history.remove_reading(reading(7, 50), twin: 1) fails :gone
+  expect history.remove_reading(first) fails :gone
+  expect history.correct_reading(first, reading(7, 60)) fails :gone
+  expect history.remove_reading(Choice { reading: reading(8, 50) }) fails :gone
+  expect history.remove_reading(Choice { reading: reading(7, 50), twin: 1 }) fails :gone
 }
 
 test "a filter's readings are by day, and within a day as they were logged" {

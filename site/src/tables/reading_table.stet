@@ -5,12 +5,22 @@ import locale
 import extra/data_table { Query, actions_column, column }
 import ../building
 import ../forms/reading_form { ReadingForm }
+import ../rules/history { Choice }
 import ../rules/loading { loadings_of }
 import ../rules/logbook { Bank }
 import ../rules/readings { Assessment, Reading, Standing }
 import ../words
 
-pub data Row { number: Int, reading: Reading, converted: F64?, standing: Standing, filter: Text }
+// A row is the reading `at` that place in the `life` of one of the bank's filters.
+pub data Row {
+  life: Size,
+  at: Size,
+  reading: Reading,
+  converted: F64?,
+  standing: Standing,
+  filter: Text,
+}
+
 pub Row is fields.Fields
 
 const columns = [
@@ -26,27 +36,23 @@ const columns = [
 // The newest comes first.
 fn rows_of(bank: Bank) -> List<Row> {
   var rows = List<Row>()
-  for loading in loadings_of(building.logbook, bank) {
+  for life, loading in loadings_of(building.logbook, bank) {
     filter = "{loading.filter_type.name} of {words.date(loading.life.filter.fitted)}"
-    for assessment in loading.assessments {
+    for at, assessment in loading.assessments {
       Assessment { reading, standing, converted } = assessment
-      rows.push(Row { number: rows.size, reading, converted, standing, filter })
+      rows.push(Row { life, at, reading, converted, standing, filter })
     }
   }
 
   rows.reversed()
 }
 
-fn twins_before(row: Row, bank: Bank) -> Size {
-  rows_of(bank).count(it => it.number < row.number and it.reading == row.reading)
-}
-
 pub view ReadingTable(bank_id: Int, bank: Bank) {
-  var editing: (Reading, Size)? = none
+  var editing: Choice? = none
   var query = Query { page_size: 10 }
   live table = data_table.table(
     rows_of(bank),
-    row => "{row.number}",
+    row => "{row.life}-{row.at}",
     columns,
     @query,
     on.query: @query = value,
@@ -65,7 +71,7 @@ pub view ReadingTable(bank_id: Int, bank: Bank) {
         "actions" => <button
           class="ghost icon small"
           aria-label="Edit the reading of {words.date(row.reading.day)}"
-          on.click={@editing = (row.reading, twins_before(row, bank))}
+          on.click={@editing = bank.history.life(row.life).choose(row.at)}
         >
           <Icon name={icons.pencil}/>
         </button>
@@ -74,13 +80,7 @@ pub view ReadingTable(bank_id: Int, bank: Bank) {
     }
   </data_table.Table>
   <data_table.Footer table={@table}/>
-  if @editing is some((reading, twin)) {
-    <ReadingForm
-      bank_id={bank_id}
-      bank={bank}
-      saved={reading}
-      twin={twin}
-      on.close={@editing = none}
-    />
+  if @editing is some(chosen) {
+    <ReadingForm bank_id={bank_id} bank={bank} saved={chosen} on.close={@editing = none}/>
   }
 }
