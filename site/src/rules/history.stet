@@ -114,8 +114,21 @@ pub fn Life.choose(self, row: Size) -> Choice {
   }
 }
 
+// Whether the chosen reading is the one at this position.
+pub spec fn is_chosen(readings: [Reading], chosen: Choice, position: Int) -> Bool {
+  0 <= position < readings.size
+    and readings[position] == chosen.reading
+    and readings[..position].count(it => it == chosen.reading) == chosen.twin
+    and readings.count(it => it == chosen.reading) == chosen.alike
+}
+
 // If another tab has since added or removed one that's alike, there's no telling which was meant.
 fn History.position_of(self, chosen: Choice) -> Size? {
+  claim if result is some(position) { is_chosen(@readings, chosen, position) }
+  claim every at in 0..@readings.size {
+    if is_chosen(@readings, chosen, at) { result == at }
+  }
+
   if @readings.count(it => it == chosen.reading) != chosen.alike { return none }
   var passed = 0
   for position, other in @readings {
@@ -128,20 +141,51 @@ fn History.position_of(self, chosen: Choice) -> Size? {
 }
 
 pub fn History.correct_reading(edit self, wrong: Choice, right: Reading) {
+  spec before = old @readings
+  spec has_filter = any index in 0..(old @filters).size { (old self).is_of(index, right) }
+  claim succeeds == (has_filter and any at in 0..before.size { is_chosen(before, wrong, at) })
+  claim if fails { identical(self, old self) } else { @filters == old @filters }
+
+  // The chosen reading is replaced where it stands, and no other is touched.
+  claim every at in 0..before.size {
+    if succeeds and is_chosen(before, wrong, at) {
+      @readings == before[..at] + [right] + before[at + 1..]
+    }
+  }
+
   position = @position_of(wrong) else fail Refusal.gone
   if not follows(right, @filters[0]) { fail Refusal.reading_too_early }
   @readings[position] = right
 }
 
 pub fn History.remove_reading(edit self, chosen: Choice) {
+  spec before = old @readings
+  claim succeeds == any at in 0..before.size { is_chosen(before, chosen, at) }
+  claim if fails { identical(self, old self) } else { @filters == old @filters }
+
+  // The chosen reading goes, and the others keep their order.
+  claim every at in 0..before.size {
+    if is_chosen(before, chosen, at) { @readings == before[..at] + before[at + 1..] }
+  }
+
   position = @position_of(chosen) else fail Refusal.gone
   _ = @readings.remove(position)
 }
 
 // Records a change. `is_after_readings` says that the old filter keeps what was logged that day.
 pub fn History.fit(edit self, filter: Filter, is_after_readings: Bool = true) {
-  claim if fails { identical(self, old self) } else { @filters.has(filter) }
-  claim @readings.size == old @readings.size
+  claim succeeds == every other in old @filters { other.fitted != filter.fitted }
+  claim if fails {
+    identical(self, old self)
+  } else {
+    is_permutation(@filters, old @filters + [filter])
+  }
+
+  claim if succeeds and filter != @filters[0] {
+    are_marked(@readings, old @readings, filter.fitted, is_after_readings)
+  } else {
+    @readings == old @readings
+  }
 
   @set_filters(@filters + [filter])
   @mark_readings(filter.fitted, is_after_readings)
@@ -154,11 +198,36 @@ pub fn History.correct_filter(
   right: Filter,
   is_after_readings: Bool = true,
 ) {
-  claim @readings.size == old @readings.size
+  spec wanted = (old @filters).map(it => if it == wrong { right } else { it })
+  claim succeeds == ((old @filters).has(wrong) and can_hold(wanted, old @readings))
+  claim if fails { identical(self, old self) } else { is_permutation(@filters, wanted) }
+  claim if succeeds and right.fitted != wrong.fitted and right != @filters[0] {
+    are_marked(@readings, old @readings, right.fitted, is_after_readings)
+  } else {
+    @readings == old @readings
+  }
 
   if not @filters.has(wrong) { fail Refusal.gone }
   @set_filters(@filters.map(filter => if filter == wrong { right } else { filter }))
   if right.fitted != wrong.fitted { @mark_readings(right.fitted, is_after_readings) }
+}
+
+// Whether the readings are as they were, and in their order, but for the mark on those of one day.
+spec fn are_marked(after: [Reading], before: [Reading], day: Day, is_before_change: Bool) -> Bool {
+  after.size == before.size and every at, was in before {
+    after[at] == if was.day == day { Reading { ..was, is_before_change } } else { was }
+  }
+}
+
+// Whether these could be a bank's filters, with no two on one day and no reading before them all.
+spec fn can_hold(filters: [Filter], readings: [Reading]) -> Bool {
+  filters.size > 0
+    and every later in 0..filters.size {
+      every earlier in 0..later { filters[earlier].fitted != filters[later].fitted }
+    }
+    and every reading in readings {
+      any filter in filters { follows(reading, filter) }
+    }
 }
 
 fn History.mark_readings(edit self, day: Day, is_before_change: Bool) {
@@ -170,6 +239,9 @@ fn History.mark_readings(edit self, day: Day, is_before_change: Bool) {
 
 // Takes back a change. Its readings go to the filter before it.
 pub fn History.remove_filter(edit self, wrong: Filter) {
+  spec others = (old @filters).filter(it => it != wrong)
+  claim succeeds == ((old @filters).has(wrong) and can_hold(others, old @readings))
+  claim if fails { identical(self, old self) } else { is_permutation(@filters, others) }
   claim @readings == old @readings
 
   if not @filters.has(wrong) { fail Refusal.gone }
@@ -177,6 +249,7 @@ pub fn History.remove_filter(edit self, wrong: Filter) {
 }
 
 fn History.set_filters(edit self, wanted: [Filter]) {
+  claim succeeds == can_hold(wanted, old @readings)
   claim if fails { identical(self, old self) } else { is_permutation(@filters, wanted) }
   claim @readings == old @readings
 
