@@ -56,11 +56,10 @@ pub fn History.life(self, index: Size) -> Life {
 }
 
 // Whether the reading was taken while this filter was in. This says so apart from the code.
-pub spec fn History.is_of(self, index: Size, reading: Reading) -> Bool {
-  require index < @filters.size
-
-  if reading.day == @filters[index].fitted { return not reading.is_before_change }
-  if reading.day < @filters[index].fitted { return false }
+pub spec fn History.is_of(self, index: Int, reading: Reading) -> Bool {
+  filter = @filters.get(index) else return false
+  if reading.day == filter.fitted { return not reading.is_before_change }
+  if reading.day < filter.fitted { return false }
   next = @filters.get(index + 1) else return true
   if reading.day == next.fitted { reading.is_before_change } else { reading.day < next.fitted }
 }
@@ -105,6 +104,8 @@ pub data Choice { reading: Reading, twin: Size = 0, alike: Size = 1 }
 
 pub fn Life.choose(self, row: Size) -> Choice {
   require row < @readings.size
+
+  claim is_chosen(@readings, result, row)
 
   reading = @readings[row]
   Choice {

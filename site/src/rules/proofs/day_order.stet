@@ -11,6 +11,36 @@ pub spec fn on_day(readings: [Reading], day: Day) -> [Reading] {
   readings.filter(it => it.day == day)
 }
 
+// So there's just one such order.
+pub proof fn same_days_same_order(a: [Reading], b: [Reading]) {
+  require is_by_day(a) and is_by_day(b) and every day: Day { on_day(a, day) == on_day(b, day) }
+
+  claim a == b
+
+  if a.last() is some(last) {
+    prove on_day(a, last.day).has(last)
+    prove b.has(last)
+  }
+
+  if b.last() is some(last) {
+    prove on_day(b, last.day).has(last)
+    prove a.has(last)
+  }
+
+  if a.last() is some(last) and b.last() is some(other) {
+    (a_rest, b_rest) = (a[..a.size - 1], b[..b.size - 1])
+    prove a == a_rest + [last] and b == b_rest + [other]
+    prove last.day == other.day
+    prove on_day(a_rest, last.day) + [last] == on_day(b_rest, last.day) + [other]
+    prove last == other
+    prove every day: Day { on_day(a_rest, day) == on_day(b_rest, day) } by {
+      prove on_day(a_rest, day) + on_day([last], day) == on_day(b_rest, day) + on_day([last], day)
+    }
+
+    same_days_same_order(a_rest, b_rest)
+  }
+}
+
 // std only says that its sort is stable. Just one order is, so it's that of the plain sort below.
 pub proof fn sorting_keeps_each_day(logged: [Reading], sorted: [Reading]) {
   require sorted.sorted((a, b) => a.day < b.day)
