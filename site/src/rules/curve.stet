@@ -42,6 +42,8 @@ const min_points_for_shape = 6
 // Fits a curve that never falls, if there are points from at least two days. Filters usually clog
 // exponentially, so another shape is only taken when there are enough points to show it.
 pub fn fit(points: [Point]) -> Curve? {
+  claim (result is none) == (days_spanned(points) == 0)
+
   if days_spanned(points) == 0 { return none }
   usual = fit_exponential(points)
   if points.size < min_points_for_shape { return usual }

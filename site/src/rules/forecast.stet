@@ -1,10 +1,12 @@
 // What lies ahead for the filter that a bank has in service.
 import time { Date }
 import ./costs { Prices, YearlyCost, cheapest_age, yearly_costs }
-import ./curve { Curve }
-import ./loading { Loading, loading_of, shows_limit }
+import ./curve { Curve, fit }
+import ./history { Life }
+import ./loading { Loading, counted_points, is_settled, loading_of, shows_limit }
 import ./logbook { Bank, Logbook }
 import ./plan { Deadline, Limits, Plan }
+import ./plant { FilterType, Housing }
 import ./readings { Point }
 
 // Where a forecast's curve comes from.
@@ -44,13 +46,16 @@ pub fn forecast_of(logbook: Logbook, id: Int, bank: Bank, today: Date) -> Foreca
 
   // The trend is a curve that `loading_of` fitted in this bank, so only counted readings shape it.
   claim identical(result.loading, loading_of(logbook, bank, bank.history.filters.size - 1))
-  claim is_trend(result.basis, result.trend, result.loading, logbook, bank)
+  claim identical(
+    result.loading.points,
+    counted_points(logbook, bank, bank.history.filters.size - 1),
+  )
+  claim identical(result.loading.curve, fit(result.loading.points))
+  spec to_borrow = curve_to_borrow(logbook, bank, filter.type_id, bank.history.filters.size)
+  claim is_trend(result.basis, result.trend, result.loading, to_borrow)
 
   // Only the latest counted reading can lift it.
-  claim match result.trend {
-    some(trend) => result.curve is some(known) and is_lifted(known, trend, result.loading.points)
-    none => result.curve is none
-  }
+  claim is_lifted(result.curve, result.trend, result.loading.points)
 
   // A borrowed curve never keeps a filter past the day on which its own curve reaches the limit.
   claim if result.loading.curve is some(own) and identical(result.curve, result.trend) {
@@ -64,26 +69,12 @@ pub fn forecast_of(logbook: Logbook, id: Int, bank: Bank, today: Date) -> Foreca
     }
   }
 
-  // The deadline is no earlier than it has to be.
-  spec deadline_age = result.deadline.age
-  claim time.days_between(filter.fitted, result.plan.deadline) == deadline_age
-  claim last_age <= deadline_age <= on_record.weeks * 7
-  claim match result.deadline.bound {
-    :max_age => deadline_age == on_record.weeks * 7
-    :projected_limit =>
-      result.curve is some(known) and not plan.stays_under(known, on_record, deadline_age + 1)
-    :measured_limit => any reading in result.loading.life.readings {
-      reading.day == result.plan.deadline
-        and shows_limit(reading, bank.housing, logbook.type_of(filter))
-    }
-  }
+  // The deadline is the first of those three, and no earlier.
+  claim is_deadline(result, result.loading.life, bank.housing, logbook.type_of(filter))
 
   // The costs are those of the forecast's curve, at this bank's prices.
   claim identical(result.prices, bank.housing.prices(logbook.type_of(filter), logbook.tariff))
-  claim match result.curve {
-    some(known) => identical(result.costs, yearly_costs(known, result.prices, on_record.weeks * 7))
-    none => result.costs.is_empty()
-  }
+  claim is_costed(result, on_record)
 
   // The suggested day is the cheapest from today to the deadline, and the plan is its week.
   claim plan.is_cheapest(result.plan, filter.fitted, result.costs, today)
@@ -121,16 +112,9 @@ pub fn forecasts_of(logbook: Logbook, today: Date) -> List<Forecast> {
 }
 
 // Whether this is the trend that the filter in service should have, for the reason that's given.
-spec fn is_trend(
-  basis: Basis,
-  trend: Curve?,
-  current: Loading,
-  logbook: Logbook,
-  bank: Bank,
-) -> Bool {
+pub spec fn is_trend(basis: Basis, trend: Curve?, current: Loading, last: Curve?) -> Bool {
   (own, limits) = (current.curve, current.filter_type.limits)
-  if current.settled_curve() is not none { return basis == :settled and identical(trend, own) }
-  last = last_settled_curve(logbook, bank, current.life.filter.type_id)
+  if is_settled(current.points) { return basis == :settled and identical(trend, own) }
   match basis {
     :settled => false
     :early => identical(trend, own) and ends_sooner(own, last, limits)
@@ -146,16 +130,53 @@ spec fn ends_sooner(curve: Curve?, other: Curve?, limits: Limits) -> Bool {
 }
 
 // Whether the curve is the trend, raised to the last of the points if that's over 15% above it.
-spec fn is_lifted(curve: Curve, trend: Curve, points: [Point]) -> Bool {
+pub spec fn is_lifted(curve: Curve?, trend: Curve?, points: [Point]) -> Bool {
+  known = trend else return curve is none
   if points.is_empty() { return identical(curve, trend) }
   latest = points[points.size - 1]
-  height = latest.pressure / max(trend.at(latest.age), 1.0)
-  identical(curve, if height > 1.0 + 0.15 { trend.scaled(height, 1.0) } else { trend })
+  height = latest.pressure / max(known.at(latest.age), 1.0)
+  identical(curve, some(if height > 1.0 + 0.15 { known.scaled(height, 1.0) } else { known }))
+}
+
+// Whether the deadline is within every limit, and is as late as the one that it names allows.
+pub spec fn is_deadline(
+  forecast: Forecast,
+  life: Life,
+  housing: Housing,
+  filter_type: FilterType,
+) -> Bool {
+  (day, age, limits) = (forecast.plan.deadline, forecast.deadline.age, filter_type.limits)
+  if time.days_between(life.filter.fitted, day) != age or age > limits.weeks * 7 { return false }
+  if forecast.curve is some(curve) and not plan.stays_under(curve, limits, age) { return false }
+  if any it in life.readings { shows_limit(it, housing, filter_type) and it.day < day } {
+    return false
+  }
+
+  match forecast.deadline.bound {
+    :max_age => age == limits.weeks * 7
+    :projected_limit =>
+      forecast.curve is some(curve) and not plan.stays_under(curve, limits, age + 1)
+    :measured_limit => any it in life.readings {
+      shows_limit(it, housing, filter_type) and it.day == day
+    }
+  }
+}
+
+pub spec fn is_costed(forecast: Forecast, limits: Limits) -> Bool {
+  curve = forecast.curve else return forecast.costs.is_empty() and forecast.cycle is none
+  identical(forecast.costs, yearly_costs(curve, forecast.prices, limits.weeks * 7))
+    and identical(forecast.cycle, best_cycle(curve, limits, forecast.prices))
 }
 
 // A young filter is expected to clog as the last of its type did here, unless its own few readings
 // would reach the limit sooner.
 fn choose_trend(logbook: Logbook, bank: Bank, current: Loading) -> (Basis, Curve?) {
+  proved require if is_settled(current.points) { current.curve is not none }
+
+  spec filters = bank.history.filters.size
+  spec to_borrow = curve_to_borrow(logbook, bank, current.life.filter.type_id, filters)
+  claim is_trend(result.0, result.1, current, to_borrow)
+
   if current.settled_curve() is some(settled) { return (:settled, settled) }
   limits = current.filter_type.limits
   match (current.curve, last_settled_curve(logbook, bank, current.life.filter.type_id)) {
@@ -173,29 +194,33 @@ pub const tolerance = 0.15
 // A fit smooths away a sudden rise, as from building dust. If the latest reading shows one, the
 // forecast goes on from that reading.
 fn lifted(trend: Curve, current: Loading) -> Curve {
+  claim is_lifted(result, trend, current.points)
+
   latest = current.points.last() else return trend
   height = latest.pressure / max(trend.at(latest.age), 1.0)
   if height > 1.0 + tolerance { trend.scaled(height, 1.0) } else { trend }
 }
 
-fn last_settled_curve(logbook: Logbook, bank: Bank, type_id: Int) -> Curve? {
-  spec filters = bank.history.filters
-  claim if result is none {
-    every index, filter in filters {
-      filter.type_id != type_id or loading_of(logbook, bank, index).settled_curve() is none
-    }
-  } else {
-    any index in 0..filters.size {
-      filters[index].type_id == type_id
-        and identical(result, loading_of(logbook, bank, index).settled_curve())
-        and every later in index + 1..filters.size {
-          filters[later].type_id != type_id
-            or loading_of(logbook, bank, later).settled_curve() is none
-        }
-    }
+// The curve of the last filter of this type that has a settled one, among the bank's first `count`.
+pub spec fn curve_to_borrow(logbook: Logbook, bank: Bank, type_id: Int, count: Int) -> Curve? {
+  if count <= 0 or count > bank.history.filters.size { return none }
+  points = counted_points(logbook, bank, count - 1)
+  if bank.history.filters[count - 1].type_id == type_id and is_settled(points) {
+    return fit(points)
   }
 
+  curve_to_borrow(logbook, bank, type_id, count - 1)
+}
+
+fn last_settled_curve(logbook: Logbook, bank: Bank, type_id: Int) -> Curve? {
+  claim identical(result, curve_to_borrow(logbook, bank, type_id, bank.history.filters.size))
+
   for index, filter in reverse bank.history.filters {
+    invariant identical(
+      curve_to_borrow(logbook, bank, type_id, index),
+      curve_to_borrow(logbook, bank, type_id, bank.history.filters.size),
+    )
+
     if filter.type_id != type_id { continue }
     if loading_of(logbook, bank, index).settled_curve() is some(curve) { return curve }
   }

@@ -15,16 +15,35 @@ pub data Loading {
   curve: Curve?,
 }
 
+// One filter's readings, each with its standing. There are none if its type isn't on record.
+pub spec fn assessed(logbook: Logbook, bank: Bank, index: Int) -> [Assessment] {
+  filter = bank.history.filters.get(index) else return []
+  filter_type = logbook.types.get(filter.type_id) else return []
+  correction = Correction { common_flow: bank.housing.common_flow, exponent: filter_type.exponent }
+  correction.assess_all(bank.history.life(index).readings)
+}
+
+// All that one filter's curve may be fitted to.
+pub spec fn counted_points(logbook: Logbook, bank: Bank, index: Int) -> [Point] {
+  opaque
+
+  filter = bank.history.filters.get(index) else return []
+  points_of(assessed(logbook, bank, index), filter.fitted)
+}
+
 pub fn loading_of(logbook: Logbook, bank: Bank, index: Size) -> Loading {
   require index < bank.history.filters.size
 
-  claim result.life.filter == bank.history.filters[index]
+  claim result.life == bank.history.life(index)
+    and result.life.filter == bank.history.filters[index]
   claim logbook.types.get(result.life.filter.type_id) == result.filter_type
   claim result.correction
     == Correction { common_flow: bank.housing.common_flow, exponent: result.filter_type.exponent }
 
   // The curve comes from this filter's readings alone, and from none with the fan stopped.
   claim identical(result.curve, fit(result.points))
+  claim identical(result.points, counted_points(logbook, bank, index))
+  claim if is_settled(result.points) { result.curve is not none }
   claim every point in result.points { point.reading.flow > 0 }
   claim result.assessments.map(it => it.reading) == bank.history.life(index).readings
   claim identical(
@@ -54,10 +73,11 @@ pub fn loadings_of(logbook: Logbook, bank: Bank) -> List<Loading> {
 pub const settled_points = 4
 pub const settled_weeks = 4
 
+pub spec fn is_settled(points: [Point]) -> Bool { points.size >= 4 and days_spanned(points) >= 28 }
+
 // Returns the curve once it rests on enough readings that one of them can't swing it far.
 pub fn Loading.settled_curve(self) -> Curve? {
-  spec is_settled = @points.size >= 4 and days_spanned(@points) >= 28
-  claim if is_settled { identical(result, @curve) } else { result is none }
+  claim if is_settled(@points) { identical(result, @curve) } else { result is none }
 
   if @points.size < settled_points or days_spanned(@points) < settled_weeks * 7 { return none }
   @curve

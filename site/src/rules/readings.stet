@@ -153,8 +153,9 @@ fn Assessment.point(self, fitted: Day) -> Point? {
   }
 }
 
-// With a sudden drop or without it, a filter's curve is fitted to the very same points.
-pub proof fn sudden_drop_alters_no_curve(
+// With a reading that doesn't count or without it, a filter's curve is fitted to the very same
+// points.
+pub proof fn uncounted_reading_alters_no_curve(
   correction: Correction,
   readings: [Reading],
   others: [Reading],
@@ -165,13 +166,13 @@ pub proof fn sudden_drop_alters_no_curve(
 
   claim if correction.assess_all(readings) returns all
       and correction.assess_all(others) returns rest
-      and all[drop].standing == :sudden_drop {
+      and all[drop].standing != :counted {
     identical(points_of(all, fitted), points_of(rest, fitted))
   }
 
   if correction.assess_all(readings) returns all
       and correction.assess_all(others) returns rest
-      and all[drop].standing == :sudden_drop {
+      and all[drop].standing != :counted {
     others_stand(correction, all, rest, drop, rest.size)
     prove identical(all, all[..drop] + [all[drop]] + all[drop + 1..])
     prove identical(rest, all[..drop] + all[drop + 1..])
