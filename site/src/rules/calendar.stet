@@ -20,6 +20,12 @@ pub fn months_ahead(forecasts: [Forecast], today: Date) -> List<Month> {
 
 // An overdue change is counted as today's. Later filters are taken to clog as this one does.
 fn changes_of(forecast: Forecast, today: Date, last_day: Date) -> List<Change> {
+  spec due = if forecast.plan.day < today { today } else { forecast.plan.day }
+  claim result.is_empty() == (due > last_day)
+  claim every at, change in result {
+    change.bank_id == forecast.id and change.is_first == (at == 0) and (at > 0 or change.day == due)
+  }
+
   var changes = List<Change>()
   var day = if forecast.plan.day < today { today } else { forecast.plan.day }
   while day <= last_day {

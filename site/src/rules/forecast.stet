@@ -1,6 +1,6 @@
 // What lies ahead for the filter that a bank has in service.
 import time { Date }
-import ./costs { Prices, YearlyCost, cheapest_age, yearly_costs }
+import ./costs { Prices, YearlyCost, cheapest_age, is_last_cheapest, yearly_costs }
 import ./curve { Curve, fit }
 import ./history { Life }
 import ./loading { Loading, counted_points, is_settled, loading_of, shows_limit }
@@ -34,6 +34,8 @@ pub fn forecast_of(logbook: Logbook, id: Int, bank: Bank, today: Date) -> Foreca
   spec filter = bank.history.filters[bank.history.filters.size - 1]
   spec on_record = logbook.type_of(filter).limits
   spec last_age = time.days_between(filter.fitted, result.plan.last_day)
+
+  claim result.id == id and identical(result.bank, bank)
 
   // No day of the suggested week is past the maximum age, or past the projected pressure limit.
   claim time.days_between(result.plan.day, result.plan.last_day) >= 0
@@ -106,9 +108,29 @@ pub fn forecast_of(logbook: Logbook, id: Int, bank: Bank, today: Date) -> Foreca
 
 // Returns one for each bank, with the next change first.
 pub fn forecasts_of(logbook: Logbook, today: Date) -> List<Forecast> {
-  logbook.banks
-    .map((id, bank) => forecast_of(logbook, id, bank, today))
-    .sorted_by(it => it.plan.day)
+  claim result.size == logbook.banks.size
+  claim every id, _ in logbook.banks {
+    any forecast in result { forecast.id == id }
+  }
+
+  claim every forecast in result { is_forecast_in(logbook, forecast, today) }
+  claim every at in 1..result.size { result[at - 1].plan.day <= result[at].plan.day }
+
+  var forecasts = List<Forecast>()
+  for id, bank in logbook.banks {
+    invariant every it in forecasts { is_forecast_in(logbook, it, today) }
+
+    forecasts.push(forecast_of(logbook, id, bank, today))
+  }
+
+  forecasts.sorted_by(it => it.plan.day)
+}
+
+spec fn is_forecast_in(logbook: Logbook, forecast: Forecast, today: Date) -> Bool {
+  opaque
+
+  logbook.banks.get(forecast.id) is some(bank)
+    and identical(forecast, forecast_of(logbook, forecast.id, bank, today))
 }
 
 // Whether this is the trend that the filter in service should have, for the reason that's given.
@@ -239,6 +261,18 @@ const shortest_cycle = 7
 
 // Returns none for a filter that wouldn't last a week, since nobody would go on fitting those.
 pub fn best_cycle(curve: Curve, limits: Limits, prices: Prices) -> Cycle? {
+  claim (result is none) == (longest_life(curve, limits) < 7)
+
+  // No budget or comparison rests on keeping filters past their limits.
+  claim if result is some(cycle) {
+    7 <= cycle.age <= limits.weeks * 7 and plan.stays_under(curve, limits, cycle.age)
+  }
+
+  claim if result is some(cycle)
+      and yearly_costs(curve, prices, longest_life(curve, limits)) returns all {
+    is_last_cheapest(all, 7, all.size - 1, cycle.age) and identical(cycle.cost, all[cycle.age])
+  }
+
   longest = longest_life(curve, limits)
   if longest < shortest_cycle { return none }
   costs = yearly_costs(curve, prices, longest)
@@ -251,6 +285,8 @@ pub const soon_weeks = 4
 pub type Urgency = overdue | this_week | soon | later
 
 pub fn Forecast.urgency(self, today: Date) -> Urgency {
+  claim (result == :overdue) == (today > @plan.deadline)
+
   if today > @plan.deadline { return :overdue }
   weeks = @weeks_away(today)
   if weeks == 0 { :this_week } else if weeks <= soon_weeks { :soon } else { :later }

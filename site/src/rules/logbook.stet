@@ -31,6 +31,9 @@ pub fn Logbook.type_of(self, filter: Filter) -> FilterType {
 }
 
 pub fn Logbook.add_type(edit self, filter_type: FilterType) -> Int {
+  claim identical(@banks, old @banks)
+  claim every id, other in old @types { @types.get(id) == other }
+
   if @types.any((_, other) => other.name == filter_type.name) { fail Refusal.name_taken }
   @next_id += 1
   @types[@next_id - 1] = filter_type
@@ -38,6 +41,10 @@ pub fn Logbook.add_type(edit self, filter_type: FilterType) -> Int {
 }
 
 pub fn Logbook.edit_type(edit self, id: Int, filter_type: FilterType) {
+  claim identical(@banks, old @banks)
+  claim if succeeds { @types.get(id) == filter_type }
+  claim every other_id, other in old @types { other_id == id or @types.get(other_id) == other }
+
   if not @types.has(id) { fail Refusal.gone }
   if @types.any((other_id, other) => other_id != id and other.name == filter_type.name) {
     fail Refusal.name_taken
@@ -47,6 +54,9 @@ pub fn Logbook.edit_type(edit self, id: Int, filter_type: FilterType) {
 }
 
 pub fn Logbook.remove_type(edit self, id: Int) {
+  claim identical(@banks, old @banks)
+  claim every other_id, other in old @types { other_id == id or @types.get(other_id) == other }
+
   if @banks.any((_, bank) => bank.history.filters.any(filter => filter.type_id == id)) {
     fail Refusal.type_in_use
   }
@@ -55,6 +65,8 @@ pub fn Logbook.remove_type(edit self, id: Int) {
 }
 
 pub fn Logbook.add_bank(edit self, housing: Housing, first: Filter) -> Int {
+  claim every id, other in old @banks { @banks.get(id) == other }
+
   if not @types.has(first.type_id) { fail Refusal.gone }
   if @banks.any((_, other) => other.housing.name == housing.name) { fail Refusal.name_taken }
   @next_id += 1
@@ -63,6 +75,11 @@ pub fn Logbook.add_bank(edit self, housing: Housing, first: Filter) -> Int {
 }
 
 pub fn Logbook.edit_housing(edit self, id: Int, housing: Housing) {
+  claim every other_id, other in old @banks {
+    @banks.get(other_id)
+      == if succeeds and other_id == id { Bank { ..other, housing } } else { other }
+  }
+
   bank = @banks.get(id) else fail Refusal.gone
   if @banks.any((other_id, other) => other_id != id and other.housing.name == housing.name) {
     fail Refusal.name_taken
@@ -71,10 +88,16 @@ pub fn Logbook.edit_housing(edit self, id: Int, housing: Housing) {
   @banks[id] = Bank { ..copy bank, housing }
 }
 
-pub fn Logbook.remove_bank(edit self, id: Int) { @banks.retain((other, _) => other != id) }
+pub fn Logbook.remove_bank(edit self, id: Int) {
+  claim not @banks.has(id)
+  claim every other_id, other in old @banks { other_id == id or @banks.get(other_id) == other }
+
+  @banks.retain((other, _) => other != id)
+}
 
 pub fn Logbook.edit_history(edit self, id: Int, change: fn(edit History) fails Refusal) {
   claim if fails { identical(self, old self) }
+  claim every other_id, other in old @banks { other_id == id or @banks.get(other_id) == other }
 
   // The change is made to a copy, so that one that's refused leaves no trace.
   var bank = copy @banks.get(id) else fail Refusal.gone

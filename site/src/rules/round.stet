@@ -23,6 +23,14 @@ pub fn Entry.line(self, day: Day, first_fitted: Day) -> Line {
   // An airflow that was typed before the box was ticked can't bring the reading into the curve.
   claim if @is_stopped and result is :ready(reading) { reading.flow == 0 }
 
+  // It's a reading of the round's day, for the filter that was in by the end of that day.
+  claim if result is :ready(reading) {
+    reading.day == day
+      and day >= first_fitted
+      and not reading.is_before_change
+      and not reading.is_set_aside
+  }
+
   if @is_blank() { return :blank }
   if day < first_fitted { return :invalid(:too_early) }
   if @is_stopped and @pressure.is_blank() { return :ready(Reading { day, pressure: 0, flow: 0 }) }
