@@ -1,4 +1,4 @@
-import test_tabs { BrowserTab, css }
+import test_tabs { BrowserTab, css, open_tab }
 import ../helpers { cells, open_with, save_form, steady_logbook }
 import ../rules/fixtures { add_readings, bag, change_on, reading }
 import ../rules/plant { FilterType }
@@ -64,4 +64,37 @@ test "readings follow a change that's moved or deleted" {
   tab.click("Edit the change of Dec 21, 2026")
   tab.click("Delete")
   expect tab.is_visible("A bank has to keep at least one filter.")
+}
+
+test "the engineer also says so when a change is moved to a reading's day" {
+  var logbook = steady_logbook()
+  change_on(edit logbook, 420)
+  tab = open_with(logbook, "/banks/2")
+  tab.click("Edit the change of Mar 1")
+  tab.type("Fitted on", "2027-02-15")
+  tab.click("The old filter keeps that day's 106.4 Pa")
+  tab.click("Save")
+  expect counts(tab) == ["2", "5"]
+}
+
+test "a reading that's moved off the day of a change is no longer from before one" {
+  var logbook = steady_logbook()
+  change_on(edit logbook, 413)
+  tab = open_with(logbook, "/banks/2")
+  tab.click("Edit the reading of Feb 22")
+  save_form(tab, [(css("[type=date]"), "2026-12-21")])
+  expect cells(tab, 1)[5..] == ["Dec 21, 2026", "Dec 21, 2026"] and counts(tab) == ["0", "7"]
+}
+
+test "a change that another tab has moved is neither corrected nor deleted" {
+  var logbook = steady_logbook()
+  change_on(edit logbook, 420)
+  tab = open_with(logbook, "/banks/2")
+  other = open_tab("/banks/2")
+  tab.click("Edit the change of Mar 1")
+  other.click("Edit the change of Mar 1")
+  save_form(other, [("Fitted on", "2027-02-10")])
+  tab.click(each("Save", "Delete"))
+  expect tab.is_visible("That has since been changed or removed.")
+  expect counts(other) == ["2", "5"]
 }

@@ -1,6 +1,6 @@
 import test_tabs { BrowserTab, css, open_tab }
 import ../helpers { cells, edit_row, open_with, save_form, steady_logbook }
-import ../rules/fixtures { add_readings, reading }
+import ../rules/fixtures { add_readings, change_on, reading }
 import ../rules/readings { Pascals }
 
 with test_tabs
@@ -110,4 +110,15 @@ test "a row that another tab has deleted isn't mistaken for one like it" {
 
   expect cells(other, 4) == ["120 Pa", "121 Pa"] + as_saved
   expect tab.is_visible("That has since been changed or removed.")
+}
+
+test "a row of an earlier filter is edited, and not the same row of the one in service" {
+  var logbook = steady_logbook()
+  change_on(edit logbook, 400)
+  tab = open_with(logbook, "/banks/2")
+  tab.click("Edit the reading of Jan 4")
+  save_form(tab, [("Pressure drop (Pa)", "17")])
+  tab.click("Edit the reading of Dec 21, 2026")
+  tab.click("Delete")
+  expect cells(tab, 4) == as_saved[..5] + ["68 Pa"]
 }

@@ -80,6 +80,18 @@ test "sudden drops alter no curve, cost or comparison, and put no change off" (
   expect found.plan.day <= wanted.plan.day and found.plan.last_day <= wanted.plan.last_day
 }
 
+test "no reading that's left out, for any reason, alters a comparison" (draws: List<Draw>) {
+  readings = readings_from(draws)
+  counted = model(readings).filter(it => it.1 == "Counted").map(it => it.0)
+  expect compare_types(logbook_of(readings)) == compare_types(logbook_of(counted))
+}
+
+test "a filter isn't compared until its curve is settled, whatever was read with the fan stopped" {
+  young = [reading(0, 50), reading(9, 59), reading(18, 68), reading(28, 5000, flow: 0)]
+  expect compare_types(logbook_with(young))[0].offers.is_empty()
+  expect compare_types(logbook_with(young + [reading(28, 78)]))[0].offers.size == 1
+}
+
 fn curves_in(logbook: Logbook) -> List<Curve?> {
   bank = logbook.banks.get(supply_id) else panic("it has that bank")
   loadings_of(logbook, bank).map(it => it.curve)

@@ -98,6 +98,7 @@ pub fn Logbook.remove_bank(edit self, id: Int) {
 pub fn Logbook.edit_history(edit self, id: Int, change: fn(edit History) fails Refusal) {
   claim if fails { identical(self, old self) }
   claim every other_id, other in old @banks { other_id == id or @banks.get(other_id) == other }
+  claim identical(@types, old @types) and @banks.get(id)?.housing == (old @banks).get(id)?.housing
 
   // The change is made to a copy, so that one that's refused leaves no trace.
   var bank = copy @banks.get(id) else fail Refusal.gone

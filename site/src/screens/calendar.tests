@@ -1,6 +1,6 @@
 import test_tabs { BrowserTab, css }
 import ../helpers { open_with, steady_logbook }
-import ../rules/fixtures { bag_id, day, supply }
+import ../rules/fixtures { bag, bag_id, day, logbook_with, reading, supply }
 import ../rules/history { Filter }
 import ../rules/logbook { Logbook }
 import ../rules/plant { Housing }
@@ -55,4 +55,20 @@ test "the calendar file has an event for each suggested change" {
     "DTEND;VALUE=DATE:20270517",
     "SUMMARY:Filter change: Supply",
   ]
+}
+
+// These bags reach their maximum age on Wednesday, March 10.
+test "a week that a limit cuts short ends there, on the page and in the file" {
+  var logbook = Logbook()
+  _ = logbook.add_bank(supply, Filter { fitted: day(65), type_id: logbook.add_type(bag) })
+  tab = open_with(logbook, "/calendar")
+  expect tab.texts(css(".month a")) == ["Supply Mar 8 – Mar 10 2 × Bag"]
+  tab.click("Download as .ics")
+  expect tab.downloads()[0].text().lines().filter(line => line.contains("DATE"))
+    == ["DTSTART;VALUE=DATE:20270308", "DTEND;VALUE=DATE:20270311"]
+}
+
+test "no later changes are budgeted for filters that wouldn't last a week" {
+  tab = open_with(logbook_with([reading(3, 300), reading(9, 301)]), "/calendar")
+  expect tab.texts(css(".month a")) == ["Supply Was due Jan 5, 2026 2 × Bag"]
 }
