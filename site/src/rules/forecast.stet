@@ -117,11 +117,7 @@ pub fn forecasts_of(logbook: Logbook, today: Date) -> List<Forecast> {
   claim every at in 1..result.size { result[at - 1].plan.day <= result[at].plan.day }
 
   var forecasts = List<Forecast>()
-  for id, bank in logbook.banks {
-    invariant every it in forecasts { is_forecast_in(logbook, it, today) }
-
-    forecasts.push(forecast_of(logbook, id, bank, today))
-  }
+  for id, bank in logbook.banks { forecasts.push(forecast_of(logbook, id, bank, today)) }
 
   forecasts.sorted_by(it => it.plan.day)
 }

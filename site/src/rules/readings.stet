@@ -122,6 +122,8 @@ pub fn Correction.assess_all(self, readings: [Reading]) -> List<Assessment> {
   var assessments = List<Assessment>(), counted = List<F64>()
   for done, reading in readings {
     invariant assessments.size == done and identical(counted, counted_pressures(assessments))
+
+    // Each pressure is judged by the two counted before it, so this holds as the list grows.
     invariant never_drops(counted)
 
     assessment = @assess(reading, counted)

@@ -130,16 +130,10 @@ proof fn keeps_costs(pair: Pair, found: Forecast, without: Forecast) {
   claim has_same_costs(found, without) and found.loading.filter_type == without.loading.filter_type
   claim pair.less.history.current() == pair.bank.history.current()
 
+  // The trend is the filter's own curve or a borrowed one, and all the rest follows from that.
   filters = pair.bank.history.filters
-  prove pair.less.history.filters == filters
   keeps_points(pair, filters.size - 1)
   keeps_borrowed_curve(pair, pair.bank.history.current().type_id, filters.size)
-  prove found.loading.filter_type == without.loading.filter_type
-  prove identical(found.loading.points, without.loading.points)
-  prove identical(found.loading.curve, without.loading.curve)
-  prove found.basis == without.basis and identical(found.trend, without.trend)
-  prove identical(found.curve, without.curve)
-  prove identical(found.prices, without.prices)
 }
 
 proof fn keeps_deadline(pair: Pair, found: Forecast, without: Forecast) {

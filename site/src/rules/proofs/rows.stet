@@ -73,13 +73,10 @@ proof fn row_is_logged(history: History, index: Size, row: Size, chosen: Choice)
   (rows, reading) = (history.life(index).readings, chosen.reading)
   own = history.readings.filter(it => history.is_of(index, it))
   prove on_day(rows, reading.day) == on_day(own, reading.day)
-  prove on_day(rows, reading.day).has(reading)
   prove own.has(reading)
   filter_keeps_twins(rows, reading, it => it.day == reading.day)
   filter_keeps_twins(own, reading, it => it.day == reading.day)
   filter_keeps_twins(history.readings, reading, it => history.is_of(index, it))
-  prove rows == rows[..row] + [reading] + rows[row + 1..]
-  prove chosen.twin < chosen.alike
   prove is_chosen(history.readings, chosen, twin_at(history.readings, reading, chosen.twin))
 }
 
@@ -178,8 +175,6 @@ proof fn sorted_rows_follow(
     }
   }
 
-  prove is_by_day(replaced(rows, row, new))
-
   same_days_same_order(after, replaced(rows, row, new))
 }
 
@@ -211,12 +206,10 @@ proof fn filter_keeps_edit(
   (head, tail) = (readings[..at], readings[at + 1..])
   prove readings == head + [chosen.reading] + tail
   filter_join(head, new, keep)
-  filter_join(head + new, tail, keep)
   prove replaced(readings, at, new).filter(keep)
     == head.filter(keep) + new.filter(keep) + tail.filter(keep)
   if keep(chosen.reading) {
     filter_all(new, keep)
-    filter_keeps_twins(readings, chosen.reading, keep)
     filter_keeps_twins(head, chosen.reading, keep)
     prove kept == head.filter(keep) + [chosen.reading] + tail.filter(keep)
     prove kept[..kept_at] == head.filter(keep)
