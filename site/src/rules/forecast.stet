@@ -71,7 +71,7 @@ pub fn forecast_of(logbook: Logbook, id: Int, bank: Bank, today: Date) -> Foreca
     }
   }
 
-  // The deadline is the first of those three, and no earlier.
+  // The deadline is set by the first limit that the filter comes to, and is no earlier.
   claim is_deadline(result, result.loading.life, bank.housing, logbook.type_of(filter))
 
   // The costs are those of the forecast's curve, at this bank's prices.

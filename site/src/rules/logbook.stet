@@ -33,6 +33,10 @@ pub fn Logbook.type_of(self, filter: Filter) -> FilterType {
 pub fn Logbook.add_type(edit self, filter_type: FilterType) -> Int {
   claim identical(@banks, old @banks)
   claim every id, other in old @types { @types.get(id) == other }
+  claim succeeds == every _, other in old @types { other.name != filter_type.name }
+  claim if succeeds {
+    @types.get(result) == filter_type and not (old @types).has(result)
+  }
 
   if @types.any((_, other) => other.name == filter_type.name) { fail Refusal.name_taken }
   @next_id += 1
@@ -54,6 +58,11 @@ pub fn Logbook.edit_type(edit self, id: Int, filter_type: FilterType) {
 }
 
 pub fn Logbook.remove_type(edit self, id: Int) {
+  claim succeeds == every _, bank in old @banks {
+    every it in bank.history.filters { it.type_id != id }
+  }
+
+  claim fails or not @types.has(id)
   claim identical(@banks, old @banks)
   claim every other_id, other in old @types { other_id == id or @types.get(other_id) == other }
 
@@ -66,6 +75,9 @@ pub fn Logbook.remove_type(edit self, id: Int) {
 
 pub fn Logbook.add_bank(edit self, housing: Housing, first: Filter) -> Int {
   claim every id, other in old @banks { @banks.get(id) == other }
+  claim if succeeds {
+    @banks.get(result) == Bank { housing, history: History(first) } and not (old @banks).has(result)
+  }
 
   if not @types.has(first.type_id) { fail Refusal.gone }
   if @banks.any((_, other) => other.housing.name == housing.name) { fail Refusal.name_taken }

@@ -70,6 +70,9 @@ pub data Assessment { reading: Reading, standing: Standing, converted: F64? = no
 // This is three quarters, less a hair so that rounding can't put exactly three quarters under it.
 const drop_share = 0.75 - 1e-12
 
+// The claims have their own figure, so that a slip in the one above would break them.
+spec fn is_far_below(low: F64, high: F64) -> Bool { low < (0.75 - 1e-12) * high }
+
 // `counted` has the converted pressures of the filter's counted readings before this one.
 pub fn Correction.assess(self, reading: Reading, counted: [F64]) -> Assessment {
   claim (result.standing == :fan_stopped) == (reading.flow == 0)
@@ -80,7 +83,7 @@ pub fn Correction.assess(self, reading: Reading, counted: [F64]) -> Assessment {
   claim (result.standing == :sudden_drop)
     == (@apply(reading) is some(found)
       and counted.size >= 2
-      and every at in counted.size - 2..counted.size { found < drop_share * counted[at] })
+      and every at in counted.size - 2..counted.size { is_far_below(found, counted[at]) })
   claim result.standing == :sudden_drop or result.standing == @standing_alone(reading)
 
   pressure = @apply(reading) else return Assessment { reading, standing: @standing_alone(reading) }
@@ -100,8 +103,8 @@ pub fn counted_pressures(assessments: [Assessment]) -> List<F64> {
 // Whether none of the pressures is far below both of the two before it.
 pub spec fn never_drops(pressures: [F64]) -> Bool {
   every at in 2..pressures.size {
-    not (pressures[at] < drop_share * pressures[at - 1]
-      and pressures[at] < drop_share * pressures[at - 2])
+    not (is_far_below(pressures[at], pressures[at - 1])
+      and is_far_below(pressures[at], pressures[at - 2]))
   }
 }
 

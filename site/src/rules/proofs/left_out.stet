@@ -51,8 +51,7 @@ pub proof fn uncounted_reading_puts_no_change_off(pair: Pair, id: Int, today: Da
     has_same_costs(found, without) and is_no_later(found.plan, without.plan)
   }
 
-  // It only brings the change forward if it's at the limit, which one with the fan stopped never
-  // is.
+  // It only brings the change forward if it's at the limit. With the fan stopped, it never is.
   claim if forecast_of(pair.logbook, id, pair.bank, today) returns found
       and forecast_of(pair.less_log, id, pair.less, today) returns without
       and not pair.is_at_limit(found.loading.filter_type) {
