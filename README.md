@@ -24,34 +24,56 @@ electricity under Setup, and add a *bank*: a set of cells that share a gauge and
 
 ## The rules, and what's proved
 
-The rules and their claims are in site/src/rules.
+The rules and their claims are in site/src/rules, and the longer proofs are in proofs/ there.
 
 **The suggested change never comes after the projected pressure limit or the maximum age.** That's
 proved for every day of the suggested week, which a limit cuts short. It's also proved that the week
-never ends after a day on which the gauge showed the limit, unless the fan was stopped or the
-reading is set aside (forecast.stet). A filter that's projected to be over its limit from the start
-is due on the day it was fitted. Of the costs that it's given, the planner is proved to pick the
-lowest from today to the deadline (plan.stet). Fitting the curve and working out those costs are
-only tested.
+never ends after a day with a reading at the limit, as read or as converted, unless the fan was
+stopped or the reading is set aside (forecast.stet). A filter that's projected to be over its limit
+from the start is due on the day it was fitted. A young filter that borrows a curve is proved to be
+changed before its own curve passes the limit. If the latest reading has raised the forecast, that
+part is only tested.
 
-**Readings taken with the fan stopped are kept out of the curve.** It's proved that a filter's curve
-is fitted to just those of its own readings that count, and that none of them has an airflow of 0
-(loading.stet). It's proved too that a round's line that's marked as stopped gives an airflow of 0
-(round.stet). That such readings change no forecast is tested on generated logs.
+**The suggestion is the week of the cheapest day.** It's proved that the deadline is as late as the
+limits allow, and that the day is the cheapest from today until then, by the forecast's own curve
+and that bank's prices. Of days that cost the same it's the last, and with no curve, or once the
+deadline has passed, it's the deadline (forecast.stet, plan.stet). Each bank is proved to get its
+own forecast, and no best life is past a limit. Fitting the curve, and working out prices and costs,
+are only tested. So is that the costs are finite numbers, without which "cheapest" would say little.
+
+**Readings taken with the fan stopped are kept out of the curve.** It's proved that such a reading
+never counts, and that a filter's curve is fitted to just those of its own readings that do
+(loading.stet). The curve that decides the change is proved to be that one, or the last settled one
+of its type in its bank, and only the latest counted reading can raise it (forecast.stet). With such
+a reading or without it, the forecast's curve, costs and week are proved to be the same
+(proofs/left_out.stet). It's proved too that a round's line that's marked as stopped gives an
+airflow of 0 (round.stet). That such readings change no comparison is tested on generated logs.
 
 **Every reading belongs to exactly one installed filter.** That's proved for any history that the
-page can make, and so is that a filter has no reading from before it was fitted or after it was
-removed (history.stet). A saved log or a backup is checked as it's read, and refused if it breaks this.
+page can make. So is that a filter has just the readings from its time in service, by day, and
+within a day as logged (history.stet). A saved log or a backup is checked at run time, as it's read,
+and refused if a reading has no filter or two filters share a day.
 
-**A sudden drop never alters a curve, and never puts a change off.** It's proved that a filter's curve
-is fitted to the same points with a sudden drop among its readings as without it (readings.stet), and
-that no point is under three quarters of both of the two before it (loading.stet). It's proved too
-that the warning is called for just when a drop has no counted reading after it. That a drop changes
-no cost or comparison and puts no change off is tested on generated logs. Putting the readings in
-order, and that exactly three quarters counts, are only tested as well.
+**An edit changes only what was chosen.** It's proved that deleting a row of a filter's readings, or
+correcting it in place, is accepted and leaves every other row as it was, however many are alike
+(proofs/rows.stet). If a correction moves a reading to another day or filter, it's proved to replace
+just that one in the log. Logging, moving or deleting a change is proved to keep every reading,
+in its order, and only to mark those of the change's day as before or after it (history.stet). An
+edit of one bank or type touches no other (logbook.stet). That the table's button passes on its own
+row, and that the logbook keeps the edited history, are only tested.
 
-The conversion's formula, the comparison, the calendar, the exports, saving, Undo and all that the
-screens show are only tested. Opening without a network was tried by hand.
+**A sudden drop never alters a curve, and never puts a change off.** It's proved that with a sudden
+drop or without it, in any of a bank's filters, the forecast has the same curve and costs. With it,
+the suggested day, week and deadline are no later, and are the same unless it's at the limit
+(proofs/left_out.stet). That proof takes out one reading, and taking out several is tested on
+generated logs, as is that a drop changes no comparison. It's proved too that no point of a curve is
+under three quarters of both of the two before it, and that the warning is called for just when a
+drop has no counted reading after it (loading.stet). That exactly three quarters counts, and that
+exactly the limit is at the limit, however the conversion rounds, are only tested.
+
+The conversion's formula, the comparison, the calendar's months and later changes, the exports,
+saving, Undo and all that the screens show are only tested. A proof says nothing of a call that
+panics, and it isn't proved that none does. Opening without a network was tried by hand.
 
 ## Sudden drops
 
@@ -86,6 +108,8 @@ those two must be set aside by hand.
 - **The yearly cost** is the fan's electricity across the filter, plus cells and labor, at today's prices.
 - **On the day of a change,** you say whether a reading is of the old filter or the new one. A
   round's reading goes to the newest filter that has been logged by that day.
+- **A form that's left open** is refused if another tab has since changed its reading or its change,
+  or the number of readings just like that one.
 - **Only types of one grade are compared,** by the mean of up to five recent filters. A type that a
   bank hasn't tried is scaled from other banks by flow per cell and running hours. That assumes
   cells of one size and air that's equally dirty, so it's marked as an estimate.
