@@ -4,6 +4,9 @@
 import clock { FakeClock }
 import test_tabs { css, wait }
 import ./helpers { cells, open_with, steady_logbook }
+import ./rules/fixtures { bag, day, supply }
+import ./rules/history { Filter }
+import ./rules/logbook { Logbook }
 
 // This is 23:59:50 on March 1, 2027.
 with test_tabs, Clock = FakeClock { ms: 1_803_945_590_000 }
@@ -18,4 +21,30 @@ test "a round that's begun just after waking is of that day" {
   tab.click("Save the round")
   tab.click("Supply")
   expect cells(tab, 1)[0] == "Mar 2, 2027"
+}
+
+test "whatever is entered just after waking is offered that day, by mouse or by keyboard" {
+  (address, control) = each(
+    ("/", "Add a bank"),
+    ("/banks/2", "Add a reading"),
+    ("/banks/2", "Log a change"),
+    ("/round", "Fan stopped at Supply"),
+  )
+  tab = open_with(steady_logbook(), address)
+  tab.focus(control)
+  wake_next_day()
+  if each(false, true) { tab.click(control) } else { tab.press("space") }
+  expect tab.value(css("[type=date]")) == "2027-03-02"
+}
+
+// These bags reach their maximum age on March 1.
+test "a tab that's looked at again shows at once what has become overdue" {
+  var due = Logbook()
+  _ = due.add_bank(supply, Filter { fitted: day(56), type_id: due.add_type(bag) })
+  tab = open_with(due, "/")
+  expect tab.is_visible("0 overdue")
+  tab.hide()
+  wake_next_day()
+  tab.show()
+  expect tab.is_visible("1 overdue")
 }
