@@ -30,6 +30,14 @@ task follow_the_date {
   }
 }
 
+// That timer stands still while the device sleeps, so the date is also read before any entry.
+task check_the_date_on_return {
+  loop {
+    await Window.wait_for(["visibilitychange", "focus", "pointerdown", "keydown"])
+    @today = local_today()
+  }
+}
+
 // Makes a change, and announces it with a button to undo it.
 pub fn change(announcement: Str, make_change: pure fn(edit Logbook) fails Refusal) {
   announce(announcement, save(make_change))
