@@ -1,13 +1,18 @@
 // The round that's being walked keeps its day and its entries. The clock starts just before
 // midnight.
 import clock { FakeClock }
-import test_tabs { BrowserTab, wait }
+import test_tabs { BrowserTab, open_tab, wait }
 import ./helpers { open_with, steady_logbook }
 
 // This is 23:59:50 on March 1, 2027.
 with test_tabs, Clock = FakeClock { ms: 1_803_945_590_000 }
 
 fn shown_day(tab: BrowserTab) -> Text { tab.value("Day of the round") }
+
+fn pick_day(tab: BrowserTab, day: Str) {
+  tab.type("Day of the round", day)
+  tab.focus("Pressure drop at Supply")
+}
 
 test "typing a round's only entry again doesn't move it to another day" {
   tab = open_with(steady_logbook(), "/round")
@@ -20,9 +25,43 @@ test "typing a round's only entry again doesn't move it to another day" {
 
 test "a day that was chosen for an empty sheet isn't given to a later day's round" {
   tab = open_with(steady_logbook(), "/round")
-  tab.type("Day of the round", "2027-02-26")
-  tab.press("tab")
+  pick_day(tab, "2027-02-26")
   expect shown_day(tab) == "2027-02-26"
   wait(2m)
   expect shown_day(tab) == "2027-03-02"
+}
+
+type Move = enter | erase | choose_day | pass_midnight | reload | save_in_other_tab
+
+test "the day changes only when it's chosen, or when an empty sheet starts afresh" {
+  set_time_limit(120s)
+  tab = open_with(steady_logbook(), "/round")
+  var today = "2027-03-01", wanted = "2027-03-01", is_typed = false
+  for move in [each(Move.enter, :choose_day), each(Move.all), each(Move.all)] {
+    match move {
+      :enter | :erase => {
+        if is_typed != (move == :enter) { tab.click("Fan stopped at Supply") }
+        is_typed = move == :enter
+      }
+      :choose_day => {
+        wanted = "2027-02-26"
+        pick_day(tab, wanted)
+      }
+      :pass_midnight => {
+        wait(2m)
+        if not is_typed and today != "2027-03-02" { wanted = "2027-03-02" }
+        today = "2027-03-02"
+      }
+      :reload => {
+        tab.reload()
+        if not is_typed { wanted = today }
+      }
+      :save_in_other_tab => if is_typed {
+        open_tab("/round").click("Save the round")
+        (wanted, is_typed) = (copy today, false)
+      }
+    }
+
+    expect shown_day(tab) == wanted
+  }
 }
