@@ -9,19 +9,28 @@ import ./rules/round { Entry }
 data Sheet { day: Date? = none, entries: Map<Int, Entry> = Map() }
 Sheet is Json
 
-live saved = storage.slot("round", Sheet {})
-var chosen_day: Date? = none
+live saved = storage.slot("round", Sheet {}, on.outside_change: @blank_day = none)
+
+// The day of a sheet that's blank, if it has been chosen or the entries have just been erased.
+var blank_day: Date? = none
+
+task forget_blank_day {
+  restart on building.today
+
+  @blank_day = none
+}
 
 // A sheet that has been begun keeps its day, even if it's only saved the next morning.
 pub live is_begun =
   @saved.value.entries.any((id, entry) => building.logbook.banks.has(id) and not entry.is_blank())
 
-pub live day = (if @is_begun { @saved.value.day } else { @chosen_day }) else building.today
+pub live day = (if @is_begun { @saved.value.day } else { @blank_day }) else building.today
 
 pub fn entry_for(bank_id: Int) -> Entry { @saved.value.entries.get(bank_id) else Entry {} }
 
 pub fn enter(bank_id: Int, entry: Entry) {
   shown_day = @day
+  @blank_day = shown_day
   @saved.change(sheet => {
     sheet.day = shown_day
     sheet.entries[bank_id] = entry
@@ -29,12 +38,12 @@ pub fn enter(bank_id: Int, entry: Entry) {
 }
 
 pub fn choose_day(chosen: Date) {
-  @chosen_day = chosen
+  @blank_day = chosen
   @saved.change(sheet => sheet.day = chosen)
 }
 
 pub fn clear() {
-  @chosen_day = none
+  @blank_day = none
   @saved.set(Sheet {})
 }
 
