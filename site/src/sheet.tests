@@ -2,7 +2,10 @@
 // midnight.
 import clock { FakeClock }
 import test_tabs { BrowserTab, open_tab, wait }
-import ./helpers { open_with, steady_logbook }
+import ./helpers { cells, open_with, steady_logbook }
+import ./rules/fixtures { bag_id, supply }
+import ./rules/history { Filter }
+import ./rules/plant { Housing }
 
 // This is 23:59:50 on March 1, 2027.
 with test_tabs, Clock = FakeClock { ms: 1_803_945_590_000 }
@@ -64,4 +67,36 @@ test "the day changes only when it's chosen, or when an empty sheet starts afres
 
     expect shown_day(tab) == wanted
   }
+}
+
+// The round of February 26 has a line for "Supply", and none yet for "Attic".
+fn begin_round() -> BrowserTab {
+  var logbook = steady_logbook()
+  first = Filter { fitted: fixtures.day(350), type_id: bag_id }
+  _ = logbook.add_bank(Housing { ..supply, name: "Attic" }, first)
+  tab = open_with(logbook, "/round")
+  pick_day(tab, "2027-02-26")
+  tab.type("Pressure drop at Supply", "118")
+  tab.type("Airflow at Supply", "3600")
+  tab
+}
+
+fn click_all(tab: BrowserTab, targets: [Str]) {
+  for target in targets { tab.click(target) }
+}
+
+fn checks(tab: BrowserTab) -> List<Text> { cells(tab, 5, table: "Round") }
+
+test "Undo brings back the round that went when the log was replaced" {
+  tab = begin_round()
+  click_all(tab, ["Setup", "Load the example", "Replace", "Undo", "Round"])
+  expect checks(tab) == ["118 Pa As expected", "–"]
+}
+
+test "Undo loses neither a saved round nor the next one, once that's begun" {
+  tab = begin_round()
+  click_all(tab, ["Save the round", "Round", "Fan stopped at Attic", "Undo"])
+  expect tab.is_checked("Fan stopped at Attic")
+  tab.visit("/banks/2")
+  expect cells(tab, 4)[0] == "118 Pa"
 }
