@@ -100,3 +100,33 @@ test "Undo loses neither a saved round nor the next one, once that's begun" {
   tab.visit("/banks/2")
   expect cells(tab, 4)[0] == "118 Pa"
 }
+
+// Each of these is what's pressed, from the round's screen, for a step that can be undone.
+const undoable_steps: List<List<Text>> = [
+  ["Save the round"],
+  ["Setup", "Load the example", "Replace"],
+  ["Setup", "Clear the log", "Replace"],
+  ["Banks", "Supply", "Edit bank", "Delete", "Delete the bank"],
+  ["Banks", "Supply", "Log a change", "Save"],
+  ["Banks", "Supply", "Edit the reading of Feb 22", "Delete"],
+]
+
+test "after any step and its Undo, the log and the sheet are both as they were" {
+  set_time_limit(120s)
+  tab = begin_round()
+  before = tab.stored(:unsent, "logbook")
+  click_all(tab, each(undoable_steps))
+  expect tab.stored(:unsent, "logbook") != before
+  tab.click("Undo")
+  tab.visit("/round")
+  expect tab.stored(:unsent, "logbook") == before
+  expect checks(tab) == ["118 Pa As expected", "–"] and shown_day(tab) == "2027-02-26"
+}
+
+// The example's banks can have the ids of this log's.
+test "what was typed for another log's banks isn't given to this one's by Undo" {
+  tab = begin_round()
+  click_all(tab, ["Setup", "Load the example", "Replace", "Round"])
+  click_all(tab, ["Fan stopped at AHU-1 final", "Undo"])
+  expect checks(tab) == ["118 Pa As expected", "–"]
+}
