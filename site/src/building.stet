@@ -54,7 +54,7 @@ pub fn change_history(
 action announce(announcement: Text, step: Step) {
   restart if running
 
-  _ = await offer_undo(announcement, step)
+  if await offer_undo(announcement) { _ = undo(step) }
 }
 
 pub type Step { before: Logbook, after: Logbook }
@@ -69,11 +69,15 @@ pub fn save(make_change: pure fn(edit Logbook) fails Refusal) -> Step {
   Step { before, after: @saved.value }
 }
 
+// Announces a step that has been saved, and returns whether Undo was pressed.
+pub fn offer_undo(announcement: Str) -> Bool {
+  if @has_save_failed { return false }
+  await toasts.show_with_button(announcement, "Undo")
+}
+
 // Returns whether the step was undone. Undo only goes back from the logbook that the step left, so
 // it never erases later work, such as another tab's.
-pub fn offer_undo(announcement: Str, step: Step) -> Bool {
-  if @has_save_failed { return false }
-  if not await toasts.show_with_button(announcement, "Undo") { return false }
+pub fn undo(step: Step) -> Bool {
   is_undone = @saved.change(newest => {
     if newest != step.after { return false }
     newest = step.before

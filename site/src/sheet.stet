@@ -2,7 +2,9 @@
 import json { Json }
 import storage
 import time { Date }
+import widgets/toasts
 import ./building
+import ./rules/logbook { Logbook }
 import ./rules/readings { Reading }
 import ./rules/round { Entry }
 
@@ -42,9 +44,12 @@ pub fn choose_day(chosen: Date) {
   @saved.change(sheet => sheet.day = chosen)
 }
 
-pub fn clear() {
+// Returns what was on the sheet, for Undo to put back.
+fn clear() -> Sheet {
+  typed = copy @saved.value
   @blank_day = none
   @saved.set(Sheet {})
+  typed
 }
 
 // Each reading comes with its bank's id. They're all logged as one change.
@@ -58,8 +63,21 @@ pub action log(readings: List<(Int, Reading)>) {
   })
 
   // Undo brings the sheet back, so that a wrong day doesn't mean typing it all again.
-  typed = copy @saved.value
-  clear()
+  typed = clear()
   announcement = "{readings.size.with_noun("reading", "readings")} saved"
-  if await building.offer_undo(announcement, step) and not @is_begun { @saved.set(typed) }
+  if not await building.offer_undo(announcement) { return }
+  if @is_begun {
+    toasts.show("That can't be undone, since another round has been begun.", kind: :warning)
+  } else if building.undo(step) {
+    @saved.set(typed)
+  }
+}
+
+// The same ids stand for other banks in another log, so the sheet goes and comes back with its own.
+pub action replace_log(other: Logbook) {
+  restart if running
+
+  step = building.save(logbook => logbook = other)
+  typed = clear()
+  if await building.offer_undo("Log replaced") and building.undo(step) { @saved.set(typed) }
 }

@@ -89,13 +89,16 @@ fn checks(tab: BrowserTab) -> List<Text> { cells(tab, 5, table: "Round") }
 
 test "Undo brings back the round that went when the log was replaced" {
   tab = begin_round()
-  click_all(tab, ["Setup", "Load the example", "Replace", "Undo", "Round"])
+  click_all(tab, ["Setup", "Load the example"])
+  expect tab.screen().contains("The round that hasn't been saved goes too.")
+  click_all(tab, ["Replace", "Undo", "Round"])
   expect checks(tab) == ["118 Pa As expected", "–"]
 }
 
 test "Undo loses neither a saved round nor the next one, once that's begun" {
   tab = begin_round()
   click_all(tab, ["Save the round", "Round", "Fan stopped at Attic", "Undo"])
+  expect tab.is_visible("That can't be undone, since another round has been begun.")
   expect tab.is_checked("Fan stopped at Attic")
   tab.visit("/banks/2")
   expect cells(tab, 4)[0] == "118 Pa"

@@ -85,12 +85,10 @@ action replace_with(other: Logbook, description: Text) {
 
   banks = building.logbook.banks.values()
   readings = banks.sum(bank => bank.history.readings.size)
-  detail = "That removes {banks.size.with_noun("bank", "banks")} and {readings.with_noun("reading", "readings")}."
+  var detail = "That removes {banks.size.with_noun("bank", "banks")} and {readings.with_noun("reading", "readings")}."
+  if sheet.is_begun { detail.add(" The round that hasn't been saved goes too.") }
   question = "Replace this log with {description}?"
   if await dialog.confirm(question, detail: detail, accept: "Replace", is_destructive: true) {
-    building.change("Log replaced", logbook => logbook = other)
-
-    // The same ids stand for other banks in another log.
-    sheet.clear()
+    sheet.replace_log(other)
   }
 }
