@@ -133,3 +133,19 @@ test "what was typed for another log's banks isn't given to this one's by Undo" 
   click_all(tab, ["Fan stopped at AHU-1 final", "Undo"])
   expect checks(tab) == ["118 Pa As expected", "–"]
 }
+
+// This fills a browser's 5 MB, less room for the keys, so the log can't grow by a reading. A sheet
+// that's cleared shrinks, so that would still be saved.
+fn fill_storage(tab: BrowserTab) {
+  used = (tab.stored(:unsent, "logbook")?.size else 0) + (tab.stored(:local, "round")?.size else 0)
+  tab.store(:local, "filler", "x".repeat(5 * 1024 * 1024 - used - 142))
+}
+
+test "a round that the browser had no room for is still on the sheet after a reload" {
+  tab = begin_round()
+  fill_storage(tab)
+  tab.click("Save the round")
+  expect tab.is_visible("Download them")
+  tab.visit("/round")
+  expect checks(tab) == ["118 Pa As expected", "–"]
+}
