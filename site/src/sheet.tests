@@ -149,3 +149,31 @@ test "a round that the browser had no room for is still on the sheet after a rel
   tab.visit("/round")
   expect checks(tab) == ["118 Pa As expected", "–"]
 }
+
+test "a round leaves the saved sheet just when the log that took its place is saved" {
+  set_time_limit(120s)
+  tab = begin_round()
+  fill_storage(tab)
+  is_logged = each(true, false)
+  click_all(
+    tab,
+    if is_logged { ["Save the round"] } else { ["Setup", "Load the example", "Replace"] },
+  )
+  tab.click("Round")
+  expect tab.is_disabled("Save the round")
+
+  // The next change saves the whole log, if there's room by then.
+  has_room = each(false, true)
+  if has_room { tab.store(:local, "filler", none) }
+  tab.click("Setup")
+  tab.type("Price of a kWh", "0.5")
+  tab.click("Save the price")
+  expect tab.is_visible("Download them") != has_room
+
+  tab.visit("/round")
+  expect tab.is_disabled("Save the round") == has_room
+  if is_logged {
+    tab.visit("/banks/2")
+    expect cells(tab, 4).count(it => it == "118 Pa") == if has_room { 1 } else { 0 }
+  }
+}
