@@ -13,6 +13,21 @@ Sheet is Json
 
 live saved = storage.slot("round", Sheet {}, on.outside_change: @blank_day = none)
 
+// A sheet that has been cleared stays saved until the log is, since it's the only lasting copy.
+var cleared: Sheet? = none
+live shown = if @cleared == @saved.value { Sheet {} } else { @saved.value }
+
+task erase_once_the_log_is_saved {
+  run while not building.has_save_failed and @cleared is not none
+
+  erase_cleared()
+}
+
+fn erase_cleared() {
+  gone = @cleared.take() else return
+  @saved.change(sheet => if sheet == gone { sheet = Sheet {} })
+}
+
 // The day of a sheet that's blank, if it has been chosen or the entries have just been erased.
 var blank_day: Date? = none
 
@@ -24,15 +39,16 @@ task forget_blank_day {
 
 // A sheet that has been begun keeps its day, even if it's only saved the next morning.
 pub live is_begun =
-  @saved.value.entries.any((id, entry) => building.logbook.banks.has(id) and not entry.is_blank())
+  @shown.entries.any((id, entry) => building.logbook.banks.has(id) and not entry.is_blank())
 
-pub live day = (if @is_begun { @saved.value.day } else { @blank_day }) else building.today
+pub live day = (if @is_begun { @shown.day } else { @blank_day }) else building.today
 
-pub fn entry_for(bank_id: Int) -> Entry { @saved.value.entries.get(bank_id) else Entry {} }
+pub fn entry_for(bank_id: Int) -> Entry { @shown.entries.get(bank_id) else Entry {} }
 
 pub fn enter(bank_id: Int, entry: Entry) {
   shown_day = @day
   @blank_day = shown_day
+  erase_cleared()
   @saved.change(sheet => {
     sheet.day = shown_day
     sheet.entries[bank_id] = entry
@@ -41,14 +57,14 @@ pub fn enter(bank_id: Int, entry: Entry) {
 
 pub fn choose_day(chosen: Date) {
   @blank_day = chosen
-  @saved.change(sheet => sheet.day = chosen)
+  if @is_begun { @saved.change(sheet => sheet.day = chosen) }
 }
 
 // Returns what was on the sheet, for Undo to put back.
 fn clear() -> Sheet {
-  typed = copy @saved.value
+  typed = copy @shown
   @blank_day = none
-  @saved.set(Sheet {})
+  @cleared = @saved.value
   typed
 }
 
