@@ -2,7 +2,7 @@
 // midnight.
 import clock { FakeClock }
 import test_tabs { BrowserTab, open_tab, wait }
-import ./helpers { cells, open_with, steady_logbook }
+import ./helpers { cells, open_with, save_form, steady_logbook }
 import ./rules/fixtures { bag_id, supply }
 import ./rules/history { Filter }
 import ./rules/plant { Housing }
@@ -176,4 +176,19 @@ test "a round leaves the saved sheet just when the log that took its place is sa
     tab.visit("/banks/2")
     expect cells(tab, 4).count(it => it == "118 Pa") == if has_room { 1 } else { 0 }
   }
+}
+
+fn add_bank(tab: BrowserTab, name: Str) {
+  tab.click("Add a bank")
+  save_form(tab, [("Name", name), ("Common flow (m³/h)", "3600"), ("Filter cells", "4")])
+}
+
+test "the line of a bank that was undone isn't given to the next bank" {
+  tab = open_with(steady_logbook(), "/")
+  other = open_tab("/round")
+  add_bank(tab, "Roof")
+  other.type("Pressure drop at Roof", "77")
+  tab.click("Undo")
+  add_bank(tab, "Cellar")
+  expect other.value("Pressure drop at Cellar") == ""
 }
