@@ -80,7 +80,7 @@ pub fn offer_undo(announcement: Str) -> Bool {
 pub fn undo(step: Step) -> Bool {
   is_undone = @saved.change(newest => {
     if newest != step.after { return false }
-    newest = step.before
+    newest.go_back_to(step.before)
     true
   })
 

@@ -26,6 +26,14 @@ pub fn Logbook.new() -> Logbook {
   Logbook { types: Map(), banks: Map(), tariff: Tariff {}, next_id: 1 }
 }
 
+// For Undo. The round's sheet and calendar files name banks by their ids, so those stay used up.
+pub fn Logbook.go_back_to(edit self, earlier: Logbook) {
+  claim identical(self, Logbook { ..earlier, next_id: @next_id })
+  claim @next_id >= old @next_id
+
+  self = earlier
+}
+
 pub fn Logbook.type_of(self, filter: Filter) -> FilterType {
   @types.get(filter.type_id) else panic("every filter's type is on record")
 }
