@@ -114,15 +114,22 @@ const undoable_steps: List<List<Text>> = [
   ["Banks", "Supply", "Edit the reading of Feb 22", "Delete"],
 ]
 
+// This is all of the saved log but its next id, which Undo doesn't wind back.
+fn saved_log(tab: BrowserTab) -> Text {
+  text = tab.stored(:unsent, "logbook") else panic("a log is saved")
+  (contents, some(_)) = text.cut_text(`"next_id"`) else panic("it ends with its next id")
+  contents
+}
+
 test "after any step and its Undo, the log and the sheet are both as they were" {
   set_time_limit(120s)
   tab = begin_round()
-  before = tab.stored(:unsent, "logbook")
+  before = saved_log(tab)
   click_all(tab, each(undoable_steps))
-  expect tab.stored(:unsent, "logbook") != before
+  expect saved_log(tab) != before
   tab.click("Undo")
   tab.visit("/round")
-  expect tab.stored(:unsent, "logbook") == before
+  expect saved_log(tab) == before
   expect checks(tab) == ["118 Pa As expected", "–"] and shown_day(tab) == "2027-02-26"
 }
 

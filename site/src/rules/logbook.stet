@@ -31,7 +31,7 @@ pub fn Logbook.go_back_to(edit self, earlier: Logbook) {
   claim identical(self, Logbook { ..earlier, next_id: @next_id })
   claim @next_id >= old @next_id
 
-  self = earlier
+  self = Logbook { ..earlier, next_id: max(@next_id, earlier.next_id) }
 }
 
 pub fn Logbook.type_of(self, filter: Filter) -> FilterType {
