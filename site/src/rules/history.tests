@@ -85,3 +85,16 @@ test "a filter's readings are by day, and within a day as they were logged" {
 
   expect history.life(0).readings.map(it => it.pressure.units) == [2, 4, 3, 1, 2]
 }
+
+test "a change that was moved or taken back doesn't stop the first filter from moving to its day" {
+  var history = read_on([10])
+  history.fit(filter_on(10))
+  if each(false, true) {
+    history.correct_filter(filter_on(10), filter_on(20))
+  } else {
+    history.remove_filter(filter_on(10))
+  }
+
+  history.correct_filter(filter_on(0), filter_on(10))
+  expect history.filters[0] == filter_on(10) and counts(history)[0] == 1
+}
