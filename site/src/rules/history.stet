@@ -200,10 +200,14 @@ pub fn History.correct_filter(
   is_after_readings: Bool = true,
 ) {
   spec wanted = (old @filters).map(it => if it == wrong { right } else { it })
-  claim succeeds == ((old @filters).has(wrong) and can_hold(wanted, old @readings))
+  spec is_moved = right.fitted != wrong.fitted
+
+  // A filter can take the readings of the day that it's moved to, however they were marked.
+  spec at_risk = (old @readings).filter(it => not (is_moved and it.day == right.fitted))
+  claim succeeds == ((old @filters).has(wrong) and can_hold(wanted, at_risk))
   claim if fails { identical(self, old self) } else { is_permutation(@filters, wanted) }
-  claim if succeeds and right.fitted != wrong.fitted and right != @filters[0] {
-    are_marked(@readings, old @readings, right.fitted, is_after_readings)
+  claim if succeeds and is_moved {
+    are_marked(@readings, old @readings, right.fitted, is_after_readings and right != @filters[0])
   } else {
     @readings == old @readings
   }
