@@ -213,8 +213,15 @@ pub fn History.correct_filter(
   }
 
   if not @filters.has(wrong) { fail Refusal.gone }
-  @set_filters(@filters.map(filter => if filter == wrong { right } else { filter }))
-  if right.fitted != wrong.fitted { @mark_readings(right.fitted, is_after_readings) }
+  filters = @filters.map(filter => if filter == wrong { right } else { filter })
+  if right.fitted == wrong.fitted { return @set_filters(filters) }
+
+  // That day's readings may still be marked for a change that has since been moved or deleted.
+  var moved = copy self
+  moved.mark_readings(right.fitted, false)
+  moved.set_filters(filters)
+  moved.mark_readings(right.fitted, is_after_readings)
+  self = moved
 }
 
 // Whether the readings are as they were, and in their order, but for the mark on those of one day.
