@@ -112,6 +112,20 @@ test "a row that another tab has deleted isn't mistaken for one like it" {
   expect tab.is_visible("That has since been changed or removed.")
 }
 
+test "nor is it once the other tab has logged that reading again" {
+  var logbook = steady_logbook()
+  add_readings(edit logbook, [reading(420, 120), reading(420, 121), reading(420, 120)])
+  tab = open_with(logbook, "/banks/2")
+  other = open_tab("/banks/2")
+  edit_row(tab, 3)
+  edit_row(other, 3)
+  other.click("Delete")
+  add(other, "120", "3600")
+  tab.click("Delete")
+  expect cells(other, 4) == ["120 Pa", "120 Pa", "121 Pa"] + as_saved
+  expect tab.is_visible("That has since been changed or removed.")
+}
+
 test "a row of an earlier filter is edited, and not the same row of the one in service" {
   var logbook = steady_logbook()
   change_on(edit logbook, 400)
