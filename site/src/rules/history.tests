@@ -98,3 +98,40 @@ test "a change that was moved or taken back doesn't stop the first filter from m
   history.correct_filter(filter_on(0), filter_on(10))
   expect history.filters[0] == filter_on(10) and counts(history)[0] == 1
 }
+
+type Row = Int where 0 <= it <= 3
+type OtherEdit = delete(Row) | log(is_high: Bool) | log_next_day
+
+fn one_of_two(is_high: Bool) -> Reading {
+  reading(7, if is_high { 51 } else { 50 })
+}
+
+// What the engineer saw is all that tells like readings apart.
+test "an edit goes ahead just if its day's readings are still as they were seen" (
+  logged: List<Bool>,
+  row: Row,
+  meanwhile: List<OtherEdit>,
+) {
+  seen = [false, true, false, false].map(it => one_of_two(it)) + logged.map(it => one_of_two(it))
+  var history = read_on([])
+  for taken in seen { history.add_reading(taken) }
+
+  chosen = history.life(0).choose(row)
+  for other in meanwhile {
+    match other {
+      :delete(at) => if at < history.readings.size {
+        history.remove_reading(history.life(0).choose(at))
+      }
+      :log(is_high) => history.add_reading(one_of_two(is_high))
+      :log_next_day => history.add_reading(reading(8, 50))
+    }
+  }
+
+  if history.readings.filter(it => it.day == day(7)) == seen {
+    history.remove_reading(chosen)
+    expect history.readings.filter(it => it.day == day(7)) == seen[..row] + seen[row + 1..]
+  } else {
+    expect history.remove_reading(chosen) fails :gone
+    expect history.correct_reading(chosen, reading(7, 60)) fails :gone
+  }
+}
