@@ -2,7 +2,7 @@
 import test_tabs { BrowserTab, css }
 import ./helpers { cells, edit_row, open_with, save_form }
 import ./rules/fixtures { add_readings, change_on, day, reading }
-import ./rules/history { Choice, Filter }
+import ./rules/history { Filter }
 import ./rules/logbook { Logbook }
 import ./rules/plan { Limits }
 import ./rules/plant { FilterType, Housing }
@@ -96,7 +96,7 @@ test "43.5 Pa for 435 doesn't put the change off, and counts once it's corrected
 test "34.5 Pa for 345 in the middle of a life changes no figure" {
   var logbook = cleanroom([])
   logbook.edit_history(2, history => {
-    history.correct_reading(Choice { reading: at_full_flow(168, 345) }, at_full_flow(168, 34.5))
+    history.correct_reading(history.choose(0, 9), at_full_flow(168, 34.5))
   })
 
   tab = open_with(logbook, "/compare")

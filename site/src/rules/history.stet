@@ -98,20 +98,22 @@ pub fn History.add_reading(edit self, reading: Reading) {
 }
 
 // A reading that's to be edited. Order within a day can decide what's a sudden drop, so readings
-// that are alike have to be told apart. There were `alike` of them, and `twin` came before this
-// one.
-pub data Choice { reading: Reading, twin: Size = 0, alike: Size = 1 }
+// that are alike have to be told apart. `twin` of them came before this one, and `same_day` has all
+// of that day's readings as they were then.
+pub data Choice { reading: Reading, twin: Size, same_day: List<Reading> }
 
-pub fn Life.choose(self, row: Size) -> Choice {
-  require row < @readings.size
+// Chooses a row of one filter's life.
+pub fn History.choose(self, index: Size, row: Size) -> Choice {
+  require index < @filters.size and row < @life(index).readings.size
 
-  claim is_chosen(@readings, result, row)
+  claim is_chosen(@life(index).readings, result, row) and @is_as_seen(result)
 
-  reading = @readings[row]
+  rows = @life(index).readings
+  reading = rows[row]
   Choice {
     reading,
-    twin: @readings[..row].count(it => it == reading),
-    alike: @readings.count(it => it == reading),
+    twin: rows[..row].count(it => it == reading),
+    same_day: @readings.filter(it => it.day == reading.day),
   }
 }
 
@@ -120,17 +122,23 @@ pub spec fn is_chosen(readings: [Reading], chosen: Choice, position: Int) -> Boo
   0 <= position < readings.size
     and readings[position] == chosen.reading
     and readings[..position].count(it => it == chosen.reading) == chosen.twin
-    and readings.count(it => it == chosen.reading) == chosen.alike
 }
 
-// If another tab has since added or removed one that's alike, there's no telling which was meant.
+pub spec fn History.is_as_seen(self, chosen: Choice) -> Bool {
+  on_day(@readings, chosen.reading.day) == chosen.same_day
+}
+
+// If another tab has since changed that day's readings, there's no telling which was meant.
 fn History.position_of(self, chosen: Choice) -> Size? {
-  claim if result is some(position) { is_chosen(@readings, chosen, position) }
-  claim every at in 0..@readings.size {
-    if is_chosen(@readings, chosen, at) { result == at }
+  claim if result is some(position) {
+    @is_as_seen(chosen) and is_chosen(@readings, chosen, position)
   }
 
-  if @readings.count(it => it == chosen.reading) != chosen.alike { return none }
+  claim every at in 0..@readings.size {
+    if @is_as_seen(chosen) and is_chosen(@readings, chosen, at) { result == at }
+  }
+
+  if @readings.filter(it => it.day == chosen.reading.day) != chosen.same_day { return none }
   var passed = 0
   for position, other in @readings {
     if other != chosen.reading { continue }
@@ -144,7 +152,10 @@ fn History.position_of(self, chosen: Choice) -> Size? {
 pub fn History.correct_reading(edit self, wrong: Choice, right: Reading) {
   spec before = old @readings
   spec has_filter = any index in 0..(old @filters).size { (old self).is_of(index, right) }
-  claim succeeds == (has_filter and any at in 0..before.size { is_chosen(before, wrong, at) })
+  claim succeeds
+    == (has_filter
+      and (old self).is_as_seen(wrong)
+      and any at in 0..before.size { is_chosen(before, wrong, at) })
   claim if fails { identical(self, old self) } else { @filters == old @filters }
 
   // The chosen reading is replaced where it stands, and no other is touched.
@@ -161,12 +172,14 @@ pub fn History.correct_reading(edit self, wrong: Choice, right: Reading) {
 
 pub fn History.remove_reading(edit self, chosen: Choice) {
   spec before = old @readings
-  claim succeeds == any at in 0..before.size { is_chosen(before, chosen, at) }
+  claim succeeds
+    == ((old self).is_as_seen(chosen)
+      and any at in 0..before.size { is_chosen(before, chosen, at) })
   claim if fails { identical(self, old self) } else { @filters == old @filters }
 
   // The chosen reading goes, and the others keep their order.
   claim every at in 0..before.size {
-    if is_chosen(before, chosen, at) { @readings == before[..at] + before[at + 1..] }
+    if succeeds and is_chosen(before, chosen, at) { @readings == before[..at] + before[at + 1..] }
   }
 
   position = @position_of(chosen) else fail Refusal.gone

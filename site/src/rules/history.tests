@@ -55,10 +55,7 @@ test "whatever would leave a reading with no filter, or with two, is refused" {
     is_before_change: true,
   }) fails :reading_too_early
 
-  expect history.correct_reading(
-    history.life(0).choose(1),
-    reading(-7, 50),
-  ) fails :reading_too_early
+  expect history.correct_reading(history.choose(0, 1), reading(-7, 50)) fails :reading_too_early
   expect history.fit(filter_on(0)) fails :same_day
   expect history.correct_filter(filter_on(0), filter_on(1)) fails :strands_readings
   expect history.remove_filter(filter_on(0)) fails :last_filter
@@ -68,13 +65,14 @@ test "whatever would leave a reading with no filter, or with two, is refused" {
 
 test "of two readings that are alike, one is removed at a time" {
   var history = read_on([7, 7])
-  first = history.life(0).choose(0)
+  first = history.choose(0, 0)
   history.remove_reading(first)
   expect counts(history) == [1]
   expect history.remove_reading(first) fails :gone
   expect history.correct_reading(first, reading(7, 60)) fails :gone
-  expect history.remove_reading(Choice { reading: reading(8, 50) }) fails :gone
-  expect history.remove_reading(Choice { reading: reading(7, 50), twin: 1 }) fails :gone
+  left = history.choose(0, 0)
+  expect history.remove_reading(Choice { ..left, reading: reading(8, 50) }) fails :gone
+  expect history.remove_reading(Choice { ..left, twin: 1 }) fails :gone
 }
 
 test "a filter's readings are by day, and within a day as they were logged" {
@@ -116,12 +114,10 @@ test "an edit goes ahead just if its day's readings are still as they were seen"
   var history = read_on([])
   for taken in seen { history.add_reading(taken) }
 
-  chosen = history.life(0).choose(row)
+  chosen = history.choose(0, row)
   for other in meanwhile {
     match other {
-      :delete(at) => if at < history.readings.size {
-        history.remove_reading(history.life(0).choose(at))
-      }
+      :delete(at) => if at < history.readings.size { history.remove_reading(history.choose(0, at)) }
       :log(is_high) => history.add_reading(one_of_two(is_high))
       :log_next_day => history.add_reading(reading(8, 50))
     }

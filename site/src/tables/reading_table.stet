@@ -71,7 +71,7 @@ pub view ReadingTable(bank_id: Int, bank: Bank) {
         "actions" => <button
           class="ghost icon small"
           aria-label="Edit the reading of {words.date(row.reading.day)}"
-          on.click={@editing = bank.history.life(row.life).choose(row.at)}
+          on.click={@editing = bank.history.choose(row.life, row.at)}
         >
           <Icon name={icons.pencil}/>
         </button>

@@ -26,7 +26,7 @@ pub fn deletes_just_that_row(history: History, index: Size, row: Size) -> ProofO
 
   claim succeeds and result
 
-  chosen = history.life(index).choose(row)
+  chosen = history.choose(index, row)
   proof row_is_logged(history, index, row, chosen)
   var after = copy history
   after.remove_reading(chosen)
@@ -46,7 +46,7 @@ pub fn corrects_just_that_row(
 
   claim succeeds and result
 
-  chosen = history.life(index).choose(row)
+  chosen = history.choose(index, row)
   proof row_is_logged(history, index, row, chosen)
   var after = copy history
   after.correct_reading(chosen, right)
