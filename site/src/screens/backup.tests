@@ -1,3 +1,4 @@
+import json
 import test_tabs { BrowserTab, css, open_tab, role }
 import ../helpers { open_with, save_form, steady_logbook }
 
@@ -73,4 +74,12 @@ test "a reading that the browser couldn't keep isn't called saved, and can be do
     tab.click("Download them")
     expect tab.downloads()[0].text().contains("123.4")
   }
+}
+
+test "a saved log that can't be read can still be downloaded, to be mended" {
+  tab = open_with(steady_logbook(), "/setup")
+  damaged = json.encode(steady_logbook()).replace("2027-02-22", "2026-02-22")
+  tab.store(:unsent, "logbook", damaged)
+  tab.click("Download the damaged log")
+  expect tab.downloads()[0].text() == damaged
 }
