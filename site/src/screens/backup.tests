@@ -83,3 +83,26 @@ test "a saved log that can't be read can still be downloaded, to be mended" {
   tab.click("Download the damaged log")
   expect tab.downloads()[0].text() == damaged
 }
+
+test "whatever is done next, the damaged log can be downloaded just as it was" {
+  sound = json.encode(steady_logbook())
+  damaged = each(sound.first_bytes(500), sound.replace(`"type_id":1`, `"type_id":7`))
+  tab = open_with(steady_logbook(), "/setup")
+  expect not tab.is_visible("Download the damaged log")
+  tab.store(:unsent, "logbook", damaged)
+  match each("restore", "clear", "edit") {
+    "restore" => {
+      choose_backup(tab, sound)
+      tab.click("Replace")
+    }
+    "clear" => for button in ["Clear the log", "Replace"] { tab.click(button) }
+    else => {
+      tab.type("Price of a kWh", "0.5")
+      tab.click("Save the price")
+    }
+  }
+
+  tab.reload()
+  tab.click("Download the damaged log")
+  expect tab.downloads()[0].text() == damaged and tab.count(role(:alert)) == 0
+}
