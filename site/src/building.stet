@@ -20,6 +20,15 @@ pub live forecasts = forecasts_of(@logbook, @today)
 
 pub fn forecast_for(bank_id: Int) -> Forecast? { @forecasts.first_where(it => it.id == bank_id) }
 
+// The last saved text that couldn't be read. The slot moves it aside before saving over it.
+pub var damaged_log: Text? = none
+
+task find_damaged_log {
+  restart on @is_unreadable
+
+  @damaged_log = Storage.get(:unsent, if @is_unreadable { "logbook" } else { "logbook.unread" })
+}
+
 fn local_today() -> Date { locale.local_date(Clock.now()) else time.date(Clock.now()) }
 
 // A tab in a plant room may stay open for weeks.

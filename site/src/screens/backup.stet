@@ -22,6 +22,11 @@ pub view BackupButtons() {
       <Icon name={icons.upload}/>"Restore a backup"
     </uploads.FileButton>
     <button on.click={download_readings()}><Icon name={icons.sheet}/>"Readings as CSV"</button>
+    if building.damaged_log is some(text) {
+      <button on.click={Files.download(File([text], "filter-log-damaged.json"))}>
+        "Download the damaged log"
+      </button>
+    }
     <button
       class="ghost end"
       on.click={replace_with(example_logbook(building.today), "the example")}
@@ -45,7 +50,7 @@ pub view StorageTrouble() {
   } else if building.is_unreadable {
     <p class="alert danger" role="alert">
       <span>
-        "The log in this browser couldn't be read, so this is the example. Restore a backup under Setup."
+        "The log in this browser couldn't be read, so this is the example. Under Setup, you can download it as it is, and restore a backup."
       </span>
     </p>
   }

@@ -5,6 +5,7 @@ import ../helpers { open_with, save_form, steady_logbook }
 with test_tabs
 
 fn choose_backup(tab: BrowserTab, text: Str) {
+  tab.click("Restore a backup")
   tab.add_file("backup.json", "application/json", text.bytes)
   tab.type(css("[type=file]"), "backup.json")
 }
@@ -90,6 +91,7 @@ test "whatever is done next, the damaged log can be downloaded just as it was" {
   tab = open_with(steady_logbook(), "/setup")
   expect not tab.is_visible("Download the damaged log")
   tab.store(:unsent, "logbook", damaged)
+  tab.reload()
   match each("restore", "clear", "edit") {
     "restore" => {
       choose_backup(tab, sound)
