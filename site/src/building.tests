@@ -48,3 +48,7 @@ test "a tab that's looked at again shows at once what has become overdue" {
   tab.show()
   expect tab.is_visible("1 overdue")
 }
+
+test "a device whose clock has gone back to 1970 is told so" with Clock = FakeClock { ms: 0 } {
+  expect open_with(steady_logbook(), "/").is_visible("Check this device's date")
+}
