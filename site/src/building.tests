@@ -3,6 +3,7 @@
 // midnight.
 import clock { FakeClock }
 import test_tabs { css, wait }
+import time
 import ./helpers { cells, open_with, steady_logbook }
 import ./rules/fixtures { bag, day, supply }
 import ./rules/history { Filter }
@@ -51,4 +52,22 @@ test "a tab that's looked at again shows at once what has become overdue" {
 
 test "a device whose clock has gone back to 1970 is told so" with Clock = FakeClock { ms: 0 } {
   expect open_with(steady_logbook(), "/").is_visible("Check this device's date")
+}
+
+test "every screen works on a day that a log can hold, and on any other asks for the right date" {
+  set_time_limit(120s)
+  (moment, is_in_range) = each(
+    ("1989-12-31T23:00:00Z", false),
+    ("2200-01-01T00:00:00Z", false),
+    ("1990-01-01T00:00:00Z", true),
+    ("2199-12-31T23:00:00Z", true),
+  )
+  with Clock = FakeClock { ms: time.parse(moment)?.ms() else panic("that's a moment") } {
+    tab = open_with(steady_logbook(), "/")
+    for address in ["/", "/banks/2", "/round", "/calendar", "/compare", "/setup"] {
+      tab.visit(address)
+      expect tab.count(css("h1")) == 1
+      expect tab.is_visible("Check this device's date") != is_in_range
+    }
+  }
 }

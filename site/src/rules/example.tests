@@ -17,3 +17,7 @@ test "through changing fan speeds and noise, each curve finds the clogging that 
     expect (curve.at(age) / truth - 1.0).abs() < 0.05
   }
 }
+
+test "there's an example on any date" (today: Date) {
+  expect example_logbook(today).banks.size == 8
+}
