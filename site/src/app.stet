@@ -6,6 +6,8 @@ import site
 import widgets/dialog
 import widgets/toasts
 import widgets/tooltips
+import ./building
+import ./rules/readings { Day }
 import ./screens/backup { StorageTrouble }
 import ./screens/bank
 import ./screens/calendar
@@ -33,11 +35,18 @@ pub view Frame(children: view()) {
     </header>
     <main class="flow">
       <StorageTrouble/>
-      children()
+      if Day.of(building.today) is none { <WrongDate/> } else { children() }
     </main>
     <dialog.ConfirmDialog/>
     <toasts.ToastList/>
     <tooltips.Tooltips/>
+  </div>
+}
+
+view WrongDate() {
+  <div class="empty">
+    <h1>"Check this device's date"</h1>
+    <p>"It says {building.today}, and every suggestion depends on it. Your log hasn't changed."</p>
   </div>
 }
 

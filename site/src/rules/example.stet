@@ -114,8 +114,10 @@ const stories: List<Story> = [
   },
 ]
 
+// Its years of readings have to be on days that a log can hold, however wrong the device's date is.
 pub fn example_logbook(today: Date) -> Logbook {
-  build(today.monday()) catch _ { panic("the example breaks a rule") }
+  last_day = if 2000 <= today.year <= 2199 { today } else { Date { year: 2000, month: 1, day: 3 } }
+  build(last_day.monday()) catch _ { panic("the example breaks a rule") }
 }
 
 fn build(monday: Date) -> Logbook {
