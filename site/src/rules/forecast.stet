@@ -266,7 +266,10 @@ pub fn best_cycle(curve: Curve, limits: Limits, prices: Prices) -> Cycle? {
 
   claim if result is some(cycle)
       and yearly_costs(curve, prices, longest_life(curve, limits)) returns all {
-    is_last_cheapest(all, 7, all.size - 1, cycle.age) and identical(cycle.cost, all[cycle.age])
+    is_last_cheapest(all, 7, all.size - 1, cycle.age)
+      and identical(cycle.cost, all[cycle.age])
+      and cycle.longest == all.size - 1
+      and identical(cycle.cost_at_limit, all[cycle.longest])
   }
 
   longest = longest_life(curve, limits)

@@ -39,7 +39,7 @@ pub fn Logbook.type_of(self, filter: Filter) -> FilterType {
 }
 
 pub fn Logbook.add_type(edit self, filter_type: FilterType) -> Int {
-  claim identical(@banks, old @banks)
+  claim identical(@banks, old @banks) and @tariff == old @tariff
   claim every id, other in old @types { @types.get(id) == other }
   claim succeeds == every _, other in old @types { other.name != filter_type.name }
   claim if succeeds {
@@ -53,7 +53,10 @@ pub fn Logbook.add_type(edit self, filter_type: FilterType) -> Int {
 }
 
 pub fn Logbook.edit_type(edit self, id: Int, filter_type: FilterType) {
-  claim identical(@banks, old @banks)
+  claim identical(self, Logbook { ..old self, types: @types })
+  claim succeeds
+    == ((old @types).has(id)
+      and every other_id, other in old @types { other_id == id or other.name != filter_type.name })
   claim if succeeds { @types.get(id) == filter_type }
   claim every other_id, other in old @types { other_id == id or @types.get(other_id) == other }
 
@@ -71,7 +74,7 @@ pub fn Logbook.remove_type(edit self, id: Int) {
   }
 
   claim fails or not @types.has(id)
-  claim identical(@banks, old @banks)
+  claim identical(self, Logbook { ..old self, types: @types })
   claim every other_id, other in old @types { other_id == id or @types.get(other_id) == other }
 
   if @banks.any((_, bank) => bank.history.filters.any(filter => filter.type_id == id)) {
@@ -82,7 +85,11 @@ pub fn Logbook.remove_type(edit self, id: Int) {
 }
 
 pub fn Logbook.add_bank(edit self, housing: Housing, first: Filter) -> Int {
+  claim identical(@types, old @types) and @tariff == old @tariff
   claim every id, other in old @banks { @banks.get(id) == other }
+  claim succeeds
+    == ((old @types).has(first.type_id)
+      and every _, other in old @banks { other.housing.name != housing.name })
   claim if succeeds {
     @banks.get(result) == Bank { housing, history: History(first) } and not (old @banks).has(result)
   }
@@ -95,6 +102,12 @@ pub fn Logbook.add_bank(edit self, housing: Housing, first: Filter) -> Int {
 }
 
 pub fn Logbook.edit_housing(edit self, id: Int, housing: Housing) {
+  claim identical(self, Logbook { ..old self, banks: @banks })
+  claim succeeds
+    == ((old @banks).has(id) and every other_id, other in old @banks {
+      other_id == id or other.housing.name != housing.name
+    })
+
   claim every other_id, other in old @banks {
     @banks.get(other_id)
       == if succeeds and other_id == id { Bank { ..other, housing } } else { other }
@@ -109,7 +122,7 @@ pub fn Logbook.edit_housing(edit self, id: Int, housing: Housing) {
 }
 
 pub fn Logbook.remove_bank(edit self, id: Int) {
-  claim not @banks.has(id)
+  claim not @banks.has(id) and identical(self, Logbook { ..old self, banks: @banks })
   claim every other_id, other in old @banks { other_id == id or @banks.get(other_id) == other }
 
   @banks.retain((other, _) => other != id)
@@ -118,7 +131,8 @@ pub fn Logbook.remove_bank(edit self, id: Int) {
 pub fn Logbook.edit_history(edit self, id: Int, change: fn(edit History) fails Refusal) {
   claim if fails { identical(self, old self) }
   claim every other_id, other in old @banks { other_id == id or @banks.get(other_id) == other }
-  claim identical(@types, old @types) and @banks.get(id)?.housing == (old @banks).get(id)?.housing
+  claim identical(self, Logbook { ..old self, banks: @banks })
+  claim @banks.get(id)?.housing == (old @banks).get(id)?.housing
 
   // The change is made to a copy, so that one that's refused leaves no trace.
   var bank = copy @banks.get(id) else fail Refusal.gone
