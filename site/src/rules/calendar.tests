@@ -1,0 +1,43 @@
+// Whole logs that are drawn from anything that the forms accept.
+import csv
+import json
+import ./comparison { compare_types }
+import ./exports { changes_ics, readings_csv }
+import ./fixtures { add_readings, day }
+import ./forecast { forecasts_of }
+import ./history { Filter }
+import ./logbook { Logbook }
+import ./plant { FilterType, Housing }
+import ./readings { Reading }
+
+data Draw { housing: Housing, filter_type: FilterType, taken: List<(u8, Reading)>, change: u8 }
+
+fn Draw.logbook(self) -> Logbook {
+  var logbook = Logbook()
+  type_id = logbook.add_type(@filter_type)
+  id = logbook.add_bank(@housing, Filter { fitted: day(-1), type_id })
+  logbook.edit_history(id, history => history.fit(Filter { fitted: day(@change), type_id }))
+  add_readings(edit logbook, @taken.map(it => Reading { ..it.1, day: day(it.0) }), bank_id: id)
+  logbook
+}
+
+// Only a bank's first change has a claim.
+test "no later change keeps a filter past its maximum age or its curve's limit" (draw: Draw) {
+  forecasts = forecasts_of(draw.logbook(), day(256))
+  changes = months_ahead(forecasts, day(256)).flat_map(it => it.changes)
+  limits = draw.filter_type.limits
+  for at in 1..changes.size {
+    life = time.days_between(changes[at - 1].day, changes[at].day)
+    expect 7 <= life <= limits.weeks * 7
+    expect (forecasts[0].curve?.at(life) else 0.0) <= F64(limits.pressure)
+  }
+}
+
+test "any log reads back from its backup, and can be compared and exported" (draw: Draw) {
+  logbook = draw.logbook()
+  expect json.try_decode<Logbook>(json.encode(logbook)) == logbook
+  expect compare_types(logbook)[0].offers.all(it => it.cost.total().is_finite())
+  expect csv.rows(readings_csv(logbook), ',').size == 1 + draw.taken.size
+  lines = changes_ics(forecasts_of(logbook, day(256)), day(256)).lines()
+  expect lines.count(it => it == "BEGIN:VEVENT") == 1 and lines.all(it => it.size <= 75)
+}
