@@ -11,6 +11,25 @@ It's written in Stet, whose pages are experimental. It has only been tried in Ch
     stet prove
     stet release        # writes site/dist, for a host that answers every path with index.html
 
+## Open questions for the owner
+
+The spec doesn't settle these, so each is as it was built. The figures are for a limit of 250 Pa and
+a maximum age of 52 weeks.
+
+1. **Should a round ask which filter was read, on the day of a change?** If the change is logged
+   before the round is saved, the old filter's last reading goes to the new one, and nothing says
+   so. With 240 Pa and then 57, 64, 71 and 78 Pa a week apart, the curve is level and the change is
+   put at 52 weeks, for a filter that's on course for its limit at 29. The remedy today is to edit
+   that reading. The round could offer the reading form's "Taken before that day's change".
+2. **Should falling readings give a warning?** They give a level curve, as above. So does a slip in
+   a second reading: 200 and then 22 Pa for 220, four weeks apart, puts the change at 52 weeks in
+   place of 9, if there's no earlier curve to borrow. The page could warn, or go on borrowing.
+3. **Should a high reading at very little airflow call for a change?** 200 Pa at 700 of 3600 m³/h
+   is ignored, though at 720 it would be far over the limit. It could be judged as if at a fifth.
+4. **Should a filter that failed count against its type?** Compare leaves out a filter whose curve
+   is over the limit within a week, so one at 300 Pa and one at 100 Pa cost what the second does.
+   If all failed, it asks for more readings. It could show the type as unsuitable.
+
 ## Using it
 
 The first visit shows a made-up laboratory. Press **Start your own log**, set your price of
@@ -38,7 +57,8 @@ part is only tested.
 limits allow, and that the day is the cheapest from today until then, by the forecast's own curve
 and that bank's prices. Of days that cost the same it's the last, and with no curve, or once the
 deadline has passed, it's the deadline (forecast.stet, plan.stet). Each bank is proved to get its
-own forecast, and no best life is past a limit. Fitting the curve, and working out prices and costs,
+own forecast, and no best life is past the maximum age or its curve's limit. A best life goes by the
+curve alone, even if a reading at the limit has made this filter due sooner. Fitting the curve, and working out prices and costs,
 are only tested. So is that the costs are finite numbers, without which "cheapest" would say little.
 
 **Readings taken with the fan stopped are kept out of the curve.** It's proved that such a reading
@@ -59,7 +79,8 @@ correcting it in place, is accepted and leaves every other row as it was, howeve
 (proofs/rows.stet). If a correction moves a reading to another day or filter, it's proved to replace
 just that one in the log. Logging, moving or deleting a change is proved to keep every reading,
 in its order, and only to mark those of the change's day as before or after it (history.stet). An
-edit of one bank or type touches no other (logbook.stet). That the table's button passes on its own
+edit of one bank or type touches no other, nor the price of electricity, and going back to an earlier
+log frees no id (logbook.stet). That the table's button passes on its own
 row, and that the logbook keeps the edited history, are only tested.
 
 **A sudden drop never alters a curve, and never puts a change off.** It's proved that with a sudden
@@ -72,7 +93,7 @@ drop has no counted reading after it (loading.stet). That exactly three quarters
 exactly the limit is at the limit, however the conversion rounds, are only tested.
 
 The conversion's formula, the comparison, the calendar's months and later changes, the exports,
-saving, Undo and all that the screens show are only tested. A proof says nothing of a call that
+saving, the round's sheet, the rest of Undo and all that the screens show are only tested. A proof says nothing of a call that
 panics, and it isn't proved that none does. Opening without a network was tried by hand.
 
 ## Sudden drops
@@ -108,8 +129,14 @@ those two must be set aside by hand.
 - **The yearly cost** is the fan's electricity across the filter, plus cells and labor, at today's prices.
 - **On the day of a change,** you say whether a reading is of the old filter or the new one. A
   round's reading goes to the newest filter that has been logged by that day.
-- **A form that's left open** is refused if another tab has since changed its reading or its change,
-  or the number of readings just like that one.
+- **A form that's left open** is refused if another tab has since changed its change, or any of the
+  readings of its reading's day. If that day's readings have come out just as they were, it goes ahead.
+- **A round keeps its day** once it's begun. A blank sheet goes back to today at midnight.
+- **Replacing the log** clears the round, and Undo brings both back. A saved round can't be undone
+  once the next has been begun.
+- **If the browser can't save the log,** a reload brings back the last round, unless another has been
+  begun. A log that can't be read can be downloaded under Setup, even after it has been replaced.
+- **If the device's date** isn't from 1990 to 2199, the page only asks you to check it.
 - **Only types of one grade are compared,** by the mean of up to five recent filters. A type that a
   bank hasn't tried is scaled from other banks by flow per cell and running hours. That assumes
   cells of one size and air that's equally dirty, so it's marked as an estimate.
