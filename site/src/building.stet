@@ -31,11 +31,17 @@ task find_damaged_log {
 
 fn local_today() -> Date { locale.local_date(Clock.now()) else time.date(Clock.now()) }
 
+// Assigning even the same date would fit every curve again.
+fn check_the_date() {
+  now = local_today()
+  if now != @today { @today = now }
+}
+
 // A tab in a plant room may stay open for weeks.
 task follow_the_date {
   loop {
     await sleep(1m)
-    @today = local_today()
+    check_the_date()
   }
 }
 
@@ -43,7 +49,7 @@ task follow_the_date {
 task check_the_date_on_return {
   loop {
     await Window.wait_for(["visibilitychange", "focus", "pointerdown", "keydown"])
-    @today = local_today()
+    check_the_date()
   }
 }
 

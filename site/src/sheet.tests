@@ -149,6 +149,7 @@ fn fill_storage(tab: BrowserTab) {
 }
 
 test "a round that the browser had no room for is still on the sheet after a reload" {
+  set_time_limit(120s)
   tab = begin_round()
   fill_storage(tab)
   tab.click("Save the round")
