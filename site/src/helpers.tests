@@ -4,7 +4,8 @@ import test_tabs { BrowserTab, css, open_tab }
 import ./rules/fixtures { add_readings, bag, bag_id, day, reading, supply }
 import ./rules/history { Filter }
 import ./rules/logbook { Logbook }
-import ./rules/plant { Tariff }
+import ./rules/plant { FilterType, Housing, Tariff }
+import ./rules/readings { Reading }
 
 // The bank "Supply" got its bags 70 days ago, on December 21. At the common flow they began at
 // 50.4 Pa, and have risen by 1 Pa a day. So they're cheapest at 141 days, which is May 11, and
@@ -48,4 +49,14 @@ pub fn save_form(tab: BrowserTab, entries: [(Str, Str)]) {
 // Rows count from 1, with the newest first.
 pub fn edit_row(tab: BrowserTab, row: Int) {
   tab.click(css("table[aria-label='Readings'] tbody tr:nth-child({row}) button"))
+}
+
+// "Supply" with six cells and labor of 100, at 0.22 for a kWh. Its bags have an exponent of 1.3.
+pub fn six_cell_logbook(fitted: Int, readings: [Reading]) -> Logbook {
+  var logbook = Logbook()
+  type_id = logbook.add_type(FilterType { ..bag, exponent: 1.3 })
+  housing = Housing { ..supply, cells: 6, labor: 100 }
+  _ = logbook.add_bank(housing, Filter { fitted: day(fitted), type_id })
+  add_readings(edit logbook, readings)
+  logbook
 }
