@@ -1,11 +1,23 @@
 // Checks what an engineer types on a round, while they're still standing at the gauge.
 import ./forecast { Forecast, tolerance }
+import ./history { History }
 import ./loading { loading_of }
 import ./logbook { Logbook }
 import ./readings { Day, Flow, Pascals, Reading, Standing, Tenths }
 
+// Which filter was read, on the day of a change.
+pub table Side | label: Str {
+  old_filter   | "Old filter"
+  new_filter   | "New filter"
+}
+
 // One bank's line on the sheet, as it's typed.
-pub data Entry { pressure: Text = "", flow: Text = "", is_stopped: Bool = false }
+pub data Entry {
+  pressure: Text = "",
+  flow: Text = "",
+  is_stopped: Bool = false,
+  side: Side? = none,
+}
 
 pub fn Entry.is_blank(self) -> Bool {
   @pressure.is_blank() and @flow.is_blank() and not @is_stopped
@@ -19,20 +31,29 @@ pub table Problem | message: Str {
 
 pub type Line = blank | invalid(Problem) | ready(Reading)
 
-pub fn Entry.line(self, day: Day, first_fitted: Day) -> Line {
+pub fn Entry.line(self, day: Day, history: History) -> Line {
   // An airflow that was typed before the box was ticked can't bring the reading into the curve.
   claim if @is_stopped and result is :ready(reading) { reading.flow == 0 }
 
-  // It's a reading of the round's day, for the filter that was in by the end of that day.
   claim if result is :ready(reading) {
-    reading.day == day
-      and day >= first_fitted
-      and not reading.is_before_change
-      and not reading.is_set_aside
+    reading.day == day and day >= history.filters[0].fitted and not reading.is_set_aside
+  }
+
+  // On the day of a change, a running fan's reading goes to the filter that was chosen, or nowhere.
+  claim every at in 1..history.filters.size {
+    if result is :ready(reading) and reading.flow > 0 and history.filters[at].fitted == day {
+      @side is some(side) and history.is_of(if side == :old_filter { at - 1 } else { at }, reading)
+    }
+  }
+
+  // Any other goes to the filter that was in by the end of the day, whatever was once chosen.
+  spec is_changed = any at in 1..history.filters.size { history.filters[at].fitted == day }
+  claim if result is :ready(reading) and (reading.flow == 0 or not is_changed) {
+    not reading.is_before_change
   }
 
   if @is_blank() { return :blank }
-  if day < first_fitted { return :invalid(:too_early) }
+  if day < history.filters[0].fitted { return :invalid(:too_early) }
   if @is_stopped and @pressure.is_blank() { return :ready(Reading { day, pressure: 0, flow: 0 }) }
   pressure = parse_pressure(@pressure) else return :invalid(:pressure)
   if @is_stopped { return :ready(Reading { day, pressure, flow: 0 }) }

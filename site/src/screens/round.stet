@@ -23,7 +23,7 @@ const columns = [
 
 fn line_for(forecast: Forecast) -> Line {
   day = Day.of(sheet.day) else return :blank
-  sheet.entry_for(forecast.id).line(day, forecast.bank.history.filters[0].fitted)
+  sheet.entry_for(forecast.id).line(day, forecast.bank.history)
 }
 
 view Round() at "/round" in Frame {
