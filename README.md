@@ -11,25 +11,6 @@ It's written in Stet, whose pages are experimental. It has only been tried in Ch
     stet prove
     stet release        # writes site/dist, for a host that answers every path with index.html
 
-## Open questions for the owner
-
-The spec doesn't settle these, so each is as it was built. The figures are for a limit of 250 Pa and
-a maximum age of 52 weeks.
-
-1. **Should a round ask which filter was read, on the day of a change?** If the change is logged
-   before the round is saved, the old filter's last reading goes to the new one, and nothing says
-   so. With 240 Pa and then 57, 64, 71 and 78 Pa a week apart, the curve is level and the change is
-   put at 52 weeks, for a filter that's on course for its limit at 29. The remedy today is to edit
-   that reading. The round could offer the reading form's "Taken before that day's change".
-2. **Should falling readings give a warning?** They give a level curve, as above. So does a slip in
-   a second reading: 200 and then 22 Pa for 220, four weeks apart, puts the change at 52 weeks in
-   place of 9, if there's no earlier curve to borrow. The page could warn, or go on borrowing.
-3. **Should a high reading at very little airflow call for a change?** 200 Pa at 700 of 3600 m³/h
-   is ignored, though at 720 it would be far over the limit. It could be judged as if at a fifth.
-4. **Should a filter that failed count against its type?** Compare leaves out a filter whose curve
-   is over the limit within a week, so one at 300 Pa and one at 100 Pa cost what the second does.
-   If all failed, it asks for more readings. It could show the type as unsuitable.
-
 ## Using it
 
 The first visit shows a made-up laboratory. Press **Start your own log**, set your price of
@@ -73,6 +54,12 @@ airflow of 0 (round.stet). That such readings change no comparison is tested on 
 page can make. So is that a filter has just the readings from its time in service, by day, and
 within a day as logged (history.stet). A saved log or a backup is checked at run time, as it's read,
 and refused if a reading has no filter or two filters share a day.
+
+**On the day of a change, a round never guesses which filter was read.** It's proved that a running
+fan's line then gives a reading only once a filter has been chosen, and that the reading is that
+filter's. Any other reading is proved to go to the filter that was in by the end of its day
+(round.stet). Showing the question, keeping or forgetting its answer, and holding up the round until
+it's answered are only tested.
 
 **An edit changes only what was chosen.** It's proved that deleting a row of a filter's readings, or
 correcting it in place, is accepted and leaves every other row as it was, however many are alike
@@ -127,8 +114,12 @@ those two must be set aside by hand.
 - **A young filter** has under four readings, or under four weeks of them. It borrows the last curve
   of its type in its bank, unless its own reaches the limit sooner. With no curve, only age counts.
 - **The yearly cost** is the fan's electricity across the filter, plus cells and labor, at today's prices.
-- **On the day of a change,** you say whether a reading is of the old filter or the new one. A
-  round's reading goes to the newest filter that has been logged by that day.
+- **On the day of a change,** you say whether a reading is of the old filter or the new one, and a
+  round can't be saved until you have. A bank's first filter isn't a change, and a blank line needs
+  no answer. A round's stopped fan, ticked or typed as an airflow of 0, goes to the new filter
+  whatever was chosen.
+- **That answer** lasts through a reload and Undo, and is forgotten if the round moves to another
+  day. An answer alone doesn't begin a round.
 - **A form that's left open** is refused if another tab has since changed its change, or any of the
   readings of its reading's day. If that day's readings have come out just as they were, it goes ahead.
 - **A round keeps its day** once it's begun. A blank sheet goes back to today at midnight.

@@ -1,8 +1,11 @@
 // A round on the day of a change, when a reading could be of either filter.
-import test_tabs { BrowserTab, css }
+import clock { FakeClock }
+import test_tabs { BrowserTab, css, wait }
 import ./helpers { cells, open_with, six_cell_logbook }
-import ./rules/fixtures { reading }
+import ./rules/fixtures { bag_id, change_on, day, reading, supply }
+import ./rules/history { Filter }
 import ./rules/logbook { Logbook }
+import ./rules/plant { Housing }
 
 with test_tabs
 
@@ -50,4 +53,130 @@ test "a reading that's typed after the change was logged goes to the filter that
   expect save_round(tab) == counts and tab.texts(css(".verdict h2")) == [advice]
   tab.click("Edit the reading of Mar 1")
   expect tab.is_checked("Taken before that day's change") == (answer == "Old filter")
+}
+
+fn is_asked(tab: BrowserTab) -> Bool {
+  tab.is_visible("Old filter") and tab.is_visible("New filter")
+}
+
+fn chosen(tab: BrowserTab) -> List<Text> {
+  answers: List<Text> = ["Old filter", "New filter"]
+  answers.filter(it => tab.is_checked(it))
+}
+
+fn pick_day(tab: BrowserTab, day: Str) {
+  tab.type("Day of the round", day)
+  tab.focus("Pressure drop at Supply")
+}
+
+// The change was logged today, and the round hasn't been begun.
+fn open_round() -> BrowserTab {
+  var logbook = nearly_spent()
+  change_on(edit logbook, 420)
+  open_with(logbook, "/round")
+}
+
+test "a change that's logged in the middle of a round asks too, until the day or the fan says not" {
+  tab = open_with(nearly_spent(), "/round")
+  enter(tab, "255")
+  expect not is_asked(tab) and not is_held_up(tab)
+  log_change_today(tab)
+  expect is_asked(tab) and is_held_up(tab)
+  tab.click("Old filter")
+  expect chosen(tab) == ["Old filter"] and not is_held_up(tab)
+  pick_day(tab, "2027-02-28")
+  expect not is_asked(tab) and not is_held_up(tab)
+  pick_day(tab, "2027-03-01")
+  expect chosen(tab) == [] and is_held_up(tab)
+  tab.click("Fan stopped at Supply")
+  expect save_round(tab) == ["1", "4"]
+}
+
+test "a stopped fan goes to the new filter, whether ticked or typed, and whatever was chosen" {
+  tab = open_round()
+  enter(tab, "2")
+  if each(false, true) { tab.click("Old filter") }
+  if each(false, true) { tab.click("Fan stopped at Supply") } else { enter(tab, "2", flow: "0") }
+  expect chosen(tab) == [] and tab.is_disabled("Old filter")
+  expect save_round(tab) == ["1", "4"]
+}
+
+test "a bank's first filter isn't a change, and a blank line needs no answer" {
+  var logbook = nearly_spent()
+  change_on(edit logbook, 420)
+  _ = logbook.add_bank(
+    Housing { ..supply, name: "Attic" },
+    Filter { fitted: day(420), type_id: bag_id },
+  )
+  tab = open_with(logbook, "/round")
+  expect tab.count(css("[type=radio]")) == 2
+  if each(false, true) { tab.click("Old filter") }
+  tab.type("Pressure drop at Attic", "60")
+  tab.type("Airflow at Attic", "3600")
+  tab.click("Save the round")
+  expect tab.is_visible("1 reading saved")
+}
+
+test "the answer comes back with a round that's undone, and isn't given to the next" {
+  tab = open_round()
+  enter(tab, "255")
+  for target in ["Old filter", "Save the round", "Round"] { tab.click(target) }
+
+  expect chosen(tab) == []
+  tab.click("Undo")
+  expect chosen(tab) == ["Old filter"] and save_round(tab) == ["0", "5"]
+}
+
+test "an answer is ignored once its change has been deleted" {
+  tab = open_round()
+  enter(tab, "255")
+  tab.click("Old filter")
+  tab.visit("/banks/2")
+  for target in ["Edit the change of Mar 1", "Delete", "Round"] { tab.click(target) }
+
+  expect not is_asked(tab) and save_round(tab) == ["5"]
+  expect tab.stored(:unsent, "logbook")?.contains(`"is_before_change":true`) == false
+}
+
+test "a round that was begun before there was such a question still opens" {
+  tab = open_round()
+  entry = `{"pressure":"255","flow":"3600","is_stopped":false}`
+  tab.store(:local, "round", `{"day":"2027-03-01","entries":[[2,` + entry + `]]}`)
+  tab.reload()
+  expect tab.value("Pressure drop at Supply") == "255" and chosen(tab) == [] and is_held_up(tab)
+}
+
+type Move = reload | type_line | pick_other_day | pick_both_days | pass_midnight
+
+// The bank has a change on each of three days. The clock starts at 23:59:50 on March 1.
+test "an answer lasts as long as its round's day, and is never given to another day's change"
+    with Clock = FakeClock { ms: 1_803_945_590_000 } {
+  set_time_limit(120s)
+  var logbook = nearly_spent()
+  for number in 419..=421 { change_on(edit logbook, number) }
+
+  tab = open_with(logbook, "/round")
+  tab.click("Old filter")
+  var is_kept = true
+  for move in [each(Move.all), each(Move.reload, :type_line, :pass_midnight)] {
+    match move {
+      :reload => tab.reload()
+      :type_line => enter(tab, "2")
+      :pick_other_day => pick_day(tab, "2027-02-28")
+      :pick_both_days => for picked in ["2027-02-28", "2027-03-01"] { pick_day(tab, picked) }
+      :pass_midnight => wait(2m)
+    }
+
+    if move == :pick_both_days or tab.value("Day of the round") != "2027-03-01" { is_kept = false }
+    expect chosen(tab) == if is_kept { ["Old filter"] } else { [] }
+  }
+}
+
+test "the question fits a phone, with answers that a thumb can hit" {
+  tab = open_round()
+  tab.resize(320, 640)
+  enter(tab, "255")
+  expect not tab.overflows_horizontally(css("html"))
+  answers = tab.bounding_boxes(css(".which-filter label"))
+  expect answers.size == 2 and answers.all(it => it.height >= 40.0 and it.x + it.width <= 320.0)
 }

@@ -11,6 +11,13 @@ import ./rules/round { Entry }
 data Sheet { day: Date? = none, entries: Map<Int, Entry> = Map() }
 Sheet is Json
 
+// Which filter was read is a question about one day's change, so its answer doesn't move.
+fn Sheet.move_to(edit self, new_day: Date) {
+  if @day == new_day { return }
+  @day = new_day
+  for _, edit entry in @entries { entry.side = none }
+}
+
 live saved = storage.slot("round", Sheet {}, on.outside_change: @blank_day = none)
 
 // A sheet that has been cleared stays saved until the log is, since it's the only lasting copy.
@@ -43,21 +50,26 @@ pub live is_begun =
 
 pub live day = (if @is_begun { @shown.day } else { @blank_day }) else building.today
 
-pub fn entry_for(bank_id: Int) -> Entry { @shown.entries.get(bank_id) else Entry {} }
+// A blank sheet can hold answers, and its day can change with nothing being saved.
+pub fn entry_for(bank_id: Int) -> Entry {
+  entry = @shown.entries.get(bank_id) else return Entry {}
+  if @shown.day == @day { entry } else { Entry { ..entry, side: none } }
+}
 
 pub fn enter(bank_id: Int, entry: Entry) {
   shown_day = @day
   @blank_day = shown_day
   erase_cleared()
   @saved.change(sheet => {
-    sheet.day = shown_day
+    sheet.move_to(shown_day)
     sheet.entries[bank_id] = entry
   })
 }
 
 pub fn choose_day(chosen: Date) {
   @blank_day = chosen
-  if @is_begun { @saved.change(sheet => sheet.day = chosen) }
+  is_answered = @shown.entries.any((_, entry) => entry.side is not none)
+  if @is_begun or is_answered { @saved.change(sheet => sheet.move_to(chosen)) }
 }
 
 // Returns what was on the sheet, for Undo to put back.

@@ -23,15 +23,21 @@ pub fn Entry.is_blank(self) -> Bool {
   @pressure.is_blank() and @flow.is_blank() and not @is_stopped
 }
 
+// An airflow of 0 says that the fan was stopped, just as the box does.
+pub fn Entry.has_no_air(self) -> Bool { @is_stopped or parse_flow(@flow) == 0 }
+
 pub table Problem | message: Str {
   pressure        | "Needs a pressure, such as 85.5"
   flow            | "Needs an airflow, such as 12000"
+  side            | "Choose the old or new filter"
   too_early       | "No filter had been fitted by then"
 }
 
 pub type Line = blank | invalid(Problem) | ready(Reading)
 
 pub fn Entry.line(self, day: Day, history: History) -> Line {
+  claim (result == :blank) == @is_blank()
+
   // An airflow that was typed before the box was ticked can't bring the reading into the curve.
   claim if @is_stopped and result is :ready(reading) { reading.flow == 0 }
 
@@ -52,13 +58,18 @@ pub fn Entry.line(self, day: Day, history: History) -> Line {
     not reading.is_before_change
   }
 
+  // Only such a reading waits for an answer.
+  claim if result == :invalid(:side) { is_changed and @side is none and not @has_no_air() }
+
   if @is_blank() { return :blank }
   if day < history.filters[0].fitted { return :invalid(:too_early) }
   if @is_stopped and @pressure.is_blank() { return :ready(Reading { day, pressure: 0, flow: 0 }) }
   pressure = parse_pressure(@pressure) else return :invalid(:pressure)
   if @is_stopped { return :ready(Reading { day, pressure, flow: 0 }) }
   flow = parse_flow(@flow) else return :invalid(:flow)
-  :ready(Reading { day, pressure, flow })
+  if flow == 0 or not history.is_change_day(day) { return :ready(Reading { day, pressure, flow }) }
+  side = @side else return :invalid(:side)
+  :ready(Reading { day, pressure, flow, is_before_change: side == :old_filter })
 }
 
 // The decimal mark may be a comma, so 1,200 has to be refused, and not read as 1.2.

@@ -6,7 +6,7 @@ import ../app { Frame }
 import ../building
 import ../rules/forecast { Forecast }
 import ../rules/readings { Day, Standing }
-import ../rules/round { Entry, Line, Remark, judge }
+import ../rules/round { Entry, Line, Remark, Side, judge }
 import ../sheet
 import ../words
 
@@ -88,8 +88,30 @@ view Cell(forecast: Forecast, field: Str) {
       last_read = forecast.bank.history.readings.map(it => it.day).max()
       <strong>{name}</strong>
       if last_read is some(day) { <small class="muted">" last read {words.date(day)}"</small> }
+      if Day.of(sheet.day) is some(day) and forecast.bank.history.is_change_day(day) {
+        <WhichFilter id={id} name={name} entry={entry}/>
+      }
     }
   }
+}
+
+view WhichFilter(id: Int, name: Str, entry: Entry) {
+  is_moot = entry.has_no_air()
+
+  <fieldset class="which-filter" aria-label="Filter read at {name}">
+    for side in Side.all {
+      <label>
+        <input
+          type="radio"
+          name="side-{id}"
+          disabled={is_moot}
+          checked={entry.side == side and not is_moot}
+          on.change={sheet.enter(id, Entry { ..entry, side })}
+        />
+        {side.label}
+      </label>
+    }
+  </fieldset>
 }
 
 view Check(forecast: Forecast) {
