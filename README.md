@@ -119,7 +119,8 @@ those two must be set aside by hand.
   no answer. A round's stopped fan, ticked or typed as an airflow of 0, goes to the new filter
   whatever was chosen.
 - **That answer** lasts through a reload and Undo, and is forgotten if the round moves to another
-  day. An answer alone doesn't begin a round.
+  day. An answer alone doesn't begin a round. The line is checked against the filter that's chosen,
+  and one that has been removed goes by its own curve, as its chart shows it.
 - **A form that's left open** is refused if another tab has since changed its change, or any of the
   readings of its reading's day. If that day's readings have come out just as they were, it goes ahead.
 - **A round keeps its day** once it's begun. A blank sheet goes back to today at midnight.

@@ -2,10 +2,11 @@
 import clock { FakeClock }
 import test_tabs { BrowserTab, css, wait }
 import ./helpers { cells, open_with, six_cell_logbook }
-import ./rules/fixtures { bag_id, change_on, day, reading, supply }
+import ./rules/fixtures { bag, bag_id, change_on, day, reading, supply }
 import ./rules/history { Filter }
 import ./rules/logbook { Logbook }
-import ./rules/plant { Housing }
+import ./rules/plan { Limits }
+import ./rules/plant { FilterType, Housing }
 
 with test_tabs
 
@@ -90,6 +91,36 @@ test "a change that's logged in the middle of a round asks too, until the day or
   expect chosen(tab) == [] and is_held_up(tab)
   tab.click("Fan stopped at Supply")
   expect save_round(tab) == ["1", "4"]
+}
+
+// The old filter's curve gives 243 Pa today. The new one borrows it, and so should be at 100 Pa.
+test "the line is checked against the filter that's chosen" {
+  tab = open_round()
+  for (answer, pressure, check) in [
+    ("Old filter", "240", "240 Pa As expected"),
+    ("Old filter", "255", "255 Pa At the limit"),
+    ("Old filter", "100", "Sudden drop"),
+    ("New filter", "100", "100 Pa As expected"),
+    ("New filter", "240", "240 Pa Higher than expected"),
+  ] {
+    tab.click(answer)
+    enter(tab, pressure)
+    expect cells(tab, 5, table: "Round") == [check]
+  }
+}
+
+test "each filter of an earlier day's change is checked by its own type" {
+  var logbook = nearly_spent()
+  limits = Limits { pressure: 150, weeks: 26 }
+  change_on(edit logbook, 400, type_id: logbook.add_type(FilterType { ..bag, name: "Pad", limits }))
+  change_on(edit logbook, 410)
+  tab = open_with(logbook, "/round")
+  pick_day(tab, "2027-02-09")
+  enter(tab, "205")
+  for (answer, check) in [("Old filter", "As expected"), ("New filter", "At the limit")] {
+    tab.click(answer)
+    expect cells(tab, 5, table: "Round") == ["205 Pa {check}"]
+  }
 }
 
 test "a stopped fan goes to the new filter, whether ticked or typed, and whatever was chosen" {

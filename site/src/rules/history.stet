@@ -71,6 +71,13 @@ fn History.owns(self, index: Size, reading: Reading) -> Bool {
   follows(reading, @filters[index]) and (is_current or not follows(reading, @filters[index + 1]))
 }
 
+// Returns the index of the filter that a reading has, or would have if it were logged.
+pub fn History.owner_of(self, reading: Reading) -> Size? {
+  claim every index in 0..@filters.size { (result == index) == @is_of(index, reading) }
+
+  @filters.find_last_where(filter => follows(reading, filter))
+}
+
 pub proof fn belongs_to_exactly_one_filter(history: History, reading: Reading) {
   require history.readings.has(reading)
 

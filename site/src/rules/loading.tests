@@ -112,7 +112,8 @@ test "a round's line is called a sudden drop just if it will be one once it's sa
 ) {
   (readings, new) = (readings_from(draws), typed.reading())
   logbook = logbook_of(readings)
-  verdict = judge(new, forecasts_of(logbook, day(84))[0], logbook)
+  forecast = forecasts_of(logbook, day(84))[0]
+  verdict = judge(new, forecast, index => loading_of(logbook, forecast.bank, index))
   saved = model(readings + [new]).last_where(it => it.0 == new) else panic("it was logged")
   expect (verdict is :sudden_drop(_) | :earlier_filter(true)) == (saved.1 == "Sudden drop")
 }

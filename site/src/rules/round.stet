@@ -1,8 +1,9 @@
 // Checks what an engineer types on a round, while they're still standing at the gauge.
+import time
+import ./curve { Curve }
 import ./forecast { Forecast, tolerance }
 import ./history { History }
-import ./loading { loading_of }
-import ./logbook { Logbook }
+import ./loading { Loading }
 import ./readings { Day, Flow, Pascals, Reading, Standing, Tenths }
 
 // Which filter was read, on the day of a change.
@@ -96,23 +97,27 @@ pub type Verdict =
   | left_out(Standing)
   | converted(F64, Remark)
 
-pub fn judge(reading: Reading, forecast: Forecast, logbook: Logbook) -> Verdict {
-  age = forecast.age_on(reading.day)
-  if age < 0 {
-    bank = forecast.bank
-    index = bank.history.filters.find_last_where(it => it.fitted <= reading.day)
-      else panic("a line from before the first filter isn't ready")
-    standing = loading_of(logbook, bank, index).assess_new(reading).standing
-    return :earlier_filter(standing == :sudden_drop)
-  }
+// `loading_at` gives one of the bank's earlier filters. The caller keeps those, since this runs at
+// every key, and mustn't fit a curve.
+pub fn judge(reading: Reading, forecast: Forecast, loading_at: fn(Size) -> Loading) -> Verdict {
+  history = forecast.bank.history
+  index = history.owner_of(reading) else panic("a line from before the first filter isn't ready")
+  if index == history.filters.size - 1 { return judge_by(reading, forecast.loading, forecast.curve) }
 
-  assessment = forecast.loading.assess_new(reading)
-  match (assessment.converted, forecast.loading.is_at_limit(reading)) {
+  earlier = loading_at(index)
+  if history.is_change_day(reading.day) { return judge_by(reading, earlier, earlier.curve) }
+  :earlier_filter(earlier.assess_new(reading).standing == :sudden_drop)
+}
+
+fn judge_by(reading: Reading, loading: Loading, curve: Curve?) -> Verdict {
+  age = time.days_between(loading.life.filter.fitted, reading.day)
+  assessment = loading.assess_new(reading)
+  match (assessment.converted, loading.is_at_limit(reading)) {
     (none, is_at_limit) if assessment.standing == :sudden_drop => :sudden_drop(is_at_limit)
     (none, true) => :blocked
     (none, false) => :left_out(assessment.standing)
     (some(pressure), true) => :converted(pressure, :at_limit)
-    (some(pressure), false) => :converted(pressure, compare(pressure, forecast.curve?.at(age)))
+    (some(pressure), false) => :converted(pressure, compare(pressure, curve?.at(age)))
   }
 }
 

@@ -5,6 +5,7 @@ import extra/data_table { column }
 import ../app { Frame }
 import ../building
 import ../rules/forecast { Forecast }
+import ../rules/loading { loadings_of }
 import ../rules/readings { Day, Standing }
 import ../rules/round { Entry, Line, Remark, Side, judge }
 import ../sheet
@@ -115,10 +116,13 @@ view WhichFilter(id: Int, name: Str, entry: Entry) {
 }
 
 view Check(forecast: Forecast) {
+  // These are only worked out if a line is for an earlier filter, and then last while it's typed.
+  live loadings = loadings_of(building.logbook, forecast.bank)
+
   match line_for(forecast) {
     :blank => <span class="muted">"–"</span>
     :invalid(problem) => <span class="warning">{problem.message}</span>
-    :ready(reading) => match judge(reading, forecast, building.logbook) {
+    :ready(reading) => match judge(reading, forecast, index => @loadings[index]) {
       :earlier_filter(false) => "Goes to an earlier filter"
       :earlier_filter(true) => {
         <SuddenDrop/>
