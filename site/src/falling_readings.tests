@@ -1,0 +1,37 @@
+// The warning for a filter whose pressure has fallen, as the card and the bank's screen show it.
+import test_tabs { BrowserTab, css }
+import ./helpers { open_with, six_cell_logbook }
+import ./rules/fixtures { reading }
+import ./rules/readings { Pascals }
+
+with test_tabs
+
+const fallen = "The pressure has fallen since the first reading. Check the readings, look for a torn filter, or log the change."
+
+// The card and the screen have to agree.
+fn warnings(tab: BrowserTab) -> List<Text> {
+  tab.visit("/")
+  on_card = tab.texts(css(".bank .alert"))
+  tab.visit("/banks/2")
+  expect tab.texts(css(".alert")) == on_card
+  on_card
+}
+
+// The filter was fitted on January 4, and has been read every fortnight from that day.
+fn open_fortnightly(pressures: [Pascals]) -> BrowserTab {
+  readings = List.filled_by(pressures.size, at => reading(364 + 14 * at, pressures[at]))
+  open_with(six_cell_logbook(364, readings), "/")
+}
+
+test "readings that fall a little at a time give a warning, and leave the date as it was" {
+  tab = open_fortnightly([150, 140, 125, 110, 100])
+  expect warnings(tab) == [fallen]
+  expect tab.texts(css(".verdict h2")) == ["Change Jan 3, 2028"]
+}
+
+test "a second reading gives the warning if it's under three quarters of the first" {
+  (pressure, is_warned) =
+    each<(Pascals, Bool)>((22, true), (149.9, true), (150, false), (220, false))
+  tab = open_with(six_cell_logbook(392, [reading(392, 200), reading(420, pressure)]), "/")
+  expect warnings(tab) == if is_warned { [fallen] } else { [] }
+}
