@@ -66,7 +66,7 @@ pub view DueBadge(forecast: Forecast) {
 }
 
 pub view DropWarning(forecast: Forecast) {
-  if forecast.loading.has_dropped() {
+  if forecast.loading.warning() == :sudden_drop {
     <div class="alert warning">
       "The pressure has dropped suddenly. Check the reading, look for a torn filter, or log the change."
     </div>

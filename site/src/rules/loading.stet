@@ -4,7 +4,7 @@ import ./curve { Curve, days_spanned, fit }
 import ./history { Life }
 import ./logbook { Bank, Logbook }
 import ./plant { FilterType, Housing }
-import ./readings { Assessment, Correction, Point, Reading, never_drops, points_of }
+import ./readings { Assessment, Correction, Point, Reading, is_far_below, never_drops, points_of }
 
 pub data Loading {
   life: Life,
@@ -84,13 +84,27 @@ pub fn Loading.settled_curve(self) -> Curve? {
 }
 
 // Whether there's a sudden drop with no counted reading after it.
-pub fn Loading.has_dropped(self) -> Bool {
+fn Loading.has_dropped(self) -> Bool {
   claim result == any at in 0..@assessments.size {
     @assessments[at].standing == :sudden_drop
       and every later in at + 1..@assessments.size { @assessments[later].standing != :counted }
   }
 
   @assessments.last_where(it => it.standing is :counted | :sudden_drop)?.standing == :sudden_drop
+}
+
+pub type Warning = sudden_drop | fallen
+
+pub fn Loading.warning(self) -> Warning? {
+  claim (result == :sudden_drop) == @has_dropped()
+
+  // A filter that has lost over a quarter of its first pressure never passes for a healthy one.
+  spec has_fallen =
+    @points.size > 0 and is_far_below(@points[@points.size - 1].pressure, @points[0].pressure)
+  claim (result is not none) == (has_fallen or @has_dropped())
+
+  if @has_dropped() { return :sudden_drop }
+  none
 }
 
 // What a reading would be if it were logged now, which puts it last among those of its day.

@@ -106,6 +106,22 @@ test "the CSV labels each reading as the model does, and converts just those tha
   expect rows.all(row => row[6].is_empty() == (row[7] != "Counted"))
 }
 
+test "the filter in service has the warning that its readings call for" (draws: List<Draw>) {
+  readings = readings_from(draws)
+  in_service = model(readings).filter(it => it.0.day >= day(change_day))
+  counted = in_service.filter(it => it.1 == "Counted").map(it => it.0)
+  wanted: Warning? = if in_service.last_where(it => it.1 is "Counted" | "Sudden drop")?.1
+      != "Counted" {
+    :sudden_drop
+  } else if is_under_three_quarters(counted[counted.size - 1], counted[0]) {
+    :fallen
+  } else {
+    none
+  }
+
+  expect forecasts_of(logbook_of(readings), day(84))[0].loading.warning() == wanted
+}
+
 test "a round's line is called a sudden drop just if it will be one once it's saved" (
   draws: List<Draw>,
   typed: Draw,

@@ -71,7 +71,7 @@ pub data Assessment { reading: Reading, standing: Standing, converted: F64? = no
 const drop_share = 0.75 - 1e-12
 
 // The claims have their own figure, so that a slip in the one above would break them.
-spec fn is_far_below(low: F64, high: F64) -> Bool { low < (0.75 - 1e-12) * high }
+pub spec fn is_far_below(low: F64, high: F64) -> Bool { low < (0.75 - 1e-12) * high }
 
 // `counted` has the converted pressures of the filter's counted readings before this one.
 pub fn Correction.assess(self, reading: Reading, counted: [F64]) -> Assessment {
