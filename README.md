@@ -79,6 +79,10 @@ under three quarters of both of the two before it, and that the warning is calle
 drop has no counted reading after it (loading.stet). That exactly three quarters counts, and that
 exactly the limit is at the limit, however the conversion rounds, are only tested.
 
+**A filter whose pressure has fallen gets a warning.** It's proved that the warning is called for
+just when the latest counted reading is under three quarters of the first, and there's no warning of
+a sudden drop (loading.stet). That exactly three quarters gives none is only tested.
+
 The conversion's formula, the comparison, the calendar's months and later changes, the exports,
 saving, the round's sheet, the rest of Undo and all that the screens show are only tested. A proof says nothing of a call that
 panics, and it isn't proved that none does. Opening without a network was tried by hand.
@@ -98,6 +102,15 @@ counted readings before it. It may be a slip, a torn filter or a change that nob
 The rule has limits. A filter's first two counted readings can't be judged, and smaller slips still
 count. Two falsely high readings in a row make the true ones after them look like sudden drops, so
 those two must be set aside by hand.
+
+## Falling readings
+
+If the latest counted reading of the filter in service is under three quarters of its first, at the
+common flow, the bank's card and screen say that the pressure has fallen. It may be leaking. Where
+the sudden drop's warning shows, it shows alone.
+
+The warning changes no curve, date or cost, so falling readings still give a level curve. Smaller
+falls aren't noticed, and nor is a slow fall from a peak that stays above three quarters of the first.
 
 ## Decisions where the brief is silent
 

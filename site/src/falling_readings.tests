@@ -35,3 +35,19 @@ test "a second reading gives the warning if it's under three quarters of the fir
   tab = open_with(six_cell_logbook(392, [reading(392, 200), reading(420, pressure)]), "/")
   expect warnings(tab) == if is_warned { [fallen] } else { [] }
 }
+
+test "a sudden drop's warning shows alone, until a counted reading comes after it" {
+  expect warnings(open_fortnightly([150, 125, 100, 10])) == [
+    "The pressure has dropped suddenly. Check the reading, look for a torn filter, or log the change.",
+  ]
+  expect warnings(open_fortnightly([150, 125, 100, 10, 100])) == [fallen]
+}
+
+test "the warning goes when the pressure recovers, or the change is logged" {
+  expect warnings(open_fortnightly([150, 125, 100, 112.5])) == []
+  tab = open_fortnightly([150, 125, 100])
+  expect warnings(tab) == [fallen]
+  for target in ["Log a change", "Save"] { tab.click(target) }
+
+  expect warnings(tab) == []
+}

@@ -66,9 +66,12 @@ pub view DueBadge(forecast: Forecast) {
 }
 
 pub view DropWarning(forecast: Forecast) {
-  if forecast.loading.warning() == :sudden_drop {
+  if forecast.loading.warning() is some(warning) {
     <div class="alert warning">
-      "The pressure has dropped suddenly. Check the reading, look for a torn filter, or log the change."
+      match warning {
+        :sudden_drop => "The pressure has dropped suddenly. Check the reading, look for a torn filter, or log the change."
+        :fallen => "The pressure has fallen since the first reading. Check the readings, look for a torn filter, or log the change."
+      }
     </div>
   }
 }

@@ -4,7 +4,7 @@ import ./curve { Curve, days_spanned, fit }
 import ./history { Life }
 import ./logbook { Bank, Logbook }
 import ./plant { FilterType, Housing }
-import ./readings { Assessment, Correction, Point, Reading, is_far_below, never_drops, points_of }
+import ./readings { Assessment, Correction, Point, Reading, drop_share, is_far_below, never_drops, points_of }
 
 pub data Loading {
   life: Life,
@@ -104,7 +104,8 @@ pub fn Loading.warning(self) -> Warning? {
   claim (result is not none) == (has_fallen or @has_dropped())
 
   if @has_dropped() { return :sudden_drop }
-  none
+  (first, latest) = (try @points.first(), try @points.last())
+  if latest.pressure < drop_share * first.pressure { :fallen } else { none }
 }
 
 // What a reading would be if it were logged now, which puts it last among those of its day.

@@ -68,7 +68,7 @@ pub fn Correction.apply(self, reading: Reading) -> F64? {
 pub data Assessment { reading: Reading, standing: Standing, converted: F64? = none }
 
 // This is three quarters, less a hair so that rounding can't put exactly three quarters under it.
-const drop_share = 0.75 - 1e-12
+pub const drop_share = 0.75 - 1e-12
 
 // The claims have their own figure, so that a slip in the one above would break them.
 pub spec fn is_far_below(low: F64, high: F64) -> Bool { low < (0.75 - 1e-12) * high }
