@@ -1,0 +1,50 @@
+// A filter that lets too little air through for its reading to count.
+import test_tabs { BrowserTab, css }
+import ./helpers { cells, open_with, six_cell_logbook }
+import ./rules/fixtures { reading }
+
+with test_tabs
+
+// The filter was fitted on February 1. Returns the tab with today's line typed, but not saved.
+fn type_round(pressure: Str, flow: Str = "700") -> BrowserTab {
+  tab = open_with(six_cell_logbook(392, [reading(392, 60), reading(406, 65)]), "/round")
+  tab.type("Pressure drop at Supply", pressure)
+  tab.type("Airflow at Supply", flow)
+  tab
+}
+
+fn save_round(tab: BrowserTab) {
+  tab.click("Save the round")
+  tab.visit("/banks/2")
+}
+
+fn advice(tab: BrowserTab) -> Text { tab.texts(css(".verdict h2"))[0] }
+
+const as_before = "Change Oct 4 – Oct 8"
+
+// At a fifth of the common flow, 30.9 Pa would convert to 250.4, and 30.8 Pa to 249.6.
+test "a slow fan's reading makes the change due if it would at a fifth, and stays out of the curve" {
+  (pressure, check, wanted) = each(
+    ("200", "At the limit, with little air", "Change by Mar 1"),
+    ("30.9", "At the limit, with little air", "Change by Mar 1"),
+    ("30.8", "Fan too slow, so not in the curve", as_before),
+  )
+  tab = type_round(pressure)
+  expect cells(tab, 5, table: "Round") == [check]
+  save_round(tab)
+  expect advice(tab) == wanted and cells(tab, 4)[0] == "Fan too slow"
+  expect tab.texts(css(".stats dt + dd"))[0] == "70 Pa"
+}
+
+test "it makes nothing due once it's set aside, or with the fan stopped" {
+  is_stopped = each(false, true)
+  tab = type_round("200", flow: if is_stopped { "0" } else { "700" })
+  save_round(tab)
+  if not is_stopped {
+    for target in ["Edit the reading of Mar 1", "Set it aside, as not to be trusted", "Save"] {
+      tab.click(target)
+    }
+  }
+
+  expect advice(tab) == as_before
+}
