@@ -1,6 +1,8 @@
-import ./fixtures { add_readings, bag, change_on, day, logbook_with, reading, supply_id }
-import ./plant { FilterType }
-import ./readings { Flow, Pascals, Reading, Tenths }
+import ./fixtures {
+  add_readings, bag, bag_id, change_on, day, logbook_with, reading, supply, supply_id,
+}
+import ./plant { FilterType, Housing }
+import ./readings { CommonFlow, Exponent, Flow, Pascals, Reading, Tenths }
 
 // These rise by a pascal a day, so they're cheapest at 141 days, and pass 250 Pa after 199.
 fn steady() -> List<Reading> {
@@ -50,6 +52,27 @@ test "a reading that converts to exactly the limit is a deadline, however the co
     just_under = forecast_on(logbook_with([reading(30, pressure - 0.1, flow: flow)]), 30)
     expect just_under.deadline.bound == :max_age
   }
+}
+
+// The same pressure with less air through it is a worse filter, so it can't be less urgent.
+test "a reading that makes the change due does so at any slower flow too" (
+  pressure: Pascals,
+  flows: (Flow, Flow),
+  common_flow: CommonFlow,
+  exponent: Exponent,
+) {
+  (slow, fast) = (max(1, min(flows.0, flows.1)), max(1, max(flows.0, flows.1)))
+  var logbook = logbook_with([])
+  logbook.edit_housing(supply_id, Housing { ..supply, common_flow })
+  logbook.edit_type(bag_id, FilterType { ..bag, exponent })
+  if is_due_after(logbook, reading(30, pressure, flow: fast)) {
+    expect is_due_after(logbook, reading(30, pressure, flow: slow))
+  }
+}
+
+fn is_due_after(take logbook: Logbook, taken: Reading) -> Bool {
+  add_readings(edit logbook, [taken])
+  forecast_on(logbook, 30).plan.last_day <= taken.day
 }
 
 test "a new filter borrows the last curve of its type, until its own is worse" {

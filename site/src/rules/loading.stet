@@ -114,13 +114,14 @@ pub fn Loading.assess_new(self, reading: Reading) -> Assessment {
   @correction.assess(reading, earlier.map(it => it.pressure))
 }
 
-// Whether a reading is at the limit, as read or as converted. This says so apart from the code.
+// Whether a reading is at the limit, as read or as converted from no less than a fifth of the common flow. This says so apart from the code.
 pub spec fn shows_limit(reading: Reading, housing: Housing, filter_type: FilterType) -> Bool {
   if reading.flow == 0 or reading.is_set_aside { return false }
   limit = filter_type.limits.pressure
   if reading.pressure.units >= limit * 10 { return true }
-  if reading.pressure == 0 or reading.flow * 5 < housing.common_flow { return false }
-  speed_up = F64(housing.common_flow) / F64(reading.flow)
+  if reading.pressure == 0 { return false }
+  is_slow = reading.flow * 5 < housing.common_flow
+  speed_up = if is_slow { 5.0 } else { F64(housing.common_flow) / F64(reading.flow) }
   F64(reading.pressure) * speed_up.pow(F64(filter_type.exponent)) >= F64(limit) - 1e-9
 }
 
