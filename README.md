@@ -28,8 +28,8 @@ The rules and their claims are in site/src/rules, and the longer proofs are in p
 
 **The suggested change never comes after the projected pressure limit or the maximum age.** That's
 proved for every day of the suggested week, which a limit cuts short. It's also proved that the week
-never ends after a day with a reading at the limit, as read or as converted, unless the fan was
-stopped or the reading is set aside (forecast.stet). A filter that's projected to be over its limit
+never ends after a day with a reading at the limit, as read or as converted, however slowly the fan
+ran, unless it was stopped or the reading is set aside (forecast.stet). A filter that's projected to be over its limit
 from the start is due on the day it was fitted. A young filter that borrows a curve is proved to be
 changed before its own curve passes the limit. If the latest reading has raised the forecast, that
 part is only tested.
@@ -122,6 +122,9 @@ falls aren't noticed, and nor is a slow fall from a peak that stays above three 
   and those that you set aside. These are never called sudden drops.
 - **One reading at the limit,** as read or as converted, makes the change due. If it was a slip,
   correct it or set it aside.
+- **A blocked filter** may let under a fifth of the common flow through. For the limit alone, such
+  a reading is converted as if taken at a fifth. It's still "Fan too slow", and stays out of every
+  curve, cost and comparison.
 - **The curve** is exponential, unless six or more readings clearly show a straighter or a sharper
   one. It never falls. If the latest reading is over 15% above it, the forecast is raised to that.
 - **A young filter** has under four readings, or under four weeks of them. It borrows the last curve

@@ -54,6 +54,17 @@ test "a reading that converts to exactly the limit is a deadline, however the co
   }
 }
 
+test "a slow fan's reading is held to the limit as if at a fifth, and alters no curve or cost" {
+  without = forecast_on(logbook_with(steady()), 77)
+  for flow in [1, 719] {
+    at_limit = forecast_on(logbook_with(steady() + [reading(77, 10, flow: flow)]), 77)
+    expect at_limit.deadline == Deadline { age: 77, bound: :measured_limit }
+    expect at_limit.curve == without.curve and at_limit.cycle == without.cycle
+    just_under = forecast_on(logbook_with(steady() + [reading(77, 9.9, flow: flow)]), 77)
+    expect just_under.plan == without.plan
+  }
+}
+
 // The same pressure with less air through it is a worse filter, so it can't be less urgent.
 test "a reading that makes the change due does so at any slower flow too" (
   pressure: Pascals,

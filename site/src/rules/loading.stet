@@ -119,7 +119,6 @@ pub spec fn shows_limit(reading: Reading, housing: Housing, filter_type: FilterT
   if reading.flow == 0 or reading.is_set_aside { return false }
   limit = filter_type.limits.pressure
   if reading.pressure.units >= limit * 10 { return true }
-  if reading.pressure == 0 { return false }
   is_slow = reading.flow * 5 < housing.common_flow
   speed_up = if is_slow { 5.0 } else { F64(housing.common_flow) / F64(reading.flow) }
   F64(reading.pressure) * speed_up.pow(F64(filter_type.exponent)) >= F64(limit) - 1e-9
@@ -128,14 +127,13 @@ pub spec fn shows_limit(reading: Reading, housing: Housing, filter_type: FilterT
 // Converting can round a pressure that's exactly at the limit to a hair under it.
 const hair = 1e-9
 
-// The gauge counts as well as the converted pressure. It shows more above the common flow, and a
-// blocked filter may let too little air through for its reading to be converted. A sudden drop can
-// be at the limit too.
+// The gauge counts as well as the converted pressure, since it shows more above the common flow. A
+// reading that's left out of the curve can be at the limit too, as a sudden drop or because a
+// blocked filter lets so little air through.
 pub fn Loading.is_at_limit(self, reading: Reading) -> Bool {
   if reading.flow == 0 or reading.is_set_aside { return false }
   limit = @filter_type.limits.pressure
-  if reading.pressure.units >= limit * 10 { return true }
-  @correction.apply(reading) is some(pressure) and pressure >= F64(limit) - hair
+  reading.pressure.units >= limit * 10 or @correction.at_least(reading) >= F64(limit) - hair
 }
 
 // Returns the age at which a reading first reached the limit.

@@ -60,7 +60,14 @@ pub fn Correction.apply(self, reading: Reading) -> F64? {
   claim (result is not none) == (@standing_alone(reading) == :counted)
 
   if @standing_alone(reading) != :counted { return none }
-  speed_up = F64(@common_flow) / F64(reading.flow)
+  @at_least(reading)
+}
+
+// Converts a running fan's reading, as if taken at a fifth of the common flow if it was slower.
+// Such a figure is too low for a curve, but can show that a filter is at its limit.
+pub fn Correction.at_least(self, reading: Reading) -> F64 {
+  is_slow = reading.flow * slowest_share < @common_flow
+  speed_up = if is_slow { F64(slowest_share) } else { F64(@common_flow) / F64(reading.flow) }
   F64(reading.pressure) * speed_up.pow(F64(@exponent))
 }
 
