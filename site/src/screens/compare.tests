@@ -1,6 +1,6 @@
-import test_tabs { css }
-import ../helpers { open_with, steady_logbook }
-import ../rules/fixtures { add_readings, bag, change_on, day, reading, supply }
+import test_tabs { BrowserTab, css }
+import ../helpers { open_with, six_cell_logbook, steady_logbook }
+import ../rules/fixtures { add_readings, bag, bag_id, change_on, day, reading, supply }
 import ../rules/history { Filter }
 import ../rules/logbook { Logbook }
 import ../rules/plant { FilterType, Grade, Housing }
@@ -71,4 +71,37 @@ test "only the five latest filters count" {
   }
 
   expect open_with(logbook, "/compare").texts(css(".cost")) == ["€512"]
+}
+
+// Each filter is its first day, its type's name and the pressure that it read four times, a
+// fortnight apart. The first is a Bag. A Pleat is the same, at 60 a cell.
+fn open_after(filters: [(Int, Str, Pascals)]) -> BrowserTab {
+  var logbook = six_cell_logbook(filters[0].0, [])
+  pleat_id = logbook.add_type(FilterType { ..bag, name: "Pleat", cell_price: 60, exponent: 1.3 })
+  for at, (start, name, pressure) in filters {
+    if at > 0 {
+      change_on(edit logbook, start, type_id: if name == "Bag" { bag_id } else { pleat_id })
+    }
+
+    add_readings(edit logbook, [0, 14, 28, 42].map(age => reading(start + age, pressure)))
+  }
+
+  open_with(logbook, "/compare")
+}
+
+fn listed(tab: BrowserTab) -> List<Text> { tab.texts(css(".name, .cost, .failures")) }
+
+fn findings(tab: BrowserTab) -> List<Text> { tab.texts(css(".total, .finding")) }
+
+test "a type with a filter that failed is marked, listed later and not advised, however cheap" {
+  tab = open_after([(120, "Bag", 300), (220, "Bag", 100), (320, "Pleat", 100)])
+  expect findings(tab) == ["The fitted type is the cheapest of those with no failed filter."]
+  expect listed(tab)
+    == ["Pleat Fitted", "€782", "Bag", "€662", "1 of 2 filters wouldn't last a week"]
+}
+
+test "a type whose filters all failed is unsuitable, and needs no more readings" {
+  tab = open_after([(320, "Bag", 300)])
+  expect findings(tab) == ["There's no other type of this grade to compare yet."]
+  expect listed(tab) == ["Bag Fitted", "Unsuitable", "1 of 1 filter wouldn't last a week"]
 }
