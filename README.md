@@ -83,7 +83,14 @@ exactly the limit is at the limit, however the conversion rounds, are only teste
 just when the latest counted reading is under three quarters of the first, and there's no warning of
 a sudden drop (loading.stet). That exactly three quarters gives none is only tested.
 
-The conversion's formula, the comparison, the calendar's months and later changes, the exports,
+**A type that's marked as having failed is never advised.** It's proved that a type is marked with
+just those of the filters it's judged by that wouldn't last a week in that bank, that the advised
+type has none, and that one is advised whenever there is such a type. A saving is proved to be that
+type's, and to be given just if it costs less than the fitted one (comparison.stet). Choosing and
+scaling the filters, the mean cost, the order, and that the advised type is the cheapest unmarked
+one are only tested, against a plain model. So is what the screen says.
+
+The conversion's formula, the calendar's months and later changes, the exports,
 saving, the round's sheet, the rest of Undo and all that the screens show are only tested. A proof says nothing of a call that
 panics, and it isn't proved that none does. Opening without a network was tried by hand.
 
@@ -148,6 +155,12 @@ falls aren't noticed, and nor is a slow fall from a peak that stays above three 
 - **Only types of one grade are compared,** by the mean of up to five recent filters. A type that a
   bank hasn't tried is scaled from other banks by flow per cell and running hours. That assumes
   cells of one size and air that's equally dirty, so it's marked as an estimate.
+- **A filter has failed** if it wouldn't last a week in that bank. Its type is marked, and costs the
+  mean of the others, or is "Unsuitable" if there are none. Unmarked types are listed first and then
+  marked ones, each by cost, and unsuitable ones last.
+- **Only the cheapest unmarked type is advised.** If the fitted type is marked and costs no more, or
+  is unsuitable, that type is named with no saving. Until the fitted type has a filter to be judged
+  by, nothing is advised.
 
 ## Stet's parts
 

@@ -1,30 +1,57 @@
 // Compares the filter types that a bank could use, with each changed at its own best age.
 import ./costs { YearlyCost }
 import ./curve { Curve }
-import ./forecast { best_cycle }
+import ./forecast { Cycle, best_cycle }
 import ./history { Filter }
 import ./loading { loadings_of }
 import ./logbook { Bank, Logbook }
-import ./plant { FilterType, Grade, Housing }
+import ./plant { FilterType, Grade, Housing, Tariff }
 
-// What one type would cost in one bank, as the mean over this many of its `lives`.
+// What a type's filters cost in a year, and the age at which they're best changed.
+pub data Mean { cost: YearlyCost, age: Int }
+
+// What one type would cost in one bank. Of the filters that it's judged by, `failures` wouldn't
+// last a week, and the mean is over the other `lives`. With no mean, the type is unsuitable.
 pub data Offer {
   key type_id: Int,
   name: Text,
-  cost: YearlyCost,
-  age: Int,
-  lives: Int,
+  mean: Mean?,
+  lives: Size,
+  failures: Size,
   is_from_elsewhere: Bool,
   is_fitted: Bool,
 }
 
-// The cheapest offer is first.
+pub fn Offer.total(self) -> F64? { @mean?.cost.total() }
+
+// The offers with no failures are first, and then those with some, each by cost. The unsuitable
+// ones are last.
 pub data Comparison { key bank_id: Int, name: Text, grade: Grade, offers: List<Offer> }
 
-// Returns none if the type that's fitted has no cost yet.
+// Returns none if the type that's fitted has no filter to be judged by yet.
+pub fn Comparison.fitted(self) -> Offer? { @offers.first_where(it => it.is_fitted) }
+
+// Returns the cheapest type with no failed filter, which may be the one that's fitted.
+pub fn Comparison.advised(self) -> Offer? {
+  claim if result is some(best) { best.failures == 0 and any it in @offers { identical(it, best) } }
+  claim (result is none) == every it in @offers { it.failures > 0 }
+
+  @offers.first_where(it => it.failures == 0)
+}
+
+// Rounding can put two equal costs a hair apart.
+const hair = 1e-6
+
+// Returns none unless the advised type costs less than the fitted one.
 pub fn Comparison.saving(self) -> F64? {
-  fitted = try @offers.first_where(it => it.is_fitted)
-  fitted.cost.total() - @offers[0].cost.total()
+  claim if @fitted()?.total() is some(now) and @advised()?.total() is some(best) and now - best > 1e-6 {
+    identical(result, some(now - best))
+  } else {
+    result is none
+  }
+
+  (now, best) = (try @fitted()?.total(), try @advised()?.total())
+  if now - best > hair { now - best } else { none }
 }
 
 // Returns one for each bank, with the greatest saving first.
@@ -59,7 +86,7 @@ fn compare_at(logbook: Logbook, bank_id: Int, bank: Bank, trials: [Trial]) -> Co
     offers.push(offer_from(evidence, logbook, bank_id, bank) else continue)
   }
 
-  offers.sort_by(it => it.cost.total())
+  offers.sort_by(it => (it.failures > 0, it.mean is none, it.total() else 0.0))
   Comparison { bank_id, name: bank.housing.name, grade, offers }
 }
 
@@ -75,23 +102,44 @@ fn best_evidence(trials: [Trial], bank_id: Int) -> List<Trial> {
 
 // The trials are all of one type.
 fn offer_from(trials: [Trial], logbook: Logbook, bank_id: Int, bank: Bank) -> Offer? {
+  claim (result is none) == trials.is_empty()
+
+  // Every filter that wouldn't last a week in this bank is held against its type.
+  claim if result is some(offer) and logbook.types.get(trials[0].filter.type_id) is some(on_record) {
+    offer.failures == trials.count(it => it.fails_in(bank.housing, on_record, logbook.tariff))
+      and offer.lives + offer.failures == trials.size
+      and (offer.mean is none) == (offer.lives == 0)
+  }
+
   newest = try trials.first()
   filter_type = logbook.type_of(newest.filter)
   prices = bank.housing.prices(filter_type, logbook.tariff)
   curves = trials.map(it => it.moved_to(bank.housing, filter_type))
   cycles = curves.filter_map(curve => best_cycle(curve, filter_type.limits, prices))
-  if cycles.is_empty() { return none }
   Offer {
     type_id: newest.filter.type_id,
     name: filter_type.name,
+    mean: mean_of(cycles),
+    lives: cycles.size,
+    failures: trials.size - cycles.size,
+    is_from_elsewhere: newest.bank_id != bank_id,
+    is_fitted: newest.filter.type_id == bank.history.current().type_id,
+  }
+}
+
+spec fn Trial.fails_in(self, housing: Housing, filter_type: FilterType, tariff: Tariff) -> Bool {
+  prices = housing.prices(filter_type, tariff)
+  best_cycle(@moved_to(housing, filter_type), filter_type.limits, prices) is none
+}
+
+fn mean_of(cycles: [Cycle]) -> Mean? {
+  if cycles.is_empty() { return none }
+  Mean {
     cost: YearlyCost {
       electricity: cycles.sum(it => it.cost.electricity) / F64(cycles.size),
       changes: cycles.sum(it => it.cost.changes) / F64(cycles.size),
     },
     age: cycles.sum(it => it.age) / cycles.size,
-    lives: cycles.size,
-    is_from_elsewhere: newest.bank_id != bank_id,
-    is_fitted: newest.filter.type_id == bank.history.current().type_id,
   }
 }
 

@@ -3,11 +3,11 @@ import ./fixtures { add_readings, bag, day, reading, supply }
 import ./plant { Money, Tariff }
 import ./readings { Pascals }
 
-// At these prices, no two types ever cost the same.
+// At these prices, no two types ever cost the same, so rounding doesn't decide their order.
 table Kind | price: Money {
   cheap    | 40
   middling | 61.3
-  dear     | 97.7
+  dear     | 97.71
 }
 
 // Each filter stays at one pressure. The limit is 250 Pa.
@@ -86,5 +86,10 @@ test "a saving is only ever from the cheapest type with no failed filter, and ev
 
   found = comparison_of(here, attic)
   expect (found.saving() else 0.0).is_near(saving, 1e-6)
+  expect found.advised()?.name == sound.first().map(it => Text(it.kind.name))
   expect found.offers.map(it => it.name) == listed.map(it => Text(it.kind.name))
+  for at, offer in found.offers {
+    expect offer.failures == listed[at].failures
+    expect (offer.total() else -1.0).is_near(listed[at].cost else -1.0, 1e-6)
+  }
 }

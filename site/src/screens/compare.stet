@@ -35,54 +35,67 @@ view Compare() at "/compare" in Frame {
 }
 
 view BankComparison(comparison: Comparison) {
-  dearest = max(1.0, comparison.offers.last()?.cost.total() else 0.0)
+  dearest = max(1.0, comparison.offers.filter_map(it => it.total()).max() else 0.0)
 
   <article class="card">
     <div class="spread">
       <h2><a href="/banks/{comparison.bank_id}">{comparison.name}</a></h2>
       <span class="badge">{comparison.grade.label}</span>
     </div>
-    <p class="finding" class.saves={(comparison.saving() else 0.0) > 0.0}>{finding(comparison)}</p>
+    <p class="finding" class.saves={comparison.saving() is not none}>{finding(comparison)}</p>
     for offer in comparison.offers { <OfferBar offer={offer} dearest={dearest}/> }
   </article>
 }
 
 fn finding(comparison: Comparison) -> Text {
-  saving = comparison.saving()
+  fitted = comparison.fitted()
     else return "The fitted type has no cost yet. That takes {settled_points} readings over {settled_weeks} weeks."
-  cheapest = comparison.offers[0]
   if comparison.offers.size == 1 { return "There's no other type of this grade to compare yet." }
-  if cheapest.is_fitted { return "The fitted type is the cheapest." }
-  verb = if cheapest.is_from_elsewhere { "might" } else { "would" }
-  "{cheapest.name} {verb} save {words.money(saving)} a year."
+  best = comparison.advised() else return "Each of these has a failed filter, so none is advised."
+  if comparison.saving() is some(saving) {
+    verb = if best.is_from_elsewhere { "might" } else { "would" }
+    return "{best.name} {verb} save {words.money(saving)} a year."
+  }
+
+  if comparison.offers.all(it => it.failures == 0) { return "The fitted type is the cheapest." }
+  name = if fitted.failures == 0 { "The fitted type" } else { best.name }
+  "{name} is the cheapest of those with no failed filter."
 }
 
 view OfferBar(offer: Offer, dearest: F64) {
-  cost = offer.cost
   place = if offer.is_from_elsewhere { "elsewhere" } else { "here" }
+  judged = (offer.lives + offer.failures).with_noun("filter", "filters")
 
   <div class="offer">
     <div class="spread">
       <span class="name">
         {offer.name} if offer.is_fitted { " " <span class="badge primary">"Fitted"</span> }
       </span>
-      <strong class="cost">{words.money(cost.total())}</strong>
+      <strong class="cost">{offer.total().map(it => words.money(it)) else "Unsuitable"}</strong>
     </div>
-    <div class="bar" class.estimated={offer.is_from_elsewhere}>
-      <span
-        class="key-electricity"
-        style.width="{(100.0 * cost.electricity / dearest).round_to(1)}%"
-      ></span>
-      <span
-        class="key-changes"
-        style.width="{(100.0 * cost.changes / dearest).round_to(1)}%"
-      ></span>
-    </div>
-    <small class="spread muted">
-      <span class="evidence">
-        "Every {words.weeks(offer.age)}, from {offer.lives.with_noun("filter", "filters")} {place}"
-      </span>
-      <span class="parts">"{words.money(cost.electricity)} + {words.money(cost.changes)}"</span>
-    </small>
+    if offer.mean is some(mean) {
+      cost = mean.cost
+      <div class="bar" class.estimated={offer.is_from_elsewhere}>
+        <span
+          class="key-electricity"
+          style.width="{(100.0 * cost.electricity / dearest).round_to(1)}%"
+        ></span>
+        <span
+          class="key-changes"
+          style.width="{(100.0 * cost.changes / dearest).round_to(1)}%"
+        ></span>
+      </div>
+      <small class="spread muted">
+        <span class="evidence">
+          "Every {words.weeks(mean.age)}, from {offer.lives.with_noun("filter", "filters")} {place}"
+        </span>
+        <span class="parts">"{words.money(cost.electricity)} + {words.money(cost.changes)}"</span>
+      </small>
+    } else {
+      <small class="evidence muted">"From {judged} {place}"</small>
+    }
+    if offer.failures > 0 {
+      <small class="failures warning">"{offer.failures} of {judged} wouldn't last a week"</small>
+    }
   </div>
 }

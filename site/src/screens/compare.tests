@@ -105,3 +105,44 @@ test "a type whose filters all failed is unsuitable, and needs no more readings"
   expect findings(tab) == ["There's no other type of this grade to compare yet."]
   expect listed(tab) == ["Bag Fitted", "Unsuitable", "1 of 1 filter wouldn't last a week"]
 }
+
+// A Bag costs 662 at 100 Pa and 983 at 200, and a Pleat 782 at 100.
+test "a fitted type that has failed gives way to a sound one, with a saving only if there is one" {
+  no_saving: List<Text> = ["Pleat is the cheapest of those with no failed filter."]
+  (pressure, cost, wanted) = each<(Pascals, Text, List<Text>)>(
+    (100, "€662", no_saving),
+    (200, "€983", ["Switching could save €201 a year.", "Pleat would save €201 a year."]),
+    (300, "Unsuitable", no_saving),
+  )
+  tab = open_after([(120, "Bag", 300), (220, "Pleat", 100), (320, "Bag", pressure)])
+  expect findings(tab) == wanted and tab.texts(css(".cost")) == ["€782", cost]
+}
+
+test "no type is advised if each has failed, and the dearest fills its bar wherever it's listed" {
+  tab = open_after([(120, "Bag", 300), (220, "Pleat", 300), (320, "Pleat", 100)])
+  expect findings(tab) == ["Each of these has a failed filter, so none is advised."]
+  expect tab.texts(css(".name, .cost")) == ["Pleat Fitted", "€782", "Bag", "Unsuitable"]
+  expect tab.attribute(css(".bar .key-electricity"), "style")?.contains(" 41%") == true
+}
+
+// At 200 Pa in the attic, a V-bank would be at 400 Pa in "Supply".
+test "a type is marked if it would fail here, going by another bank" {
+  var logbook = with_attic(:epm1)
+  logbook.edit_history(4, history => history.fit(Filter { fitted: day(340), type_id: 3 }))
+  add_readings(edit logbook, [340, 350, 360, 370].map(number => reading(number, 200)), bank_id: 4)
+  tab = open_with(logbook, "/compare")
+  expect tab.texts(css("h2")) == ["Attic", "Supply"]
+  expect tab.texts(css("article:last-child :is(.cost, .failures)"))
+    == ["€700", "€923", "1 of 2 filters wouldn't last a week"]
+  expect tab.count(css(".failures")) == 1
+}
+
+// 75 Pa costs just as much in a year as 40.04 more for each cell does.
+test "a type that costs just what the fitted one does saves nothing, however the sums round" {
+  var logbook = six_cell_logbook(120, [120, 134, 148, 162].map(number => reading(number, 175)))
+  twin_id = logbook.add_type(FilterType { ..bag, name: "Twin", cell_price: 80.04, exponent: 1.3 })
+  change_on(edit logbook, 220, type_id: twin_id)
+  add_readings(edit logbook, [220, 234, 248, 262].map(number => reading(number, 100)))
+  if each(false, true) { change_on(edit logbook, 320) }
+  expect findings(open_with(logbook, "/compare")) == ["The fitted type is the cheapest."]
+}
