@@ -7,7 +7,7 @@ costs least. It has no server, and keeps the log in your browser.
 It's written in Stet, whose pages are experimental. It has only been tried in Chromium.
 
     stet run --watch    # serves it at http://127.0.0.1:8080, with Node 22.15 or later
-    stet test
+    stet test --scripts
     stet prove
     stet release        # writes site/dist, for a host that answers every path with index.html
 
@@ -92,7 +92,8 @@ one are only tested, against a plain model. So is what the screen says.
 
 The conversion's formula, the calendar's months and later changes, the exports,
 saving, the round's sheet, the rest of Undo and all that the screens show are only tested. A proof says nothing of a call that
-panics, and it isn't proved that none does. Opening without a network was tried by hand.
+panics, and it isn't proved that none does. Opening without a network was tried by hand. That typing
+on a round refits no curve is tested by test/no_refits.sh, which counts the fits.
 
 ## Sudden drops
 
