@@ -1,6 +1,6 @@
 // A round on the day of a change, when a reading could be of either filter.
 import clock { FakeClock }
-import test_tabs { BrowserTab, css, wait }
+import test_tabs { BrowserTab, css, open_tab, wait }
 import ./helpers { cells, open_with, six_cell_logbook }
 import ./rules/fixtures { bag, bag_id, change_on, day, reading, supply }
 import ./rules/history { Filter }
@@ -156,6 +156,18 @@ test "the answer comes back with a round that's undone, and isn't given to the n
   expect chosen(tab) == []
   tab.click("Undo")
   expect chosen(tab) == ["Old filter"] and save_round(tab) == ["0", "5"]
+}
+
+test "a change that another tab logs holds up the round, and both tabs share the answer" {
+  tab = open_with(nearly_spent(), "/round")
+  other = open_tab("/")
+  enter(tab, "255")
+  log_change_today(other)
+  expect is_held_up(tab) and is_held_up(other)
+  tab.click("New filter")
+  other.click("Old filter")
+  expect chosen(tab) == ["Old filter"] and save_round(tab) == ["0", "5"]
+  expect chosen(other) == []
 }
 
 test "an answer is ignored once its change has been deleted" {
