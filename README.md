@@ -29,10 +29,10 @@ The rules and their claims are in site/src/rules, and the longer proofs are in p
 **The suggested change never comes after the projected pressure limit or the maximum age.** That's
 proved for every day of the suggested week, which a limit cuts short. It's also proved that the week
 never ends after a day with a reading at the limit, as read or as converted, however slowly the fan
-ran, unless it was stopped or the reading is set aside (forecast.stet). A filter that's projected to be over its limit
-from the start is due on the day it was fitted. A young filter that borrows a curve is proved to be
-changed before its own curve passes the limit. If the latest reading has raised the forecast, that
-part is only tested.
+ran, unless it was stopped or the reading is set aside (forecast.stet). A filter that's projected to
+be over its limit from the start is due on the day it was fitted. A young filter that borrows a
+curve is proved to be changed before its own curve passes the limit. If the latest reading has
+raised the forecast, that part is only tested.
 
 **The suggestion is the week of the cheapest day.** It's proved that the deadline is as late as the
 limits allow, and that the day is the cheapest from today until then, by the forecast's own curve
@@ -58,8 +58,8 @@ and refused if a reading has no filter or two filters share a day.
 **On the day of a change, a round never guesses which filter was read.** It's proved that a running
 fan's line then gives a reading only once a filter has been chosen, and that the reading is that
 filter's. Any other reading is proved to go to the filter that was in by the end of its day
-(round.stet). Showing the question, keeping or forgetting its answer, and holding up the round until
-it's answered are only tested.
+(round.stet). Showing the question, keeping or forgetting its answer, holding up the round until
+it's answered and accepting it afterward are only tested.
 
 **An edit changes only what was chosen.** It's proved that deleting a row of a filter's readings, or
 correcting it in place, is accepted and leaves every other row as it was, however many are alike
@@ -84,16 +84,17 @@ just when the latest counted reading is under three quarters of the first, and t
 a sudden drop (loading.stet). That exactly three quarters gives none is only tested.
 
 **A type that's marked as having failed is never advised.** It's proved that a type is marked with
-just those of the filters it's judged by that wouldn't last a week in that bank, that the advised
-type has none, and that one is advised whenever there is such a type. A saving is proved to be that
-type's, and to be given just if it costs less than the fitted one (comparison.stet). Choosing and
-scaling the filters, the mean cost, the order, and that the advised type is the cheapest unmarked
-one are only tested, against a plain model. So is what the screen says.
+just those of the filters it's judged by that wouldn't last a week in that bank, and that the type
+that's picked to advise has none. One is picked whenever there is such a type. A saving is proved to
+be that type's, and to be given just if it costs less than the fitted one (comparison.stet).
+Choosing and scaling the filters, the mean cost, the order, and that the advised type is the
+cheapest unmarked one are only tested, against a plain model. That the screen names that type is
+tested by example.
 
-The conversion's formula, the calendar's months and later changes, the exports,
-saving, the round's sheet, the rest of Undo and all that the screens show are only tested. A proof says nothing of a call that
-panics, and it isn't proved that none does. Opening without a network was tried by hand. That typing
-on a round refits no curve is tested by test/no_refits.sh, which counts the fits.
+The conversion's formula, the calendar's months and later changes, the exports, saving, the round's
+sheet, the rest of Undo and all that the screens show are only tested. A proof says nothing of a
+call that panics, and it isn't proved that none does. Opening without a network was tried by hand.
+That typing on a round refits no curve is tested by test/no_refits.sh, which counts the fits.
 
 ## Sudden drops
 
@@ -152,6 +153,8 @@ falls aren't noticed, and nor is a slow fall from a peak that stays above three 
   once the next has been begun.
 - **If the browser can't save the log,** a reload brings back the last round, unless another has been
   begun. A log that can't be read can be downloaded under Setup, even after it has been replaced.
+- **If the browser is killed,** the round's sheet may lose its last minute. So the latest entries
+  may be missing, or a round that was just saved may be on the sheet again.
 - **If the device's date** isn't from 1990 to 2199, the page only asks you to check it.
 - **Only types of one grade are compared,** by the mean of up to five recent filters. A type that a
   bank hasn't tried is scaled from other banks by flow per cell and running hours. That assumes
