@@ -36,7 +36,8 @@ test "no later change keeps a filter past its maximum age or its curve's limit" 
 test "any log reads back from its backup, and can be compared and exported" (draw: Draw) {
   logbook = draw.logbook()
   expect json.try_decode<Logbook>(json.encode(logbook)) == logbook
-  expect compare_types(logbook)[0].offers.all(it => it.mean is none or it.total()?.is_finite() == true)
+  expect compare_types(logbook)[0].offers
+    .all(it => it.mean is none or it.total()?.is_finite() == true)
   expect csv.rows(readings_csv(logbook), ',').size == 1 + draw.taken.size
   lines = changes_ics(forecasts_of(logbook, day(256)), day(256)).lines()
   expect lines.count(it => it == "BEGIN:VEVENT") == 1 and lines.all(it => it.size <= 75)

@@ -33,7 +33,10 @@ pub fn Comparison.fitted(self) -> Offer? { @offers.first_where(it => it.is_fitte
 
 // Returns the cheapest type with no failed filter, which may be the one that's fitted.
 pub fn Comparison.advised(self) -> Offer? {
-  claim if result is some(best) { best.failures == 0 and any it in @offers { identical(it, best) } }
+  claim if result is some(best) {
+    best.failures == 0 and any it in @offers { identical(it, best) }
+  }
+
   claim (result is none) == every it in @offers { it.failures > 0 }
 
   @offers.first_where(it => it.failures == 0)
@@ -44,7 +47,9 @@ const hair = 1e-6
 
 // Returns none unless the advised type costs less than the fitted one.
 pub fn Comparison.saving(self) -> F64? {
-  claim if @fitted()?.total() is some(now) and @advised()?.total() is some(best) and now - best > 1e-6 {
+  claim if @fitted()?.total() is some(now)
+      and @advised()?.total() is some(best)
+      and now - best > 1e-6 {
     identical(result, some(now - best))
   } else {
     result is none
@@ -105,7 +110,8 @@ fn offer_from(trials: [Trial], logbook: Logbook, bank_id: Int, bank: Bank) -> Of
   claim (result is none) == trials.is_empty()
 
   // Every filter that wouldn't last a week in this bank is held against its type.
-  claim if result is some(offer) and logbook.types.get(trials[0].filter.type_id) is some(on_record) {
+  claim if result is some(offer)
+      and logbook.types.get(trials[0].filter.type_id) is some(on_record) {
     offer.failures == trials.count(it => it.fails_in(bank.housing, on_record, logbook.tariff))
       and offer.lives + offer.failures == trials.size
       and (offer.mean is none) == (offer.lives == 0)

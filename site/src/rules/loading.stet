@@ -4,7 +4,9 @@ import ./curve { Curve, days_spanned, fit }
 import ./history { Life }
 import ./logbook { Bank, Logbook }
 import ./plant { FilterType, Housing }
-import ./readings { Assessment, Correction, Point, Reading, drop_share, is_far_below, never_drops, points_of }
+import ./readings {
+  Assessment, Correction, Point, Reading, drop_share, is_far_below, never_drops, points_of,
+}
 
 pub data Loading {
   life: Life,
@@ -114,7 +116,8 @@ pub fn Loading.assess_new(self, reading: Reading) -> Assessment {
   @correction.assess(reading, earlier.map(it => it.pressure))
 }
 
-// Whether a reading is at the limit, as read or as converted from no less than a fifth of the common flow. This says so apart from the code.
+// Whether a reading is at the limit, as read or as converted from no less than a fifth of the
+// common flow. This says so apart from the code.
 pub spec fn shows_limit(reading: Reading, housing: Housing, filter_type: FilterType) -> Bool {
   if reading.flow == 0 or reading.is_set_aside { return false }
   limit = filter_type.limits.pressure

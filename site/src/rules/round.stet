@@ -102,7 +102,9 @@ pub type Verdict =
 pub fn judge(reading: Reading, forecast: Forecast, loading_at: fn(Size) -> Loading) -> Verdict {
   history = forecast.bank.history
   index = history.owner_of(reading) else panic("a line from before the first filter isn't ready")
-  if index == history.filters.size - 1 { return judge_by(reading, forecast.loading, forecast.curve) }
+  if index == history.filters.size - 1 {
+    return judge_by(reading, forecast.loading, forecast.curve)
+  }
 
   earlier = loading_at(index)
   if history.is_change_day(reading.day) { return judge_by(reading, earlier, earlier.curve) }
