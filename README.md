@@ -16,11 +16,12 @@ It's written in Stet, whose pages are experimental. It has only been tried in Ch
 The first visit shows a made-up laboratory. Press **Start your own log**, set your price of
 electricity under Setup, and add a *bank*: a set of cells that share a gauge and are changed together.
 
-- **Banks** has each bank's next change. Open one for its curve and costs, or to log a change.
+- **Banks** has each bank's next change. Open one for its curve and costs, or to log a change
+  or a shutdown.
 - **Round** takes all of a round's readings, and checks each against its curve as you type.
 - **Calendar** has twelve months of changes and their cost, to print or download.
 - **Compare** ranks each bank's filter types by yearly cost.
-- **Setup** has the prices, the limits, backups and a CSV of the readings.
+- **Setup** has the prices, the limits, the air handlers, backups and a CSV of the readings.
 
 ## The rules, and what's proved
 
@@ -95,6 +96,30 @@ The conversion's formula, the calendar's months and later changes, the exports, 
 sheet, the rest of Undo and all that the screens show are only tested. A proof says nothing of a
 call that panics, and it isn't proved that none does. Opening without a network was tried by hand.
 That typing on a round refits no curve is tested by test/no_refits.sh, which counts the fits.
+
+## Air handlers and shutdowns
+
+Add an *air handler* under Setup, with the cost of one shutdown, and choose it in each of its banks'
+forms. A bank with no handler is planned alone, and so are those of a handler that's deleted.
+
+- A bank's *own day* is its cheapest within its limits, with the shutdown's cost added to its labor.
+- A handler's next shutdown is on the earliest own day of its banks, or today if that has passed. It
+  takes every bank that's due by then.
+- Another bank joins if its filter will be at least halfway from its fitting to its own day, and the
+  *waste* is less than the shutdown's cost. The waste is the yearly cost of changing at that earlier
+  age, less that at its own day, times the earlier age in days over 365. With no curve, only the
+  price of the changes counts, shutdown included.
+- Each bank that's taken gets a new filter, whose own day is one life later, and the rule repeats
+  through the calendar's twelve months. The calendar counts each shutdown's cost once.
+- A bank's suggested change is the first shutdown that takes it, or else its own day. Banks whose
+  suggested change is the same shutdown show the same week, cut short by the limits of any of them.
+  An overdue bank stays overdue, and the others in its shutdown are due by today.
+- **Log a shutdown** logs a change for all the ticked banks, or for none. One Undo takes it back.
+
+**The yearly figures don't count what sharing saves.** A bank's best life and yearly cost, the
+overview's yearly figures and Compare charge a whole shutdown to each change, as if the bank were
+always changed alone. So they're too high for banks that share. Only the calendar's costs count a
+shared shutdown once.
 
 ## Sudden drops
 
