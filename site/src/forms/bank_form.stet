@@ -108,4 +108,12 @@ view HousingFields(edit housing: Draft<Housing>) {
   <Field label="Labor and disposal for a change ({building.logbook.tariff.currency.code})">
     <input inputmode="decimal" value={edit @housing.labor}/>
   </Field>
+  <Field label="Air handler" hint="Its banks share shutdowns. Add handlers under Setup.">
+    <select value={edit @housing.handler_id}>
+      <option value="">"None"</option>
+      for id, handler in building.logbook.handlers key id {
+        <option value="{id}">{handler.name}</option>
+      }
+    </select>
+  </Field>
 }

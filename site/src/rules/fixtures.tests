@@ -3,7 +3,7 @@ import time { Date }
 import ./history { Filter }
 import ./logbook { Logbook }
 import ./plan { Limits }
-import ./plant { FilterType, Housing, Tariff }
+import ./plant { FilterType, Handler, Housing, Money, Tariff }
 import ./readings { Day, Flow, Pascals, Reading }
 
 // Day 0 is Monday, January 5, 2026.
@@ -47,4 +47,43 @@ pub fn add_readings(edit logbook: Logbook, readings: [Reading], bank_id: Int = s
 
 pub fn change_on(edit logbook: Logbook, number: Int, type_id: Int = bag_id) {
   logbook.edit_history(supply_id, history => history.fit(Filter { fitted: day(number), type_id }))
+}
+
+pub const pre_id = 3
+pub const final_id = 4
+pub const ahu_id = 5
+
+pub const pre = Housing { name: "Pre", cells: 6, common_flow: 20_000, labor: 100 }
+pub const final = Housing { ..pre, name: "Final" }
+
+// The day on which a filter was fitted, and its readings at the common flow.
+pub data Service { fitted: Int, read: List<(Int, Pascals)> = [] }
+
+// Both were last read on day 420, which is March 1, 2027. These days are December 7 and October 12.
+pub const pre_service = Service { fitted: 336, read: [(336, 60), (420, 105)] }
+pub const final_service = Service { fitted: 280, read: [(280, 90), (420, 140)] }
+
+// The banks "Pre" and "Final", in the handler "AHU".
+pub fn handler_logbook(
+  at_pre: Service = pre_service,
+  at_final: Service = final_service,
+  cost: Money = 150,
+) -> Logbook {
+  var logbook = Logbook()
+  limits = Limits { pressure: 150, weeks: 26 }
+  panel = FilterType { name: "Panel", grade: :coarse, cell_price: 10, limits, exponent: 1.7 }
+  type_ids = [panel, FilterType { ..bag, exponent: 1.3 }].map(it => logbook.add_type(it))
+  for at, (housing, service) in [(pre, at_pre), (final, at_final)] {
+    id = logbook.add_bank(housing, Filter { fitted: day(service.fitted), type_id: type_ids[at] })
+    add_readings(
+      edit logbook,
+      service.read.map(it => reading(it.0, it.1, flow: 20_000)),
+      bank_id: id,
+    )
+  }
+
+  handler_id = logbook.add_handler(Handler { name: "AHU", shutdown_cost: cost })
+  logbook.edit_housing(pre_id, Housing { ..pre, handler_id })
+  logbook.edit_housing(final_id, Housing { ..final, handler_id })
+  logbook
 }

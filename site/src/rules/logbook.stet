@@ -1,7 +1,7 @@
 // Everything that the page saves about one building.
 import json { Json }
 import ./history { Filter, History }
-import ./plant { FilterType, Housing, Tariff }
+import ./plant { FilterType, Handler, Housing, Tariff }
 import ./refusal { Refusal }
 
 pub data Bank { housing: Housing, history: History }
@@ -9,18 +9,26 @@ pub data Bank { housing: Housing, history: History }
 pub type Logbook {
   pub readonly types: Map<Int, FilterType>,
   pub readonly banks: Map<Int, Bank>,
+  pub readonly handlers: Map<Int, Handler> = Map(),
   pub tariff: Tariff,
   pub is_example: Bool = false,
   next_id: Int,
 }
-  // Every filter's type is on record, and an id is never given out twice.
+  // Every filter's type and every bank's handler is on record, and an id is never given out twice.
   claim every _, bank in @banks {
     every filter in bank.history.filters { @types.has(filter.type_id) }
   }
+  claim every _, bank in @banks { has_handler_of(@handlers, bank.housing) }
   claim every id, _ in @types { id < @next_id }
   claim every id, _ in @banks { id < @next_id }
+  claim every id, _ in @handlers { id < @next_id }
 
 pub Logbook is Json
+
+// A bank needn't have a handler.
+fn has_handler_of(handlers: Map<Int, Handler>, housing: Housing) -> Bool {
+  handlers.has(housing.handler_id else return true)
+}
 
 pub fn Logbook.new() -> Logbook {
   Logbook { types: Map(), banks: Map(), tariff: Tariff {}, next_id: 1 }
@@ -39,7 +47,7 @@ pub fn Logbook.type_of(self, filter: Filter) -> FilterType {
 }
 
 pub fn Logbook.add_type(edit self, filter_type: FilterType) -> Int {
-  claim identical(@banks, old @banks) and @tariff == old @tariff
+  claim identical(self, Logbook { ..old self, types: @types, next_id: @next_id })
   claim every id, other in old @types { @types.get(id) == other }
   claim succeeds == every _, other in old @types { other.name != filter_type.name }
   claim if succeeds {
@@ -84,17 +92,74 @@ pub fn Logbook.remove_type(edit self, id: Int) {
   @types.retain((other, _) => other != id)
 }
 
+pub fn Logbook.add_handler(edit self, handler: Handler) -> Int {
+  claim identical(self, Logbook { ..old self, handlers: @handlers, next_id: @next_id })
+  claim every id, other in old @handlers { @handlers.get(id) == other }
+  claim succeeds == every _, other in old @handlers { other.name != handler.name }
+  claim if succeeds {
+    @handlers.get(result) == handler and not (old @handlers).has(result)
+  }
+
+  if @handlers.any((_, other) => other.name == handler.name) { fail Refusal.name_taken }
+  @next_id += 1
+  @handlers[@next_id - 1] = handler
+  @next_id - 1
+}
+
+pub fn Logbook.edit_handler(edit self, id: Int, handler: Handler) {
+  claim identical(self, Logbook { ..old self, handlers: @handlers })
+  claim succeeds
+    == ((old @handlers).has(id)
+      and every other_id, other in old @handlers { other_id == id or other.name != handler.name })
+  claim if succeeds { @handlers.get(id) == handler }
+  claim every other_id, other in old @handlers {
+    other_id == id or @handlers.get(other_id) == other
+  }
+
+  if not @handlers.has(id) { fail Refusal.gone }
+  if @handlers.any((other_id, other) => other_id != id and other.name == handler.name) {
+    fail Refusal.name_taken
+  }
+
+  @handlers[id] = handler
+}
+
+pub fn Logbook.remove_handler(edit self, id: Int) {
+  claim not @handlers.has(id)
+  claim identical(self, Logbook { ..old self, handlers: @handlers, banks: @banks })
+  claim every other_id, other in old @handlers {
+    other_id == id or @handlers.get(other_id) == other
+  }
+
+  // Its banks are left with no handler, and nothing else about any bank changes.
+  claim every bank_id, bank in old @banks {
+    @banks.get(bank_id)
+      == if bank.housing.handler_id == id {
+        Bank { ..bank, housing: Housing { ..bank.housing, handler_id: none } }
+      } else {
+        bank
+      }
+  }
+
+  for _, edit bank in @banks {
+    if bank.housing.handler_id == id { bank.housing.handler_id = none }
+  }
+
+  @handlers.retain((other, _) => other != id)
+}
+
 pub fn Logbook.add_bank(edit self, housing: Housing, first: Filter) -> Int {
-  claim identical(@types, old @types) and @tariff == old @tariff
+  claim identical(self, Logbook { ..old self, banks: @banks, next_id: @next_id })
   claim every id, other in old @banks { @banks.get(id) == other }
   claim succeeds
     == ((old @types).has(first.type_id)
+      and has_handler_of(old @handlers, housing)
       and every _, other in old @banks { other.housing.name != housing.name })
   claim if succeeds {
     @banks.get(result) == Bank { housing, history: History(first) } and not (old @banks).has(result)
   }
 
-  if not @types.has(first.type_id) { fail Refusal.gone }
+  if not @types.has(first.type_id) or not has_handler_of(@handlers, housing) { fail Refusal.gone }
   if @banks.any((_, other) => other.housing.name == housing.name) { fail Refusal.name_taken }
   @next_id += 1
   @banks[@next_id - 1] = Bank { housing, history: History(first) }
@@ -104,9 +169,11 @@ pub fn Logbook.add_bank(edit self, housing: Housing, first: Filter) -> Int {
 pub fn Logbook.edit_housing(edit self, id: Int, housing: Housing) {
   claim identical(self, Logbook { ..old self, banks: @banks })
   claim succeeds
-    == ((old @banks).has(id) and every other_id, other in old @banks {
-      other_id == id or other.housing.name != housing.name
-    })
+    == ((old @banks).has(id)
+      and has_handler_of(old @handlers, housing)
+      and every other_id, other in old @banks {
+        other_id == id or other.housing.name != housing.name
+      })
 
   claim every other_id, other in old @banks {
     @banks.get(other_id)
@@ -114,6 +181,7 @@ pub fn Logbook.edit_housing(edit self, id: Int, housing: Housing) {
   }
 
   bank = @banks.get(id) else fail Refusal.gone
+  if not has_handler_of(@handlers, housing) { fail Refusal.gone }
   if @banks.any((other_id, other) => other_id != id and other.housing.name == housing.name) {
     fail Refusal.name_taken
   }

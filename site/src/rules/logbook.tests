@@ -1,4 +1,6 @@
-import ./fixtures { bag, bag_id, change_on, day, logbook_with, reading, supply, supply_id }
+import ./fixtures {
+  bag, bag_id, change_on, day, handler_logbook, logbook_with, reading, supply, supply_id,
+}
 
 test "a type can only be removed once no bank has had it" {
   var logbook = logbook_with([])
@@ -38,4 +40,15 @@ test "a saved logbook reads back, unless it has been made to break a rule" {
   (from, to) =
     each(("2026-01-12", "2026-01-01"), ("2026-01-15", "2026-01-05"), (`"type_id":1`, `"type_id":7`))
   expect json.try_decode<Logbook>(saved.replace(from, to)) is none
+}
+
+test "a bank can't be put in a handler that isn't on record, even by a backup" {
+  var logbook = logbook_with([])
+  lost = Housing { ..supply, name: "Lost", handler_id: 99 }
+  expect logbook.edit_housing(supply_id, lost) fails :gone
+  expect logbook.add_bank(lost, Filter { fitted: day(0), type_id: bag_id }) fails :gone
+
+  saved = json.encode(handler_logbook())
+  expect json.try_decode<Logbook>(saved) == handler_logbook()
+  expect json.try_decode<Logbook>(saved.replace(`"handler_id":5`, `"handler_id":9`)) is none
 }

@@ -28,6 +28,9 @@ pub type Cells = Int where 1 <= it <= 1000, "Enter from 1 to 1000 cells."
 pub type WeeklyHours = Int where 1 <= it <= 168, "Enter from 1 to 168 hours."
 pub type Percent = Int where 1 <= it <= 100, "Enter from 1 to 100%."
 
+// An air handler, which has to be shut down to change a filter in any of its banks.
+pub data Handler { name: Name, shutdown_cost: Money }
+
 // The frame that holds a bank's cells, with its fan. `labor` is the cost of a change, less the
 // cells.
 pub data Housing {
@@ -38,6 +41,7 @@ pub data Housing {
   weekly_hours: WeeklyHours = 168,
   fan_efficiency: Percent = 60,
   labor: Money = 0,
+  handler_id: Int? = none,
 }
 
 pub table Currency | code: Str {

@@ -1,6 +1,7 @@
 import json
 import test_tabs { BrowserTab, css, open_tab, role }
-import ../helpers { open_with, save_form, steady_logbook }
+import ../helpers { cells, open_with, save_form, steady_logbook }
+import ../rules/fixtures { handler_logbook }
 
 with test_tabs
 
@@ -107,4 +108,32 @@ test "whatever is done next, the damaged log can be downloaded just as it was" {
   tab.reload()
   tab.click("Download the damaged log")
   expect tab.downloads()[0].text() == damaged and tab.count(role(:alert)) == 0
+}
+
+// The page wrote this before it had air handlers.
+const old_log = `{"types":[[1,{"name":"Bag","grade":"epm1","cell_price":40.00,"limits":{"pressure":250,"weeks":52},"exponent":1.30}]],"banks":[[2,{"housing":{"name":"Supply","serves":"","cells":6,"common_flow":3600,"weekly_hours":168,"fan_efficiency":60,"labor":100.00},"history":{"filters":[{"fitted":"2026-12-21","type_id":1}],"readings":[{"day":"2026-12-21","pressure":50.0,"flow":3600,"is_before_change":false,"is_set_aside":false,"note":""}]}}]],"tariff":{"kwh_price":0.2200,"currency":"eur"},"is_example":false,"next_id":3}`
+
+test "an older log or backup opens with no handlers" {
+  tab = open_with(handler_logbook(), "/setup")
+  if each(false, true) {
+    tab.store(:unsent, "logbook", old_log)
+    tab.reload()
+  } else {
+    choose_backup(tab, old_log)
+    tab.click("Replace")
+  }
+
+  expect tab.is_visible("Add a handler to plan its banks' changes together.")
+  tab.click("Banks")
+  expect tab.texts(css(".bank h2, .advice strong")) == ["Supply", "Change Dec 20"]
+}
+
+test "a backup keeps the handlers, and which banks are in them" {
+  tab = open_with(handler_logbook(), "/setup")
+  tab.click("Download a backup")
+  other = open_tab("/setup", browser: "phone")
+  choose_backup(other, tab.downloads()[0].text())
+  other.click("Replace")
+  expect [1, 2, 3].flat_map(column => cells(other, column, table: "Air handlers"))
+    == ["AHU", "€150.00", "Pre, Final"]
 }

@@ -7,12 +7,15 @@ import ./backup { BackupButtons }
 import ../app { Frame }
 import ../building
 import ../forms/form_parts { Field }
+import ../forms/handler_form { HandlerForm }
 import ../forms/type_form { TypeForm }
 import ../rules/plant { Currency, Tariff }
+import ../tables/handler_table { HandlerTable }
 import ../tables/type_table { TypeTable }
 
 view Setup() at "/setup" in Frame {
   var is_adding_type = false
+  var is_adding_handler = false
 
   <title>"Setup"</title>
   <header>
@@ -27,6 +30,13 @@ view Setup() at "/setup" in Frame {
     <TypeTable/>
   </section>
   <section>
+    <header>
+      <h2>"Air handlers"</h2>
+      <button on.click={@is_adding_handler = true}><Icon name={icons.plus}/>"Add a handler"</button>
+    </header>
+    <HandlerTable/>
+  </section>
+  <section>
     <hgroup>
       <h2>"Your log"</h2>
       <p>"It's kept in this browser alone, so download a backup now and then."</p>
@@ -34,6 +44,7 @@ view Setup() at "/setup" in Frame {
     <BackupButtons/>
   </section>
   if @is_adding_type { <TypeForm on.close={@is_adding_type = false}/> }
+  if @is_adding_handler { <HandlerForm on.close={@is_adding_handler = false}/> }
 }
 
 view TariffForm() {
