@@ -5,7 +5,7 @@ import ./forecast { Cycle, best_cycle }
 import ./history { Filter }
 import ./loading { loadings_of }
 import ./logbook { Bank, Logbook }
-import ./plant { FilterType, Grade, Housing, Tariff }
+import ./plant { FilterType, Grade, Housing }
 
 // What a type's filters cost in a year, and the age at which they're best changed.
 pub data Mean { cost: YearlyCost, age: Int }
@@ -112,14 +112,14 @@ fn offer_from(trials: [Trial], logbook: Logbook, bank_id: Int, bank: Bank) -> Of
   // Every filter that wouldn't last a week in this bank is held against its type.
   claim if result is some(offer)
       and logbook.types.get(trials[0].filter.type_id) is some(on_record) {
-    offer.failures == trials.count(it => it.fails_in(bank.housing, on_record, logbook.tariff))
+    offer.failures == trials.count(it => it.fails_in(bank.housing, on_record, logbook))
       and offer.lives + offer.failures == trials.size
       and (offer.mean is none) == (offer.lives == 0)
   }
 
   newest = try trials.first()
   filter_type = logbook.type_of(newest.filter)
-  prices = bank.housing.prices(filter_type, logbook.tariff)
+  prices = logbook.prices_at(bank.housing, filter_type)
   curves = trials.map(it => it.moved_to(bank.housing, filter_type))
   cycles = curves.filter_map(curve => best_cycle(curve, filter_type.limits, prices))
   Offer {
@@ -133,8 +133,8 @@ fn offer_from(trials: [Trial], logbook: Logbook, bank_id: Int, bank: Bank) -> Of
   }
 }
 
-spec fn Trial.fails_in(self, housing: Housing, filter_type: FilterType, tariff: Tariff) -> Bool {
-  prices = housing.prices(filter_type, tariff)
+spec fn Trial.fails_in(self, housing: Housing, filter_type: FilterType, logbook: Logbook) -> Bool {
+  prices = logbook.prices_at(housing, filter_type)
   best_cycle(@moved_to(housing, filter_type), filter_type.limits, prices) is none
 }
 

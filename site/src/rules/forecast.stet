@@ -75,7 +75,7 @@ pub fn forecast_of(logbook: Logbook, id: Int, bank: Bank, today: Date) -> Foreca
   claim is_deadline(result, result.loading.life, bank.housing, logbook.type_of(filter))
 
   // The costs are those of the forecast's curve, at this bank's prices.
-  claim identical(result.prices, bank.housing.prices(logbook.type_of(filter), logbook.tariff))
+  claim identical(result.prices, logbook.prices_at(bank.housing, logbook.type_of(filter)))
   claim is_costed(result, on_record)
 
   // The suggested day is the cheapest from today to the deadline, and the plan is its week.
@@ -84,7 +84,7 @@ pub fn forecast_of(logbook: Logbook, id: Int, bank: Bank, today: Date) -> Foreca
 
   current = loading_of(logbook, bank, bank.history.filters.size - 1)
   limits = current.filter_type.limits
-  prices = bank.housing.prices(current.filter_type, logbook.tariff)
+  prices = logbook.prices_at(bank.housing, current.filter_type)
   (basis, trend) = choose_trend(logbook, bank, current)
   curve = trend.map(known => lifted(known, current))
   deadline = plan.deadline(curve, limits, measured: current.age_at_limit())

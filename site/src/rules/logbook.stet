@@ -1,5 +1,6 @@
 // Everything that the page saves about one building.
 import json { Json }
+import ./costs { Prices }
 import ./history { Filter, History }
 import ./plant { FilterType, Handler, Housing, Tariff }
 import ./refusal { Refusal }
@@ -44,6 +45,12 @@ pub fn Logbook.go_back_to(edit self, earlier: Logbook) {
 
 pub fn Logbook.type_of(self, filter: Filter) -> FilterType {
   @types.get(filter.type_id) else panic("every filter's type is on record")
+}
+
+pub fn Logbook.handler_of(self, housing: Housing) -> Handler? { @handlers.get(try housing.handler_id) }
+
+pub fn Logbook.prices_at(self, housing: Housing, filter_type: FilterType) -> Prices {
+  housing.prices(filter_type, @tariff, @handler_of(housing))
 }
 
 pub fn Logbook.add_type(edit self, filter_type: FilterType) -> Int {

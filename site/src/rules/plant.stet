@@ -62,10 +62,15 @@ pub fn Housing.correction(self, filter_type: FilterType) -> Correction {
   Correction { common_flow: @common_flow, exponent: filter_type.exponent }
 }
 
-pub fn Housing.prices(self, filter_type: FilterType, tariff: Tariff) -> Prices {
+pub fn Housing.cells_and_labor(self, filter_type: FilterType) -> F64 {
+  F64(filter_type.cell_price) * F64(@cells) + F64(@labor)
+}
+
+// Each change bears a whole shutdown of the bank's handler, as if it were always made alone.
+pub fn Housing.prices(self, filter_type: FilterType, tariff: Tariff, handler: Handler?) -> Prices {
   kwh = kwh_per_pascal_day(@common_flow, @weekly_hours, @fan_efficiency)
   Prices {
-    change: F64(filter_type.cell_price) * F64(@cells) + F64(@labor),
+    change: @cells_and_labor(filter_type) + F64(handler?.shutdown_cost else 0),
     pascal_day: kwh * F64(tariff.kwh_price),
   }
 }

@@ -15,6 +15,9 @@ view Compare() at "/compare" in Frame {
       <h1>"Filter types by yearly cost"</h1>
       <p>
         "Types of the same grade, each changed at its best age."
+        if building.logbook.handlers.size > 0 {
+          " Labor includes a whole shutdown for each change."
+        }
         if @saving > 0.0 {
           <strong class="total">" Switching could save {words.money(@saving)} a year."</strong>
         }

@@ -3,7 +3,7 @@ import ../helpers { open_with, six_cell_logbook, steady_logbook }
 import ../rules/fixtures { add_readings, bag, bag_id, change_on, day, reading, supply }
 import ../rules/history { Filter }
 import ../rules/logbook { Logbook }
-import ../rules/plant { FilterType, Grade, Housing }
+import ../rules/plant { FilterType, Handler, Grade, Housing }
 import ../rules/readings { Pascals, Reading }
 
 with test_tabs
@@ -145,4 +145,21 @@ test "a type that costs just what the fitted one does saves nothing, however the
   add_readings(edit logbook, [220, 234, 248, 262].map(number => reading(number, 100)))
   if each(false, true) { change_on(edit logbook, 320) }
   expect findings(open_with(logbook, "/compare")) == ["The fitted type is the cheapest."]
+}
+
+// Labor of 20 and a shutdown of 100 cost what labor of 120 does.
+test "a shutdown counts as labor, in the comparison, on the overview and on the bank's screen" {
+  var handled = steady_logbook(), laborious = steady_logbook()
+  handler_id = handled.add_handler(Handler { name: "AHU", shutdown_cost: 100 })
+  handled.edit_housing(2, Housing { ..supply, handler_id })
+  laborious.edit_housing(2, Housing { ..supply, labor: 120 })
+
+  // At 199 days a year costs 547.14 + 366.83, and the limit allows no more.
+  tab = open_with(each(handled, laborious), "/compare")
+  expect tab.texts(css(".cost, .parts")) == ["€914", "€547 + €367"]
+  tab.click("Banks")
+  expect tab.texts(css(".stats dt + dd"))[2..] == ["€914", "€0"]
+  tab.click("Supply")
+  expect tab.texts(css(".stats dt + dd"))[2..] == ["28 weeks", "€914"]
+  expect tab.is_visible("Change Jul 5 – Jul 8")
 }

@@ -28,6 +28,7 @@ spec fn Pair.lacks_uncounted(self) -> Bool {
   opaque
 
   identical(@less_log.types, @logbook.types)
+    and identical(@less_log.handlers, @logbook.handlers)
     and @less_log.tariff == @logbook.tariff
     and @less.housing == @bank.housing
     and replaces_row(@less.history, @bank.history, @index, @row, [])
@@ -98,7 +99,7 @@ spec fn has_its_costs(forecast: Forecast, logbook: Logbook, bank: Bank) -> Bool 
       curve_to_borrow(logbook, bank, filter.type_id, count),
     )
     and is_lifted(forecast.curve, forecast.trend, loading.points)
-    and identical(forecast.prices, bank.housing.prices(loading.filter_type, logbook.tariff))
+    and identical(forecast.prices, logbook.prices_at(bank.housing, loading.filter_type))
     and is_costed(forecast, loading.filter_type.limits)
 }
 
