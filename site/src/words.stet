@@ -2,9 +2,8 @@
 import locale
 import time { Date }
 import ./building
-import ./rules/calendar { Change }
 import ./rules/forecast { Forecast }
-import ./rules/plan { Limits, Plan }
+import ./rules/plan { Change, Limits, Plan }
 
 pub fn money(amount: F64) -> Text {
   locale.money(amount, building.logbook.tariff.currency.code, decimals: 0)
@@ -49,6 +48,7 @@ pub fn when(change: Change, forecast: Forecast) -> Text {
 }
 
 pub fn reason(forecast: Forecast) -> Str {
+  if forecast.is_brought_forward() { return "Shared shutdown" }
   if forecast.is_economic() { return "Lowest cost" }
   if forecast.deadline.bound == :max_age { "Maximum age" } else { "Pressure limit" }
 }

@@ -1,7 +1,7 @@
 // What a bank costs in a year, which depends on how long each of its filters is kept.
 import ./curve { Curve }
 
-const days_per_year = 365.0
+pub const days_per_year = 365.0
 
 // The price of one change, and of pushing the air through one pascal for one day.
 pub data Prices { change: F64, pascal_day: F64 }

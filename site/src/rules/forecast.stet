@@ -5,9 +5,10 @@ import ./curve { Curve, fit }
 import ./history { Life }
 import ./loading { Loading, counted_points, is_settled, loading_of, shows_limit }
 import ./logbook { Bank, Logbook }
-import ./plan { Deadline, Limits, Plan }
-import ./plant { FilterType, Housing }
+import ./plan { Change, Deadline, Limits, Plan }
+import ./plant { FilterType, Handler, Housing }
 import ./readings { Point }
+import ./shutdowns { Shutdown, shutdowns_of }
 
 // Where a forecast's curve comes from.
 pub type Basis = settled | early | borrowed | no_curve
@@ -27,15 +28,21 @@ pub data Forecast {
   prices: Prices,
   costs: List<YearlyCost>,  // This has one for each age, and is empty if there's no curve.
   cycle: Cycle?,
-  plan: Plan,
+  handler: Handler?,
+  own: Plan,  // This is for changing the bank alone.
+  shutdown: Shutdown?,  // This is the first that takes the bank.
+  plan: Plan,  // This is the suggested change.
 }
 
+// Plans the bank as if it shared no shutdown.
 pub fn forecast_of(logbook: Logbook, id: Int, bank: Bank, today: Date) -> Forecast {
   spec filter = bank.history.filters[bank.history.filters.size - 1]
   spec on_record = logbook.type_of(filter).limits
   spec last_age = time.days_between(filter.fitted, result.plan.last_day)
 
   claim result.id == id and identical(result.bank, bank)
+  claim result.handler == logbook.handler_of(bank.housing)
+  claim result.plan == result.own and result.shutdown is none
 
   // No day of the suggested week is past the maximum age, or past the projected pressure limit.
   claim time.days_between(result.plan.day, result.plan.last_day) >= 0
@@ -90,7 +97,7 @@ pub fn forecast_of(logbook: Logbook, id: Int, bank: Bank, today: Date) -> Foreca
   deadline = plan.deadline(curve, limits, measured: current.age_at_limit())
   costs = curve.map(known => yearly_costs(known, prices, limits.max_age())) else []
   cycle = if curve is some(known) { best_cycle(known, limits, prices) } else { none }
-  suggested = plan.suggest(current.life.filter.fitted, deadline.age, costs, today)
+  own = plan.suggest(current.life.filter.fitted, deadline.age, costs, today)
   Forecast {
     id,
     bank,
@@ -102,7 +109,10 @@ pub fn forecast_of(logbook: Logbook, id: Int, bank: Bank, today: Date) -> Foreca
     prices,
     costs,
     cycle,
-    plan: suggested,
+    handler: logbook.handler_of(bank.housing),
+    own,
+    shutdown: none,
+    plan: own,
   }
 }
 
@@ -119,14 +129,26 @@ pub fn forecasts_of(logbook: Logbook, today: Date) -> List<Forecast> {
   var forecasts = List<Forecast>()
   for id, bank in logbook.banks { forecasts.push(forecast_of(logbook, id, bank, today)) }
 
+  planned = shutdowns_of(forecasts, today)
+  for edit forecast in forecasts { forecast.share(planned, today) }
+
   forecasts.sorted_by(it => it.plan.day)
+}
+
+// Moves the suggested change to the first shutdown that takes the bank, unless it's overdue.
+fn Forecast.share(edit self, planned: [Shutdown], today: Date) {
+  shutdown = planned.first_where(it => it.is_suggested_for(@id)) else return
+  @shutdown = shutdown
+  if today > @own.deadline { return }
+  @plan = Plan { ..@own, day: shutdown.day, first_day: shutdown.first_day, last_day: shutdown.last_day }
 }
 
 spec fn is_forecast_in(logbook: Logbook, forecast: Forecast, today: Date) -> Bool {
   opaque
 
+  alone = Forecast { ..forecast, shutdown: none, plan: forecast.own }
   logbook.banks.get(forecast.id) is some(bank)
-    and identical(forecast, forecast_of(logbook, forecast.id, bank, today))
+    and identical(alone, forecast_of(logbook, forecast.id, bank, today))
 }
 
 // Whether this is the trend that the filter in service should have, for the reason that's given.
@@ -299,5 +321,17 @@ pub fn Forecast.age_on(self, day: Date) -> Int {
   time.days_between(@loading.life.filter.fitted, day)
 }
 
-// Whether it's the cost that decides the day, and not a limit.
-pub fn Forecast.is_economic(self) -> Bool { @plan.day < @plan.deadline }
+// Whether it's the cost that decides the bank's own day, and not a limit.
+pub fn Forecast.is_economic(self) -> Bool { @own.day < @own.deadline }
+
+pub fn Forecast.is_brought_forward(self) -> Bool { @plan.day < @own.day }
+
+// How long later filters are kept. They're taken to clog as this one does.
+pub fn Forecast.life(self) -> Size? {
+  if @curve is none { return @loading.filter_type.limits.max_age() }
+  @cycle?.age
+}
+
+pub fn Forecast.change_on(self, day: Date, is_first: Bool) -> Change {
+  Change { bank_id: @id, day, is_first, price: @bank.housing.cells_and_labor(@loading.filter_type) }
+}

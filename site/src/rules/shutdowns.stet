@@ -1,0 +1,102 @@
+// When each air handler is shut down, and which of its banks are changed then. This goes by each
+// bank's own plan alone.
+import time { Date }
+import ./costs { days_per_year }
+import ./forecast { Forecast }
+import ./plan { Change, at_age, calendar_end }
+import ./plant { Handler }
+
+// The week from `first_day` to `last_day` is for the banks whose suggested change this is.
+pub data Shutdown {
+  handler: Handler,
+  day: Date,
+  first_day: Date,
+  last_day: Date,
+  changes: List<Change>,
+}
+
+pub fn Shutdown.is_suggested_for(self, bank_id: Int) -> Bool {
+  @changes.any(it => it.bank_id == bank_id and it.is_first)
+}
+
+// Returns those of the calendar's twelve months, one handler after another.
+pub fn shutdowns_of(forecasts: [Forecast], today: Date) -> List<Shutdown> {
+  var shutdowns = List<Shutdown>()
+  for id in Set.of(forecasts.filter_map(it => it.bank.housing.handler_id)) {
+    shutdowns.append(shutdowns_at(id, forecasts, today))
+  }
+
+  shutdowns
+}
+
+// The filter that a bank has as the year goes by. The first is the one that's in service now.
+data Stint { forecast: read Forecast, fitted: Date, own_day: Date, is_first: Bool }
+
+fn shutdowns_at(handler_id: Int, forecasts: [Forecast], today: Date) -> List<Shutdown> {
+  var stints = List<Stint>()
+  for forecast in forecasts {
+    if forecast.bank.housing.handler_id != handler_id { continue }
+    fitted = forecast.loading.life.filter.fitted
+    stints.push(Stint { forecast, fitted, own_day: forecast.own.day, is_first: true })
+  }
+
+  // The banks are listed in the log's order, whatever order their forecasts came in.
+  stints.sort_by(it => it.forecast.id)
+
+  var shutdowns = List<Shutdown>()
+  while stints.min_by(it => it.own_day) is some(soonest) {
+    day = max(soonest.own_day, today)
+    if day > calendar_end(today) { break }
+    handler = soonest.forecast.handler else panic("every bank's handler is on record")
+    shutdowns.push(shutdown_on(day, handler, stints.filter(it => it.is_taken_on(day))))
+    stints = stints.filter_map(it => it.after(day))
+  }
+
+  shutdowns
+}
+
+// Rounding can put a waste that equals the shutdown's cost a hair under it.
+const hair = 1e-6
+
+fn Stint.is_taken_on(self, day: Date) -> Bool {
+  if @own_day <= day { return true }
+  (age, own_age) = (time.days_between(@fitted, day), time.days_between(@fitted, @own_day))
+  2 * age >= own_age and saving_at(@forecast, age, own_age) > hair
+}
+
+// What a bank has after that day's shutdown. No more is planned for one that has no life.
+fn Stint.after(self, day: Date) -> Stint? {
+  if not @is_taken_on(day) { return self }
+  Stint {
+    forecast: @forecast,
+    fitted: day,
+    own_day: at_age(day, try @forecast.life()),
+    is_first: false,
+  }
+}
+
+// The shutdown's cost, less the waste of changing a filter at `age` in place of `own_age`.
+pub fn saving_at(forecast: Forecast, age: Int, own_age: Int) -> F64 {
+  extra = yearly_cost(forecast, age) - yearly_cost(forecast, own_age)
+  F64(forecast.handler?.shutdown_cost else 0) - extra * F64(age) / days_per_year
+}
+
+fn yearly_cost(forecast: Forecast, age: Int) -> F64 {
+  if forecast.curve is none { return forecast.prices.change * days_per_year / F64(age) }
+  forecast.costs[age].total()
+}
+
+fn shutdown_on(day: Date, handler: Handler, taken: [Stint]) -> Shutdown {
+  var first_day = day.monday(), last_day = at_age(day.monday(), 6)
+  for stint in taken {
+    // A later filter's limits are only a guess, for the budget.
+    if not stint.is_first { continue }
+    first_day = max(first_day, stint.fitted)
+
+    // A deadline before the shutdown is an overdue bank's, so the others are due at once.
+    last_day = min(last_day, max(stint.forecast.own.deadline, day))
+  }
+
+  changes = taken.map(it => it.forecast.change_on(day, it.is_first))
+  Shutdown { handler, day, first_day, last_day, changes }
+}

@@ -1,0 +1,150 @@
+// Drawn buildings with two handlers, against a plain model that goes through the year day by day.
+import ./fixtures { Service, add_readings, bag, day, final_id, handler_logbook, pre, reading }
+import ./forecast { forecast_of, forecasts_of }
+import ./history { Filter }
+import ./logbook { Logbook }
+import ./plan { Limits, MaxWeeks, Plan }
+import ./plant { FilterType, Housing, Money }
+import ./readings { Tenths }
+
+type Place = north | south | no_handler
+
+table Term | weeks: MaxWeeks {
+  week     | 1
+  quarter  | 13
+  half     | 26
+  year     | 52
+  years    | 104
+}
+
+table Cost | amount: Money {
+  free     | 0
+  usual    | 150
+  dear     | 5000
+}
+
+// The filter was fitted `age` days ago. If it has been read, it has since gone up `rise` pascals.
+data Draw { place: Place, term: Term, age: u8, rise: u8? }
+type Draws = List<Draw> where 2 <= it.size <= 8
+
+fn logbook_of(draws: Draws, costs: (Cost, Cost), today: Int) -> Logbook {
+  var logbook = Logbook()
+  handler_ids = [("North", costs.0), ("South", costs.1)].map(
+    ((name, cost)) => logbook.add_handler(Handler { name, shutdown_cost: cost.amount })
+  )
+  for at, draw in draws {
+    limits = Limits { pressure: 250, weeks: draw.term.weeks }
+    type_id = logbook.add_type(FilterType { ..bag, name: "Type {at}", limits })
+    housing = Housing { ..pre, name: "Bank {at}", handler_id: handler_ids.get(Int(draw.place)) }
+    id = logbook.add_bank(housing, Filter { fitted: day(today - draw.age), type_id })
+    rise = draw.rise else continue
+    latest = reading(today, Tenths.units(600 + 10 * Int(rise)), flow: 20_000)
+    add_readings(edit logbook, [reading(today - draw.age, 60, flow: 20_000), latest], bank_id: id)
+  }
+
+  logbook
+}
+
+// One bank in the model, whose days are numbers.
+data Modeled { alone: Forecast, fitted: Int, own: Int?, changes: List<Int> = [] }
+
+fn number_of(date: Date) -> Int { time.days_between(day(0), date) }
+
+// A change costs 340 without the shutdown. With no curve the sums are whole, so that ties are
+// exact.
+fn joins(bank: Modeled, now: Int, own: Int, cost: Int) -> Bool {
+  (age, own_age) = (now - bank.fitted, own - bank.fitted)
+  if age < own_age - age { return false }
+  if bank.alone.curve is none { return (340 + cost) * (own_age - age) < cost * own_age }
+  costs = bank.alone.costs
+  (costs[age].total() - costs[own_age].total()) * F64(age) / 365.0 < F64(cost) - 1e-9
+}
+
+// These years' calendars end on February 29, 2028.
+const last_number = 785
+
+fn model_of(logbook: Logbook, handler_id: Int, today: Int) -> List<Modeled> {
+  var banks = List<Modeled>()
+  for id, bank in logbook.banks {
+    if bank.housing.handler_id != handler_id { continue }
+    alone = forecast_of(logbook, id, bank, day(today))
+    fitted = number_of(bank.history.current().fitted)
+    banks.push(Modeled { alone, fitted, own: number_of(alone.plan.day) })
+  }
+
+  cost = logbook.handlers[handler_id].shutdown_cost.units / 100
+  for now in today..=last_number {
+    if not banks.any(it => it.own is some(own) and own <= now) { continue }
+    for edit bank in banks {
+      own = bank.own else continue
+      if own > now and not joins(bank, now, own, cost) { continue }
+      bank.changes.push(now)
+      bank.fitted = now
+      weeks = bank.alone.loading.filter_type.limits.weeks
+      bank.own = if bank.alone.curve is none {
+        now + 7 * weeks
+      } else {
+        bank.alone.cycle.map(it => now + it.age)
+      }
+    }
+  }
+
+  banks
+}
+
+fn plan_of(bank: Modeled, banks: [Modeled], today: Int) -> Plan {
+  own = bank.alone.plan
+  now = bank.changes.first() else return own
+  if own.deadline < day(today) { return own }
+  sharing = banks.filter(it => it.changes.first() == now).map(it => it.alone)
+  week = day(now).monday().through(day(now + 6)).filter(date => {
+    date.monday() == day(now).monday()
+      and sharing.all(it => it.bank.history.current().fitted <= date)
+      and sharing.all(it => date <= it.plan.deadline or date <= day(today))
+  })
+
+  Plan { ..own, day: day(now), first_day: week[0], last_day: week[week.size - 1] }
+}
+
+test "the shutdowns and the suggested weeks are those of a plain model" (
+  draws: Draws,
+  costs: (Cost, Cost),
+  weekday: u8,
+) {
+  today = 420 + Int(weekday) % 7
+  logbook = logbook_of(draws, costs, today)
+  forecasts = forecasts_of(logbook, day(today))
+  shutdowns = shutdowns_of(forecasts, day(today))
+  for handler_id, handler in logbook.handlers {
+    banks = model_of(logbook, handler_id, today)
+    here = shutdowns.filter(it => it.handler == handler)
+    expect here.map(it => number_of(it.day))
+      == Set.of(banks.flat_map(it => it.changes)).map(it => it).sorted()
+    for bank in banks {
+      id = bank.alone.id
+      taking = here.filter(it => it.changes.any(change => change.bank_id == id))
+      expect taking.map(it => number_of(it.day)) == bank.changes
+      found = forecasts.first_where(it => it.id == id) else panic("each bank has one")
+      expect found.plan == plan_of(bank, banks, today) and found.shutdown == taking.first()
+    }
+  }
+
+  expect forecasts.all(it => it.handler is not none or (it.plan == it.own and it.shutdown is none))
+}
+
+// Pre is due 91 days before Final's 364, so Final would waste a quarter of 340 and the shutdown.
+test "a bank that would waste just what the shutdown costs doesn't join, however that rounds" {
+  for cents in 10_000..10_100 {
+    cost = Money.units(cents)
+    var logbook = handler_logbook(
+      at_pre: Service { fitted: 253 },
+      at_final: Service { fitted: 162 },
+      cost: cost,
+    )
+    for (less, does_join) in [(0, false), (1, true)] {
+      labor = Money.units(3 * cents - 24_000 - less)
+      logbook.edit_housing(final_id, Housing { ..logbook.banks[final_id].housing, labor })
+      expect forecasts_of(logbook, day(420))[1].is_brought_forward() == does_join
+    }
+  }
+}
