@@ -1,7 +1,7 @@
 // What the screens say of the banks "Pre" and "Final", which share a handler. Today is day 420.
 import test_tabs { BrowserTab, css }
 import ./helpers { open_with }
-import ./rules/fixtures { Service, final, final_id, handler_logbook }
+import ./rules/fixtures { Service, ahu_id, final, final_id, handler_logbook }
 import ./rules/logbook { Logbook }
 import ./rules/plant { Money }
 
@@ -100,4 +100,53 @@ test "with no curve, a bank joins from halfway if it wastes less than the shutdo
   logbook =
     handler_logbook(at_pre: Service { fitted: 253 }, at_final: Service { fitted }, cost: cost)
   expect cards(open_with(logbook, "/")) == ["Pre, Change Mar 15 – Mar 16, Maximum age", card]
+}
+
+// The total, and then each entry.
+fn calendar(logbook: Logbook) -> List<Text> {
+  open_with(logbook, "/calendar").texts(css("hgroup p, .month > a, .shutdown"))
+}
+
+test "the calendar lists a shutdown as one entry, and counts its cost once" {
+  expect calendar(handler_logbook()) == [
+    "6 changes in twelve months, for €1,950 in filters, labor and shutdowns.",
+    "AHU shutdown Apr 12 – Apr 18 Pre 6 × Panel Final 6 × Bag",
+    "AHU shutdown About Aug 28 Pre Final",
+    "AHU shutdown About Jan 7 Pre Final",
+  ]
+
+  // April 18 is 1.58 months along.
+  tab = open_with(handler_logbook(), "/calendar")
+  expect tab.texts(css(".price")) == ["€650", "€650", "€650"]
+  expect tab.count(css(".track .change")) == 6
+  expect tab.attribute(css(".track:last-child .first"), "style")?.contains("13.19%") == true
+}
+
+test "the calendar has the same total with no handler as with a free shutdown" {
+  var logbook = handler_logbook()
+  logbook.remove_handler(ahu_id)
+  expect calendar(logbook)[0] == "6 changes in twelve months, for €1,320 in filters and labor."
+  expect calendar(handler_logbook(cost: 0))[0]
+    == "6 changes in twelve months, for €1,320 in filters, labor and shutdowns."
+}
+
+// Pre's curve passes 150 Pa at 74.3 days, so its last day was February 19, and its life is 74 days.
+test "an overdue bank's shutdown is today's, and the year goes on from there" {
+  expect calendar(overdue_logbook()) == [
+    "8 changes in twelve months, for €2,570 in filters, labor and shutdowns.",
+    "AHU shutdown By Mar 1 Pre Was due Feb 19 6 × Panel Final 6 × Bag",
+    "AHU shutdown About May 14 Pre",
+    "AHU shutdown About Jul 27 Pre Final",
+    "AHU shutdown About Oct 9 Pre",
+    "AHU shutdown About Dec 22 Pre Final",
+  ]
+}
+
+test "a shutdown can be one bank's suggested change, and a later change of another" {
+  expect calendar(young_logbook()) == [
+    "5 changes in twelve months, for €1,610 in filters, labor and shutdowns.",
+    "AHU shutdown Apr 12 – Apr 18 Pre 6 × Panel",
+    "AHU shutdown Aug 23 – Aug 29 Pre Final 6 × Bag",
+    "AHU shutdown About Jan 7 Pre Final",
+  ]
 }

@@ -4,6 +4,7 @@ import time { Date }
 import ./building
 import ./rules/forecast { Forecast }
 import ./rules/plan { Change, Limits, Plan }
+import ./rules/shutdowns { Shutdown }
 
 pub fn money(amount: F64) -> Text {
   locale.money(amount, building.logbook.tariff.currency.code, decimals: 0)
@@ -28,10 +29,14 @@ pub fn date(day: Date) -> Text {
   locale.date(day, if day.year == building.today.year { :month_and_day } else { :medium })
 }
 
-fn days_of(plan: Plan) -> Text {
-  if plan.first_day == plan.last_day { return date(plan.last_day) }
-  "{locale.date(plan.first_day, :month_and_day)} – {date(plan.last_day)}"
+fn span(first_day: Date, last_day: Date) -> Text {
+  if first_day == last_day { return date(last_day) }
+  "{locale.date(first_day, :month_and_day)} – {date(last_day)}"
 }
+
+pub fn days_of(plan: Plan) -> Text { span(plan.first_day, plan.last_day) }
+
+fn about(day: Date) -> Text { "About {locale.date(day, :month_and_day)}" }
 
 pub fn advice(forecast: Forecast) -> Text {
   match forecast.urgency(building.today) {
@@ -42,9 +47,15 @@ pub fn advice(forecast: Forecast) -> Text {
 }
 
 pub fn when(change: Change, forecast: Forecast) -> Text {
-  if not change.is_first { return "About {locale.date(change.day, :month_and_day)}" }
+  if not change.is_first { return about(change.day) }
   if forecast.urgency(building.today) == :overdue { return "Was due {date(forecast.plan.day)}" }
   days_of(forecast.plan)
+}
+
+pub fn when_shut_down(shutdown: Shutdown) -> Text {
+  if not shutdown.changes.any(it => it.is_first) { return about(shutdown.day) }
+  if shutdown.last_day == building.today { return "By {date(shutdown.last_day)}" }
+  span(shutdown.first_day, shutdown.last_day)
 }
 
 pub fn reason(forecast: Forecast) -> Str {

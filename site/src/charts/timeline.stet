@@ -4,6 +4,7 @@ import time { Date }
 import ../building
 import ../rules/calendar { Month }
 import ../rules/forecast { Forecast }
+import ../rules/plan { Change }
 import ../words
 
 // Returns a percentage of the width. Each month has a twelfth of it.
@@ -14,6 +15,8 @@ fn position_of(day: Date) -> F64 {
 }
 
 pub view Timeline(forecasts: [Forecast], months: [Month]) {
+  changes = months.flat_map(it => it.changes())
+
   <div class="timeline">
     <div class="month-names" aria-hidden="true">
       for index, entry in months key index {
@@ -22,7 +25,7 @@ pub view Timeline(forecasts: [Forecast], months: [Month]) {
     </div>
     for forecast in forecasts {
       <a href="/banks/{forecast.id}">{forecast.bank.housing.name}</a>
-      <Track forecast={forecast} months={months}/>
+      <Track forecast={forecast} changes={changes.filter(it => it.bank_id == forecast.id)}/>
     }
   </div>
   <ul class="legend">
@@ -33,10 +36,9 @@ pub view Timeline(forecasts: [Forecast], months: [Month]) {
 }
 
 // The list of months says the same in words, so screen readers are spared this.
-view Track(forecast: Forecast, months: [Month]) {
+view Track(forecast: Forecast, changes: [Change]) {
   start = position_of(forecast.plan.day)
   end = position_of(forecast.plan.deadline)
-  changes = months.flat_map(it => it.changes.filter(change => change.bank_id == forecast.id))
 
   <div class="track" data-urgency={forecast.urgency(building.today)} aria-hidden="true">
     <span class="past" style.width="{position_of(building.today)}%"></span>

@@ -2,17 +2,51 @@
 import time { Date, YearMonth }
 import ./forecast { Forecast }
 import ./plan { Change, at_age, calendar_end }
+import ./shutdowns { Shutdown, shutdowns_of }
 
-pub data Month { month: YearMonth, changes: List<Change> }
+// A bank that has a handler is only changed in a shutdown, even if no other bank is.
+pub type Entry = alone(Change) | shutdown(Shutdown)
 
-pub fn Month.price(self) -> F64 { @changes.sum(it => it.price) }
+fn Entry.day(self) -> Date {
+  match self {
+    :alone(change) => change.day
+    :shutdown(shutdown) => shutdown.day
+  }
+}
+
+fn Entry.changes(self) -> List<Change> {
+  match self {
+    :alone(change) => [change]
+    :shutdown(shutdown) => shutdown.changes
+  }
+}
+
+pub data Month { month: YearMonth, entries: List<Entry> }
+
+pub fn Month.changes(self) -> List<Change> { @entries.flat_map(it => it.changes()) }
+
+pub fn Month.price(self) -> F64 {
+  shutdowns = @entries.sum(it => if it is :shutdown(shutdown) {
+    F64(shutdown.handler.shutdown_cost)
+  } else {
+    0.0
+  })
+
+  @changes().sum(it => it.price) + shutdowns
+}
 
 pub fn months_ahead(forecasts: [Forecast], today: Date) -> List<Month> {
   last = calendar_end(today)
-  changes = forecasts.flat_map(it => changes_of(it, today, last)).sorted_by(it => it.day)
+  var entries = shutdowns_of(forecasts, today).map(it => Entry.shutdown(it))
+  for forecast in forecasts {
+    if forecast.handler is not none { continue }
+    entries.append(changes_of(forecast, today, last).map(it => Entry.alone(it)))
+  }
+
+  entries.sort_by(it => it.day())
   today.year_month()
     .through(last.year_month())
-    .map(month => Month { month, changes: changes.filter(it => it.day.year_month() == month) })
+    .map(month => Month { month, entries: entries.filter(it => it.day().year_month() == month) })
 }
 
 // An overdue change is counted as today's.

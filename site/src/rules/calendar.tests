@@ -7,15 +7,16 @@ import ./fixtures { add_readings, day }
 import ./forecast { forecasts_of }
 import ./history { Filter }
 import ./logbook { Logbook }
-import ./plant { FilterType, Housing }
+import ./plant { FilterType, Handler, Housing }
 import ./readings { Reading }
 
-data Draw { housing: Housing, filter_type: FilterType, taken: List<(u8, Reading)>, change: u8 }
+data Draw { housing: Housing, handler: Handler?, filter_type: FilterType, taken: List<(u8, Reading)>, change: u8 }
 
 fn Draw.logbook(self) -> Logbook {
   var logbook = Logbook()
   type_id = logbook.add_type(@filter_type)
-  id = logbook.add_bank(@housing, Filter { fitted: day(-1), type_id })
+  handler_id = @handler.map(it => logbook.add_handler(it))
+  id = logbook.add_bank(Housing { ..@housing, handler_id }, Filter { fitted: day(-1), type_id })
   logbook.edit_history(id, history => history.fit(Filter { fitted: day(@change), type_id }))
   add_readings(edit logbook, @taken.map(it => Reading { ..it.1, day: day(it.0) }), bank_id: id)
   logbook
@@ -24,7 +25,7 @@ fn Draw.logbook(self) -> Logbook {
 // Only a bank's first change has a claim.
 test "no later change keeps a filter past its maximum age or its curve's limit" (draw: Draw) {
   forecasts = forecasts_of(draw.logbook(), day(256))
-  changes = months_ahead(forecasts, day(256)).flat_map(it => it.changes)
+  changes = months_ahead(forecasts, day(256)).flat_map(it => it.changes())
   limits = draw.filter_type.limits
   for at in 1..changes.size {
     life = time.days_between(changes[at - 1].day, changes[at].day)
