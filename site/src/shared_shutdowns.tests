@@ -1,7 +1,8 @@
 // What the screens say of the banks "Pre" and "Final", which share a handler. Today is day 420.
 import test_tabs { BrowserTab, css }
 import ./helpers { open_with }
-import ./rules/fixtures { Service, ahu_id, final, final_id, handler_logbook }
+import ./rules/fixtures { Service, ahu_id, day, final, final_id, handler_logbook, supply }
+import ./rules/history { Filter }
 import ./rules/logbook { Logbook }
 import ./rules/plant { Money }
 
@@ -149,4 +150,46 @@ test "a shutdown can be one bank's suggested change, and a later change of anoth
     "AHU shutdown Aug 23 – Aug 29 Pre Final 6 × Bag",
     "AHU shutdown About Jan 7 Pre Final",
   ]
+}
+
+test "a bank's screen gives its own week, what sharing saves and the other banks" {
+  tab = open_with(handler_logbook(), "/banks/4")
+  expect tab.texts(css(".week-number, .verdict h2")) == ["Week 15", "Change Apr 12 – Apr 18"]
+  expect tab.has_text(
+    css(".why"),
+    "Its own week is May 10 – May 16, but sharing a shutdown saves €143.",
+  )
+  expect tab.texts(css(".others")) == ["This shutdown of AHU also takes Pre."]
+  expect tab.texts(css(".stats dt + dd"))[3] == "€3,130"
+
+  // A life that's tried on one bank doesn't follow the link to another.
+  tab.type("Try another life", "3")
+  tab.click("Pre")
+  expect tab.has_text(css(".why"), "From then on, the extra fan electricity outweighs")
+  expect tab.texts(css(".others")) == ["This shutdown of AHU also takes Final."]
+  expect tab.has_text(css(".tried"), "which is the least")
+}
+
+test "the saving goes by the shutdown that the bank joins" {
+  expect open_with(overdue_logbook(), "/banks/4").has_text(css(".why"), "saves €86.")
+  tab = open_with(young_logbook(), "/banks/4")
+  expect tab.has_text(css(".why"), "Its own week is Aug 30 – Sep 5,")
+  tab.click("Pre")
+  expect tab.texts(css(".others")) == ["This shutdown of AHU takes no other bank."]
+}
+
+// Final's curve passes 250 Pa after 323 days, so its chart is 339 days wide. April 12 and April 18
+// are its days 182 and 188.
+test "the charts mark the shared week" {
+  tab = open_with(handler_logbook(), "/banks/4")
+  expect tab.attribute(css("rect.week"), "x") == "53.69%"
+  tab.click("Banks")
+  expect tab.attribute(css(".bank:last-child line.change"), "x1") == "58.2"
+}
+
+// Supply has no handler, and is due on May 4, between Final's shutdown and its own day.
+test "the overview is in the order of the suggested changes" {
+  var logbook = handler_logbook()
+  _ = logbook.add_bank(supply, Filter { fitted: day(120), type_id: 2 })
+  expect open_with(logbook, "/").texts(css(".bank h2")) == ["Pre", "Final", "Supply"]
 }

@@ -10,6 +10,7 @@ import ../forms/change_form { ChangeForm }
 import ../forms/reading_form { ReadingForm }
 import ../rules/forecast { Forecast }
 import ../rules/loading { Loading, settled_points, settled_weeks }
+import ../rules/shutdowns { Shutdown, saving_at }
 import ../tables/filter_table { FilterTable }
 import ../tables/reading_table { ReadingTable }
 import ../words { DropWarning, DueBadge }
@@ -30,7 +31,12 @@ view BankScreen(id: Int) at "/banks/{id}" in Frame {
         <section class="stack">
           <hgroup>
             <h2>"Yearly cost by life"</h2>
-            <p>"Short lives waste filters, and long ones electricity."</p>
+            <p>
+              "Short lives waste filters, and long ones electricity."
+              if forecast.handler is not none {
+                " Labor includes a whole shutdown for each change."
+              }
+            </p>
           </hgroup>
           <CostChart forecast={forecast} cycle={cycle}/>
         </section>
@@ -82,11 +88,35 @@ view Verdict(forecast: Forecast) {
     <div>
       <div class="row"><h2>{words.advice(forecast)}</h2><DueBadge forecast={forecast}/></div>
       <p class="why">"{cost_sentence(forecast)}{deadline_sentence(forecast)}"</p>
+      if forecast.shutdown is some(shutdown) { <OtherBanks id={forecast.id} shutdown={shutdown}/> }
     </div>
   </div>
 }
 
-fn cost_sentence(forecast: Forecast) -> Str {
+view OtherBanks(id: Int, shutdown: Shutdown) {
+  others = shutdown.changes.filter(it => it.bank_id != id)
+
+  <p class="others">
+    "This shutdown of {shutdown.handler.name} "
+    if others.is_empty() { "takes no other bank" } else { "also takes " }
+    for at, other in others key other.bank_id {
+      bank = building.logbook.banks.get(other.bank_id) else continue
+      if at > 0 {
+        if at + 1 == others.size { " and " } else { ", " }
+      }
+      <a href="/banks/{other.bank_id}">{bank.housing.name}</a>
+    }
+    "."
+  </p>
+}
+
+fn cost_sentence(forecast: Forecast) -> Text {
+  if forecast.is_brought_forward() {
+    saving =
+      saving_at(forecast, forecast.age_on(forecast.plan.day), forecast.age_on(forecast.own.day))
+    return "Its own week is {words.days_of(forecast.own)}, but sharing a shutdown saves {words.money(saving)}. "
+  }
+
   if forecast.plan.deadline <= building.today { return "" }
   if forecast.curve is none { return "With no curve yet, this goes by age alone. " }
   if not forecast.is_economic() { return "Changing it any sooner wouldn't save money. " }
