@@ -54,7 +54,7 @@ task check_the_date_on_return {
 }
 
 // Makes a change, and announces it with a button to undo it.
-pub fn change(announcement: Str, make_change: pure fn(edit Logbook) fails Refusal) {
+pub fn change<E>(announcement: Str, make_change: pure fn(edit Logbook) fails E) {
   announce(announcement, save(make_change))
 }
 
@@ -74,7 +74,7 @@ action announce(announcement: Text, step: Step) {
 
 pub type Step { before: Logbook, after: Logbook }
 
-pub fn save(make_change: pure fn(edit Logbook) fails Refusal) -> Step {
+pub fn save<E>(make_change: pure fn(edit Logbook) fails E) -> Step {
   before = @saved.change(newest => {
     unchanged = copy newest
     make_change(edit newest)

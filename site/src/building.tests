@@ -5,7 +5,7 @@ import clock { FakeClock }
 import test_tabs { css, wait }
 import time
 import ./helpers { cells, open_with, steady_logbook }
-import ./rules/fixtures { bag, day, supply }
+import ./rules/fixtures { bag, day, handler_logbook, supply }
 import ./rules/history { Filter }
 import ./rules/logbook { Logbook }
 
@@ -36,6 +36,13 @@ test "whatever is entered just after waking is offered that day, by mouse or by 
   wake_next_day()
   if each(false, true) { tab.click(control) } else { tab.press("space") }
   expect tab.value(css("[type=date]")) == "2027-03-02"
+}
+
+test "a shutdown that's logged just after waking is offered that day" {
+  tab = open_with(handler_logbook(), "/banks/4")
+  wake_next_day()
+  tab.click("Log a shutdown")
+  expect tab.value("Day") == "2027-03-02"
 }
 
 // These bags reach their maximum age on March 1.

@@ -1,9 +1,11 @@
 // Everything that the page saves about one building.
 import json { Json }
+import time { Date }
 import ./costs { Prices }
 import ./history { Filter, History }
 import ./plant { FilterType, Handler, Housing, Tariff }
-import ./refusal { Refusal }
+import ./readings { Day }
+import ./refusal { Refusal, Refusals }
 
 pub data Bank { housing: Housing, history: History }
 
@@ -214,4 +216,24 @@ pub fn Logbook.edit_history(edit self, id: Int, change: fn(edit History) fails R
   change(edit bank.history)
   if not bank.history.filters.all(filter => @types.has(filter.type_id)) { fail Refusal.gone }
   @banks[id] = bank
+}
+
+// One bank's part in a shutdown. `is_after_readings` is as for `History.fit`.
+pub data NewFilter { bank_id: Int, type_id: Int, is_after_readings: Bool = true }
+
+pub fn Logbook.log_shutdown(edit self, day: Day, filters: [NewFilter], today: Date) {
+  if filters.is_empty() { fail Refusal.none_ticked }
+  if day > today { fail Refusals { by_bank: filters.map(it => (it.bank_id, Refusal.in_future)) } }
+
+  // The changes are made to a copy, so that if one is refused the others leave no trace.
+  var changed = copy self, by_bank = List<(Int, Refusal)>()
+  for new in filters {
+    filter = Filter { fitted: day, type_id: new.type_id }
+    changed.edit_history(new.bank_id, history => history.fit(filter, is_after_readings: new.is_after_readings)) catch why {
+      by_bank.push((new.bank_id, why))
+    }
+  }
+
+  if not by_bank.is_empty() { fail Refusals { by_bank } }
+  self = changed
 }

@@ -7,5 +7,9 @@ pub table Refusal   | message: Str {
   last_filter       | "A bank has to keep at least one filter."
   name_taken        | "That name is already in use."
   type_in_use       | "A bank has had this type, so its history needs it."
+  none_ticked       | "Tick each bank that was changed."
   gone              | "That has since been changed or removed."
 }
+
+// Why a shutdown can't go in the log, for each bank whose change can't.
+pub data Refusals { by_bank: List<(Int, Refusal)> }

@@ -8,6 +8,7 @@ import ../charts/pressure_chart { ForecastChart }
 import ../forms/bank_form { EditBankForm }
 import ../forms/change_form { ChangeForm }
 import ../forms/reading_form { ReadingForm }
+import ../forms/shutdown_form { ShutdownForm }
 import ../rules/forecast { Forecast }
 import ../rules/loading { Loading, settled_points, settled_weeks }
 import ../rules/shutdowns { Shutdown, saving_at }
@@ -50,7 +51,7 @@ view BankScreen(id: Int) at "/banks/{id}" in Frame {
   }
 }
 
-type Form = housing | change | reading
+type Form = housing | change | shutdown | reading
 
 view Heading(forecast: Forecast) {
   var open_form: Form? = none
@@ -70,6 +71,9 @@ view Heading(forecast: Forecast) {
       <Icon name={icons.pencil}/>"Edit bank"
     </button>
     <button on.click={@open_form = :change}><Icon name={icons.refresh_cw}/>"Log a change"</button>
+    if forecast.handler is not none {
+      <button on.click={@open_form = :shutdown}><Icon name={icons.power}/>"Log a shutdown"</button>
+    }
     <button class="primary" on.click={@open_form = :reading}>
       <Icon name={icons.plus}/>"Add a reading"
     </button>
@@ -77,6 +81,7 @@ view Heading(forecast: Forecast) {
   match @open_form {
     some(:housing) => <EditBankForm id={id} saved={housing} on.close={@open_form = none}/>
     some(:change) => <ChangeForm bank_id={id} bank={bank} on.close={@open_form = none}/>
+    some(:shutdown) => <ShutdownForm key={id} forecast={forecast} on.close={@open_form = none}/>
     some(:reading) => <ReadingForm bank_id={id} bank={bank} on.close={@open_form = none}/>
     none => {}
   }
