@@ -4,7 +4,7 @@ import time { Date }
 import ./history { Filter, History }
 import ./logbook { Logbook }
 import ./plan { Limits, MaxPressure, MaxWeeks, at_age }
-import ./plant { FilterType, Grade, Housing, Money }
+import ./plant { FilterType, Grade, Handler, Housing, Money }
 import ./readings { Reading, Tenths }
 
 // `clean` is the drop across a new filter, and `doubling` is how many weeks that takes to double.
@@ -132,6 +132,15 @@ fn build(monday: Date) -> Logbook {
 
     id = logbook.add_bank(story.housing, filters[0])
     logbook.edit_history(id, history => story.play(edit history, filters, monday))
+  }
+
+  // These come last, so that the banks have the ids that a saved round knows them by.
+  for name in ["AHU-1", "AHU-2"] {
+    handler_id = logbook.add_handler(Handler { name, shutdown_cost: 150 })
+    for id, bank in copy logbook.banks {
+      if not bank.housing.name.starts_with(name) { continue }
+      logbook.edit_housing(id, Housing { ..bank.housing, handler_id })
+    }
   }
 
   logbook
