@@ -37,7 +37,10 @@ main.flow > .stats { margin-bottom: 2rem }
 
 dialog.roomy { width: min(44rem, 100% - 2rem); max-width: none }
 
+dialog h2 { overflow-wrap: anywhere }
+
 .form-field { display: grid; gap: 0.2rem }
+.form-field select { width: 100%; min-width: 0 }
 .form-field .field-error { margin: 0 }
 .pair { display: grid; grid-template-columns: repeat(auto-fit, minmax(10rem, 1fr)); align-items: start; gap: 1rem }
 .pair :is(input, select) { width: 100%; min-width: 0 }

@@ -1,9 +1,12 @@
 import test_tabs { css, open_tab }
 import ./helpers { open_with, steady_logbook }
-import ./rules/fixtures { bag, bag_id, change_on, day, logbook_with, reading, supply }
+import ./rules/fixtures {
+  ahu_id, bag, bag_id, change_on, day, final, final_id, handler_logbook, logbook_with, reading,
+  supply,
+}
 import ./rules/history { Filter, History }
 import ./rules/logbook { Logbook }
-import ./rules/plant { Housing }
+import ./rules/plant { Handler, Housing }
 import ./rules/readings { Tenths }
 
 with test_tabs
@@ -22,9 +25,36 @@ test "every screen fits a phone" {
   }
 }
 
+test "a handler's screens and forms fit a phone, even with long names" {
+  set_time_limit(120s)
+  var logbook = handler_logbook()
+  name = "Laborlüftungszentralgerät".repeat(2)
+  logbook.edit_handler(ahu_id, Handler { name, shutdown_cost: 10_000_000 })
+  logbook.edit_housing(final_id, Housing { ..final, name, handler_id: ahu_id })
+  tab = open_with(logbook, "/")
+  tab.resize(360, 740)
+  for address in ["/", "/calendar", "/setup", "/banks/3"] {
+    tab.visit(address)
+    expect not tab.overflows_horizontally(css("html"))
+  }
+
+  for form in ["Log a shutdown", "Edit bank"] {
+    tab.click(form)
+    expect not tab.overflows_horizontally(css("dialog"))
+    tab.click("Cancel")
+  }
+}
+
 test "clicking and typing at random breaks no screen" {
   set_time_limit(120s)
   open_with(steady_logbook(), addresses[each(0..addresses.size)]).run_random_steps(80)
+}
+
+test "clicking and typing at random in a shutdown's form breaks no screen" {
+  set_time_limit(120s)
+  tab = open_with(handler_logbook(), "/banks/4")
+  tab.click("Log a shutdown")
+  tab.run_random_steps(80)
 }
 
 test "every screen copes with wild readings, and with filters from decades ago or ahead" {
@@ -34,6 +64,13 @@ test "every screen copes with wild readings, and with filters from decades ago o
     Filter { fitted: day(-13_000), type_id: bag_id },
   )
   if each(false, true) { change_on(edit logbook, 60_000) }
+  if each(false, true) {
+    handler_id = logbook.add_handler(Handler { name: "AHU", shutdown_cost: 10_000_000 })
+    for id, bank in copy logbook.banks {
+      logbook.edit_housing(id, Housing { ..bank.housing, handler_id })
+    }
+  }
+
   tab = open_with(logbook, "/")
   for address in addresses {
     tab.visit(address)
@@ -52,8 +89,7 @@ fn read_weekly_for_five_years(edit history: History) {
   }
 }
 
-test "a building of 60 banks and 15,600 readings can be compared and added to" {
-  set_time_limit(120s)
+fn large_logbook() -> Logbook {
   var logbook = Logbook()
   first = Filter { fitted: day(-1400), type_id: logbook.add_type(bag) }
   for number in 1..=60 {
@@ -61,7 +97,12 @@ test "a building of 60 banks and 15,600 readings can be compared and added to" {
     logbook.edit_history(id, history => read_weekly_for_five_years(edit history))
   }
 
-  tab = open_with(logbook, "/compare")
+  logbook
+}
+
+test "a building of 60 banks and 15,600 readings can be compared and added to" {
+  set_time_limit(120s)
+  tab = open_with(large_logbook(), "/compare")
   expect tab.count(css(".offer")) == 60
   for target in [
     "Round",
@@ -74,4 +115,22 @@ test "a building of 60 banks and 15,600 readings can be compared and added to" {
   }
 
   expect tab.is_visible("2 readings saved")
+}
+
+// The banks are all alike, so every shutdown takes them all.
+test "60 banks of one handler can be planned, and changed in one shutdown" {
+  set_time_limit(120s)
+  var logbook = large_logbook()
+  handler_id = logbook.add_handler(Handler { name: "AHU", shutdown_cost: 150 })
+  for id, bank in copy logbook.banks {
+    logbook.edit_housing(id, Housing { ..bank.housing, handler_id })
+  }
+
+  tab = open_with(logbook, "/calendar")
+  shutdowns = tab.count(css(".shutdown"))
+  expect shutdowns > 0 and tab.count(css(".month a")) == 60 * shutdowns
+  tab.visit("/banks/2")
+  for button in ["Log a shutdown", "Save", "Banks"] { tab.click(button) }
+
+  expect tab.is_visible("Shutdown saved") and tab.count(css(".bank .badge", text: "This week")) == 0
 }

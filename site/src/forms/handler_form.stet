@@ -45,7 +45,7 @@ pub view HandlerForm(id: Int? = none, on.close) {
       </Field>
       <FormEnd refusal={@refusal} on.cancel={on.close()}>
         if id is some(known) {
-          <DeleteButton on.click={delete(known) catch why { @refusal = why }}/>
+          <DeleteButton on.click={delete(known)}/>
         }
       </FormEnd>
     </form>
