@@ -10,7 +10,13 @@ import ./logbook { Logbook }
 import ./plant { FilterType, Handler, Housing }
 import ./readings { Reading }
 
-data Draw { housing: Housing, handler: Handler?, filter_type: FilterType, taken: List<(u8, Reading)>, change: u8 }
+data Draw {
+  housing: Housing,
+  handler: Handler?,
+  filter_type: FilterType,
+  taken: List<(u8, Reading)>,
+  change: u8,
+}
 
 fn Draw.logbook(self) -> Logbook {
   var logbook = Logbook()

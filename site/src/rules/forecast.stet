@@ -8,7 +8,7 @@ import ./logbook { Bank, Logbook }
 import ./plan { Change, Deadline, Limits, Plan }
 import ./plant { FilterType, Handler, Housing }
 import ./readings { Point }
-import ./shutdowns { Shutdown, shutdowns_of }
+import ./shutdowns { Shutdown, is_worth_joining, shutdowns_of }
 
 // Where a forecast's curve comes from.
 pub type Basis = settled | early | borrowed | no_curve
@@ -29,9 +29,9 @@ pub data Forecast {
   costs: List<YearlyCost>,  // This has one for each age, and is empty if there's no curve.
   cycle: Cycle?,
   handler: Handler?,
-  own: Plan,  // This is for changing the bank alone.
+  own: Plan,            // This is for changing the bank alone.
   shutdown: Shutdown?,  // This is the first that takes the bank.
-  plan: Plan,  // This is the suggested change.
+  plan: Plan,           // This is the suggested change.
 }
 
 // Plans the bank as if it shared no shutdown.
@@ -42,7 +42,7 @@ pub fn forecast_of(logbook: Logbook, id: Int, bank: Bank, today: Date) -> Foreca
 
   claim result.id == id and identical(result.bank, bank)
   claim result.handler == logbook.handler_of(bank.housing)
-  claim result.plan == result.own and result.shutdown is none
+  claim is_unshared(result, today)
 
   // No day of the suggested week is past the maximum age, or past the projected pressure limit.
   claim time.days_between(result.plan.day, result.plan.last_day) >= 0
@@ -125,22 +125,69 @@ pub fn forecasts_of(logbook: Logbook, today: Date) -> List<Forecast> {
 
   claim every forecast in result { is_forecast_in(logbook, forecast, today) }
   claim every at in 1..result.size { result[at - 1].plan.day <= result[at].plan.day }
+  claim every forecast in result { is_shared_soundly(forecast, today) }
+
+  alone = forecasts_alone(logbook, today)
+  planned = shutdowns_of(alone, today)
+  proof all_suit(planned, alone, logbook, today)
+  alone.map(it => it.shared(planned, today)).sorted_by(it => it.plan.day)
+}
+
+fn forecasts_alone(logbook: Logbook, today: Date) -> List<Forecast> {
+  claim result.size == logbook.banks.size
+  claim every id, _ in logbook.banks {
+    any forecast in result { forecast.id == id }
+  }
+
+  claim every it in result {
+    is_forecast_in(logbook, it, today) and is_unshared(it, today)
+  }
 
   var forecasts = List<Forecast>()
   for id, bank in logbook.banks { forecasts.push(forecast_of(logbook, id, bank, today)) }
 
-  planned = shutdowns_of(forecasts, today)
-  for edit forecast in forecasts { forecast.share(planned, today) }
-
-  forecasts.sorted_by(it => it.plan.day)
+  forecasts
 }
 
 // Moves the suggested change to the first shutdown that takes the bank, unless it's overdue.
-fn Forecast.share(edit self, planned: [Shutdown], today: Date) {
-  shutdown = planned.first_where(it => it.is_suggested_for(@id)) else return
-  @shutdown = shutdown
-  if today > @own.deadline { return }
-  @plan = Plan { ..@own, day: shutdown.day, first_day: shutdown.first_day, last_day: shutdown.last_day }
+fn Forecast.shared(self, planned: [Shutdown], today: Date) -> Forecast {
+  proved require is_unshared(self, today) and is_suited(self, planned, today)
+
+  claim is_shared_soundly(result, today)
+  claim identical(result, Forecast { ..self, shutdown: result.shutdown, plan: result.plan })
+
+  shutdown = planned.first_where(it => it.is_suggested_for(@id)) else return self
+  week = Plan {
+    ..@own,
+    day: shutdown.day,
+    first_day: shutdown.first_day,
+    last_day: shutdown.last_day,
+  }
+
+  Forecast { ..self, shutdown, plan: if today > @own.deadline { @own } else { week } }
+}
+
+spec fn is_suited(forecast: Forecast, planned: [Shutdown], today: Date) -> Bool {
+  opaque
+
+  every it in planned {
+    not it.is_suggested_for(forecast.id) or it.suits(forecast, today)
+  }
+}
+
+// A shutdown knows its banks by their ids, and no two forecasts have the same one.
+proof fn all_suit(planned: [Shutdown], alone: [Forecast], logbook: Logbook, today: Date) {
+  require every it in alone {
+    is_forecast_in(logbook, it, today) and is_unshared(it, today)
+  }
+
+  require every it in planned { it.suits_its_banks(alone, today) }
+
+  claim every it in alone { is_suited(it, planned, today) }
+
+  prove every a in alone {
+    every b in alone { a.id != b.id or identical(a, b) }
+  }
 }
 
 spec fn is_forecast_in(logbook: Logbook, forecast: Forecast, today: Date) -> Bool {
@@ -149,6 +196,38 @@ spec fn is_forecast_in(logbook: Logbook, forecast: Forecast, today: Date) -> Boo
   alone = Forecast { ..forecast, shutdown: none, plan: forecast.own }
   logbook.banks.get(forecast.id) is some(bank)
     and identical(alone, forecast_of(logbook, forecast.id, bank, today))
+}
+
+spec fn is_unshared(forecast: Forecast, today: Date) -> Bool {
+  own = forecast.own
+  forecast.plan == own
+    and forecast.shutdown is none
+    and (today <= own.day or own.deadline < today)
+    and own.day <= own.last_day <= own.deadline
+    and (own.last_day == own.deadline or time.days_between(own.day.monday(), own.last_day) == 6)
+}
+
+spec fn is_shared_soundly(forecast: Forecast, today: Date) -> Bool {
+  opaque
+
+  (suggested, own) = (forecast.plan, forecast.own)
+
+  // Sharing never puts a change off, so its week is within every limit that the bank's own is.
+  suggested.day <= own.day
+    and suggested.day <= suggested.last_day <= own.last_day
+    and suggested.deadline == own.deadline
+    // A bank is only brought forward if it wastes less than the shutdown costs.
+    and (suggested.day == own.day or is_worth_joining(forecast, suggested.day))
+    and has_its_week(forecast, today)
+}
+
+// A bank has its shutdown's week, unless it has no shutdown or is overdue.
+spec fn has_its_week(forecast: Forecast, today: Date) -> Bool {
+  shutdown = forecast.shutdown else return forecast.plan == forecast.own
+  if today > forecast.own.deadline { return forecast.plan == forecast.own }
+  forecast.plan.day == shutdown.day
+    and forecast.plan.first_day == shutdown.first_day
+    and forecast.plan.last_day == shutdown.last_day
 }
 
 // Whether this is the trend that the filter in service should have, for the reason that's given.

@@ -49,7 +49,9 @@ pub fn Logbook.type_of(self, filter: Filter) -> FilterType {
   @types.get(filter.type_id) else panic("every filter's type is on record")
 }
 
-pub fn Logbook.handler_of(self, housing: Housing) -> Handler? { @handlers.get(try housing.handler_id) }
+pub fn Logbook.handler_of(self, housing: Housing) -> Handler? {
+  @handlers.get(try housing.handler_id)
+}
 
 pub fn Logbook.prices_at(self, housing: Housing, filter_type: FilterType) -> Prices {
   housing.prices(filter_type, @tariff, @handler_of(housing))
@@ -222,18 +224,62 @@ pub fn Logbook.edit_history(edit self, id: Int, change: fn(edit History) fails R
 pub data NewFilter { bank_id: Int, type_id: Int, is_after_readings: Bool = true }
 
 pub fn Logbook.log_shutdown(edit self, day: Day, filters: [NewFilter], today: Date) {
+  // Either every one of the banks gets its new filter, or the log is as it was.
+  claim if fails { identical(self, old self) }
+  claim if succeeds {
+    every new in filters { @has_fitted(new, day) }
+  }
+
+  claim identical(self, Logbook { ..old self, banks: @banks })
+  claim every id, bank in old @banks {
+    filters.any(it => it.bank_id == id) or @banks.get(id) == bank
+  }
+
+  claim if succeeds { not filters.is_empty() and day <= today }
+
+  // It's only refused if some bank's change would be.
+  claim if not filters.is_empty() and day <= today and (old self).can_fit_all(filters, day) {
+    succeeds
+  }
+
   if filters.is_empty() { fail Refusal.none_ticked }
-  if day > today { fail Refusals { by_bank: filters.map(it => (it.bank_id, Refusal.in_future)) } }
+  if day > today {
+    fail Refusals { by_bank: filters.map(it => (it.bank_id, Refusal.in_future)) }
+  }
 
   // The changes are made to a copy, so that if one is refused the others leave no trace.
   var changed = copy self, by_bank = List<(Int, Refusal)>()
-  for new in filters {
+  for at, new in filters {
+    invariant not by_bank.is_empty()
+      or every done in filters[..at] { changed.has_fitted(done, day) }
+    invariant by_bank.is_empty() or not @can_fit_all(filters, day)
+    invariant every id, bank in @banks {
+      filters[..at].any(it => it.bank_id == id) or changed.banks.get(id) == bank
+    }
+
     filter = Filter { fitted: day, type_id: new.type_id }
-    changed.edit_history(new.bank_id, history => history.fit(filter, is_after_readings: new.is_after_readings)) catch why {
+    changed.edit_history(
+      new.bank_id,
+      history => history.fit(filter, is_after_readings: new.is_after_readings),
+    ) catch why {
       by_bank.push((new.bank_id, why))
     }
   }
 
   if not by_bank.is_empty() { fail Refusals { by_bank } }
   self = changed
+}
+
+spec fn Logbook.can_fit_all(self, filters: [NewFilter], day: Day) -> Bool {
+  every at, new in filters {
+    @types.has(new.type_id)
+      and (every earlier in 0..at { filters[earlier].bank_id != new.bank_id })
+      and @banks.get(new.bank_id) is some(bank)
+      and every it in bank.history.filters { it.fitted != day }
+  }
+}
+
+spec fn Logbook.has_fitted(self, new: NewFilter, day: Day) -> Bool {
+  @banks.get(new.bank_id) is some(bank)
+    and bank.history.filters.has(Filter { fitted: day, type_id: new.type_id })
 }
