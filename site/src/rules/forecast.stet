@@ -198,6 +198,7 @@ spec fn is_forecast_in(logbook: Logbook, forecast: Forecast, today: Date) -> Boo
     and identical(alone, forecast_of(logbook, forecast.id, bank, today))
 }
 
+// Whether the suggested change is still the bank's own week, which isn't past unless it's overdue.
 spec fn is_unshared(forecast: Forecast, today: Date) -> Bool {
   own = forecast.own
   forecast.plan == own

@@ -119,7 +119,8 @@ fn Stint.is_taken_on(self, day: Date) -> Bool {
   2 * age >= own_age and saving_at(@forecast, age, own_age) > hair
 }
 
-// What a bank has after that day's shutdown. No more is planned for one that has no life.
+// What a bank has after that day's shutdown. If its filters wouldn't last a week, no more are
+// planned.
 fn Stint.after(self, day: Date) -> Stint? {
   if not @is_taken_on(day) { return self }
   Stint {
@@ -174,6 +175,7 @@ fn shutdown_on(day: Date, handler: Handler, stints: [Stint]) -> Shutdown {
   Shutdown { handler, day, first_day, last_day, changes }
 }
 
+// Whether each first change is of one of these filters, and its day and week allow for that filter.
 spec fn Shutdown.is_of(self, stints: [Stint]) -> Bool {
   @day <= @last_day
     and time.days_between(@day.monday(), @last_day) <= 6

@@ -1,5 +1,7 @@
 // Drawn buildings with two handlers, against a plain model that goes through the year day by day.
-import ./fixtures { Service, add_readings, bag, day, final_id, handler_logbook, pre, reading }
+import ./fixtures {
+  Service, add_readings, bag, day, final_id, handler_logbook, pre, pre_id, reading,
+}
 import ./forecast { forecast_of, forecasts_of }
 import ./history { Filter }
 import ./logbook { Logbook }
@@ -60,7 +62,7 @@ fn joins(bank: Modeled, now: Int, own: Int, cost: Int) -> Bool {
   (costs[age].total() - costs[own_age].total()) * F64(age) / 365.0 < F64(cost) - 1e-9
 }
 
-// These years' calendars end on February 29, 2028.
+// The calendar of any day in March 2027 ends on February 29, 2028.
 const last_number = 785
 
 fn model_of(logbook: Logbook, handler_id: Int, today: Int) -> List<Modeled> {
@@ -147,4 +149,37 @@ test "a bank that would waste just what the shutdown costs doesn't join, however
       expect forecasts_of(logbook, day(420))[1].is_brought_forward() == does_join
     }
   }
+}
+
+// With two level readings before it, a third of the pressure is a sudden drop. At 50 times the
+// flow, the gauge shows the limit and it's still one.
+test "a stopped fan or a sudden drop moves no shutdown, and a drop at the limit puts its bank no later" (
+  draws: Draws,
+  costs: (Cost, Cost),
+) {
+  var logbook = logbook_of(draws, costs, 420)
+  id = logbook.banks.keys()[0]
+  level = Tenths.units(600 + 10 * Int(draws[0].rise else 0))
+  add_readings(edit logbook, List.filled(2, reading(420, level, flow: 20_000)), bank_id: id)
+  before = forecasts_of(logbook, day(420)).sorted_by(it => it.id)
+  taken = each(
+    reading(420, 300, flow: 0),
+    reading(420, 20, flow: 20_000),
+    reading(420, 250, flow: 1_000_000),
+  )
+  add_readings(edit logbook, [taken], bank_id: id)
+  after = forecasts_of(logbook, day(420)).sorted_by(it => it.id)
+  expect after[0].plan.day <= before[0].plan.day
+    and after[0].plan.last_day <= before[0].plan.last_day
+  if taken.flow < 1_000_000 { expect after.map(it => it.plan) == before.map(it => it.plan) }
+}
+
+// Final's filter was fitted 90 days ago, so it's old enough for April 18 but not for today.
+test "a sudden drop at the limit moves the shutdown, and a bank that then misses it is never late" {
+  var logbook = handler_logbook(at_final: Service { fitted: 330, read: [(330, 90), (420, 119)] })
+  expect forecasts_of(logbook, day(420))[1].plan.day == day(468)
+  add_readings(edit logbook, [reading(420, 150, flow: 200_000)], bank_id: pre_id)
+  found = forecasts_of(logbook, day(420))
+  expect found[0].loading.warning() == :sudden_drop and found[0].plan.last_day == day(420)
+  expect day(468) < found[1].plan.day and found[1].plan == found[1].own
 }
