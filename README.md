@@ -11,6 +11,14 @@ It's written in Stet, whose pages are experimental. It has only been tried in Ch
     stet prove
     stet release        # writes site/dist, for a host that answers every path with index.html
 
+## A question for the owner
+
+**Is "a sudden drop never puts a change off" only about the bank that was read?** The page takes it
+so. A drop that's at the limit makes its bank due, as any reading at the limit does, and so moves its
+handler's shutdown to today. Another bank that would have joined the shutdown may be too young for
+today's, and is then changed later, though never after its own day. Keeping its earlier date would
+stop the handler a second time, and waste part of a filter with nothing shared.
+
 ## Using it
 
 The first visit shows a made-up laboratory. Press **Start your own log**, set your price of
@@ -35,21 +43,40 @@ be over its limit from the start is due on the day it was fitted. A young filter
 curve is proved to be changed before its own curve passes the limit. If the latest reading has
 raised the forecast, that part is only tested.
 
-**The suggestion is the week of the cheapest day.** It's proved that the deadline is as late as the
+**Sharing a shutdown never puts a change after the bank's own day, nor a day of its week past a
+limit.** It's proved that the suggested day and the end of its week are no later than the bank's
+own, so the limits above hold for shared weeks too. A bank that has a shutdown is proved to have
+that shutdown's week, unless it's overdue, and any other to have its own (forecast.stet).
+
+**A bank is only brought forward if it wastes less than the shutdown costs.** That's proved, by the
+forecast's own costs, and so is that its filter is then at least halfway to its own day
+(shutdowns.stet). That a bank does join when it should, that only one handler's banks share, the
+first day of their week and the later shutdowns are only tested, against a plain model.
+
+**A shutdown is logged for all the ticked banks, or for none.** It's proved that each bank that's
+given gets its new filter, or else the log is just as it was, and that no other bank is touched.
+It's proved to be accepted whenever each of its changes would be (logbook.stet). That the form
+passes on just the ticked banks, which filter keeps that day's readings, naming the refused banks
+and Undo are only tested.
+
+**A bank's own week is that of its cheapest day.** It's proved that the deadline is as late as the
 limits allow, and that the day is the cheapest from today until then, by the forecast's own curve
 and that bank's prices. Of days that cost the same it's the last, and with no curve, or once the
 deadline has passed, it's the deadline (forecast.stet, plan.stet). Each bank is proved to get its
-own forecast, and no best life is past the maximum age or its curve's limit. A best life goes by the
-curve alone, even if a reading at the limit has made this filter due sooner. Fitting the curve, and working out prices and costs,
-are only tested. So is that the costs are finite numbers, without which "cheapest" would say little.
+own forecast, of which sharing changes only the suggested day and week. No best life is past the
+maximum age or its curve's limit. A best life goes by the curve alone, even if a reading at the
+limit has made this filter due sooner. Fitting the curve, and working out prices and costs, the
+shutdown's included, are only tested. So is that the costs are finite numbers, without which
+"cheapest" would say little.
 
 **Readings taken with the fan stopped are kept out of the curve.** It's proved that such a reading
 never counts, and that a filter's curve is fitted to just those of its own readings that do
 (loading.stet). The curve that decides the change is proved to be that one, or the last settled one
 of its type in its bank, and only the latest counted reading can raise it (forecast.stet). With such
-a reading or without it, the forecast's curve, costs and week are proved to be the same
+a reading or without it, the forecast's curve, costs and own week are proved to be the same
 (proofs/left_out.stet). It's proved too that a round's line that's marked as stopped gives an
-airflow of 0 (round.stet). That such readings change no comparison is tested on generated logs.
+airflow of 0 (round.stet). That such readings change no comparison and no shared week is tested on
+generated logs.
 
 **Every reading belongs to exactly one installed filter.** That's proved for any history that the
 page can make. So is that a filter has just the readings from its time in service, by day, and
@@ -65,20 +92,22 @@ it's answered and accepting it afterward are only tested.
 **An edit changes only what was chosen.** It's proved that deleting a row of a filter's readings, or
 correcting it in place, is accepted and leaves every other row as it was, however many are alike
 (proofs/rows.stet). If a correction moves a reading to another day or filter, it's proved to replace
-just that one in the log. Logging, moving or deleting a change is proved to keep every reading,
-in its order, and only to mark those of the change's day as before or after it (history.stet). An
-edit of one bank or type touches no other, nor the price of electricity, and going back to an earlier
-log frees no id (logbook.stet). That the table's button passes on its own
-row, and that the logbook keeps the edited history, are only tested.
+just that one in the log. Logging, moving or deleting a change is proved to keep every reading, in
+its order, and only to mark those of the change's day as before or after it (history.stet). An edit
+of one bank, type or handler touches no other, nor the price of electricity, except that a deleted
+handler's banks are left with none. Going back to an earlier log frees no id (logbook.stet). That
+the table's button passes on its own row, and that the logbook keeps the edited history, are only
+tested.
 
 **A sudden drop never alters a curve, and never puts a change off.** It's proved that with a sudden
 drop or without it, in any of a bank's filters, the forecast has the same curve and costs. With it,
-the suggested day, week and deadline are no later, and are the same unless it's at the limit
+the bank's own day, week and deadline are no later, and are the same unless it's at the limit
 (proofs/left_out.stet). That proof takes out one reading, and taking out several is tested on
-generated logs, as is that a drop changes no comparison. It's proved too that no point of a curve is
-under three quarters of both of the two before it, and that the warning is called for just when a
-drop has no counted reading after it (loading.stet). That exactly three quarters counts, and that
-exactly the limit is at the limit, however the conversion rounds, are only tested.
+generated logs, as is that a drop changes no comparison, puts its bank's shared week no later, and
+moves no shutdown unless it's at the limit (see the question above). It's proved too that no point
+of a curve is under three quarters of both of the two before it, and that the warning is called for
+just when a drop has no counted reading after it (loading.stet). That exactly three quarters counts,
+and that exactly the limit is at the limit, however the conversion rounds, are only tested.
 
 **A filter whose pressure has fallen gets a warning.** It's proved that the warning is called for
 just when the latest counted reading is under three quarters of the first, and there's no warning of
@@ -95,7 +124,8 @@ tested by example.
 The conversion's formula, the calendar's months and later changes, the exports, saving, the round's
 sheet, the rest of Undo and all that the screens show are only tested. A proof says nothing of a
 call that panics, and it isn't proved that none does. Opening without a network was tried by hand.
-That typing on a round refits no curve is tested by test/no_refits.sh, which counts the fits.
+That typing on a round refits no curve and plans no shutdown is tested by test/no_refits.sh, which
+counts both.
 
 ## Air handlers and shutdowns
 
@@ -163,7 +193,14 @@ falls aren't noticed, and nor is a slow fall from a peak that stays above three 
   one. It never falls. If the latest reading is over 15% above it, the forecast is raised to that.
 - **A young filter** has under four readings, or under four weeks of them. It borrows the last curve
   of its type in its bank, unless its own reaches the limit sooner. With no curve, only age counts.
-- **The yearly cost** is the fan's electricity across the filter, plus cells and labor, at today's prices.
+- **The yearly cost** is the fan's electricity across the filter, plus cells, labor and any
+  shutdowns, at today's prices.
+- **A shared week** is only cut short by filters that are in service now, and not by later ones that
+  the calendar budgets for. It doesn't begin before any of them was fitted. The calendar file still
+  has an event for each bank.
+- **The form for a shutdown** lists and ticks its banks as it opens, and another tab's work doesn't
+  change them. It ticks every bank that the shutdown takes, even if that's a later change of theirs.
+  If it's refused, each bank at fault is named.
 - **On the day of a change,** you say whether a reading is of the old filter or the new one, and a
   round can't be saved until you have. A bank's first filter isn't a change, and a blank line needs
   no answer. A round's stopped fan, ticked or typed as an airflow of 0, goes to the new filter
