@@ -11,13 +11,15 @@ It's written in Stet, whose pages are experimental. It has only been tried in Ch
     stet prove
     stet release        # writes site/dist, for a host that answers every path with index.html
 
-## A question for the owner
+## Questions for the owner
 
-**Is "a sudden drop never puts a change off" only about the bank that was read?** The page takes it
-so. A drop that's at the limit makes its bank due, as any reading at the limit does, and so moves its
-handler's shutdown to today. Another bank that would have joined the shutdown may be too young for
-today's, and is then changed later, though never after its own day. Keeping its earlier date would
-stop the handler a second time, and waste part of a filter with nothing shared.
+**What should happen when no open day is left before a filter's limit?** No suggestion may come
+after the limit, so the change stays in its closed week, and the bank's screen says so. An overdue
+bank stays overdue.
+
+**May other banks join a shutdown that has to be in a closed week?** They do, by the usual rule,
+since shutdowns are to be worked out as before and the handler is stopped then anyway. That only
+happens when one of its banks is overdue or has no open day left.
 
 ## Using it
 
@@ -29,7 +31,8 @@ electricity under Setup, and add a *bank*: a set of cells that share a gauge and
 - **Round** takes all of a round's readings, and checks each against its curve as you type.
 - **Calendar** has twelve months of changes and their cost, to print or download.
 - **Compare** ranks each bank's filter types by yearly cost.
-- **Setup** has the prices, the limits, the air handlers, backups and a CSV of the readings.
+- **Setup** has the prices, the limits, the air handlers, the closed weeks, backups and a CSV of the
+  readings.
 
 ## The rules, and what's proved
 
@@ -104,7 +107,7 @@ drop or without it, in any of a bank's filters, the forecast has the same curve 
 the bank's own day, week and deadline are no later, and are the same unless it's at the limit
 (proofs/left_out.stet). That proof takes out one reading, and taking out several is tested on
 generated logs, as is that a drop changes no comparison, puts its bank's shared week no later, and
-moves no shutdown unless it's at the limit (see the question above). It's proved too that no point
+moves no shutdown unless it's at the limit (see the decisions below). It's proved too that no point
 of a curve is under three quarters of both of the two before it, and that the warning is called for
 just when a drop has no counted reading after it (loading.stet). That exactly three quarters counts,
 and that exactly the limit is at the limit, however the conversion rounds, are only tested.
@@ -133,6 +136,7 @@ Add an *air handler* under Setup, with the cost of one shutdown, and choose it i
 forms. A bank with no handler is planned alone, and so are those of a handler that's deleted.
 
 - A bank's *own day* is its cheapest within its limits, with the shutdown's cost added to its labor.
+  A closed week may then move it.
 - A handler's next shutdown is on the earliest own day of its banks, or today if that has passed. It
   takes every bank that's due by then.
 - Another bank joins if its filter will be at least halfway from its fitting to its own day, and the
@@ -150,6 +154,25 @@ forms. A bank with no handler is planned alone, and so are those of a handler th
 overview's yearly figures and Compare charge a whole shutdown to each change, as if the bank were
 always changed alone. So they're too high for banks that share. Only the calendar's costs count a
 shared shutdown once.
+
+## Closed weeks
+
+Pick a date from 1990 to 2199 under Setup to close its week, Monday to Sunday, for the whole
+building. Closing it twice is refused. Closing and reopening have Undo, and backups keep the weeks.
+
+- A bank's own day that falls in a closed week moves to the nearest open day, and of two that are
+  equally near, to the later. Its week is then that day's week.
+- It never moves into the past, or past the pressure limit or the maximum age. Nor does it move to
+  the day of the filter's fitting, since a bank can't have two changes on one day. If that leaves no
+  open day, it stays where it is.
+- Shutdowns and their savings are worked out from the moved days.
+- The calendar's later changes move likewise, each within its own filter's limits, and the next life
+  counts from the moved day. The timeline shades the closed weeks.
+- A bank that was moved gives "Closed week" as its reason, unless it's then brought forward to share
+  a shutdown. Either way, its screen names the week that it would have had.
+
+Closing a week alters no curve, best life, yearly cost or comparison, and readings and changes can
+still be logged in it.
 
 ## Sudden drops
 
@@ -189,6 +212,9 @@ falls aren't noticed, and nor is a slow fall from a peak that stays above three 
 - **A blocked filter** may let under a fifth of the common flow through. For the limit alone, such
   a reading is converted as if taken at a fifth. It's still "Fan too slow", and stays out of every
   curve, cost and comparison.
+- **"A sudden drop never puts a change off"** is only about the bank that was read, as the owner has
+  confirmed. A drop at the limit moves its handler's shutdown to today. Another bank may be too young
+  for that one, and is then changed later, though never after its own day.
 - **The curve** is exponential, unless six or more readings clearly show a straighter or a sharper
   one. It never falls. If the latest reading is over 15% above it, the forecast is raised to that.
 - **A young filter** has under four readings, or under four weeks of them. It borrows the last curve
