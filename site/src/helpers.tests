@@ -60,3 +60,11 @@ pub fn six_cell_logbook(fitted: Int, readings: [Reading]) -> Logbook {
   add_readings(edit logbook, readings)
   logbook
 }
+
+// These two are for a tab that's at Setup.
+pub fn close_week(tab: BrowserTab, date: Str) {
+  tab.type("Any day of the week", date)
+  tab.click("Close the week")
+}
+
+pub fn closed_weeks_in(tab: BrowserTab) -> List<Text> { cells(tab, 1, table: "Closed weeks") }

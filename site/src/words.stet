@@ -3,7 +3,7 @@ import locale
 import time { Date }
 import ./building
 import ./rules/forecast { Forecast }
-import ./rules/plan { Change, Limits, Plan }
+import ./rules/plan { Change, Limits, Plan, at_age }
 import ./rules/shutdowns { Shutdown }
 
 pub fn money(amount: F64) -> Text {
@@ -35,6 +35,8 @@ fn span(first_day: Date, last_day: Date) -> Text {
 }
 
 pub fn days_of(plan: Plan) -> Text { span(plan.first_day, plan.last_day) }
+
+pub fn week_from(monday: Date) -> Text { span(monday, at_age(monday, 6)) }
 
 fn about(day: Date) -> Text { "About {locale.date(day, :month_and_day)}" }
 

@@ -87,3 +87,10 @@ pub fn handler_logbook(
   logbook.edit_housing(final_id, Housing { ..final, handler_id })
   logbook
 }
+
+// The logbook with the week of each of these days closed.
+pub fn with_closed(take logbook: Logbook, numbers: [Int]) -> Logbook {
+  for number in numbers { logbook.close_week(day(number)) }
+
+  logbook
+}

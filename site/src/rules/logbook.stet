@@ -1,6 +1,7 @@
 // Everything that the page saves about one building.
 import json { Json }
 import time { Date }
+import ./closed_weeks { ClosedWeeks, is_closed }
 import ./costs { Prices }
 import ./history { Filter, History }
 import ./plant { FilterType, Handler, Housing, Tariff }
@@ -13,6 +14,7 @@ pub type Logbook {
   pub readonly types: Map<Int, FilterType>,
   pub readonly banks: Map<Int, Bank>,
   pub readonly handlers: Map<Int, Handler> = Map(),
+  pub readonly closed_weeks: ClosedWeeks = Set(),
   pub tariff: Tariff,
   pub is_example: Bool = false,
   next_id: Int,
@@ -157,6 +159,27 @@ pub fn Logbook.remove_handler(edit self, id: Int) {
   }
 
   @handlers.retain((other, _) => other != id)
+}
+
+pub fn Logbook.close_week(edit self, day: Day) {
+  claim identical(self, Logbook { ..old self, closed_weeks: @closed_weeks })
+  claim fails == is_closed(old @closed_weeks, day)
+  claim every other: Date {
+    is_closed(@closed_weeks, other)
+      == (is_closed(old @closed_weeks, other) or other.monday() == day.monday())
+  }
+
+  if not @closed_weeks.add(day.monday()) { fail Refusal.already_closed }
+}
+
+pub fn Logbook.reopen_week(edit self, day: Day) {
+  claim identical(self, Logbook { ..old self, closed_weeks: @closed_weeks })
+  claim every other: Date {
+    is_closed(@closed_weeks, other)
+      == (is_closed(old @closed_weeks, other) and other.monday() != day.monday())
+  }
+
+  @closed_weeks.retain(monday => monday != day.monday())
 }
 
 pub fn Logbook.add_bank(edit self, housing: Housing, first: Filter) -> Int {

@@ -1,5 +1,6 @@
 import ./fixtures {
   bag, bag_id, change_on, day, handler_logbook, logbook_with, reading, supply, supply_id,
+  with_closed,
 }
 
 test "a type can only be removed once no bank has had it" {
@@ -51,4 +52,12 @@ test "a bank can't be put in a handler that isn't on record, even by a backup" {
   saved = json.encode(handler_logbook())
   expect json.try_decode<Logbook>(saved) == handler_logbook()
   expect json.try_decode<Logbook>(saved.replace(`"handler_id":5`, `"handler_id":9`)) is none
+}
+
+test "a backup keeps the closed weeks, and is refused if one doesn't begin on a Monday in range" {
+  logbook = with_closed(logbook_with([]), [436, 426])
+  saved = json.encode(logbook)
+  expect json.try_decode<Logbook>(saved) == logbook
+  wrong = each("2027-03-16", "1989-12-25", "2200-01-06")
+  expect json.try_decode<Logbook>(saved.replace("2027-03-15", wrong)) is none
 }

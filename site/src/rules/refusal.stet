@@ -8,6 +8,7 @@ pub table Refusal   | message: Str {
   name_taken        | "That name is already in use."
   type_in_use       | "A bank has had this type, so its history needs it."
   none_ticked       | "Tick each bank that was changed."
+  already_closed    | "That week is already closed."
   gone              | "That has since been changed or removed."
 }
 

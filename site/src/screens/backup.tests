@@ -1,7 +1,7 @@
 import json
 import test_tabs { BrowserTab, css, open_tab, role }
 import ../helpers { cells, open_with, save_form, steady_logbook }
-import ../rules/fixtures { handler_logbook }
+import ../rules/fixtures { handler_logbook, with_closed }
 
 with test_tabs
 
@@ -113,8 +113,8 @@ test "whatever is done next, the damaged log can be downloaded just as it was" {
 // The page wrote this before it had air handlers.
 const old_log = `{"types":[[1,{"name":"Bag","grade":"epm1","cell_price":40.00,"limits":{"pressure":250,"weeks":52},"exponent":1.30}]],"banks":[[2,{"housing":{"name":"Supply","serves":"","cells":6,"common_flow":3600,"weekly_hours":168,"fan_efficiency":60,"labor":100.00},"history":{"filters":[{"fitted":"2026-12-21","type_id":1}],"readings":[{"day":"2026-12-21","pressure":50.0,"flow":3600,"is_before_change":false,"is_set_aside":false,"note":""}]}}]],"tariff":{"kwh_price":0.2200,"currency":"eur"},"is_example":false,"next_id":3}`
 
-test "an older log or backup opens with no handlers" {
-  tab = open_with(handler_logbook(), "/setup")
+test "an older log or backup opens with no handlers and no closed weeks" {
+  tab = open_with(with_closed(handler_logbook(), [434]), "/setup")
   if each(false, true) {
     tab.store(:unsent, "logbook", old_log)
     tab.reload()
@@ -124,6 +124,7 @@ test "an older log or backup opens with no handlers" {
   }
 
   expect tab.is_visible("Add a handler to plan its banks' changes together.")
+  expect tab.is_visible("No week is closed.")
   tab.click("Banks")
   expect tab.texts(css(".bank h2, .advice strong")) == ["Supply", "Change Dec 20"]
 }

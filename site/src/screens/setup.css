@@ -1,1 +1,1 @@
-.tariff { max-width: 26rem }
+.tariff, .close-week { max-width: 26rem }

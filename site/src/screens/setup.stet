@@ -6,10 +6,12 @@ import icons { Icon }
 import ./backup { BackupButtons }
 import ../app { Frame }
 import ../building
+import ../forms/closed_week_form { ClosedWeekForm }
 import ../forms/form_parts { Field }
 import ../forms/handler_form { HandlerForm }
 import ../forms/type_form { TypeForm }
 import ../rules/plant { Currency, Tariff }
+import ../tables/closed_week_table { ClosedWeekTable }
 import ../tables/handler_table { HandlerTable }
 import ../tables/type_table { TypeTable }
 
@@ -35,6 +37,14 @@ view Setup() at "/setup" in Frame {
       <button on.click={@is_adding_handler = true}><Icon name={icons.plus}/>"Add a handler"</button>
     </header>
     <HandlerTable/>
+  </section>
+  <section>
+    <hgroup>
+      <h2>"Closed weeks"</h2>
+      <p>"Changes are planned around these, wherever the filters' limits allow."</p>
+    </hgroup>
+    <ClosedWeekForm/>
+    <ClosedWeekTable/>
   </section>
   <section>
     <hgroup>
