@@ -68,3 +68,11 @@ pub fn close_week(tab: BrowserTab, date: Str) {
 }
 
 pub fn closed_weeks_in(tab: BrowserTab) -> List<Text> { cells(tab, 1, table: "Closed weeks") }
+
+// Each card's name, suggestion and reason.
+pub fn cards(tab: BrowserTab) -> List<Text> {
+  tab.visit("/")
+  tab.texts(css(".bank h2, .advice > *"))
+    .chunks(3)
+    .map(it => it.join(", ").replace(" · early estimate", ""))
+}

@@ -1,20 +1,12 @@
 // What the screens say of the banks "Pre" and "Final", which share a handler. Today is day 420.
-import test_tabs { BrowserTab, css }
-import ./helpers { open_with }
+import test_tabs { css }
+import ./helpers { cards, open_with }
 import ./rules/fixtures { Service, ahu_id, day, final, final_id, handler_logbook, supply }
 import ./rules/history { Filter }
 import ./rules/logbook { Logbook }
 import ./rules/plant { Money }
 
 with test_tabs
-
-// Each card's name, suggestion and reason.
-fn cards(tab: BrowserTab) -> List<Text> {
-  tab.visit("/")
-  tab.texts(css(".bank h2, .advice > *"))
-    .chunks(3)
-    .map(it => it.join(", ").replace(" · early estimate", ""))
-}
 
 // Pre read 155 Pa on February 22.
 fn overdue_logbook() -> Logbook {

@@ -62,6 +62,7 @@ pub fn when_shut_down(shutdown: Shutdown) -> Text {
 
 pub fn reason(forecast: Forecast) -> Str {
   if forecast.is_brought_forward() { return "Shared shutdown" }
+  if forecast.is_moved() { return "Closed week" }
   if forecast.is_economic() { return "Lowest cost" }
   if forecast.deadline.bound == :max_age { "Maximum age" } else { "Pressure limit" }
 }

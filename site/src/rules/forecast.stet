@@ -29,6 +29,7 @@ pub data Forecast {
   costs: List<YearlyCost>,  // This has one for each age, and is empty if there's no curve.
   cycle: Cycle?,
   handler: Handler?,
+  unmoved: Plan,        // This is the bank's own week if none were closed.
   own: Plan,            // This is for changing the bank alone.
   shutdown: Shutdown?,  // This is the first that takes the bank.
   plan: Plan,           // This is the suggested change.
@@ -85,8 +86,10 @@ pub fn forecast_of(logbook: Logbook, id: Int, bank: Bank, today: Date) -> Foreca
   claim identical(result.prices, logbook.prices_at(bank.housing, logbook.type_of(filter)))
   claim is_costed(result, on_record)
 
-  // The suggested day is the cheapest from today to the deadline, and the plan is its week.
-  claim plan.is_cheapest(result.plan, filter.fitted, result.costs, today)
+  // Until it's moved, the day is the cheapest from today to the deadline. Each plan is its day's
+  // week.
+  claim plan.is_cheapest(result.unmoved, filter.fitted, result.costs, today)
+  claim plan.is_whole_week(result.unmoved, filter.fitted)
   claim plan.is_whole_week(result.plan, filter.fitted)
 
   current = loading_of(logbook, bank, bank.history.filters.size - 1)
@@ -97,7 +100,8 @@ pub fn forecast_of(logbook: Logbook, id: Int, bank: Bank, today: Date) -> Foreca
   deadline = plan.deadline(curve, limits, measured: current.age_at_limit())
   costs = curve.map(known => yearly_costs(known, prices, limits.max_age())) else []
   cycle = if curve is some(known) { best_cycle(known, limits, prices) } else { none }
-  own = plan.suggest(current.life.filter.fitted, deadline.age, costs, today)
+  unmoved = plan.suggest(current.life.filter.fitted, deadline.age, costs, today)
+  own = unmoved.moved(logbook.closed_weeks, current.life.filter.fitted, today)
   Forecast {
     id,
     bank,
@@ -110,6 +114,7 @@ pub fn forecast_of(logbook: Logbook, id: Int, bank: Bank, today: Date) -> Foreca
     costs,
     cycle,
     handler: logbook.handler_of(bank.housing),
+    unmoved,
     own,
     shutdown: none,
     plan: own,
@@ -401,8 +406,10 @@ pub fn Forecast.age_on(self, day: Date) -> Int {
   time.days_between(@loading.life.filter.fitted, day)
 }
 
-// Whether it's the cost that decides the bank's own day, and not a limit.
-pub fn Forecast.is_economic(self) -> Bool { @own.day < @own.deadline }
+// Whether it's the cost that decides the bank's unmoved day, and not a limit.
+pub fn Forecast.is_economic(self) -> Bool { @unmoved.day < @unmoved.deadline }
+
+pub fn Forecast.is_moved(self) -> Bool { @own.day != @unmoved.day }
 
 pub fn Forecast.is_brought_forward(self) -> Bool { @plan.day < @own.day }
 

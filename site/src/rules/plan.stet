@@ -1,5 +1,6 @@
 // Chooses the week in which to change a filter.
 import time { Date }
+import ./closed_weeks { ClosedWeeks, nearest_open }
 import ./costs { YearlyCost, cheapest_age, is_last_cheapest }
 import ./curve { Curve }
 import ./readings { Day }
@@ -91,8 +92,19 @@ pub fn suggest(fitted: Day, last_age: Size, costs: [YearlyCost], today: Date) ->
 
   earliest = time.days_between(fitted, today).clamp(0, last_age)
   best = if costs.is_empty() { last_age } else { cheapest_age(costs, earliest, last_age) }
-  day = at_age(fitted, best)
-  monday = best - (day.weekday() - 1)
+  week_at(fitted, best, last_age)
+}
+
+// Moves the plan out of a closed week, but never into the past, past its deadline, or to the day of
+// the fitting, on which no second change could be logged.
+pub fn Plan.moved(self, closed: ClosedWeeks, fitted: Day, today: Date) -> Plan {
+  day = nearest_open(closed, @day, max(today, at_age(fitted, 1)), @deadline)
+  week_at(fitted, time.days_between(fitted, day), time.days_between(fitted, @deadline))
+}
+
+fn week_at(fitted: Day, age: Int, last_age: Int) -> Plan {
+  day = at_age(fitted, age)
+  monday = age - (day.weekday() - 1)
   Plan {
     day,
     first_day: at_age(fitted, max(monday, 0)),

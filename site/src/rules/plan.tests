@@ -1,5 +1,5 @@
 import ./costs { Prices, yearly_costs }
-import ./fixtures { day }
+import ./fixtures { day, logbook_with, with_closed }
 
 // This is cheapest at 100 days, which is a Wednesday for a filter that's fitted on day 0.
 const straight = Curve { pressure: 50.0, slope: 1.0 }
@@ -40,4 +40,11 @@ test "with no curve, or with nothing to pay, a filter is kept until its deadline
   free = yearly_costs(straight, Prices { change: 0.0, pascal_day: 0.0 }, 150)
   expect suggest(day(0), 150, [], day(20)).day == day(150)
   expect suggest(day(0), 150, free, day(20)).day == day(150)
+}
+
+// Day 6 is a Sunday, and the two weeks after it are closed.
+test "a change may move to today, but not to the day of its own filter's fitting" {
+  closed = with_closed(logbook_with([]), [7, 14]).closed_weeks
+  expect suggest(day(5), 14, [], day(6)).moved(closed, day(5), day(6)).day == day(6)
+  expect suggest(day(6), 14, [], day(6)).moved(closed, day(6), day(6)).day == day(20)
 }

@@ -1,6 +1,6 @@
 import json
 import test_tabs { BrowserTab, css, open_tab, role }
-import ../helpers { cells, open_with, save_form, steady_logbook }
+import ../helpers { cells, closed_weeks_in, open_with, save_form, steady_logbook }
 import ../rules/fixtures { handler_logbook, with_closed }
 
 with test_tabs
@@ -137,4 +137,14 @@ test "a backup keeps the handlers, and which banks are in them" {
   other.click("Replace")
   expect [1, 2, 3].flat_map(column => cells(other, column, table: "Air handlers"))
     == ["AHU", "€150.00", "Pre, Final"]
+}
+
+test "a backup brings the closed weeks back to a log that has been cleared" {
+  tab = open_with(with_closed(handler_logbook(), [462, 455]), "/setup")
+  for button in ["Download a backup", "Clear the log", "Replace"] { tab.click(button) }
+
+  expect tab.is_visible("No week is closed.")
+  choose_backup(tab, tab.downloads()[0].text())
+  tab.click("Replace")
+  expect closed_weeks_in(tab) == ["Apr 5 – Apr 11", "Apr 12 – Apr 18"]
 }

@@ -10,7 +10,7 @@
 
 .verdict h2 { margin: 0; font-size: 1.3rem; color: var(--tone-text) }
 .verdict p { margin: 0 }
-.verdict .others { margin-top: 0.4rem; overflow-wrap: anywhere }
+.verdict .others, .verdict .still-closed { margin-top: 0.4rem; overflow-wrap: anywhere }
 .verdict .row { margin-bottom: 0.2rem }
 .verdict :global(.badge) { --tone-soft: var(--background); background: var(--background) }
 

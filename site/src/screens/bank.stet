@@ -9,6 +9,7 @@ import ../forms/bank_form { EditBankForm }
 import ../forms/change_form { ChangeForm }
 import ../forms/reading_form { ReadingForm }
 import ../forms/shutdown_form { ShutdownForm }
+import ../rules/closed_weeks { is_closed }
 import ../rules/forecast { Forecast }
 import ../rules/loading { Loading, settled_points, settled_weeks }
 import ../rules/shutdowns { Shutdown, saving_at }
@@ -92,10 +93,28 @@ view Verdict(forecast: Forecast) {
     <p class="week-number"><small>"Week "</small>{forecast.plan.day.iso_week().1}</p>
     <div>
       <div class="row"><h2>{words.advice(forecast)}</h2><DueBadge forecast={forecast}/></div>
-      <p class="why">"{cost_sentence(forecast)}{deadline_sentence(forecast)}"</p>
+      <p class="why">
+        "{closed_sentence(forecast)}{cost_sentence(forecast)}{deadline_sentence(forecast)}"
+      </p>
+      <ClosedWarning forecast={forecast}/>
       if forecast.shutdown is some(shutdown) { <OtherBanks id={forecast.id} shutdown={shutdown}/> }
     </div>
   </div>
+}
+
+// A limit outranks a closed week. An overdue bank has no week to warn of.
+view ClosedWarning(forecast: Forecast) {
+  if forecast.urgency(building.today) != :overdue
+      and is_closed(building.logbook.closed_weeks, forecast.plan.day) {
+    <p class="still-closed">
+      <strong>"The suggested week is closed, "</strong>
+      if forecast.is_brought_forward() {
+        "but another bank's limit calls for a shutdown then."
+      } else {
+        "but no open day is left before this filter's limit."
+      }
+    </p>
+  }
 }
 
 view OtherBanks(id: Int, shutdown: Shutdown) {
@@ -115,6 +134,11 @@ view OtherBanks(id: Int, shutdown: Shutdown) {
   </p>
 }
 
+fn closed_sentence(forecast: Forecast) -> Text {
+  if not forecast.is_moved() { return "" }
+  "It would have had {words.days_of(forecast.unmoved)}, but that week is closed. "
+}
+
 fn cost_sentence(forecast: Forecast) -> Text {
   if forecast.is_brought_forward() {
     saving =
@@ -122,7 +146,7 @@ fn cost_sentence(forecast: Forecast) -> Text {
     return "Its own week is {words.days_of(forecast.own)}, but sharing a shutdown saves {words.money(saving)}. "
   }
 
-  if forecast.plan.deadline <= building.today { return "" }
+  if forecast.is_moved() or forecast.plan.deadline <= building.today { return "" }
   if forecast.curve is none { return "With no curve yet, this goes by age alone. " }
   if not forecast.is_economic() { return "Changing it any sooner wouldn't save money. " }
   if forecast.plan.day == building.today {

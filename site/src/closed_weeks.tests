@@ -1,0 +1,149 @@
+// What the screens say of the banks "Pre" and "Final" when weeks are closed. Today is day 420.
+import test_tabs { BrowserTab, css, open_tab }
+import ./helpers { cards, close_week, closed_weeks_in, open_with }
+import ./rules/fixtures {
+  Service, ahu_id, final_service, handler_logbook, pre_service, with_closed,
+}
+import ./rules/logbook { Logbook }
+
+with test_tabs
+
+// Pre's own day is March 19 and its limit April 23. Final's own day is April 12.
+fn two_banks(at_pre: Service = pre_service, at_final: Service = final_service) -> Logbook {
+  var logbook = handler_logbook(at_pre: at_pre, at_final: at_final)
+  logbook.remove_handler(ahu_id)
+  logbook
+}
+
+// A day from each of so many weeks, beginning with this one.
+fn next_weeks(count: Size) -> List<Int> { List.filled_by(count, week => 420 + 7 * week) }
+
+fn verdict(tab: BrowserTab, bank_id: Int) -> List<Text> {
+  tab.visit("/banks/{bank_id}")
+  tab.texts(css(".why, .still-closed"))
+}
+
+const pre_unmoved = "Pre, Change Mar 15 – Mar 21, Lowest cost"
+const pre_moved = "Pre, Change Mar 22 – Mar 28, Closed week"
+const final_unmoved = "Final, Change Apr 12 – Apr 18, Lowest cost"
+
+test "a change moves out of a closed week, and back when that's reopened" {
+  setup = open_with(two_banks(), "/setup")
+  tab = open_tab("/")
+  close_week(setup, "2027-03-17")
+  expect closed_weeks_in(setup) == ["Mar 15 – Mar 21"]
+  expect cards(tab) == [pre_moved, final_unmoved]
+  expect verdict(tab, 3) == [
+    "It would have had Mar 15 – Mar 21, but that week is closed. By the curve, its last day under the pressure limit is Apr 23.",
+  ]
+  close_week(setup, "2027-03-21")
+  expect setup.is_visible("That week is already closed.")
+  setup.click("Reopen Mar 15 – Mar 21")
+  expect cards(tab) == [pre_unmoved, final_unmoved]
+  setup.click("Undo")
+  expect cards(tab) == [pre_moved, final_unmoved]
+}
+
+// Pre's life is 137 days to its limit, and its chart is 143 wide. March 22 is its day 105.
+test "the overview, the charts and the calendar file follow the moved change" {
+  tab = open_with(with_closed(two_banks(), [436]), "/")
+  expect tab.texts(css(".bank .badge"))[0] == "In 3 weeks"
+  expect tab.attribute(css(".bank:first-child line.change"), "x1") == "76.64"
+  tab.click("Pre")
+  expect tab.texts(css(".week-number, .verdict h2")) == ["Week 12", "Change Mar 22 – Mar 28"]
+  expect tab.attribute(css("rect.week"), "x") == "73.43%"
+  tab.click("Calendar")
+  tab.click("Download as .ics")
+  expect tab.downloads()[0].text().lines().filter(line => line.contains("DATE")) == [
+    "DTSTART;VALUE=DATE:20270322",
+    "DTEND;VALUE=DATE:20270329",
+    "DTSTART;VALUE=DATE:20270412",
+    "DTEND;VALUE=DATE:20270419",
+  ]
+}
+
+test "a change takes the nearer side of the closed weeks, and the yearly cost stays" {
+  (closed, card) = each(
+    (List<Int>(), final_unmoved),
+    ([462], "Final, Change Apr 5 – Apr 11, Closed week"),
+    ([462, 455], "Final, Change Apr 19 – Apr 25, Closed week"),
+  )
+  tab = open_with(with_closed(two_banks(), closed), "/")
+  expect cards(tab) == [pre_unmoved, card]
+  tab.click("Final")
+  expect tab.texts(css(".stats dt + dd"))[3] == "€2,852"
+}
+
+// Final's own day is Thursday, April 8.
+test "of two days that are equally near, a change takes the later" {
+  logbook = two_banks(at_final: Service { fitted: 276, read: [(276, 90), (416, 140)] })
+  tab = open_with(with_closed(logbook, [458]), "/")
+  expect cards(tab)[1] == "Final, Change Apr 12 – Apr 18, Closed week"
+}
+
+test "a change never moves into the past, and a closed week still takes readings and changes" {
+  tab = open_with(with_closed(two_banks(), next_weeks(6)), "/")
+  expect cards(tab) == ["Pre, Change Apr 12 – Apr 18, Closed week", final_unmoved]
+  tab.click("Round")
+  tab.type("Pressure drop at Pre", "105")
+  tab.type("Airflow at Pre", "20000")
+  tab.click("Save the round")
+  expect tab.is_visible("1 reading saved")
+  tab.visit("/banks/4")
+  for button in ["Log a change", "Save"] { tab.click(button) }
+
+  expect tab.has_text(css("main > header"), "fitted Mar 1")
+}
+
+// With no readings, Pre is kept to its maximum age, on Sunday, March 21.
+test "a change never moves past its limit, even if that side is nearer" {
+  tab = open_with(with_closed(two_banks(at_pre: Service { fitted: 258 }), [440]), "/")
+  expect cards(tab)[0] == "Pre, Change Mar 8 – Mar 14, Closed week"
+}
+
+test "the limit cuts a moved week short" {
+  tab = open_with(with_closed(two_banks(), next_weeks(7)), "/")
+  expect cards(tab)[0] == "Pre, Change Apr 19 – Apr 23, Closed week"
+}
+
+test "with no open day before its limit, a change stays, and its screen says so" {
+  tab = open_with(with_closed(two_banks(), next_weeks(8)), "/")
+  expect cards(tab) == [pre_unmoved, "Final, Change Apr 26 – May 2, Closed week"]
+  expect verdict(tab, 3)[1]
+    == "The suggested week is closed, but no open day is left before this filter's limit."
+}
+
+// Pre's last day under the limit was February 19.
+const overdue = Service { fitted: 336, read: [(336, 60), (413, 155)] }
+
+test "an overdue bank stays overdue, whatever is closed" {
+  tab = open_with(with_closed(two_banks(at_pre: overdue), [410, 420]), "/")
+  expect cards(tab)[0] == "Pre, Change now, Pressure limit" and verdict(tab, 3).size == 1
+}
+
+// With the handler, Pre's own day is April 18, and Final's is May 11.
+test "a shutdown and its saving go by the moved days" {
+  tab = open_with(with_closed(handler_logbook(), [462, 469]), "/")
+  expect cards(tab)
+    == ["Pre, Change Apr 5 – Apr 11, Closed week", "Final, Change Apr 5 – Apr 11, Shared shutdown"]
+  expect verdict(tab, 4)[0]
+    .starts_with("Its own week is May 10 – May 16, but sharing a shutdown saves €138.")
+}
+
+test "a bank that's moved and then brought forward names both weeks" {
+  tab = open_with(with_closed(handler_logbook(), [490]), "/")
+  expect cards(tab)[1] == "Final, Change Apr 12 – Apr 18, Shared shutdown"
+  expect verdict(tab, 4)[0].starts_with(
+    "It would have had May 10 – May 16, but that week is closed. Its own week is May 3 – May 9, but"
+  )
+}
+
+test "a shutdown that has to be in a closed week is still shared, and can be logged" {
+  tab = open_with(with_closed(handler_logbook(at_pre: overdue), [420]), "/")
+  expect cards(tab)[1] == "Final, Change by Mar 1, Shared shutdown"
+  expect verdict(tab, 4)[1]
+    == "The suggested week is closed, but another bank's limit calls for a shutdown then."
+  for button in ["Log a shutdown", "Save"] { tab.click(button) }
+
+  expect tab.is_visible("Shutdown saved")
+}
