@@ -147,3 +147,31 @@ test "a shutdown that has to be in a closed week is still shared, and can be log
 
   expect tab.is_visible("Shutdown saved")
 }
+
+// The dates that the calendar gives for one bank with no handler.
+fn dates_of(closed: [Int], bank_id: Int) -> List<Text> {
+  tab = open_with(with_closed(two_banks(), closed), "/calendar")
+  tab.texts(css(".month a[href='/banks/{bank_id}'] .when"))
+}
+
+test "the next life counts from the moved day" {
+  expect dates_of([436], 3) == ["Mar 22 – Mar 28", "About Jul 2", "About Oct 12", "About Jan 22"]
+  expect dates_of([436], 4) == dates_of([], 4)
+  expect dates_of([462], 4) == ["Apr 5 – Apr 11", "About Oct 10"]
+  expect dates_of([462, 455], 4) == ["Apr 19 – Apr 25", "About Oct 18"]
+}
+
+// Day 539 is June 28.
+test "a later change moves out of a closed week, and those after it follow" {
+  expect dates_of([], 3) == ["Mar 15 – Mar 21", "About Jun 29", "About Oct 9", "About Jan 19"]
+  expect dates_of([539], 3) == ["Mar 15 – Mar 21", "About Jun 27", "About Oct 7", "About Jan 17"]
+  expect cards(open_with(with_closed(two_banks(), [539]), "/"))[0] == pre_unmoved
+}
+
+test "the later shutdowns count from the moved one, and move too" {
+  (closed, second, third) =
+    each((List<Int>(), "About Aug 21", "About Dec 31"), ([588], "About Aug 23", "About Jan 2"))
+  tab = open_with(with_closed(handler_logbook(), [462, 469] + closed), "/calendar")
+  expect tab.texts(css(".shutdown .when")) == ["Apr 5 – Apr 11", second, third]
+  expect tab.is_visible("6 changes in twelve months, for €1,950 in filters, labor and shutdowns.")
+}

@@ -1,7 +1,8 @@
 // The changes of the coming twelve months, and what they'll cost.
 import time { Date, YearMonth }
+import ./closed_weeks { ClosedWeeks }
 import ./forecast { Forecast }
-import ./plan { Change, at_age, calendar_end }
+import ./plan { Change, calendar_end }
 import ./shutdowns { Shutdown, shutdowns_of }
 
 // A bank that has a handler is only changed in a shutdown, even if no other bank is.
@@ -35,12 +36,12 @@ pub fn Month.price(self) -> F64 {
   @changes().sum(it => it.price) + shutdowns
 }
 
-pub fn months_ahead(forecasts: [Forecast], today: Date) -> List<Month> {
+pub fn months_ahead(forecasts: [Forecast], closed: ClosedWeeks, today: Date) -> List<Month> {
   last = calendar_end(today)
-  var entries = shutdowns_of(forecasts, today).map(it => Entry.shutdown(it))
+  var entries = shutdowns_of(forecasts, closed, today).map(it => Entry.shutdown(it))
   for forecast in forecasts {
     if forecast.handler is not none { continue }
-    entries.append(changes_of(forecast, today, last).map(it => Entry.alone(it)))
+    entries.append(changes_of(forecast, closed, today, last).map(it => Entry.alone(it)))
   }
 
   entries.sort_by(it => it.day())
@@ -50,7 +51,12 @@ pub fn months_ahead(forecasts: [Forecast], today: Date) -> List<Month> {
 }
 
 // An overdue change is counted as today's.
-fn changes_of(forecast: Forecast, today: Date, last_day: Date) -> List<Change> {
+fn changes_of(
+  forecast: Forecast,
+  closed: ClosedWeeks,
+  today: Date,
+  last_day: Date,
+) -> List<Change> {
   spec due = if forecast.plan.day < today { today } else { forecast.plan.day }
   claim result.is_empty() == (due > last_day)
   claim every at, change in result {
@@ -61,7 +67,7 @@ fn changes_of(forecast: Forecast, today: Date, last_day: Date) -> List<Change> {
   var day = if forecast.plan.day < today { today } else { forecast.plan.day }
   while day <= last_day {
     changes.push(forecast.change_on(day, changes.is_empty()))
-    day = at_age(day, forecast.life() else break)
+    day = forecast.next_own_day(day, closed) else break
   }
 
   changes

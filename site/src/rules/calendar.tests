@@ -3,7 +3,7 @@ import csv
 import json
 import ./comparison { compare_types }
 import ./exports { changes_ics, readings_csv }
-import ./fixtures { add_readings, day }
+import ./fixtures { Closures, add_readings, closed_days, day, with_closed }
 import ./forecast { forecasts_of }
 import ./history { Filter }
 import ./logbook { Logbook }
@@ -31,11 +31,26 @@ fn Draw.logbook(self) -> Logbook {
 // Only a bank's first change has a claim.
 test "no later change keeps a filter past its maximum age or its curve's limit" (draw: Draw) {
   forecasts = forecasts_of(draw.logbook(), day(256))
-  changes = months_ahead(forecasts, day(256)).flat_map(it => it.changes())
+  changes = months_ahead(forecasts, Set(), day(256)).flat_map(it => it.changes())
   limits = draw.filter_type.limits
   for at in 1..changes.size {
     life = time.days_between(changes[at - 1].day, changes[at].day)
     expect 7 <= life <= limits.weeks * 7
+    expect (forecasts[0].curve?.at(life) else 0.0) <= F64(limits.pressure)
+  }
+}
+
+test "no closed week keeps a later filter past its limits, or makes two changes share a day" (
+  draw: Draw,
+  closures: Closures,
+) {
+  logbook = with_closed(draw.logbook(), closed_days(closures, 252))
+  forecasts = forecasts_of(logbook, day(256))
+  changes = months_ahead(forecasts, logbook.closed_weeks, day(256)).flat_map(it => it.changes())
+  limits = draw.filter_type.limits
+  for at in 1..changes.size {
+    life = time.days_between(changes[at - 1].day, changes[at].day)
+    expect 1 <= life <= limits.weeks * 7
     expect (forecasts[0].curve?.at(life) else 0.0) <= F64(limits.pressure)
   }
 }

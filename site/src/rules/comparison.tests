@@ -1,5 +1,5 @@
 // Drawn histories of two banks, against a plain model of what "Supply" is told.
-import ./fixtures { add_readings, bag, day, reading, supply }
+import ./fixtures { Closures, add_readings, bag, closed_days, day, reading, supply, with_closed }
 import ./plant { Money, Tariff }
 import ./readings { Pascals }
 
@@ -40,7 +40,7 @@ fn add_bank(edit logbook: Logbook, housing: Housing, draws: Draws) -> Int {
 }
 
 // "Attic" has twice the cells, so its filters would have four times the pressure in "Supply".
-fn comparison_of(here: Draws, attic: Draws) -> Comparison {
+fn comparison_of(here: Draws, attic: Draws, closed: [Int] = []) -> Comparison {
   var logbook = Logbook()
   logbook.tariff = Tariff { kwh_price: 0.25 }
   for kind in Kind.all {
@@ -49,7 +49,8 @@ fn comparison_of(here: Draws, attic: Draws) -> Comparison {
 
   id = add_bank(edit logbook, supply, here)
   _ = add_bank(edit logbook, Housing { ..supply, name: "Attic", cells: 4 }, attic)
-  compare_types(logbook).first_where(it => it.bank_id == id) else panic("each bank has one")
+  compare_types(with_closed(logbook, closed)).first_where(it => it.bank_id == id)
+    else panic("each bank has one")
 }
 
 data Judged { kind: Kind, failures: Int, cost: F64? }
@@ -92,4 +93,8 @@ test "a saving is only ever from the cheapest type with no failed filter, and ev
     expect offer.failures == listed[at].failures
     expect (offer.total() else -1.0).is_near(listed[at].cost else -1.0, 1e-6)
   }
+}
+
+test "closing weeks alters no comparison" (here: Draws, attic: Draws, closures: Closures) {
+  expect comparison_of(here, attic, closed: closed_days(closures, 0)) == comparison_of(here, attic)
 }

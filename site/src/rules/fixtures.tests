@@ -94,3 +94,19 @@ pub fn with_closed(take logbook: Logbook, numbers: [Int]) -> Logbook {
 
   logbook
 }
+
+// A run of up to 16 closed weeks, which begins within 60.
+pub data Closure { start: u8, length: u8 }
+pub type Closures = List<Closure> where it.size <= 8
+
+// Returns the Mondays of the closures, counting their weeks from this Monday.
+pub fn closed_days(closures: [Closure], monday: Int) -> List<Int> {
+  var mondays = Set<Int>()
+  for closure in closures {
+    for week in 0..=Int(closure.length) % 16 {
+      mondays.add(monday + 7 * (Int(closure.start) % 60 + week))
+    }
+  }
+
+  mondays.map(it => it)
+}

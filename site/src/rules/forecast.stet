@@ -1,11 +1,12 @@
 // What lies ahead for the filter that a bank has in service.
 import time { Date }
+import ./closed_weeks { ClosedWeeks, nearest_open }
 import ./costs { Prices, YearlyCost, cheapest_age, is_last_cheapest, yearly_costs }
 import ./curve { Curve, fit }
 import ./history { Life }
 import ./loading { Loading, counted_points, is_settled, loading_of, shows_limit }
 import ./logbook { Bank, Logbook }
-import ./plan { Change, Deadline, Limits, Plan }
+import ./plan { Change, Deadline, Limits, Plan, at_age }
 import ./plant { FilterType, Handler, Housing }
 import ./readings { Point }
 import ./shutdowns { Shutdown, is_worth_joining, shutdowns_of }
@@ -133,7 +134,7 @@ pub fn forecasts_of(logbook: Logbook, today: Date) -> List<Forecast> {
   claim every forecast in result { is_shared_soundly(forecast, today) }
 
   alone = forecasts_alone(logbook, today)
-  planned = shutdowns_of(alone, today)
+  planned = shutdowns_of(alone, logbook.closed_weeks, today)
   proof all_suit(planned, alone, logbook, today)
   alone.map(it => it.shared(planned, today)).sorted_by(it => it.plan.day)
 }
@@ -413,10 +414,13 @@ pub fn Forecast.is_moved(self) -> Bool { @own.day != @unmoved.day }
 
 pub fn Forecast.is_brought_forward(self) -> Bool { @plan.day < @own.day }
 
-// How long later filters are kept. They're taken to clog as this one does.
-pub fn Forecast.life(self) -> Size? {
-  if @curve is none { return @loading.filter_type.limits.max_age() }
-  @cycle?.age
+// The own day of a later filter, which is taken to clog as this one does. It's none if that
+// wouldn't last a week.
+pub fn Forecast.next_own_day(self, fitted: Date, closed: ClosedWeeks) -> Date? {
+  max_age = @loading.filter_type.limits.max_age()
+  (life, longest) =
+    if @curve is none { (max_age, max_age) } else { try @cycle.map(it => (it.age, it.longest)) }
+  nearest_open(closed, at_age(fitted, life), at_age(fitted, 1), at_age(fitted, longest))
 }
 
 pub fn Forecast.change_on(self, day: Date, is_first: Bool) -> Change {

@@ -1,6 +1,7 @@
 // When each air handler is shut down, and which of its banks are changed then. This goes by each
 // bank's own plan alone.
 import time { Date }
+import ./closed_weeks { ClosedWeeks }
 import ./costs { days_per_year }
 import ./forecast { Forecast }
 import ./plan { Change, at_age, calendar_end }
@@ -55,12 +56,12 @@ pub spec fn Shutdown.suits_its_banks(self, forecasts: [Forecast], today: Date) -
 }
 
 // Returns those of the calendar's twelve months, one handler after another.
-pub fn shutdowns_of(forecasts: [Forecast], today: Date) -> List<Shutdown> {
+pub fn shutdowns_of(forecasts: [Forecast], closed: ClosedWeeks, today: Date) -> List<Shutdown> {
   claim every shutdown in result { shutdown.suits_its_banks(forecasts, today) }
 
   var shutdowns = List<Shutdown>()
   for id in Set.of(forecasts.filter_map(it => it.bank.housing.handler_id)) {
-    shutdowns.append(shutdowns_at(id, forecasts, today))
+    shutdowns.append(shutdowns_at(id, forecasts, closed, today))
   }
 
   shutdowns
@@ -78,7 +79,12 @@ spec fn is_among(forecast: Forecast, forecasts: [Forecast]) -> Bool {
   any it in forecasts { identical(it, forecast) }
 }
 
-fn shutdowns_at(handler_id: Int, forecasts: [Forecast], today: Date) -> List<Shutdown> {
+fn shutdowns_at(
+  handler_id: Int,
+  forecasts: [Forecast],
+  closed: ClosedWeeks,
+  today: Date,
+) -> List<Shutdown> {
   claim every shutdown in result { shutdown.suits_its_banks(forecasts, today) }
 
   var stints = List<Stint>()
@@ -102,7 +108,7 @@ fn shutdowns_at(handler_id: Int, forecasts: [Forecast], today: Date) -> List<Shu
     shutdown = shutdown_on(day, handler, stints)
     proof suits_those_taken(shutdown, stints, forecasts, today)
     shutdowns.push(shutdown)
-    stints = stints.filter_map(it => it.after(day))
+    stints = stints.filter_map(it => it.after(day, closed))
   }
 
   shutdowns
@@ -121,12 +127,12 @@ fn Stint.is_taken_on(self, day: Date) -> Bool {
 
 // What a bank has after that day's shutdown. If its filters wouldn't last a week, no more are
 // planned.
-fn Stint.after(self, day: Date) -> Stint? {
+fn Stint.after(self, day: Date, closed: ClosedWeeks) -> Stint? {
   if not @is_taken_on(day) { return self }
   Stint {
     forecast: @forecast,
     fitted: day,
-    own_day: at_age(day, try @forecast.life()),
+    own_day: try @forecast.next_own_day(day, closed),
     is_first: false,
   }
 }

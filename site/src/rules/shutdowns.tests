@@ -1,6 +1,9 @@
-// Drawn buildings with two handlers, against a plain model that goes through the year day by day.
+// Drawn buildings with two handlers and closed weeks, against a plain model that goes through the
+// year day by day.
+import ./calendar { months_ahead }
 import ./fixtures {
-  Service, add_readings, bag, day, final_id, handler_logbook, pre, pre_id, reading,
+  Closures, Service, add_readings, bag, closed_days, day, final_id, handler_logbook, pre, pre_id,
+  reading, with_closed,
 }
 import ./forecast { forecast_of, forecasts_of }
 import ./history { Filter }
@@ -48,7 +51,7 @@ fn logbook_of(draws: Draws, costs: (Cost, Cost), today: Int) -> Logbook {
 }
 
 // One bank in the model, whose days are numbers.
-data Modeled { alone: Forecast, fitted: Int, own: Int?, changes: List<Int> = [] }
+data Modeled { alone: Forecast, week: Plan, fitted: Int, own: Int?, changes: List<Int> = [] }
 
 fn number_of(date: Date) -> Int { time.days_between(day(0), date) }
 
@@ -65,13 +68,48 @@ fn joins(bank: Modeled, now: Int, own: Int, cost: Int) -> Bool {
 // The calendar of any day in March 2027 ends on February 29, 2028.
 const last_number = 785
 
-fn model_of(logbook: Logbook, handler_id: Int, today: Int) -> List<Modeled> {
+// Day 0 is a Monday, and `closed` has the closed weeks' Mondays.
+fn moved(wanted: Int, first: Int, last: Int, closed: [Int]) -> Int {
+  if not closed.has(wanted - wanted % 7) { return wanted }
+  var open_days = List<Int>()
+  for number in first..=last {
+    if not closed.has(number - number % 7) { open_days.push(number) }
+  }
+
+  open_days.min_by(it => ((it - wanted).abs(), -it)) else wanted
+}
+
+// The logbook has no closed weeks, so the model moves each day for itself.
+fn modeled(logbook: Logbook, id: Int, closed: [Int], today: Int) -> Modeled {
+  alone = forecast_of(logbook, id, logbook.banks[id], day(today))
+  (fitted, limit) = (number_of(alone.bank.history.current().fitted), number_of(alone.plan.deadline))
+  own = moved(number_of(alone.plan.day), max(today, fitted + 1), limit, closed)
+  monday = own - own % 7
+  week = Plan {
+    day: day(own),
+    first_day: day(max(monday, fitted)),
+    last_day: day(min(monday + 6, limit)),
+    deadline: day(limit),
+  }
+
+  Modeled { alone, week, fitted, own }
+}
+
+fn Modeled.change_on(edit self, now: Int, closed: [Int]) {
+  @changes.push(now)
+  @fitted = now
+  oldest = now + 7 * @alone.loading.filter_type.limits.weeks
+  @own = if @alone.curve is none {
+    moved(oldest, now + 1, oldest, closed)
+  } else {
+    @alone.cycle.map(it => moved(now + it.age, now + 1, now + it.longest, closed))
+  }
+}
+
+fn model_of(logbook: Logbook, handler_id: Int, closed: [Int], today: Int) -> List<Modeled> {
   var banks = List<Modeled>()
   for id, bank in logbook.banks {
-    if bank.housing.handler_id != handler_id { continue }
-    alone = forecast_of(logbook, id, bank, day(today))
-    fitted = number_of(bank.history.current().fitted)
-    banks.push(Modeled { alone, fitted, own: number_of(alone.plan.day) })
+    if bank.housing.handler_id == handler_id { banks.push(modeled(logbook, id, closed, today)) }
   }
 
   cost = logbook.handlers[handler_id].shutdown_cost.units / 100
@@ -79,15 +117,7 @@ fn model_of(logbook: Logbook, handler_id: Int, today: Int) -> List<Modeled> {
     if not banks.any(it => it.own is some(own) and own <= now) { continue }
     for edit bank in banks {
       own = bank.own else continue
-      if own > now and not joins(bank, now, own, cost) { continue }
-      bank.changes.push(now)
-      bank.fitted = now
-      weeks = bank.alone.loading.filter_type.limits.weeks
-      bank.own = if bank.alone.curve is none {
-        now + 7 * weeks
-      } else {
-        bank.alone.cycle.map(it => now + it.age)
-      }
+      if own <= now or joins(bank, now, own, cost) { bank.change_on(now, closed) }
     }
   }
 
@@ -95,7 +125,7 @@ fn model_of(logbook: Logbook, handler_id: Int, today: Int) -> List<Modeled> {
 }
 
 fn plan_of(bank: Modeled, banks: [Modeled], today: Int) -> Plan {
-  own = bank.alone.plan
+  own = bank.week
   now = bank.changes.first() else return own
   if own.deadline < day(today) { return own }
   sharing = banks.filter(it => it.changes.first() == now).map(it => it.alone)
@@ -111,14 +141,17 @@ fn plan_of(bank: Modeled, banks: [Modeled], today: Int) -> Plan {
 test "the shutdowns and the suggested weeks are those of a plain model" (
   draws: Draws,
   costs: (Cost, Cost),
+  closures: Closures,
   weekday: u8,
 ) {
   today = 420 + Int(weekday) % 7
   logbook = logbook_of(draws, costs, today)
-  forecasts = forecasts_of(logbook, day(today))
-  shutdowns = shutdowns_of(forecasts, day(today))
+  closed = closed_days(if each(false, true) { closures } else { [] }, 413)
+  planned = with_closed(logbook, closed)
+  forecasts = forecasts_of(planned, day(today))
+  shutdowns = shutdowns_of(forecasts, planned.closed_weeks, day(today))
   for handler_id, handler in logbook.handlers {
-    banks = model_of(logbook, handler_id, today)
+    banks = model_of(logbook, handler_id, closed, today)
     here = shutdowns.filter(it => it.handler == handler)
     expect here.map(it => number_of(it.day))
       == Set.of(banks.flat_map(it => it.changes)).map(it => it).sorted()
@@ -132,6 +165,28 @@ test "the shutdowns and the suggested weeks are those of a plain model" (
   }
 
   expect forecasts.all(it => it.handler is not none or (it.plan == it.own and it.shutdown is none))
+}
+
+test "a bank with no handler has the week and the later changes of a plain model" (
+  draws: Draws,
+  closures: Closures,
+  weekday: u8,
+) {
+  today = 420 + Int(weekday) % 7
+  logbook = logbook_of(draws.map(it => Draw { ..it, place: :no_handler }), (:free, :free), today)
+  closed = closed_days(closures, 413)
+  planned = with_closed(logbook, closed)
+  forecasts = forecasts_of(planned, day(today))
+  changes = months_ahead(forecasts, planned.closed_weeks, day(today)).flat_map(it => it.changes())
+  for found in forecasts {
+    var bank = modeled(logbook, found.id, closed, today)
+    for now in today..=last_number {
+      if bank.own is some(own) and own <= now { bank.change_on(now, closed) }
+    }
+
+    expect found.plan == bank.week and found.unmoved == bank.alone.plan
+    expect changes.filter(it => it.bank_id == found.id).map(it => number_of(it.day)) == bank.changes
+  }
 }
 
 // Pre is due 91 days before Final's 364, so Final would waste a quarter of 340 and the shutdown.
@@ -156,8 +211,10 @@ test "a bank that would waste just what the shutdown costs doesn't join, however
 test "a stopped fan or a sudden drop moves no shutdown, and a drop at the limit puts its bank no later" (
   draws: Draws,
   costs: (Cost, Cost),
+  closures: Closures,
 ) {
-  var logbook = logbook_of(draws, costs, 420)
+  closed = closed_days(if each(false, true) { closures } else { [] }, 413)
+  var logbook = with_closed(logbook_of(draws, costs, 420), closed)
   id = logbook.banks.keys()[0]
   level = Tenths.units(600 + 10 * Int(draws[0].rise else 0))
   add_readings(edit logbook, List.filled(2, reading(420, level, flow: 20_000)), bank_id: id)

@@ -12,7 +12,7 @@ import ../rules/shutdowns { Shutdown }
 import ../words
 
 view Calendar() at "/calendar" in Frame {
-  live months = months_ahead(building.forecasts, building.today)
+  live months = months_ahead(building.forecasts, building.logbook.closed_weeks, building.today)
   live has_shutdowns = @months.any(month => month.entries.any(it => it is :shutdown(_)))
   live spent_on = if @has_shutdowns { "filters, labor and shutdowns" } else { "filters and labor" }
 
