@@ -22,6 +22,8 @@
 .track:nth-of-type(even) { background-color: var(--muted) }
 .track span { position: absolute; top: 50%; translate: 0 -50% }
 .past { height: 100%; background: var(--foreground); opacity: 0.08 }
+.closed { height: 100% }
+.closed, .legend .key-closed::before { background: color-mix(in srgb, var(--foreground) 24%, transparent); print-color-adjust: exact }
 .leeway { height: 0.4rem; border-radius: 1rem; background: var(--tone); opacity: 0.3 }
 
 .track .change {
@@ -37,6 +39,7 @@
 
 .key-first { --key: var(--chart-1) }
 .legend .key-leeway::before { width: 1.3rem; height: 0.4rem; border-radius: 1rem; background: var(--chart-1); opacity: 0.3 }
+.legend .key-closed::before { height: 0.9rem; border-radius: 0 }
 .key-next::before { border: 2px solid var(--input) }
 
 @media (max-width: 40rem) {

@@ -4,17 +4,32 @@ import time { Date }
 import ../building
 import ../rules/calendar { Month }
 import ../rules/forecast { Forecast }
-import ../rules/plan { Change }
+import ../rules/plan { Change, at_age }
 import ../words
 
-// Returns a percentage of the width. Each month has a twelfth of it.
-fn position_of(day: Date) -> F64 {
+// Returns a percentage of the width. Each month has a twelfth of it. `part` is how far through the day.
+fn position_of(day: Date, part: F64 = 0.5) -> F64 {
   months = building.today.year_month().months_until(day.year_month())
-  share = (F64(day.day) - 0.5) / F64(time.days_in_month(day.year, day.month))
+  share = (F64(day.day - 1) + part) / F64(time.days_in_month(day.year, day.month))
   ((F64(months) + share) * 100.0 / 12.0).clamp(0.0, 100.0).round_to(2)
 }
 
+// A closed week's place along the year, in percent.
+data Band { key monday: Date, start: F64, width: F64 }
+
+// A week that's outside the twelve months has no width, and is left out.
+fn closed_bands() -> List<Band> {
+  bands = building.logbook.closed_weeks.map(monday => {
+    (start, end) = (position_of(monday, part: 0.0), position_of(at_age(monday, 6), part: 1.0))
+    Band { monday, start, width: (end - start).round_to(2) }
+  })
+
+  bands.filter(it => it.width > 0.0)
+}
+
 pub view Timeline(forecasts: [Forecast], months: [Month]) {
+  live bands = closed_bands()
+
   changes = months.flat_map(it => it.changes())
 
   <div class="timeline">
@@ -25,22 +40,31 @@ pub view Timeline(forecasts: [Forecast], months: [Month]) {
     </div>
     for forecast in forecasts {
       <a href="/banks/{forecast.id}">{forecast.bank.housing.name}</a>
-      <Track forecast={forecast} changes={changes.filter(it => it.bank_id == forecast.id)}/>
+      <Track forecast={forecast} changes={changes.filter(it => it.bank_id == forecast.id)} bands={@bands}/>
     }
   </div>
   <ul class="legend">
     <li class="key-first">"Suggested change"</li>
     <li class="key-leeway">"Time left until its limit"</li>
     <li class="key-next">"Later change, at the same pace"</li>
+    if not @bands.is_empty() { <li class="key-closed">"Closed week"</li> }
   </ul>
 }
 
 // The list of months says the same in words, so screen readers are spared this.
-view Track(forecast: Forecast, changes: [Change]) {
+view Track(forecast: Forecast, changes: [Change], bands: [Band]) {
   start = position_of(forecast.plan.day)
   end = position_of(forecast.plan.deadline)
 
   <div class="track" data-urgency={forecast.urgency(building.today)} aria-hidden="true">
+    for band in bands {
+      <span
+        class="closed"
+        style.left="{band.start}%"
+        style.width="{band.width}%"
+        data-tip="Closed {words.week_from(band.monday)}"
+      ></span>
+    }
     <span class="past" style.width="{position_of(building.today)}%"></span>
     <span
       class="leeway"

@@ -1,6 +1,6 @@
 import test_tabs { BrowserTab, css }
 import ../helpers { open_with, steady_logbook }
-import ../rules/fixtures { bag, bag_id, day, logbook_with, reading, supply }
+import ../rules/fixtures { bag, bag_id, day, logbook_with, reading, supply, with_closed }
 import ../rules/history { Filter }
 import ../rules/logbook { Logbook }
 import ../rules/plant { Housing }
@@ -71,4 +71,19 @@ test "a week that a limit cuts short ends there, on the page and in the file" {
 test "no later changes are budgeted for filters that wouldn't last a week" {
   tab = open_with(logbook_with([reading(3, 300), reading(9, 301)]), "/calendar")
   expect tab.texts(css(".month a")) == ["Supply Was due Jan 5, 2026 2 × Bag"]
+}
+
+// March 15 begins 14/31 of a month along. The year's last week has only February 28 and 29.
+test "the timeline shades each closed week of its twelve months, from Monday to Sunday" {
+  (number, left, width) =
+    each((436, "3.76%", "1.89%"), (420, "0%", "1.88%"), (784, "99.43%", "0.57%"))
+  tab = open_with(with_closed(steady_logbook(), [413, number, 791]), "/calendar")
+  expect tab.count(css(".track .closed")) == 1 and tab.is_visible("Closed week")
+  style = tab.attribute(css(".closed"), "style") else ""
+  expect style.contains("left: {left}") and style.contains("width: {width}")
+}
+
+test "with no closed week in its twelve months, the timeline has no shade and no key for one" {
+  tab = open_with(with_closed(steady_logbook(), [413, 791]), "/calendar")
+  expect tab.count(css(".closed, .key-closed")) == 0
 }
