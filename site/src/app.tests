@@ -1,8 +1,8 @@
 import test_tabs { css, open_tab }
-import ./helpers { open_with, steady_logbook }
+import ./helpers { close_week, open_with, steady_logbook }
 import ./rules/fixtures {
   ahu_id, bag, bag_id, change_on, day, final, final_id, handler_logbook, logbook_with, reading,
-  supply,
+  supply, with_closed,
 }
 import ./rules/history { Filter, History }
 import ./rules/logbook { Logbook }
@@ -43,6 +43,19 @@ test "a handler's screens and forms fit a phone, even with long names" {
     expect not tab.overflows_horizontally(css("dialog"))
     tab.click("Cancel")
   }
+}
+
+test "closed weeks can be reopened on a phone, and are shaded on each bank's row there" {
+  set_time_limit(120s)
+  tab = open_with(with_closed(handler_logbook(), [462, 720]), "/setup")
+  tab.resize(360, 740)
+  expect not tab.overflows_horizontally(css("html"))
+  expect not tab.overflows_horizontally(css(".closed-weeks tbody tr:last-child td:last-child"))
+  tab.click("Reopen Dec 20 – Dec 26")
+  tab.click("Calendar")
+  expect tab.count(css(".closed")) == 2 and not tab.overflows_horizontally(css("html"))
+  shade = tab.bounding_box(css(".track:last-child .closed"))
+  expect shade.width > 5.0 and shade.height == tab.bounding_box(css(".track:last-child")).height
 }
 
 test "clicking and typing at random breaks no screen" {
@@ -133,4 +146,21 @@ test "60 banks of one handler can be planned, and changed in one shutdown" {
   for button in ["Log a shutdown", "Save", "Banks"] { tab.click(button) }
 
   expect tab.is_visible("Shutdown saved") and tab.count(css(".bank .badge", text: "This week")) == 0
+}
+
+// Day -13,153 is January 1, 1990. With no open day, every change is looked for in vain and stays.
+test "60 banks can be planned with every week from 1990 to 2199 closed" {
+  set_time_limit(120s)
+  logbook = large_logbook()
+  wanted = open_with(logbook, "/calendar").texts(css(".month a"))
+  tab = open_with(
+    with_closed(logbook, List.filled_by(10_958, week => 7 * week - 13_153)),
+    "/calendar",
+  )
+  expect tab.texts(css(".month a")) == wanted and tab.count(css(".track:last-child .closed")) == 53
+  tab.click("Setup")
+  close_week(tab, "2199-12-31")
+  expect tab.is_visible("That week is already closed.")
+  tab.click("Reopen Jan 1 – Jan 7, 1990")
+  expect tab.is_visible("Week reopened")
 }

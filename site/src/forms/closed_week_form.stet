@@ -23,7 +23,6 @@ pub view ClosedWeekForm() {
   }
 
   <form
-    class="close-week"
     edits={edit @draft}
     key="closed week"
     on.submit={save(form) catch Refusal(why) { @refusal = why }}

@@ -1,1 +1,1 @@
-.tariff, .close-week { max-width: 26rem }
+.tariff, .closed-weeks { max-width: 26rem }

@@ -43,8 +43,7 @@ view Setup() at "/setup" in Frame {
       <h2>"Closed weeks"</h2>
       <p>"Changes are planned around these, wherever the filters' limits allow."</p>
     </hgroup>
-    <ClosedWeekForm/>
-    <ClosedWeekTable/>
+    <div class="stack closed-weeks"><ClosedWeekForm/><ClosedWeekTable/></div>
   </section>
   <section>
     <hgroup>

@@ -7,7 +7,7 @@ import ../words
 pub data Row { monday: Day }
 pub Row is fields.Fields
 
-const columns = [column("monday", "Week"), actions_column("Reopen")]
+const columns = [column("monday", "Week"), actions_column("Reopen", width: 96)]
 
 fn reopen(monday: Day) {
   building.change("Week reopened", logbook => logbook.reopen_week(monday))
