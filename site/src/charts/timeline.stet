@@ -7,7 +7,8 @@ import ../rules/forecast { Forecast }
 import ../rules/plan { Change, at_age }
 import ../words
 
-// Returns a percentage of the width. Each month has a twelfth of it. `part` is how far through the day.
+// Returns a percentage of the width. Each month has a twelfth of it. `part` is how far through the
+// day.
 fn position_of(day: Date, part: F64 = 0.5) -> F64 {
   months = building.today.year_month().months_until(day.year_month())
   share = (F64(day.day - 1) + part) / F64(time.days_in_month(day.year, day.month))
@@ -40,7 +41,11 @@ pub view Timeline(forecasts: [Forecast], months: [Month]) {
     </div>
     for forecast in forecasts {
       <a href="/banks/{forecast.id}">{forecast.bank.housing.name}</a>
-      <Track forecast={forecast} changes={changes.filter(it => it.bank_id == forecast.id)} bands={@bands}/>
+      <Track
+        forecast={forecast}
+        changes={changes.filter(it => it.bank_id == forecast.id)}
+        bands={@bands}
+      />
     }
   </div>
   <ul class="legend">
