@@ -1,6 +1,6 @@
 // What lies ahead for the filter that a bank has in service.
 import time { Date }
-import ./closed_weeks { ClosedWeeks, nearest_open }
+import ./closed_weeks { ClosedWeeks, is_closed, nearest_open }
 import ./costs { Prices, YearlyCost, cheapest_age, is_last_cheapest, yearly_costs }
 import ./curve { Curve, fit }
 import ./history { Life }
@@ -92,6 +92,21 @@ pub fn forecast_of(logbook: Logbook, id: Int, bank: Bank, today: Date) -> Foreca
   claim plan.is_cheapest(result.unmoved, filter.fitted, result.costs, today)
   claim plan.is_whole_week(result.unmoved, filter.fitted)
   claim plan.is_whole_week(result.plan, filter.fitted)
+
+  // It's only moved out of a closed week, and then to the nearest open day that it can have.
+  claim plan.is_moved_from(result.plan, result.unmoved, logbook.closed_weeks, filter.fitted, today)
+  claim if not is_closed(logbook.closed_weeks, result.unmoved.day) { result.plan == result.unmoved }
+
+  // Nobody is sent to a closed week if an open day would do, nor to a day that can't be logged.
+  claim if is_closed(logbook.closed_weeks, result.plan.day) {
+    every day: Date {
+      if today <= day <= result.plan.deadline and filter.fitted < day {
+        is_closed(logbook.closed_weeks, day)
+      }
+    }
+  }
+
+  claim if result.is_moved() { today <= result.plan.day and filter.fitted < result.plan.day }
 
   current = loading_of(logbook, bank, bank.history.filters.size - 1)
   limits = current.filter_type.limits
@@ -417,9 +432,25 @@ pub fn Forecast.is_brought_forward(self) -> Bool { @plan.day < @own.day }
 // The own day of a later filter, which is taken to clog as this one does. It's none if that
 // wouldn't last a week.
 pub fn Forecast.next_own_day(self, fitted: Date, closed: ClosedWeeks) -> Date? {
+  // However it's moved, it's kept no longer than its limits allow.
+  claim if result is some(day) and @curve is none {
+    1 <= time.days_between(fitted, day) <= @loading.filter_type.limits.weeks * 7
+  }
+
+  claim if result is some(day)
+      and @curve is not none
+      and @cycle is some(cycle)
+      and 1 <= cycle.age <= cycle.longest {
+    1 <= time.days_between(fitted, day) <= cycle.longest
+  }
+
   max_age = @loading.filter_type.limits.max_age()
-  (life, longest) =
-    if @curve is none { (max_age, max_age) } else { try @cycle.map(it => (it.age, it.longest)) }
+  (life, longest) = if @curve is none {
+    (max_age, max_age)
+  } else {
+    try @cycle.map(it => (it.age, it.longest))
+  }
+
   nearest_open(closed, at_age(fitted, life), at_age(fitted, 1), at_age(fitted, longest))
 }
 

@@ -1,6 +1,6 @@
 // Chooses the week in which to change a filter.
 import time { Date }
-import ./closed_weeks { ClosedWeeks, nearest_open }
+import ./closed_weeks { ClosedWeeks, is_nearest_open, nearest_open }
 import ./costs { YearlyCost, cheapest_age, is_last_cheapest }
 import ./curve { Curve }
 import ./readings { Day }
@@ -95,9 +95,26 @@ pub fn suggest(fitted: Day, last_age: Size, costs: [YearlyCost], today: Date) ->
   week_at(fitted, best, last_age)
 }
 
+// Whether the plan has the open day that's nearest to the unmoved one, of those that it may have.
+pub spec fn is_moved_from(
+  plan: Plan,
+  unmoved: Plan,
+  closed: ClosedWeeks,
+  fitted: Day,
+  today: Date,
+) -> Bool {
+  next_day = fitted.plus_days(1) else return false
+  plan.deadline == unmoved.deadline
+    and is_nearest_open(plan.day, closed, unmoved.day, max(today, next_day), unmoved.deadline)
+}
+
 // Moves the plan out of a closed week, but never into the past, past its deadline, or to the day of
 // the fitting, on which no second change could be logged.
 pub fn Plan.moved(self, closed: ClosedWeeks, fitted: Day, today: Date) -> Plan {
+  require fitted <= @day
+
+  claim is_moved_from(result, self, closed, fitted, today) and is_whole_week(result, fitted)
+
   day = nearest_open(closed, @day, max(today, at_age(fitted, 1)), @deadline)
   week_at(fitted, time.days_between(fitted, day), time.days_between(fitted, @deadline))
 }

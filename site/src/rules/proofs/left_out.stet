@@ -2,6 +2,7 @@
 // stopped. This compares a bank with the same bank less that reading. None of it is ever run.
 import time { Date }
 import ./rows { replaces_row }
+import ../closed_weeks { ClosedWeeks, is_nearest_open }
 import ../costs { YearlyCost }
 import ../curve { fit }
 import ../forecast {
@@ -9,7 +10,7 @@ import ../forecast {
 }
 import ../loading { assessed, counted_points, shows_limit }
 import ../logbook { Bank, Logbook }
-import ../plan { Plan, is_cheapest, is_whole_week }
+import ../plan { Plan, is_cheapest, is_moved_from, is_whole_week }
 import ../plant { FilterType }
 import ../readings { Correction, Day, uncounted_reading_alters_no_curve }
 
@@ -29,6 +30,7 @@ spec fn Pair.lacks_uncounted(self) -> Bool {
 
   identical(@less_log.types, @logbook.types)
     and identical(@less_log.handlers, @logbook.handlers)
+    and identical(@less_log.closed_weeks, @logbook.closed_weeks)
     and @less_log.tariff == @logbook.tariff
     and @less.housing == @bank.housing
     and replaces_row(@less.history, @bank.history, @index, @row, [])
@@ -65,11 +67,13 @@ pub proof fn uncounted_reading_puts_no_change_off(pair: Pair, id: Int, today: Da
     is_as_claimed(pair.less_log, id, pair.less, today)
     keeps_costs(pair, found, without)
     keeps_deadline(pair, found, without)
-    keeps_week(found.plan, without.plan, pair.bank.history.current().fitted, found.costs, today)
+    fitted = pair.bank.history.current().fitted
+    keeps_week(found.unmoved, without.unmoved, fitted, found.costs, today)
+    keeps_moved_week(found, without, pair.logbook.closed_weeks, fitted, today)
   }
 }
 
-spec fn has_same_costs(a: Forecast, b: Forecast) -> Bool {
+pub spec fn has_same_costs(a: Forecast, b: Forecast) -> Bool {
   a.basis == b.basis
     and identical(a.curve, b.curve)
     and identical(a.costs, b.costs)
@@ -84,7 +88,7 @@ spec fn is_no_later(a: Plan, b: Plan) -> Bool {
 }
 
 // The proofs below know two forecasts only by these, which is much quicker than by their code.
-spec fn has_its_costs(forecast: Forecast, logbook: Logbook, bank: Bank) -> Bool {
+pub spec fn has_its_costs(forecast: Forecast, logbook: Logbook, bank: Bank) -> Bool {
   opaque
 
   (filter, count) = (bank.history.current(), bank.history.filters.size)
@@ -114,7 +118,7 @@ spec fn has_its_deadline(forecast: Forecast, bank: Bank) -> Bool {
   )
 }
 
-proof fn is_as_claimed(logbook: Logbook, id: Int, bank: Bank, today: Date) {
+pub proof fn is_as_claimed(logbook: Logbook, id: Int, bank: Bank, today: Date) {
   claim if forecast_of(logbook, id, bank, today) returns found {
     has_its_costs(found, logbook, bank)
   }
@@ -166,6 +170,54 @@ proof fn keeps_week(found: Plan, without: Plan, fitted: Day, costs: [YearlyCost]
   prove time.days_between(fitted, found.day) <= time.days_between(fitted, without.day)
   prove time.days_between(fitted, found.day.monday())
     <= time.days_between(fitted, without.day.monday())
+}
+
+proof fn keeps_moved_week(
+  found: Forecast,
+  without: Forecast,
+  closed: ClosedWeeks,
+  fitted: Day,
+  today: Date,
+) {
+  require is_moved_from(found.plan, found.unmoved, closed, fitted, today)
+    and is_whole_week(found.plan, fitted)
+  require is_moved_from(without.plan, without.unmoved, closed, fitted, today)
+    and is_whole_week(without.plan, fitted)
+  require is_no_later(found.unmoved, without.unmoved)
+    and fitted <= found.unmoved.day <= found.unmoved.deadline
+  require today <= found.unmoved.day or found.unmoved.deadline < today
+
+  claim is_no_later(found.plan, without.plan)
+  claim if found.unmoved == without.unmoved { found.plan == without.plan }
+
+  if fitted.plus_days(1) is some(next_day) {
+    first = max(today, next_day)
+    moving_keeps_order(
+      closed, first, found.plan.day, found.unmoved, without.plan.day, without.unmoved,
+    )
+  }
+
+  prove found.plan.day <= without.plan.day
+  prove time.days_between(fitted, found.plan.day.monday())
+    <= time.days_between(fitted, without.plan.day.monday())
+}
+
+// A day that's no later, with a deadline that's no later, is never moved past the other.
+proof fn moving_keeps_order(
+  closed: ClosedWeeks,
+  first: Date,
+  day: Date,
+  from: Plan,
+  other_day: Date,
+  other_from: Plan,
+) {
+  require is_nearest_open(day, closed, from.day, first, from.deadline)
+  require is_nearest_open(other_day, closed, other_from.day, first, other_from.deadline)
+  require from.day <= other_from.day and from.day <= from.deadline <= other_from.deadline
+  require time.days_between(from.day, first) <= 1 or from.deadline < first
+
+  claim day <= other_day
+  claim if from == other_from { day == other_day }
 }
 
 proof fn keeps_points(pair: Pair, at: Size) {
