@@ -2,8 +2,7 @@
 // may differ in any way. None of it is ever run.
 import time { Date }
 import ./left_out { has_its_costs, has_same_costs, is_as_claimed }
-import ../forecast { Forecast, curve_to_borrow, forecast_of }
-import ../loading { counted_points }
+import ../forecast { Forecast, forecast_of }
 import ../logbook { Bank, Logbook }
 
 spec fn has_same_setup(a: Logbook, b: Logbook) -> Bool {
@@ -31,27 +30,4 @@ proof fn keeps_costs(a: Logbook, b: Logbook, bank: Bank, found: Forecast, other:
   require has_same_setup(a, b) and has_its_costs(found, a, bank) and has_its_costs(other, b, bank)
 
   claim has_same_costs(found, other)
-
-  keeps_points(a, b, bank, bank.history.filters.size - 1)
-  keeps_borrowed_curve(a, b, bank, bank.history.current().type_id, bank.history.filters.size)
-}
-
-proof fn keeps_points(a: Logbook, b: Logbook, bank: Bank, at: Size) {
-  require has_same_setup(a, b)
-
-  claim identical(counted_points(a, bank, at), counted_points(b, bank, at))
-}
-
-proof fn keeps_borrowed_curve(a: Logbook, b: Logbook, bank: Bank, type_id: Int, count: Size) {
-  require has_same_setup(a, b)
-
-  claim identical(
-    curve_to_borrow(a, bank, type_id, count),
-    curve_to_borrow(b, bank, type_id, count),
-  )
-
-  if count > 0 {
-    keeps_points(a, b, bank, count - 1)
-    keeps_borrowed_curve(a, b, bank, type_id, count - 1)
-  }
 }
