@@ -62,15 +62,29 @@ It's proved to be accepted whenever each of its changes would be (logbook.stet).
 passes on just the ticked banks, which filter keeps that day's readings, naming the refused banks
 and Undo are only tested.
 
-**A bank's own week is that of its cheapest day.** It's proved that the deadline is as late as the
-limits allow, and that the day is the cheapest from today until then, by the forecast's own curve
-and that bank's prices. Of days that cost the same it's the last, and with no curve, or once the
-deadline has passed, it's the deadline (forecast.stet, plan.stet). Each bank is proved to get its
-own forecast, of which sharing changes only the suggested day and week. No best life is past the
-maximum age or its curve's limit. A best life goes by the curve alone, even if a reading at the
-limit has made this filter due sooner. Fitting the curve, and working out prices and costs, the
-shutdown's included, are only tested. So is that the costs are finite numbers, without which
-"cheapest" would say little.
+**A bank's own week is that of its cheapest day, unless that week is closed.** It's proved that the
+deadline is as late as the limits allow, and that the day, before any move, is the cheapest from
+today until then, by the forecast's own curve and that bank's prices. Of days that cost the same
+it's the last, and with no curve, or once the deadline has passed, it's the deadline (forecast.stet,
+plan.stet). Each bank is proved to get its own forecast, of which sharing changes only the suggested
+day and week. No best life is past the maximum age or its curve's limit. A best life goes by the
+curve alone, even if a reading at the limit has made this filter due sooner. Fitting the curve, and
+working out prices and costs, the shutdown's included, are only tested. So is that the costs are
+finite numbers, without which "cheapest" would say little.
+
+**A bank's own day only stays in a closed week if no open day would do.** It's proved that a day in
+a closed week moves to the nearest open one from today to its deadline and after its fitting, and to
+the later of two, and that its week is then that day's. If its week is open, as when none is closed,
+it's proved not to move (closed_weeks.stet, plan.stet, forecast.stet). The limits above are proved
+of the moved week. A later filter's moved day is proved to be after its fitting and within its
+longest life. That it's the nearest open day, that the next life counts from it, and the shutdowns
+that follow are only tested, against a plain model.
+
+**Closing a week alters no curve, best life or yearly cost.** That's proved of each bank's forecast
+(proofs/closing.stet). That it alters no comparison is tested on generated logs. Closing or reopening
+is proved to change just that one week, Monday to Sunday, and nothing else in the log, and closing
+to be refused just if the week is closed already (logbook.stet). That a round and a change can still
+be logged in a closed week is only tested.
 
 **Readings taken with the fan stopped are kept out of the curve.** It's proved that such a reading
 never counts, and that a filter's curve is fitted to just those of its own readings that do
@@ -124,11 +138,11 @@ Choosing and scaling the filters, the mean cost, the order, and that the advised
 cheapest unmarked one are only tested, against a plain model. That the screen names that type is
 tested by example.
 
-The conversion's formula, the calendar's months and later changes, the exports, saving, the round's
-sheet, the rest of Undo and all that the screens show are only tested. A proof says nothing of a
-call that panics, and it isn't proved that none does. Opening without a network was tried by hand.
-That typing on a round refits no curve and plans no shutdown is tested by test/no_refits.sh, which
-counts both.
+The conversion's formula, the calendar's months and the rest of its later changes, the exports,
+saving, the round's sheet, the rest of Undo and all that the screens show are only tested. A proof
+says nothing of a call that panics, and it isn't proved that none does. Opening without a network
+was tried by hand. That typing on a round refits no curve and plans no shutdown is tested by
+test/no_refits.sh, which counts both.
 
 ## Air handlers and shutdowns
 
@@ -143,8 +157,9 @@ forms. A bank with no handler is planned alone, and so are those of a handler th
   *waste* is less than the shutdown's cost. The waste is the yearly cost of changing at that earlier
   age, less that at its own day, times the earlier age in days over 365. With no curve, only the
   price of the changes counts, shutdown included.
-- Each bank that's taken gets a new filter, whose own day is one life later, and the rule repeats
-  through the calendar's twelve months. The calendar counts each shutdown's cost once.
+- Each bank that's taken gets a new filter, whose own day is one life later unless a closed week
+  moves it, and the rule repeats through the calendar's twelve months. The calendar counts each
+  shutdown's cost once.
 - A bank's suggested change is the first shutdown that takes it, or else its own day. Banks whose
   suggested change is the same shutdown show the same week, cut short by the limits of any of them.
   An overdue bank stays overdue, and the others in its shutdown are due by today.
