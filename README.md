@@ -38,111 +38,135 @@ electricity under Setup, and add a *bank*: a set of cells that share a gauge and
 
 The rules and their claims are in site/src/rules, and the longer proofs are in proofs/ there.
 
-**The suggested change never comes after the projected pressure limit or the maximum age.** That's
-proved for every day of the suggested week, which a limit cuts short. It's also proved that the week
-never ends after a day with a reading at the limit, as read or as converted, however slowly the fan
-ran, unless it was stopped or the reading is set aside (forecast.stet). A filter that's projected to
-be over its limit from the start is due on the day it was fitted. A young filter that borrows a
-curve is proved to be changed before its own curve passes the limit. If the latest reading has
-raised the forecast, that part is only tested.
+A bank's *own day* is the day on which it would be changed alone, and its *own week* is that day's
+week. Its *suggested* change may be earlier, to share a shutdown. Its *deadline* is the last day
+within its limits. A *counted* reading is one that the curve is fitted to.
 
-**Sharing a shutdown never puts a change after the bank's own day, nor a day of its week past a
-limit.** It's proved that the suggested day and the end of its week are no later than the bank's
-own, so the limits above hold for shared weeks too. A bank that has a shutdown is proved to have
-that shutdown's week, unless it's overdue, and any other to have its own (forecast.stet).
+**The proofs take the page's own curves and costs as given.** The formulas that convert a reading,
+fit and project a curve, and work out prices and costs are only tested, as is that the costs are
+finite. So are reading what's typed, passing it on to the rules, saving, Undo, the round's sheet,
+the calendar, the exports and all that the screens show. REVIEWS.md has a known bug in the round's
+date. A proof says nothing of a call that panics, and it isn't proved that none does.
 
-**A bank is only brought forward if it wastes less than the shutdown costs.** That's proved, by the
-forecast's own costs, and so is that its filter is then at least halfway to its own day
-(shutdowns.stet). That a bank does join when it should, that only one handler's banks share, the
-first day of their week and the later shutdowns are only tested, against a plain model.
+**The suggested change never comes after the projected pressure limit or the maximum age.**
+(forecast.stet)
 
-**A shutdown is logged for all the ticked banks, or for none.** It's proved that each bank that's
-given gets its new filter, or else the log is just as it was, and that no other bank is touched.
-It's proved to be accepted whenever each of its changes would be (logbook.stet). That the form
-passes on just the ticked banks, which filter keeps that day's readings, naming the refused banks
-and Undo are only tested.
+- Proved: this holds for every day of the suggested week, which a limit cuts short. It holds too if
+  the change is shared, or moved out of a closed week. A filter that's projected to be over its
+  limit from the start is due on the day it was fitted.
+- Proved: a reading at the limit, as read or as converted, makes the change due by that reading's
+  day, unless it's set aside or the fan was stopped. A fan under a fifth of the common flow is
+  converted as if at a fifth.
+- Proved: a young filter that borrows a curve is changed before its own curve passes the limit. If
+  the latest reading has raised the forecast, that's only tested.
 
-**A bank's own week is that of its cheapest day, unless that week is closed.** It's proved that the
-deadline is as late as the limits allow, and that the day, before any move, is the cheapest from
-today until then, by the forecast's own curve and that bank's prices. Of days that cost the same
-it's the last, and with no curve, or once the deadline has passed, it's the deadline (forecast.stet,
-plan.stet). Each bank is proved to get its own forecast, of which sharing changes only the suggested
-day and week. No best life is past the maximum age or its curve's limit. A best life goes by the
-curve alone, even if a reading at the limit has made this filter due sooner. Fitting the curve, and
-working out prices and costs, the shutdown's included, are only tested. So is that the costs are
-finite numbers, without which "cheapest" would say little.
+**A bank's own week is that of its cheapest day, unless that week is closed.** (forecast.stet,
+plan.stet)
 
-**A bank's own day only stays in a closed week if no open day would do.** It's proved that a day in
-a closed week moves to the nearest open one from today to its deadline and after its fitting, and to
-the later of two, and that its week is then that day's. If its week is open, as when none is closed,
-it's proved not to move (closed_weeks.stet, plan.stet, forecast.stet). The limits above are proved
-of the moved week. A later filter's moved day is proved to be after its fitting and within its
-longest life. That it's the nearest open day, that the next life counts from it, and the shutdowns
-that follow are only tested, against a plain model.
+- Proved: the deadline is as late as the limits allow. Before any move, the day is the cheapest from
+  today until then, and the last of any that cost the same. With no curve, or once the deadline has
+  passed, it's the deadline.
+- Proved: no best life is past the maximum age or its curve's limit. A best life goes by the curve
+  alone, even if a reading at the limit has made this filter due sooner.
 
-**Closing a week alters no curve, best life or yearly cost.** That's proved of each bank's forecast
-(proofs/closing.stet). That it alters no comparison is tested on generated logs. Closing or reopening
-is proved to change just that one week, Monday to Sunday, and nothing else in the log, and closing
-to be refused just if the week is closed already (logbook.stet). That a round and a change can still
-be logged in a closed week is only tested.
+**A bank's own day only stays in a closed week if no open day would do.** (closed_weeks.stet,
+plan.stet, forecast.stet)
 
-**Readings taken with the fan stopped are kept out of the curve.** It's proved that such a reading
-never counts, and that a filter's curve is fitted to just those of its own readings that do
-(loading.stet). The curve that decides the change is proved to be that one, or the last settled one
-of its type in its bank, and only the latest counted reading can raise it (forecast.stet). With such
-a reading or without it, the forecast's curve, costs and own week are proved to be the same
-(proofs/left_out.stet). It's proved too that a round's line that's marked as stopped gives an
-airflow of 0 (round.stet). That such readings change no comparison and no shared week is tested on
-generated logs.
+- Proved: it moves to the nearest open day from today to its deadline, or to the later of two, but
+  never to the day of its fitting. Its own week is then that day's. A day in an open week never moves.
+- Proved: a later filter's own day, moved or not, is after its fitting and within its limits.
+- Only tested: that later changes move to the nearest open day, and the next life counts from there.
+- This isn't promised of a shared change. A bank whose own week is open can still be brought into a
+  closed one, by another bank that's overdue or has no open day left.
 
-**Every reading belongs to exactly one installed filter.** That's proved for any history that the
-page can make. So is that a filter has just the readings from its time in service, by day, and
-within a day as logged (history.stet). A saved log or a backup is checked at run time, as it's read,
-and refused if a reading has no filter or two filters share a day.
+**Closing a week alters no curve, best life or yearly cost.** (proofs/closing.stet, logbook.stet)
 
-**On the day of a change, a round never guesses which filter was read.** It's proved that a running
-fan's line then gives a reading only once a filter has been chosen, and that the reading is that
-filter's. Any other reading is proved to go to the filter that was in by the end of its day
-(round.stet). Showing the question, keeping or forgetting its answer, holding up the round until
-it's answered and accepting it afterward are only tested.
+- Proved: this holds for each bank. Closing or reopening changes just that week, Monday to Sunday,
+  and nothing else in the log. Closing is refused just if the week is closed already.
+- Only tested: that no comparison changes, and that a round and a change can be logged in that week.
 
-**An edit changes only what was chosen.** It's proved that deleting a row of a filter's readings, or
-correcting it in place, is accepted and leaves every other row as it was, however many are alike
-(proofs/rows.stet). If a correction moves a reading to another day or filter, it's proved to replace
-just that one in the log. Logging, moving or deleting a change is proved to keep every reading, in
-its order, and only to mark those of the change's day as before or after it (history.stet). An edit
-of one bank, type or handler touches no other, nor the price of electricity, except that a deleted
-handler's banks are left with none. Going back to an earlier log frees no id (logbook.stet). That
-the table's button passes on its own row, and that the logbook keeps the edited history, are only
-tested.
+**Sharing a shutdown never puts a change after the bank's own day.** (forecast.stet)
 
-**A sudden drop never alters a curve, and never puts a change off.** It's proved that with a sudden
-drop or without it, in any of a bank's filters, the forecast has the same curve and costs. With it,
-the bank's own day, week and deadline are no later, and are the same unless it's at the limit
-(proofs/left_out.stet). That proof takes out one reading, and taking out several is tested on
-generated logs, as is that a drop changes no comparison, puts its bank's shared week no later, and
-moves no shutdown unless it's at the limit (see the decisions below). It's proved too that no point
-of a curve is under three quarters of both of the two before it, and that the warning is called for
-just when a drop has no counted reading after it (loading.stet). That exactly three quarters counts,
-and that exactly the limit is at the limit, however the conversion rounds, are only tested.
+- Proved: the suggested day and the end of its week are no later than the bank's own. A bank that's
+  in a shutdown has that shutdown's week, unless it's overdue, and any other has its own week.
+  Sharing changes nothing else in a bank's forecast.
+- Only tested: that a shutdown falls on the earliest own day of its handler's banks, that only those
+  banks share it, the first day of its week, and the later shutdowns.
 
-**A filter whose pressure has fallen gets a warning.** It's proved that the warning is called for
-just when the latest counted reading is under three quarters of the first, and there's no warning of
-a sudden drop (loading.stet). That exactly three quarters gives none is only tested.
+**A bank is only brought forward if it wastes less than the shutdown costs.** (shutdowns.stet)
 
-**A type that's marked as having failed is never advised.** It's proved that a type is marked with
-just those of the filters it's judged by that wouldn't last a week in that bank, and that the type
-that's picked to advise has none. One is picked whenever there is such a type. A saving is proved to
-be that type's, and to be given just if it costs less than the fitted one (comparison.stet).
-Choosing and scaling the filters, the mean cost, the order, and that the advised type is the
-cheapest unmarked one are only tested, against a plain model. That the screen names that type is
-tested by example.
+- Proved: this holds on the shutdown's day, and the filter is then at least halfway to its own day.
+  The week that's shown can begin up to six days sooner, when the waste may be more than that cost.
+- Only tested: that a bank does join when it should.
 
-The conversion's formula, the calendar's months and the rest of its later changes, the exports,
-saving, the round's sheet, the rest of Undo and all that the screens show are only tested. A proof
-says nothing of a call that panics, and it isn't proved that none does. Opening without a network
-was tried by hand. That typing on a round refits no curve and plans no shutdown is tested by
-test/no_refits.sh, which counts both.
+**A shutdown is logged for all the ticked banks, or for none.** (logbook.stet)
+
+- Proved: each of those banks gets its new filter, or else the log is just as it was. No other bank
+  is touched. The shutdown is accepted whenever each of its changes would be.
+- Only tested: which filter keeps that day's readings, and naming the banks that are refused.
+
+**Readings taken with the fan stopped are kept out of the curve.** (loading.stet, forecast.stet,
+proofs/left_out.stet, round.stet)
+
+- Proved: such a reading never counts, and a filter's curve is fitted to just its counted readings.
+  The curve that decides the change is that one, or one borrowed from an earlier filter of its type
+  in its bank. Only the latest counted reading can raise it.
+- Proved: with such a reading or without it, the bank's curve, costs and own week are the same. A
+  round's line that's marked as stopped gives an airflow of 0.
+- Only tested: that such readings change no comparison and no shared week.
+
+**Every reading belongs to exactly one installed filter.** (history.stet)
+
+- Proved: this holds for any history that the page can make. A filter has just the readings from its
+  time in service, by day, and within a day as logged.
+- Checked each time a saved log or a backup is read: it's refused if a reading has no filter, or two
+  of a bank's filters were fitted on one day.
+
+**On the day of a change, a round never guesses which filter was read.** (round.stet)
+
+- Proved: a running fan's line then gives a reading only once a filter has been chosen, and the
+  reading is that filter's. Any other reading goes to the filter that was in by the end of its day.
+- Only tested: that the round is held up until it's answered, and accepted afterward.
+
+**An edit changes only what was chosen.** (proofs/rows.stet, history.stet, logbook.stet)
+
+- Proved: deleting a reading, or correcting it in place, is accepted and leaves every other reading
+  as it was, however many are alike. Moving one to another day or filter replaces just that one.
+- Proved: logging, moving or deleting a change keeps every reading, in its order. At most it marks
+  those of the change's day as taken before or after it.
+- Proved: editing one bank, type or handler touches no other, nor the price of electricity, except
+  that a deleted handler's banks are left with none. Going back to an earlier log frees no bank's id,
+  by which the round and the calendar file know it.
+- Only tested: that a bank's edited readings and changes are then put into the log.
+
+**A sudden drop never alters a curve, and never puts its own bank's change off.**
+(proofs/left_out.stet, loading.stet)
+
+- Proved: with any one sudden drop or without it, the bank has the same curve and costs. With it,
+  the bank's own day, week and deadline are no later, and are the same unless it's at the limit.
+- Proved: no counted reading is under three quarters of both of the two before it. The warning is
+  called for just when a drop has no counted reading after it.
+- Only tested: several drops at once, and that a drop changes no comparison, puts its bank's shared
+  week no later, and moves no shutdown unless it's at the limit. One at the limit can put another
+  bank's change off (see the decisions below).
+
+**A filter whose pressure has fallen gets a warning.** (loading.stet)
+
+- Proved: the warning is called for just when the latest counted reading is under three quarters of
+  the first, and there's no warning of a sudden drop.
+
+**A type that's marked as having failed is never advised.** (comparison.stet)
+
+- Proved: a type is marked just if a filter that it's judged by wouldn't last a week in that bank.
+  An unmarked type is picked whenever one is listed. A saving is that type's, and is given just if it
+  costs less than the fitted one.
+- Only tested: choosing and scaling the filters that a type is judged by, its mean cost, the order,
+  and that the advised type is the cheapest unmarked one.
+
+It's only tested that rounding can't tip a reading of exactly three quarters, or exactly the limit,
+to the wrong side. The shutdowns, the later changes and Compare are tested against plain models, on
+generated logs. test/no_refits.sh tests that typing on a round refits no curve and plans no shutdown.
+Opening without a network was tried by hand.
 
 ## Air handlers and shutdowns
 
