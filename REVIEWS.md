@@ -1,5 +1,69 @@
 # Reviews
 
+## January 8, 2027, a second look
+
+One more bug was found, in the printed calendar. The bug in the round's date, below, is still open.
+
+### What was tried
+
+This looked where the review below didn't. All of it was in Chromium, on the site that
+`stet release` builds.
+
+- 150 random buildings of 8 banks, with up to 7 filters each, against a separate model. It follows
+  the page's method of fitting, so it checks the working and not the method. Compare's costs, order,
+  marks and savings all agreed, as did each card's week and pressure. Of the banks, 515 had six or
+  more counted readings, 164 a borrowed curve, 64 a raised one and 336 a marked type.
+- Printing the calendar, and the screens at a phone's width.
+- A browser killed just after a round was saved, opening with no network, a damaged saved log, an
+  older backup, and one from the device's future.
+- Midnight with the round open, time zones from UTC−11 to UTC+14, and eight browser languages.
+- Sorting the tables, odd numbers on a round, and a round of 120 banks over several pages.
+- Starting from an empty log, moving a change and moving it back, deleting a change or a bank and
+  undoing that, and two tabs editing one bank or the price.
+
+Below, today is March 1, 2027, and the banks and types are those of TICKET.md's cases. Pleat is the
+same as Bag, at €60 a cell.
+
+### Bug: the printed timeline leaves out every suggested change
+
+- **Input.** Load the example, open Calendar and print it, with "Background graphics" off, as it is
+  by default. This was seen in Chromium's print to PDF.
+- **Right answer.** The timeline has all 16 changes, as on the screen. README.md says that the
+  calendar is "to print", and the page has a Print button.
+- **What it did.** It printed only the 8 later changes. All 8 suggested ones are missing, and so are
+  the bars for the time left. Vivarium extract is overdue, but its first mark is in June. AHU-1 is
+  due March 29 – April 4, but its first marks are at the end of July. AHU-3 final, Cleanroom HEPA
+  and both AHU-2 banks have empty rows, as if they needed no change all year.
+- The list of months under the timeline prints correctly. So does the timeline, if "Background
+  graphics" is ticked.
+
+### For the owner to decide
+
+These follow the rules as they were given, but could hurt. Each was seen.
+
+1. **Compare can advise a type whose filters really did fail within a week.** Final had a Pleat that
+   read 70, 74, 78, 82, 86 and 90 Pa, four weeks apart. The next three Pleats each went from 80 to
+   300 Pa in four days, and were taken out. Its Bag has since read 90, 100, 111, 123, 137 and 152 Pa,
+   four weeks apart. Compare says "Pleat would save €800 a year", with no mark. A filter is only
+   judged once it has four weeks of readings, which one that's changed in its first week never has.
+   README.md's decisions don't give that limit. Should such a filter count as failed?
+2. **A leaking filter makes its type look cheapest.** Final's Pleat read 100, 90, 80, 70, 60, 50, 45
+   and 40 Pa, a fortnight apart, and its card warns that it may be torn. Compare gives no warning,
+   and tells a like bank that has the Bag above that "Pleat might save €1,375 a year". Should a
+   filter whose pressure has fallen be left out?
+3. **A reading just under the limit can leave the change months away, with no warning.**
+   - A Bag that was fitted a week ago has one reading, of 249 Pa against a limit of 250. With no
+     earlier curve, its card says "Change Feb 21, 2028".
+   - A HEPA filter with a limit of 450 Pa read 255, 263 and so on to 391 Pa, four weeks apart, and
+     then 449 Pa today. Its screen gives 414 Pa for today, and "Change May 24 – May 27", since the
+     reading is under 15% above the curve.
+4. **One stray key dates a round weeks back.** Type `1` as Pre's pressure on March 2, and leave. On
+   March 15, type 115 Pa over it, add the airflow and save. It's logged on March 2. The date field
+   shows that day, but nothing draws the eye to it. Should an old sheet ask first?
+5. **A sudden rise gives one filter two yearly costs.** Final read 100, 102 and so on to 138 Pa, a
+   week apart, and then 240 Pa today. Its screen says €4,295 a year, by the raised curve. Compare
+   says €3,062 for that same filter, by the curve as it was fitted. Which should the budget use?
+
 ## January 8, 2027, after closed weeks
 
 One bug was found, in the round's date. None was found in closed weeks or in the planning.
