@@ -43,6 +43,7 @@ async function closeAWeek(tab) {
     field.dispatchEvent(new Event("input", { bubbles: true }));
   });
   await tab.run(() => document.querySelector("input[type=date]").form.requestSubmit());
+  await tab.until(() => document.body.textContent.includes("Week closed"));
 }
 
 // Three of the eight banks are changed at their limits, so they have no bar for the time left.
@@ -64,7 +65,33 @@ async function printsTheTimeline(tab) {
   }
 }
 
+// A mark is anything with no words in it, so it has only its ink to speak by. This finds them for
+// itself, and so covers those that are added later. A date field's icon is the browser's own.
+async function printsEveryMark(tab) {
+  const marks = "[data-mark], main ::before, main ::after";
+  const faded = [];
+  for (const address of ["/", "/round", "/calendar", "/compare", "/setup", await firstBank(tab)]) {
+    await tab.visit(address);
+    await tab.run(() => {
+      for (const it of document.querySelectorAll("main :not([type=date])")) {
+        it.toggleAttribute("data-mark", it.textContent.trim() === "");
+      }
+    });
+
+    const [on, off] = [await inksOf(tab, marks, true), await inksOf(tab, marks, false)];
+    if (on.join() !== off.join()) faded.push(`${address} prints ${off.length} of its ${on.length} shapes`);
+  }
+
+  assert.deepEqual(faded, []);
+}
+
+async function firstBank(tab) {
+  await tab.visit("/");
+  return tab.run(() => document.querySelector(".bank a").pathname);
+}
+
 await withTab(async (tab) => {
   await closeAWeek(tab);
+  await printsEveryMark(tab);
   await printsTheTimeline(tab);
 });

@@ -61,17 +61,19 @@ export async function withTab(steps) {
       return result.value;
     }
 
+    async function until(condition) {
+      while (!await run(condition)) await new Promise((resolve) => setTimeout(resolve, 50));
+    }
+
     async function visit(address) {
       await send("Page.navigate", { url: `http://127.0.0.1:${server.address().port}${address}` });
-      while (!await run(() => document.querySelector("h1") !== null)) {
-        await new Promise((resolve) => setTimeout(resolve, 50));
-      }
+      await until(() => document.readyState === "complete" && document.querySelector("h1") !== null);
     }
 
     await send("Page.enable");
     await send("Page.addScriptToEvaluateOnNewDocument", { source: "Date.now = () => Date.UTC(2027, 2, 1, 9)" });
     await send("Emulation.setTimezoneOverride", { timezoneId: "UTC" });
-    await steps({ send, run, visit });
+    await steps({ send, run, until, visit });
   }
 
   try {
