@@ -28,6 +28,7 @@ main.flow > .stats { margin-bottom: 2rem }
   list-style: none;
   font-size: 0.8rem;
   color: var(--muted-foreground);
+  print-color-adjust: exact;
 }
 
 .legend li { display: flex; align-items: center; gap: 0.4rem; margin: 0 }

@@ -12,18 +12,20 @@
   text-align: center;
 }
 
+/* The marks and the months' lines are backgrounds, which a printout would otherwise leave out. */
 .track {
   position: relative;
   height: 2.25rem;
   border-right: 1px solid var(--border);
   background: linear-gradient(to right, var(--border) 1px, transparent 0) 0 0 / calc(100% / 12);
+  print-color-adjust: exact;
 }
 
 .track:nth-of-type(even) { background-color: var(--muted) }
 .track span { position: absolute; top: 50%; translate: 0 -50% }
 .past { height: 100%; background: var(--foreground); opacity: 0.08 }
 .closed { height: 100% }
-.closed, .legend .key-closed::before { background: color-mix(in srgb, var(--foreground) 24%, transparent); print-color-adjust: exact }
+.closed, .legend .key-closed::before { background: color-mix(in srgb, var(--foreground) 24%, transparent) }
 .leeway { height: 0.4rem; border-radius: 1rem; background: var(--tone); opacity: 0.3 }
 
 .track .change {
