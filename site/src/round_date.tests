@@ -1,7 +1,11 @@
 // The round's date, as it's typed key by key. Today is March 1, 2027, which is day 420.
+import json
+import random
 import test_tabs { BrowserTab, css }
+import time { Date }
 import ./helpers { cards, cells, open_with }
-import ./rules/fixtures { ahu_id, handler_logbook }
+import ./rules/fixtures { ahu_id, day, handler_logbook, pre_id }
+import ./rules/logbook { Logbook }
 
 with test_tabs
 
@@ -46,4 +50,50 @@ test "a round isn't saved until its date is put right, and is then saved under t
   expect cards(tab)[0] == "Pre, Change Mar 15 – Mar 21, Lowest cost"
   tab.click("Pre")
   expect cells(tab, 1) == ["Mar 1, 2027", "Feb 28, 2027", "Dec 7, 2026"]
+}
+
+// Pre's filter was fitted on December 7, 2026, and Final has no line.
+fn can_be_saved_under(shown: Str) -> Bool {
+  Date.parse(shown) is some(date) and day(336) <= date <= day(420)
+}
+
+fn days_read(tab: BrowserTab) -> List<Text> {
+  logbook = json.decode<Logbook>(tab.stored(:unsent, "logbook") else panic("a log is saved"))
+  logbook.banks[pre_id].history.readings.filter(it => it.pressure == 104).map(it => "{it.day}")
+}
+
+const any_key = ["0", "1", "2", "3", "9", "up", "down", "left", "right", "backspace"]
+
+type Move = press_keys | retype | leave_field | change_screen | reload | save_and_undo
+
+// A field's value is empty unless it shows a whole, real day.
+test "whatever is done, only a key alters the date, and a round is saved under just the day shown" {
+  set_time_limit(120s)
+  var rng = random.new(each(0..6))
+  tab = open_round()
+  enter_line(tab)
+  var shown = "2027-03-01"
+  for _ in 0..40 {
+    match Move.all[rng.below(Move.all.size)] {
+      :press_keys => {
+        key_in(tab, List.filled_by(3, _ => any_key[rng.below(any_key.size)]).join(" "))
+        shown = tab.value(date_field)
+      }
+      :retype => {
+        key_in(tab, "0 2 {rng.below(4)} {rng.below(10)} 2 0 2 7")
+        shown = tab.value(date_field)
+      }
+      :leave_field => tab.click("Airflow at Final")
+      :change_screen => for screen in ["Calendar", "Round"] { tab.click(screen) }
+      :reload => tab.reload()
+      :save_and_undo => if can_be_saved_under(shown) {
+        tab.click("Save the round")
+        expect days_read(tab) == [shown]
+        for target in ["Undo", "Round"] { tab.click(target) }
+      }
+    }
+
+    expect tab.value(date_field) == shown and tab.value("Pressure drop at Pre") == "104"
+    expect tab.is_enabled("Save the round") == can_be_saved_under(shown)
+  }
 }
