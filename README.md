@@ -45,8 +45,8 @@ within its limits. A *counted* reading is one that the curve is fitted to.
 **The proofs take the page's own curves and costs as given.** The formulas that convert a reading,
 fit and project a curve, and work out prices and costs are only tested, as is that the costs are
 finite. So are reading what's typed, passing it on to the rules, saving, Undo, the round's sheet,
-the calendar, the exports and all that the screens show. REVIEWS.md has a known bug in the round's
-date. A proof says nothing of a call that panics, and it isn't proved that none does.
+the calendar, the exports and all that the screens show. A proof says nothing of a call that panics,
+and it isn't proved that none does.
 
 **The suggested change never comes after the projected pressure limit or the maximum age.**
 (forecast.stet)
@@ -128,6 +128,10 @@ proofs/left_out.stet, round.stet)
   reading is that filter's. Any other reading goes to the filter that was in by the end of its day.
 - Only tested: that the round is held up until it's answered, and accepted afterward.
 
+**A round is only ever saved under the day that its field shows.** (sheet.stet)
+
+- Only tested: this holds for keys that are pressed at random in Chromium, between reloads and saves.
+
 **An edit changes only what was chosen.** (proofs/rows.stet, history.stet, logbook.stet)
 
 - Proved: deleting a reading, or correcting it in place, is accepted and leaves every other reading
@@ -166,7 +170,8 @@ proofs/left_out.stet, round.stet)
 It's only tested that rounding can't tip a reading of exactly three quarters, or exactly the limit,
 to the wrong side. The shutdowns, the later changes and Compare are tested against plain models, on
 generated logs. test/no_refits.sh tests that typing on a round refits no curve and plans no shutdown.
-Opening without a network was tried by hand.
+test/printing.mjs prints each screen to PDF, and tests that its marks don't depend on the setting for
+backgrounds. Opening without a network was tried by hand.
 
 ## Air handlers and shutdowns
 
@@ -276,6 +281,8 @@ falls aren't noticed, and nor is a slow fall from a peak that stays above three 
 - **A form that's left open** is refused if another tab has since changed its change, or any of the
   readings of its reading's day. If that day's readings have come out just as they were, it goes ahead.
 - **A round keeps its day** once it's begun. A blank sheet goes back to today at midnight.
+- **A date that isn't a whole, real day** holds up the round in every tab, and its entries and
+  answers stay. After a reload the field is blank, unless the sheet is too, when it's back at today.
 - **Replacing the log** clears the round, and Undo brings both back. A saved round can't be undone
   once the next has been begun.
 - **If the browser can't save the log,** a reload brings back the last round, unless another has been

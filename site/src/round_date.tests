@@ -1,7 +1,7 @@
 // The round's date, as it's typed key by key. Today is March 1, 2027, which is day 420.
 import json
 import random
-import test_tabs { BrowserTab, css }
+import test_tabs { BrowserTab, css, open_tab }
 import time { Date }
 import ./helpers { cards, cells, open_with }
 import ./rules/fixtures { ahu_id, day, handler_logbook, pre_id }
@@ -52,6 +52,29 @@ test "a round isn't saved until its date is put right, and is then saved under t
   expect cells(tab, 1) == ["Mar 1, 2027", "Feb 28, 2027", "Dec 7, 2026"]
 }
 
+test "a date that isn't whole holds up every tab, and mending its one part keeps the answers" {
+  set_time_limit(120s)
+  tab = open_round()
+  for target in ["Banks", "Pre", "Log a change", "Save", "Round", "Old filter"] {
+    tab.click(target)
+  }
+
+  enter_line(tab)
+  other = open_tab("/round")
+  key_in(tab, "backspace")
+  expect is_held_up(tab) and is_held_up(other) and other.value(date_field) == ""
+  key_in(tab, "0 3")
+  expect tab.is_checked("Old filter") and other.value(date_field) == "2027-03-01"
+  other.click("Save the round")
+  expect days_read(other) == ["2027-03-01"]
+}
+
+// A field's value is empty unless it shows a real day. A year such as 0020 is still being typed.
+fn whole_day(tab: BrowserTab) -> Text {
+  shown = tab.value(date_field)
+  if shown.size == 10 and not shown.starts_with("0") { shown } else { "" }
+}
+
 // Pre's filter was fitted on December 7, 2026, and Final has no line.
 fn can_be_saved_under(shown: Str) -> Bool {
   Date.parse(shown) is some(date) and day(336) <= date <= day(420)
@@ -62,11 +85,10 @@ fn days_read(tab: BrowserTab) -> List<Text> {
   logbook.banks[pre_id].history.readings.filter(it => it.pressure == 104).map(it => "{it.day}")
 }
 
-const any_key = ["0", "1", "2", "3", "9", "up", "down", "left", "right", "backspace"]
+const any_key = ["0", "1", "2", "3", "9", "up", "down", "left", "right", "backspace", "enter"]
 
 type Move = press_keys | retype | leave_field | change_screen | reload | save_and_undo
 
-// A field's value is empty unless it shows a whole, real day.
 test "whatever is done, only a key alters the date, and a round is saved under just the day shown" {
   set_time_limit(120s)
   var rng = random.new(each(0..6))
@@ -77,11 +99,16 @@ test "whatever is done, only a key alters the date, and a round is saved under j
     match Move.all[rng.below(Move.all.size)] {
       :press_keys => {
         key_in(tab, List.filled_by(3, _ => any_key[rng.below(any_key.size)]).join(" "))
-        shown = tab.value(date_field)
+        expect tab.is_enabled("Save the round") == can_be_saved_under(whole_day(tab))
+
+        // Chromium itself turns a lone 0 into 01, as the cursor leaves that part.
+        for key in ["right", "left"] { tab.press(key) }
+
+        shown = whole_day(tab)
       }
       :retype => {
         key_in(tab, "0 2 {rng.below(4)} {rng.below(10)} 2 0 2 7")
-        shown = tab.value(date_field)
+        shown = whole_day(tab)
       }
       :leave_field => tab.click("Airflow at Final")
       :change_screen => for screen in ["Calendar", "Round"] { tab.click(screen) }
@@ -93,7 +120,7 @@ test "whatever is done, only a key alters the date, and a round is saved under j
       }
     }
 
-    expect tab.value(date_field) == shown and tab.value("Pressure drop at Pre") == "104"
+    expect whole_day(tab) == shown and tab.value("Pressure drop at Pre") == "104"
     expect tab.is_enabled("Save the round") == can_be_saved_under(shown)
   }
 }

@@ -8,13 +8,19 @@ import ./rules/logbook { Logbook }
 import ./rules/readings { Reading }
 import ./rules/round { Entry }
 
-data Sheet { day: Date? = none, entries: Map<Int, Entry> = Map() }
+// The last real day that the date's field has shown. While it shows none, it `is_unfinished`.
+data Dating { day: Date, is_unfinished: Bool = false }
+
+data Sheet { day: Date? = none, is_day_unfinished: Bool = false, entries: Map<Int, Entry> = Map() }
 Sheet is Json
 
+fn Sheet.dating(self) -> Dating? { Dating { day: try @day, is_unfinished: @is_day_unfinished } }
+
 // Which filter was read is a question about one day's change, so its answer doesn't move.
-fn Sheet.move_to(edit self, new_day: Date) {
-  if @day == new_day { return }
-  @day = new_day
+fn Sheet.move_to(edit self, dating: Dating) {
+  @is_day_unfinished = dating.is_unfinished
+  if @day == dating.day { return }
+  @day = dating.day
   for _, edit entry in @entries { entry.side = none }
 }
 
@@ -36,7 +42,7 @@ fn erase_cleared() {
 }
 
 // The day of a sheet that's blank, if it has been chosen or the entries have just been erased.
-var blank_day: Date? = none
+var blank_day: Dating? = none
 
 task forget_blank_day {
   restart on building.today
@@ -48,16 +54,20 @@ task forget_blank_day {
 pub live is_begun =
   @shown.entries.any((id, entry) => building.logbook.banks.has(id) and not entry.is_blank())
 
-pub live day = (if @is_begun { @shown.day } else { @blank_day }) else building.today
+live dating = (if @is_begun { @shown.dating() } else { @blank_day })
+  else Dating { day: building.today }
+
+// This is just what the date's field shows, so it's none unless that's a whole, real day.
+pub live day: Date? = if @dating.is_unfinished { none } else { @dating.day }
 
 // A blank sheet can hold answers, and its day can change with nothing being saved.
 pub fn entry_for(bank_id: Int) -> Entry {
   entry = @shown.entries.get(bank_id) else return Entry {}
-  if @shown.day == @day { entry } else { Entry { ..entry, side: none } }
+  if @shown.day == @dating.day { entry } else { Entry { ..entry, side: none } }
 }
 
 pub fn enter(bank_id: Int, entry: Entry) {
-  shown_day = @day
+  shown_day = copy @dating
   @blank_day = shown_day
   erase_cleared()
   @saved.change(sheet => {
@@ -66,7 +76,8 @@ pub fn enter(bank_id: Int, entry: Entry) {
   })
 }
 
-pub fn choose_day(chosen: Date) {
+pub fn choose_day(typed: Date?) {
+  chosen = Dating { day: typed else @dating.day, is_unfinished: typed is none }
   @blank_day = chosen
   is_answered = @shown.entries.any((_, entry) => entry.side is not none)
   if @is_begun or is_answered { @saved.change(sheet => sheet.move_to(chosen)) }

@@ -22,8 +22,10 @@ const columns = [
   column("check", "At common flow", width: 270, has_data: false),
 ]
 
+fn round_day() -> Day? { Day.of(try sheet.day) }
+
 fn line_for(forecast: Forecast) -> Line {
-  day = Day.of(sheet.day) else return :blank
+  day = round_day() else return :blank
   sheet.entry_for(forecast.id).line(day, forecast.bank.history)
 }
 
@@ -36,12 +38,7 @@ view Round() at "/round" in Frame {
     <hgroup>
       <h1>"Round"</h1><p>"Enter what each gauge shows, and leave blank any bank that you skip."</p>
     </hgroup>
-    <input
-      type="date"
-      aria-label="Day of the round"
-      value={sheet.day}
-      on.change={sheet.choose_day(value)}
-    />
+    <DayField/>
   </header>
   <data_table.Table table={@table} label="Round" empty="Add a bank, and it gets a line here.">
     view cell(row, field) {
@@ -52,6 +49,27 @@ view Round() at "/round" in Frame {
   </data_table.Table>
   if @table.page_count > 1 { <data_table.Footer table={@table}/> }
   <SaveBar/>
+}
+
+// Only a field that's tied to a var tells of a date that isn't whole, and only one in a form keeps
+// such a date once the focus has left.
+view DayField() {
+  var typed = sheet.day
+
+  task follow_the_sheet {
+    restart on sheet.day, @typed
+
+    @typed = sheet.day
+  }
+
+  <form>
+    <input
+      type="date"
+      aria-label="Day of the round"
+      value={edit @typed}
+      on.input={sheet.choose_day(@typed)}
+    />
+  </form>
 }
 
 view Cell(forecast: Forecast, field: Str) {
@@ -89,7 +107,7 @@ view Cell(forecast: Forecast, field: Str) {
       last_read = forecast.bank.history.readings.map(it => it.day).max()
       <strong>{name}</strong>
       if last_read is some(day) { <small class="muted">" last read {words.date(day)}"</small> }
-      if Day.of(sheet.day) is some(day) and forecast.bank.history.is_change_day(day) {
+      if round_day() is some(day) and forecast.bank.history.is_change_day(day) {
         <WhichFilter id={id} name={name} entry={entry}/>
       }
     }
@@ -157,7 +175,7 @@ view SaveBar() {
   })
 
   live unfinished = building.forecasts.filter(it => line_for(it) is :invalid(_))
-  live is_day_valid = Day.of(sheet.day) is not none and sheet.day <= building.today
+  live is_day_valid = round_day() is some(day) and day <= building.today
 
   <div class="row">
     <button
@@ -171,7 +189,9 @@ view SaveBar() {
       "Save the round"
     </button>
     <span class="progress muted" role="status">
-      if not @is_day_valid {
+      if sheet.day is none {
+        "The round's date isn't a whole, real day."
+      } else if not @is_day_valid {
         "Choose a day from 1990 to today."
       } else if @unfinished.first() is some(forecast) {
         "Finish or clear the line for {forecast.bank.housing.name}."
