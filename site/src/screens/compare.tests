@@ -1,6 +1,6 @@
 import test_tabs { BrowserTab, css }
 import ../helpers { open_with, six_cell_logbook, steady_logbook }
-import ../rules/fixtures { add_readings, bag, bag_id, change_on, day, reading, supply }
+import ../rules/fixtures { add_readings, bag, bag_id, change_on, day, final, reading, supply }
 import ../rules/history { Filter }
 import ../rules/logbook { Logbook }
 import ../rules/plant { FilterType, Handler, Grade, Housing }
@@ -162,4 +162,81 @@ test "a shutdown counts as labor, in the comparison, on the overview and on the 
   tab.click("Supply")
   expect tab.texts(css(".stats dt + dd"))[2..] == ["28 weeks", "€914"]
   expect tab.is_visible("Change Jul 5 – Jul 8")
+}
+
+// A filter's readings are at the common flow, `days_apart` from the day of its fitting on.
+data Served { name: Text, fitted: Int, days_apart: Int, read: List<Pascals> }
+
+const usual_bag = Served {
+  name: "Bag",
+  fitted: 280,
+  days_apart: 28,
+  read: [90, 100, 111, 123, 137, 152],
+}
+
+const good_pleat = Served {
+  name: "Pleat",
+  fitted: 105,
+  days_apart: 28,
+  read: [70, 74, 78, 82, 86, 90],
+}
+
+fn blocked_pleat(fitted: Int, after: Int) -> Served {
+  Served { name: "Pleat", fitted, days_apart: after, read: [80, 300] }
+}
+
+// The first bank is "Final". If there are filters for it, the second is "Other".
+fn open_banks(at_final: [Served], at_other: [Served] = [], other: Housing = final) -> BrowserTab {
+  var logbook = Logbook()
+  _ = logbook.add_type(FilterType { ..bag, exponent: 1.3 })
+  pleat_id = logbook.add_type(FilterType { ..bag, name: "Pleat", cell_price: 60, exponent: 1.3 })
+  for (housing, served) in [(final, at_final), (Housing { ..other, name: "Other" }, at_other)] {
+    filters = served.map(it => Filter {
+      fitted: day(it.fitted),
+      type_id: if it.name == "Bag" { bag_id } else { pleat_id },
+    })
+
+    id = logbook.add_bank(housing, filters.first() else continue)
+    for at, one in served {
+      if at > 0 {
+        logbook.edit_history(id, history => history.fit(filters[at]))
+      }
+
+      for count, pressure in one.read {
+        taken = reading(one.fitted + count * one.days_apart, pressure, flow: housing.common_flow)
+        add_readings(edit logbook, [taken], bank_id: id)
+      }
+    }
+  }
+
+  open_with(logbook, "/compare")
+}
+
+const fitted_is_soundest = "The fitted type is the cheapest of those with no failed filter."
+
+test "filters that went over the limit in days count against their type, with only two readings" {
+  blocked = [252, 259, 266].map(fitted => blocked_pleat(fitted, 4))
+  tab = open_banks([good_pleat] + blocked + [usual_bag])
+  expect listed(tab)
+    == ["Bag Fitted", "€2,974", "Pleat", "€2,174", "3 of 4 filters wouldn't last a week"]
+  expect findings(tab) == [fitted_is_soundest]
+}
+
+test "a filter at its limit on its seventh day has failed, and one on its eighth isn't judged" {
+  failed = open_banks([good_pleat, blocked_pleat(252, 7), usual_bag])
+  expect failed.texts(css(".failures")) == ["1 of 2 filters wouldn't last a week"]
+  expect findings(failed) == [fitted_is_soundest]
+  unjudged = open_banks([good_pleat, blocked_pleat(252, 8), usual_bag])
+  expect unjudged.count(css(".failures")) == 0
+  expect findings(unjudged)[1] == "Pleat would save €800 a year."
+}
+
+// At 300 Pa in "Final", a Pleat would be at 15 Pa behind ten times the cells.
+test "a filter that failed in days counts as failed in a bank that goes by it, however gentle" {
+  tab = open_banks([good_pleat, blocked_pleat(252, 4)], at_other: [usual_bag], other: Housing {
+    ..final,
+    cells: 60,
+  })
+
+  expect tab.texts(css(".failures")) == List.filled(2, Text("1 of 2 filters wouldn't last a week"))
 }
