@@ -293,9 +293,14 @@ falls aren't noticed, and nor is a slow fall from a peak that stays above three 
 - **Only types of one grade are compared,** by the mean of up to five recent filters. A type that a
   bank hasn't tried is scaled from other banks by flow per cell and running hours. That assumes
   cells of one size and air that's equally dirty, so it's marked as an estimate.
-- **A filter has failed** if it wouldn't last a week in that bank. Its type is marked, and costs the
-  mean of the others, or is "Unsuitable" if there are none. Unmarked types are listed first and then
-  marked ones, each by cost, and unsuitable ones last.
+- **A filter has failed** if it has a counted reading at the limit, as read or as converted, when
+  it's seven days old or less. However few its readings, it's then one of the five, and has failed
+  in any bank that goes by it. One that first reads at its limit after seven days needs the usual
+  four readings over four weeks to be judged. Any filter has also failed in a bank where its curve
+  wouldn't last a week.
+- **A type with a failed filter** is marked, and costs the mean of the others, or is "Unsuitable" if
+  there are none. Unmarked types are listed first and then marked ones, each by cost, and unsuitable
+  ones last.
 - **Only the cheapest unmarked type is advised.** If the fitted type is marked and costs no more, or
   is unsuitable, that type is named with no saving. Until the fitted type has a filter to be judged
   by, nothing is advised.

@@ -3,7 +3,7 @@ import ./costs { YearlyCost }
 import ./curve { Curve }
 import ./forecast { Cycle, best_cycle }
 import ./history { Filter }
-import ./loading { loadings_of }
+import ./loading { Loading, is_settled, loadings_of }
 import ./logbook { Bank, Logbook }
 import ./plant { FilterType, Grade, Housing }
 
@@ -66,16 +66,35 @@ pub fn compare_types(logbook: Logbook) -> List<Comparison> {
   comparisons.sorted_by(it => -(it.saving() else 0.0))
 }
 
-// A filter that was read often enough to show how its type clogs.
-data Trial { bank_id: Int, housing: Housing, filter: Filter, curve: Curve }
+// A filter shows how its type clogs if it was read often enough, or if it failed in its first week.
+type Outcome = clogged(Curve) | failed
+data Trial { bank_id: Int, housing: Housing, filter: Filter, outcome: Outcome }
+
+const failure_days = 7
+
+fn outcome_of(loading: Loading) -> Outcome? {
+  spec has_failed = any it in loading.points { it.age <= 7 and loading.is_at_limit(it.reading) }
+  claim (result is some(:failed)) == has_failed
+  claim if not has_failed and is_settled(loading.points) and loading.curve is some(curve) {
+    identical(result, some(Outcome.clogged(curve)))
+  } else {
+    has_failed or result is none
+  }
+
+  if loading.points.any(it => it.age <= failure_days and loading.is_at_limit(it.reading)) {
+    return :failed
+  }
+
+  :clogged(try loading.settled_curve())
+}
 
 // The newest is first.
 fn trials_of(logbook: Logbook) -> List<Trial> {
   var trials = List<Trial>()
   for bank_id, bank in logbook.banks {
     for loading in loadings_of(logbook, bank) {
-      curve = loading.settled_curve() else continue
-      trials.push(Trial { bank_id, housing: bank.housing, filter: loading.life.filter, curve })
+      outcome = outcome_of(loading) else continue
+      trials.push(Trial { bank_id, housing: bank.housing, filter: loading.life.filter, outcome })
     }
   }
 
@@ -109,7 +128,7 @@ fn best_evidence(trials: [Trial], bank_id: Int) -> List<Trial> {
 fn offer_from(trials: [Trial], logbook: Logbook, bank_id: Int, bank: Bank) -> Offer? {
   claim (result is none) == trials.is_empty()
 
-  // Every filter that wouldn't last a week in this bank is held against its type.
+  // Every filter that has failed, or wouldn't last a week in this bank, is held against its type.
   claim if result is some(offer)
       and logbook.types.get(trials[0].filter.type_id) is some(on_record) {
     offer.failures == trials.count(it => it.fails_in(bank.housing, on_record, logbook))
@@ -120,8 +139,9 @@ fn offer_from(trials: [Trial], logbook: Logbook, bank_id: Int, bank: Bank) -> Of
   newest = try trials.first()
   filter_type = logbook.type_of(newest.filter)
   prices = logbook.prices_at(bank.housing, filter_type)
-  curves = trials.map(it => it.moved_to(bank.housing, filter_type))
-  cycles = curves.filter_map(curve => best_cycle(curve, filter_type.limits, prices))
+  cycles = trials.filter_map(
+    it => best_cycle(try it.moved_to(bank.housing, filter_type), filter_type.limits, prices)
+  )
   Offer {
     type_id: newest.filter.type_id,
     name: filter_type.name,
@@ -135,7 +155,9 @@ fn offer_from(trials: [Trial], logbook: Logbook, bank_id: Int, bank: Bank) -> Of
 
 spec fn Trial.fails_in(self, housing: Housing, filter_type: FilterType, logbook: Logbook) -> Bool {
   prices = logbook.prices_at(housing, filter_type)
-  best_cycle(@moved_to(housing, filter_type), filter_type.limits, prices) is none
+  @outcome is :failed
+    or (@moved_to(housing, filter_type) is some(curve)
+      and best_cycle(curve, filter_type.limits, prices) is none)
 }
 
 fn mean_of(cycles: [Cycle]) -> Mean? {
@@ -150,10 +172,11 @@ fn mean_of(cycles: [Cycle]) -> Mean? {
 }
 
 // More air through each cell raises its drop, and more air in a week clogs it sooner.
-fn Trial.moved_to(self, other: Housing, filter_type: FilterType) -> Curve {
+fn Trial.moved_to(self, other: Housing, filter_type: FilterType) -> Curve? {
+  :clogged(curve) = @outcome else return none
   flow_ratio = flow_per_cell(other) / flow_per_cell(@housing)
   hours_ratio = F64(other.weekly_hours) / F64(@housing.weekly_hours)
-  @curve.scaled(flow_ratio.pow(F64(filter_type.exponent)), flow_ratio * hours_ratio)
+  curve.scaled(flow_ratio.pow(F64(filter_type.exponent)), flow_ratio * hours_ratio)
 }
 
 fn flow_per_cell(housing: Housing) -> F64 { F64(housing.common_flow) / F64(housing.cells) }

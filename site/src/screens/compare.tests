@@ -233,10 +233,7 @@ test "a filter at its limit on its seventh day has failed, and one on its eighth
 
 // At 300 Pa in "Final", a Pleat would be at 15 Pa behind ten times the cells.
 test "a filter that failed in days counts as failed in a bank that goes by it, however gentle" {
-  tab = open_banks([good_pleat, blocked_pleat(252, 4)], at_other: [usual_bag], other: Housing {
-    ..final,
-    cells: 60,
-  })
-
+  (unread_bag, roomy) = (Served { ..usual_bag, read: [] }, Housing { ..final, cells: 60 })
+  tab = open_banks([good_pleat, blocked_pleat(252, 4)], at_other: [unread_bag], other: roomy)
   expect tab.texts(css(".failures")) == List.filled(2, Text("1 of 2 filters wouldn't last a week"))
 }
