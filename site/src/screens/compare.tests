@@ -1,5 +1,5 @@
 import test_tabs { BrowserTab, css }
-import ../helpers { open_with, six_cell_logbook, steady_logbook }
+import ../helpers { cards, open_with, six_cell_logbook, steady_logbook }
 import ../rules/fixtures { add_readings, bag, bag_id, change_on, day, final, reading, supply }
 import ../rules/history { Filter }
 import ../rules/logbook { Logbook }
@@ -236,4 +236,43 @@ test "a filter that failed in days counts as failed in a bank that goes by it, h
   (unread_bag, roomy) = (Served { ..usual_bag, read: [] }, Housing { ..final, cells: 60 })
   tab = open_banks([good_pleat, blocked_pleat(252, 4)], at_other: [unread_bag], other: roomy)
   expect tab.texts(css(".failures")) == List.filled(2, Text("1 of 2 filters wouldn't last a week"))
+}
+
+const leaking_pleat = Served {
+  name: "Pleat",
+  fitted: 322,
+  days_apart: 14,
+  read: [100, 90, 80, 70, 60, 50, 45, 40],
+}
+
+const no_other_type = "There's no other type of this grade to compare yet."
+const has_fallen = "The fitted type has no cost, because its pressure has fallen."
+
+test "a filter whose pressure has fallen gives its type no cost in any bank, and its card is as before" {
+  tab = open_banks([leaking_pleat], at_other: [usual_bag])
+  expect listed(tab) == ["Bag", "€2,974", "Bag Fitted", "€2,974"]
+  expect findings(tab) == [has_fallen, no_other_type]
+  expect cards(tab)[1] == "Final, Change Nov 22, Maximum age"
+  expect tab.has_text(css(".bank .alert"), "The pressure has fallen since the first reading.")
+}
+
+test "a filter whose pressure fell is still left out once it's removed" {
+  tab = open_banks([Served { ..leaking_pleat, fitted: 175 }, usual_bag])
+  expect listed(tab) == ["Bag Fitted", "€2,974"] and findings(tab) == [no_other_type]
+}
+
+test "more readings are only asked for if it isn't a fall that leaves the fitted type with no cost" {
+  in_another = "The fitted type has no cost, because its pressure has fallen in another filter."
+  too_few = "The fitted type has no cost yet. That takes 4 readings over 4 weeks."
+  (brief, unread) =
+    (Served { ..leaking_pleat, read: [100, 70] }, Served { ..leaking_pleat, read: [] })
+  (at_final, at_other, wanted) = each<(List<Served>, List<Served>, Text)>(
+    ([brief], [], has_fallen),
+    ([Served { ..leaking_pleat, fitted: 175 }, unread], [], in_another),
+    ([unread], [leaking_pleat], in_another),
+    ([unread], [brief], too_few),
+    ([unread], [Served { ..leaking_pleat, name: "Bag" }], too_few),
+    ([good_pleat, leaking_pleat], [], no_other_type),
+  )
+  expect findings(open_banks(at_final, at_other: at_other))[0] == wanted
 }
