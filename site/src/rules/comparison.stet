@@ -6,6 +6,7 @@ import ./history { Filter }
 import ./loading { Loading, is_settled, loadings_of }
 import ./logbook { Bank, Logbook }
 import ./plant { FilterType, Grade, Housing }
+import ./readings { is_far_below }
 
 // What a type's filters cost in a year, and the age at which they're best changed.
 pub data Mean { cost: YearlyCost, age: Int }
@@ -75,7 +76,15 @@ const failure_days = 7
 fn outcome_of(loading: Loading) -> Outcome? {
   spec has_failed = any it in loading.points { it.age <= 7 and loading.is_at_limit(it.reading) }
   claim (result is some(:failed)) == has_failed
-  claim if not has_failed and is_settled(loading.points) and loading.curve is some(curve) {
+
+  // No cost rests on a filter that has lost over a quarter of its first pressure.
+  spec points = loading.points
+  spec has_fallen =
+    points.size > 0 and is_far_below(points[points.size - 1].pressure, points[0].pressure)
+  claim if not has_failed
+      and not has_fallen
+      and is_settled(points)
+      and loading.curve is some(curve) {
     identical(result, some(Outcome.clogged(curve)))
   } else {
     has_failed or result is none

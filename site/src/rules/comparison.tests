@@ -28,12 +28,23 @@ type Story =
   | at_limit_then_steady
   | set_aside_at_limit
   | slow_fan_at_limit
+  | fallen
+  | fallen_as_converted
+  | fallen_then_dropped
+  | failed_then_fallen
+  | dropped
 
 data Draw { kind: Kind, level: Level, story: Story }
 type Draws = List<Draw> where 1 <= it.size <= 12
 
 fn Draw.readings(self, fitted: Int) -> List<Reading> {
   steady = [0, 9, 18, 28].map(age => reading(fitted + age, @level.pressure))
+  falling = [
+    reading(fitted, 40),
+    reading(fitted + 9, 40),
+    reading(fitted + 18, 35),
+    reading(fitted + 28, 29.9),
+  ]
   match @story {
     :steady => steady
     :first_read_late => [8, 9, 18, 36].map(age => reading(fitted + age, @level.pressure))
@@ -45,6 +56,11 @@ fn Draw.readings(self, fitted: Int) -> List<Reading> {
     :at_limit_then_steady => [reading(fitted, 250)] + steady
     :set_aside_at_limit => steady + [Reading { ..reading(fitted + 1, 250), is_set_aside: true }]
     :slow_fan_at_limit => steady + [reading(fitted + 1, 250, flow: 700)]
+    :fallen => falling
+    :fallen_as_converted => falling[..3] + [reading(fitted + 28, 119.6, flow: 7200)]
+    :fallen_then_dropped => falling + [reading(fitted + 29, 10)]
+    :failed_then_fallen => [reading(fitted, 250)] + falling
+    :dropped => steady + [reading(fitted + 29, 10)]
   }
 }
 
@@ -52,13 +68,16 @@ fn Draw.readings(self, fitted: Int) -> List<Reading> {
 type Shows = nothing | failure | its_level
 
 table shows(story: Story, level: Level) -> Shows {
-  :at_limit_on_day_8 | _                          => :nothing
+  :at_limit_on_day_8              | _             => :nothing
   :at_limit_on_day_7 or :at_limit_then_steady | _ => :failure
   :at_limit_as_converted or :at_limit_as_read | _ => :failure
-  :first_read_late   | _                          => :its_level
-  _                  | :blocked                   => :failure
-  :read_twice        | _                          => :nothing
-  _                  | _                          => :its_level
+  :failed_then_fallen             | _             => :failure
+  :fallen or :fallen_as_converted | _             => :nothing
+  :fallen_then_dropped            | _             => :nothing
+  :first_read_late                | _             => :its_level
+  _                               | :blocked      => :failure
+  :read_twice                     | _             => :nothing
+  _                               | _             => :its_level
 }
 
 fn add_bank(edit logbook: Logbook, housing: Housing, draws: Draws) -> Int {
