@@ -159,13 +159,17 @@ proofs/left_out.stet, round.stet)
 - Proved: the warning is called for just when the latest counted reading is under three quarters of
   the first, and there's no warning of a sudden drop.
 
-**A type that's marked as having failed is never advised.** (comparison.stet)
+**No type is advised if a filter that it's judged by has failed, and no advice rests on one whose
+pressure has fallen.** (comparison.stet)
 
-- Proved: a type is marked just if a filter that it's judged by wouldn't last a week in that bank.
-  An unmarked type is picked whenever one is listed. A saving is that type's, and is given just if it
-  costs less than the fitted one.
-- Only tested: choosing and scaling the filters that a type is judged by, its mean cost, the order,
-  and that the advised type is the cheapest unmarked one.
+- Proved: a filter is taken to have failed outright just if a counted reading was at the limit by
+  its seventh day. Any other gives Compare its curve just if it has four readings over four weeks,
+  and its pressure hasn't fallen.
+- Proved: a type is marked just if a filter that it's judged by failed outright, or wouldn't last a
+  week in that bank. An unmarked type is picked whenever one is listed. A saving is that type's, and
+  is given just if it costs less than the fitted one.
+- Only tested: gathering, choosing and scaling the filters that a type is judged by, its mean cost,
+  the order, that the advised type is the cheapest unmarked one, and why a type has no cost.
 
 It's only tested that rounding can't tip a reading of exactly three quarters, or exactly the limit,
 to the wrong side. The shutdowns, the later changes and Compare are tested against plain models, on
@@ -240,8 +244,14 @@ If the latest counted reading of the filter in service is under three quarters o
 common flow, the bank's card and screen say that the pressure has fallen. It may be leaking. Where
 the sudden drop's warning shows, it shows alone.
 
-The warning changes no curve, date or cost, so falling readings still give a level curve. Smaller
-falls aren't noticed, and nor is a slow fall from a peak that stays above three quarters of the first.
+The warning changes none of the bank's own curves, dates or costs, so falling readings still give a
+level curve. Smaller falls aren't noticed, and nor is a slow fall from a peak that stays above three
+quarters of the first.
+
+Compare leaves such a filter out, in service or removed, unless it failed in its first week. It
+takes none of the five places, so its type may be judged by older filters or by another bank's. If
+the fitted type is left with no cost, Compare blames the fall when that's in the filter in service,
+or in another that had the readings to be judged. Otherwise it asks for readings.
 
 ## Decisions where the brief is silent
 

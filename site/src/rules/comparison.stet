@@ -25,9 +25,13 @@ pub data Offer {
 
 pub fn Offer.total(self) -> F64? { @mean?.cost.total() }
 
+// Why the fitted type has no offer, if it has none. The pressure may have fallen in the filter in
+// service, or in another that the type would have been judged by.
+pub type Gap = too_few_readings | fallen | fallen_in_another
+
 // The offers with no failures are first, and then those with some, each by cost. The unsuitable
 // ones are last.
-pub data Comparison { key bank_id: Int, name: Text, grade: Grade, offers: List<Offer> }
+pub data Comparison { key bank_id: Int, name: Text, grade: Grade, offers: List<Offer>, gap: Gap }
 
 // Returns none if the type that's fitted has no filter to be judged by yet.
 pub fn Comparison.fitted(self) -> Offer? { @offers.first_where(it => it.is_fitted) }
@@ -62,8 +66,8 @@ pub fn Comparison.saving(self) -> F64? {
 
 // Returns one for each bank, with the greatest saving first.
 pub fn compare_types(logbook: Logbook) -> List<Comparison> {
-  trials = trials_of(logbook)
-  comparisons = logbook.banks.map((id, bank) => compare_at(logbook, id, bank, trials))
+  (trials, leaks) = evidence_in(logbook)
+  comparisons = logbook.banks.map((id, bank) => compare_at(logbook, id, bank, trials, leaks))
   comparisons.sorted_by(it => -(it.saving() else 0.0))
 }
 
@@ -94,23 +98,37 @@ fn outcome_of(loading: Loading) -> Outcome? {
     return :failed
   }
 
+  if loading.has_fallen() { return none }
   :clogged(try loading.settled_curve())
 }
 
-// The newest is first.
-fn trials_of(logbook: Logbook) -> List<Trial> {
-  var trials = List<Trial>()
+// A filter that's left out, since its pressure has fallen.
+data Leak { bank_id: Int, filter: Filter, is_settled: Bool }
+
+// The newest trial is first.
+fn evidence_in(logbook: Logbook) -> (List<Trial>, List<Leak>) {
+  var trials = List<Trial>(), leaks = List<Leak>()
   for bank_id, bank in logbook.banks {
     for loading in loadings_of(logbook, bank) {
-      outcome = outcome_of(loading) else continue
-      trials.push(Trial { bank_id, housing: bank.housing, filter: loading.life.filter, outcome })
+      filter = loading.life.filter
+      if outcome_of(loading) is some(outcome) {
+        trials.push(Trial { bank_id, housing: bank.housing, filter, outcome })
+      } else if loading.has_fallen() {
+        leaks.push(Leak { bank_id, filter, is_settled: loading.settled_curve() is not none })
+      }
     }
   }
 
-  trials.sorted_by(it => it.filter.fitted).reversed()
+  (trials.sorted_by(it => it.filter.fitted).reversed(), leaks)
 }
 
-fn compare_at(logbook: Logbook, bank_id: Int, bank: Bank, trials: [Trial]) -> Comparison {
+fn compare_at(
+  logbook: Logbook,
+  bank_id: Int,
+  bank: Bank,
+  trials: [Trial],
+  leaks: [Leak],
+) -> Comparison {
   grade = logbook.type_of(bank.history.current()).grade
   var offers = List<Offer>()
   for type_id, filter_type in logbook.types {
@@ -120,7 +138,14 @@ fn compare_at(logbook: Logbook, bank_id: Int, bank: Bank, trials: [Trial]) -> Co
   }
 
   offers.sort_by(it => (it.failures > 0, it.mean is none, it.total() else 0.0))
-  Comparison { bank_id, name: bank.housing.name, grade, offers }
+  gap = gap_at(bank_id, bank.history.current(), leaks)
+  Comparison { bank_id, name: bank.housing.name, grade, offers, gap }
+}
+
+fn gap_at(bank_id: Int, current: Filter, leaks: [Leak]) -> Gap {
+  if leaks.any(it => it.bank_id == bank_id and it.filter == current) { return :fallen }
+  would_have_cost = leaks.any(it => it.is_settled and it.filter.type_id == current.type_id)
+  if would_have_cost { :fallen_in_another } else { :too_few_readings }
 }
 
 const max_lives = 5

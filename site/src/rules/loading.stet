@@ -106,8 +106,13 @@ pub fn Loading.warning(self) -> Warning? {
   claim (result is not none) == (has_fallen or @has_dropped())
 
   if @has_dropped() { return :sudden_drop }
-  (first, latest) = (try @points.first(), try @points.last())
-  if latest.pressure < drop_share * first.pressure { :fallen } else { none }
+  if @has_fallen() { :fallen } else { none }
+}
+
+pub fn Loading.has_fallen(self) -> Bool {
+  @points.first() is some(first)
+    and @points.last() is some(latest)
+    and latest.pressure < drop_share * first.pressure
 }
 
 // What a reading would be if it were logged now, which puts it last among those of its day.

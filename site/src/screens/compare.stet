@@ -1,7 +1,7 @@
 // Each bank's filter types, by what they cost in a year.
 import ../app { Frame }
 import ../building
-import ../rules/comparison { Comparison, Offer, compare_types }
+import ../rules/comparison { Comparison, Gap, Offer, compare_types }
 import ../rules/loading { settled_points, settled_weeks }
 import ../words
 
@@ -51,8 +51,7 @@ view BankComparison(comparison: Comparison) {
 }
 
 fn finding(comparison: Comparison) -> Text {
-  fitted = comparison.fitted()
-    else return "The fitted type has no cost yet. That takes {settled_points} readings over {settled_weeks} weeks."
+  fitted = comparison.fitted() else return why_no_cost(comparison.gap)
   if comparison.offers.size == 1 { return "There's no other type of this grade to compare yet." }
   best = comparison.advised() else return "Each of these has a failed filter, so none is advised."
   if comparison.saving() is some(saving) {
@@ -63,6 +62,15 @@ fn finding(comparison: Comparison) -> Text {
   if comparison.offers.all(it => it.failures == 0) { return "The fitted type is the cheapest." }
   name = if fitted.failures == 0 { "The fitted type" } else { best.name }
   "{name} is the cheapest of those with no failed filter."
+}
+
+fn why_no_cost(gap: Gap) -> Text {
+  match gap {
+    :too_few_readings => "The fitted type has no cost yet. That takes {settled_points} readings over {settled_weeks} weeks."
+    :fallen => "The fitted type has no cost, because its pressure has fallen."
+    :fallen_in_another =>
+      "The fitted type has no cost, because its pressure has fallen in another filter."
+  }
 }
 
 view OfferBar(offer: Offer, dearest: F64) {
