@@ -2,9 +2,11 @@
 import test_tabs { BrowserTab, css, open_tab }
 import ./helpers { cards, close_week, closed_weeks_in, open_with }
 import ./rules/fixtures {
-  Service, ahu_id, final_service, handler_logbook, pre_service, with_closed,
+  Service, ahu_id, final_service, handler_logbook, pre_service, with_closed, pre_id, final_id,
 }
 import ./rules/logbook { Logbook }
+import ./rules/plan { Limits }
+import ./rules/plant { FilterType }
 
 with test_tabs
 
@@ -174,4 +176,49 @@ test "the later shutdowns count from the moved one, and move too" {
   tab = open_with(with_closed(handler_logbook(), [462, 469] + closed), "/calendar")
   expect tab.texts(css(".shutdown .when")) == ["Apr 5 – Apr 11", second, third]
   expect tab.is_visible("6 changes in twelve months, for €1,950 in filters, labor and shutdowns.")
+}
+
+// Pre is the only bank. It has no readings, and its Panel may be kept for eight weeks.
+fn open_closure(fitted: Int, monday: Int, weeks: Size) -> BrowserTab {
+  var logbook = two_banks(at_pre: Service { fitted })
+  logbook.remove_bank(final_id)
+  logbook.edit_type(1, FilterType {
+    ..logbook.types[1],
+    limits: Limits { pressure: 150, weeks: 8 },
+  })
+
+  open_with(with_closed(logbook, List.filled_by(weeks, week => monday + 7 * week)), "/calendar")
+}
+
+fn dates_in(tab: BrowserTab) -> List<Text> { tab.texts(css(".month .when")) }
+
+const too_young = "The suggested week is closed, but this filter is too young to change before the closure, and a new one wouldn't last through it either."
+
+// Day 427 is March 8.
+test "a young filter isn't changed before a closure that the next wouldn't get through, and its screen says why" {
+  tab = open_closure(420, 427, 9)
+  expect cards(tab) == ["Pre, Change Apr 26, Maximum age"]
+  expect verdict(tab, pre_id)[1] == too_young
+}
+
+test "nor is one of the calendar's later filters" {
+  tab = open_closure(420, 539, 9)
+  expect dates_in(tab)
+    == ["Apr 26", "About Jun 21", "About Aug 16", "About Oct 11", "About Dec 6", "About Jan 31"]
+  expect tab.is_visible("6 changes in twelve months, for €960 in filters and labor.")
+}
+
+test "a young filter is changed before a closure just if a new one would get through it" {
+  tab = open_closure(413, 427, 7)
+  expect dates_in(tab)[..2] == ["Mar 1 – Mar 7", "About May 2"]
+  expect cards(tab) == ["Pre, Change by Mar 7, Closed week"]
+  tab.click("Setup")
+  close_week(tab, "2027-04-26")
+  expect cards(tab) == ["Pre, Change Apr 19, Maximum age"]
+}
+
+// Day 398 is February 7.
+test "a filter that's just halfway is changed before any closure, and one a day younger isn't" {
+  expect cards(open_closure(398, 427, 9)) == ["Pre, Change by Mar 7, Closed week"]
+  expect cards(open_closure(399, 427, 9)) == ["Pre, Change Apr 5, Maximum age"]
 }
