@@ -68,12 +68,22 @@ fn joins(bank: Modeled, now: Int, own: Int, cost: Int) -> Bool {
 // The calendar of any day in March 2027 ends on February 29, 2028.
 const last_number = 785
 
+// Whether a new filter would be within its limits at this age.
+fn lasts(alone: Forecast, age: Int) -> Bool {
+  age <= 7 * alone.loading.filter_type.limits.weeks and (alone.curve?.at(age) else 0.0) <= 250.0
+}
+
 // Day 0 is a Monday, and `closed` has the closed weeks' Mondays.
-fn moved(wanted: Int, first: Int, last: Int, closed: [Int]) -> Int {
+fn moved(alone: Forecast, fitted: Int, wanted: Int, first: Int, last: Int, closed: [Int]) -> Int {
   if not closed.has(wanted - wanted % 7) { return wanted }
+  var reopening = wanted - wanted % 7
+  while closed.has(reopening) { reopening += 7 }
+
   var open_days = List<Int>()
   for number in first..=last {
-    if not closed.has(number - number % 7) { open_days.push(number) }
+    if closed.has(number - number % 7) { continue }
+    is_halfway = number - fitted >= wanted - number
+    if number > wanted or is_halfway or lasts(alone, reopening - number) { open_days.push(number) }
   }
 
   open_days.min_by(it => ((it - wanted).abs(), -it)) else wanted
@@ -83,7 +93,7 @@ fn moved(wanted: Int, first: Int, last: Int, closed: [Int]) -> Int {
 fn modeled(logbook: Logbook, id: Int, closed: [Int], today: Int) -> Modeled {
   alone = forecast_of(logbook, id, logbook.banks[id], day(today))
   (fitted, limit) = (number_of(alone.bank.history.current().fitted), number_of(alone.plan.deadline))
-  own = moved(number_of(alone.plan.day), max(today, fitted + 1), limit, closed)
+  own = moved(alone, fitted, number_of(alone.plan.day), max(today, fitted + 1), limit, closed)
   monday = own - own % 7
   week = Plan {
     day: day(own),
@@ -100,9 +110,9 @@ fn Modeled.change_on(edit self, now: Int, closed: [Int]) {
   @fitted = now
   oldest = now + 7 * @alone.loading.filter_type.limits.weeks
   @own = if @alone.curve is none {
-    moved(oldest, now + 1, oldest, closed)
+    moved(@alone, now, oldest, now + 1, oldest, closed)
   } else {
-    @alone.cycle.map(it => moved(now + it.age, now + 1, now + it.longest, closed))
+    @alone.cycle.map(it => moved(@alone, now, now + it.age, now + 1, now + it.longest, closed))
   }
 }
 
