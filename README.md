@@ -69,15 +69,18 @@ plan.stet)
 - Proved: no best life is past the maximum age or its curve's limit. A best life goes by the curve
   alone, even if a reading at the limit has made this filter due sooner.
 
-**A bank's own day only stays in a closed week if no open day would do.** (closed_weeks.stet,
-plan.stet, forecast.stet)
+**A bank's own day leaves a closed week if it can, but throws no young filter away for nothing.**
+(closed_weeks.stet, plan.stet, forecast.stet)
 
-- Proved: it moves to the nearest open day from today to its deadline, or to the later of two, but
-  never to the day of its fitting. Its own week is then that day's. A day in an open week never moves.
+- Proved: it only moves earlier if the filter is by then halfway to the day that it would have had,
+  or a new one would be within its limits on the first open day after the closure.
+- Proved: of the open days that this leaves from today to its deadline, it takes the nearest, or the
+  later of two, but never the day of its fitting. Its own week is then that day's. It only stays if
+  there's none, and a day in an open week never moves.
 - Proved: a later filter's own day, moved or not, is after its fitting and within its limits.
-- Only tested: that later changes move to the nearest open day, and the next life counts from there.
+- Only tested: that later changes move by the same rule, and the next life counts from there.
 - This isn't promised of a shared change. A bank whose own week is open can still be brought into a
-  closed one, by another bank that's overdue or has no open day left.
+  closed one, by another bank that's overdue or has no open day to move to.
 
 **Closing a week alters no curve, best life or yearly cost.** (proofs/closing.stet, logbook.stet)
 
@@ -211,8 +214,11 @@ building. Closing it twice is refused. Closing and reopening have Undo, and back
 - A bank's own day that falls in a closed week moves to the nearest open day, and of two that are
   equally near, to the later. Its week is then that day's week.
 - It never moves into the past, or past the pressure limit or the maximum age. Nor does it move to
-  the day of the filter's fitting, since a bank can't have two changes on one day. If that leaves no
-  open day, it stays where it is.
+  the day of the filter's fitting, since a bank can't have two changes on one day.
+- It only moves earlier if the filter is by then at least halfway from its fitting to the day that
+  it would have had, or if a new one that's fitted then would be within its limits on the first open
+  day after the closure. The new one is taken to clog as the calendar's later filters do.
+- If that leaves no open day, it stays where it is, and the bank's screen says why.
 - Shutdowns and their savings are worked out from the moved days.
 - The calendar's later changes move likewise, each within its own filter's limits, and the next life
   counts from the moved day. The timeline shades the closed weeks.

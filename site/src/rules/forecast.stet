@@ -1,6 +1,6 @@
 // What lies ahead for the filter that a bank has in service.
 import time { Date }
-import ./closed_weeks { ClosedWeeks, is_closed, nearest_open }
+import ./closed_weeks { ClosedWeeks, Move, is_closed, nearest_open }
 import ./costs { Prices, YearlyCost, cheapest_age, is_last_cheapest, yearly_costs }
 import ./curve { Curve, fit }
 import ./history { Life }
@@ -94,19 +94,42 @@ pub fn forecast_of(logbook: Logbook, id: Int, bank: Bank, today: Date) -> Foreca
   claim plan.is_whole_week(result.plan, filter.fitted)
 
   // It's only moved out of a closed week, and then to the nearest open day that it can have.
-  claim plan.is_moved_from(result.plan, result.unmoved, logbook.closed_weeks, filter.fitted, today)
+  claim plan.is_moved_from(
+    result.plan,
+    result.unmoved,
+    logbook.closed_weeks,
+    filter.fitted,
+    today,
+    result.new_life(),
+  )
   claim if not is_closed(logbook.closed_weeks, result.unmoved.day) { result.plan == result.unmoved }
 
-  // Nobody is sent to a closed week if an open day would do, nor to a day that can't be logged.
+  // No filter is thrown away before it's halfway, unless the new one gets through the closure.
+  claim if result.age_on(result.plan.day) < time.days_between(result.plan.day, result.unmoved.day) {
+    any open: Date {
+      result.unmoved.day < open
+        and not is_closed(logbook.closed_weeks, open)
+        and would_last(result.curve, on_record, time.days_between(result.plan.day, open))
+    }
+  }
+
+  // Nobody is sent to a closed week if an open day past halfway would do, nor to a day that can't
+  // be logged.
   claim if is_closed(logbook.closed_weeks, result.plan.day) {
     every day: Date {
-      if today <= day <= result.plan.deadline and filter.fitted < day {
+      if today <= day <= result.plan.deadline
+          and filter.fitted < day
+          and result.age_on(day) >= time.days_between(day, result.unmoved.day) {
         is_closed(logbook.closed_weeks, day)
       }
     }
   }
 
   claim if result.is_moved() { today <= result.plan.day and filter.fitted < result.plan.day }
+
+  // A new filter's life is as long as its limits allow, unless it wouldn't last a week.
+  claim would_last(result.curve, on_record, result.new_life())
+  claim not would_last(result.curve, on_record, max(7, result.new_life() + 1))
 
   current = loading_of(logbook, bank, bank.history.filters.size - 1)
   limits = current.filter_type.limits
@@ -117,7 +140,8 @@ pub fn forecast_of(logbook: Logbook, id: Int, bank: Bank, today: Date) -> Foreca
   costs = curve.map(known => yearly_costs(known, prices, limits.max_age())) else []
   cycle = if curve is some(known) { best_cycle(known, limits, prices) } else { none }
   unmoved = plan.suggest(current.life.filter.fitted, deadline.age, costs, today)
-  own = unmoved.moved(logbook.closed_weeks, current.life.filter.fitted, today)
+  new_life = life_of_new(curve, cycle, limits)
+  own = unmoved.moved(logbook.closed_weeks, current.life.filter.fitted, today, new_life)
   Forecast {
     id,
     bank,
@@ -402,6 +426,18 @@ pub fn best_cycle(curve: Curve, limits: Limits, prices: Prices) -> Cycle? {
   Cycle { age, cost: costs[age], longest, cost_at_limit: costs[longest] }
 }
 
+spec fn would_last(curve: Curve?, limits: Limits, age: Int) -> Bool {
+  age <= limits.weeks * 7 and (curve is not some(known) or plan.stays_under(known, limits, age))
+}
+
+// How long a later filter may be kept, if it clogs as this one does. None is planned that wouldn't
+// last a week.
+fn life_of_new(curve: Curve?, cycle: Cycle?, limits: Limits) -> Size {
+  if curve is none { limits.max_age() } else { cycle?.longest else 0 }
+}
+
+pub fn Forecast.new_life(self) -> Size { life_of_new(@curve, @cycle, @loading.filter_type.limits) }
+
 pub const soon_weeks = 4
 
 pub type Urgency = overdue | this_week | soon | later
@@ -427,6 +463,13 @@ pub fn Forecast.is_economic(self) -> Bool { @unmoved.day < @unmoved.deadline }
 
 pub fn Forecast.is_moved(self) -> Bool { @own.day != @unmoved.day }
 
+// Whether there's an open day before the bank's own on which a change could be logged.
+pub fn Forecast.has_open_day_sooner(self, closed: ClosedWeeks, today: Date) -> Bool {
+  max(today, at_age(@loading.life.filter.fitted, 1))
+    .through(@own.day)
+    .any(it => not is_closed(closed, it))
+}
+
 pub fn Forecast.is_brought_forward(self) -> Bool { @plan.day < @own.day }
 
 // The own day of a later filter, which is taken to clog as this one does. It's none if that
@@ -444,14 +487,10 @@ pub fn Forecast.next_own_day(self, fitted: Date, closed: ClosedWeeks) -> Date? {
     1 <= time.days_between(fitted, day) <= cycle.longest
   }
 
-  max_age = @loading.filter_type.limits.max_age()
-  (life, longest) = if @curve is none {
-    (max_age, max_age)
-  } else {
-    try @cycle.map(it => (it.age, it.longest))
-  }
-
-  nearest_open(closed, at_age(fitted, life), at_age(fitted, 1), at_age(fitted, longest))
+  new_life = @new_life()
+  life = if @curve is none { new_life } else { try @cycle?.age }
+  (wanted, first, last) = (at_age(fitted, life), at_age(fitted, 1), at_age(fitted, new_life))
+  nearest_open(closed, Move { fitted, wanted, first, last, new_life })
 }
 
 pub fn Forecast.change_on(self, day: Date, is_first: Bool) -> Change {

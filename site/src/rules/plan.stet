@@ -1,6 +1,6 @@
 // Chooses the week in which to change a filter.
 import time { Date }
-import ./closed_weeks { ClosedWeeks, is_nearest_open, nearest_open }
+import ./closed_weeks { ClosedWeeks, Move, is_nearest_open, nearest_open }
 import ./costs { YearlyCost, cheapest_age, is_last_cheapest }
 import ./curve { Curve }
 import ./readings { Day }
@@ -102,20 +102,30 @@ pub spec fn is_moved_from(
   closed: ClosedWeeks,
   fitted: Day,
   today: Date,
+  new_life: Size,
 ) -> Bool {
   next_day = fitted.plus_days(1) else return false
-  plan.deadline == unmoved.deadline
-    and is_nearest_open(plan.day, closed, unmoved.day, max(today, next_day), unmoved.deadline)
+  move = Move {
+    fitted,
+    wanted: unmoved.day,
+    first: max(today, next_day),
+    last: unmoved.deadline,
+    new_life,
+  }
+
+  plan.deadline == unmoved.deadline and is_nearest_open(plan.day, closed, move)
 }
 
 // Moves the plan out of a closed week, but never into the past, past its deadline, or to the day of
 // the fitting, on which no second change could be logged.
-pub fn Plan.moved(self, closed: ClosedWeeks, fitted: Day, today: Date) -> Plan {
+pub fn Plan.moved(self, closed: ClosedWeeks, fitted: Day, today: Date, new_life: Size) -> Plan {
   require fitted <= @day
 
-  claim is_moved_from(result, self, closed, fitted, today) and is_whole_week(result, fitted)
+  claim is_moved_from(result, self, closed, fitted, today, new_life)
+    and is_whole_week(result, fitted)
 
-  day = nearest_open(closed, @day, max(today, at_age(fitted, 1)), @deadline)
+  first = max(today, at_age(fitted, 1))
+  day = nearest_open(closed, Move { fitted, wanted: @day, first, last: @deadline, new_life })
   week_at(fitted, time.days_between(fitted, day), time.days_between(fitted, @deadline))
 }
 

@@ -110,6 +110,9 @@ view ClosedWarning(forecast: Forecast) {
       <strong>"The suggested week is closed, "</strong>
       if forecast.is_brought_forward() {
         "but another bank's limit calls for a shutdown then."
+      } else if forecast.has_open_day_sooner(building.logbook.closed_weeks, building.today) {
+        "but this filter is too young to change before the closure, "
+        "and a new one wouldn't last through it either."
       } else {
         "but no open day is left before this filter's limit."
       }

@@ -2,7 +2,7 @@
 // stopped. This compares a bank with the same bank less that reading. None of it is ever run.
 import time { Date }
 import ./rows { replaces_row }
-import ../closed_weeks { ClosedWeeks, is_nearest_open }
+import ../closed_weeks { ClosedWeeks, Move, is_nearest_open }
 import ../costs { YearlyCost }
 import ../curve { fit }
 import ../forecast {
@@ -69,7 +69,7 @@ pub proof fn uncounted_reading_puts_no_change_off(pair: Pair, id: Int, today: Da
     keeps_deadline(pair, found, without)
     fitted = pair.bank.history.current().fitted
     keeps_week(found.unmoved, without.unmoved, fitted, found.costs, today)
-    keeps_moved_week(found, without, pair.logbook.closed_weeks, fitted, today)
+    keeps_moved_week(found, without, pair.logbook.closed_weeks, fitted, today, found.new_life())
   }
 }
 
@@ -178,10 +178,11 @@ proof fn keeps_moved_week(
   closed: ClosedWeeks,
   fitted: Day,
   today: Date,
+  new_life: Size,
 ) {
-  require is_moved_from(found.plan, found.unmoved, closed, fitted, today)
+  require is_moved_from(found.plan, found.unmoved, closed, fitted, today, new_life)
     and is_whole_week(found.plan, fitted)
-  require is_moved_from(without.plan, without.unmoved, closed, fitted, today)
+  require is_moved_from(without.plan, without.unmoved, closed, fitted, today, new_life)
     and is_whole_week(without.plan, fitted)
   require is_no_later(found.unmoved, without.unmoved)
     and fitted <= found.unmoved.day <= found.unmoved.deadline
@@ -191,10 +192,10 @@ proof fn keeps_moved_week(
   claim if found.unmoved == without.unmoved { found.plan == without.plan }
 
   if fitted.plus_days(1) is some(next_day) {
-    first = max(today, next_day)
-    moving_keeps_order(
-      closed, first, found.plan.day, found.unmoved, without.plan.day, without.unmoved,
-    )
+    (first, from, other_from) = (max(today, next_day), found.unmoved, without.unmoved)
+    move = Move { fitted, wanted: from.day, first, last: from.deadline, new_life }
+    other = Move { ..move, wanted: other_from.day, last: other_from.deadline }
+    moving_keeps_order(closed, found.plan.day, move, without.plan.day, other)
   }
 
   prove found.plan.day <= without.plan.day
@@ -205,19 +206,18 @@ proof fn keeps_moved_week(
 // A day that's no later, with a deadline that's no later, is never moved past the other.
 proof fn moving_keeps_order(
   closed: ClosedWeeks,
-  first: Date,
   day: Date,
-  from: Plan,
+  move: Move,
   other_day: Date,
-  other_from: Plan,
+  other: Move,
 ) {
-  require is_nearest_open(day, closed, from.day, first, from.deadline)
-  require is_nearest_open(other_day, closed, other_from.day, first, other_from.deadline)
-  require from.day <= other_from.day and from.day <= from.deadline <= other_from.deadline
-  require time.days_between(from.day, first) <= 1 or from.deadline < first
+  require is_nearest_open(day, closed, move) and is_nearest_open(other_day, closed, other)
+  require other == Move { ..move, wanted: other.wanted, last: other.last }
+  require move.fitted <= move.wanted <= other.wanted and move.wanted <= move.last <= other.last
+  require time.days_between(move.wanted, move.first) <= 1 or move.last < move.first
 
   claim day <= other_day
-  claim if from == other_from { day == other_day }
+  claim if move == other { day == other_day }
 }
 
 proof fn keeps_points(pair: Pair, at: Size) {
