@@ -11,16 +11,6 @@ It's written in Stet, whose pages are experimental. It has only been tried in Ch
     stet prove
     stet release        # writes site/dist, for a host that answers every path with index.html
 
-## Questions for the owner
-
-**What should happen when no open day is left before a filter's limit?** No suggestion may come
-after the limit, so the change stays in its closed week, and the bank's screen says so. An overdue
-bank stays overdue.
-
-**May other banks join a shutdown that has to be in a closed week?** They do, by the usual rule,
-since shutdowns are to be worked out as before and the handler is stopped then anyway. That only
-happens when one of its banks is overdue or has no open day left.
-
 ## Using it
 
 The first visit shows a made-up laboratory. Press **Start your own log**, set your price of
@@ -263,12 +253,21 @@ or in another that had the readings to be judged. Otherwise it asks for readings
 
 - **A limit that has passed.** The suggestion stays at the limit, and the bank is shown as overdue.
   The calendar counts its cost in this month. The later changes there are only for the budget.
+- **With no open day left before a filter's limit,** the change stays in its closed week, as the
+  owner has confirmed. An overdue bank stays overdue. Only the bank's screen says that the week is
+  closed. Its card, the calendar's list and the calendar file show it like any other.
+- **Other banks may join a shutdown that has to be in a closed week,** by the usual rule, as the owner
+  has confirmed. That can take a bank out of an open week of its own.
+- **A move leaves a filter no shortest life.** If a new one would get through the closure, a filter
+  that was fitted today can be due this week.
 - **Converting.** The pressure is multiplied by (common flow / airflow) to the type's exponent. The
   limit and the electricity go by the common flow, so make that the bank's usual one. Units are metric.
 - **Other readings that are left out** are those under a fifth of the common flow, those of 0 Pa,
   and those that you set aside. These are never called sudden drops.
 - **One reading at the limit,** as read or as converted, makes the change due. If it was a slip,
   correct it or set it aside.
+- **A reading just under the limit** gives no warning. With no curve, or if it's under 15% above the
+  curve, the change can still be months away.
 - **A blocked filter** may let under a fifth of the common flow through. For the limit alone, such
   a reading is converted as if taken at a fifth. It's still "Fan too slow", and stays out of every
   curve, cost and comparison.
@@ -277,8 +276,12 @@ or in another that had the readings to be judged. Otherwise it asks for readings
   for that one, and is then changed later, though never after its own day.
 - **The curve** is exponential, unless six or more readings clearly show a straighter or a sharper
   one. It never falls. If the latest reading is over 15% above it, the forecast is raised to that.
+  The bank's yearly cost then goes by the raised curve, and Compare by the curve as it was fitted,
+  so one filter can have two yearly costs.
 - **A young filter** has under four readings, or under four weeks of them. It borrows the last curve
   of its type in its bank, unless its own reaches the limit sooner. With no curve, only age counts.
+  It borrows even a failed filter's curve, so a healthy one can be overdue until it has the readings,
+  with no later change in the calendar.
 - **The yearly cost** is the fan's electricity across the filter, plus cells, labor and any
   shutdowns, at today's prices.
 - **A shared week** is only cut short by filters that are in service now, and not by later ones that
@@ -296,7 +299,8 @@ or in another that had the readings to be judged. Otherwise it asks for readings
   and one that has been removed goes by its own curve, as its chart shows it.
 - **A form that's left open** is refused if another tab has since changed its change, or any of the
   readings of its reading's day. If that day's readings have come out just as they were, it goes ahead.
-- **A round keeps its day** once it's begun. A blank sheet goes back to today at midnight.
+- **A round keeps its day** once it's begun. A blank sheet goes back to today at midnight. One stray
+  key begins a round, so the next can be dated weeks back, and only the date's field shows that.
 - **A date that isn't a whole, real day** holds up the round in every tab, and its entries and
   answers stay. After a reload the field is blank, unless the sheet is too, when it's back at today.
 - **Replacing the log** clears the round, and Undo brings both back. A saved round can't be undone

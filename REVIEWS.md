@@ -1,5 +1,8 @@
 # Reviews
 
+These are as they were written. Both bugs have since been fixed, and so have the second look's points
+1 and 2. README.md gives what's left of the other points as limits.
+
 ## January 8, 2027, a second look
 
 One more bug was found, in the printed calendar. The bug in the round's date, below, is still open.
