@@ -2,20 +2,14 @@
 import test_tabs { BrowserTab, css, open_tab }
 import ./helpers { cards, close_week, closed_weeks_in, open_with }
 import ./rules/fixtures {
-  Service, ahu_id, final_service, handler_logbook, pre_service, with_closed, pre_id, final_id,
+  Service, ahu_id, final_id, final_service, handler_logbook, pre_id, pre_service, two_banks,
+  with_closed,
 }
 import ./rules/logbook { Logbook }
 import ./rules/plan { Limits }
 import ./rules/plant { FilterType }
 
 with test_tabs
-
-// Pre's own day is March 19 and its limit April 23. Final's own day is April 12.
-fn two_banks(at_pre: Service = pre_service, at_final: Service = final_service) -> Logbook {
-  var logbook = handler_logbook(at_pre: at_pre, at_final: at_final)
-  logbook.remove_handler(ahu_id)
-  logbook
-}
 
 // A day from each of so many weeks, beginning with this one.
 fn next_weeks(count: Size) -> List<Int> { List.filled_by(count, week => 420 + 7 * week) }
@@ -25,6 +19,7 @@ fn verdict(tab: BrowserTab, bank_id: Int) -> List<Text> {
   tab.texts(css(".why, .still-closed"))
 }
 
+// Pre's own day is March 19 and its limit April 23. Final's own day is April 12.
 const pre_unmoved = "Pre, Change Mar 15 – Mar 21, Lowest cost"
 const pre_moved = "Pre, Change Mar 22 – Mar 28, Closed week"
 const final_unmoved = "Final, Change Apr 12 – Apr 18, Lowest cost"

@@ -4,19 +4,13 @@ import random
 import test_tabs { BrowserTab, css, open_tab }
 import time { Date }
 import ./helpers { cards, cells, open_with }
-import ./rules/fixtures { ahu_id, day, handler_logbook, pre_id }
+import ./rules/fixtures { ahu_id, day, handler_logbook, pre_id, two_banks }
 import ./rules/logbook { Logbook }
 
 with test_tabs
 
 const date_field = "Day of the round"
 const bad_date = "The round's date isn't a whole, real day."
-
-fn open_round() -> BrowserTab {
-  var logbook = handler_logbook()
-  logbook.remove_handler(ahu_id)
-  open_with(logbook, "/round")
-}
 
 fn enter_line(tab: BrowserTab) {
   tab.type("Pressure drop at Pre", "104")
@@ -37,7 +31,7 @@ fn is_held_up(tab: BrowserTab) -> Bool {
 test "a round isn't saved until its date is put right, and is then saved under that day" {
   set_time_limit(120s)
   (keys, is_date_first) = (each("0 2 2 9", "0 2 3 0", "backspace"), each(false, true))
-  tab = open_round()
+  tab = open_with(two_banks(), "/round")
   if not is_date_first { enter_line(tab) }
   key_in(tab, keys)
   expect is_held_up(tab)
@@ -54,7 +48,7 @@ test "a round isn't saved until its date is put right, and is then saved under t
 
 test "a date that isn't whole holds up every tab, and mending its one part keeps the answers" {
   set_time_limit(120s)
-  tab = open_round()
+  tab = open_with(two_banks(), "/round")
   for target in ["Banks", "Pre", "Log a change", "Save", "Round", "Old filter"] {
     tab.click(target)
   }
@@ -67,6 +61,28 @@ test "a date that isn't whole holds up every tab, and mending its one part keeps
   expect tab.is_checked("Old filter") and other.value(date_field) == "2027-03-01"
   other.click("Save the round")
   expect days_read(other) == ["2027-03-01"]
+}
+
+test "a blank round's date is back at today after a reload" {
+  set_time_limit(120s)
+  tab = open_with(two_banks(), "/round")
+  key_in(tab, "backspace")
+  expect is_held_up(tab)
+  tab.reload()
+  expect tab.value(date_field) == "2027-03-01" and not is_held_up(tab)
+}
+
+test "a round that was saved with an unfinished date opens with a blank one, and is held up" {
+  tab = open_with(two_banks(), "/round")
+  line = "[{pre_id}," + `{"pressure":"104","flow":"20000","is_stopped":false}]`
+  tab.store(
+    :local,
+    "round",
+    `{"day":"2027-03-01","is_day_unfinished":true,"entries":[` + line + `]}`,
+  )
+  tab.reload()
+  expect tab.value(date_field) == "" and tab.value("Pressure drop at Pre") == "104"
+  expect is_held_up(tab)
 }
 
 // A field's value is empty unless it shows a real day. A year such as 0020 is still being typed.
@@ -92,7 +108,7 @@ type Move = press_keys | retype | leave_field | change_screen | reload | save_an
 test "whatever is done, only a key alters the date, and a round is saved under just the day shown" {
   set_time_limit(120s)
   var rng = random.new(each(0..6))
-  tab = open_round()
+  tab = open_with(two_banks(), "/round")
   enter_line(tab)
   var shown = "2027-03-01"
   for _ in 0..40 {

@@ -1,10 +1,13 @@
 // What the screens say of the banks "Pre" and "Final", which share a handler. Today is day 420.
 import test_tabs { css }
 import ./helpers { cards, open_with }
-import ./rules/fixtures { Service, ahu_id, day, final, final_id, handler_logbook, supply }
+import ./rules/fixtures {
+  Service, add_bank, ahu_id, day, final, final_id, final_service, final_type_id, handler_logbook,
+  pre_id, supply, two_banks,
+}
 import ./rules/history { Filter }
 import ./rules/logbook { Logbook }
-import ./rules/plant { Money }
+import ./rules/plant { Housing, Money }
 
 with test_tabs
 
@@ -116,9 +119,7 @@ test "the calendar lists a shutdown as one entry, and counts its cost once" {
 }
 
 test "the calendar has the same total with no handler as with a free shutdown" {
-  var logbook = handler_logbook()
-  logbook.remove_handler(ahu_id)
-  expect calendar(logbook)[0] == "6 changes in twelve months, for €1,320 in filters and labor."
+  expect calendar(two_banks())[0] == "6 changes in twelve months, for €1,320 in filters and labor."
   expect calendar(handler_logbook(cost: 0))[0]
     == "6 changes in twelve months, for €1,320 in filters, labor and shutdowns."
 }
@@ -184,4 +185,21 @@ test "the overview is in the order of the suggested changes" {
   var logbook = handler_logbook()
   _ = logbook.add_bank(supply, Filter { fitted: day(120), type_id: 2 })
   expect open_with(logbook, "/").texts(css(".bank h2")) == ["Pre", "Final", "Supply"]
+}
+
+test "four banks share every shutdown, and a bank's screen lists the other three" {
+  var logbook = handler_logbook()
+  for name in ["Left", "Right"] {
+    housing = Housing { ..final, name, handler_id: ahu_id }
+    _ = add_bank(edit logbook, housing, final_service, type_id: final_type_id)
+  }
+
+  expect open_with(logbook, "/banks/{pre_id}").texts(css(".others"))
+    == ["This shutdown of AHU also takes Final, Left and Right."]
+  expect calendar(logbook) == [
+    "12 changes in twelve months, for €3,990 in filters, labor and shutdowns.",
+    "AHU shutdown Apr 12 – Apr 18 Pre 6 × Panel Final 6 × Bag Left 6 × Bag Right 6 × Bag",
+    "AHU shutdown About Aug 28 Pre Final Left Right",
+    "AHU shutdown About Jan 7 Pre Final Left Right",
+  ]
 }

@@ -74,3 +74,16 @@ test "a handler that another tab has deleted is neither saved nor given to a ban
 
   expect tab.count(css("dialog")) == 1 and not handlers(other).has("Roof")
 }
+
+test "a handler's form stops once for another tab's edit, and then keeps both" {
+  tab = open_with(handler_logbook(), "/setup")
+  other = open_tab("/setup")
+  tab.click("Edit AHU")
+  tab.type("Name", "Roof")
+  other.click("Edit AHU")
+  save_form(other, [("Cost of a shutdown (EUR)", "200")])
+  tab.click("Save")
+  expect tab.has_text(css("dialog"), "has changed") and handlers(other)[0] == "AHU"
+  tab.click("Save")
+  expect handlers(other) == ["Roof", "€200.00", "Pre, Final"]
+}

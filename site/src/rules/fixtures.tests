@@ -11,6 +11,14 @@ pub fn day(number: Int) -> Day {
   Date { year: 2026, month: 1, day: 5 }.plus_days(number) else panic("that's a date")
 }
 
+// The number of a day that's written as 2027-03-08.
+pub fn on(date: Str) -> Int {
+  time.days_between(day(0), Date.parse(date) else panic("that's a date"))
+}
+
+// The Monday on which a test's clock starts.
+pub const today = on("2027-03-01")
+
 pub fn reading(number: Int, pressure: Pascals, flow: Flow = 3600) -> Reading {
   Reading { day: day(number), pressure, flow }
 }
@@ -49,6 +57,8 @@ pub fn change_on(edit logbook: Logbook, number: Int, type_id: Int = bag_id) {
   logbook.edit_history(supply_id, history => history.fit(Filter { fitted: day(number), type_id }))
 }
 
+pub const pre_type_id = 1
+pub const final_type_id = 2
 pub const pre_id = 3
 pub const final_id = 4
 pub const ahu_id = 5
@@ -59,29 +69,60 @@ pub const final = Housing { ..pre, name: "Final" }
 // The day on which a filter was fitted, and its readings at the common flow.
 pub data Service { fitted: Int, read: List<(Int, Pascals)> = [] }
 
-// Both were last read on day 420, which is March 1, 2027. These days are December 7 and October 12.
-pub const pre_service = Service { fitted: 336, read: [(336, 60), (420, 105)] }
-pub const final_service = Service { fitted: 280, read: [(280, 90), (420, 140)] }
+// A filter that's read at even intervals, from the day of its fitting on.
+pub fn read_every(days: Int, fitted: Int, pressures: [Pascals]) -> Service {
+  Service {
+    fitted,
+    read: List.filled_by(pressures.size, at => (fitted + at * days, pressures[at])),
+  }
+}
 
-// The banks "Pre" and "Final", in the handler "AHU".
+// Adds a bank with its first filter, and returns its id.
+pub fn add_bank(
+  edit logbook: Logbook,
+  housing: Housing,
+  first: Service,
+  type_id: Int = bag_id,
+) -> Int {
+  id = logbook.add_bank(housing, Filter { fitted: day(first.fitted), type_id })
+  readings = first.read.map(it => reading(it.0, it.1, flow: housing.common_flow))
+  add_readings(edit logbook, readings, bank_id: id)
+  id
+}
+
+// A filter that was read on the day of its fitting, and again today.
+pub fn read_twice(fitted: Int, first: Pascals, latest: Pascals) -> Service {
+  Service { fitted, read: [(fitted, first), (today, latest)] }
+}
+
+pub const pre_service = read_twice(on("2026-12-07"), 60, 105)
+pub const final_service = read_twice(on("2026-10-12"), 90, 140)
+
+// The bank "Pre" with a Panel and "Final" with a Bag, at 0.22 for a kWh. Neither has a handler.
+pub fn two_banks(at_pre: Service = pre_service, at_final: Service = final_service) -> Logbook {
+  var logbook = Logbook()
+  limits = Limits { pressure: 150, weeks: 26 }
+  _ = logbook.add_type(FilterType {
+    name: "Panel",
+    grade: :coarse,
+    cell_price: 10,
+    limits,
+    exponent: 1.7,
+  })
+
+  _ = logbook.add_type(FilterType { ..bag, exponent: 1.3 })
+  _ = add_bank(edit logbook, pre, at_pre, type_id: pre_type_id)
+  _ = add_bank(edit logbook, final, at_final, type_id: final_type_id)
+  logbook
+}
+
+// Those two banks, in the handler "AHU".
 pub fn handler_logbook(
   at_pre: Service = pre_service,
   at_final: Service = final_service,
   cost: Money = 150,
 ) -> Logbook {
-  var logbook = Logbook()
-  limits = Limits { pressure: 150, weeks: 26 }
-  panel = FilterType { name: "Panel", grade: :coarse, cell_price: 10, limits, exponent: 1.7 }
-  type_ids = [panel, FilterType { ..bag, exponent: 1.3 }].map(it => logbook.add_type(it))
-  for at, (housing, service) in [(pre, at_pre), (final, at_final)] {
-    id = logbook.add_bank(housing, Filter { fitted: day(service.fitted), type_id: type_ids[at] })
-    add_readings(
-      edit logbook,
-      service.read.map(it => reading(it.0, it.1, flow: 20_000)),
-      bank_id: id,
-    )
-  }
-
+  var logbook = two_banks(at_pre: at_pre, at_final: at_final)
   handler_id = logbook.add_handler(Handler { name: "AHU", shutdown_cost: cost })
   logbook.edit_housing(pre_id, Housing { ..pre, handler_id })
   logbook.edit_housing(final_id, Housing { ..final, handler_id })

@@ -1,7 +1,11 @@
-import test_tabs { css }
+import test_tabs { BrowserTab, css }
 import ../helpers { open_with, steady_logbook }
-import ../rules/fixtures { add_readings, bag, change_on, reading }
+import ../rules/fixtures {
+  Service, add_readings, bag, change_on, final_id, on, pre_id, read_every, read_twice, reading,
+  today, two_banks,
+}
 import ../rules/plant { FilterType }
+import ../rules/readings { Pascals, Tenths }
 
 with test_tabs
 
@@ -61,4 +65,56 @@ test "a borrowed curve is said to be one" {
 
 test "an address for a bank that has gone says so" {
   expect open_with(steady_logbook(), "/banks/99").is_visible("There's no such bank")
+}
+
+fn open_pre(service: Service) -> BrowserTab {
+  open_with(two_banks(at_pre: service), "/banks/{pre_id}")
+}
+
+fn verdict(tab: BrowserTab) -> List<Text> { tab.texts(css(".verdict h2, .why")) }
+
+fn stats(tab: BrowserTab) -> List<Text> { tab.texts(css(".stats dt + dd")) }
+
+test "a filter that nobody has read for months is overdue, and its pressure is only said to be high" {
+  tab = open_pre(read_every(28, on("2026-09-07"), [60, 90]))
+  expect verdict(tab)
+    == ["Change now", "By the curve, its last day under the pressure limit was Nov 9, 2026."]
+  expect stats(tab)[0] == "Over 300 Pa"
+}
+
+test "a filter that's past its cheapest day is to be changed this week" {
+  tab = open_pre(read_every(84, on("2026-11-09"), [60, 105]))
+  expect verdict(tab) == [
+    "Change by Mar 7",
+    "The extra fan electricity already outweighs the price of a change. By the curve, its last day under the pressure limit is Mar 26.",
+  ]
+  expect stats(tab)[0] == "127 Pa" and stats(tab)[3] == "€2,106"
+}
+
+test "a filter with no readings goes by its age" {
+  tab = open_pre(Service { fitted: on("2027-02-01") })
+  expect verdict(tab) == [
+    "Change Aug 2",
+    "With no curve yet, this goes by age alone. Its last day within the maximum age is Aug 2.",
+  ]
+  expect tab.is_visible("A curve needs readings from two days, with the fan running.")
+}
+
+test "a filter that isn't clogging is kept to its maximum age" {
+  tab = open_pre(read_twice(on("2027-02-01"), 60, 60))
+  expect verdict(tab) == [
+    "Change Aug 2",
+    "Changing it any sooner wouldn't save money. Its last day within the maximum age is Aug 2.",
+  ]
+  expect tab.is_visible("This is an early estimate, until there are 4 readings over 4 weeks.")
+  expect stats(tab)[3] == "€1,392"
+}
+
+test "a sudden rise raises the bank's yearly cost, but not Compare's" {
+  slow_rise = List.filled_by(20, week => Pascals(Tenths.units(1000 + 20 * week)))
+  logbook = two_banks(at_final: read_every(7, on("2026-10-12"), slow_rise + [240]))
+  tab = open_with(logbook, "/banks/{final_id}")
+  expect verdict(tab)[0] == "Change by Mar 7" and stats(tab)[3] == "€4,295"
+  tab.click("Compare")
+  expect tab.texts(css(".name, .cost")) == ["Bag Fitted", "€3,062"]
 }

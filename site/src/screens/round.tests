@@ -1,6 +1,6 @@
 import test_tabs { BrowserTab, wait }
 import ../helpers { cells, open_with, steady_logbook }
-import ../rules/fixtures { bag_id, day, supply }
+import ../rules/fixtures { bag_id, day, supply, two_banks }
 import ../rules/history { Filter }
 import ../rules/plant { Housing }
 
@@ -38,6 +38,14 @@ test "each line is converted and compared with the curve as it's typed" {
     enter(tab, "Supply", pressure, flow)
     expect checks(tab) == [check, "–"]
   }
+}
+
+test "a line with no pressure or no airflow says why it's left out of the curve" {
+  tab = open_with(two_banks(), "/round")
+  enter(tab, "Pre", "0", "20000")
+  expect checks(tab)[0] == "No pressure, so not in the curve"
+  enter(tab, "Pre", "0", "0")
+  expect checks(tab)[0] == "Fan stopped, so not in the curve"
 }
 
 test "a round gives each bank its own reading, once" {
