@@ -1,7 +1,8 @@
 // The yearly cost for each age at which filters might be changed, with a slider to try one.
 import ./plot { Plot, Tick, Trace, Upright }
 import ./scale { Scale, round_step }
-import ../rules/forecast { Cycle, Forecast }
+import ../rules/cycle { Cycle }
+import ../rules/forecast { Forecast }
 import ../words
 
 pub view CostChart(forecast: Forecast, cycle: Cycle) {

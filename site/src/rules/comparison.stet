@@ -1,7 +1,7 @@
 // Compares the filter types that a bank could use, with each changed at its own best age.
 import ./costs { YearlyCost }
 import ./curve { Curve }
-import ./forecast { Cycle, best_cycle }
+import ./cycle { Cycle, best_cycle }
 import ./history { Filter }
 import ./loading { Loading, is_settled, loadings_of }
 import ./logbook { Bank, Logbook }

@@ -3,6 +3,7 @@ import time { Date }
 import ./closed_weeks { ClosedWeeks, Move, is_closed, nearest_open }
 import ./costs { Prices, YearlyCost, cheapest_age, is_last_cheapest, yearly_costs }
 import ./curve { Curve, fit }
+import ./cycle { Cycle, best_cycle }
 import ./history { Life }
 import ./loading { Loading, counted_points, is_settled, loading_of, shows_limit }
 import ./logbook { Bank, Logbook }
@@ -10,13 +11,7 @@ import ./plan { Change, Deadline, Limits, Plan, at_age }
 import ./plant { FilterType, Handler, Housing }
 import ./readings { Point }
 import ./shutdowns { Shutdown, is_worth_joining, shutdowns_of }
-
-// Where a forecast's curve comes from.
-pub type Basis = settled | early | borrowed | no_curve
-
-// The cheapest age at which to change filters that all clog alike, and its cost. `cost_at_limit` is
-// for keeping each of them to the `longest` age that its limits allow.
-pub data Cycle { age: Size, cost: YearlyCost, longest: Size, cost_at_limit: YearlyCost }
+import ./trend { Basis, choose_trend, curve_to_borrow, is_lifted, is_trend, lifted }
 
 pub data Forecast {
   key id: Int,
@@ -276,33 +271,6 @@ spec fn has_its_week(forecast: Forecast, today: Date) -> Bool {
     and forecast.plan.last_day == shutdown.last_day
 }
 
-// Whether this is the trend that the filter in service should have, for the reason that's given.
-pub spec fn is_trend(basis: Basis, trend: Curve?, current: Loading, last: Curve?) -> Bool {
-  (own, limits) = (current.curve, current.filter_type.limits)
-  if is_settled(current.points) { return basis == :settled and identical(trend, own) }
-  match basis {
-    :settled => false
-    :early => identical(trend, own) and ends_sooner(own, last, limits)
-    :borrowed => identical(trend, last) and last is not none and not ends_sooner(own, last, limits)
-    :no_curve => trend is none and own is none and last is none
-  }
-}
-
-spec fn ends_sooner(curve: Curve?, other: Curve?, limits: Limits) -> Bool {
-  first = curve else return false
-  second = other else return true
-  longest_life(first, limits) < longest_life(second, limits)
-}
-
-// Whether the curve is the trend, raised to the last of the points if that's over 15% above it.
-pub spec fn is_lifted(curve: Curve?, trend: Curve?, points: [Point]) -> Bool {
-  known = trend else return curve is none
-  if points.is_empty() { return identical(curve, trend) }
-  latest = points[points.size - 1]
-  height = latest.pressure / max(known.at(latest.age), 1.0)
-  identical(curve, some(if height > 1.0 + 0.15 { known.scaled(height, 1.0) } else { known }))
-}
-
 // Whether the deadline is within every limit, and is as late as the one that it names allows.
 pub spec fn is_deadline(
   forecast: Forecast,
@@ -331,99 +299,6 @@ pub spec fn is_costed(forecast: Forecast, limits: Limits) -> Bool {
   curve = forecast.curve else return forecast.costs.is_empty() and forecast.cycle is none
   identical(forecast.costs, yearly_costs(curve, forecast.prices, limits.weeks * 7))
     and identical(forecast.cycle, best_cycle(curve, limits, forecast.prices))
-}
-
-// A young filter is expected to clog as the last of its type did here, unless its own few readings
-// would reach the limit sooner.
-fn choose_trend(logbook: Logbook, bank: Bank, current: Loading) -> (Basis, Curve?) {
-  proved require if is_settled(current.points) { current.curve is not none }
-
-  spec filters = bank.history.filters.size
-  spec to_borrow = curve_to_borrow(logbook, bank, current.life.filter.type_id, filters)
-  claim is_trend(result.0, result.1, current, to_borrow)
-
-  if current.settled_curve() is some(settled) { return (:settled, settled) }
-  limits = current.filter_type.limits
-  match (current.curve, last_settled_curve(logbook, bank, current.life.filter.type_id)) {
-    (none, none) => (:no_curve, none)
-    (some(own), none) => (:early, own)
-    (some(own), some(last)) if longest_life(own, limits) < longest_life(last, limits) =>
-      (:early, own)
-    (_, some(last)) => (:borrowed, last)
-  }
-}
-
-// A reading that's off the curve by more than this share is more than the gauge's noise.
-pub const tolerance = 0.15
-
-// A fit smooths away a sudden rise, as from building dust. If the latest reading shows one, the
-// forecast goes on from that reading.
-fn lifted(trend: Curve, current: Loading) -> Curve {
-  claim is_lifted(result, trend, current.points)
-
-  latest = current.points.last() else return trend
-  height = latest.pressure / max(trend.at(latest.age), 1.0)
-  if height > 1.0 + tolerance { trend.scaled(height, 1.0) } else { trend }
-}
-
-// The curve of the last filter of this type that has a settled one, among the bank's first `count`.
-pub spec fn curve_to_borrow(logbook: Logbook, bank: Bank, type_id: Int, count: Int) -> Curve? {
-  if count <= 0 or count > bank.history.filters.size { return none }
-  points = counted_points(logbook, bank, count - 1)
-  if bank.history.filters[count - 1].type_id == type_id and is_settled(points) {
-    return fit(points)
-  }
-
-  curve_to_borrow(logbook, bank, type_id, count - 1)
-}
-
-fn last_settled_curve(logbook: Logbook, bank: Bank, type_id: Int) -> Curve? {
-  claim identical(result, curve_to_borrow(logbook, bank, type_id, bank.history.filters.size))
-
-  for index, filter in reverse bank.history.filters {
-    invariant identical(
-      curve_to_borrow(logbook, bank, type_id, index),
-      curve_to_borrow(logbook, bank, type_id, bank.history.filters.size),
-    )
-
-    if filter.type_id != type_id { continue }
-    if loading_of(logbook, bank, index).settled_curve() is some(curve) { return curve }
-  }
-
-  none
-}
-
-fn longest_life(curve: Curve, limits: Limits) -> Size {
-  claim result <= limits.weeks * 7 and plan.stays_under(curve, limits, result)
-  claim result == limits.weeks * 7 or not plan.stays_under(curve, limits, result + 1)
-
-  plan.deadline(curve, limits).age
-}
-
-const shortest_cycle = 7
-
-// Returns none for a filter that wouldn't last a week, since nobody would go on fitting those.
-pub fn best_cycle(curve: Curve, limits: Limits, prices: Prices) -> Cycle? {
-  claim (result is none) == (longest_life(curve, limits) < 7)
-
-  // No budget or comparison rests on keeping filters past their limits.
-  claim if result is some(cycle) {
-    7 <= cycle.age <= limits.weeks * 7 and plan.stays_under(curve, limits, cycle.age)
-  }
-
-  claim if result is some(cycle)
-      and yearly_costs(curve, prices, longest_life(curve, limits)) returns all {
-    is_last_cheapest(all, 7, all.size - 1, cycle.age)
-      and identical(cycle.cost, all[cycle.age])
-      and cycle.longest == all.size - 1
-      and identical(cycle.cost_at_limit, all[cycle.longest])
-  }
-
-  longest = longest_life(curve, limits)
-  if longest < shortest_cycle { return none }
-  costs = yearly_costs(curve, prices, longest)
-  age = cheapest_age(costs, shortest_cycle, longest)
-  Cycle { age, cost: costs[age], longest, cost_at_limit: costs[longest] }
 }
 
 spec fn would_last(curve: Curve?, limits: Limits, age: Int) -> Bool {

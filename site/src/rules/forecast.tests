@@ -3,6 +3,7 @@ import ./fixtures {
 }
 import ./plant { FilterType, Housing }
 import ./readings { CommonFlow, Exponent, Flow, Pascals, Reading, Tenths }
+import ./trend { Basis }
 
 // These rise by a pascal a day, so they're cheapest at 141 days, and pass 250 Pa after 199.
 fn steady() -> List<Reading> {

@@ -54,6 +54,14 @@ fn last_age_under_limit(curve: Curve, limits: Limits) -> Size? {
   none
 }
 
+// The greatest age that the limits allow, going by the curve alone.
+pub fn longest_life(curve: Curve, limits: Limits) -> Size {
+  claim result <= limits.weeks * 7 and stays_under(curve, limits, result)
+  claim result == limits.weeks * 7 or not stays_under(curve, limits, result + 1)
+
+  deadline(curve, limits).age
+}
+
 // The change is suggested for `day`, and may be made from `first_day` to `last_day`. That's the
 // Monday and Sunday of its week, unless the filter was fitted or has its deadline within it.
 pub data Plan { day: Date, first_day: Date, last_day: Date, deadline: Date }

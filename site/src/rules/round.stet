@@ -1,10 +1,11 @@
 // Checks what an engineer types on a round, while they're still standing at the gauge.
 import time
 import ./curve { Curve }
-import ./forecast { Forecast, tolerance }
+import ./forecast { Forecast }
 import ./history { History }
 import ./loading { Loading }
 import ./readings { Day, Flow, Pascals, Reading, Standing, Tenths }
+import ./trend { tolerance }
 
 // Which filter was read, on the day of a change.
 pub table Side | label: Str {

@@ -5,14 +5,13 @@ import ./rows { replaces_row }
 import ../closed_weeks { ClosedWeeks, Move, is_nearest_open }
 import ../costs { YearlyCost }
 import ../curve { fit }
-import ../forecast {
-  Forecast, curve_to_borrow, forecast_of, is_costed, is_deadline, is_lifted, is_trend,
-}
+import ../forecast { Forecast, forecast_of, is_costed, is_deadline }
 import ../loading { assessed, counted_points, shows_limit }
 import ../logbook { Bank, Logbook }
 import ../plan { Plan, is_cheapest, is_moved_from, is_whole_week }
 import ../plant { FilterType }
 import ../readings { Correction, Day, uncounted_reading_alters_no_curve }
+import ../trend { curve_to_borrow, is_lifted, is_trend }
 
 // A bank as it is, and as it's `less` one row of one filter's life. Each has its own logbook.
 pub data Pair {
