@@ -4,10 +4,10 @@ import storage
 import time { Date }
 import widgets/toasts
 import ./rules/example { example_logbook }
-import ./rules/forecast { Forecast, forecasts_of }
 import ./rules/history { History }
 import ./rules/logbook { Logbook }
 import ./rules/refusal { Refusal }
+import ./rules/suggestion { Suggestion, suggestions_of }
 
 pub var today = local_today()
 
@@ -16,9 +16,11 @@ live saved = storage.slot("logbook", example_logbook(@today), area: :unsent, sho
 pub live logbook = @saved.value
 pub live is_unreadable = @saved.is_unreadable
 pub live has_save_failed = @saved.has_failed
-pub live forecasts = forecasts_of(@logbook, @today)
+pub live suggestions = suggestions_of(@logbook, @today)
 
-pub fn forecast_for(bank_id: Int) -> Forecast? { @forecasts.first_where(it => it.id == bank_id) }
+pub fn suggestion_for(bank_id: Int) -> Suggestion? {
+  @suggestions.first_where(it => it.forecast.id == bank_id)
+}
 
 // The last saved text that couldn't be read. The slot moves it aside before saving over it.
 pub var damaged_log: Text? = none

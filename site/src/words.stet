@@ -5,6 +5,7 @@ import ./building
 import ./rules/forecast { Forecast }
 import ./rules/plan { Change, Limits, Plan, at_age }
 import ./rules/shutdowns { Shutdown }
+import ./rules/suggestion { Suggestion }
 
 pub fn money(amount: F64) -> Text {
   locale.money(amount, building.logbook.tariff.currency.code, decimals: 0)
@@ -40,18 +41,18 @@ pub fn week_from(monday: Date) -> Text { span(monday, at_age(monday, 6)) }
 
 fn about(day: Date) -> Text { "About {locale.date(day, :month_and_day)}" }
 
-pub fn advice(forecast: Forecast) -> Text {
-  match forecast.urgency(building.today) {
+pub fn advice(suggestion: Suggestion) -> Text {
+  match suggestion.urgency(building.today) {
     :overdue => "Change now"
-    :this_week => "Change by {date(forecast.plan.last_day)}"
-    else => "Change {days_of(forecast.plan)}"
+    :this_week => "Change by {date(suggestion.plan.last_day)}"
+    else => "Change {days_of(suggestion.plan)}"
   }
 }
 
-pub fn when(change: Change, forecast: Forecast) -> Text {
+pub fn when(change: Change, suggestion: Suggestion) -> Text {
   if not change.is_first { return about(change.day) }
-  if forecast.urgency(building.today) == :overdue { return "Was due {date(forecast.plan.day)}" }
-  days_of(forecast.plan)
+  if suggestion.urgency(building.today) == :overdue { return "Was due {date(suggestion.plan.day)}" }
+  days_of(suggestion.plan)
 }
 
 pub fn when_shut_down(shutdown: Shutdown) -> Text {
@@ -60,21 +61,22 @@ pub fn when_shut_down(shutdown: Shutdown) -> Text {
   span(shutdown.first_day, shutdown.last_day)
 }
 
-pub fn reason(forecast: Forecast) -> Str {
-  if forecast.is_brought_forward() { return "Shared shutdown" }
+pub fn reason(suggestion: Suggestion) -> Str {
+  forecast = suggestion.forecast
+  if suggestion.is_brought_forward() { return "Shared shutdown" }
   if forecast.is_moved() { return "Closed week" }
   if forecast.is_economic() { return "Lowest cost" }
   if forecast.deadline.bound == :max_age { "Maximum age" } else { "Pressure limit" }
 }
 
-pub view DueBadge(forecast: Forecast) {
-  urgency = forecast.urgency(building.today)
+pub view DueBadge(suggestion: Suggestion) {
+  urgency = suggestion.urgency(building.today)
 
   <span class="badge" data-urgency={urgency}>
     match urgency {
       :overdue => "Overdue"
       :this_week => "This week"
-      else => "In {forecast.weeks_away(building.today).with_noun("week", "weeks")}"
+      else => "In {suggestion.weeks_away(building.today).with_noun("week", "weeks")}"
     }
   </span>
 }

@@ -4,18 +4,19 @@ import time { Date }
 import ./plot { Plot, Tick, Trace, Upright }
 import ./scale { Scale }
 import ../building
-import ../rules/forecast { Forecast }
 import ../rules/loading { Loading }
 import ../rules/plan { at_age }
+import ../rules/suggestion { Suggestion }
 import ../words
 
-pub view ForecastChart(forecast: Forecast) {
+pub view ForecastChart(suggestion: Suggestion) {
+  forecast = suggestion.forecast
   loading = forecast.loading
   age = max(0, forecast.age_on(building.today))
   max_age = loading.filter_type.limits.max_age()
   scale = scale_for(loading, max(age, forecast.deadline.age))
-  week_start = scale.x(forecast.age_on(forecast.plan.first_day))
-  week_end = scale.x(forecast.age_on(forecast.plan.last_day))
+  week_start = scale.x(forecast.age_on(suggestion.plan.first_day))
+  week_end = scale.x(forecast.age_on(suggestion.plan.last_day))
   week_width = max(week_end - week_start, 1.5)
 
   <ReadingsPlot loading={loading} scale={scale} has_week={true}>

@@ -1,11 +1,12 @@
 import ./scale { Scale }
-import ../rules/forecast { Forecast }
+import ../rules/suggestion { Suggestion }
 
 // A small picture of a filter's life up to its deadline, with the part that has passed filled in.
-pub view Sparkline(forecast: Forecast, age: Int) {
+pub view Sparkline(suggestion: Suggestion, age: Int) {
+  forecast = suggestion.forecast
   limit = F64(forecast.loading.filter_type.limits.pressure)
   scale = Scale { last_age: max(age, forecast.deadline.age), top: limit * 1.15 }
-  change_x = scale.x(forecast.age_on(forecast.plan.day))
+  change_x = scale.x(forecast.age_on(suggestion.plan.day))
 
   <svg viewBox="0 0 100 100" preserveAspectRatio="none" aria-hidden="true">
     if forecast.curve is some(curve) {

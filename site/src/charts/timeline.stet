@@ -3,8 +3,8 @@ import locale
 import time { Date }
 import ../building
 import ../rules/calendar { Month }
-import ../rules/forecast { Forecast }
 import ../rules/plan { Change, at_age }
+import ../rules/suggestion { Suggestion }
 import ../words
 
 // Returns a percentage of the width. Each month has a twelfth of it. `part` is how far through the
@@ -28,7 +28,7 @@ fn closed_bands() -> List<Band> {
   bands.filter(it => it.width > 0.0)
 }
 
-pub view Timeline(forecasts: [Forecast], months: [Month]) {
+pub view Timeline(suggestions: [Suggestion], months: [Month]) {
   live bands = closed_bands()
 
   changes = months.flat_map(it => it.changes())
@@ -39,10 +39,11 @@ pub view Timeline(forecasts: [Forecast], months: [Month]) {
         <span>{locale.month_name(entry.month.month, short: true)}</span>
       }
     </div>
-    for forecast in forecasts {
+    for suggestion in suggestions key suggestion.forecast.id {
+      forecast = suggestion.forecast
       <a href="/banks/{forecast.id}">{forecast.bank.housing.name}</a>
       <Track
-        forecast={forecast}
+        suggestion={suggestion}
         changes={changes.filter(it => it.bank_id == forecast.id)}
         bands={@bands}
       />
@@ -57,11 +58,11 @@ pub view Timeline(forecasts: [Forecast], months: [Month]) {
 }
 
 // The list of months says the same in words, so screen readers are spared this.
-view Track(forecast: Forecast, changes: [Change], bands: [Band]) {
-  start = position_of(forecast.plan.day)
-  end = position_of(forecast.plan.deadline)
+view Track(suggestion: Suggestion, changes: [Change], bands: [Band]) {
+  start = position_of(suggestion.plan.day)
+  end = position_of(suggestion.plan.deadline)
 
-  <div class="track" data-urgency={forecast.urgency(building.today)} aria-hidden="true">
+  <div class="track" data-urgency={suggestion.urgency(building.today)} aria-hidden="true">
     for band in bands {
       <span
         class="closed"
@@ -75,14 +76,14 @@ view Track(forecast: Forecast, changes: [Change], bands: [Band]) {
       class="leeway"
       style.left="{start}%"
       style.width="{(end - start).round_to(2)}%"
-      data-tip="Its limit comes on {words.date(forecast.plan.deadline)}"
+      data-tip="Its limit comes on {words.date(suggestion.plan.deadline)}"
     ></span>
     for index, change in changes key index {
       <span
         class="change"
         class.first={change.is_first}
         style.left="{position_of(change.day)}%"
-        data-tip={words.when(change, forecast)}
+        data-tip={words.when(change, suggestion)}
       ></span>
     }
   </div>

@@ -2,20 +2,21 @@ import editing { Draft }
 import ./change_form { SameDayReadings, TypeOptions }
 import ./form_parts { Field, FormDialog, FormEnd }
 import ../building
-import ../rules/forecast { Forecast }
 import ../rules/logbook { NewFilter }
 import ../rules/readings { Day }
 import ../rules/refusal { Refusal, Refusals }
+import ../rules/suggestion { Suggestion }
 
 pub data Line { key bank_id: Int, name: Text, is_ticked: Bool, filter: NewFilter }
 pub data NewShutdown { day: Day, lines: List<Line> }
 
 // Returns one for each bank of this one's handler.
-fn lines_for(forecast: Forecast) -> List<Line> {
+fn lines_for(suggestion: Suggestion) -> List<Line> {
+  forecast = suggestion.forecast
   var lines = List<Line>()
   for bank_id, bank in building.logbook.banks {
     if bank.housing.handler_id != forecast.bank.housing.handler_id { continue }
-    is_taken = forecast.shutdown?.changes.any(it => it.bank_id == bank_id) else false
+    is_taken = suggestion.shutdown?.changes.any(it => it.bank_id == bank_id) else false
     lines.push(Line {
       bank_id,
       name: bank.housing.name,
@@ -29,9 +30,9 @@ fn lines_for(forecast: Forecast) -> List<Line> {
 
 // Logs changes at several banks of this one's handler. The lines are set when it opens, since
 // another tab's work can move a shutdown, and mustn't tick or untick a bank here.
-pub view ShutdownForm(forecast: Forecast, on.close) {
-  var title = "Shutdown of {forecast.handler?.name else ""}"
-  var lines = lines_for(forecast)
+pub view ShutdownForm(suggestion: Suggestion, on.close) {
+  var title = "Shutdown of {suggestion.forecast.handler?.name else ""}"
+  var lines = lines_for(suggestion)
   var draft = Draft<NewShutdown>.blank()
     .preset((edit new) => new.set(NewShutdown { day: building.today, lines: @lines }))
   var refusal: Refusal? = none

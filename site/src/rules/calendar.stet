@@ -1,9 +1,9 @@
 // The changes of the coming twelve months, and what they'll cost.
 import time { Date, YearMonth }
 import ./closed_weeks { ClosedWeeks }
-import ./forecast { Forecast }
 import ./plan { Change, calendar_end }
 import ./shutdowns { Shutdown, shutdowns_of }
+import ./suggestion { Suggestion }
 
 // A bank that has a handler is only changed in a shutdown, even if no other bank is.
 pub type Entry = alone(Change) | shutdown(Shutdown)
@@ -36,12 +36,13 @@ pub fn Month.price(self) -> F64 {
   @changes().sum(it => it.price) + shutdowns
 }
 
-pub fn months_ahead(forecasts: [Forecast], closed: ClosedWeeks, today: Date) -> List<Month> {
+pub fn months_ahead(suggestions: [Suggestion], closed: ClosedWeeks, today: Date) -> List<Month> {
   last = calendar_end(today)
-  var entries = shutdowns_of(forecasts, closed, today).map(it => Entry.shutdown(it))
-  for forecast in forecasts {
-    if forecast.handler is not none { continue }
-    entries.append(changes_of(forecast, closed, today, last).map(it => Entry.alone(it)))
+  shutdowns = shutdowns_of(suggestions.map(it => it.forecast), closed, today)
+  var entries = shutdowns.map(it => Entry.shutdown(it))
+  for suggestion in suggestions {
+    if suggestion.forecast.handler is not none { continue }
+    entries.append(changes_of(suggestion, closed, today, last).map(it => Entry.alone(it)))
   }
 
   entries.sort_by(it => it.day())
@@ -52,22 +53,24 @@ pub fn months_ahead(forecasts: [Forecast], closed: ClosedWeeks, today: Date) -> 
 
 // An overdue change is counted as today's.
 fn changes_of(
-  forecast: Forecast,
+  suggestion: Suggestion,
   closed: ClosedWeeks,
   today: Date,
   last_day: Date,
 ) -> List<Change> {
-  spec due = if forecast.plan.day < today { today } else { forecast.plan.day }
+  spec due = if suggestion.plan.day < today { today } else { suggestion.plan.day }
   claim result.is_empty() == (due > last_day)
   claim every at, change in result {
-    change.bank_id == forecast.id and change.is_first == (at == 0) and (at > 0 or change.day == due)
+    change.bank_id == suggestion.forecast.id
+      and change.is_first == (at == 0)
+      and (at > 0 or change.day == due)
   }
 
   var changes = List<Change>()
-  var day = if forecast.plan.day < today { today } else { forecast.plan.day }
+  var day = if suggestion.plan.day < today { today } else { suggestion.plan.day }
   while day <= last_day {
-    changes.push(forecast.change_on(day, changes.is_empty()))
-    day = forecast.next_own_day(day, closed) else break
+    changes.push(suggestion.forecast.change_on(day, changes.is_empty()))
+    day = suggestion.forecast.next_own_day(day, closed) else break
   }
 
   changes

@@ -4,11 +4,11 @@ import json
 import ./comparison { compare_types }
 import ./exports { changes_ics, readings_csv }
 import ./fixtures { Closures, add_readings, closed_days, day, with_closed }
-import ./forecast { forecasts_of }
 import ./history { Filter }
 import ./logbook { Logbook }
 import ./plant { FilterType, Handler, Housing }
 import ./readings { Reading }
+import ./suggestion { suggestions_of }
 
 data Draw {
   housing: Housing,
@@ -30,13 +30,13 @@ fn Draw.logbook(self) -> Logbook {
 
 // Only a bank's first change has a claim.
 test "no later change keeps a filter past its maximum age or its curve's limit" (draw: Draw) {
-  forecasts = forecasts_of(draw.logbook(), day(256))
-  changes = months_ahead(forecasts, Set(), day(256)).flat_map(it => it.changes())
+  suggestions = suggestions_of(draw.logbook(), day(256))
+  changes = months_ahead(suggestions, Set(), day(256)).flat_map(it => it.changes())
   limits = draw.filter_type.limits
   for at in 1..changes.size {
     life = time.days_between(changes[at - 1].day, changes[at].day)
     expect 7 <= life <= limits.weeks * 7
-    expect (forecasts[0].curve?.at(life) else 0.0) <= F64(limits.pressure)
+    expect (suggestions[0].forecast.curve?.at(life) else 0.0) <= F64(limits.pressure)
   }
 }
 
@@ -45,13 +45,13 @@ test "no closed week keeps a later filter past its limits, or makes two changes 
   closures: Closures,
 ) {
   logbook = with_closed(draw.logbook(), closed_days(closures, 252))
-  forecasts = forecasts_of(logbook, day(256))
-  changes = months_ahead(forecasts, logbook.closed_weeks, day(256)).flat_map(it => it.changes())
+  suggestions = suggestions_of(logbook, day(256))
+  changes = months_ahead(suggestions, logbook.closed_weeks, day(256)).flat_map(it => it.changes())
   limits = draw.filter_type.limits
   for at in 1..changes.size {
     life = time.days_between(changes[at - 1].day, changes[at].day)
     expect 1 <= life <= limits.weeks * 7
-    expect (forecasts[0].curve?.at(life) else 0.0) <= F64(limits.pressure)
+    expect (suggestions[0].forecast.curve?.at(life) else 0.0) <= F64(limits.pressure)
   }
 }
 
@@ -61,6 +61,6 @@ test "any log reads back from its backup, and can be compared and exported" (dra
   expect compare_types(logbook)[0].offers
     .all(it => it.mean is none or it.total()?.is_finite() == true)
   expect csv.rows(readings_csv(logbook), ',').size == 1 + draw.taken.size
-  lines = changes_ics(forecasts_of(logbook, day(256)), day(256)).lines()
+  lines = changes_ics(suggestions_of(logbook, day(256)), day(256)).lines()
   expect lines.count(it => it == "BEGIN:VEVENT") == 1 and lines.all(it => it.size <= 75)
 }

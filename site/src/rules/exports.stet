@@ -1,10 +1,10 @@
 // The log as files for other programs.
 import csv
 import time { Date }
-import ./forecast { Forecast }
 import ./loading { loadings_of }
 import ./logbook { Logbook }
 import ./plan { at_age }
+import ./suggestion { Suggestion }
 
 const headings: List<Text> = [
   "Bank", "Filter type", "Fitted", "Day", "Pa as read", "Airflow", "Pa at common flow", "Standing",
@@ -37,18 +37,19 @@ pub fn readings_csv(logbook: Logbook) -> Text {
 }
 
 // An iCalendar file (RFC 5545), with an all-day event for each bank's suggested change.
-pub fn changes_ics(forecasts: [Forecast], today: Date) -> Text {
+pub fn changes_ics(suggestions: [Suggestion], today: Date) -> Text {
   var lines: List<Text> = ["BEGIN:VCALENDAR", "VERSION:2.0", "PRODID:-//Air Filter Loading Log//EN"]
-  for forecast in forecasts { lines.append(event_for(forecast, today)) }
+  for suggestion in suggestions { lines.append(event_for(suggestion, today)) }
 
   lines.push("END:VCALENDAR")
   lines.map(line => "{folded(line)}\r\n").join("")
 }
 
 // Nobody would see an event in the past, so one that's overdue runs on until today.
-fn event_for(forecast: Forecast, today: Date) -> List<Text> {
-  (housing, plan) = (forecast.bank.housing, forecast.plan)
-  (title, last_day) = if forecast.urgency(today) == :overdue {
+fn event_for(suggestion: Suggestion, today: Date) -> List<Text> {
+  (forecast, plan) = (suggestion.forecast, suggestion.plan)
+  housing = forecast.bank.housing
+  (title, last_day) = if suggestion.urgency(today) == :overdue {
     ("Overdue filter change", today)
   } else {
     ("Filter change", plan.last_day)

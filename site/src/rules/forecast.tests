@@ -3,6 +3,7 @@ import ./fixtures {
 }
 import ./plant { FilterType, Housing }
 import ./readings { CommonFlow, Exponent, Flow, Pascals, Reading, Tenths }
+import ./suggestion { Urgency, suggestions_of }
 import ./trend { Basis }
 
 // These rise by a pascal a day, so they're cheapest at 141 days, and pass 250 Pa after 199.
@@ -13,12 +14,14 @@ fn steady() -> List<Reading> {
   ]
 }
 
-fn forecast_on(logbook: Logbook, number: Int) -> Forecast { forecasts_of(logbook, day(number))[0] }
+fn forecast_on(logbook: Logbook, number: Int) -> Forecast {
+  suggestions_of(logbook, day(number))[0].forecast
+}
 
 test "a bank's readings and prices lead to its cheapest week" {
   found = forecast_on(logbook_with(steady()), 70)
   expect found.basis == :settled and found.is_economic()
-  expect found.plan.day == day(141) and found.plan.deadline == day(199)
+  expect found.own.day == day(141) and found.own.deadline == day(199)
 
   // The mean pressure is 121 Pa, at 3.65 a year for each, and a change costs 100.
   cycle = found.cycle else panic("there's a curve")
@@ -34,7 +37,7 @@ test "a change grows more urgent as its week and its deadline come" {
     (199, :this_week),
     (200, :overdue),
   )
-  expect forecast_on(logbook_with(steady()), number).urgency(day(number)) == urgency
+  expect suggestions_of(logbook_with(steady()), day(number))[0].urgency(day(number)) == urgency
 }
 
 test "a reading at the limit is a deadline, whether converted, at a high flow or nearly blocked" {
@@ -62,7 +65,7 @@ test "a slow fan's reading is held to the limit as if at a fifth, and alters no 
     expect at_limit.deadline == Deadline { age: 77, bound: :measured_limit }
     expect at_limit.curve == without.curve and at_limit.cycle == without.cycle
     just_under = forecast_on(logbook_with(steady() + [reading(77, 9.9, flow: flow)]), 77)
-    expect just_under.plan == without.plan
+    expect just_under.own == without.own
   }
 }
 
@@ -84,13 +87,13 @@ test "a reading that makes the change due does so at any slower flow too" (
 
 fn is_due_after(take logbook: Logbook, taken: Reading) -> Bool {
   add_readings(edit logbook, [taken])
-  forecast_on(logbook, 30).plan.last_day <= taken.day
+  forecast_on(logbook, 30).own.last_day <= taken.day
 }
 
 test "a new filter borrows the last curve of its type, until its own is worse" {
   var logbook = logbook_with(steady())
   change_on(edit logbook, 100)
-  expect forecast_on(logbook, 100).plan.day == day(241)
+  expect forecast_on(logbook, 100).own.day == day(241)
   add_readings(edit logbook, [reading(100, 50), reading(107, 51)])
   expect forecast_on(logbook, 107).basis == :borrowed
   add_readings(edit logbook, [reading(114, 110)])
@@ -101,7 +104,7 @@ test "of two earlier curves, it's the later that's borrowed" {
   var logbook = logbook_with(steady() + [101, 110, 120, 130].map(number => reading(number, 70)))
   for number in [100, 200] { change_on(edit logbook, number) }
 
-  expect forecast_on(logbook, 200).plan.day == day(564)
+  expect forecast_on(logbook, 200).own.day == day(564)
 }
 
 test "a curve is settled by four readings over four weeks" {
@@ -117,12 +120,12 @@ test "a filter of another type borrows nothing, and is planned by its age" {
   other = logbook.add_type(FilterType { ..bag, name: "V-bank" })
   change_on(edit logbook, 100, type_id: other)
   found = forecast_on(logbook, 100)
-  expect found.basis == :no_curve and found.cycle is none and found.plan.day == day(464)
+  expect found.basis == :no_curve and found.cycle is none and found.own.day == day(464)
 }
 
 test "a filter that's over its limit when it's new is due at once, and has no yearly cost" {
   found = forecast_on(logbook_with([reading(3, 300), reading(9, 301)]), 9)
-  expect found.plan.last_day == day(0) and found.cycle is none
+  expect found.own.last_day == day(0) and found.cycle is none
 }
 
 test "readings with the fan stopped change no forecast" (
@@ -134,7 +137,7 @@ test "readings with the fan stopped change no forecast" (
   before = forecast_on(logbook, today)
   add_readings(edit logbook, stopped.map(it => reading(it.0, it.1, flow: 0)))
   after = forecast_on(logbook, today)
-  expect after.curve == before.curve and after.plan == before.plan
+  expect after.curve == before.curve and after.own == before.own
 }
 
 // Any day would be the cheapest of costs that aren't numbers, so the claims rely on this.
@@ -153,6 +156,6 @@ test "no filter is kept until its own curve is over the limit" (taken: List<(u8,
   )
   found = forecast_on(logbook, 140)
   own = found.loading.curve else return
-  last_age = found.age_on(found.plan.last_day)
+  last_age = found.age_on(found.own.last_day)
   expect last_age == 0 or own.at(last_age) <= 250.0
 }

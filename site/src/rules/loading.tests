@@ -3,9 +3,9 @@ import csv
 import ./comparison { compare_types }
 import ./exports { readings_csv }
 import ./fixtures { add_readings, change_on, day, logbook_with, reading, supply_id }
-import ./forecast { forecasts_of }
 import ./readings { Flow, Pascals }
 import ./round { judge }
+import ./suggestion { suggestions_of }
 
 // Several of these are just three quarters of another, or a tenth under that. The limit is 250 Pa.
 const pressures: List<Pascals> = [100.4, 75.3, 75.2, 10, 56.4, 133.8, 134, 200, 260, 400, 0]
@@ -75,8 +75,10 @@ test "sudden drops alter no curve, cost or comparison, and put no change off" (
   expect curves_in(logged) == curves_in(sound)
   expect compare_types(logged) == compare_types(sound)
 
-  (found, wanted) = (forecasts_of(logged, day(today))[0], forecasts_of(sound, day(today))[0])
-  expect found.curve == wanted.curve and found.costs == wanted.costs and found.cycle == wanted.cycle
+  (found, wanted) = (suggestions_of(logged, day(today))[0], suggestions_of(sound, day(today))[0])
+  expect found.forecast.curve == wanted.forecast.curve
+    and found.forecast.costs == wanted.forecast.costs
+  expect found.forecast.cycle == wanted.forecast.cycle
   expect found.plan.day <= wanted.plan.day and found.plan.last_day <= wanted.plan.last_day
 }
 
@@ -119,7 +121,7 @@ test "the filter in service has the warning that its readings call for" (draws: 
     none
   }
 
-  expect forecasts_of(logbook_of(readings), day(84))[0].loading.warning() == wanted
+  expect suggestions_of(logbook_of(readings), day(84))[0].forecast.loading.warning() == wanted
 }
 
 test "a round's line is called a sudden drop just if it will be one once it's saved" (
@@ -128,7 +130,7 @@ test "a round's line is called a sudden drop just if it will be one once it's sa
 ) {
   (readings, new) = (readings_from(draws), typed.reading())
   logbook = logbook_of(readings)
-  forecast = forecasts_of(logbook, day(84))[0]
+  forecast = suggestions_of(logbook, day(84))[0].forecast
   verdict = judge(new, forecast, index => loading_of(logbook, forecast.bank, index))
   saved = model(readings + [new]).last_where(it => it.0 == new) else panic("it was logged")
   expect (verdict is :sudden_drop(_) | :earlier_filter(true)) == (saved.1 == "Sudden drop")

@@ -5,12 +5,13 @@ import ./fixtures {
   Closures, Service, add_readings, bag, closed_days, day, final_id, handler_logbook, pre, pre_id,
   reading, with_closed,
 }
-import ./forecast { forecast_of, forecasts_of }
+import ./forecast { forecast_of }
 import ./history { Filter }
 import ./logbook { Logbook }
 import ./plan { Limits, MaxWeeks, Plan }
 import ./plant { FilterType, Housing, Money }
 import ./readings { Tenths }
+import ./suggestion { suggestions_of }
 
 type Place = north | south | no_handler
 
@@ -92,8 +93,8 @@ fn moved(alone: Forecast, fitted: Int, wanted: Int, first: Int, last: Int, close
 // The logbook has no closed weeks, so the model moves each day for itself.
 fn modeled(logbook: Logbook, id: Int, closed: [Int], today: Int) -> Modeled {
   alone = forecast_of(logbook, id, logbook.banks[id], day(today))
-  (fitted, limit) = (number_of(alone.bank.history.current().fitted), number_of(alone.plan.deadline))
-  own = moved(alone, fitted, number_of(alone.plan.day), max(today, fitted + 1), limit, closed)
+  (fitted, limit) = (number_of(alone.bank.history.current().fitted), number_of(alone.own.deadline))
+  own = moved(alone, fitted, number_of(alone.own.day), max(today, fitted + 1), limit, closed)
   monday = own - own % 7
   week = Plan {
     day: day(own),
@@ -142,7 +143,7 @@ fn plan_of(bank: Modeled, banks: [Modeled], today: Int) -> Plan {
   week = day(now).monday().through(day(now + 6)).filter(date => {
     date.monday() == day(now).monday()
       and sharing.all(it => it.bank.history.current().fitted <= date)
-      and sharing.all(it => date <= it.plan.deadline or date <= day(today))
+      and sharing.all(it => date <= it.own.deadline or date <= day(today))
   })
 
   Plan { ..own, day: day(now), first_day: week[0], last_day: week[week.size - 1] }
@@ -158,8 +159,8 @@ test "the shutdowns and the suggested weeks are those of a plain model" (
   logbook = logbook_of(draws, costs, today)
   closed = closed_days(if each(false, true) { closures } else { [] }, 413)
   planned = with_closed(logbook, closed)
-  forecasts = forecasts_of(planned, day(today))
-  shutdowns = shutdowns_of(forecasts, planned.closed_weeks, day(today))
+  suggestions = suggestions_of(planned, day(today))
+  shutdowns = shutdowns_of(suggestions.map(it => it.forecast), planned.closed_weeks, day(today))
   for handler_id, handler in logbook.handlers {
     banks = model_of(logbook, handler_id, closed, today)
     here = shutdowns.filter(it => it.handler == handler)
@@ -169,12 +170,14 @@ test "the shutdowns and the suggested weeks are those of a plain model" (
       id = bank.alone.id
       taking = here.filter(it => it.changes.any(change => change.bank_id == id))
       expect taking.map(it => number_of(it.day)) == bank.changes
-      found = forecasts.first_where(it => it.id == id) else panic("each bank has one")
+      found = suggestions.first_where(it => it.forecast.id == id) else panic("each bank has one")
       expect found.plan == plan_of(bank, banks, today) and found.shutdown == taking.first()
     }
   }
 
-  expect forecasts.all(it => it.handler is not none or (it.plan == it.own and it.shutdown is none))
+  expect suggestions.all(
+    it => it.forecast.handler is not none or (it.plan == it.forecast.own and it.shutdown is none)
+  )
 }
 
 test "a bank with no handler has the week and the later changes of a plain model" (
@@ -186,16 +189,17 @@ test "a bank with no handler has the week and the later changes of a plain model
   logbook = logbook_of(draws.map(it => Draw { ..it, place: :no_handler }), (:free, :free), today)
   closed = closed_days(closures, 413)
   planned = with_closed(logbook, closed)
-  forecasts = forecasts_of(planned, day(today))
-  changes = months_ahead(forecasts, planned.closed_weeks, day(today)).flat_map(it => it.changes())
-  for found in forecasts {
-    var bank = modeled(logbook, found.id, closed, today)
+  suggestions = suggestions_of(planned, day(today))
+  changes = months_ahead(suggestions, planned.closed_weeks, day(today)).flat_map(it => it.changes())
+  for found in suggestions {
+    var bank = modeled(logbook, found.forecast.id, closed, today)
     for now in today..=last_number {
       if bank.own is some(own) and own <= now { bank.change_on(now, closed) }
     }
 
-    expect found.plan == bank.week and found.unmoved == bank.alone.plan
-    expect changes.filter(it => it.bank_id == found.id).map(it => number_of(it.day)) == bank.changes
+    expect found.plan == bank.week and found.forecast.unmoved == bank.alone.own
+    expect changes.filter(it => it.bank_id == found.forecast.id).map(it => number_of(it.day))
+      == bank.changes
   }
 }
 
@@ -211,7 +215,7 @@ test "a bank that would waste just what the shutdown costs doesn't join, however
     for (less, does_join) in [(0, false), (1, true)] {
       labor = Money.units(3 * cents - 24_000 - less)
       logbook.edit_housing(final_id, Housing { ..logbook.banks[final_id].housing, labor })
-      expect forecasts_of(logbook, day(420))[1].is_brought_forward() == does_join
+      expect suggestions_of(logbook, day(420))[1].is_brought_forward() == does_join
     }
   }
 }
@@ -228,14 +232,14 @@ test "a stopped fan or a sudden drop moves no shutdown, and a drop at the limit 
   id = logbook.banks.keys()[0]
   level = Tenths.units(600 + 10 * Int(draws[0].rise else 0))
   add_readings(edit logbook, List.filled(2, reading(420, level, flow: 20_000)), bank_id: id)
-  before = forecasts_of(logbook, day(420)).sorted_by(it => it.id)
+  before = suggestions_of(logbook, day(420)).sorted_by(it => it.forecast.id)
   taken = each(
     reading(420, 300, flow: 0),
     reading(420, 20, flow: 20_000),
     reading(420, 250, flow: 1_000_000),
   )
   add_readings(edit logbook, [taken], bank_id: id)
-  after = forecasts_of(logbook, day(420)).sorted_by(it => it.id)
+  after = suggestions_of(logbook, day(420)).sorted_by(it => it.forecast.id)
   expect after[0].plan.day <= before[0].plan.day
     and after[0].plan.last_day <= before[0].plan.last_day
   if taken.flow < 1_000_000 { expect after.map(it => it.plan) == before.map(it => it.plan) }
@@ -244,9 +248,9 @@ test "a stopped fan or a sudden drop moves no shutdown, and a drop at the limit 
 // Final's filter was fitted 90 days ago, so it's old enough for April 18 but not for today.
 test "a sudden drop at the limit moves the shutdown, and a bank that then misses it is never late" {
   var logbook = handler_logbook(at_final: Service { fitted: 330, read: [(330, 90), (420, 119)] })
-  expect forecasts_of(logbook, day(420))[1].plan.day == day(468)
+  expect suggestions_of(logbook, day(420))[1].plan.day == day(468)
   add_readings(edit logbook, [reading(420, 150, flow: 200_000)], bank_id: pre_id)
-  found = forecasts_of(logbook, day(420))
-  expect found[0].loading.warning() == :sudden_drop and found[0].plan.last_day == day(420)
-  expect day(468) < found[1].plan.day and found[1].plan == found[1].own
+  found = suggestions_of(logbook, day(420))
+  expect found[0].forecast.loading.warning() == :sudden_drop and found[0].plan.last_day == day(420)
+  expect day(468) < found[1].plan.day and found[1].plan == found[1].forecast.own
 }

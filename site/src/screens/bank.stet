@@ -13,21 +13,23 @@ import ../rules/closed_weeks { is_closed }
 import ../rules/forecast { Forecast }
 import ../rules/loading { Loading, settled_points, settled_weeks }
 import ../rules/shutdowns { Shutdown, saving_at }
+import ../rules/suggestion { Suggestion }
 import ../tables/filter_table { FilterTable }
 import ../tables/reading_table { ReadingTable }
 import ../words { DropWarning, DueBadge }
 
 view BankScreen(id: Int) at "/banks/{id}" in Frame {
-  if building.forecast_for(id) is some(forecast) {
+  if building.suggestion_for(id) is some(suggestion) {
+    forecast = suggestion.forecast
     <title>{forecast.bank.housing.name}</title>
-    <Heading forecast={forecast}/>
+    <Heading suggestion={suggestion}/>
     <DropWarning forecast={forecast}/>
-    <Verdict forecast={forecast}/>
+    <Verdict suggestion={suggestion}/>
     <Figures forecast={forecast}/>
-    <div class="charts" data-urgency={forecast.urgency(building.today)}>
+    <div class="charts" data-urgency={suggestion.urgency(building.today)}>
       <section class="stack clogging">
         <hgroup><h2>"Clogging"</h2><p class="basis">{basis_of(forecast)}</p></hgroup>
-        <ForecastChart forecast={forecast}/>
+        <ForecastChart suggestion={suggestion}/>
       </section>
       if forecast.cycle is some(cycle) {
         <section class="stack">
@@ -54,9 +56,10 @@ view BankScreen(id: Int) at "/banks/{id}" in Frame {
 
 type Form = housing | change | shutdown | reading
 
-view Heading(forecast: Forecast) {
+view Heading(suggestion: Suggestion) {
   var open_form: Form? = none
 
+  forecast = suggestion.forecast
   (id, bank, housing) = (forecast.id, forecast.bank, forecast.bank.housing)
 
   <header>
@@ -82,35 +85,41 @@ view Heading(forecast: Forecast) {
   match @open_form {
     some(:housing) => <EditBankForm id={id} saved={housing} on.close={@open_form = none}/>
     some(:change) => <ChangeForm bank_id={id} bank={bank} on.close={@open_form = none}/>
-    some(:shutdown) => <ShutdownForm key={id} forecast={forecast} on.close={@open_form = none}/>
+    some(:shutdown) => <ShutdownForm key={id} suggestion={suggestion} on.close={@open_form = none}/>
     some(:reading) => <ReadingForm bank_id={id} bank={bank} on.close={@open_form = none}/>
     none => {}
   }
 }
 
-view Verdict(forecast: Forecast) {
-  <div class="verdict" data-urgency={forecast.urgency(building.today)}>
-    <p class="week-number"><small>"Week "</small>{forecast.plan.day.iso_week().1}</p>
+view Verdict(suggestion: Suggestion) {
+  forecast = suggestion.forecast
+
+  <div class="verdict" data-urgency={suggestion.urgency(building.today)}>
+    <p class="week-number"><small>"Week "</small>{suggestion.plan.day.iso_week().1}</p>
     <div>
-      <div class="row"><h2>{words.advice(forecast)}</h2><DueBadge forecast={forecast}/></div>
+      <div class="row"><h2>{words.advice(suggestion)}</h2><DueBadge suggestion={suggestion}/></div>
       <p class="why">
-        "{closed_sentence(forecast)}{cost_sentence(forecast)}{deadline_sentence(forecast)}"
+        "{closed_sentence(forecast)}{cost_sentence(suggestion)}{deadline_sentence(forecast)}"
       </p>
-      <ClosedWarning forecast={forecast}/>
-      if forecast.shutdown is some(shutdown) { <OtherBanks id={forecast.id} shutdown={shutdown}/> }
+      <ClosedWarning suggestion={suggestion}/>
+      if suggestion.shutdown is some(shutdown) {
+        <OtherBanks id={forecast.id} shutdown={shutdown}/>
+      }
     </div>
   </div>
 }
 
 // A limit outranks a closed week. An overdue bank has no week to warn of.
-view ClosedWarning(forecast: Forecast) {
-  if forecast.urgency(building.today) != :overdue
-      and is_closed(building.logbook.closed_weeks, forecast.plan.day) {
+view ClosedWarning(suggestion: Suggestion) {
+  if suggestion.urgency(building.today) != :overdue
+      and is_closed(building.logbook.closed_weeks, suggestion.plan.day) {
     <p class="still-closed">
       <strong>"The suggested week is closed, "</strong>
-      if forecast.is_brought_forward() {
+      if suggestion.is_brought_forward() {
         "but another bank's limit calls for a shutdown then."
-      } else if forecast.has_open_day_sooner(building.logbook.closed_weeks, building.today) {
+      } else if suggestion.forecast.has_open_day_sooner(
+        building.logbook.closed_weeks, building.today,
+      ) {
         "but this filter is too young to change before the closure, "
         "and a new one wouldn't last through it either."
       } else {
@@ -142,17 +151,18 @@ fn closed_sentence(forecast: Forecast) -> Text {
   "It would have had {words.days_of(forecast.unmoved)}, but that week is closed. "
 }
 
-fn cost_sentence(forecast: Forecast) -> Text {
-  if forecast.is_brought_forward() {
+fn cost_sentence(suggestion: Suggestion) -> Text {
+  forecast = suggestion.forecast
+  if suggestion.is_brought_forward() {
     saving =
-      saving_at(forecast, forecast.age_on(forecast.plan.day), forecast.age_on(forecast.own.day))
+      saving_at(forecast, forecast.age_on(suggestion.plan.day), forecast.age_on(forecast.own.day))
     return "Its own week is {words.days_of(forecast.own)}, but sharing a shutdown saves {words.money(saving)}. "
   }
 
-  if forecast.is_moved() or forecast.plan.deadline <= building.today { return "" }
+  if forecast.is_moved() or suggestion.plan.deadline <= building.today { return "" }
   if forecast.curve is none { return "With no curve yet, this goes by age alone. " }
   if not forecast.is_economic() { return "Changing it any sooner wouldn't save money. " }
-  if forecast.plan.day == building.today {
+  if suggestion.plan.day == building.today {
     return "The extra fan electricity already outweighs the price of a change. "
   }
 
@@ -160,8 +170,8 @@ fn cost_sentence(forecast: Forecast) -> Text {
 }
 
 fn deadline_sentence(forecast: Forecast) -> Text {
-  day = words.date(forecast.plan.deadline)
-  verb = if forecast.plan.deadline < building.today { "was" } else { "is" }
+  day = words.date(forecast.own.deadline)
+  verb = if forecast.own.deadline < building.today { "was" } else { "is" }
   match forecast.deadline.bound {
     :max_age => "Its last day within the maximum age {verb} {day}."
     :projected_limit => "By the curve, its last day under the pressure limit {verb} {day}."

@@ -12,7 +12,7 @@ import ../rules/shutdowns { Shutdown }
 import ../words
 
 view Calendar() at "/calendar" in Frame {
-  live months = months_ahead(building.forecasts, building.logbook.closed_weeks, building.today)
+  live months = months_ahead(building.suggestions, building.logbook.closed_weeks, building.today)
   live has_shutdowns = @months.any(month => month.entries.any(it => it is :shutdown(_)))
   live spent_on = if @has_shutdowns { "filters, labor and shutdowns" } else { "filters and labor" }
 
@@ -25,17 +25,17 @@ view Calendar() at "/calendar" in Frame {
         "for {words.money(@months.sum(it => it.price()))} in {@spent_on}."
       </p>
     </hgroup>
-    if not building.forecasts.is_empty() {
+    if not building.suggestions.is_empty() {
       <button class="ghost" on.click={Window.print()}><Icon name={icons.printer}/>"Print"</button>
       <button on.click={download_events()}>
         <Icon name={icons.calendar_plus}/>"Download as .ics"
       </button>
     }
   </header>
-  if building.forecasts.is_empty() {
+  if building.suggestions.is_empty() {
     <div class="empty"><p>"Add a bank, and its changes show here."</p></div>
   } else {
-    <Timeline forecasts={building.forecasts} months={@months}/>
+    <Timeline suggestions={building.suggestions} months={@months}/>
     <div class="months">
       for index, month in @months key index { <MonthCard month={month}/> }
     </div>
@@ -43,7 +43,7 @@ view Calendar() at "/calendar" in Frame {
 }
 
 fn download_events() {
-  Files.download(File([changes_ics(building.forecasts, building.today)], "filter-changes.ics"))
+  Files.download(File([changes_ics(building.suggestions, building.today)], "filter-changes.ics"))
 }
 
 view MonthCard(month: Month) {
@@ -78,15 +78,16 @@ view ShutdownEntry(shutdown: Shutdown) {
 
 // A shutdown gives the date for all its banks, so there only an overdue one adds its own.
 view ChangeLink(change: Change, is_in_shutdown: Bool = false) {
-  forecast = building.forecast_for(change.bank_id) else return
+  suggestion = building.suggestion_for(change.bank_id) else return
+  forecast = suggestion.forecast
   housing = forecast.bank.housing
-  urgency = if change.is_first { some(forecast.urgency(building.today)) } else { none }
+  urgency = if change.is_first { some(suggestion.urgency(building.today)) } else { none }
 
   <a href="/banks/{change.bank_id}" data-urgency={urgency}>
     <span class="spread">
       <span>"{housing.name} "</span>
       if not is_in_shutdown or urgency == :overdue {
-        <small class="when">{words.when(change, forecast)}</small>
+        <small class="when">{words.when(change, suggestion)}</small>
       }
     </span>
     if change.is_first {

@@ -5,7 +5,7 @@ import ../app { Frame }
 import ../building
 import ../charts/sparkline { Sparkline }
 import ../forms/bank_form { AddBank }
-import ../rules/forecast { Forecast, soon_weeks }
+import ../rules/suggestion { Suggestion, soon_weeks }
 import ../words { DropWarning, DueBadge }
 
 view Overview() at "/" in Frame {
@@ -19,28 +19,30 @@ view Overview() at "/" in Frame {
       <p>"How far each filter has clogged, and the cheapest week to change it."</p>
     </hgroup>
     <button on.click={@is_adding = true}><Icon name={icons.plus}/>"Add a bank"</button>
-    if not building.forecasts.is_empty() {
+    if not building.suggestions.is_empty() {
       <a class="button primary" href="/round"><Icon name={icons.clipboard_list}/>"Enter a round"</a>
     }
   </header>
   if @is_adding { <AddBank on.close={@is_adding = false}/> }
-  if building.forecasts.is_empty() {
+  if building.suggestions.is_empty() {
     <div class="empty">
       <h2>"No banks yet"</h2>
       <p>"A bank is a set of filter cells that share a gauge and are changed together."</p>
     </div>
   } else {
-    <Totals forecasts={building.forecasts}/>
+    <Totals suggestions={building.suggestions}/>
     <ul class="banks">
-      for forecast in building.forecasts { <BankCard forecast={forecast}/> }
+      for suggestion in building.suggestions key suggestion.forecast.id {
+        <BankCard suggestion={suggestion}/>
+      }
     </ul>
   }
 }
 
-view Totals(forecasts: [Forecast]) {
-  urgencies = forecasts.map(it => it.urgency(building.today))
+view Totals(suggestions: [Suggestion]) {
+  urgencies = suggestions.map(it => it.urgency(building.today))
   overdue = urgencies.count(it => it == :overdue)
-  cycles = forecasts.filter_map(it => it.cycle)
+  cycles = suggestions.filter_map(it => it.forecast.cycle)
   cost = cycles.sum(it => it.cost.total())
 
   <dl class="stats">
@@ -58,10 +60,10 @@ view Totals(forecasts: [Forecast]) {
       <dt>"Yearly cost"</dt>
       <dd>{words.money(cost)}</dd>
       <dd>
-        if cycles.size == forecasts.size {
+        if cycles.size == suggestions.size {
           "electricity and changes"
         } else {
-          "for {cycles.size} of {forecasts.size} banks so far"
+          "for {cycles.size} of {suggestions.size} banks so far"
         }
       </dd>
     </div>
@@ -73,16 +75,17 @@ view Totals(forecasts: [Forecast]) {
   </dl>
 }
 
-view BankCard(forecast: Forecast) {
+view BankCard(suggestion: Suggestion) {
+  forecast = suggestion.forecast
   housing = forecast.bank.housing
   filter_type = forecast.loading.filter_type
   age = max(0, forecast.age_on(building.today))
 
-  <li class="card bank" data-urgency={forecast.urgency(building.today)}>
+  <li class="card bank" data-urgency={suggestion.urgency(building.today)}>
     <div>
       <div class="spread">
         <h2><a href="/banks/{forecast.id}">{housing.name}</a></h2>
-        <DueBadge forecast={forecast}/>
+        <DueBadge suggestion={suggestion}/>
       </div>
       <small class="muted">
         if not housing.serves.is_blank() { "{housing.serves} · " }
@@ -97,11 +100,11 @@ view BankCard(forecast: Forecast) {
       }
       <small class="muted">" limit {filter_type.limits.pressure} Pa"</small>
     </p>
-    <Sparkline forecast={forecast} age={age}/>
+    <Sparkline suggestion={suggestion} age={age}/>
     <p class="advice">
-      <strong>{words.advice(forecast)}</strong>
+      <strong>{words.advice(suggestion)}</strong>
       <small class="muted">
-        {words.reason(forecast)}
+        {words.reason(suggestion)}
         if forecast.basis is :early | :borrowed { " · early estimate" }
       </small>
     </p>

@@ -42,8 +42,8 @@ view Round() at "/round" in Frame {
   </header>
   <data_table.Table table={@table} label="Round" empty="Add a bank, and it gets a line here.">
     view cell(row, field) {
-      if building.forecast_for(row.id) is some(forecast) {
-        <Cell forecast={forecast} field={field}/>
+      if building.suggestion_for(row.id) is some(suggestion) {
+        <Cell forecast={suggestion.forecast} field={field}/>
       }
     }
   </data_table.Table>
@@ -167,14 +167,14 @@ view SuddenDrop() {
 }
 
 view SaveBar() {
-  live lines = building.forecasts.map(it => (it.id, line_for(it)))
+  live lines = building.suggestions.map(it => (it.forecast.id, line_for(it.forecast)))
   live ready = @lines.filter_map(((id, line)) => if line is :ready(reading) {
     some((id, reading))
   } else {
     none
   })
 
-  live unfinished = building.forecasts.filter(it => line_for(it) is :invalid(_))
+  live unfinished = building.suggestions.filter(it => line_for(it.forecast) is :invalid(_))
   live is_day_valid = round_day() is some(day) and day <= building.today
 
   <div class="row">
@@ -193,8 +193,8 @@ view SaveBar() {
         "The round's date isn't a whole, real day."
       } else if not @is_day_valid {
         "Choose a day from 1990 to today."
-      } else if @unfinished.first() is some(forecast) {
-        "Finish or clear the line for {forecast.bank.housing.name}."
+      } else if @unfinished.first() is some(suggestion) {
+        "Finish or clear the line for {suggestion.forecast.bank.housing.name}."
       } else {
         "{@ready.size} of {@lines.size} read"
       }

@@ -50,14 +50,14 @@ pub proof fn uncounted_reading_puts_no_change_off(pair: Pair, id: Int, today: Da
 
   claim if forecast_of(pair.logbook, id, pair.bank, today) returns found
       and forecast_of(pair.less_log, id, pair.less, today) returns without {
-    has_same_costs(found, without) and is_no_later(found.plan, without.plan)
+    has_same_costs(found, without) and is_no_later(found.own, without.own)
   }
 
   // It only brings the change forward if it's at the limit. With the fan stopped, it never is.
   claim if forecast_of(pair.logbook, id, pair.bank, today) returns found
       and forecast_of(pair.less_log, id, pair.less, today) returns without
       and not pair.is_at_limit(found.loading.filter_type) {
-    found.plan == without.plan
+    found.own == without.own
   }
 
   if forecast_of(pair.logbook, id, pair.bank, today) returns found
@@ -146,8 +146,8 @@ proof fn keeps_deadline(pair: Pair, found: Forecast, without: Forecast) {
   require identical(found.curve, without.curve)
     and found.loading.filter_type == without.loading.filter_type
 
-  claim found.plan.deadline <= without.plan.deadline
-  claim pair.is_at_limit(found.loading.filter_type) or found.plan.deadline == without.plan.deadline
+  claim found.own.deadline <= without.own.deadline
+  claim pair.is_at_limit(found.loading.filter_type) or found.own.deadline == without.own.deadline
 
   last = pair.bank.history.filters.size - 1
   prove pair.less.history.filters == pair.bank.history.filters
@@ -179,27 +179,27 @@ proof fn keeps_moved_week(
   today: Date,
   new_life: Size,
 ) {
-  require is_moved_from(found.plan, found.unmoved, closed, fitted, today, new_life)
-    and is_whole_week(found.plan, fitted)
-  require is_moved_from(without.plan, without.unmoved, closed, fitted, today, new_life)
-    and is_whole_week(without.plan, fitted)
+  require is_moved_from(found.own, found.unmoved, closed, fitted, today, new_life)
+    and is_whole_week(found.own, fitted)
+  require is_moved_from(without.own, without.unmoved, closed, fitted, today, new_life)
+    and is_whole_week(without.own, fitted)
   require is_no_later(found.unmoved, without.unmoved)
     and fitted <= found.unmoved.day <= found.unmoved.deadline
   require today <= found.unmoved.day or found.unmoved.deadline < today
 
-  claim is_no_later(found.plan, without.plan)
-  claim if found.unmoved == without.unmoved { found.plan == without.plan }
+  claim is_no_later(found.own, without.own)
+  claim if found.unmoved == without.unmoved { found.own == without.own }
 
   if fitted.plus_days(1) is some(next_day) {
     (first, from, other_from) = (max(today, next_day), found.unmoved, without.unmoved)
     move = Move { fitted, wanted: from.day, first, last: from.deadline, new_life }
     other = Move { ..move, wanted: other_from.day, last: other_from.deadline }
-    moving_keeps_order(closed, found.plan.day, move, without.plan.day, other)
+    moving_keeps_order(closed, found.own.day, move, without.own.day, other)
   }
 
-  prove found.plan.day <= without.plan.day
-  prove time.days_between(fitted, found.plan.day.monday())
-    <= time.days_between(fitted, without.plan.day.monday())
+  prove found.own.day <= without.own.day
+  prove time.days_between(fitted, found.own.day.monday())
+    <= time.days_between(fitted, without.own.day.monday())
 }
 
 // A day that's no later, with a deadline that's no later, is never moved past the other.
