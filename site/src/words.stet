@@ -2,8 +2,9 @@
 import locale
 import time { Date }
 import ./building
+import ./rules/changes { Change }
 import ./rules/forecast { Forecast }
-import ./rules/plan { Change, Limits, Plan, at_age }
+import ./rules/plan { Limits, Plan, at_age }
 import ./rules/shutdowns { Shutdown }
 import ./rules/suggestion { Suggestion }
 

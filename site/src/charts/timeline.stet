@@ -3,7 +3,8 @@ import locale
 import time { Date }
 import ../building
 import ../rules/calendar { Month }
-import ../rules/plan { Change, at_age }
+import ../rules/changes { Change }
+import ../rules/plan { at_age }
 import ../rules/suggestion { Suggestion }
 import ../words
 

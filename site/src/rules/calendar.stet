@@ -1,7 +1,7 @@
 // The changes of the coming twelve months, and what they'll cost.
 import time { Date, YearMonth }
+import ./changes { Change, calendar_end, change_on, next_own_day }
 import ./closed_weeks { ClosedWeeks }
-import ./plan { Change, calendar_end }
 import ./shutdowns { Shutdown, shutdowns_of }
 import ./suggestion { Suggestion }
 
@@ -69,8 +69,8 @@ fn changes_of(
   var changes = List<Change>()
   var day = if suggestion.plan.day < today { today } else { suggestion.plan.day }
   while day <= last_day {
-    changes.push(suggestion.forecast.change_on(day, changes.is_empty()))
-    day = suggestion.forecast.next_own_day(day, closed) else break
+    changes.push(change_on(suggestion.forecast, day, changes.is_empty()))
+    day = next_own_day(suggestion.forecast, day, closed) else break
   }
 
   changes

@@ -8,7 +8,7 @@ import ./cycle { Cycle, best_cycle }
 import ./history { Life }
 import ./loading { Loading, counted_points, is_settled, loading_of, shows_limit }
 import ./logbook { Bank, Logbook }
-import ./plan { Change, Deadline, Limits, Plan, at_age }
+import ./plan { Deadline, Limits, Plan, at_age }
 import ./plant { FilterType, Handler, Housing }
 import ./readings { Point }
 import ./trend { Basis, choose_trend, curve_to_borrow, is_lifted, is_trend, lifted }
@@ -214,29 +214,4 @@ pub fn Forecast.has_open_day_sooner(self, closed: ClosedWeeks, today: Date) -> B
   max(today, at_age(@loading.life.filter.fitted, 1))
     .through(@own.day)
     .any(it => not is_closed(closed, it))
-}
-
-// The own day of a later filter, which is taken to clog as this one does. It's none if that
-// wouldn't last a week.
-pub fn Forecast.next_own_day(self, fitted: Date, closed: ClosedWeeks) -> Date? {
-  // However it's moved, it's kept no longer than its limits allow.
-  claim if result is some(day) and @curve is none {
-    1 <= time.days_between(fitted, day) <= @loading.filter_type.limits.weeks * 7
-  }
-
-  claim if result is some(day)
-      and @curve is not none
-      and @cycle is some(cycle)
-      and 1 <= cycle.age <= cycle.longest {
-    1 <= time.days_between(fitted, day) <= cycle.longest
-  }
-
-  new_life = @new_life()
-  life = if @curve is none { new_life } else { try @cycle?.age }
-  (wanted, first, last) = (at_age(fitted, life), at_age(fitted, 1), at_age(fitted, new_life))
-  nearest_open(closed, Move { fitted, wanted, first, last, new_life })
-}
-
-pub fn Forecast.change_on(self, day: Date, is_first: Bool) -> Change {
-  Change { bank_id: @id, day, is_first, price: @bank.housing.cells_and_labor(@loading.filter_type) }
 }

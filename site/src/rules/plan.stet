@@ -148,15 +148,6 @@ fn week_at(fitted: Day, age: Int, last_age: Int) -> Plan {
   }
 }
 
-// A bank's first change is the one that's suggested. Those after it are only for the budget. The
-// price leaves out any shutdown.
-pub data Change { bank_id: Int, day: Date, is_first: Bool, price: F64 }
-
-// The last day of the calendar's twelve months.
-pub fn calendar_end(today: Date) -> Date {
-  today.year_month().plus_months(11)?.last_day() else panic("it isn't the year 9999")
-}
-
 pub fn at_age(fitted: Date, age: Int) -> Date {
   claim time.days_between(fitted, result) == age
 

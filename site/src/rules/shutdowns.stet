@@ -1,10 +1,11 @@
 // When each air handler is shut down, and which of its banks are changed then. This goes by each
 // bank's own plan alone.
 import time { Date }
+import ./changes { Change, calendar_end, change_on, next_own_day }
 import ./closed_weeks { ClosedWeeks }
 import ./costs { days_per_year }
 import ./forecast { Forecast }
-import ./plan { Change, at_age, calendar_end }
+import ./plan { at_age }
 import ./plant { Handler }
 
 // The week from `first_day` to `last_day` is for the banks whose suggested change this is.
@@ -132,7 +133,7 @@ fn Stint.after(self, day: Date, closed: ClosedWeeks) -> Stint? {
   Stint {
     forecast: @forecast,
     fitted: day,
-    own_day: try @forecast.next_own_day(day, closed),
+    own_day: try next_own_day(@forecast, day, closed),
     is_first: false,
   }
 }
@@ -167,7 +168,7 @@ fn shutdown_on(day: Date, handler: Handler, stints: [Stint]) -> Shutdown {
     last_day = min(last_day, max(stint.forecast.own.deadline, day))
   }
 
-  changes = taken.map(it => it.forecast.change_on(day, it.is_first))
+  changes = taken.map(it => change_on(it.forecast, day, it.is_first))
   prove every it in taken {
     not it.is_first or day >= it.own_day or is_worth_joining(it.forecast, day)
   }

@@ -6,8 +6,8 @@ import ../app { Frame }
 import ../building
 import ../charts/timeline { Timeline }
 import ../rules/calendar { Month, months_ahead }
+import ../rules/changes { Change }
 import ../rules/exports { changes_ics }
-import ../rules/plan { Change }
 import ../rules/shutdowns { Shutdown }
 import ../words
 

@@ -1,0 +1,44 @@
+// The changes that the calendar budgets for, which go on past the filter that's in service now.
+import time { Date }
+import ./closed_weeks { ClosedWeeks, Move, nearest_open }
+import ./forecast { Forecast }
+import ./plan { at_age }
+
+// A bank's first change is the one that's suggested. Those after it are only for the budget. The
+// price leaves out any shutdown.
+pub data Change { bank_id: Int, day: Date, is_first: Bool, price: F64 }
+
+pub fn change_on(forecast: Forecast, day: Date, is_first: Bool) -> Change {
+  Change {
+    bank_id: forecast.id,
+    day,
+    is_first,
+    price: forecast.bank.housing.cells_and_labor(forecast.loading.filter_type),
+  }
+}
+
+// The last day of the calendar's twelve months.
+pub fn calendar_end(today: Date) -> Date {
+  today.year_month().plus_months(11)?.last_day() else panic("it isn't the year 9999")
+}
+
+// The own day of a later filter, which is taken to clog as this one does. It's none if that
+// wouldn't last a week.
+pub fn next_own_day(forecast: Forecast, fitted: Date, closed: ClosedWeeks) -> Date? {
+  // However it's moved, it's kept no longer than its limits allow.
+  claim if result is some(day) and forecast.curve is none {
+    1 <= time.days_between(fitted, day) <= forecast.loading.filter_type.limits.weeks * 7
+  }
+
+  claim if result is some(day)
+      and forecast.curve is not none
+      and forecast.cycle is some(cycle)
+      and 1 <= cycle.age <= cycle.longest {
+    1 <= time.days_between(fitted, day) <= cycle.longest
+  }
+
+  new_life = forecast.new_life()
+  life = if forecast.curve is none { new_life } else { try forecast.cycle?.age }
+  (wanted, first, last) = (at_age(fitted, life), at_age(fitted, 1), at_age(fitted, new_life))
+  nearest_open(closed, Move { fitted, wanted, first, last, new_life })
+}
