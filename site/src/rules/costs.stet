@@ -49,8 +49,6 @@ pub spec fn is_last_cheapest(costs: [YearlyCost], first: Int, last: Int, best: I
 pub fn cheapest_age(costs: [YearlyCost], first: Size, last: Size) -> Size {
   require first <= last < costs.size
 
-  claim first <= result <= last
-  claim every age in first..=last { not (costs[age].total() < costs[result].total()) }
   claim is_last_cheapest(costs, first, last, result)
 
   var best = first

@@ -88,14 +88,7 @@ pub spec fn is_whole_week(plan: Plan, fitted: Day) -> Bool {
 pub fn suggest(fitted: Day, last_age: Size, costs: [YearlyCost], today: Date) -> Plan {
   require costs.is_empty() or last_age < costs.size
 
-  spec age = time.days_between(fitted, result.day)
   claim time.days_between(fitted, result.deadline) == last_age
-  claim 0 <= time.days_between(fitted, result.first_day) <= age
-  claim age <= time.days_between(fitted, result.last_day) <= last_age
-  claim every other in max(0, time.days_between(fitted, today))..=last_age {
-    costs.is_empty() or not (costs[other].total() < costs[age].total())
-  }
-
   claim is_cheapest(result, fitted, costs, today) and is_whole_week(result, fitted)
 
   earliest = time.days_between(fitted, today).clamp(0, last_age)
