@@ -3,8 +3,9 @@ import locale
 import time { Date }
 import ./building
 import ./rules/changes { Change }
+import ./rules/dates { sunday_of }
 import ./rules/forecast { Forecast }
-import ./rules/plan { Limits, Plan, at_age }
+import ./rules/plan { Limits, Plan }
 import ./rules/shutdowns { Shutdown }
 import ./rules/suggestion { Suggestion }
 
@@ -38,7 +39,7 @@ fn span(first_day: Date, last_day: Date) -> Text {
 
 pub fn days_of(plan: Plan) -> Text { span(plan.first_day, plan.last_day) }
 
-pub fn week_from(monday: Date) -> Text { span(monday, at_age(monday, 6)) }
+pub fn week_from(monday: Date) -> Text { span(monday, sunday_of(monday)) }
 
 fn about(day: Date) -> Text { "About {locale.date(day, :month_and_day)}" }
 

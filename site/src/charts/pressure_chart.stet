@@ -4,8 +4,8 @@ import time { Date }
 import ./plot { Plot, Tick, Trace, Upright }
 import ./scale { Scale }
 import ../building
+import ../rules/dates { add_days }
 import ../rules/loading { Loading }
-import ../rules/plan { at_age }
 import ../rules/suggestion { Suggestion }
 import ../words
 
@@ -110,7 +110,7 @@ view ReadingsPlot(loading: Loading, scale: Scale, has_week: Bool, children: view
 const max_ticks = 6
 
 fn month_ticks(fitted: Date, last_age: Int) -> List<Tick> {
-  months = fitted.year_month().through(at_age(fitted, last_age).year_month())
+  months = fitted.year_month().through(add_days(fitted, last_age).year_month())
   starts = months.map(it => it.first_day()).filter(it => it >= fitted)
   var ticks = List<Tick>()
   for index in 0..starts.size by max(1, starts.size.ceil_div(max_ticks)) {

@@ -4,7 +4,7 @@ import time { Date }
 import ../building
 import ../rules/calendar { Month }
 import ../rules/changes { Change }
-import ../rules/plan { at_age }
+import ../rules/dates { sunday_of }
 import ../rules/suggestion { Suggestion }
 import ../words
 
@@ -22,7 +22,7 @@ data Band { key monday: Date, start: F64, width: F64 }
 // A week that's outside the twelve months has no width, and is left out.
 fn closed_bands() -> List<Band> {
   bands = building.logbook.closed_weeks.map(monday => {
-    (start, end) = (position_of(monday, part: 0.0), position_of(at_age(monday, 6), part: 1.0))
+    (start, end) = (position_of(monday, part: 0.0), position_of(sunday_of(monday), part: 1.0))
     Band { monday, start, width: (end - start).round_to(2) }
   })
 

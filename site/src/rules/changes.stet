@@ -1,8 +1,8 @@
 // The changes that the calendar budgets for, which go on past the filter that's in service now.
 import time { Date }
 import ./closed_weeks { ClosedWeeks, Move, nearest_open }
+import ./dates { add_days }
 import ./forecast { Forecast }
-import ./plan { at_age }
 
 // A bank's first change is the one that's suggested. Those after it are only for the budget. The
 // price leaves out any shutdown.
@@ -39,6 +39,6 @@ pub fn next_own_day(forecast: Forecast, fitted: Date, closed: ClosedWeeks) -> Da
 
   new_life = forecast.new_life()
   life = if forecast.curve is none { new_life } else { try forecast.cycle?.age }
-  (wanted, first, last) = (at_age(fitted, life), at_age(fitted, 1), at_age(fitted, new_life))
+  (wanted, first, last) = (add_days(fitted, life), add_days(fitted, 1), add_days(fitted, new_life))
   nearest_open(closed, Move { fitted, wanted, first, last, new_life })
 }

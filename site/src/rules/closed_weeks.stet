@@ -1,6 +1,6 @@
 // The weeks in which nobody can get at the filters.
 import time { Date }
-import ./plan { at_age }
+import ./dates { add_days }
 import ./readings { Day }
 
 // A week is known by its Monday. January 1, 1990 was one, so every Day's Monday is a Day too.
@@ -63,12 +63,12 @@ pub fn nearest_open(closed: ClosedWeeks, move: Move) -> Date {
     }
 
     if lowest <= distance <= highest {
-      later = at_age(wanted, distance)
+      later = add_days(wanted, distance)
       if not is_closed(closed, later) { return later }
     }
 
     if lowest <= -distance <= highest {
-      earlier = at_age(wanted, -distance)
+      earlier = add_days(wanted, -distance)
       if not is_closed(closed, earlier) { return earlier }
     }
   }
@@ -91,7 +91,7 @@ fn most_days_early(closed: ClosedWeeks, move: Move) -> Size {
       if 0 <= time.days_between(move.wanted, day) < days_closed { is_closed(closed, day) }
     }
 
-    if not is_closed(closed, at_age(move.wanted, days_closed)) {
+    if not is_closed(closed, add_days(move.wanted, days_closed)) {
       return move.new_life - days_closed
     }
   }

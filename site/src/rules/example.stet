@@ -1,9 +1,10 @@
 // A made-up laboratory for the first visit. Its dates count back from the current week.
 import random
 import time { Date }
+import ./dates { add_days }
 import ./history { Filter, History }
 import ./logbook { Logbook }
-import ./plan { Limits, MaxPressure, MaxWeeks, at_age }
+import ./plan { Limits, MaxPressure, MaxWeeks }
 import ./plant { FilterType, Grade, Handler, Housing, Money }
 import ./readings { Reading, Tenths }
 
@@ -126,7 +127,7 @@ fn build(monday: Date) -> Logbook {
   type_ids = Product.all.map(product => logbook.add_type(product.filter_type()))
   for story in stories {
     filters = story.changes.map(((weeks_ago, product)) => Filter {
-      fitted: at_age(monday, 1 - 7 * weeks_ago),
+      fitted: add_days(monday, 1 - 7 * weeks_ago),
       type_id: type_ids[Int(product)],
     })
 
@@ -171,7 +172,7 @@ fn Story.play(self, edit history: History, filters: [Filter], monday: Date) {
 // The fan runs at any speed above half, and is sometimes stopped. The gauge is up to 3% out.
 fn Story.reading_of(self, product: Product, filter: Filter, age: Int) -> Reading {
   var chance = random.new(@housing.common_flow + 1000 * Int(product) + age)
-  day = at_age(filter.fitted, age)
+  day = add_days(filter.fitted, age)
   if age > 0 and chance.below(16) == 0 {
     return Reading { day, pressure: 1, flow: 0, note: "Shut down for a fire alarm test" }
   }

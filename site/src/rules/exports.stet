@@ -1,9 +1,9 @@
 // The log as files for other programs.
 import csv
 import time { Date }
+import ./dates { add_days }
 import ./loading { loadings_of }
 import ./logbook { Logbook }
-import ./plan { at_age }
 import ./suggestion { Suggestion }
 
 const headings: List<Text> = [
@@ -60,7 +60,7 @@ fn event_for(suggestion: Suggestion, today: Date) -> List<Text> {
     "UID:filter-{forecast.id}-{digits(forecast.loading.life.filter.fitted)}",
     "DTSTAMP:{digits(today)}T000000Z",
     "DTSTART;VALUE=DATE:{digits(plan.first_day)}",
-    "DTEND;VALUE=DATE:{digits(at_age(last_day, 1))}",  // This is the day after the event.
+    "DTEND;VALUE=DATE:{digits(add_days(last_day, 1))}",  // This is the day after the event.
     "SUMMARY:{title}: {escaped(housing.name)}",
     "DESCRIPTION:{housing.cells} × {escaped(forecast.loading.filter_type.name)}",
     "END:VEVENT",

@@ -5,10 +5,11 @@ import ./closed_weeks { ClosedWeeks, Move, is_closed, nearest_open }
 import ./costs { Prices, YearlyCost, cheapest_age, is_last_cheapest, yearly_costs }
 import ./curve { Curve, fit }
 import ./cycle { Cycle, best_cycle }
+import ./dates { add_days }
 import ./history { Life }
 import ./loading { Loading, counted_points, is_settled, loading_of, shows_limit }
 import ./logbook { Bank, Logbook }
-import ./plan { Deadline, Limits, Plan, at_age }
+import ./plan { Deadline, Limits, Plan }
 import ./plant { FilterType, Handler, Housing }
 import ./readings { Point }
 import ./trend { Basis, choose_trend, curve_to_borrow, is_lifted, is_trend, lifted }
@@ -211,7 +212,7 @@ pub fn Forecast.is_moved(self) -> Bool { @own.day != @unmoved.day }
 
 // Whether there's an open day before the bank's own on which a change could be logged.
 pub fn Forecast.has_open_day_sooner(self, closed: ClosedWeeks, today: Date) -> Bool {
-  max(today, at_age(@loading.life.filter.fitted, 1))
+  max(today, add_days(@loading.life.filter.fitted, 1))
     .through(@own.day)
     .any(it => not is_closed(closed, it))
 }

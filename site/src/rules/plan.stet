@@ -3,6 +3,7 @@ import time { Date }
 import ./closed_weeks { ClosedWeeks, Move, is_nearest_open, nearest_open }
 import ./costs { YearlyCost, cheapest_age, is_last_cheapest }
 import ./curve { Curve }
+import ./dates { add_days }
 import ./readings { Day }
 
 pub type MaxPressure = Int where 1 <= it <= 5000, "Enter a pressure from 1 to 5000 Pa."
@@ -125,24 +126,18 @@ pub fn Plan.moved(self, closed: ClosedWeeks, fitted: Day, today: Date, new_life:
   claim is_moved_from(result, self, closed, fitted, today, new_life)
     and is_whole_week(result, fitted)
 
-  first = max(today, at_age(fitted, 1))
+  first = max(today, add_days(fitted, 1))
   day = nearest_open(closed, Move { fitted, wanted: @day, first, last: @deadline, new_life })
   week_at(fitted, time.days_between(fitted, day), time.days_between(fitted, @deadline))
 }
 
 fn week_at(fitted: Day, age: Int, last_age: Int) -> Plan {
-  day = at_age(fitted, age)
+  day = add_days(fitted, age)
   monday = age - (day.weekday() - 1)
   Plan {
     day,
-    first_day: at_age(fitted, max(monday, 0)),
-    last_day: at_age(fitted, min(monday + 6, last_age)),
-    deadline: at_age(fitted, last_age),
+    first_day: add_days(fitted, max(monday, 0)),
+    last_day: add_days(fitted, min(monday + 6, last_age)),
+    deadline: add_days(fitted, last_age),
   }
-}
-
-pub fn at_age(fitted: Date, age: Int) -> Date {
-  claim time.days_between(fitted, result) == age
-
-  fitted.plus_days(age) else panic("no filter lasts until the year 9999")
 }

@@ -4,8 +4,8 @@ import time { Date }
 import ./changes { Change, calendar_end, change_on, next_own_day }
 import ./closed_weeks { ClosedWeeks }
 import ./costs { days_per_year }
+import ./dates { sunday_of }
 import ./forecast { Forecast }
-import ./plan { at_age }
 import ./plant { Handler }
 
 // The week from `first_day` to `last_day` is for the banks whose suggested change this is.
@@ -153,7 +153,7 @@ fn shutdown_on(day: Date, handler: Handler, stints: [Stint]) -> Shutdown {
   claim result.day == day and result.is_of(stints)
 
   taken = stints.filter(it => it.is_taken_on(day))
-  var first_day = day.monday(), last_day = at_age(day.monday(), 6)
+  var first_day = day.monday(), last_day = sunday_of(day)
   for at, stint in taken {
     invariant day <= last_day and time.days_between(day.monday(), last_day) <= 6
     invariant every it in taken[..at] {
