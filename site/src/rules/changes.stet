@@ -1,8 +1,8 @@
 // The changes that the calendar budgets for, which go on past the filter that's in service now.
 import time { Date }
-import ./closed_weeks { ClosedWeeks, Move, nearest_open }
-import ./dates { add_days }
+import ./closed_weeks { ClosedWeeks }
 import ./forecast { Forecast }
+import ./moves { moved_day }
 
 // A bank's first change is the one that's suggested. Those after it are only for the budget. The
 // price leaves out any shutdown.
@@ -37,8 +37,7 @@ pub fn next_own_day(forecast: Forecast, fitted: Date, closed: ClosedWeeks) -> Da
     1 <= time.days_between(fitted, day) <= cycle.longest
   }
 
-  new_life = forecast.new_life()
-  life = if forecast.curve is none { new_life } else { try forecast.cycle?.age }
-  (wanted, first, last) = (add_days(fitted, life), add_days(fitted, 1), add_days(fitted, new_life))
-  nearest_open(closed, Move { fitted, wanted, first, last, new_life })
+  life = try forecast.new_life()
+  best_age = if forecast.curve is none { life } else { try forecast.cycle?.age }
+  moved_day(fitted, best_age, life, closed)
 }

@@ -1,14 +1,14 @@
 // What lies ahead for the filter that a bank has in service, if the bank is changed alone. Sharing
 // a shutdown is left to suggestion.stet.
 import time { Date }
-import ./closed_weeks { ClosedWeeks, Move, is_closed, nearest_open }
+import ./closed_weeks { ClosedWeeks, is_closed }
 import ./costs { Prices, YearlyCost, cheapest_age, is_last_cheapest, yearly_costs }
 import ./curve { Curve, fit }
 import ./cycle { Cycle, best_cycle }
-import ./dates { add_days }
 import ./history { Life }
 import ./loading { Loading, counted_points, is_settled, loading_of, shows_limit }
 import ./logbook { Bank, Logbook }
+import ./moves { Obstacle, is_moved_from, moved_week }
 import ./plan { Deadline, Limits, Plan }
 import ./plant { FilterType, Handler, Housing }
 import ./readings { Point }
@@ -28,6 +28,7 @@ pub data Forecast {
   handler: Handler?,
   unmoved: Plan,  // This would be the bank's own week if none were closed.
   own: Plan,
+  obstacle: Obstacle?,  // This says why its own week is closed, if it is.
 }
 
 pub fn forecast_of(logbook: Logbook, id: Int, bank: Bank, today: Date) -> Forecast {
@@ -87,7 +88,7 @@ pub fn forecast_of(logbook: Logbook, id: Int, bank: Bank, today: Date) -> Foreca
   claim plan.is_whole_week(result.own, filter.fitted)
 
   // It's only moved out of a closed week, and then to the nearest open day that it can have.
-  claim plan.is_moved_from(
+  claim is_moved_from(
     result.own,
     result.unmoved,
     logbook.closed_weeks,
@@ -121,20 +122,22 @@ pub fn forecast_of(logbook: Logbook, id: Int, bank: Bank, today: Date) -> Foreca
   claim if result.is_moved() { today <= result.own.day and filter.fitted < result.own.day }
 
   // A new filter's life is as long as its limits allow, unless it wouldn't last a week.
-  claim would_last(result.curve, on_record, result.new_life())
-  claim not would_last(result.curve, on_record, max(7, result.new_life() + 1))
+  claim (result.new_life() is none) == not would_last(result.curve, on_record, 7)
+  claim if result.new_life() is some(life) {
+    would_last(result.curve, on_record, life) and not would_last(result.curve, on_record, life + 1)
+  }
 
   current = loading_of(logbook, bank, bank.history.filters.size - 1)
-  limits = current.filter_type.limits
+  (fitted, limits) = (current.life.filter.fitted, current.filter_type.limits)
   prices = logbook.prices_at(bank.housing, current.filter_type)
   (basis, trend) = choose_trend(logbook, bank, current)
   curve = trend.map(known => lifted(known, current))
   deadline = plan.deadline(curve, limits, measured: current.age_at_limit())
   costs = curve.map(known => yearly_costs(known, prices, limits.max_age())) else []
   cycle = if curve is some(known) { best_cycle(known, limits, prices) } else { none }
-  unmoved = plan.suggest(current.life.filter.fitted, deadline.age, costs, today)
+  unmoved = plan.suggest(fitted, deadline.age, costs, today)
   new_life = life_of_new(curve, cycle, limits)
-  own = unmoved.moved(logbook.closed_weeks, current.life.filter.fitted, today, new_life)
+  (own, obstacle) = moved_week(unmoved, logbook.closed_weeks, fitted, today, new_life)
   Forecast {
     id,
     bank,
@@ -149,6 +152,7 @@ pub fn forecast_of(logbook: Logbook, id: Int, bank: Bank, today: Date) -> Foreca
     handler: logbook.handler_of(bank.housing),
     unmoved,
     own,
+    obstacle,
   }
 }
 
@@ -193,13 +197,13 @@ spec fn would_last(curve: Curve?, limits: Limits, age: Int) -> Bool {
   age <= limits.weeks * 7 and (curve is not some(known) or plan.stays_under(known, limits, age))
 }
 
-// How long a later filter may be kept, if it clogs as this one does. None is planned that wouldn't
+// How long a later filter may be kept, if it clogs as this one does. Returns none if it wouldn't
 // last a week.
-fn life_of_new(curve: Curve?, cycle: Cycle?, limits: Limits) -> Size {
-  if curve is none { limits.max_age() } else { cycle?.longest else 0 }
+fn life_of_new(curve: Curve?, cycle: Cycle?, limits: Limits) -> Size? {
+  if curve is none { limits.max_age() } else { cycle?.longest }
 }
 
-pub fn Forecast.new_life(self) -> Size { life_of_new(@curve, @cycle, @loading.filter_type.limits) }
+pub fn Forecast.new_life(self) -> Size? { life_of_new(@curve, @cycle, @loading.filter_type.limits) }
 
 pub fn Forecast.age_on(self, day: Date) -> Int {
   time.days_between(@loading.life.filter.fitted, day)
@@ -209,10 +213,3 @@ pub fn Forecast.age_on(self, day: Date) -> Int {
 pub fn Forecast.is_economic(self) -> Bool { @unmoved.day < @unmoved.deadline }
 
 pub fn Forecast.is_moved(self) -> Bool { @own.day != @unmoved.day }
-
-// Whether there's an open day before the bank's own on which a change could be logged.
-pub fn Forecast.has_open_day_sooner(self, closed: ClosedWeeks, today: Date) -> Bool {
-  max(today, add_days(@loading.life.filter.fitted, 1))
-    .through(@own.day)
-    .any(it => not is_closed(closed, it))
-}

@@ -1,6 +1,5 @@
 // Chooses the week in which to change a filter.
 import time { Date }
-import ./closed_weeks { ClosedWeeks, Move, is_nearest_open, nearest_open }
 import ./costs { YearlyCost, cheapest_age, is_last_cheapest }
 import ./curve { Curve }
 import ./dates { add_days }
@@ -97,41 +96,8 @@ pub fn suggest(fitted: Day, last_age: Size, costs: [YearlyCost], today: Date) ->
   week_at(fitted, best, last_age)
 }
 
-// Whether the plan has the open day that's nearest to the unmoved one, of those that it may have.
-pub spec fn is_moved_from(
-  plan: Plan,
-  unmoved: Plan,
-  closed: ClosedWeeks,
-  fitted: Day,
-  today: Date,
-  new_life: Size,
-) -> Bool {
-  next_day = fitted.plus_days(1) else return false
-  move = Move {
-    fitted,
-    wanted: unmoved.day,
-    first: max(today, next_day),
-    last: unmoved.deadline,
-    new_life,
-  }
-
-  plan.deadline == unmoved.deadline and is_nearest_open(plan.day, closed, move)
-}
-
-// Moves the plan out of a closed week, but never into the past, past its deadline, or to the day of
-// the fitting, on which no second change could be logged.
-pub fn Plan.moved(self, closed: ClosedWeeks, fitted: Day, today: Date, new_life: Size) -> Plan {
-  require fitted <= @day
-
-  claim is_moved_from(result, self, closed, fitted, today, new_life)
-    and is_whole_week(result, fitted)
-
-  first = max(today, add_days(fitted, 1))
-  day = nearest_open(closed, Move { fitted, wanted: @day, first, last: @deadline, new_life })
-  week_at(fitted, time.days_between(fitted, day), time.days_between(fitted, @deadline))
-}
-
-fn week_at(fitted: Day, age: Int, last_age: Int) -> Plan {
+// The week in which a filter is `age` days old, if it may be kept until `last_age`.
+pub fn week_at(fitted: Day, age: Int, last_age: Int) -> Plan {
   day = add_days(fitted, age)
   monday = age - (day.weekday() - 1)
   Plan {

@@ -41,10 +41,3 @@ test "with no curve, or with nothing to pay, a filter is kept until its deadline
   expect suggest(day(0), 150, [], day(20)).day == day(150)
   expect suggest(day(0), 150, free, day(20)).day == day(150)
 }
-
-// Day 6 is a Sunday, and the two weeks after it are closed. A new filter would get through them.
-test "a change may move to today, but not to the day of its own filter's fitting" {
-  closed = with_closed(logbook_with([]), [7, 14]).closed_weeks
-  expect suggest(day(5), 14, [], day(6)).moved(closed, day(5), day(6), 28).day == day(6)
-  expect suggest(day(6), 14, [], day(6)).moved(closed, day(6), day(6), 28).day == day(20)
-}

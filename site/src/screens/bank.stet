@@ -109,23 +109,23 @@ view Verdict(suggestion: Suggestion) {
   </div>
 }
 
-// A limit outranks a closed week. An overdue bank has no week to warn of.
 view ClosedWarning(suggestion: Suggestion) {
-  if suggestion.urgency(building.today) != :overdue
-      and is_closed(building.logbook.closed_weeks, suggestion.plan.day) {
-    <p class="still-closed">
-      <strong>"The suggested week is closed, "</strong>
-      if suggestion.is_brought_forward() {
-        "but another bank's limit calls for a shutdown then."
-      } else if suggestion.forecast.has_open_day_sooner(
-        building.logbook.closed_weeks, building.today,
-      ) {
-        "but this filter is too young to change before the closure, "
-        "and a new one wouldn't last through it either."
-      } else {
-        "but no open day is left before this filter's limit."
-      }
-    </p>
+  if why_still_closed(suggestion) is some(why) {
+    <p class="still-closed"><strong>"The suggested week is closed, "</strong>{why}</p>
+  }
+}
+
+// A limit outranks a closed week. An overdue bank has no week to warn of.
+fn why_still_closed(suggestion: Suggestion) -> Str? {
+  if suggestion.urgency(building.today) == :overdue { return none }
+  if suggestion.is_brought_forward() {
+    if not is_closed(building.logbook.closed_weeks, suggestion.plan.day) { return none }
+    return "but another bank's limit calls for a shutdown then."
+  }
+
+  match try suggestion.forecast.obstacle {
+    :too_young => "but this filter is too young to change before the closure, and a new one wouldn't last through it either."
+    :no_open_day => "but no open day is left before this filter's limit."
   }
 }
 

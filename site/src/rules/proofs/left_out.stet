@@ -2,13 +2,14 @@
 // stopped. This compares a bank with the same bank less that reading. None of it is ever run.
 import time { Date }
 import ./rows { replaces_row }
-import ../closed_weeks { ClosedWeeks, Move, is_nearest_open }
+import ../closed_weeks { ClosedWeeks }
 import ../costs { YearlyCost }
 import ../curve { fit }
 import ../forecast { Forecast, forecast_of, is_costed, is_deadline }
 import ../loading { assessed, counted_points, shows_limit }
 import ../logbook { Bank, Logbook }
-import ../plan { Plan, is_cheapest, is_moved_from, is_whole_week }
+import ../moves { Move, is_moved_from, is_nearest_open }
+import ../plan { Plan, is_cheapest, is_whole_week }
 import ../plant { FilterType }
 import ../readings { Correction, Day, uncounted_reading_alters_no_curve }
 import ../trend { curve_to_borrow, is_lifted, is_trend }
@@ -177,7 +178,7 @@ proof fn keeps_moved_week(
   closed: ClosedWeeks,
   fitted: Day,
   today: Date,
-  new_life: Size,
+  new_life: Size?,
 ) {
   require is_moved_from(found.own, found.unmoved, closed, fitted, today, new_life)
     and is_whole_week(found.own, fitted)
