@@ -72,14 +72,19 @@ test "a blank round's date is back at today after a reload" {
   expect tab.value(date_field) == "2027-03-01" and not is_held_up(tab)
 }
 
+const unfinished_round = `{"day":"2027-03-01","is_day_unfinished":true,"entries":[[3,{"pressure":"104","flow":"20000","is_stopped":false}]]}`
+
+test "a round with an unfinished date is saved as it always was" {
+  set_time_limit(120s)
+  tab = open_with(two_banks(), "/round")
+  enter_line(tab)
+  key_in(tab, "backspace")
+  expect tab.stored(:local, "round") == unfinished_round
+}
+
 test "a round that was saved with an unfinished date opens with a blank one, and is held up" {
   tab = open_with(two_banks(), "/round")
-  line = "[{pre_id}," + `{"pressure":"104","flow":"20000","is_stopped":false}]`
-  tab.store(
-    :local,
-    "round",
-    `{"day":"2027-03-01","is_day_unfinished":true,"entries":[` + line + `]}`,
-  )
+  tab.store(:local, "round", unfinished_round)
   tab.reload()
   expect tab.value(date_field) == "" and tab.value("Pressure drop at Pre") == "104"
   expect is_held_up(tab)

@@ -1,4 +1,5 @@
 // The round that's being walked. It's saved at each key, since a phone may drop the tab on the way.
+import format { Flat }
 import json { Json }
 import storage
 import time { Date }
@@ -7,24 +8,22 @@ import ./building
 import ./rules/logbook { Logbook }
 import ./rules/readings { Reading }
 import ./rules/round { Entry }
+import ./rules/round_date { RoundDate }
 
-// The last real day that the date's field has shown. While it shows none, it `is_unfinished`.
-data Dating { day: Date, is_unfinished: Bool = false }
-
-data Sheet { day: Date? = none, is_day_unfinished: Bool = false, entries: Map<Int, Entry> = Map() }
+// The date's two parts are saved beside the entries.
+data Sheet { date: Flat<RoundDate> = Flat(RoundDate {}), entries: Map<Int, Entry> = Map() }
 Sheet is Json
 
-fn Sheet.dating(self) -> Dating? { Dating { day: try @day, is_unfinished: @is_day_unfinished } }
-
 // Which filter was read is a question about one day's change, so its answer doesn't move.
-fn Sheet.move_to(edit self, dating: Dating) {
-  @is_day_unfinished = dating.is_unfinished
-  if @day == dating.day { return }
-  @day = dating.day
-  for _, edit entry in @entries { entry.side = none }
+fn Sheet.move_to(edit self, other: RoundDate) {
+  if @date.value.day != other.day {
+    for _, edit entry in @entries { entry.side = none }
+  }
+
+  @date = Flat(other)
 }
 
-live saved = storage.slot("round", Sheet {}, on.outside_change: @blank_day = none)
+live saved = storage.slot("round", Sheet {}, on.outside_change: @blank_date = RoundDate {})
 
 // A sheet that has been cleared stays saved until the log is, since it's the only lasting copy.
 var cleared: Sheet? = none
@@ -41,44 +40,41 @@ fn erase_cleared() {
   @saved.change(sheet => if sheet == gone { sheet = Sheet {} })
 }
 
-// The day of a sheet that's blank, if it has been chosen or the entries have just been erased.
-var blank_day: Dating? = none
+// Only this tab knows the date of a blank sheet, if it has been chosen or the entries have just
+// been erased. So that goes back to today after a reload, at midnight, and when another tab saves.
+var blank_date = RoundDate {}
 
-task forget_blank_day {
+task forget_blank_date {
   restart on building.today
 
-  @blank_day = none
+  @blank_date = RoundDate {}
 }
 
-// A sheet that has been begun keeps its day, even if it's only saved the next morning.
 pub live is_begun =
   @shown.entries.any((id, entry) => building.logbook.banks.has(id) and not entry.is_blank())
 
-live dating = (if @is_begun { @shown.dating() } else { @blank_day })
-  else Dating { day: building.today }
-
-// This is just what the date's field shows, so it's none unless that's a whole, real day.
-pub live day: Date? = if @dating.is_unfinished { none } else { @dating.day }
+// A sheet that has been begun keeps its date, even if it's only saved the next morning.
+pub live date = (if @is_begun { @shown.date.value } else { @blank_date }).or_today(building.today)
 
 // A blank sheet can hold answers, and its day can change with nothing being saved.
 pub fn entry_for(bank_id: Int) -> Entry {
   entry = @shown.entries.get(bank_id) else return Entry {}
-  if @shown.day == @dating.day { entry } else { Entry { ..entry, side: none } }
+  if @shown.date.value.day == @date.day { entry } else { Entry { ..entry, side: none } }
 }
 
 pub fn enter(bank_id: Int, entry: Entry) {
-  shown_day = copy @dating
-  @blank_day = shown_day
+  kept = copy @date
+  @blank_date = kept
   erase_cleared()
   @saved.change(sheet => {
-    sheet.move_to(shown_day)
+    sheet.move_to(kept)
     sheet.entries[bank_id] = entry
   })
 }
 
-pub fn choose_day(typed: Date?) {
-  chosen = Dating { day: typed else @dating.day, is_unfinished: typed is none }
-  @blank_day = chosen
+pub fn type_date(typed: Date?) {
+  chosen = @date.retyped(typed)
+  @blank_date = chosen
   is_answered = @shown.entries.any((_, entry) => entry.side is not none)
   if @is_begun or is_answered { @saved.change(sheet => sheet.move_to(chosen)) }
 }
@@ -86,7 +82,7 @@ pub fn choose_day(typed: Date?) {
 // Returns what was on the sheet, for Undo to put back.
 fn clear() -> Sheet {
   typed = copy @shown
-  @blank_day = none
+  @blank_date = RoundDate {}
   @cleared = @saved.value
   typed
 }

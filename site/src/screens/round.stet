@@ -22,10 +22,8 @@ const columns = [
   column("check", "At common flow", width: 270, has_data: false),
 ]
 
-fn round_day() -> Day? { Day.of(try sheet.day) }
-
 fn line_for(forecast: Forecast) -> Line {
-  day = round_day() else return :blank
+  day = sheet.date.in_log() else return :blank
   sheet.entry_for(forecast.id).line(day, forecast.bank.history)
 }
 
@@ -54,12 +52,15 @@ view Round() at "/round" in Frame {
 // Only a field that's tied to a var tells of a date that isn't whole, and only one in a form keeps
 // such a date once the focus has left.
 view DayField() {
-  var typed = sheet.day
+  var typed = sheet.date.in_field()
 
+  // The field has to show the day that the round would be saved under. If a blank sheet forgets a
+  // day as soon as it's typed, as when another tab saves, this task sees no change in the sheet's
+  // date. So it restarts on `typed` too. Setting that to what it already has restarts nothing.
   task follow_the_sheet {
-    restart on sheet.day, @typed
+    restart on sheet.date.in_field(), @typed
 
-    @typed = sheet.day
+    @typed = sheet.date.in_field()
   }
 
   <form>
@@ -67,7 +68,7 @@ view DayField() {
       type="date"
       aria-label="Day of the round"
       value={edit @typed}
-      on.input={sheet.choose_day(@typed)}
+      on.input={sheet.type_date(@typed)}
     />
   </form>
 }
@@ -107,7 +108,7 @@ view Cell(forecast: Forecast, field: Str) {
       last_read = forecast.bank.history.readings.map(it => it.day).max()
       <strong>{name}</strong>
       if last_read is some(day) { <small class="muted">" last read {words.date(day)}"</small> }
-      if round_day() is some(day) and forecast.bank.history.is_change_day(day) {
+      if sheet.date.in_log() is some(day) and forecast.bank.history.is_change_day(day) {
         <WhichFilter id={id} name={name} entry={entry}/>
       }
     }
@@ -174,13 +175,12 @@ view SaveBar() {
     none
   })
 
-  live unfinished = building.suggestions.filter(it => line_for(it.forecast) is :invalid(_))
-  live is_day_valid = round_day() is some(day) and day <= building.today
+  live holdup = why_held_up()
 
   <div class="row">
     <button
       class="primary"
-      disabled={@ready.is_empty() or not @unfinished.is_empty() or not @is_day_valid}
+      disabled={@ready.is_empty() or @holdup is not none}
       on.click={
         sheet.log(@ready)
         router.push("/")
@@ -189,15 +189,17 @@ view SaveBar() {
       "Save the round"
     </button>
     <span class="progress muted" role="status">
-      if sheet.day is none {
-        "The round's date isn't a whole, real day."
-      } else if not @is_day_valid {
-        "Choose a day from 1990 to today."
-      } else if @unfinished.first() is some(suggestion) {
-        "Finish or clear the line for {suggestion.forecast.bank.housing.name}."
-      } else {
-        "{@ready.size} of {@lines.size} read"
-      }
+      {@holdup else "{@ready.size} of {@lines.size} read"}
     </span>
   </div>
+}
+
+fn why_held_up() -> Text? {
+  if sheet.date.is_unfinished { return "The round's date isn't a whole, real day." }
+  if sheet.date.in_log() is not some(day) or day > building.today {
+    return "Choose a day from 1990 to today."
+  }
+
+  unfinished = try building.suggestions.first_where(it => line_for(it.forecast) is :invalid(_))
+  "Finish or clear the line for {unfinished.forecast.bank.housing.name}."
 }
