@@ -8,16 +8,16 @@ import ./logbook { Bank, Logbook }
 import ./plant { FilterType, Grade, Housing }
 import ./readings { is_far_below }
 
-// What a type's filters cost in a year, and the age at which they're best changed.
-pub data Mean { cost: YearlyCost, age: Int }
+// What so many `filters` of a type cost in a year, and the age at which they're best changed.
+pub data Mean { cost: YearlyCost, age: Int, filters: Size }
 
-// What one type would cost in one bank. Of the filters that it's judged by, `failures` wouldn't
-// last a week, and the mean is over the other `lives`. With no mean, the type is unsuitable.
+// What one type would cost in one bank. Of the filters that it's `judged` by, `failures` wouldn't
+// last a week, and the mean is over the others. With no mean, the type is unsuitable.
 pub data Offer {
   key type_id: Int,
   name: Text,
   mean: Mean?,
-  lives: Size,
+  judged: Size,
   failures: Size,
   is_from_elsewhere: Bool,
   is_fitted: Bool,
@@ -25,13 +25,13 @@ pub data Offer {
 
 pub fn Offer.total(self) -> F64? { @mean?.cost.total() }
 
-// Why the fitted type has no offer, if it has none. The pressure may have fallen in the filter in
-// service, or in another that the type would have been judged by.
+// Why the fitted type has no offer. The pressure may have fallen in the filter in service, or
+// in another that the type would have been judged by.
 pub type Gap = too_few_readings | fallen | fallen_in_another
 
 // The offers with no failures are first, and then those with some, each by cost. The unsuitable
-// ones are last.
-pub data Comparison { key bank_id: Int, name: Text, grade: Grade, offers: List<Offer>, gap: Gap }
+// ones are last. There's a gap just if none of them is the fitted type's.
+pub data Comparison { key bank_id: Int, name: Text, grade: Grade, offers: List<Offer>, gap: Gap? }
 
 // Returns none if the type that's fitted has no filter to be judged by yet.
 pub fn Comparison.fitted(self) -> Offer? { @offers.first_where(it => it.is_fitted) }
@@ -66,20 +66,23 @@ pub fn Comparison.saving(self) -> F64? {
 
 // Returns one for each bank, with the greatest saving first.
 pub fn compare_types(logbook: Logbook) -> List<Comparison> {
-  (trials, leaks) = evidence_in(logbook)
-  comparisons = logbook.banks.map((id, bank) => compare_at(logbook, id, bank, trials, leaks))
+  trials = trials_by_type(logbook)
+  comparisons = logbook.banks.map((id, bank) => compare_at(logbook, id, bank, trials))
   comparisons.sorted_by(it => -(it.saving() else 0.0))
 }
 
-// A filter shows how its type clogs if it was read often enough, or if it failed in its first week.
-type Outcome = clogged(Curve) | failed
+// What one filter's readings show. It has `failed` if it was at its limit in its first week. One
+// that has `fallen` may be leaking, so it says nothing of its type, even if its curve is settled.
+type Outcome = clogged(Curve) | failed | fallen(is_settled: Bool) | too_few_readings
 data Trial { bank_id: Int, housing: Housing, filter: Filter, outcome: Outcome }
+
+fn Trial.is_evidence(self) -> Bool { @outcome is :clogged(_) | :failed }
 
 const failure_days = 7
 
-fn outcome_of(loading: Loading) -> Outcome? {
+fn outcome_of(loading: Loading) -> Outcome {
   spec has_failed = any it in loading.points { it.age <= 7 and loading.is_at_limit(it.reading) }
-  claim (result is some(:failed)) == has_failed
+  claim (result is :failed) == has_failed
 
   // No cost rests on a filter that has lost over a quarter of its first pressure.
   spec points = loading.points
@@ -89,85 +92,95 @@ fn outcome_of(loading: Loading) -> Outcome? {
       and not has_fallen
       and is_settled(points)
       and loading.curve is some(curve) {
-    identical(result, some(Outcome.clogged(curve)))
+    identical(result, Outcome.clogged(curve))
   } else {
-    has_failed or result is none
+    result is not :clogged(_)
   }
 
   if loading.points.any(it => it.age <= failure_days and loading.is_at_limit(it.reading)) {
     return :failed
   }
 
-  if loading.has_fallen() { return none }
-  :clogged(try loading.settled_curve())
+  settled = loading.settled_curve()
+  if loading.has_fallen() { return :fallen(settled is not none) }
+  :clogged(settled else return :too_few_readings)
 }
 
-// A filter that's left out, since its pressure has fallen.
-data Leak { bank_id: Int, filter: Filter, is_settled: Bool }
-
-// The newest trial is first.
-fn evidence_in(logbook: Logbook) -> (List<Trial>, List<Leak>) {
-  var trials = List<Trial>(), leaks = List<Leak>()
+// Every filter in the log, under its type's id and with the newest first.
+fn trials_by_type(logbook: Logbook) -> Map<Int, List<Trial>> {
+  var trials = Map<Int, List<Trial>>()
   for bank_id, bank in logbook.banks {
     for loading in loadings_of(logbook, bank) {
       filter = loading.life.filter
-      if outcome_of(loading) is some(outcome) {
-        trials.push(Trial { bank_id, housing: bank.housing, filter, outcome })
-      } else if loading.has_fallen() {
-        leaks.push(Leak { bank_id, filter, is_settled: loading.settled_curve() is not none })
-      }
+      trial = Trial { bank_id, housing: bank.housing, filter, outcome: outcome_of(loading) }
+      trials.get_or_insert(filter.type_id, []).push(trial)
     }
   }
 
-  (trials.sorted_by(it => it.filter.fitted).reversed(), leaks)
+  for _, edit of_type in trials {
+    of_type.sort_by(it => it.filter.fitted)
+    of_type.reverse()
+  }
+
+  trials
 }
 
 fn compare_at(
   logbook: Logbook,
   bank_id: Int,
   bank: Bank,
-  trials: [Trial],
-  leaks: [Leak],
+  trials: Map<Int, List<Trial>>,
 ) -> Comparison {
-  grade = logbook.type_of(bank.history.current()).grade
-  var offers = List<Offer>()
+  current = bank.history.current()
+  grade = logbook.type_of(current).grade
+  var offers = List<Offer>(), gap: Gap? = none
   for type_id, filter_type in logbook.types {
     if filter_type.grade != grade { continue }
-    evidence = best_evidence(trials.filter(it => it.filter.type_id == type_id), bank_id)
-    offers.push(offer_from(evidence, logbook, bank_id, bank) else continue)
+    of_type = trials.get(type_id) else continue
+    if offer_from(best_evidence(of_type, bank_id), logbook, bank_id, bank) is some(offer) {
+      offers.push(offer)
+    } else if type_id == current.type_id {
+      gap = gap_in(of_type, bank_id, current)
+    }
   }
 
   offers.sort_by(it => (it.failures > 0, it.mean is none, it.total() else 0.0))
-  gap = gap_at(bank_id, bank.history.current(), leaks)
   Comparison { bank_id, name: bank.housing.name, grade, offers, gap }
 }
 
-fn gap_at(bank_id: Int, current: Filter, leaks: [Leak]) -> Gap {
-  if leaks.any(it => it.bank_id == bank_id and it.filter == current) { return :fallen }
-  would_have_cost = leaks.any(it => it.is_settled and it.filter.type_id == current.type_id)
-  if would_have_cost { :fallen_in_another } else { :too_few_readings }
+// The trials are all of the fitted type, and none of them is evidence.
+fn gap_in(trials: [Trial], bank_id: Int, current: Filter) -> Gap {
+  in_service = trials.first_where(it => it.bank_id == bank_id and it.filter == current)
+  if in_service?.outcome is some(:fallen(_)) { return :fallen }
+  if trials.any(it => it.outcome is :fallen(true)) { :fallen_in_another } else { :too_few_readings }
 }
 
-const max_lives = 5
+const max_judged = 5
 
-// Air differs from one intake to the next, so other banks only count if this one has no trial.
+// Air differs from one intake to the next, so other banks only count if this one has no evidence.
 fn best_evidence(trials: [Trial], bank_id: Int) -> List<Trial> {
-  is_tried_here = trials.any(it => it.bank_id == bank_id)
-  var chosen = trials.filter(it => it.bank_id == bank_id or not is_tried_here)
-  chosen.truncate(min(chosen.size, max_lives))
+  claim every it in result { it.is_evidence() }
+
+  is_tried_here = trials.any(it => it.bank_id == bank_id and it.is_evidence())
+  var chosen =
+    trials.filter(it => (it.bank_id == bank_id or not is_tried_here) and it.is_evidence())
+  chosen.truncate(min(chosen.size, max_judged))
   chosen
 }
 
 // The trials are all of one type.
 fn offer_from(trials: [Trial], logbook: Logbook, bank_id: Int, bank: Bank) -> Offer? {
+  proved require every it in trials { it.is_evidence() }
+
   claim (result is none) == trials.is_empty()
 
   // Every filter that has failed, or wouldn't last a week in this bank, is held against its type.
   claim if result is some(offer)
       and logbook.types.get(trials[0].filter.type_id) is some(on_record) {
     offer.failures == trials.count(it => it.fails_in(bank.housing, on_record, logbook))
-      and offer.lives + offer.failures == trials.size
-      and (offer.mean is none) == (offer.lives == 0)
+      and offer.judged == trials.size
+      and (offer.mean?.filters else 0) + offer.failures == offer.judged
+      and (offer.mean is none) == (offer.failures == offer.judged)
   }
 
   newest = try trials.first()
@@ -180,7 +193,7 @@ fn offer_from(trials: [Trial], logbook: Logbook, bank_id: Int, bank: Bank) -> Of
     type_id: newest.filter.type_id,
     name: filter_type.name,
     mean: mean_of(cycles),
-    lives: cycles.size,
+    judged: trials.size,
     failures: trials.size - cycles.size,
     is_from_elsewhere: newest.bank_id != bank_id,
     is_fitted: newest.filter.type_id == bank.history.current().type_id,
@@ -202,6 +215,7 @@ fn mean_of(cycles: [Cycle]) -> Mean? {
       changes: cycles.sum(it => it.cost.changes) / F64(cycles.size),
     },
     age: cycles.sum(it => it.age) / cycles.size,
+    filters: cycles.size,
   }
 }
 

@@ -155,6 +155,7 @@ test "a saving is only ever from the cheapest type with no failed filter, and ev
 
   found = comparison_of(here, attic)
   expect (found.saving() else 0.0).is_near(saving, 1e-6)
+  expect (found.gap is none) == (fitted is not none)
   expect found.advised()?.name == sound.first().map(it => Text(it.kind.name))
   expect found.offers.map(it => it.name) == listed.map(it => Text(it.kind.name))
   for at, offer in found.offers {

@@ -51,7 +51,7 @@ view BankComparison(comparison: Comparison) {
 }
 
 fn finding(comparison: Comparison) -> Text {
-  fitted = comparison.fitted() else return why_no_cost(comparison.gap)
+  if comparison.gap is some(gap) { return why_no_cost(gap) }
   if comparison.offers.size == 1 { return "There's no other type of this grade to compare yet." }
   best = comparison.advised() else return "Each of these has a failed filter, so none is advised."
   if comparison.saving() is some(saving) {
@@ -60,7 +60,7 @@ fn finding(comparison: Comparison) -> Text {
   }
 
   if comparison.offers.all(it => it.failures == 0) { return "The fitted type is the cheapest." }
-  name = if fitted.failures == 0 { "The fitted type" } else { best.name }
+  name = if comparison.fitted()?.failures == 0 { "The fitted type" } else { best.name }
   "{name} is the cheapest of those with no failed filter."
 }
 
@@ -75,7 +75,7 @@ fn why_no_cost(gap: Gap) -> Text {
 
 view OfferBar(offer: Offer, dearest: F64) {
   place = if offer.is_from_elsewhere { "elsewhere" } else { "here" }
-  judged = (offer.lives + offer.failures).with_noun("filter", "filters")
+  judged = offer.judged.with_noun("filter", "filters")
 
   <div class="offer">
     <div class="spread">
@@ -98,7 +98,7 @@ view OfferBar(offer: Offer, dearest: F64) {
       </div>
       <small class="spread muted">
         <span class="evidence">
-          "Every {words.weeks(mean.age)}, from {offer.lives.with_noun("filter", "filters")} {place}"
+          "Every {words.weeks(mean.age)}, from {mean.filters.with_noun("filter", "filters")} {place}"
         </span>
         <span class="parts">"{words.money(cost.electricity)} + {words.money(cost.changes)}"</span>
       </small>
