@@ -1,40 +1,27 @@
 import calls { Edit }
 import editing { Draft }
 import form_state
-import ./form_parts { DeleteButton, Field, FormDialog, FormEnd }
+import ./form_parts { Field, FormDialog }
+import ./record_editor { RecordFormEnd, record_editor }
 import ../building
 import ../rules/plant { Handler }
-import ../rules/refusal { Refusal }
 
 // Edits the air handler that has this id, or adds one.
 pub view HandlerForm(id: Int? = none, on.close) {
   live saved = if id is some(known) { building.logbook.handlers.get(known) } else { none }
   var draft = Draft.of(@saved)
-  var refusal: Refusal? = none
+  live editor = record_editor(:handler, id, on.close: on.close())
 
-  fn save(entered: Handler) {
-    save_handler(id, Handler { ..entered, name: entered.name.trim() })
-    on.close()
-  }
+  fn save(entered: Handler) { @editor.save(:handler(entered)) }
 
   // Taking an Edit makes the form stop once if another tab has changed the handler meanwhile.
   fn save_edit(edited: Edit<Handler>) { save(form_state.typed(edited)) }
 
-  fn delete(known: Int) {
-    building.change("Air handler deleted", logbook => logbook.remove_handler(known))
-    on.close()
-  }
-
-  <FormDialog
-    title={if id is none { "New air handler" } else { "Edit air handler" }}
-    on.close={on.close()}
-  >
+  <FormDialog title={@editor.title} on.close={on.close()}>
     <form
       edits={edit @draft}
       key={id else 0}
-      on.submit={(if id is none { save(form) } else { save_edit(form) }) catch Refusal(why) {
-        @refusal = why
-      }}
+      on.submit={if id is none { save(form) } else { save_edit(form) }}
     >
       <Field label="Name"><input value={edit @draft.name}/></Field>
       <Field
@@ -43,18 +30,7 @@ pub view HandlerForm(id: Int? = none, on.close) {
       >
         <input inputmode="decimal" value={edit @draft.shutdown_cost}/>
       </Field>
-      <FormEnd refusal={@refusal} on.cancel={on.close()}>
-        if id is some(known) {
-          <DeleteButton on.click={delete(known)}/>
-        }
-      </FormEnd>
+      <RecordFormEnd editor={@editor}/>
     </form>
   </FormDialog>
-}
-
-fn save_handler(id: Int?, handler: Handler) {
-  building.change("Air handler saved", logbook => match id {
-    some(known) => logbook.edit_handler(known, handler)
-    none => _ = logbook.add_handler(handler)
-  })
 }

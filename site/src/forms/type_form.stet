@@ -1,29 +1,21 @@
 import calls { Edit }
 import editing { Draft }
 import form_state
-import ./form_parts { DeleteButton, Field, FormDialog, FormEnd }
+import ./form_parts { Field, FormDialog }
+import ./record_editor { RecordFormEnd, record_editor }
 import ../building
 import ../rules/plant { FilterType, Grade }
-import ../rules/refusal { Refusal }
 
 // Edits the filter type that has this id, or adds one.
 pub view TypeForm(id: Int? = none, on.close) {
   live saved = if id is some(known) { building.logbook.types.get(known) } else { none }
   var draft = Draft.of(@saved)
-  var refusal: Refusal? = none
+  live editor = record_editor(:filter_type, id, on.close: on.close())
 
-  fn save(entered: FilterType) {
-    save_type(id, FilterType { ..entered, name: entered.name.trim() })
-    on.close()
-  }
+  fn save(entered: FilterType) { @editor.save(:filter_type(entered)) }
 
   // Taking an Edit makes the form stop once if another tab has changed the type meanwhile.
   fn save_edit(edited: Edit<FilterType>) { save(form_state.typed(edited)) }
-
-  fn delete(known: Int) {
-    building.change("Filter type deleted", logbook => logbook.remove_type(known))
-    on.close()
-  }
 
   // A saved type's exponent may have come from its data sheet, so only a new one's is filled in.
   fn suggest_exponent() {
@@ -32,16 +24,11 @@ pub view TypeForm(id: Int? = none, on.close) {
     }
   }
 
-  <FormDialog
-    title={if id is none { "New filter type" } else { "Edit filter type" }}
-    on.close={on.close()}
-  >
+  <FormDialog title={@editor.title} on.close={on.close()}>
     <form
       edits={edit @draft}
       key={id else 0}
-      on.submit={(if id is none { save(form) } else { save_edit(form) }) catch Refusal(why) {
-        @refusal = why
-      }}
+      on.submit={if id is none { save(form) } else { save_edit(form) }}
     >
       <Field label="Name"><input value={edit @draft.name}/></Field>
       <div class="pair">
@@ -67,18 +54,7 @@ pub view TypeForm(id: Int? = none, on.close) {
       >
         <input inputmode="decimal" value={edit @draft.exponent}/>
       </Field>
-      <FormEnd refusal={@refusal} on.cancel={on.close()}>
-        if id is some(known) {
-          <DeleteButton on.click={delete(known) catch why { @refusal = why }}/>
-        }
-      </FormEnd>
+      <RecordFormEnd editor={@editor}/>
     </form>
   </FormDialog>
-}
-
-fn save_type(id: Int?, filter_type: FilterType) {
-  building.change("Filter type saved", logbook => match id {
-    some(known) => logbook.edit_type(known, filter_type)
-    none => _ = logbook.add_type(filter_type)
-  })
 }
