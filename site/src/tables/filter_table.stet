@@ -1,10 +1,10 @@
 // The filters that a bank has had, with the curve of each that has been removed.
 import fields
-import icons { Icon }
 import locale
 import time
 import extra/data_table { actions_column, column }
 import widgets/dialog
+import ./edit_button { EditButton }
 import ../building
 import ../charts/pressure_chart { PastChart }
 import ../forms/change_form { ChangeForm }
@@ -68,13 +68,7 @@ pub view FilterTable(bank_id: Int, bank: Bank) {
           "Show"
         </button>
         "curve" => <span class="muted">"Above"</span>
-        "actions" => <button
-          class="ghost icon small"
-          aria-label="Edit the change of {fitted}"
-          on.click={@editing = row.filter}
-        >
-          <Icon name={icons.pencil}/>
-        </button>
+        "actions" => <EditButton what="the change of {fitted}" on.click={@editing = row.filter}/>
         else => "{@table.cell_text(row, field)}"
       }
     }

@@ -1,7 +1,7 @@
 import fields
-import icons { Icon }
 import locale
 import extra/data_table { actions_column, column }
+import ./edit_button { EditButton }
 import ../building
 import ../forms/handler_form { HandlerForm }
 import ../rules/plant { Handler }
@@ -39,13 +39,7 @@ pub view HandlerTable() {
       match field {
         "details.shutdown_cost" => "{locale.money(F64(row.details.shutdown_cost), building.logbook.tariff.currency.code)}"
         "banks" if row.banks.is_empty() => <span class="muted">"None yet"</span>
-        "actions" => <button
-          class="ghost icon small"
-          aria-label="Edit {row.details.name}"
-          on.click={@editing = row.id}
-        >
-          <Icon name={icons.pencil}/>
-        </button>
+        "actions" => <EditButton what={row.details.name} on.click={@editing = row.id}/>
         else => "{@table.cell_text(row, field)}"
       }
     }

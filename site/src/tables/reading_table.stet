@@ -1,8 +1,8 @@
 // All of a bank's readings, each with the filter that it belongs to.
 import fields
-import icons { Icon }
 import locale
 import extra/data_table { Query, actions_column, column }
+import ./edit_button { EditButton }
 import ../building
 import ../forms/reading_form { ReadingForm }
 import ../rules/history { Choice }
@@ -68,13 +68,10 @@ pub view ReadingTable(bank_id: Int, bank: Bank) {
         } else {
           <span class="badge warning">{row.standing.label}</span>
         }
-        "actions" => <button
-          class="ghost icon small"
-          aria-label="Edit the reading of {words.date(row.reading.day)}"
+        "actions" => <EditButton
+          what="the reading of {words.date(row.reading.day)}"
           on.click={@editing = bank.history.choose(row.life, row.at)}
-        >
-          <Icon name={icons.pencil}/>
-        </button>
+        />
         else => "{@table.cell_text(row, field)}"
       }
     }

@@ -1,7 +1,7 @@
 import fields
-import icons { Icon }
 import locale
 import extra/data_table { actions_column, column }
+import ./edit_button { EditButton }
 import ../building
 import ../forms/type_form { TypeForm }
 import ../rules/plant { FilterType }
@@ -32,13 +32,7 @@ pub view TypeTable() {
         "details.cell_price" => "{locale.money(F64(details.cell_price), building.logbook.tariff.currency.code)}"
         "details.limits.pressure" => "{details.limits.pressure} Pa"
         "details.limits.weeks" => "{details.limits.weeks.with_noun("week", "weeks")}"
-        "actions" => <button
-          class="ghost icon small"
-          aria-label="Edit {details.name}"
-          on.click={@editing = row.id}
-        >
-          <Icon name={icons.pencil}/>
-        </button>
+        "actions" => <EditButton what={details.name} on.click={@editing = row.id}/>
         else => "{@table.cell_text(row, field)}"
       }
     }
