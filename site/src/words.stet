@@ -1,10 +1,9 @@
-// How figures and dates are written.
+// How figures, dates and suggested changes are put into words.
 import locale
 import time { Date }
 import ./building
 import ./rules/changes { Change }
 import ./rules/dates { sunday_of }
-import ./rules/forecast { Forecast }
 import ./rules/plan { Limits, Plan }
 import ./rules/shutdowns { Shutdown }
 import ./rules/suggestion { Suggestion }
@@ -69,27 +68,4 @@ pub fn reason(suggestion: Suggestion) -> Str {
   if forecast.is_moved() { return "Closed week" }
   if forecast.is_economic() { return "Lowest cost" }
   if forecast.deadline.bound == :max_age { "Maximum age" } else { "Pressure limit" }
-}
-
-pub view DueBadge(suggestion: Suggestion) {
-  urgency = suggestion.urgency(building.today)
-
-  <span class="badge" data-urgency={urgency}>
-    match urgency {
-      :overdue => "Overdue"
-      :this_week => "This week"
-      else => "In {suggestion.weeks_away(building.today).with_noun("week", "weeks")}"
-    }
-  </span>
-}
-
-pub view DropWarning(forecast: Forecast) {
-  if forecast.loading.warning() is some(warning) {
-    <div class="alert warning">
-      match warning {
-        :sudden_drop => "The pressure has dropped suddenly. Check the reading, look for a torn filter, or log the change."
-        :fallen => "The pressure has fallen since the first reading. Check the readings, look for a torn filter, or log the change."
-      }
-    </div>
-  }
 }

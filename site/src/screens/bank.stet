@@ -1,6 +1,7 @@
 // One bank, with the suggested change and the reasons for it.
 import icons { Icon }
 import locale
+import ./bank_marks { DueBadge, PressureWarning }
 import ../app { Frame }
 import ../building
 import ../charts/cost_chart { CostChart }
@@ -16,14 +17,14 @@ import ../rules/shutdowns { Shutdown, saving_at }
 import ../rules/suggestion { Suggestion }
 import ../tables/filter_table { FilterTable }
 import ../tables/reading_table { ReadingTable }
-import ../words { DropWarning, DueBadge }
+import ../words
 
 view BankScreen(id: Int) at "/banks/{id}" in Frame {
   if building.suggestion_for(id) is some(suggestion) {
     forecast = suggestion.forecast
     <title>{forecast.bank.housing.name}</title>
     <Heading suggestion={suggestion}/>
-    <DropWarning forecast={forecast}/>
+    <PressureWarning forecast={forecast}/>
     <Verdict suggestion={suggestion}/>
     <Figures forecast={forecast}/>
     <div class="charts" data-urgency={suggestion.urgency(building.today)}>

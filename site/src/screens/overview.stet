@@ -1,12 +1,13 @@
 // The first screen, which has every bank in the order of their next changes.
 import icons { Icon }
 import ./backup { ExampleNotice }
+import ./bank_marks { DueBadge, PressureWarning }
 import ../app { Frame }
 import ../building
 import ../charts/sparkline { Sparkline }
 import ../forms/bank_form { AddBank }
 import ../rules/suggestion { Suggestion, soon_weeks }
-import ../words { DropWarning, DueBadge }
+import ../words
 
 view Overview() at "/" in Frame {
   var is_adding = false
@@ -108,6 +109,6 @@ view BankCard(suggestion: Suggestion) {
         if forecast.basis is :early | :borrowed { " · early estimate" }
       </small>
     </p>
-    <DropWarning forecast={forecast}/>
+    <PressureWarning forecast={forecast}/>
   </li>
 }
