@@ -1,22 +1,15 @@
 // A filter that lets too little air through for its reading to count.
 import test_tabs { BrowserTab, css }
-import ./helpers { cells, open_with, six_cell_logbook }
+import ./helpers {
+  cells, checks, open_with, save_round_and_open_supply, six_cell_logbook, type_line,
+}
 import ./rules/fixtures { reading }
+import ./rules/logbook { Logbook }
 
 with test_tabs
 
-// The filter was fitted on February 1. Returns the tab with today's line typed, but not saved.
-fn type_round(pressure: Str, flow: Str = "700") -> BrowserTab {
-  tab = open_with(six_cell_logbook(392, [reading(392, 60), reading(406, 65)]), "/round")
-  tab.type("Pressure drop at Supply", pressure)
-  tab.type("Airflow at Supply", flow)
-  tab
-}
-
-fn save_round(tab: BrowserTab) {
-  tab.click("Save the round")
-  tab.visit("/banks/2")
-}
+// The filter was fitted on February 1.
+fn young_filter() -> Logbook { six_cell_logbook(392, [reading(392, 60), reading(406, 65)]) }
 
 fn advice(tab: BrowserTab) -> Text { tab.texts(css(".verdict h2"))[0] }
 
@@ -29,17 +22,19 @@ test "a slow fan's reading makes the change due if it would at a fifth, and stay
     ("30.9", "At the limit, with little air", "Change by Mar 1"),
     ("30.8", "Fan too slow, so not in the curve", as_before),
   )
-  tab = type_round(pressure)
-  expect cells(tab, 5, table: "Round") == [check]
-  save_round(tab)
+  tab = open_with(young_filter(), "/round")
+  type_line(tab, "Supply", pressure, "700")
+  expect checks(tab) == [check]
+  save_round_and_open_supply(tab)
   expect advice(tab) == wanted and cells(tab, 4)[0] == "Fan too slow"
   expect tab.texts(css(".stats dt + dd"))[0] == "70 Pa"
 }
 
 test "it makes nothing due once it's set aside, or with the fan stopped" {
   is_stopped = each(false, true)
-  tab = type_round("200", flow: if is_stopped { "0" } else { "700" })
-  save_round(tab)
+  tab = open_with(young_filter(), "/round")
+  type_line(tab, "Supply", "200", if is_stopped { "0" } else { "700" })
+  save_round_and_open_supply(tab)
   if not is_stopped {
     for target in ["Edit the reading of Mar 1", "Set it aside, as not to be trusted", "Save"] {
       tab.click(target)

@@ -4,7 +4,7 @@
 import clock { FakeClock }
 import test_tabs { css, wait }
 import time
-import ./helpers { cells, open_with, steady_logbook }
+import ./helpers { cells, open_with, shown_day, steady_logbook }
 import ./rules/fixtures { bag, day, handler_logbook, supply }
 import ./rules/history { Filter }
 import ./rules/logbook { Logbook }
@@ -16,7 +16,7 @@ fn wake_next_day() { wait(20s) }
 
 test "a round that's begun just after waking is of that day" {
   tab = open_with(steady_logbook(), "/round")
-  expect tab.value("Day of the round") == "2027-03-01"
+  expect shown_day(tab) == "2027-03-01"
   wake_next_day()
   tab.click("Fan stopped at Supply")
   tab.click("Save the round")

@@ -1,7 +1,10 @@
 // A round on the day of a change, when a reading could be of either filter.
 import clock { FakeClock }
 import test_tabs { BrowserTab, css, open_tab, wait }
-import ./helpers { cells, open_with, six_cell_logbook }
+import ./helpers {
+  checks, holdup, open_with, pick_day, reading_counts, save_round_and_open_supply, shown_day,
+  six_cell_logbook, type_line,
+}
 import ./rules/fixtures { bag, bag_id, change_on, day, reading, supply }
 import ./rules/history { Filter }
 import ./rules/logbook { Logbook }
@@ -24,21 +27,7 @@ fn log_change_today(tab: BrowserTab) {
   tab.visit("/round")
 }
 
-fn enter(tab: BrowserTab, pressure: Str, flow: Str = "3600") {
-  tab.type("Pressure drop at Supply", pressure)
-  tab.type("Airflow at Supply", flow)
-}
-
-fn is_held_up(tab: BrowserTab) -> Bool {
-  tab.is_disabled("Save the round") and tab.is_visible("Finish or clear the line for Supply.")
-}
-
-// Saves the round, and returns how many readings each filter has, with the newest first.
-fn save_round(tab: BrowserTab) -> List<Text> {
-  tab.click("Save the round")
-  tab.visit("/banks/2")
-  cells(tab, 4, table: "Filters")
-}
+const unanswered = "Finish or clear the line for Supply."
 
 test "a reading that's typed after the change was logged goes to the filter that's chosen" {
   (answer, counts, advice) = each<(Text, List<Text>, Text)>(
@@ -47,11 +36,12 @@ test "a reading that's typed after the change was logged goes to the filter that
   )
   tab = open_with(nearly_spent(), "/")
   log_change_today(tab)
-  enter(tab, "255")
-  expect is_held_up(tab)
+  type_line(tab, "Supply", "255", "3600")
+  expect holdup(tab) == unanswered
   tab.click(answer)
   tab.reload()
-  expect save_round(tab) == counts and tab.texts(css(".verdict h2")) == [advice]
+  save_round_and_open_supply(tab)
+  expect reading_counts(tab) == counts and tab.texts(css(".verdict h2")) == [advice]
   tab.click("Edit the reading of Mar 1")
   expect tab.is_checked("Taken before that day's change") == (answer == "Old filter")
 }
@@ -65,13 +55,8 @@ fn chosen(tab: BrowserTab) -> List<Text> {
   answers.filter(it => tab.is_checked(it))
 }
 
-fn pick_day(tab: BrowserTab, day: Str) {
-  tab.type("Day of the round", day)
-  tab.focus("Pressure drop at Supply")
-}
-
 // The change was logged today, and the round hasn't been begun.
-fn open_round() -> BrowserTab {
+fn open_after_change() -> BrowserTab {
   var logbook = nearly_spent()
   change_on(edit logbook, 420)
   open_with(logbook, "/round")
@@ -79,23 +64,24 @@ fn open_round() -> BrowserTab {
 
 test "a change that's logged in the middle of a round asks too, until the day or the fan says not" {
   tab = open_with(nearly_spent(), "/round")
-  enter(tab, "255")
-  expect not is_asked(tab) and not is_held_up(tab)
+  type_line(tab, "Supply", "255", "3600")
+  expect not is_asked(tab) and holdup(tab) is none
   log_change_today(tab)
-  expect is_asked(tab) and is_held_up(tab)
+  expect is_asked(tab) and holdup(tab) == unanswered
   tab.click("Old filter")
-  expect chosen(tab) == ["Old filter"] and not is_held_up(tab)
+  expect chosen(tab) == ["Old filter"] and holdup(tab) is none
   pick_day(tab, "2027-02-28")
-  expect not is_asked(tab) and not is_held_up(tab)
+  expect not is_asked(tab) and holdup(tab) is none
   pick_day(tab, "2027-03-01")
-  expect chosen(tab) == [] and is_held_up(tab)
+  expect chosen(tab) == [] and holdup(tab) == unanswered
   tab.click("Fan stopped at Supply")
-  expect save_round(tab) == ["1", "4"]
+  save_round_and_open_supply(tab)
+  expect reading_counts(tab) == ["1", "4"]
 }
 
 // The old filter's curve gives 243 Pa today. The new one borrows it, and so should be at 100 Pa.
 test "the line is checked against the filter that's chosen" {
-  tab = open_round()
+  tab = open_after_change()
   for (answer, pressure, check) in [
     ("Old filter", "240", "240 Pa As expected"),
     ("Old filter", "255", "255 Pa At the limit"),
@@ -104,8 +90,8 @@ test "the line is checked against the filter that's chosen" {
     ("New filter", "240", "240 Pa Higher than expected"),
   ] {
     tab.click(answer)
-    enter(tab, pressure)
-    expect cells(tab, 5, table: "Round") == [check]
+    type_line(tab, "Supply", pressure, "3600")
+    expect checks(tab) == [check]
   }
 }
 
@@ -116,20 +102,26 @@ test "each filter of an earlier day's change is checked by its own type" {
   change_on(edit logbook, 410)
   tab = open_with(logbook, "/round")
   pick_day(tab, "2027-02-09")
-  enter(tab, "205")
+  type_line(tab, "Supply", "205", "3600")
   for (answer, check) in [("Old filter", "As expected"), ("New filter", "At the limit")] {
     tab.click(answer)
-    expect cells(tab, 5, table: "Round") == ["205 Pa {check}"]
+    expect checks(tab) == ["205 Pa {check}"]
   }
 }
 
 test "a stopped fan goes to the new filter, whether ticked or typed, and whatever was chosen" {
-  tab = open_round()
-  enter(tab, "2")
+  tab = open_after_change()
+  type_line(tab, "Supply", "2", "3600")
   if each(false, true) { tab.click("Old filter") }
-  if each(false, true) { tab.click("Fan stopped at Supply") } else { enter(tab, "2", flow: "0") }
+  if each(false, true) {
+    tab.click("Fan stopped at Supply")
+  } else {
+    type_line(tab, "Supply", "2", "0")
+  }
+
   expect chosen(tab) == [] and tab.is_disabled("Old filter")
-  expect save_round(tab) == ["1", "4"]
+  save_round_and_open_supply(tab)
+  expect reading_counts(tab) == ["1", "4"]
 }
 
 test "a bank's first filter isn't a change, and a blank line needs no answer" {
@@ -142,54 +134,61 @@ test "a bank's first filter isn't a change, and a blank line needs no answer" {
   tab = open_with(logbook, "/round")
   expect tab.count(css("[type=radio]")) == 2
   if each(false, true) { tab.click("Old filter") }
-  tab.type("Pressure drop at Attic", "60")
-  tab.type("Airflow at Attic", "3600")
+  type_line(tab, "Attic", "60", "3600")
   tab.click("Save the round")
   expect tab.is_visible("1 reading saved")
 }
 
 test "the answer comes back with a round that's undone, and isn't given to the next" {
-  tab = open_round()
-  enter(tab, "255")
+  tab = open_after_change()
+  type_line(tab, "Supply", "255", "3600")
   for target in ["Old filter", "Save the round", "Round"] { tab.click(target) }
 
   expect chosen(tab) == []
   tab.click("Undo")
-  expect chosen(tab) == ["Old filter"] and save_round(tab) == ["0", "5"]
+  expect chosen(tab) == ["Old filter"]
+  save_round_and_open_supply(tab)
+  expect reading_counts(tab) == ["0", "5"]
 }
 
 test "a change that another tab logs holds up the round, and both tabs share the answer" {
   tab = open_with(nearly_spent(), "/round")
   other = open_tab("/")
-  enter(tab, "255")
+  type_line(tab, "Supply", "255", "3600")
   log_change_today(other)
-  expect is_held_up(tab) and is_held_up(other)
+  expect holdup(tab) == unanswered and holdup(other) == unanswered
   tab.click("New filter")
   other.click("Old filter")
-  expect chosen(tab) == ["Old filter"] and save_round(tab) == ["0", "5"]
+  expect chosen(tab) == ["Old filter"]
+  save_round_and_open_supply(tab)
+  expect reading_counts(tab) == ["0", "5"]
   expect chosen(other) == []
 }
 
 test "an answer is ignored once its change has been deleted" {
-  tab = open_round()
-  enter(tab, "255")
+  tab = open_after_change()
+  type_line(tab, "Supply", "255", "3600")
   tab.click("Old filter")
   tab.visit("/banks/2")
   for target in ["Edit the change of Mar 1", "Delete", "Round"] { tab.click(target) }
 
-  expect not is_asked(tab) and save_round(tab) == ["5"]
+  expect not is_asked(tab)
+  save_round_and_open_supply(tab)
+  expect reading_counts(tab) == ["5"]
   expect tab.stored(:unsent, "logbook")?.contains(`"is_before_change":true`) == false
 }
 
 test "a round that was begun before there was such a question still opens" {
-  tab = open_round()
+  tab = open_after_change()
   entry = `{"pressure":"255","flow":"3600","is_stopped":false}`
   tab.store(:local, "round", `{"day":"2027-03-01","entries":[[2,` + entry + `]]}`)
   tab.reload()
-  expect tab.value("Pressure drop at Supply") == "255" and chosen(tab) == [] and is_held_up(tab)
+  expect tab.value("Pressure drop at Supply") == "255"
+    and chosen(tab) == []
+    and holdup(tab) == unanswered
 }
 
-type Move = reload | type_line | pick_other_day | pick_both_days | pass_midnight
+type Move = reload | type_a_line | pick_other_day | pick_both_days | pass_midnight
 
 // The bank has a change on each of three days. The clock starts at 23:59:50 on March 1.
 test "an answer lasts as long as its round's day, and is never given to another day's change"
@@ -201,24 +200,24 @@ test "an answer lasts as long as its round's day, and is never given to another 
   tab = open_with(logbook, "/round")
   tab.click("Old filter")
   var is_kept = true
-  for move in [each(Move.all), each(Move.reload, :type_line, :pass_midnight)] {
+  for move in [each(Move.all), each(Move.reload, :type_a_line, :pass_midnight)] {
     match move {
       :reload => tab.reload()
-      :type_line => enter(tab, "2")
+      :type_a_line => type_line(tab, "Supply", "2", "3600")
       :pick_other_day => pick_day(tab, "2027-02-28")
       :pick_both_days => for picked in ["2027-02-28", "2027-03-01"] { pick_day(tab, picked) }
       :pass_midnight => wait(2m)
     }
 
-    if move == :pick_both_days or tab.value("Day of the round") != "2027-03-01" { is_kept = false }
+    if move == :pick_both_days or shown_day(tab) != "2027-03-01" { is_kept = false }
     expect chosen(tab) == if is_kept { ["Old filter"] } else { [] }
   }
 }
 
 test "the question fits a phone, with answers that a thumb can hit" {
-  tab = open_round()
+  tab = open_after_change()
   tab.resize(320, 640)
-  enter(tab, "255")
+  type_line(tab, "Supply", "255", "3600")
   expect not tab.overflows_horizontally(css("html"))
   answers = tab.bounding_boxes(css(".which-filter label"))
   expect answers.size == 2 and answers.all(it => it.height >= 40.0 and it.x + it.width <= 320.0)

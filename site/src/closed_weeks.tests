@@ -1,11 +1,7 @@
 // What the screens say of the banks "Pre" and "Final" when weeks are closed. Today is day 420.
 import test_tabs { BrowserTab, css, open_tab }
-import ./helpers { cards, close_week, closed_weeks_in, open_with }
-import ./rules/fixtures {
-  Service, ahu_id, final_id, final_service, handler_logbook, pre_id, pre_service, two_banks,
-  with_closed,
-}
-import ./rules/logbook { Logbook }
+import ./helpers { cards, close_week, closed_weeks_in, open_with, type_line }
+import ./rules/fixtures { Service, final_id, handler_logbook, pre_id, two_banks, with_closed }
 import ./rules/plan { Limits }
 import ./rules/plant { FilterType }
 
@@ -82,8 +78,7 @@ test "a change never moves into the past, and a closed week still takes readings
   tab = open_with(with_closed(two_banks(), next_weeks(6)), "/")
   expect cards(tab) == ["Pre, Change Apr 12 – Apr 18, Closed week", final_unmoved]
   tab.click("Round")
-  tab.type("Pressure drop at Pre", "105")
-  tab.type("Airflow at Pre", "20000")
+  type_line(tab, "Pre", "105", "20000")
   tab.click("Save the round")
   expect tab.is_visible("1 reading saved")
   tab.visit("/banks/4")

@@ -1,7 +1,7 @@
 // What the page tests share. Their clock starts on Monday, March 1, 2027, which is day 420.
 import json
 import test_tabs { BrowserTab, css, open_tab }
-import ./rules/fixtures { add_readings, bag, bag_id, day, reading, supply }
+import ./rules/fixtures { add_readings, bag, bag_id, day, reading, supply, supply_id }
 import ./rules/history { Filter }
 import ./rules/logbook { Logbook }
 import ./rules/plant { FilterType, Housing, Tariff }
@@ -39,6 +39,9 @@ pub fn cells(tab: BrowserTab, column: Int, table: Str = "Readings") -> List<Text
   tab.texts(css("table[aria-label='{table}'] tbody tr > :nth-child({column})"))
 }
 
+// How many readings each of a bank's filters has, with the newest filter first.
+pub fn reading_counts(tab: BrowserTab) -> List<Text> { cells(tab, 4, table: "Filters") }
+
 // Types each entry into the field with its label, and presses Save.
 pub fn save_form(tab: BrowserTab, entries: [(Str, Str)]) {
   for (label, text) in entries { tab.type(label, text) }
@@ -75,4 +78,31 @@ pub fn cards(tab: BrowserTab) -> List<Text> {
   tab.texts(css(".bank h2, .advice > *"))
     .chunks(3)
     .map(it => it.join(", ").replace(" · early estimate", ""))
+}
+
+// The rest are for a tab that's at Round.
+pub fn type_line(tab: BrowserTab, bank: Str, pressure: Str, flow: Str) {
+  tab.type("Pressure drop at {bank}", pressure)
+  tab.type("Airflow at {bank}", flow)
+}
+
+// What each bank's line says of what has been typed.
+pub fn checks(tab: BrowserTab) -> List<Text> { cells(tab, 5, table: "Round") }
+
+// The focus then leaves the date, for the line of "Supply".
+pub fn pick_day(tab: BrowserTab, date: Str) {
+  tab.type("Day of the round", date)
+  tab.focus("Pressure drop at Supply")
+}
+
+pub fn shown_day(tab: BrowserTab) -> Text { tab.value("Day of the round") }
+
+// What's said beside the round's button, if that can't be pressed.
+pub fn holdup(tab: BrowserTab) -> Text? {
+  if tab.is_disabled("Save the round") { tab.texts(css(".progress"))[0] } else { none }
+}
+
+pub fn save_round_and_open_supply(tab: BrowserTab) {
+  tab.click("Save the round")
+  tab.visit("/banks/{supply_id}")
 }

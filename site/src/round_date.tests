@@ -1,42 +1,32 @@
 // The round's date, as it's typed key by key. Today is March 1, 2027, which is day 420.
 import json
 import random
-import test_tabs { BrowserTab, css, open_tab }
+import test_tabs { BrowserTab, open_tab }
 import time { Date }
-import ./helpers { cards, cells, open_with }
-import ./rules/fixtures { ahu_id, day, handler_logbook, pre_id, two_banks }
+import ./helpers { cards, cells, holdup, open_with, shown_day, type_line }
+import ./rules/fixtures { day, pre_id, two_banks }
 import ./rules/logbook { Logbook }
 
 with test_tabs
 
-const date_field = "Day of the round"
 const bad_date = "The round's date isn't a whole, real day."
-
-fn enter_line(tab: BrowserTab) {
-  tab.type("Pressure drop at Pre", "104")
-  tab.type("Airflow at Pre", "20000")
-}
 
 // The keys begin in the month, which is followed by the day and the year.
 fn key_in(tab: BrowserTab, keys: Str) {
   tab.focus("Pressure drop at Final")
-  tab.focus(date_field)
+  tab.focus("Day of the round")
   for key in keys.split(' ') { tab.press(key) }
-}
-
-fn is_held_up(tab: BrowserTab) -> Bool {
-  tab.is_disabled("Save the round") and tab.texts(css(".progress")) == [bad_date]
 }
 
 test "a round isn't saved until its date is put right, and is then saved under that day" {
   set_time_limit(120s)
   (keys, is_date_first) = (each("0 2 2 9", "0 2 3 0", "backspace"), each(false, true))
   tab = open_with(two_banks(), "/round")
-  if not is_date_first { enter_line(tab) }
+  if not is_date_first { type_line(tab, "Pre", "104", "20000") }
   key_in(tab, keys)
-  expect is_held_up(tab)
-  if is_date_first { enter_line(tab) } else { tab.click("Airflow at Final") }
-  expect is_held_up(tab) and tab.value("Pressure drop at Pre") == "104"
+  expect holdup(tab) == bad_date
+  if is_date_first { type_line(tab, "Pre", "104", "20000") } else { tab.click("Airflow at Final") }
+  expect holdup(tab) == bad_date and tab.value("Pressure drop at Pre") == "104"
 
   key_in(tab, "0 2 2 8")
   tab.click("Save the round")
@@ -53,12 +43,12 @@ test "a date that isn't whole holds up every tab, and mending its one part keeps
     tab.click(target)
   }
 
-  enter_line(tab)
+  type_line(tab, "Pre", "104", "20000")
   other = open_tab("/round")
   key_in(tab, "backspace")
-  expect is_held_up(tab) and is_held_up(other) and other.value(date_field) == ""
+  expect holdup(tab) == bad_date and holdup(other) == bad_date and shown_day(other) == ""
   key_in(tab, "0 3")
-  expect tab.is_checked("Old filter") and other.value(date_field) == "2027-03-01"
+  expect tab.is_checked("Old filter") and shown_day(other) == "2027-03-01"
   other.click("Save the round")
   expect days_read(other) == ["2027-03-01"]
 }
@@ -67,9 +57,9 @@ test "a blank round's date is back at today after a reload" {
   set_time_limit(120s)
   tab = open_with(two_banks(), "/round")
   key_in(tab, "backspace")
-  expect is_held_up(tab)
+  expect holdup(tab) == bad_date
   tab.reload()
-  expect tab.value(date_field) == "2027-03-01" and not is_held_up(tab)
+  expect shown_day(tab) == "2027-03-01" and holdup(tab) == "0 of 2 read"
 }
 
 const unfinished_round = `{"day":"2027-03-01","is_day_unfinished":true,"entries":[[3,{"pressure":"104","flow":"20000","is_stopped":false}]]}`
@@ -77,7 +67,7 @@ const unfinished_round = `{"day":"2027-03-01","is_day_unfinished":true,"entries"
 test "a round with an unfinished date is saved as it always was" {
   set_time_limit(120s)
   tab = open_with(two_banks(), "/round")
-  enter_line(tab)
+  type_line(tab, "Pre", "104", "20000")
   key_in(tab, "backspace")
   expect tab.stored(:local, "round") == unfinished_round
 }
@@ -86,13 +76,13 @@ test "a round that was saved with an unfinished date opens with a blank one, and
   tab = open_with(two_banks(), "/round")
   tab.store(:local, "round", unfinished_round)
   tab.reload()
-  expect tab.value(date_field) == "" and tab.value("Pressure drop at Pre") == "104"
-  expect is_held_up(tab)
+  expect shown_day(tab) == "" and tab.value("Pressure drop at Pre") == "104"
+  expect holdup(tab) == bad_date
 }
 
 // A field's value is empty unless it shows a real day. A year such as 0020 is still being typed.
 fn whole_day(tab: BrowserTab) -> Text {
-  shown = tab.value(date_field)
+  shown = shown_day(tab)
   if shown.size == 10 and not shown.starts_with("0") { shown } else { "" }
 }
 
@@ -114,7 +104,7 @@ test "whatever is done, only a key alters the date, and a round is saved under j
   set_time_limit(120s)
   var rng = random.new(each(0..6))
   tab = open_with(two_banks(), "/round")
-  enter_line(tab)
+  type_line(tab, "Pre", "104", "20000")
   var shown = "2027-03-01"
   for _ in 0..40 {
     match Move.all[rng.below(Move.all.size)] {

@@ -2,20 +2,15 @@
 // midnight.
 import clock { FakeClock }
 import test_tabs { BrowserTab, open_tab, wait }
-import ./helpers { cells, open_with, save_form, steady_logbook }
+import ./helpers {
+  cells, checks, open_with, pick_day, save_form, shown_day, steady_logbook, type_line,
+}
 import ./rules/fixtures { bag_id, supply }
 import ./rules/history { Filter }
 import ./rules/plant { Housing }
 
 // This is 23:59:50 on March 1, 2027.
 with test_tabs, Clock = FakeClock { ms: 1_803_945_590_000 }
-
-fn shown_day(tab: BrowserTab) -> Text { tab.value("Day of the round") }
-
-fn pick_day(tab: BrowserTab, day: Str) {
-  tab.type("Day of the round", day)
-  tab.focus("Pressure drop at Supply")
-}
 
 test "typing a round's only entry again doesn't move it to another day" {
   tab = open_with(steady_logbook(), "/round")
@@ -76,16 +71,13 @@ fn begin_round() -> BrowserTab {
   _ = logbook.add_bank(Housing { ..supply, name: "Attic" }, first)
   tab = open_with(logbook, "/round")
   pick_day(tab, "2027-02-26")
-  tab.type("Pressure drop at Supply", "118")
-  tab.type("Airflow at Supply", "3600")
+  type_line(tab, "Supply", "118", "3600")
   tab
 }
 
 fn click_all(tab: BrowserTab, targets: [Str]) {
   for target in targets { tab.click(target) }
 }
-
-fn checks(tab: BrowserTab) -> List<Text> { cells(tab, 5, table: "Round") }
 
 test "Undo brings back the round that went when the log was replaced" {
   tab = begin_round()
@@ -186,7 +178,7 @@ test "a round leaves the saved sheet just when the log that took its place is sa
   }
 }
 
-fn add_bank(tab: BrowserTab, name: Str) {
+fn add_bank_by_form(tab: BrowserTab, name: Str) {
   tab.click("Add a bank")
   save_form(tab, [("Name", name), ("Common flow (m³/h)", "3600"), ("Filter cells", "4")])
 }
@@ -194,9 +186,9 @@ fn add_bank(tab: BrowserTab, name: Str) {
 test "the line of a bank that was undone isn't given to the next bank" {
   tab = open_with(steady_logbook(), "/")
   other = open_tab("/round")
-  add_bank(tab, "Roof")
+  add_bank_by_form(tab, "Roof")
   other.type("Pressure drop at Roof", "77")
   tab.click("Undo")
-  add_bank(tab, "Cellar")
+  add_bank_by_form(tab, "Cellar")
   expect other.value("Pressure drop at Cellar") == ""
 }

@@ -1,6 +1,6 @@
 // A sudden drop, as each screen shows it.
 import test_tabs { BrowserTab, css }
-import ./helpers { cells, edit_row, open_with, save_form }
+import ./helpers { cells, checks, edit_row, open_with, save_form, type_line }
 import ./rules/fixtures { add_readings, change_on, day, reading }
 import ./rules/history { Filter }
 import ./rules/logbook { Logbook }
@@ -63,16 +63,10 @@ test "eighteen good readings leave the filter six weeks" {
   expect figures(tab) == as_before and not is_warned(tab)
 }
 
-// Returns what the round's line says.
-fn type_line(tab: BrowserTab, pressure: Str, flow: Str = "5400") -> Text {
-  tab.type("Pressure drop at Cleanroom", pressure)
-  tab.type("Airflow at Cleanroom", flow)
-  cells(tab, 5, table: "Round")[0]
-}
-
 test "43.5 Pa for 435 doesn't put the change off, and counts once it's corrected" {
   tab = open_with(cleanroom([]), "/round")
-  expect type_line(tab, "43.5") == "Sudden drop"
+  type_line(tab, "Cleanroom", "43.5", "5400")
+  expect checks(tab) == ["Sudden drop"]
   tab.click("Save the round")
   expect figures(tab) == as_before and is_warned(tab)
   expect tab.has_text(css(".basis"), "Fitted to 18 of 19 readings")
@@ -137,7 +131,8 @@ test "readings with the fan stopped neither hide a sudden drop nor are one" {
 
 test "a sudden drop whose gauge showed the limit still makes the change due" {
   tab = open_with(cleanroom([]), "/round")
-  expect type_line(tab, "455", flow: "54000") == "Sudden drop At the limit"
+  type_line(tab, "Cleanroom", "455", "54000")
+  expect checks(tab) == ["Sudden drop At the limit"]
   tab.click("Save the round")
   expect figures(tab) == ["Change by Mar 1", "435 Pa", "€3,283"]
   expect cells(tab, 4)[0] == "Sudden drop" and is_warned(tab)
@@ -150,10 +145,12 @@ test "a round of an earlier day is judged by the readings before that day" {
   if is_changed { change_on(edit logbook, 401) }
   tab = open_with(logbook, "/round")
   tab.type("Day of the round", "2026-06-29")
-  expect type_line(tab, "230")
+  type_line(tab, "Cleanroom", "230", "5400")
+  expect checks(tab)[0]
     == if is_changed { "Sudden drop for an earlier filter" } else { "Sudden drop" }
   tab.type("Day of the round", "2025-12-15")
-  expect type_line(tab, "230")
+  type_line(tab, "Cleanroom", "230", "5400")
+  expect checks(tab)[0]
     == if is_changed { "Goes to an earlier filter" } else { "230 Pa Lower than expected" }
 }
 

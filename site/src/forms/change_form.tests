@@ -1,12 +1,9 @@
-import test_tabs { BrowserTab, css, open_tab }
-import ../helpers { cells, open_with, save_form, steady_logbook }
+import test_tabs { css, open_tab }
+import ../helpers { cells, open_with, reading_counts, save_form, steady_logbook }
 import ../rules/fixtures { add_readings, bag, change_on, reading }
 import ../rules/plant { FilterType }
 
 with test_tabs
-
-// How many readings each filter has, with the newest filter first.
-fn counts(tab: BrowserTab) -> List<Text> { cells(tab, 4, table: "Filters") }
 
 test "a change starts a new life, and the old one can still be seen" {
   var logbook = steady_logbook()
@@ -33,7 +30,7 @@ test "a change that's logged twice, or ahead of time, is refused" {
   save_form(tab, [("Fitted on", "2027-03-02")])
   expect tab.is_visible("That day hasn't come yet.")
   tab.click("Cancel")
-  expect counts(tab) == ["0", "7"]
+  expect reading_counts(tab) == ["0", "7"]
 }
 
 test "the engineer says which filter a reading on the day of a change is of" {
@@ -43,11 +40,11 @@ test "the engineer says which filter a reading on the day of a change is of" {
   tab.click("Log a change")
   tab.click("The old filter keeps that day's 51.0 Pa")
   tab.click("Save")
-  expect counts(tab) == ["1", "7"]
+  expect reading_counts(tab) == ["1", "7"]
   tab.click("Edit the reading of Mar 1")
   tab.click("Taken before that day's change")
   tab.click("Save")
-  expect counts(tab) == ["0", "8"]
+  expect reading_counts(tab) == ["0", "8"]
 }
 
 test "readings follow a change that's moved or deleted" {
@@ -56,11 +53,11 @@ test "readings follow a change that's moved or deleted" {
   tab = open_with(logbook, "/banks/2")
   tab.click("Edit the change of Mar 1")
   save_form(tab, [("Fitted on", "2027-02-15")])
-  expect counts(tab) == ["1", "6"]
+  expect reading_counts(tab) == ["1", "6"]
   expect cells(tab, 5)[..2] == ["Bag of Feb 15", "Bag of Dec 21, 2026"]
   tab.click("Edit the change of Feb 15")
   tab.click("Delete")
-  expect counts(tab) == ["7"]
+  expect reading_counts(tab) == ["7"]
   tab.click("Edit the change of Dec 21, 2026")
   tab.click("Delete")
   expect tab.is_visible("A bank has to keep at least one filter.")
@@ -74,7 +71,7 @@ test "the engineer also says so when a change is moved to a reading's day" {
   tab.type("Fitted on", "2027-02-15")
   tab.click("The old filter keeps that day's 106.4 Pa")
   tab.click("Save")
-  expect counts(tab) == ["2", "5"]
+  expect reading_counts(tab) == ["2", "5"]
 }
 
 test "a reading that's moved off the day of a change is no longer from before one" {
@@ -83,7 +80,8 @@ test "a reading that's moved off the day of a change is no longer from before on
   tab = open_with(logbook, "/banks/2")
   tab.click("Edit the reading of Feb 22")
   save_form(tab, [(css("[type=date]"), "2026-12-21")])
-  expect cells(tab, 1)[5..] == ["Dec 21, 2026", "Dec 21, 2026"] and counts(tab) == ["0", "7"]
+  expect cells(tab, 1)[5..] == ["Dec 21, 2026", "Dec 21, 2026"]
+    and reading_counts(tab) == ["0", "7"]
 }
 
 test "a change that another tab has moved is neither corrected nor deleted" {
@@ -96,5 +94,5 @@ test "a change that another tab has moved is neither corrected nor deleted" {
   save_form(other, [("Fitted on", "2027-02-10")])
   tab.click(each("Save", "Delete"))
   expect tab.is_visible("That has since been changed or removed.")
-  expect counts(other) == ["2", "5"]
+  expect reading_counts(other) == ["2", "5"]
 }

@@ -1,5 +1,5 @@
 import test_tabs { BrowserTab, css, open_tab }
-import ../helpers { cells, open_with, save_form, steady_logbook }
+import ../helpers { cells, open_with, save_form }
 import ../rules/fixtures { handler_logbook }
 
 with test_tabs

@@ -1,5 +1,5 @@
 import test_tabs { BrowserTab, css, open_tab }
-import ../helpers { cells, open_with, save_form, steady_logbook }
+import ../helpers { open_with, save_form, steady_logbook }
 import ../rules/fixtures { Service, ahu_id, bag, day, handler_logbook, pre, supply }
 import ../rules/history { Filter }
 import ../rules/logbook { Logbook }

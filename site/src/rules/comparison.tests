@@ -80,7 +80,7 @@ table shows(story: Story, level: Level) -> Shows {
   _                               | _             => :its_level
 }
 
-fn add_bank(edit logbook: Logbook, housing: Housing, draws: Draws) -> Int {
+fn add_drawn_bank(edit logbook: Logbook, housing: Housing, draws: Draws) -> Int {
   filters = List.filled_by(draws.size, at => Filter {
     fitted: day(40 * at),
     type_id: 1 + Int(draws[at].kind),
@@ -106,8 +106,8 @@ fn comparison_of(here: Draws, attic: Draws, closed: [Int] = []) -> Comparison {
     _ = logbook.add_type(FilterType { ..bag, name: kind.name, cell_price: kind.price })
   }
 
-  id = add_bank(edit logbook, supply, here)
-  _ = add_bank(edit logbook, Housing { ..supply, name: "Attic", cells: 4 }, attic)
+  id = add_drawn_bank(edit logbook, supply, here)
+  _ = add_drawn_bank(edit logbook, Housing { ..supply, name: "Attic", cells: 4 }, attic)
   compare_types(with_closed(logbook, closed)).first_where(it => it.bank_id == id)
     else panic("each bank has one")
 }

@@ -1,5 +1,5 @@
 import ./costs { Prices, yearly_costs }
-import ./fixtures { day, logbook_with, with_closed }
+import ./fixtures { day }
 
 // This is cheapest at 100 days, which is a Wednesday for a filter that's fitted on day 0.
 const straight = Curve { pressure: 50.0, slope: 1.0 }

@@ -2,7 +2,7 @@ import test_tabs { BrowserTab, css }
 import ../helpers { open_with, steady_logbook }
 import ../rules/fixtures {
   Service, add_readings, bag, change_on, final_id, on, pre_id, read_every, read_twice, reading,
-  today, two_banks,
+  two_banks,
 }
 import ../rules/plant { FilterType }
 import ../rules/readings { Pascals, Tenths }

@@ -1,5 +1,5 @@
 import test_tabs { BrowserTab, wait }
-import ../helpers { cells, open_with, steady_logbook }
+import ../helpers { cells, checks, holdup, open_with, shown_day, steady_logbook, type_line }
 import ../rules/fixtures { bag_id, day, supply, two_banks }
 import ../rules/history { Filter }
 import ../rules/plant { Housing }
@@ -7,7 +7,7 @@ import ../rules/plant { Housing }
 with test_tabs
 
 // "Attic" got its first filter on February 22, and has no readings.
-fn open_round() -> BrowserTab {
+fn open_with_attic() -> BrowserTab {
   var logbook = steady_logbook()
   _ = logbook.add_bank(
     Housing { ..supply, name: "Attic" },
@@ -16,15 +16,8 @@ fn open_round() -> BrowserTab {
   open_with(logbook, "/round")
 }
 
-fn enter(tab: BrowserTab, bank: Str, pressure: Str, flow: Str) {
-  tab.type("Pressure drop at {bank}", pressure)
-  tab.type("Airflow at {bank}", flow)
-}
-
-fn checks(tab: BrowserTab) -> List<Text> { cells(tab, 5, table: "Round") }
-
 test "each line is converted and compared with the curve as it's typed" {
-  tab = open_round()
+  tab = open_with_attic()
   for (pressure, flow, check) in [
     ("30,1", "1 800", "120 Pa As expected"),
     ("150", "3600", "150 Pa Higher than expected"),
@@ -35,24 +28,24 @@ test "each line is converted and compared with the curve as it's typed" {
     ("1,200", "3600", "Needs a pressure, such as 85.5"),
     ("120", "3.600", "Needs an airflow, such as 12000"),
   ] {
-    enter(tab, "Supply", pressure, flow)
+    type_line(tab, "Supply", pressure, flow)
     expect checks(tab) == [check, "–"]
   }
 }
 
 test "a line with no pressure or no airflow says why it's left out of the curve" {
   tab = open_with(two_banks(), "/round")
-  enter(tab, "Pre", "0", "20000")
+  type_line(tab, "Pre", "0", "20000")
   expect checks(tab)[0] == "No pressure, so not in the curve"
-  enter(tab, "Pre", "0", "0")
+  type_line(tab, "Pre", "0", "0")
   expect checks(tab)[0] == "Fan stopped, so not in the curve"
 }
 
 test "a round gives each bank its own reading, once" {
-  tab = open_round()
-  enter(tab, "Supply", "400", "3600")
+  tab = open_with_attic()
+  type_line(tab, "Supply", "400", "3600")
   tab.click("Fan stopped at Supply")
-  enter(tab, "Attic", "15", "1800")
+  type_line(tab, "Attic", "15", "1800")
   tab.double_click("Save the round")
   expect tab.is_visible("2 readings saved")
   tab.visit("/banks/2")
@@ -60,15 +53,15 @@ test "a round gives each bank its own reading, once" {
   tab.visit("/banks/3")
   expect cells(tab, 4) == ["60 Pa"]
   tab.click("Round")
-  expect tab.is_visible("0 of 2 read") and tab.is_disabled("Save the round")
+  expect holdup(tab) == "0 of 2 read"
 }
 
 test "a half-filled line or a wrong day stops the round from being saved" {
-  tab = open_round()
-  enter(tab, "Supply", "120", "3600")
-  enter(tab, "Attic", "60", "")
-  expect tab.is_visible("Finish or clear the line for Attic.") and tab.is_disabled("Save the round")
-  enter(tab, "Attic", "60", "3600")
+  tab = open_with_attic()
+  type_line(tab, "Supply", "120", "3600")
+  type_line(tab, "Attic", "60", "")
+  expect holdup(tab) == "Finish or clear the line for Attic."
+  type_line(tab, "Attic", "60", "3600")
   for (chosen, message) in [
     ("2027-03-02", "Choose a day from 1990 to today."),
     ("2027-02-21", "No filter had been fitted by then"),
@@ -80,20 +73,20 @@ test "a half-filled line or a wrong day stops the round from being saved" {
 }
 
 test "a round that's interrupted keeps its entries and its day" {
-  tab = open_round()
-  enter(tab, "Attic", "60", "3600")
+  tab = open_with_attic()
+  type_line(tab, "Attic", "60", "3600")
   wait(20h)
   tab.reload()
   tab.click("Save the round")
   tab.click("Attic")
   expect cells(tab, 1) == ["Mar 1, 2027"]
   tab.click("Round")
-  expect tab.value("Day of the round") == "2027-03-02"
+  expect shown_day(tab) == "2027-03-02"
 }
 
 test "undoing a round puts its entries back on the sheet" {
-  tab = open_round()
-  enter(tab, "Attic", "60", "3600")
+  tab = open_with_attic()
+  type_line(tab, "Attic", "60", "3600")
   tab.click("Save the round")
   tab.click("Undo")
   tab.click("Attic")
