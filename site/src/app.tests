@@ -1,5 +1,5 @@
 import test_tabs { css, open_tab }
-import ./helpers { close_week, open_with, steady_logbook }
+import ./helpers { click_all, close_week, open_with, steady_logbook }
 import ./rules/fixtures {
   ahu_id, bag, bag_id, change_on, day, final, final_id, handler_logbook, logbook_with, reading,
   supply, with_closed,
@@ -117,16 +117,13 @@ test "a building of 60 banks and 15,600 readings can be compared and added to" {
   set_time_limit(120s)
   tab = open_with(large_logbook(), "/compare")
   expect tab.count(css(".offer")) == 60
-  for target in [
+  click_all(tab, [
     "Round",
     "Fan stopped at Bank 1",
     "Page 3",
     "Fan stopped at Bank 60",
     "Save the round",
-  ] {
-    tab.click(target)
-  }
-
+  ])
   expect tab.is_visible("2 readings saved")
 }
 
@@ -143,8 +140,7 @@ test "60 banks of one handler can be planned, and changed in one shutdown" {
   shutdowns = tab.count(css(".shutdown"))
   expect shutdowns > 0 and tab.count(css(".month a")) == 60 * shutdowns
   tab.visit("/banks/2")
-  for button in ["Log a shutdown", "Save", "Banks"] { tab.click(button) }
-
+  click_all(tab, ["Log a shutdown", "Save", "Banks"])
   expect tab.is_visible("Shutdown saved") and tab.count(css(".bank .badge", text: "This week")) == 0
 }
 

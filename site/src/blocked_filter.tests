@@ -1,7 +1,8 @@
 // A filter that lets too little air through for its reading to count.
 import test_tabs { BrowserTab, css }
 import ./helpers {
-  cells, checks, open_with, save_round_and_open_supply, six_cell_logbook, type_line,
+  cells, checks, click_all, open_with, save_round_and_open_supply, six_cell_logbook, stats,
+  type_line,
 }
 import ./rules/fixtures { reading }
 import ./rules/logbook { Logbook }
@@ -27,7 +28,7 @@ test "a slow fan's reading makes the change due if it would at a fifth, and stay
   expect checks(tab) == [check]
   save_round_and_open_supply(tab)
   expect advice(tab) == wanted and cells(tab, 4)[0] == "Fan too slow"
-  expect tab.texts(css(".stats dt + dd"))[0] == "70 Pa"
+  expect stats(tab)[0] == "70 Pa"
 }
 
 test "it makes nothing due once it's set aside, or with the fan stopped" {
@@ -36,9 +37,7 @@ test "it makes nothing due once it's set aside, or with the fan stopped" {
   type_line(tab, "Supply", "200", if is_stopped { "0" } else { "700" })
   save_round_and_open_supply(tab)
   if not is_stopped {
-    for target in ["Edit the reading of Mar 1", "Set it aside, as not to be trusted", "Save"] {
-      tab.click(target)
-    }
+    click_all(tab, ["Edit the reading of Mar 1", "Set it aside, as not to be trusted", "Save"])
   }
 
   expect advice(tab) == as_before

@@ -2,8 +2,8 @@
 import clock { FakeClock }
 import test_tabs { BrowserTab, css, open_tab, wait }
 import ./helpers {
-  checks, holdup, open_with, pick_day, reading_counts, save_round_and_open_supply, shown_day,
-  six_cell_logbook, type_line,
+  checks, click_all, holdup, open_with, pick_day, reading_counts, save_round_and_open_supply,
+  shown_day, six_cell_logbook, type_line,
 }
 import ./rules/fixtures { bag, bag_id, change_on, day, reading, supply }
 import ./rules/history { Filter }
@@ -142,8 +142,7 @@ test "a bank's first filter isn't a change, and a blank line needs no answer" {
 test "the answer comes back with a round that's undone, and isn't given to the next" {
   tab = open_after_change()
   type_line(tab, "Supply", "255", "3600")
-  for target in ["Old filter", "Save the round", "Round"] { tab.click(target) }
-
+  click_all(tab, ["Old filter", "Save the round", "Round"])
   expect chosen(tab) == []
   tab.click("Undo")
   expect chosen(tab) == ["Old filter"]
@@ -170,8 +169,7 @@ test "an answer is ignored once its change has been deleted" {
   type_line(tab, "Supply", "255", "3600")
   tab.click("Old filter")
   tab.visit("/banks/2")
-  for target in ["Edit the change of Mar 1", "Delete", "Round"] { tab.click(target) }
-
+  click_all(tab, ["Edit the change of Mar 1", "Delete", "Round"])
   expect not is_asked(tab)
   save_round_and_open_supply(tab)
   expect reading_counts(tab) == ["5"]

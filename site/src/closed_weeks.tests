@@ -1,6 +1,8 @@
 // What the screens say of the banks "Pre" and "Final" when weeks are closed. Today is day 420.
 import test_tabs { BrowserTab, css, open_tab }
-import ./helpers { cards, close_week, closed_weeks_in, open_with, type_line }
+import ./helpers {
+  cards, click_all, close_week, closed_weeks_in, event_lines, open_with, stats, type_line,
+}
 import ./rules/fixtures { Service, final_id, handler_logbook, pre_id, two_banks, with_closed }
 import ./rules/plan { Limits }
 import ./rules/plant { FilterType }
@@ -46,8 +48,7 @@ test "the overview, the charts and the calendar file follow the moved change" {
   expect tab.texts(css(".week-number, .verdict h2")) == ["Week 12", "Change Mar 22 – Mar 28"]
   expect tab.attribute(css("rect.week"), "x") == "73.43%"
   tab.click("Calendar")
-  tab.click("Download as .ics")
-  expect tab.downloads()[0].text().lines().filter(line => line.contains("DATE")) == [
+  expect event_lines(tab) == [
     "DTSTART;VALUE=DATE:20270322",
     "DTEND;VALUE=DATE:20270329",
     "DTSTART;VALUE=DATE:20270412",
@@ -64,7 +65,7 @@ test "a change takes the nearer side of the closed weeks, and the yearly cost st
   tab = open_with(with_closed(two_banks(), closed), "/")
   expect cards(tab) == [pre_unmoved, card]
   tab.click("Final")
-  expect tab.texts(css(".stats dt + dd"))[3] == "€2,852"
+  expect stats(tab)[3] == "€2,852"
 }
 
 // Final's own day is Thursday, April 8.
@@ -82,8 +83,7 @@ test "a change never moves into the past, and a closed week still takes readings
   tab.click("Save the round")
   expect tab.is_visible("1 reading saved")
   tab.visit("/banks/4")
-  for button in ["Log a change", "Save"] { tab.click(button) }
-
+  click_all(tab, ["Log a change", "Save"])
   expect tab.has_text(css("main > header"), "fitted Mar 1")
 }
 
@@ -135,8 +135,7 @@ test "a shutdown that has to be in a closed week is still shared, and can be log
   expect cards(tab)[1] == "Final, Change by Mar 1, Shared shutdown"
   expect verdict(tab, 4)[1]
     == "The suggested week is closed, but another bank's limit calls for a shutdown then."
-  for button in ["Log a shutdown", "Save"] { tab.click(button) }
-
+  click_all(tab, ["Log a shutdown", "Save"])
   expect tab.is_visible("Shutdown saved")
 }
 

@@ -1,21 +1,12 @@
 // The warning for a filter whose pressure has fallen, as the card and the bank's screen show it.
 import test_tabs { BrowserTab, css }
-import ./helpers { open_with, six_cell_logbook }
+import ./helpers { click_all, drop_warning, open_with, six_cell_logbook, warnings }
 import ./rules/fixtures { reading }
 import ./rules/readings { Pascals }
 
 with test_tabs
 
 const fallen = "The pressure has fallen since the first reading. Check the readings, look for a torn filter, or log the change."
-
-// The card and the screen have to agree.
-fn warnings(tab: BrowserTab) -> List<Text> {
-  tab.visit("/")
-  on_card = tab.texts(css(".bank .alert"))
-  tab.visit("/banks/2")
-  expect tab.texts(css(".alert")) == on_card
-  on_card
-}
 
 // The filter was fitted on January 4, and has been read every fortnight from that day.
 fn open_fortnightly(pressures: [Pascals]) -> BrowserTab {
@@ -37,9 +28,7 @@ test "a second reading gives the warning if it's under three quarters of the fir
 }
 
 test "a sudden drop's warning shows alone, until a counted reading comes after it" {
-  expect warnings(open_fortnightly([150, 125, 100, 10])) == [
-    "The pressure has dropped suddenly. Check the reading, look for a torn filter, or log the change.",
-  ]
+  expect warnings(open_fortnightly([150, 125, 100, 10])) == [drop_warning]
   expect warnings(open_fortnightly([150, 125, 100, 10, 100])) == [fallen]
 }
 
@@ -47,7 +36,6 @@ test "the warning goes when the pressure recovers, or the change is logged" {
   expect warnings(open_fortnightly([150, 125, 100, 112.5])) == []
   tab = open_fortnightly([150, 125, 100])
   expect warnings(tab) == [fallen]
-  for target in ["Log a change", "Save"] { tab.click(target) }
-
+  click_all(tab, ["Log a change", "Save"])
   expect warnings(tab) == []
 }

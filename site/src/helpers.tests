@@ -34,6 +34,13 @@ pub fn open_with(logbook: Logbook, address: Str) -> BrowserTab {
   tab
 }
 
+pub fn click_all(tab: BrowserTab, targets: [Str]) {
+  for target in targets { tab.click(target) }
+}
+
+// The large figures of the overview, or of a bank's screen.
+pub fn stats(tab: BrowserTab) -> List<Text> { tab.texts(css(".stats dt + dd")) }
+
 // The cells in one column of a table, counting from 1.
 pub fn cells(tab: BrowserTab, column: Int, table: Str = "Readings") -> List<Text> {
   tab.texts(css("table[aria-label='{table}'] tbody tr > :nth-child({column})"))
@@ -78,6 +85,28 @@ pub fn cards(tab: BrowserTab) -> List<Text> {
   tab.texts(css(".bank h2, .advice > *"))
     .chunks(3)
     .map(it => it.join(", ").replace(" · early estimate", ""))
+}
+
+pub const drop_warning =
+  "The pressure has dropped suddenly. Check the reading, look for a torn filter, or log the change."
+
+// The warnings of a log's only bank, on which its card and its screen have to agree.
+pub fn warnings(tab: BrowserTab) -> List<Text> {
+  tab.visit("/")
+  on_card = tab.texts(css(".bank .alert"))
+  tab.visit("/banks/{supply_id}")
+  expect tab.texts(css(".alert")) == on_card
+  on_card
+}
+
+// Downloads the calendar file from a tab that's at Calendar, and returns the lines with its dates.
+pub fn event_lines(tab: BrowserTab, with_titles: Bool = false) -> List<Text> {
+  tab.click("Download as .ics")
+  tab.downloads()[0]
+    .text()
+    .lines()
+    .filter(line => line.contains("DATE") or (with_titles and line.starts_with("SUMMARY")))
+    .map(line => copy line)
 }
 
 // The rest are for a tab that's at Round.

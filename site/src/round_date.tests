@@ -3,7 +3,7 @@ import json
 import random
 import test_tabs { BrowserTab, open_tab }
 import time { Date }
-import ./helpers { cards, cells, holdup, open_with, shown_day, type_line }
+import ./helpers { cards, cells, click_all, holdup, open_with, shown_day, type_line }
 import ./rules/fixtures { day, pre_id, two_banks }
 import ./rules/logbook { Logbook }
 
@@ -39,10 +39,7 @@ test "a round isn't saved until its date is put right, and is then saved under t
 test "a date that isn't whole holds up every tab, and mending its one part keeps the answers" {
   set_time_limit(120s)
   tab = open_with(two_banks(), "/round")
-  for target in ["Banks", "Pre", "Log a change", "Save", "Round", "Old filter"] {
-    tab.click(target)
-  }
-
+  click_all(tab, ["Banks", "Pre", "Log a change", "Save", "Round", "Old filter"])
   type_line(tab, "Pre", "104", "20000")
   other = open_tab("/round")
   key_in(tab, "backspace")
@@ -122,12 +119,12 @@ test "whatever is done, only a key alters the date, and a round is saved under j
         shown = whole_day(tab)
       }
       :leave_field => tab.click("Airflow at Final")
-      :change_screen => for screen in ["Calendar", "Round"] { tab.click(screen) }
+      :change_screen => click_all(tab, ["Calendar", "Round"])
       :reload => tab.reload()
       :save_and_undo => if can_be_saved_under(shown) {
         tab.click("Save the round")
         expect days_read(tab) == [shown]
-        for target in ["Undo", "Round"] { tab.click(target) }
+        click_all(tab, ["Undo", "Round"])
       }
     }
 

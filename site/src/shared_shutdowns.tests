@@ -1,6 +1,6 @@
 // What the screens say of the banks "Pre" and "Final", which share a handler. Today is day 420.
 import test_tabs { css }
-import ./helpers { cards, open_with }
+import ./helpers { cards, event_lines, open_with, stats }
 import ./rules/fixtures {
   Service, add_bank, ahu_id, day, final, final_id, final_service, final_type_id, handler_logbook,
   pre_id, supply, two_banks,
@@ -57,7 +57,7 @@ test "an overdue bank stays overdue, and the other is due by today" {
   tab = open_with(overdue_logbook(), "/")
   expect cards(tab)
     == ["Pre, Change now, Pressure limit", "Final, Change by Mar 1, Shared shutdown"]
-  expect tab.texts(css(".stats dt + dd"))[0] == "2" and tab.is_visible("1 overdue")
+  expect stats(tab)[0] == "2" and tab.is_visible("1 overdue")
 }
 
 test "a filter that's too young for one shutdown joins the next" {
@@ -75,14 +75,8 @@ test "one bank's limit cuts the week short for both, on the cards and in the fil
     "Final, Change May 10 – May 13, Lowest cost",
   ]
   tab.click("Calendar")
-  tab.click("Download as .ics")
   event: List<Text> = ["DTSTART;VALUE=DATE:20270510", "DTEND;VALUE=DATE:20270514"]
-  expect tab.downloads()[0]
-      .text()
-      .lines()
-      .filter(line => line.contains("DATE"))
-      .map(line => copy line)
-    == event + event
+  expect event_lines(tab) == event + event
 }
 
 // Days 162 and 253 are June 16 and September 15, 2026.
@@ -153,7 +147,7 @@ test "a bank's screen gives its own week, what sharing saves and the other banks
     "Its own week is May 10 – May 16, but sharing a shutdown saves €143.",
   )
   expect tab.texts(css(".others")) == ["This shutdown of AHU also takes Pre."]
-  expect tab.texts(css(".stats dt + dd"))[3] == "€3,130"
+  expect stats(tab)[3] == "€3,130"
 
   // A life that's tried on one bank doesn't follow the link to another.
   tab.type("Try another life", "3")

@@ -3,7 +3,7 @@
 import clock { FakeClock }
 import test_tabs { BrowserTab, open_tab, wait }
 import ./helpers {
-  cells, checks, open_with, pick_day, save_form, shown_day, steady_logbook, type_line,
+  cells, checks, click_all, open_with, pick_day, save_form, shown_day, steady_logbook, type_line,
 }
 import ./rules/fixtures { bag_id, supply }
 import ./rules/history { Filter }
@@ -73,10 +73,6 @@ fn begin_round() -> BrowserTab {
   pick_day(tab, "2027-02-26")
   type_line(tab, "Supply", "118", "3600")
   tab
-}
-
-fn click_all(tab: BrowserTab, targets: [Str]) {
-  for target in targets { tab.click(target) }
 }
 
 test "Undo brings back the round that went when the log was replaced" {

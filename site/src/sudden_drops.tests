@@ -1,6 +1,9 @@
 // A sudden drop, as each screen shows it.
 import test_tabs { BrowserTab, css }
-import ./helpers { cells, checks, edit_row, open_with, save_form, type_line }
+import ./helpers {
+  cells, checks, click_all, drop_warning, edit_row, open_with, save_form, stats, type_line,
+  warnings,
+}
 import ./rules/fixtures { add_readings, change_on, day, reading }
 import ./rules/history { Filter }
 import ./rules/logbook { Logbook }
@@ -37,30 +40,17 @@ fn cleanroom(added: [Reading]) -> Logbook {
 fn figures(tab: BrowserTab) -> List<Text> {
   tab.visit("/")
   on_card = tab.texts(css(".advice strong")) + tab.texts(css(".pressure strong"))
-  shown = on_card + [tab.texts(css(".stats dt + dd"))[2]]
+  shown = on_card + [stats(tab)[2]]
   tab.visit("/banks/2")
-  stats = tab.texts(css(".stats dt + dd"))
-  expect tab.texts(css(".verdict h2")) + [stats[0], stats[3]] == shown
+  expect tab.texts(css(".verdict h2")) + [stats(tab)[0], stats(tab)[3]] == shown
   shown
 }
 
 const as_before: List<Text> = ["Change Apr 12", "435 Pa", "€3,283"]
 
-const warning =
-  "The pressure has dropped suddenly. Check the reading, look for a torn filter, or log the change."
-
-// The card and the bank's screen have to agree on this too.
-fn is_warned(tab: BrowserTab) -> Bool {
-  tab.visit("/")
-  is_on_card = tab.has_text(css(".bank"), warning)
-  tab.visit("/banks/2")
-  expect tab.is_visible(warning) == is_on_card
-  is_on_card
-}
-
 test "eighteen good readings leave the filter six weeks" {
   tab = open_with(cleanroom([]), "/")
-  expect figures(tab) == as_before and not is_warned(tab)
+  expect figures(tab) == as_before and warnings(tab) == []
 }
 
 test "43.5 Pa for 435 doesn't put the change off, and counts once it's corrected" {
@@ -68,7 +58,7 @@ test "43.5 Pa for 435 doesn't put the change off, and counts once it's corrected
   type_line(tab, "Cleanroom", "43.5", "5400")
   expect checks(tab) == ["Sudden drop"]
   tab.click("Save the round")
-  expect figures(tab) == as_before and is_warned(tab)
+  expect figures(tab) == as_before and warnings(tab) == [drop_warning]
   expect tab.has_text(css(".basis"), "Fitted to 18 of 19 readings")
   expect cells(tab, 4)[..2] == ["Sudden drop", "425 Pa"]
   expect cells(tab, 5, table: "Filters") == ["425 Pa"]
@@ -84,7 +74,7 @@ test "43.5 Pa for 435 doesn't put the change off, and counts once it's corrected
   tab.click("Edit the reading of Mar 1")
   save_form(tab, [("Pressure drop (Pa)", "435")])
   expect cells(tab, 4)[0] == "435 Pa" and tab.has_text(css(".basis"), "Fitted to 19 of 19 readings")
-  expect not is_warned(tab)
+  expect warnings(tab) == []
 }
 
 test "34.5 Pa for 345 in the middle of a life changes no figure" {
@@ -95,37 +85,39 @@ test "34.5 Pa for 345 in the middle of a life changes no figure" {
 
   tab = open_with(logbook, "/compare")
   costs = tab.texts(css(".cost"))
-  expect figures(tab) == as_before and not is_warned(tab)
+  expect figures(tab) == as_before and warnings(tab) == []
   expect costs == ["€3,283"]
   expect cells(tab, 4)[7..] == ["355 Pa", "Sudden drop", "335 Pa"]
 }
 
 test "311.2 Pa is under three quarters of 415 and of 425" {
   tab = open_with(cleanroom([at_full_flow(420, 311.2)]), "/")
-  expect figures(tab) == as_before and cells(tab, 4)[0] == "Sudden drop" and is_warned(tab)
+  expect figures(tab) == as_before
+    and cells(tab, 4)[0] == "Sudden drop"
+    and warnings(tab) == [drop_warning]
 }
 
 test "311.3 Pa isn't under three quarters of 415, so it counts" {
   tab = open_with(cleanroom([at_full_flow(420, 311.3)]), "/")
   expect figures(tab)[..2] == ["Change May 31", "416 Pa"] and cells(tab, 4)[0] == "311 Pa"
-  expect not is_warned(tab)
+  expect warnings(tab) == []
 }
 
 test "the readings since a change that nobody logged count once it's logged" {
   added = [at_full_flow(406, 255), at_full_flow(413, 257), at_full_flow(420, 260)]
   tab = open_with(cleanroom(added), "/")
-  expect figures(tab) == as_before and is_warned(tab)
+  expect figures(tab) == as_before and warnings(tab) == [drop_warning]
   expect cells(tab, 4)[..4] == ["Sudden drop", "Sudden drop", "Sudden drop", "425 Pa"]
   tab.click("Log a change")
   save_form(tab, [("Fitted on", "2027-02-10")])
   expect cells(tab, 4)[..4] == ["260 Pa", "257 Pa", "255 Pa", "425 Pa"]
-  expect figures(tab)[1] == "260 Pa" and not is_warned(tab)
+  expect figures(tab)[1] == "260 Pa" and warnings(tab) == []
 }
 
 test "readings with the fan stopped neither hide a sudden drop nor are one" {
   added = [reading(406, 2, flow: 0), at_full_flow(413, 43.5), reading(420, 2, flow: 0)]
   tab = open_with(cleanroom(added), "/")
-  expect figures(tab) == as_before and is_warned(tab)
+  expect figures(tab) == as_before and warnings(tab) == [drop_warning]
   expect cells(tab, 4)[..3] == ["Fan stopped", "Sudden drop", "Fan stopped"]
 }
 
@@ -135,7 +127,7 @@ test "a sudden drop whose gauge showed the limit still makes the change due" {
   expect checks(tab) == ["Sudden drop At the limit"]
   tab.click("Save the round")
   expect figures(tab) == ["Change by Mar 1", "435 Pa", "€3,283"]
-  expect cells(tab, 4)[0] == "Sudden drop" and is_warned(tab)
+  expect cells(tab, 4)[0] == "Sudden drop" and warnings(tab) == [drop_warning]
 }
 
 // 230 Pa is a sudden drop after 335 and 345, but not after 265 and 275.
@@ -166,23 +158,23 @@ test "two falsely high readings shut out those after them, until one is set asid
 
 test "the warning goes when the reading is deleted or set aside, or its filter is taken out" {
   tab = open_with(cleanroom([at_full_flow(420, 43.5)]), "/banks/2")
-  expect tab.is_visible(warning)
-  for target in each<List<Text>>(
-    ["Edit the reading of Mar 1", "Delete"],
-    ["Edit the reading of Mar 1", "Set it aside, as not to be trusted", "Save"],
-    ["Log a change", "Save"],
-  ) {
-    tab.click(target)
-  }
-
-  expect not tab.is_visible(warning) and not is_warned(tab)
+  expect tab.is_visible(drop_warning)
+  click_all(
+    tab,
+    each<List<Text>>(
+      ["Edit the reading of Mar 1", "Delete"],
+      ["Edit the reading of Mar 1", "Set it aside, as not to be trusted", "Save"],
+      ["Log a change", "Save"],
+    ),
+  )
+  expect not tab.is_visible(drop_warning) and warnings(tab) == []
 }
 
 test "deleting the second of two like slips clears the warning" {
   added = [at_full_flow(420, 43.5), at_full_flow(420, 435), at_full_flow(420, 43.5)]
   tab = open_with(cleanroom(added), "/")
-  expect is_warned(tab)
+  expect warnings(tab) == [drop_warning]
   edit_row(tab, 1)
   tab.click("Delete")
-  expect cells(tab, 4)[..3] == ["435 Pa", "Sudden drop", "425 Pa"] and not is_warned(tab)
+  expect cells(tab, 4)[..3] == ["435 Pa", "Sudden drop", "425 Pa"] and warnings(tab) == []
 }

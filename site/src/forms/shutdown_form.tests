@@ -1,5 +1,5 @@
 import test_tabs { BrowserTab, css, open_tab }
-import ../helpers { open_with, save_form, steady_logbook }
+import ../helpers { click_all, open_with, save_form, steady_logbook }
 import ../rules/fixtures { Service, ahu_id, bag, day, handler_logbook, pre, supply }
 import ../rules/history { Filter }
 import ../rules/logbook { Logbook }
@@ -109,8 +109,7 @@ test "a change that another tab has logged meanwhile stops the whole shutdown" {
 test "a bank that another tab has deleted is named, and can be unticked" {
   tab = open_form(handler_logbook())
   other = open_tab("/banks/3")
-  for button in ["Edit bank", "Delete", "Delete the bank"] { other.click(button) }
-
+  click_all(other, ["Edit bank", "Delete", "Delete the bank"])
   tab.click("Save")
   expect tab.texts(css("dialog .alert")) == ["Pre: That has since been changed or removed."]
   expect filters() == [old_bag]

@@ -1,6 +1,6 @@
 import json
 import test_tabs { BrowserTab, css, open_tab, role }
-import ../helpers { cells, closed_weeks_in, open_with, save_form, steady_logbook }
+import ../helpers { cells, click_all, closed_weeks_in, open_with, save_form, steady_logbook }
 import ../rules/fixtures { handler_logbook, with_closed }
 
 with test_tabs
@@ -29,8 +29,7 @@ test "a backup carries the log to another browser, and leaves no stale round the
   other.click("Replace")
   other.click("Banks")
   expect other.texts(css(".advice strong")) == ["Change May 10 – May 16"]
-  for button in ["Setup", "Load the example", "Replace", "Round"] { other.click(button) }
-
+  click_all(other, ["Setup", "Load the example", "Replace", "Round"])
   expect other.is_visible("0 of 8 read")
 }
 
@@ -98,7 +97,7 @@ test "whatever is done next, the damaged log can be downloaded just as it was" {
       choose_backup(tab, sound)
       tab.click("Replace")
     }
-    "clear" => for button in ["Clear the log", "Replace"] { tab.click(button) }
+    "clear" => click_all(tab, ["Clear the log", "Replace"])
     else => {
       tab.type("Price of a kWh", "0.5")
       tab.click("Save the price")
@@ -141,8 +140,7 @@ test "a backup keeps the handlers, and which banks are in them" {
 
 test "a backup brings the closed weeks back to a log that has been cleared" {
   tab = open_with(with_closed(handler_logbook(), [462, 455]), "/setup")
-  for button in ["Download a backup", "Clear the log", "Replace"] { tab.click(button) }
-
+  click_all(tab, ["Download a backup", "Clear the log", "Replace"])
   expect tab.is_visible("No week is closed.")
   choose_backup(tab, tab.downloads()[0].text())
   tab.click("Replace")

@@ -1,5 +1,5 @@
 import test_tabs { BrowserTab, css }
-import ../helpers { open_with, steady_logbook }
+import ../helpers { open_with, stats, steady_logbook }
 import ../rules/fixtures {
   Service, add_readings, bag, change_on, final_id, on, pre_id, read_every, read_twice, reading,
   two_banks,
@@ -9,12 +9,14 @@ import ../rules/readings { Pascals, Tenths }
 
 with test_tabs
 
+fn advice_and_reason(tab: BrowserTab) -> List<Text> { tab.texts(css(".verdict h2, .why")) }
+
 test "a bank's card leads to its suggestion and the figures behind it" {
   tab = open_with(steady_logbook(), "/")
   tab.click("Supply")
   expect tab.texts(css(".week-number, .verdict h2")) == ["Week 19", "Change May 10 – May 16"]
   expect tab.has_text(css(".why"), "its last day under the pressure limit is Jul 8.")
-  expect tab.texts(css(".stats dt + dd")) == ["120 Pa", "10 weeks", "20 weeks", "€700"]
+  expect stats(tab) == ["120 Pa", "10 weeks", "20 weeks", "€700"]
   expect tab.is_visible("€731 if run to its limit") and tab.is_visible("2.6 changes a year")
   expect tab.is_visible("Fitted to 6 of 7 readings, with a scatter of 0%.")
 }
@@ -45,15 +47,14 @@ test "a reading at the limit calls for a change at once" {
   var logbook = steady_logbook()
   add_readings(edit logbook, [reading(419, 250, flow: 5200)])
   tab = open_with(logbook, "/banks/2")
-  expect tab.texts(css(".verdict h2, .why"))
-    == ["Change now", "A reading reached the pressure limit on Feb 28."]
+  expect advice_and_reason(tab) == ["Change now", "A reading reached the pressure limit on Feb 28."]
 }
 
 test "a sudden rise isn't smoothed away" {
   var logbook = steady_logbook()
   add_readings(edit logbook, List.filled(8, reading(420, 120.4)) + [reading(420, 240)])
   tab = open_with(logbook, "/banks/2")
-  expect tab.texts(css(".stats dt + dd"))[0] == "240 Pa" and tab.is_visible("This week")
+  expect stats(tab)[0] == "240 Pa" and tab.is_visible("This week")
   expect tab.has_text(css(".basis"), "well above the curve")
 }
 
@@ -71,20 +72,16 @@ fn open_pre(service: Service) -> BrowserTab {
   open_with(two_banks(at_pre: service), "/banks/{pre_id}")
 }
 
-fn verdict(tab: BrowserTab) -> List<Text> { tab.texts(css(".verdict h2, .why")) }
-
-fn stats(tab: BrowserTab) -> List<Text> { tab.texts(css(".stats dt + dd")) }
-
 test "a filter that nobody has read for months is overdue, and its pressure is only said to be high" {
   tab = open_pre(read_every(28, on("2026-09-07"), [60, 90]))
-  expect verdict(tab)
+  expect advice_and_reason(tab)
     == ["Change now", "By the curve, its last day under the pressure limit was Nov 9, 2026."]
   expect stats(tab)[0] == "Over 300 Pa"
 }
 
 test "a filter that's past its cheapest day is to be changed this week" {
   tab = open_pre(read_every(84, on("2026-11-09"), [60, 105]))
-  expect verdict(tab) == [
+  expect advice_and_reason(tab) == [
     "Change by Mar 7",
     "The extra fan electricity already outweighs the price of a change. By the curve, its last day under the pressure limit is Mar 26.",
   ]
@@ -93,7 +90,7 @@ test "a filter that's past its cheapest day is to be changed this week" {
 
 test "a filter with no readings goes by its age" {
   tab = open_pre(Service { fitted: on("2027-02-01") })
-  expect verdict(tab) == [
+  expect advice_and_reason(tab) == [
     "Change Aug 2",
     "With no curve yet, this goes by age alone. Its last day within the maximum age is Aug 2.",
   ]
@@ -102,7 +99,7 @@ test "a filter with no readings goes by its age" {
 
 test "a filter that isn't clogging is kept to its maximum age" {
   tab = open_pre(read_twice(on("2027-02-01"), 60, 60))
-  expect verdict(tab) == [
+  expect advice_and_reason(tab) == [
     "Change Aug 2",
     "Changing it any sooner wouldn't save money. Its last day within the maximum age is Aug 2.",
   ]
@@ -114,7 +111,7 @@ test "a sudden rise raises the bank's yearly cost, but not Compare's" {
   slow_rise = List.filled_by(20, week => Pascals(Tenths.units(1000 + 20 * week)))
   logbook = two_banks(at_final: read_every(7, on("2026-10-12"), slow_rise + [240]))
   tab = open_with(logbook, "/banks/{final_id}")
-  expect verdict(tab)[0] == "Change by Mar 7" and stats(tab)[3] == "€4,295"
+  expect advice_and_reason(tab)[0] == "Change by Mar 7" and stats(tab)[3] == "€4,295"
   tab.click("Compare")
   expect tab.texts(css(".name, .cost")) == ["Bag Fitted", "€3,062"]
 }

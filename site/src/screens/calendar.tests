@@ -1,5 +1,5 @@
 import test_tabs { BrowserTab, css }
-import ../helpers { open_with, steady_logbook }
+import ../helpers { event_lines, open_with, steady_logbook }
 import ../rules/fixtures { bag, bag_id, day, logbook_with, reading, supply, with_closed }
 import ../rules/history { Filter }
 import ../rules/logbook { Logbook }
@@ -45,9 +45,7 @@ test "an empty calendar says what to do" {
 
 test "the calendar file has an event for each suggested change" {
   tab = open_calendar()
-  tab.click("Download as .ics")
-  text = tab.downloads()[0].text()
-  expect text.lines().filter(line => line.contains("DATE") or line.starts_with("SUMMARY")) == [
+  expect event_lines(tab, with_titles: true) == [
     "DTSTART;VALUE=DATE:20270222",
     "DTEND;VALUE=DATE:20270302",
     `SUMMARY:Overdue filter change: Attic\, east`,
@@ -63,9 +61,7 @@ test "a week that a limit cuts short ends there, on the page and in the file" {
   _ = logbook.add_bank(supply, Filter { fitted: day(65), type_id: logbook.add_type(bag) })
   tab = open_with(logbook, "/calendar")
   expect tab.texts(css(".month a")) == ["Supply Mar 8 – Mar 10 2 × Bag"]
-  tab.click("Download as .ics")
-  expect tab.downloads()[0].text().lines().filter(line => line.contains("DATE"))
-    == ["DTSTART;VALUE=DATE:20270308", "DTEND;VALUE=DATE:20270311"]
+  expect event_lines(tab) == ["DTSTART;VALUE=DATE:20270308", "DTEND;VALUE=DATE:20270311"]
 }
 
 test "no later changes are budgeted for filters that wouldn't last a week" {

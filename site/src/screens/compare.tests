@@ -1,5 +1,5 @@
 import test_tabs { BrowserTab, css }
-import ../helpers { cards, open_with, six_cell_logbook, steady_logbook }
+import ../helpers { cards, open_with, six_cell_logbook, stats, steady_logbook }
 import ../rules/fixtures { add_readings, bag, bag_id, change_on, day, final, reading, supply }
 import ../rules/history { Filter }
 import ../rules/logbook { Logbook }
@@ -158,9 +158,9 @@ test "a shutdown counts as labor, in the comparison, on the overview and on the 
   tab = open_with(each(handled, laborious), "/compare")
   expect tab.texts(css(".cost, .parts")) == ["€914", "€547 + €367"]
   tab.click("Banks")
-  expect tab.texts(css(".stats dt + dd"))[2..] == ["€914", "€0"]
+  expect stats(tab)[2..] == ["€914", "€0"]
   tab.click("Supply")
-  expect tab.texts(css(".stats dt + dd"))[2..] == ["28 weeks", "€914"]
+  expect stats(tab)[2..] == ["28 weeks", "€914"]
   expect tab.is_visible("Change Jul 5 – Jul 8")
 }
 

@@ -1,5 +1,5 @@
 import test_tabs { css, wait }
-import ../helpers { open_with, steady_logbook }
+import ../helpers { open_with, stats, steady_logbook }
 import ../rules/fixtures { bag_id, day, supply }
 import ../rules/history { Filter }
 import ../rules/logbook { Logbook }
@@ -34,7 +34,7 @@ test "banks are listed by their next change, with the reason for it" {
 // At 141 days a year costs 441.29 + 258.87, and at 199 days it costs 547.14 + 183.42.
 test "the totals count the banks that have a curve, and say so" {
   tab = open_with(three_banks(), "/")
-  expect tab.texts(css(".stats dt + dd")) == ["1", "1", "€700", "€30"]
+  expect stats(tab) == ["1", "1", "€700", "€30"]
   expect tab.is_visible("for 1 of 3 banks so far")
 }
 
@@ -49,7 +49,7 @@ test "a tab that's left open overnight shows what has become overdue" {
   expect tab.is_visible("0 overdue")
   wait(16h)
   expect tab.is_visible("1 overdue") and tab.is_visible("Change now")
-  expect tab.texts(css(".stats dt + dd"))[0] == "1"
+  expect stats(tab)[0] == "1"
 }
 
 test "an empty log says what a bank is" {
