@@ -1,10 +1,12 @@
 // What the page tests share. Their clock starts on Monday, March 1, 2027, which is day 420.
 import json
 import test_tabs { BrowserTab, css, open_tab }
-import ./rules/fixtures { add_readings, bag, bag_id, day, reading, supply, supply_id }
+import ./rules/fixtures {
+  add_readings, bag, bag_id, day, reading, six_cell_supply, supply, supply_id,
+}
 import ./rules/history { Filter }
 import ./rules/logbook { Logbook }
-import ./rules/plant { FilterType, Housing, Tariff }
+import ./rules/plant { FilterType, Tariff }
 import ./rules/readings { Reading }
 
 // The bank "Supply" got its bags 70 days ago, on December 21. At the common flow they began at
@@ -65,8 +67,7 @@ pub fn edit_row(tab: BrowserTab, row: Int) {
 pub fn six_cell_logbook(fitted: Int, readings: [Reading]) -> Logbook {
   var logbook = Logbook()
   type_id = logbook.add_type(FilterType { ..bag, exponent: 1.3 })
-  housing = Housing { ..supply, cells: 6, labor: 100 }
-  _ = logbook.add_bank(housing, Filter { fitted: day(fitted), type_id })
+  _ = logbook.add_bank(six_cell_supply, Filter { fitted: day(fitted), type_id })
   add_readings(edit logbook, readings)
   logbook
 }

@@ -34,6 +34,8 @@ pub const bag = FilterType {
 // With bags, a change costs 100. At 0.25 for a kWh, a pascal costs 0.01 for a day.
 pub const supply = Housing { name: "Supply", cells: 2, common_flow: 3600, labor: 20 }
 
+pub const six_cell_supply = Housing { ..supply, cells: 6, labor: 100 }
+
 pub const bag_id = 1
 pub const supply_id = 2
 
@@ -69,6 +71,10 @@ pub const final = Housing { ..pre, name: "Final" }
 // The day on which a filter was fitted, and its readings at the common flow.
 pub data Service { fitted: Int, read: List<(Int, Pascals)> = [] }
 
+pub fn Service.readings(self, common_flow: Flow) -> List<Reading> {
+  @read.map(it => reading(it.0, it.1, flow: common_flow))
+}
+
 // A filter that's read at even intervals, from the day of its fitting on.
 pub fn read_every(days: Int, fitted: Int, pressures: [Pascals]) -> Service {
   Service {
@@ -85,8 +91,7 @@ pub fn add_bank(
   type_id: Int = bag_id,
 ) -> Int {
   id = logbook.add_bank(housing, Filter { fitted: day(first.fitted), type_id })
-  readings = first.read.map(it => reading(it.0, it.1, flow: housing.common_flow))
-  add_readings(edit logbook, readings, bank_id: id)
+  add_readings(edit logbook, first.readings(housing.common_flow), bank_id: id)
   id
 }
 

@@ -1,6 +1,8 @@
 import test_tabs { BrowserTab, css }
 import ../helpers { cards, open_with, six_cell_logbook, stats, steady_logbook }
-import ../rules/fixtures { add_readings, bag, bag_id, change_on, day, final, reading, supply }
+import ../rules/fixtures {
+  add_readings, bag, bag_id, change_on, day, final, read_every, reading, six_cell_supply, supply,
+}
 import ../rules/history { Filter }
 import ../rules/logbook { Logbook }
 import ../rules/plant { FilterType, Handler, Grade, Housing }
@@ -73,20 +75,43 @@ test "only the five latest filters count" {
   expect open_with(logbook, "/compare").texts(css(".cost")) == ["€512"]
 }
 
-// Each filter is its first day, its type's name and the pressure that it read four times, a
-// fortnight apart. The first is a Bag. A Pleat is the same, at 60 a cell.
-fn open_after(filters: [(Int, Str, Pascals)]) -> BrowserTab {
-  var logbook = six_cell_logbook(filters[0].0, [])
-  pleat_id = logbook.add_type(FilterType { ..bag, name: "Pleat", cell_price: 60, exponent: 1.3 })
-  for at, (start, name, pressure) in filters {
+// A filter's readings are at the common flow, `days_apart` from the day of its fitting on.
+data Served { type_id: Int, fitted: Int, days_apart: Int, read: List<Pascals> }
+
+// A Pleat is the same as a Bag, at 60 a cell.
+const pleat_id = 2
+
+// The first bank has this `housing`. If there are filters for it, the second is "Other".
+fn open_banks(
+  at_first: [Served],
+  housing: Housing = final,
+  at_other: [Served] = [],
+  other: Housing = final,
+) -> BrowserTab {
+  var logbook = Logbook()
+  _ = logbook.add_type(FilterType { ..bag, exponent: 1.3 })
+  _ = logbook.add_type(FilterType { ..bag, name: "Pleat", cell_price: 60, exponent: 1.3 })
+  add_past(edit logbook, housing, at_first)
+  add_past(edit logbook, Housing { ..other, name: "Other" }, at_other)
+  open_with(logbook, "/compare")
+}
+
+fn add_past(edit logbook: Logbook, housing: Housing, past: [Served]) {
+  filters = past.map(it => Filter { fitted: day(it.fitted), type_id: it.type_id })
+  id = logbook.add_bank(housing, filters.first() else return)
+  for at, served in past {
     if at > 0 {
-      change_on(edit logbook, start, type_id: if name == "Bag" { bag_id } else { pleat_id })
+      logbook.edit_history(id, history => history.fit(filters[at]))
     }
 
-    add_readings(edit logbook, [0, 14, 28, 42].map(age => reading(start + age, pressure)))
+    service = read_every(served.days_apart, served.fitted, served.read)
+    add_readings(edit logbook, service.readings(housing.common_flow), bank_id: id)
   }
+}
 
-  open_with(logbook, "/compare")
+// A filter that read the same four times, a fortnight apart.
+fn level(type_id: Int, fitted: Int, pressure: Pascals) -> Served {
+  Served { type_id, fitted, days_apart: 14, read: List.filled(4, pressure) }
 }
 
 fn listed(tab: BrowserTab) -> List<Text> { tab.texts(css(".name, .cost, .failures")) }
@@ -94,14 +119,17 @@ fn listed(tab: BrowserTab) -> List<Text> { tab.texts(css(".name, .cost, .failure
 fn findings(tab: BrowserTab) -> List<Text> { tab.texts(css(".total, .finding")) }
 
 test "a type with a filter that failed is marked, listed later and not advised, however cheap" {
-  tab = open_after([(120, "Bag", 300), (220, "Bag", 100), (320, "Pleat", 100)])
+  tab = open_banks(
+    [level(bag_id, 120, 300), level(bag_id, 220, 100), level(pleat_id, 320, 100)],
+    housing: six_cell_supply,
+  )
   expect findings(tab) == ["The fitted type is the cheapest of those with no failed filter."]
   expect listed(tab)
     == ["Pleat Fitted", "€782", "Bag", "€662", "1 of 2 filters wouldn't last a week"]
 }
 
 test "a type whose filters all failed is unsuitable, and needs no more readings" {
-  tab = open_after([(320, "Bag", 300)])
+  tab = open_banks([level(bag_id, 320, 300)], housing: six_cell_supply)
   expect findings(tab) == ["There's no other type of this grade to compare yet."]
   expect listed(tab) == ["Bag Fitted", "Unsuitable", "1 of 1 filter wouldn't last a week"]
 }
@@ -114,12 +142,18 @@ test "a fitted type that has failed gives way to a sound one, with a saving only
     (200, "€983", ["Switching could save €201 a year.", "Pleat would save €201 a year."]),
     (300, "Unsuitable", no_saving),
   )
-  tab = open_after([(120, "Bag", 300), (220, "Pleat", 100), (320, "Bag", pressure)])
+  tab = open_banks(
+    [level(bag_id, 120, 300), level(pleat_id, 220, 100), level(bag_id, 320, pressure)],
+    housing: six_cell_supply,
+  )
   expect findings(tab) == wanted and tab.texts(css(".cost")) == ["€782", cost]
 }
 
 test "no type is advised if each has failed, and the dearest fills its bar wherever it's listed" {
-  tab = open_after([(120, "Bag", 300), (220, "Pleat", 300), (320, "Pleat", 100)])
+  tab = open_banks(
+    [level(bag_id, 120, 300), level(pleat_id, 220, 300), level(pleat_id, 320, 100)],
+    housing: six_cell_supply,
+  )
   expect findings(tab) == ["Each of these has a failed filter, so none is advised."]
   expect tab.texts(css(".name, .cost")) == ["Pleat Fitted", "€782", "Bag", "Unsuitable"]
   expect tab.attribute(css(".bar .key-electricity"), "style")?.contains(" 41%") == true
@@ -164,52 +198,22 @@ test "a shutdown counts as labor, in the comparison, on the overview and on the 
   expect tab.is_visible("Change Jul 5 – Jul 8")
 }
 
-// A filter's readings are at the common flow, `days_apart` from the day of its fitting on.
-data Served { name: Text, fitted: Int, days_apart: Int, read: List<Pascals> }
-
 const usual_bag = Served {
-  name: "Bag",
+  type_id: bag_id,
   fitted: 280,
   days_apart: 28,
   read: [90, 100, 111, 123, 137, 152],
 }
 
 const good_pleat = Served {
-  name: "Pleat",
+  type_id: pleat_id,
   fitted: 105,
   days_apart: 28,
   read: [70, 74, 78, 82, 86, 90],
 }
 
 fn blocked_pleat(fitted: Int, after: Int) -> Served {
-  Served { name: "Pleat", fitted, days_apart: after, read: [80, 300] }
-}
-
-// The first bank is "Final". If there are filters for it, the second is "Other".
-fn open_banks(at_final: [Served], at_other: [Served] = [], other: Housing = final) -> BrowserTab {
-  var logbook = Logbook()
-  _ = logbook.add_type(FilterType { ..bag, exponent: 1.3 })
-  pleat_id = logbook.add_type(FilterType { ..bag, name: "Pleat", cell_price: 60, exponent: 1.3 })
-  for (housing, served) in [(final, at_final), (Housing { ..other, name: "Other" }, at_other)] {
-    filters = served.map(it => Filter {
-      fitted: day(it.fitted),
-      type_id: if it.name == "Bag" { bag_id } else { pleat_id },
-    })
-
-    id = logbook.add_bank(housing, filters.first() else continue)
-    for at, one in served {
-      if at > 0 {
-        logbook.edit_history(id, history => history.fit(filters[at]))
-      }
-
-      for count, pressure in one.read {
-        taken = reading(one.fitted + count * one.days_apart, pressure, flow: housing.common_flow)
-        add_readings(edit logbook, [taken], bank_id: id)
-      }
-    }
-  }
-
-  open_with(logbook, "/compare")
+  Served { type_id: pleat_id, fitted, days_apart: after, read: [80, 300] }
 }
 
 const fitted_is_soundest = "The fitted type is the cheapest of those with no failed filter."
@@ -239,7 +243,7 @@ test "a filter that failed in days counts as failed in a bank that goes by it, h
 }
 
 const leaking_pleat = Served {
-  name: "Pleat",
+  type_id: pleat_id,
   fitted: 322,
   days_apart: 14,
   read: [100, 90, 80, 70, 60, 50, 45, 40],
@@ -271,7 +275,7 @@ test "more readings are only asked for if it isn't a fall that leaves the fitted
     ([Served { ..leaking_pleat, fitted: 175 }, unread], [], in_another),
     ([unread], [leaking_pleat], in_another),
     ([unread], [brief], too_few),
-    ([unread], [Served { ..leaking_pleat, name: "Bag" }], too_few),
+    ([unread], [Served { ..leaking_pleat, type_id: bag_id }], too_few),
     ([good_pleat, leaking_pleat], [], no_other_type),
   )
   expect findings(open_banks(at_final, at_other: at_other))[0] == wanted
