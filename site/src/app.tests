@@ -1,10 +1,10 @@
 import test_tabs { css, open_tab }
 import ./helpers { click_all, close_week, open_with, steady_logbook }
 import ./rules/fixtures {
-  ahu_id, bag, bag_id, change_on, day, final, final_id, handler_logbook, logbook_with, reading,
-  supply, with_closed,
+  ahu_id, bag, filter_fitted, final, final_id, handler_logbook, log_change, logbook_with, on,
+  reading, supply, with_closed,
 }
-import ./rules/history { Filter, History }
+import ./rules/history { History }
 import ./rules/logbook { Logbook }
 import ./rules/plant { Handler, Housing }
 import ./rules/readings { Tenths }
@@ -47,7 +47,7 @@ test "a handler's screens and forms fit a phone, even with long names" {
 
 test "closed weeks can be reopened on a phone, and are shaded on each bank's row there" {
   set_time_limit(120s)
-  tab = open_with(with_closed(handler_logbook(), [462, 720]), "/setup")
+  tab = open_with(with_closed(handler_logbook(), [on("2027-04-12"), on("2027-12-26")]), "/setup")
   tab.resize(360, 740)
   expect not tab.overflows_horizontally(css("html"))
   expect not tab.overflows_horizontally(css(".closed-weeks tbody tr:last-child td:last-child"))
@@ -72,11 +72,8 @@ test "clicking and typing at random in a shutdown's form breaks no screen" {
 
 test "every screen copes with wild readings, and with filters from decades ago or ahead" {
   var logbook = logbook_with([reading(0, 0.1), reading(1, 5000, flow: 720)])
-  _ = logbook.add_bank(
-    Housing { ..supply, name: "Old" },
-    Filter { fitted: day(-13_000), type_id: bag_id },
-  )
-  if each(false, true) { change_on(edit logbook, 60_000) }
+  _ = logbook.add_bank(Housing { ..supply, name: "Old" }, filter_fitted(on("1990-06-03")))
+  if each(false, true) { log_change(edit logbook, on("2190-04-15")) }
   if each(false, true) {
     handler_id = logbook.add_handler(Handler { name: "AHU", shutdown_cost: 10_000_000 })
     for id, bank in copy logbook.banks {
@@ -94,17 +91,19 @@ test "every screen copes with wild readings, and with filters from decades ago o
   expect tab.is_visible("Change now")
 }
 
+const large_log_start = on("2022-03-07")
+
 fn read_weekly_for_five_years(edit history: History) {
   for week in 0..260 {
-    number = week * 7 - 1400
-    if week > 0 and week % 26 == 0 { history.fit(Filter { fitted: day(number), type_id: bag_id }) }
+    number = large_log_start + week * 7
+    if week > 0 and week % 26 == 0 { history.fit(filter_fitted(number)) }
     history.add_reading(reading(number, Tenths.units(500 + week % 26 * 40)))
   }
 }
 
 fn large_logbook() -> Logbook {
   var logbook = Logbook()
-  first = Filter { fitted: day(-1400), type_id: logbook.add_type(bag) }
+  first = filter_fitted(large_log_start, type_id: logbook.add_type(bag))
   for number in 1..=60 {
     id = logbook.add_bank(Housing { ..supply, name: "Bank {number}" }, first)
     logbook.edit_history(id, history => read_weekly_for_five_years(edit history))
@@ -144,13 +143,13 @@ test "60 banks of one handler can be planned, and changed in one shutdown" {
   expect tab.is_visible("Shutdown saved") and tab.count(css(".bank .badge", text: "This week")) == 0
 }
 
-// Day -13,153 is January 1, 1990. With no open day, every change is looked for in vain and stays.
+// With no open day, every change is looked for in vain and stays.
 test "60 banks can be planned with every week from 1990 to 2199 closed" {
   set_time_limit(120s)
   logbook = large_logbook()
   wanted = open_with(logbook, "/calendar").texts(css(".month a"))
   tab = open_with(
-    with_closed(logbook, List.filled_by(10_958, week => 7 * week - 13_153)),
+    with_closed(logbook, List.filled_by(10_958, week => on("1990-01-01") + 7 * week)),
     "/calendar",
   )
   expect tab.texts(css(".month a")) == wanted and tab.count(css(".track:last-child .closed")) == 53

@@ -4,13 +4,14 @@ import ./helpers {
   cells, checks, click_all, open_with, save_round_and_open_supply, six_cell_logbook, stats,
   type_line,
 }
-import ./rules/fixtures { reading }
+import ./rules/fixtures { on, reading }
 import ./rules/logbook { Logbook }
 
 with test_tabs
 
-// The filter was fitted on February 1.
-fn young_filter() -> Logbook { six_cell_logbook(392, [reading(392, 60), reading(406, 65)]) }
+fn young_filter() -> Logbook {
+  six_cell_logbook(on("2027-02-01"), [reading(on("2027-02-01"), 60), reading(on("2027-02-15"), 65)])
+}
 
 fn advice(tab: BrowserTab) -> Text { tab.texts(css(".verdict h2"))[0] }
 

@@ -5,8 +5,7 @@ import clock { FakeClock }
 import test_tabs { css, wait }
 import time
 import ./helpers { cells, open_with, shown_day, steady_logbook }
-import ./rules/fixtures { bag, day, handler_logbook, supply }
-import ./rules/history { Filter }
+import ./rules/fixtures { bag, filter_fitted, handler_logbook, on, supply }
 import ./rules/logbook { Logbook }
 
 // This is 23:59:50 on March 1, 2027.
@@ -48,7 +47,7 @@ test "a shutdown that's logged just after waking is offered that day" {
 // These bags reach their maximum age on March 1.
 test "a tab that's looked at again shows at once what has become overdue" {
   var due = Logbook()
-  _ = due.add_bank(supply, Filter { fitted: day(56), type_id: due.add_type(bag) })
+  _ = due.add_bank(supply, filter_fitted(on("2026-03-02"), type_id: due.add_type(bag)))
   tab = open_with(due, "/")
   expect tab.is_visible("0 overdue")
   tab.hide()

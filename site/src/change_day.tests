@@ -5,18 +5,17 @@ import ./helpers {
   checks, click_all, holdup, open_with, pick_day, reading_counts, save_round_and_open_supply,
   shown_day, six_cell_logbook, type_line,
 }
-import ./rules/fixtures { bag, bag_id, change_on, day, reading, supply }
-import ./rules/history { Filter }
+import ./rules/fixtures { bag, filter_fitted, log_change, on, reading, supply, today }
 import ./rules/logbook { Logbook }
 import ./rules/plan { Limits }
 import ./rules/plant { FilterType, Housing }
 
 with test_tabs
 
-// The filter was fitted on November 9, and read every four weeks until February 1.
 fn nearly_spent() -> Logbook {
-  six_cell_logbook(308, [
-    reading(308, 100), reading(336, 125), reading(364, 155), reading(392, 195),
+  six_cell_logbook(on("2026-11-09"), [
+    reading(on("2026-11-09"), 100), reading(on("2026-12-07"), 125), reading(on("2027-01-04"), 155),
+    reading(on("2027-02-01"), 195),
   ])
 }
 
@@ -58,7 +57,7 @@ fn chosen(tab: BrowserTab) -> List<Text> {
 // The change was logged today, and the round hasn't been begun.
 fn open_after_change() -> BrowserTab {
   var logbook = nearly_spent()
-  change_on(edit logbook, 420)
+  log_change(edit logbook, today)
   open_with(logbook, "/round")
 }
 
@@ -98,8 +97,13 @@ test "the line is checked against the filter that's chosen" {
 test "each filter of an earlier day's change is checked by its own type" {
   var logbook = nearly_spent()
   limits = Limits { pressure: 150, weeks: 26 }
-  change_on(edit logbook, 400, type_id: logbook.add_type(FilterType { ..bag, name: "Pad", limits }))
-  change_on(edit logbook, 410)
+  log_change(edit logbook, on("2027-02-09"), type_id: logbook.add_type(FilterType {
+    ..bag,
+    name: "Pad",
+    limits,
+  }))
+
+  log_change(edit logbook, on("2027-02-19"))
   tab = open_with(logbook, "/round")
   pick_day(tab, "2027-02-09")
   type_line(tab, "Supply", "205", "3600")
@@ -126,11 +130,8 @@ test "a stopped fan goes to the new filter, whether ticked or typed, and whateve
 
 test "a bank's first filter isn't a change, and a blank line needs no answer" {
   var logbook = nearly_spent()
-  change_on(edit logbook, 420)
-  _ = logbook.add_bank(
-    Housing { ..supply, name: "Attic" },
-    Filter { fitted: day(420), type_id: bag_id },
-  )
+  log_change(edit logbook, today)
+  _ = logbook.add_bank(Housing { ..supply, name: "Attic" }, filter_fitted(today))
   tab = open_with(logbook, "/round")
   expect tab.count(css("[type=radio]")) == 2
   if each(false, true) { tab.click("Old filter") }
@@ -193,7 +194,7 @@ test "an answer lasts as long as its round's day, and is never given to another 
     with Clock = FakeClock { ms: 1_803_945_590_000 } {
   set_time_limit(120s)
   var logbook = nearly_spent()
-  for number in 419..=421 { change_on(edit logbook, number) }
+  for number in today - 1..=today + 1 { log_change(edit logbook, number) }
 
   tab = open_with(logbook, "/round")
   tab.click("Old filter")

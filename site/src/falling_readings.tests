@@ -1,17 +1,16 @@
 // The warning for a filter whose pressure has fallen, as the card and the bank's screen show it.
 import test_tabs { BrowserTab, css }
 import ./helpers { click_all, drop_warning, open_with, six_cell_logbook, warnings }
-import ./rules/fixtures { reading }
+import ./rules/fixtures { on, read_every, reading, today }
 import ./rules/readings { Pascals }
 
 with test_tabs
 
 const fallen = "The pressure has fallen since the first reading. Check the readings, look for a torn filter, or log the change."
 
-// The filter was fitted on January 4, and has been read every fortnight from that day.
 fn open_fortnightly(pressures: [Pascals]) -> BrowserTab {
-  readings = List.filled_by(pressures.size, at => reading(364 + 14 * at, pressures[at]))
-  open_with(six_cell_logbook(364, readings), "/")
+  service = read_every(14, on("2027-01-04"), pressures)
+  open_with(six_cell_logbook(service.fitted, service.readings(3600)), "/")
 }
 
 test "readings that fall a little at a time give a warning, and leave the date as it was" {
@@ -23,7 +22,10 @@ test "readings that fall a little at a time give a warning, and leave the date a
 test "a second reading gives the warning if it's under three quarters of the first" {
   (pressure, is_warned) =
     each<(Pascals, Bool)>((22, true), (149.9, true), (150, false), (220, false))
-  tab = open_with(six_cell_logbook(392, [reading(392, 200), reading(420, pressure)]), "/")
+  tab = open_with(
+    six_cell_logbook(on("2027-02-01"), [reading(on("2027-02-01"), 200), reading(today, pressure)]),
+    "/",
+  )
   expect warnings(tab) == if is_warned { [fallen] } else { [] }
 }
 

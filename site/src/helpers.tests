@@ -1,30 +1,30 @@
-// What the page tests share. Their clock starts on Monday, March 1, 2027, which is day 420.
+// What the page tests share. Their clock starts on Monday, March 1, 2027, which is `today`.
 import json
 import test_tabs { BrowserTab, css, open_tab }
 import ./rules/fixtures {
-  add_readings, bag, bag_id, day, reading, six_cell_supply, supply, supply_id,
+  add_readings, bag, day, filter_fitted, on, reading, six_cell_supply, supply, supply_id,
 }
 import ./rules/history { Filter }
 import ./rules/logbook { Logbook }
 import ./rules/plant { FilterType, Tariff }
 import ./rules/readings { Reading }
 
-// The bank "Supply" got its bags 70 days ago, on December 21. At the common flow they began at
-// 50.4 Pa, and have risen by 1 Pa a day. So they're cheapest at 141 days, which is May 11, and
-// July 8 is their last day under the limit.
+// The bank "Supply" got its bags 70 days ago. At the common flow they began at 50.4 Pa, and have
+// risen by 1 Pa a day. So they're cheapest at 141 days, which is May 11, and July 8 is their last
+// day under the limit.
 pub fn steady_logbook() -> Logbook {
   var logbook = Logbook()
   logbook.tariff = Tariff { kwh_price: 0.25 }
   _ = logbook.add_type(bag)
-  _ = logbook.add_bank(supply, Filter { fitted: day(350), type_id: bag_id })
+  _ = logbook.add_bank(supply, filter_fitted(on("2026-12-21")))
   add_readings(edit logbook, [
-    reading(350, 50.4),
-    reading(364, 16.1, flow: 1800),
-    reading(371, 2, flow: 0),
-    reading(378, 78.4),
-    reading(392, 23.1, flow: 1800),
-    reading(406, 106.4),
-    reading(413, 113.4),
+    reading(on("2026-12-21"), 50.4),
+    reading(on("2027-01-04"), 16.1, flow: 1800),
+    reading(on("2027-01-11"), 2, flow: 0),
+    reading(on("2027-01-18"), 78.4),
+    reading(on("2027-02-01"), 23.1, flow: 1800),
+    reading(on("2027-02-15"), 106.4),
+    reading(on("2027-02-22"), 113.4),
   ])
   logbook
 }

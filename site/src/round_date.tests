@@ -1,10 +1,10 @@
-// The round's date, as it's typed key by key. Today is March 1, 2027, which is day 420.
+// The round's date, as it's typed key by key. Today is March 1, 2027.
 import json
 import random
 import test_tabs { BrowserTab, open_tab }
 import time { Date }
 import ./helpers { cards, cells, click_all, holdup, open_with, shown_day, type_line }
-import ./rules/fixtures { day, pre_id, two_banks }
+import ./rules/fixtures { day, on, pre_id, today, two_banks }
 import ./rules/logbook { Logbook }
 
 with test_tabs
@@ -85,7 +85,7 @@ fn whole_day(tab: BrowserTab) -> Text {
 
 // Pre's filter was fitted on December 7, 2026, and Final has no line.
 fn can_be_saved_under(shown: Str) -> Bool {
-  Date.parse(shown) is some(date) and day(336) <= date <= day(420)
+  Date.parse(shown) is some(date) and day(on("2026-12-07")) <= date <= day(today)
 }
 
 fn days_read(tab: BrowserTab) -> List<Text> {

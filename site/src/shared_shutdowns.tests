@@ -1,24 +1,19 @@
-// What the screens say of the banks "Pre" and "Final", which share a handler. Today is day 420.
+// What the screens say of the banks "Pre" and "Final", which share a handler.
 import test_tabs { css }
 import ./helpers { cards, event_lines, open_with, stats }
 import ./rules/fixtures {
-  Service, add_bank, ahu_id, day, final, final_id, final_service, final_type_id, handler_logbook,
-  pre_id, supply, two_banks,
+  Service, add_bank, ahu_id, filter_fitted, final, final_id, final_service, final_type_id,
+  handler_logbook, on, overdue_pre, pre_id, read_twice, supply, two_banks,
 }
-import ./rules/history { Filter }
 import ./rules/logbook { Logbook }
 import ./rules/plant { Housing, Money }
 
 with test_tabs
 
-// Pre read 155 Pa on February 22.
-fn overdue_logbook() -> Logbook {
-  handler_logbook(at_pre: Service { fitted: 336, read: [(336, 60), (413, 155)] })
-}
+fn overdue_logbook() -> Logbook { handler_logbook(at_pre: overdue_pre) }
 
-// Final's filter was fitted on February 1.
 fn young_logbook() -> Logbook {
-  handler_logbook(at_final: Service { fitted: 392, read: [(392, 90), (420, 98)] })
+  handler_logbook(at_final: read_twice(on("2027-02-01"), 90, 98))
 }
 
 const together: List<Text> = [
@@ -67,9 +62,9 @@ test "a filter that's too young for one shutdown joins the next" {
   ]
 }
 
-// Pre was fitted on November 12, and reaches its maximum age on May 13. Final's own day is May 11.
+// Pre reaches its maximum age on May 13. Final's own day is May 11.
 test "one bank's limit cuts the week short for both, on the cards and in the file" {
-  tab = open_with(handler_logbook(at_pre: Service { fitted: 311 }), "/")
+  tab = open_with(handler_logbook(at_pre: Service { fitted: on("2026-11-12") }), "/")
   expect cards(tab) == [
     "Pre, Change May 10 – May 13, Shared shutdown",
     "Final, Change May 10 – May 13, Lowest cost",
@@ -79,16 +74,18 @@ test "one bank's limit cuts the week short for both, on the cards and in the fil
   expect event_lines(tab) == event + event
 }
 
-// Days 162 and 253 are June 16 and September 15, 2026.
 test "with no curve, a bank joins from halfway if it wastes less than the shutdown costs" {
-  (fitted, cost, card) = each(
-    (162, Money(114), "Final, Change Mar 15 – Mar 16, Shared shutdown"),
-    (162, 113, "Final, Change Jun 14 – Jun 15, Maximum age"),
-    (253, 1000, "Final, Change Mar 15 – Mar 16, Shared shutdown"),
-    (254, 1000, "Final, Change Sep 13 – Sep 15, Shared shutdown"),
+  (fitted, cost, card) = each<(Int, Money, Text)>(
+    (on("2026-06-16"), 114, "Final, Change Mar 15 – Mar 16, Shared shutdown"),
+    (on("2026-06-16"), 113, "Final, Change Jun 14 – Jun 15, Maximum age"),
+    (on("2026-09-15"), 1000, "Final, Change Mar 15 – Mar 16, Shared shutdown"),
+    (on("2026-09-16"), 1000, "Final, Change Sep 13 – Sep 15, Shared shutdown"),
   )
-  logbook =
-    handler_logbook(at_pre: Service { fitted: 253 }, at_final: Service { fitted }, cost: cost)
+  logbook = handler_logbook(
+    at_pre: Service { fitted: on("2026-09-15") },
+    at_final: Service { fitted },
+    cost: cost,
+  )
   expect cards(open_with(logbook, "/")) == ["Pre, Change Mar 15 – Mar 16, Maximum age", card]
 }
 
@@ -177,7 +174,7 @@ test "the charts mark the shared week" {
 // Supply has no handler, and is due on May 4, between Final's shutdown and its own day.
 test "the overview is in the order of the suggested changes" {
   var logbook = handler_logbook()
-  _ = logbook.add_bank(supply, Filter { fitted: day(120), type_id: 2 })
+  _ = logbook.add_bank(supply, filter_fitted(on("2026-05-05"), type_id: final_type_id))
   expect open_with(logbook, "/").texts(css(".bank h2")) == ["Pre", "Final", "Supply"]
 }
 

@@ -5,8 +5,7 @@ import test_tabs { BrowserTab, open_tab, wait }
 import ./helpers {
   cells, checks, click_all, open_with, pick_day, save_form, shown_day, steady_logbook, type_line,
 }
-import ./rules/fixtures { bag_id, supply }
-import ./rules/history { Filter }
+import ./rules/fixtures { filter_fitted, on, supply }
 import ./rules/plant { Housing }
 
 // This is 23:59:50 on March 1, 2027.
@@ -67,7 +66,7 @@ test "the day changes only when it's chosen, or when an empty sheet starts afres
 // The round of February 26 has a line for "Supply", and none yet for "Attic".
 fn begin_round() -> BrowserTab {
   var logbook = steady_logbook()
-  first = Filter { fitted: fixtures.day(350), type_id: bag_id }
+  first = filter_fitted(on("2026-12-21"))
   _ = logbook.add_bank(Housing { ..supply, name: "Attic" }, first)
   tab = open_with(logbook, "/round")
   pick_day(tab, "2027-02-26")

@@ -4,8 +4,7 @@ import ./helpers {
   cells, checks, click_all, drop_warning, edit_row, open_with, save_form, stats, type_line,
   warnings,
 }
-import ./rules/fixtures { add_readings, change_on, day, reading }
-import ./rules/history { Filter }
+import ./rules/fixtures { add_readings, filter_fitted, log_change, on, reading, today }
 import ./rules/logbook { Logbook }
 import ./rules/plan { Limits }
 import ./rules/plant { FilterType, Housing }
@@ -15,8 +14,8 @@ with test_tabs
 
 fn at_full_flow(number: Int, pressure: Pascals) -> Reading { reading(number, pressure, flow: 5400) }
 
-// The filter was fitted on October 13, 2025, and has been read every 28 days since then. It rose
-// from 255 to 425 Pa by February 1, which is day 392. Today is day 420.
+// The filter has been read every 28 days since it was fitted. It rose from 255 to 425 Pa by
+// February 1.
 fn cleanroom(added: [Reading]) -> Logbook {
   var logbook = Logbook()
   type_id = logbook.add_type(FilterType {
@@ -28,9 +27,10 @@ fn cleanroom(added: [Reading]) -> Logbook {
   })
 
   housing = Housing { name: "Cleanroom", cells: 3, common_flow: 5400, labor: 450 }
-  _ = logbook.add_bank(housing, Filter { fitted: day(-84), type_id })
+  fitted = on("2025-10-13")
+  _ = logbook.add_bank(housing, filter_fitted(fitted, type_id: type_id))
   good =
-    List.filled_by(18, count => at_full_flow(28 * count - 84, Tenths.units(2550 + 100 * count)))
+    List.filled_by(18, count => at_full_flow(fitted + 28 * count, Tenths.units(2550 + 100 * count)))
   add_readings(edit logbook, good + added)
   logbook
 }
@@ -80,7 +80,7 @@ test "43.5 Pa for 435 doesn't put the change off, and counts once it's corrected
 test "34.5 Pa for 345 in the middle of a life changes no figure" {
   var logbook = cleanroom([])
   logbook.edit_history(2, history => {
-    history.correct_reading(history.choose(0, 9), at_full_flow(168, 34.5))
+    history.correct_reading(history.choose(0, 9), at_full_flow(on("2026-06-22"), 34.5))
   })
 
   tab = open_with(logbook, "/compare")
@@ -91,20 +91,24 @@ test "34.5 Pa for 345 in the middle of a life changes no figure" {
 }
 
 test "311.2 Pa is under three quarters of 415 and of 425" {
-  tab = open_with(cleanroom([at_full_flow(420, 311.2)]), "/")
+  tab = open_with(cleanroom([at_full_flow(today, 311.2)]), "/")
   expect figures(tab) == as_before
     and cells(tab, 4)[0] == "Sudden drop"
     and warnings(tab) == [drop_warning]
 }
 
 test "311.3 Pa isn't under three quarters of 415, so it counts" {
-  tab = open_with(cleanroom([at_full_flow(420, 311.3)]), "/")
+  tab = open_with(cleanroom([at_full_flow(today, 311.3)]), "/")
   expect figures(tab)[..2] == ["Change May 31", "416 Pa"] and cells(tab, 4)[0] == "311 Pa"
   expect warnings(tab) == []
 }
 
 test "the readings since a change that nobody logged count once it's logged" {
-  added = [at_full_flow(406, 255), at_full_flow(413, 257), at_full_flow(420, 260)]
+  added = [
+    at_full_flow(on("2027-02-15"), 255),
+    at_full_flow(on("2027-02-22"), 257),
+    at_full_flow(today, 260),
+  ]
   tab = open_with(cleanroom(added), "/")
   expect figures(tab) == as_before and warnings(tab) == [drop_warning]
   expect cells(tab, 4)[..4] == ["Sudden drop", "Sudden drop", "Sudden drop", "425 Pa"]
@@ -115,7 +119,11 @@ test "the readings since a change that nobody logged count once it's logged" {
 }
 
 test "readings with the fan stopped neither hide a sudden drop nor are one" {
-  added = [reading(406, 2, flow: 0), at_full_flow(413, 43.5), reading(420, 2, flow: 0)]
+  added = [
+    reading(on("2027-02-15"), 2, flow: 0),
+    at_full_flow(on("2027-02-22"), 43.5),
+    reading(today, 2, flow: 0),
+  ]
   tab = open_with(cleanroom(added), "/")
   expect figures(tab) == as_before and warnings(tab) == [drop_warning]
   expect cells(tab, 4)[..3] == ["Fan stopped", "Sudden drop", "Fan stopped"]
@@ -134,7 +142,7 @@ test "a sudden drop whose gauge showed the limit still makes the change due" {
 test "a round of an earlier day is judged by the readings before that day" {
   var logbook = cleanroom([])
   is_changed = each(false, true)
-  if is_changed { change_on(edit logbook, 401) }
+  if is_changed { log_change(edit logbook, on("2027-02-10")) }
   tab = open_with(logbook, "/round")
   tab.type("Day of the round", "2026-06-29")
   type_line(tab, "Cleanroom", "230", "5400")
@@ -147,7 +155,11 @@ test "a round of an earlier day is judged by the readings before that day" {
 }
 
 test "two falsely high readings shut out those after them, until one is set aside" {
-  added = [at_full_flow(406, 4300), at_full_flow(413, 4320), at_full_flow(420, 435)]
+  added = [
+    at_full_flow(on("2027-02-15"), 4300),
+    at_full_flow(on("2027-02-22"), 4320),
+    at_full_flow(today, 435),
+  ]
   tab = open_with(cleanroom(added), "/banks/2")
   expect cells(tab, 4)[..3] == ["Sudden drop", "4,320 Pa", "4,300 Pa"]
   tab.click("Edit the reading of Feb 22")
@@ -157,7 +169,7 @@ test "two falsely high readings shut out those after them, until one is set asid
 }
 
 test "the warning goes when the reading is deleted or set aside, or its filter is taken out" {
-  tab = open_with(cleanroom([at_full_flow(420, 43.5)]), "/banks/2")
+  tab = open_with(cleanroom([at_full_flow(today, 43.5)]), "/banks/2")
   expect tab.is_visible(drop_warning)
   click_all(
     tab,
@@ -171,7 +183,7 @@ test "the warning goes when the reading is deleted or set aside, or its filter i
 }
 
 test "deleting the second of two like slips clears the warning" {
-  added = [at_full_flow(420, 43.5), at_full_flow(420, 435), at_full_flow(420, 43.5)]
+  added = [at_full_flow(today, 43.5), at_full_flow(today, 435), at_full_flow(today, 43.5)]
   tab = open_with(cleanroom(added), "/")
   expect warnings(tab) == [drop_warning]
   edit_row(tab, 1)

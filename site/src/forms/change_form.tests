@@ -1,6 +1,6 @@
 import test_tabs { css, open_tab }
 import ../helpers { cells, open_with, reading_counts, save_form, steady_logbook }
-import ../rules/fixtures { add_readings, bag, change_on, reading }
+import ../rules/fixtures { add_readings, bag, log_change, on, reading, today }
 import ../rules/plant { FilterType }
 
 with test_tabs
@@ -35,7 +35,7 @@ test "a change that's logged twice, or ahead of time, is refused" {
 
 test "the engineer says which filter a reading on the day of a change is of" {
   var logbook = steady_logbook()
-  add_readings(edit logbook, [reading(420, 51)])
+  add_readings(edit logbook, [reading(today, 51)])
   tab = open_with(logbook, "/banks/2")
   tab.click("Log a change")
   tab.click("The old filter keeps that day's 51.0 Pa")
@@ -49,7 +49,7 @@ test "the engineer says which filter a reading on the day of a change is of" {
 
 test "readings follow a change that's moved or deleted" {
   var logbook = steady_logbook()
-  change_on(edit logbook, 420)
+  log_change(edit logbook, today)
   tab = open_with(logbook, "/banks/2")
   tab.click("Edit the change of Mar 1")
   save_form(tab, [("Fitted on", "2027-02-15")])
@@ -65,7 +65,7 @@ test "readings follow a change that's moved or deleted" {
 
 test "the engineer also says so when a change is moved to a reading's day" {
   var logbook = steady_logbook()
-  change_on(edit logbook, 420)
+  log_change(edit logbook, today)
   tab = open_with(logbook, "/banks/2")
   tab.click("Edit the change of Mar 1")
   tab.type("Fitted on", "2027-02-15")
@@ -76,7 +76,7 @@ test "the engineer also says so when a change is moved to a reading's day" {
 
 test "a reading that's moved off the day of a change is no longer from before one" {
   var logbook = steady_logbook()
-  change_on(edit logbook, 413)
+  log_change(edit logbook, on("2027-02-22"))
   tab = open_with(logbook, "/banks/2")
   tab.click("Edit the reading of Feb 22")
   save_form(tab, [(css("[type=date]"), "2026-12-21")])
@@ -86,7 +86,7 @@ test "a reading that's moved off the day of a change is no longer from before on
 
 test "a change that another tab has moved is neither corrected nor deleted" {
   var logbook = steady_logbook()
-  change_on(edit logbook, 420)
+  log_change(edit logbook, today)
   tab = open_with(logbook, "/banks/2")
   other = open_tab("/banks/2")
   tab.click("Edit the change of Mar 1")

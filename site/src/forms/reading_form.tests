@@ -1,6 +1,6 @@
 import test_tabs { BrowserTab, css, open_tab }
 import ../helpers { cells, edit_row, open_with, save_form, steady_logbook }
-import ../rules/fixtures { add_readings, change_on, reading }
+import ../rules/fixtures { add_readings, log_change, on, reading, today }
 import ../rules/readings { Pascals }
 
 with test_tabs
@@ -79,7 +79,7 @@ test "correcting or deleting a row changes just that row, however many are like 
   set_time_limit(120s)
   pressures: List<Pascals> = [120, each(120, 121), each(120, 121), each(120, 121)]
   var logbook = steady_logbook()
-  add_readings(edit logbook, pressures.map(it => reading(420, it)))
+  add_readings(edit logbook, pressures.map(it => reading(today, it)))
   tab = open_with(logbook, "/banks/2")
   before = cells(tab, 4)
   for row in 0..pressures.size {
@@ -96,7 +96,7 @@ test "correcting or deleting a row changes just that row, however many are like 
 
 test "a row that another tab has deleted isn't mistaken for one like it" {
   var logbook = steady_logbook()
-  add_readings(edit logbook, [reading(420, 120), reading(420, 121), reading(420, 120)])
+  add_readings(edit logbook, [reading(today, 120), reading(today, 121), reading(today, 120)])
   tab = open_with(logbook, "/banks/2")
   other = open_tab("/banks/2")
   edit_row(tab, 3)
@@ -114,7 +114,7 @@ test "a row that another tab has deleted isn't mistaken for one like it" {
 
 test "nor is it once the other tab has logged that reading again" {
   var logbook = steady_logbook()
-  add_readings(edit logbook, [reading(420, 120), reading(420, 121), reading(420, 120)])
+  add_readings(edit logbook, [reading(today, 120), reading(today, 121), reading(today, 120)])
   tab = open_with(logbook, "/banks/2")
   other = open_tab("/banks/2")
   edit_row(tab, 3)
@@ -128,7 +128,7 @@ test "nor is it once the other tab has logged that reading again" {
 
 test "a row of an earlier filter is edited, and not the same row of the one in service" {
   var logbook = steady_logbook()
-  change_on(edit logbook, 400)
+  log_change(edit logbook, on("2027-02-09"))
   tab = open_with(logbook, "/banks/2")
   tab.click("Edit the reading of Jan 4")
   save_form(tab, [("Pressure drop (Pa)", "17")])

@@ -1,7 +1,8 @@
 import test_tabs { BrowserTab, css, open_tab }
 import ../helpers { click_all, open_with, save_form, steady_logbook }
-import ../rules/fixtures { Service, ahu_id, bag, day, handler_logbook, pre, supply }
-import ../rules/history { Filter }
+import ../rules/fixtures {
+  ahu_id, bag, filter_fitted, final_type_id, handler_logbook, on, pre, read_twice, supply,
+}
 import ../rules/logbook { Logbook }
 import ../rules/plan { Limits }
 import ../rules/plant { FilterType, Housing }
@@ -53,8 +54,8 @@ test "each bank has its own type, and its own answer about that day's readings" 
 
 // Final is too young for Pre's shutdown, but joins Pre's next one. Carbon is in none this year.
 test "the form lists the handler's banks, and ticks this one and those of its shutdown" {
-  var logbook = handler_logbook(at_final: Service { fitted: 392, read: [(392, 90), (420, 98)] })
-  _ = logbook.add_bank(supply, Filter { fitted: day(400), type_id: 2 })
+  var logbook = handler_logbook(at_final: read_twice(on("2027-02-01"), 90, 98))
+  _ = logbook.add_bank(supply, filter_fitted(on("2027-02-09"), type_id: final_type_id))
   type_id = logbook.add_type(FilterType {
     ..bag,
     name: "Carbon",
@@ -63,7 +64,7 @@ test "the form lists the handler's banks, and ticks this one and those of its sh
 
   _ = logbook.add_bank(
     Housing { ..pre, name: "Carbon", handler_id: ahu_id },
-    Filter { fitted: day(400), type_id },
+    filter_fitted(on("2027-02-09"), type_id: type_id),
   )
   (address, ticks) = each(
     ("/banks/3", [true, false, false]),

@@ -6,7 +6,8 @@ import ./plan { Limits }
 import ./plant { FilterType, Handler, Housing, Money, Tariff }
 import ./readings { Day, Flow, Pascals, Reading }
 
-// Day 0 is Monday, January 5, 2026.
+// Tests give a day by its number. Day 0 is Monday, January 5, 2026. Most of the rules' tests fit
+// their filter then, so the number is its age. Where the date matters, write it with `on`.
 pub fn day(number: Int) -> Day {
   Date { year: 2026, month: 1, day: 5 }.plus_days(number) else panic("that's a date")
 }
@@ -39,6 +40,10 @@ pub const six_cell_supply = Housing { ..supply, cells: 6, labor: 100 }
 pub const bag_id = 1
 pub const supply_id = 2
 
+pub fn filter_fitted(number: Int, type_id: Int = bag_id) -> Filter {
+  Filter { fitted: day(number), type_id }
+}
+
 // One bank, whose bags were fitted on day 0.
 pub fn logbook_with(readings: [Reading]) -> Logbook {
   var logbook = Logbook()
@@ -55,7 +60,7 @@ pub fn add_readings(edit logbook: Logbook, readings: [Reading], bank_id: Int = s
   }
 }
 
-pub fn change_on(edit logbook: Logbook, number: Int, type_id: Int = bag_id) {
+pub fn log_change(edit logbook: Logbook, number: Int, type_id: Int = bag_id) {
   logbook.edit_history(supply_id, history => history.fit(Filter { fitted: day(number), type_id }))
 }
 
@@ -102,6 +107,12 @@ pub fn read_twice(fitted: Int, first: Pascals, latest: Pascals) -> Service {
 
 pub const pre_service = read_twice(on("2026-12-07"), 60, 105)
 pub const final_service = read_twice(on("2026-10-12"), 90, 140)
+
+// Pre's last day under the limit was February 19.
+pub const overdue_pre = Service {
+  fitted: on("2026-12-07"),
+  read: [(on("2026-12-07"), 60), (on("2027-02-22"), 155)],
+}
 
 // The bank "Pre" with a Panel and "Final" with a Bag, at 0.22 for a kWh. Neither has a handler.
 pub fn two_banks(at_pre: Service = pre_service, at_final: Service = final_service) -> Logbook {

@@ -1,5 +1,5 @@
 import ./fixtures {
-  add_readings, bag, bag_id, change_on, day, logbook_with, reading, supply, supply_id,
+  add_readings, bag, bag_id, day, log_change, logbook_with, reading, supply, supply_id,
 }
 import ./plant { FilterType, Housing }
 import ./readings { CommonFlow, Exponent, Flow, Pascals, Reading, Tenths }
@@ -92,7 +92,7 @@ fn is_due_after(take logbook: Logbook, taken: Reading) -> Bool {
 
 test "a new filter borrows the last curve of its type, until its own is worse" {
   var logbook = logbook_with(steady())
-  change_on(edit logbook, 100)
+  log_change(edit logbook, 100)
   expect forecast_on(logbook, 100).own.day == day(241)
   add_readings(edit logbook, [reading(100, 50), reading(107, 51)])
   expect forecast_on(logbook, 107).basis == :borrowed
@@ -102,7 +102,7 @@ test "a new filter borrows the last curve of its type, until its own is worse" {
 
 test "of two earlier curves, it's the later that's borrowed" {
   var logbook = logbook_with(steady() + [101, 110, 120, 130].map(number => reading(number, 70)))
-  for number in [100, 200] { change_on(edit logbook, number) }
+  for number in [100, 200] { log_change(edit logbook, number) }
 
   expect forecast_on(logbook, 200).own.day == day(564)
 }
@@ -118,7 +118,7 @@ test "a curve is settled by four readings over four weeks" {
 test "a filter of another type borrows nothing, and is planned by its age" {
   var logbook = logbook_with(steady())
   other = logbook.add_type(FilterType { ..bag, name: "V-bank" })
-  change_on(edit logbook, 100, type_id: other)
+  log_change(edit logbook, 100, type_id: other)
   found = forecast_on(logbook, 100)
   expect found.basis == :no_curve and found.cycle is none and found.own.day == day(464)
 }
@@ -149,7 +149,7 @@ test "any readings give costs that can be compared" (taken: List<(u8, Pascals, F
 // The claim of this leaves out a curve that has been lifted, whose rounding is hard to follow.
 test "no filter is kept until its own curve is over the limit" (taken: List<(u8, u8)>) {
   var logbook = logbook_with(steady())
-  change_on(edit logbook, 100)
+  log_change(edit logbook, 100)
   add_readings(
     edit logbook,
     taken.map(it => reading(100 + it.0 % 40, Tenths.units(400 + 5 * Int(it.1)))),

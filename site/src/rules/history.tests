@@ -1,11 +1,9 @@
-import ./fixtures { day, reading }
+import ./fixtures { day, filter_fitted, reading }
 import ./readings { Tenths }
-
-fn filter_on(number: Int) -> Filter { Filter { fitted: day(number), type_id: 1 } }
 
 // A filter that was fitted on day 0, and read on these days.
 fn read_on(days: [Int]) -> History {
-  var history = History(filter_on(0))
+  var history = History(filter_fitted(0))
   for number in days { history.add_reading(reading(number, 50)) }
 
   history
@@ -17,7 +15,7 @@ fn counts(history: History) -> List<Int> {
 
 test "a change that's logged late takes the readings since then" {
   var history = read_on([21, 0, 14, 7, 28])
-  history.fit(filter_on(10))
+  history.fit(filter_fitted(10))
   expect history.life(0).readings.map(it => it.day) == [day(0), day(7)]
   expect history.life(1).readings.map(it => it.day) == [day(14), day(21), day(28)]
   expect history.life(0).removed == day(10) and history.life(1).removed is none
@@ -25,25 +23,25 @@ test "a change that's logged late takes the readings since then" {
 
 test "the day of a change can have a reading of each filter" {
   var history = read_on([0, 10])
-  history.fit(filter_on(10))
+  history.fit(filter_fitted(10))
   history.add_reading(reading(10, 20))
   expect counts(history) == [2, 1]
 }
 
 test "a reading of the new filter can be logged before its change is" {
   var history = read_on([0, 10])
-  history.fit(filter_on(10), is_after_readings: false)
+  history.fit(filter_fitted(10), is_after_readings: false)
   expect counts(history) == [1, 1]
-  history.correct_filter(filter_on(10), Filter { fitted: day(10), type_id: 2 })
+  history.correct_filter(filter_fitted(10), Filter { fitted: day(10), type_id: 2 })
   expect counts(history) == [1, 1]
 }
 
 test "readings follow a change that's moved or taken back" {
   var history = read_on([0, 7, 14, 21])
-  history.fit(filter_on(10))
-  history.correct_filter(filter_on(10), filter_on(20))
+  history.fit(filter_fitted(10))
+  history.correct_filter(filter_fitted(10), filter_fitted(20))
   expect counts(history) == [3, 1]
-  history.remove_filter(filter_on(20))
+  history.remove_filter(filter_fitted(20))
   expect counts(history) == [4]
 }
 
@@ -56,11 +54,11 @@ test "whatever would leave a reading with no filter, or with two, is refused" {
   }) fails :reading_too_early
 
   expect history.correct_reading(history.choose(0, 1), reading(-7, 50)) fails :reading_too_early
-  expect history.fit(filter_on(0)) fails :same_day
-  expect history.correct_filter(filter_on(0), filter_on(1)) fails :strands_readings
-  expect history.remove_filter(filter_on(0)) fails :last_filter
-  history.fit(filter_on(5))
-  expect history.remove_filter(filter_on(0)) fails :strands_readings
+  expect history.fit(filter_fitted(0)) fails :same_day
+  expect history.correct_filter(filter_fitted(0), filter_fitted(1)) fails :strands_readings
+  expect history.remove_filter(filter_fitted(0)) fails :last_filter
+  history.fit(filter_fitted(5))
+  expect history.remove_filter(filter_fitted(0)) fails :strands_readings
 }
 
 test "of two readings that are alike, one is removed at a time" {
@@ -86,15 +84,15 @@ test "a filter's readings are by day, and within a day as they were logged" {
 
 test "a change that was moved or taken back doesn't stop the first filter from moving to its day" {
   var history = read_on([10])
-  history.fit(filter_on(10))
+  history.fit(filter_fitted(10))
   if each(false, true) {
-    history.correct_filter(filter_on(10), filter_on(20))
+    history.correct_filter(filter_fitted(10), filter_fitted(20))
   } else {
-    history.remove_filter(filter_on(10))
+    history.remove_filter(filter_fitted(10))
   }
 
-  history.correct_filter(filter_on(0), filter_on(10))
-  expect history.filters[0] == filter_on(10) and counts(history)[0] == 1
+  history.correct_filter(filter_fitted(0), filter_fitted(10))
+  expect history.filters[0] == filter_fitted(10) and counts(history)[0] == 1
 }
 
 type Row = Int where 0 <= it <= 3

@@ -2,7 +2,7 @@
 import csv
 import ./comparison { compare_types }
 import ./exports { readings_csv }
-import ./fixtures { add_readings, change_on, day, logbook_with, reading, supply_id }
+import ./fixtures { add_readings, day, log_change, logbook_with, reading, supply_id }
 import ./readings { Flow, Pascals }
 import ./round { judge }
 import ./suggestion { suggestions_of }
@@ -30,7 +30,7 @@ fn readings_from(draws: [Draw]) -> List<Reading> {
 
 fn logbook_of(readings: [Reading]) -> Logbook {
   var logbook = logbook_with([])
-  change_on(edit logbook, change_day)
+  log_change(edit logbook, change_day)
   add_readings(edit logbook, readings)
   logbook
 }

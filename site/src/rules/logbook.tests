@@ -1,12 +1,12 @@
 import ./fixtures {
-  bag, bag_id, change_on, day, handler_logbook, logbook_with, reading, supply, supply_id,
+  bag, bag_id, day, handler_logbook, log_change, logbook_with, on, reading, supply, supply_id,
   with_closed,
 }
 
 test "a type can only be removed once no bank has had it" {
   var logbook = logbook_with([])
   other = logbook.add_type(FilterType { ..bag, name: "V-bank" })
-  change_on(edit logbook, 10, type_id: other)
+  log_change(edit logbook, 10, type_id: other)
   expect logbook.remove_type(bag_id) fails :type_in_use
   logbook.remove_bank(supply_id)
   logbook.remove_type(bag_id)
@@ -15,7 +15,7 @@ test "a type can only be removed once no bank has had it" {
 
 test "a filter needs a type that's on record" {
   var logbook = logbook_with([])
-  expect change_on(edit logbook, 10, type_id: 99) fails :gone
+  expect log_change(edit logbook, 10, type_id: 99) fails :gone
 }
 
 test "two banks, or two types, can't share a name" {
@@ -34,7 +34,7 @@ test "two banks, or two types, can't share a name" {
 
 test "a saved logbook reads back, unless it has been made to break a rule" {
   var logbook = logbook_with([reading(7, 50)])
-  change_on(edit logbook, 10)
+  log_change(edit logbook, 10)
   saved = json.encode(logbook)
   expect json.try_decode<Logbook>(saved) == logbook
 
@@ -55,7 +55,7 @@ test "a bank can't be put in a handler that isn't on record, even by a backup" {
 }
 
 test "a backup keeps the closed weeks, and is refused if one doesn't begin on a Monday in range" {
-  logbook = with_closed(logbook_with([]), [436, 426])
+  logbook = with_closed(logbook_with([]), [on("2027-03-17"), on("2027-03-07")])
   saved = json.encode(logbook)
   expect json.try_decode<Logbook>(saved) == logbook
   wrong = each("2027-03-16", "1989-12-25", "2200-01-06")

@@ -2,8 +2,8 @@
 // year day by day.
 import ./calendar { months_ahead }
 import ./fixtures {
-  Closures, Service, add_readings, bag, closed_days, day, final_id, handler_logbook, pre, pre_id,
-  reading, with_closed,
+  Closures, Service, add_readings, bag, closed_days, day, final_id, handler_logbook, on, pre,
+  pre_id, read_twice, reading, today, with_closed,
 }
 import ./forecast { forecast_of }
 import ./history { Filter }
@@ -33,7 +33,8 @@ table Cost | amount: Money {
 data Draw { place: Place, term: Term, age: u8, rise: u8? }
 type Draws = List<Draw> where 2 <= it.size <= 8
 
-fn logbook_of(draws: Draws, costs: (Cost, Cost), today: Int) -> Logbook {
+// The log and the model are as of the day `start`, which is one of this week's.
+fn logbook_of(draws: Draws, costs: (Cost, Cost), start: Int) -> Logbook {
   var logbook = Logbook()
   handler_ids = [("North", costs.0), ("South", costs.1)].map(
     ((name, cost)) => logbook.add_handler(Handler { name, shutdown_cost: cost.amount })
@@ -42,10 +43,10 @@ fn logbook_of(draws: Draws, costs: (Cost, Cost), today: Int) -> Logbook {
     limits = Limits { pressure: 250, weeks: draw.term.weeks }
     type_id = logbook.add_type(FilterType { ..bag, name: "Type {at}", limits })
     housing = Housing { ..pre, name: "Bank {at}", handler_id: handler_ids.get(Int(draw.place)) }
-    id = logbook.add_bank(housing, Filter { fitted: day(today - draw.age), type_id })
+    id = logbook.add_bank(housing, Filter { fitted: day(start - draw.age), type_id })
     rise = draw.rise else continue
-    latest = reading(today, Tenths.units(600 + 10 * Int(rise)), flow: 20_000)
-    add_readings(edit logbook, [reading(today - draw.age, 60, flow: 20_000), latest], bank_id: id)
+    latest = reading(start, Tenths.units(600 + 10 * Int(rise)), flow: 20_000)
+    add_readings(edit logbook, [reading(start - draw.age, 60, flow: 20_000), latest], bank_id: id)
   }
 
   logbook
@@ -66,8 +67,8 @@ fn joins(bank: Modeled, now: Int, own: Int, cost: Int) -> Bool {
   (costs[age].total() - costs[own_age].total()) * F64(age) / 365.0 < F64(cost) - 1e-9
 }
 
-// The calendar of any day in March 2027 ends on February 29, 2028.
-const last_number = 785
+// The calendar of any day in March 2027 ends then.
+const last_number = on("2028-02-29")
 
 // Whether a new filter would be within its limits at this age.
 fn lasts(alone: Forecast, age: Int) -> Bool {
@@ -91,10 +92,10 @@ fn moved(alone: Forecast, fitted: Int, wanted: Int, first: Int, last: Int, close
 }
 
 // The logbook has no closed weeks, so the model moves each day for itself.
-fn modeled(logbook: Logbook, id: Int, closed: [Int], today: Int) -> Modeled {
-  alone = forecast_of(logbook, id, logbook.banks[id], day(today))
+fn modeled(logbook: Logbook, id: Int, closed: [Int], start: Int) -> Modeled {
+  alone = forecast_of(logbook, id, logbook.banks[id], day(start))
   (fitted, limit) = (number_of(alone.bank.history.current().fitted), number_of(alone.own.deadline))
-  own = moved(alone, fitted, number_of(alone.own.day), max(today, fitted + 1), limit, closed)
+  own = moved(alone, fitted, number_of(alone.own.day), max(start, fitted + 1), limit, closed)
   monday = own - own % 7
   week = Plan {
     day: day(own),
@@ -117,14 +118,14 @@ fn Modeled.change_on(edit self, now: Int, closed: [Int]) {
   }
 }
 
-fn model_of(logbook: Logbook, handler_id: Int, closed: [Int], today: Int) -> List<Modeled> {
+fn model_of(logbook: Logbook, handler_id: Int, closed: [Int], start: Int) -> List<Modeled> {
   var banks = List<Modeled>()
   for id, bank in logbook.banks {
-    if bank.housing.handler_id == handler_id { banks.push(modeled(logbook, id, closed, today)) }
+    if bank.housing.handler_id == handler_id { banks.push(modeled(logbook, id, closed, start)) }
   }
 
   cost = logbook.handlers[handler_id].shutdown_cost.units / 100
-  for now in today..=last_number {
+  for now in start..=last_number {
     if not banks.any(it => it.own is some(own) and own <= now) { continue }
     for edit bank in banks {
       own = bank.own else continue
@@ -135,15 +136,15 @@ fn model_of(logbook: Logbook, handler_id: Int, closed: [Int], today: Int) -> Lis
   banks
 }
 
-fn plan_of(bank: Modeled, banks: [Modeled], today: Int) -> Plan {
+fn plan_of(bank: Modeled, banks: [Modeled], start: Int) -> Plan {
   own = bank.week
   now = bank.changes.first() else return own
-  if own.deadline < day(today) { return own }
+  if own.deadline < day(start) { return own }
   sharing = banks.filter(it => it.changes.first() == now).map(it => it.alone)
   week = day(now).monday().through(day(now + 6)).filter(date => {
     date.monday() == day(now).monday()
       and sharing.all(it => it.bank.history.current().fitted <= date)
-      and sharing.all(it => date <= it.own.deadline or date <= day(today))
+      and sharing.all(it => date <= it.own.deadline or date <= day(start))
   })
 
   Plan { ..own, day: day(now), first_day: week[0], last_day: week[week.size - 1] }
@@ -155,14 +156,14 @@ test "the shutdowns and the suggested weeks are those of a plain model" (
   closures: Closures,
   weekday: u8,
 ) {
-  today = 420 + Int(weekday) % 7
-  logbook = logbook_of(draws, costs, today)
-  closed = closed_days(if each(false, true) { closures } else { [] }, 413)
+  start = today + Int(weekday) % 7
+  logbook = logbook_of(draws, costs, start)
+  closed = closed_days(if each(false, true) { closures } else { [] }, today - 7)
   planned = with_closed(logbook, closed)
-  suggestions = suggestions_of(planned, day(today))
-  shutdowns = shutdowns_of(suggestions.map(it => it.forecast), planned.closed_weeks, day(today))
+  suggestions = suggestions_of(planned, day(start))
+  shutdowns = shutdowns_of(suggestions.map(it => it.forecast), planned.closed_weeks, day(start))
   for handler_id, handler in logbook.handlers {
-    banks = model_of(logbook, handler_id, closed, today)
+    banks = model_of(logbook, handler_id, closed, start)
     here = shutdowns.filter(it => it.handler == handler)
     expect here.map(it => number_of(it.day))
       == Set.of(banks.flat_map(it => it.changes)).map(it => it).sorted()
@@ -171,7 +172,7 @@ test "the shutdowns and the suggested weeks are those of a plain model" (
       taking = here.filter(it => it.changes.any(change => change.bank_id == id))
       expect taking.map(it => number_of(it.day)) == bank.changes
       found = suggestions.first_where(it => it.forecast.id == id) else panic("each bank has one")
-      expect found.plan == plan_of(bank, banks, today) and found.shutdown == taking.first()
+      expect found.plan == plan_of(bank, banks, start) and found.shutdown == taking.first()
     }
   }
 
@@ -185,15 +186,15 @@ test "a bank with no handler has the week and the later changes of a plain model
   closures: Closures,
   weekday: u8,
 ) {
-  today = 420 + Int(weekday) % 7
-  logbook = logbook_of(draws.map(it => Draw { ..it, place: :no_handler }), (:free, :free), today)
-  closed = closed_days(closures, 413)
+  start = today + Int(weekday) % 7
+  logbook = logbook_of(draws.map(it => Draw { ..it, place: :no_handler }), (:free, :free), start)
+  closed = closed_days(closures, today - 7)
   planned = with_closed(logbook, closed)
-  suggestions = suggestions_of(planned, day(today))
-  changes = months_ahead(suggestions, planned.closed_weeks, day(today)).flat_map(it => it.changes())
+  suggestions = suggestions_of(planned, day(start))
+  changes = months_ahead(suggestions, planned.closed_weeks, day(start)).flat_map(it => it.changes())
   for found in suggestions {
-    var bank = modeled(logbook, found.forecast.id, closed, today)
-    for now in today..=last_number {
+    var bank = modeled(logbook, found.forecast.id, closed, start)
+    for now in start..=last_number {
       if bank.own is some(own) and own <= now { bank.change_on(now, closed) }
     }
 
@@ -208,14 +209,14 @@ test "a bank that would waste just what the shutdown costs doesn't join, however
   for cents in 10_000..10_100 {
     cost = Money.units(cents)
     var logbook = handler_logbook(
-      at_pre: Service { fitted: 253 },
-      at_final: Service { fitted: 162 },
+      at_pre: Service { fitted: on("2026-09-15") },
+      at_final: Service { fitted: on("2026-06-16") },
       cost: cost,
     )
     for (less, does_join) in [(0, false), (1, true)] {
       labor = Money.units(3 * cents - 24_000 - less)
       logbook.edit_housing(final_id, Housing { ..logbook.banks[final_id].housing, labor })
-      expect suggestions_of(logbook, day(420))[1].is_brought_forward() == does_join
+      expect suggestions_of(logbook, day(today))[1].is_brought_forward() == does_join
     }
   }
 }
@@ -227,19 +228,19 @@ test "a stopped fan or a sudden drop moves no shutdown, and a drop at the limit 
   costs: (Cost, Cost),
   closures: Closures,
 ) {
-  closed = closed_days(if each(false, true) { closures } else { [] }, 413)
-  var logbook = with_closed(logbook_of(draws, costs, 420), closed)
+  closed = closed_days(if each(false, true) { closures } else { [] }, today - 7)
+  var logbook = with_closed(logbook_of(draws, costs, today), closed)
   id = logbook.banks.keys()[0]
   level = Tenths.units(600 + 10 * Int(draws[0].rise else 0))
-  add_readings(edit logbook, List.filled(2, reading(420, level, flow: 20_000)), bank_id: id)
-  before = suggestions_of(logbook, day(420)).sorted_by(it => it.forecast.id)
+  add_readings(edit logbook, List.filled(2, reading(today, level, flow: 20_000)), bank_id: id)
+  before = suggestions_of(logbook, day(today)).sorted_by(it => it.forecast.id)
   taken = each(
-    reading(420, 300, flow: 0),
-    reading(420, 20, flow: 20_000),
-    reading(420, 250, flow: 1_000_000),
+    reading(today, 300, flow: 0),
+    reading(today, 20, flow: 20_000),
+    reading(today, 250, flow: 1_000_000),
   )
   add_readings(edit logbook, [taken], bank_id: id)
-  after = suggestions_of(logbook, day(420)).sorted_by(it => it.forecast.id)
+  after = suggestions_of(logbook, day(today)).sorted_by(it => it.forecast.id)
   expect after[0].plan.day <= before[0].plan.day
     and after[0].plan.last_day <= before[0].plan.last_day
   if taken.flow < 1_000_000 { expect after.map(it => it.plan) == before.map(it => it.plan) }
@@ -247,10 +248,11 @@ test "a stopped fan or a sudden drop moves no shutdown, and a drop at the limit 
 
 // Final's filter was fitted 90 days ago, so it's old enough for April 18 but not for today.
 test "a sudden drop at the limit moves the shutdown, and a bank that then misses it is never late" {
-  var logbook = handler_logbook(at_final: Service { fitted: 330, read: [(330, 90), (420, 119)] })
-  expect suggestions_of(logbook, day(420))[1].plan.day == day(468)
-  add_readings(edit logbook, [reading(420, 150, flow: 200_000)], bank_id: pre_id)
-  found = suggestions_of(logbook, day(420))
-  expect found[0].forecast.loading.warning() == :sudden_drop and found[0].plan.last_day == day(420)
-  expect day(468) < found[1].plan.day and found[1].plan == found[1].forecast.own
+  var logbook = handler_logbook(at_final: read_twice(on("2026-12-01"), 90, 119))
+  expect suggestions_of(logbook, day(today))[1].plan.day == day(on("2027-04-18"))
+  add_readings(edit logbook, [reading(today, 150, flow: 200_000)], bank_id: pre_id)
+  found = suggestions_of(logbook, day(today))
+  expect found[0].forecast.loading.warning() == :sudden_drop
+    and found[0].plan.last_day == day(today)
+  expect day(on("2027-04-18")) < found[1].plan.day and found[1].plan == found[1].forecast.own
 }

@@ -1,7 +1,7 @@
 import json
 import test_tabs { BrowserTab, css, open_tab, role }
 import ../helpers { cells, click_all, closed_weeks_in, open_with, save_form, steady_logbook }
-import ../rules/fixtures { handler_logbook, with_closed }
+import ../rules/fixtures { handler_logbook, on, with_closed }
 
 with test_tabs
 
@@ -113,7 +113,7 @@ test "whatever is done next, the damaged log can be downloaded just as it was" {
 const old_log = `{"types":[[1,{"name":"Bag","grade":"epm1","cell_price":40.00,"limits":{"pressure":250,"weeks":52},"exponent":1.30}]],"banks":[[2,{"housing":{"name":"Supply","serves":"","cells":6,"common_flow":3600,"weekly_hours":168,"fan_efficiency":60,"labor":100.00},"history":{"filters":[{"fitted":"2026-12-21","type_id":1}],"readings":[{"day":"2026-12-21","pressure":50.0,"flow":3600,"is_before_change":false,"is_set_aside":false,"note":""}]}}]],"tariff":{"kwh_price":0.2200,"currency":"eur"},"is_example":false,"next_id":3}`
 
 test "an older log or backup opens with no handlers and no closed weeks" {
-  tab = open_with(with_closed(handler_logbook(), [434]), "/setup")
+  tab = open_with(with_closed(handler_logbook(), [on("2027-03-15")]), "/setup")
   if each(false, true) {
     tab.store(:unsent, "logbook", old_log)
     tab.reload()
@@ -139,7 +139,7 @@ test "a backup keeps the handlers, and which banks are in them" {
 }
 
 test "a backup brings the closed weeks back to a log that has been cleared" {
-  tab = open_with(with_closed(handler_logbook(), [462, 455]), "/setup")
+  tab = open_with(with_closed(handler_logbook(), [on("2027-04-12"), on("2027-04-05")]), "/setup")
   click_all(tab, ["Download a backup", "Clear the log", "Replace"])
   expect tab.is_visible("No week is closed.")
   choose_backup(tab, tab.downloads()[0].text())

@@ -1,8 +1,8 @@
 import test_tabs { BrowserTab, css }
 import ../helpers { open_with, stats, steady_logbook }
 import ../rules/fixtures {
-  Service, add_readings, bag, change_on, final_id, on, pre_id, read_every, read_twice, reading,
-  two_banks,
+  Service, add_readings, bag, final_id, log_change, on, pre_id, read_every, read_twice, reading,
+  today, two_banks,
 }
 import ../rules/plant { FilterType }
 import ../rules/readings { Pascals, Tenths }
@@ -37,7 +37,7 @@ test "the chart has each reading as it was read and as it's converted, and the s
 test "the chart marks the months and the maximum age" {
   var logbook = steady_logbook()
   type_id = logbook.add_type(FilterType { ..bag, name: "V-bank" })
-  change_on(edit logbook, 419, type_id: type_id)
+  log_change(edit logbook, on("2027-02-28"), type_id: type_id)
   tab = open_with(logbook, "/banks/2")
   expect tab.attribute(css(".max-age line"), "x1") == "95.29%"
   expect tab.attribute(css(".tick", text: "Jun ’27"), "x") == "24.35%"
@@ -45,14 +45,14 @@ test "the chart marks the months and the maximum age" {
 
 test "a reading at the limit calls for a change at once" {
   var logbook = steady_logbook()
-  add_readings(edit logbook, [reading(419, 250, flow: 5200)])
+  add_readings(edit logbook, [reading(on("2027-02-28"), 250, flow: 5200)])
   tab = open_with(logbook, "/banks/2")
   expect advice_and_reason(tab) == ["Change now", "A reading reached the pressure limit on Feb 28."]
 }
 
 test "a sudden rise isn't smoothed away" {
   var logbook = steady_logbook()
-  add_readings(edit logbook, List.filled(8, reading(420, 120.4)) + [reading(420, 240)])
+  add_readings(edit logbook, List.filled(8, reading(today, 120.4)) + [reading(today, 240)])
   tab = open_with(logbook, "/banks/2")
   expect stats(tab)[0] == "240 Pa" and tab.is_visible("This week")
   expect tab.has_text(css(".basis"), "well above the curve")
@@ -60,7 +60,7 @@ test "a sudden rise isn't smoothed away" {
 
 test "a borrowed curve is said to be one" {
   var logbook = steady_logbook()
-  change_on(edit logbook, 419)
+  log_change(edit logbook, on("2027-02-28"))
   expect open_with(logbook, "/banks/2").has_text(css(".basis"), "an earlier filter of this type")
 }
 

@@ -1,7 +1,8 @@
 import test_tabs { BrowserTab, css }
 import ../helpers { event_lines, open_with, steady_logbook }
-import ../rules/fixtures { bag, bag_id, day, logbook_with, reading, supply, with_closed }
-import ../rules/history { Filter }
+import ../rules/fixtures {
+  bag, filter_fitted, logbook_with, on, reading, supply, today, with_closed,
+}
 import ../rules/logbook { Logbook }
 import ../rules/plant { Housing }
 
@@ -12,7 +13,7 @@ with test_tabs
 fn open_calendar() -> BrowserTab {
   var logbook = steady_logbook()
   attic = Housing { ..supply, name: "Attic, east", cells: 5 }
-  _ = logbook.add_bank(attic, Filter { fitted: day(50), type_id: bag_id })
+  _ = logbook.add_bank(attic, filter_fitted(on("2026-02-24")))
   open_with(logbook, "/calendar")
 }
 
@@ -58,7 +59,7 @@ test "the calendar file has an event for each suggested change" {
 // These bags reach their maximum age on Wednesday, March 10.
 test "a week that a limit cuts short ends there, on the page and in the file" {
   var logbook = Logbook()
-  _ = logbook.add_bank(supply, Filter { fitted: day(65), type_id: logbook.add_type(bag) })
+  _ = logbook.add_bank(supply, filter_fitted(on("2026-03-11"), type_id: logbook.add_type(bag)))
   tab = open_with(logbook, "/calendar")
   expect tab.texts(css(".month a")) == ["Supply Mar 8 – Mar 10 2 × Bag"]
   expect event_lines(tab) == ["DTSTART;VALUE=DATE:20270308", "DTEND;VALUE=DATE:20270311"]
@@ -71,15 +72,21 @@ test "no later changes are budgeted for filters that wouldn't last a week" {
 
 // March 15 begins 14/31 of a month along. The year's last week has only February 28 and 29.
 test "the timeline shades each closed week of its twelve months, from Monday to Sunday" {
-  (number, left, width) =
-    each((436, "3.76%", "1.89%"), (420, "0%", "1.88%"), (784, "99.43%", "0.57%"))
-  tab = open_with(with_closed(steady_logbook(), [413, number, 791]), "/calendar")
+  (number, left, width) = each(
+    (on("2027-03-17"), "3.76%", "1.89%"),
+    (today, "0%", "1.88%"),
+    (on("2028-02-28"), "99.43%", "0.57%"),
+  )
+  tab = open_with(
+    with_closed(steady_logbook(), [on("2027-02-22"), number, on("2028-03-06")]),
+    "/calendar",
+  )
   expect tab.count(css(".track .closed")) == 1 and tab.is_visible("Closed week")
   style = tab.attribute(css(".closed"), "style") else ""
   expect style.contains("left: {left}") and style.contains("width: {width}")
 }
 
 test "with no closed week in its twelve months, the timeline has no shade and no key for one" {
-  tab = open_with(with_closed(steady_logbook(), [413, 791]), "/calendar")
+  tab = open_with(with_closed(steady_logbook(), [on("2027-02-22"), on("2028-03-06")]), "/calendar")
   expect tab.count(css(".closed, .key-closed")) == 0
 }

@@ -1,7 +1,8 @@
 import test_tabs { BrowserTab, css }
 import ../helpers { cards, open_with, six_cell_logbook, stats, steady_logbook }
 import ../rules/fixtures {
-  add_readings, bag, bag_id, change_on, day, final, read_every, reading, six_cell_supply, supply,
+  add_readings, bag, bag_id, day, filter_fitted, final, log_change, on, read_every, reading,
+  six_cell_supply, supply,
 }
 import ../rules/history { Filter }
 import ../rules/logbook { Logbook }
@@ -10,8 +11,9 @@ import ../rules/readings { Pascals, Reading }
 
 with test_tabs
 
-fn level_readings(pressure: Pascals) -> List<Reading> {
-  [300, 310, 320, 330].map(number => reading(number, pressure))
+// Four readings of one pressure, from this day on.
+fn level_readings(first: Int, pressure: Pascals, days_apart: Int = 10) -> List<Reading> {
+  List.filled_by(4, count => reading(first + count * days_apart, pressure))
 }
 
 // "Attic" has twice the cells of "Supply", and runs half the hours. Its V-bank stays at 100 Pa.
@@ -20,8 +22,8 @@ fn with_attic(grade: Grade) -> Logbook {
   type_id =
     logbook.add_type(FilterType { ..bag, name: "V-bank", grade, cell_price: 86, exponent: 1 })
   attic = Housing { ..supply, name: "Attic", cells: 4, weekly_hours: 84 }
-  bank_id = logbook.add_bank(attic, Filter { fitted: day(300), type_id })
-  add_readings(edit logbook, level_readings(100), bank_id: bank_id)
+  bank_id = logbook.add_bank(attic, filter_fitted(on("2026-11-01"), type_id: type_id))
+  add_readings(edit logbook, level_readings(on("2026-11-01"), 100), bank_id: bank_id)
   logbook
 }
 
@@ -50,26 +52,27 @@ test "a coarser filter is never offered, however cheap it is" {
 // The earlier bag stayed at 100 Pa, which costs 365 + 100.27, and the present one costs 700.15.
 test "a type's cost is the mean over its filters in that bank" {
   var logbook = steady_logbook()
-  change_on(edit logbook, 300)
-  add_readings(edit logbook, level_readings(100))
+  log_change(edit logbook, on("2026-11-01"))
+  add_readings(edit logbook, level_readings(on("2026-11-01"), 100))
   tab = open_with(logbook, "/compare")
   expect tab.texts(css(".cost, .evidence")) == ["€583", "Every 36 weeks, from 2 filters here"]
 }
 
 test "a bank's own filters count before another's" {
   var logbook = with_attic(:epm1)
-  change_on(edit logbook, 300, type_id: 3)
-  add_readings(edit logbook, level_readings(60))
+  log_change(edit logbook, on("2026-11-01"), type_id: 3)
+  add_readings(edit logbook, level_readings(on("2026-11-01"), 60))
   expect open_with(logbook, "/compare").is_visible("V-bank would save €289 a year.")
 }
 
 // Four bags at 100 Pa cost 465.27 each, and the present one 700.15. The oldest was at 200 Pa.
 test "only the five latest filters count" {
   var logbook = steady_logbook()
-  for start in [0, 50, 100, 150, 200] {
-    change_on(edit logbook, start)
-    pressure: Pascals = if start == 0 { 200 } else { 100 }
-    add_readings(edit logbook, [0, 10, 20, 30].map(age => reading(start + age, pressure)))
+  for count in 0..5 {
+    start = on("2026-01-05") + 50 * count
+    log_change(edit logbook, start)
+    pressure: Pascals = if count == 0 { 200 } else { 100 }
+    add_readings(edit logbook, level_readings(start, pressure))
   }
 
   expect open_with(logbook, "/compare").texts(css(".cost")) == ["€512"]
@@ -120,7 +123,11 @@ fn findings(tab: BrowserTab) -> List<Text> { tab.texts(css(".total, .finding")) 
 
 test "a type with a filter that failed is marked, listed later and not advised, however cheap" {
   tab = open_banks(
-    [level(bag_id, 120, 300), level(bag_id, 220, 100), level(pleat_id, 320, 100)],
+    [
+      level(bag_id, on("2026-05-05"), 300),
+      level(bag_id, on("2026-08-13"), 100),
+      level(pleat_id, on("2026-11-21"), 100),
+    ],
     housing: six_cell_supply,
   )
   expect findings(tab) == ["The fitted type is the cheapest of those with no failed filter."]
@@ -129,7 +136,7 @@ test "a type with a filter that failed is marked, listed later and not advised, 
 }
 
 test "a type whose filters all failed is unsuitable, and needs no more readings" {
-  tab = open_banks([level(bag_id, 320, 300)], housing: six_cell_supply)
+  tab = open_banks([level(bag_id, on("2026-11-21"), 300)], housing: six_cell_supply)
   expect findings(tab) == ["There's no other type of this grade to compare yet."]
   expect listed(tab) == ["Bag Fitted", "Unsuitable", "1 of 1 filter wouldn't last a week"]
 }
@@ -143,7 +150,11 @@ test "a fitted type that has failed gives way to a sound one, with a saving only
     (300, "Unsuitable", no_saving),
   )
   tab = open_banks(
-    [level(bag_id, 120, 300), level(pleat_id, 220, 100), level(bag_id, 320, pressure)],
+    [
+      level(bag_id, on("2026-05-05"), 300),
+      level(pleat_id, on("2026-08-13"), 100),
+      level(bag_id, on("2026-11-21"), pressure),
+    ],
     housing: six_cell_supply,
   )
   expect findings(tab) == wanted and tab.texts(css(".cost")) == ["€782", cost]
@@ -151,7 +162,11 @@ test "a fitted type that has failed gives way to a sound one, with a saving only
 
 test "no type is advised if each has failed, and the dearest fills its bar wherever it's listed" {
   tab = open_banks(
-    [level(bag_id, 120, 300), level(pleat_id, 220, 300), level(pleat_id, 320, 100)],
+    [
+      level(bag_id, on("2026-05-05"), 300),
+      level(pleat_id, on("2026-08-13"), 300),
+      level(pleat_id, on("2026-11-21"), 100),
+    ],
     housing: six_cell_supply,
   )
   expect findings(tab) == ["Each of these has a failed filter, so none is advised."]
@@ -162,8 +177,8 @@ test "no type is advised if each has failed, and the dearest fills its bar where
 // At 200 Pa in the attic, a V-bank would be at 400 Pa in "Supply".
 test "a type is marked if it would fail here, going by another bank" {
   var logbook = with_attic(:epm1)
-  logbook.edit_history(4, history => history.fit(Filter { fitted: day(340), type_id: 3 }))
-  add_readings(edit logbook, [340, 350, 360, 370].map(number => reading(number, 200)), bank_id: 4)
+  logbook.edit_history(4, history => history.fit(filter_fitted(on("2026-12-11"), type_id: 3)))
+  add_readings(edit logbook, level_readings(on("2026-12-11"), 200), bank_id: 4)
   tab = open_with(logbook, "/compare")
   expect tab.texts(css("h2")) == ["Attic", "Supply"]
   expect tab.texts(css("article:last-child :is(.cost, .failures)"))
@@ -173,11 +188,12 @@ test "a type is marked if it would fail here, going by another bank" {
 
 // 75 Pa costs just as much in a year as 40.04 more for each cell does.
 test "a type that costs just what the fitted one does saves nothing, however the sums round" {
-  var logbook = six_cell_logbook(120, [120, 134, 148, 162].map(number => reading(number, 175)))
+  var logbook =
+    six_cell_logbook(on("2026-05-05"), level_readings(on("2026-05-05"), 175, days_apart: 14))
   twin_id = logbook.add_type(FilterType { ..bag, name: "Twin", cell_price: 80.04, exponent: 1.3 })
-  change_on(edit logbook, 220, type_id: twin_id)
-  add_readings(edit logbook, [220, 234, 248, 262].map(number => reading(number, 100)))
-  if each(false, true) { change_on(edit logbook, 320) }
+  log_change(edit logbook, on("2026-08-13"), type_id: twin_id)
+  add_readings(edit logbook, level_readings(on("2026-08-13"), 100, days_apart: 14))
+  if each(false, true) { log_change(edit logbook, on("2026-11-21")) }
   expect findings(open_with(logbook, "/compare")) == ["The fitted type is the cheapest."]
 }
 
@@ -200,14 +216,14 @@ test "a shutdown counts as labor, in the comparison, on the overview and on the 
 
 const usual_bag = Served {
   type_id: bag_id,
-  fitted: 280,
+  fitted: on("2026-10-12"),
   days_apart: 28,
   read: [90, 100, 111, 123, 137, 152],
 }
 
 const good_pleat = Served {
   type_id: pleat_id,
-  fitted: 105,
+  fitted: on("2026-04-20"),
   days_apart: 28,
   read: [70, 74, 78, 82, 86, 90],
 }
@@ -219,7 +235,8 @@ fn blocked_pleat(fitted: Int, after: Int) -> Served {
 const fitted_is_soundest = "The fitted type is the cheapest of those with no failed filter."
 
 test "filters that went over the limit in days count against their type, with only two readings" {
-  blocked = [252, 259, 266].map(fitted => blocked_pleat(fitted, 4))
+  blocked =
+    [on("2026-09-14"), on("2026-09-21"), on("2026-09-28")].map(fitted => blocked_pleat(fitted, 4))
   tab = open_banks([good_pleat] + blocked + [usual_bag])
   expect listed(tab)
     == ["Bag Fitted", "€2,974", "Pleat", "€2,174", "3 of 4 filters wouldn't last a week"]
@@ -227,10 +244,10 @@ test "filters that went over the limit in days count against their type, with on
 }
 
 test "a filter at its limit on its seventh day has failed, and one on its eighth isn't judged" {
-  failed = open_banks([good_pleat, blocked_pleat(252, 7), usual_bag])
+  failed = open_banks([good_pleat, blocked_pleat(on("2026-09-14"), 7), usual_bag])
   expect failed.texts(css(".failures")) == ["1 of 2 filters wouldn't last a week"]
   expect findings(failed) == [fitted_is_soundest]
-  unjudged = open_banks([good_pleat, blocked_pleat(252, 8), usual_bag])
+  unjudged = open_banks([good_pleat, blocked_pleat(on("2026-09-14"), 8), usual_bag])
   expect unjudged.count(css(".failures")) == 0
   expect findings(unjudged)[1] == "Pleat would save €800 a year."
 }
@@ -238,13 +255,17 @@ test "a filter at its limit on its seventh day has failed, and one on its eighth
 // At 300 Pa in "Final", a Pleat would be at 15 Pa behind ten times the cells.
 test "a filter that failed in days counts as failed in a bank that goes by it, however gentle" {
   (unread_bag, roomy) = (Served { ..usual_bag, read: [] }, Housing { ..final, cells: 60 })
-  tab = open_banks([good_pleat, blocked_pleat(252, 4)], at_other: [unread_bag], other: roomy)
+  tab = open_banks(
+    [good_pleat, blocked_pleat(on("2026-09-14"), 4)],
+    at_other: [unread_bag],
+    other: roomy,
+  )
   expect tab.texts(css(".failures")) == List.filled(2, Text("1 of 2 filters wouldn't last a week"))
 }
 
 const leaking_pleat = Served {
   type_id: pleat_id,
-  fitted: 322,
+  fitted: on("2026-11-23"),
   days_apart: 14,
   read: [100, 90, 80, 70, 60, 50, 45, 40],
 }
@@ -261,7 +282,7 @@ test "a filter whose pressure has fallen gives its type no cost in any bank, and
 }
 
 test "a filter whose pressure fell is still left out once it's removed" {
-  tab = open_banks([Served { ..leaking_pleat, fitted: 175 }, usual_bag])
+  tab = open_banks([Served { ..leaking_pleat, fitted: on("2026-06-29") }, usual_bag])
   expect listed(tab) == ["Bag Fitted", "€2,974"] and findings(tab) == [no_other_type]
 }
 
@@ -272,7 +293,7 @@ test "more readings are only asked for if it isn't a fall that leaves the fitted
     (Served { ..leaking_pleat, read: [100, 70] }, Served { ..leaking_pleat, read: [] })
   (at_final, at_other, wanted) = each<(List<Served>, List<Served>, Text)>(
     ([brief], [], has_fallen),
-    ([Served { ..leaking_pleat, fitted: 175 }, unread], [], in_another),
+    ([Served { ..leaking_pleat, fitted: on("2026-06-29") }, unread], [], in_another),
     ([unread], [leaking_pleat], in_another),
     ([unread], [brief], too_few),
     ([unread], [Served { ..leaking_pleat, type_id: bag_id }], too_few),

@@ -1,7 +1,6 @@
 import test_tabs { css, wait }
 import ../helpers { open_with, stats, steady_logbook }
-import ../rules/fixtures { bag_id, day, supply }
-import ../rules/history { Filter }
+import ../rules/fixtures { filter_fitted, on, supply }
 import ../rules/logbook { Logbook }
 import ../rules/plant { Housing }
 
@@ -10,14 +9,8 @@ with test_tabs
 // Neither of the other banks has been read, so each is due 364 days after it was fitted.
 fn three_banks() -> Logbook {
   var logbook = steady_logbook()
-  _ = logbook.add_bank(
-    Housing { ..supply, name: "Attic" },
-    Filter { fitted: day(65), type_id: bag_id },
-  )
-  _ = logbook.add_bank(
-    Housing { ..supply, name: "Cellar" },
-    Filter { fitted: day(56), type_id: bag_id },
-  )
+  _ = logbook.add_bank(Housing { ..supply, name: "Attic" }, filter_fitted(on("2026-03-11")))
+  _ = logbook.add_bank(Housing { ..supply, name: "Cellar" }, filter_fitted(on("2026-03-02")))
   logbook
 }
 

@@ -1,18 +1,14 @@
 import test_tabs { BrowserTab, wait }
 import ../helpers { cells, checks, holdup, open_with, shown_day, steady_logbook, type_line }
-import ../rules/fixtures { bag_id, day, supply, two_banks }
-import ../rules/history { Filter }
+import ../rules/fixtures { filter_fitted, on, supply, two_banks }
 import ../rules/plant { Housing }
 
 with test_tabs
 
-// "Attic" got its first filter on February 22, and has no readings.
+// "Attic" has no readings.
 fn open_with_attic() -> BrowserTab {
   var logbook = steady_logbook()
-  _ = logbook.add_bank(
-    Housing { ..supply, name: "Attic" },
-    Filter { fitted: day(413), type_id: bag_id },
-  )
+  _ = logbook.add_bank(Housing { ..supply, name: "Attic" }, filter_fitted(on("2027-02-22")))
   open_with(logbook, "/round")
 }
 
