@@ -1,17 +1,16 @@
 // What lies ahead for the filter that a bank has in service, if the bank is changed alone. Sharing
 // a shutdown is left to suggestion.stet.
 import time { Date }
-import ./closed_weeks { ClosedWeeks, is_closed }
-import ./costs { Prices, YearlyCost, cheapest_age, is_last_cheapest, yearly_costs }
+import ./closed_weeks { is_closed }
+import ./costs { Prices, YearlyCost, yearly_costs }
 import ./curve { Curve, fit }
 import ./cycle { Cycle, best_cycle }
 import ./history { Life }
-import ./loading { Loading, counted_points, is_settled, loading_of, shows_limit }
+import ./loading { Loading, counted_points, loading_of, shows_limit }
 import ./logbook { Bank, Logbook }
 import ./moves { Obstacle, is_moved_from, moved_week }
 import ./plan { Deadline, Limits, Plan }
 import ./plant { FilterType, Handler, Housing }
-import ./readings { Point }
 import ./trend { Basis, choose_trend, curve_to_borrow, is_lifted, is_trend, lifted }
 
 pub data Forecast {

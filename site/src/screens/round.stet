@@ -6,7 +6,7 @@ import ../app { Frame }
 import ../building
 import ../rules/forecast { Forecast }
 import ../rules/loading { loadings_of }
-import ../rules/readings { Day, Standing }
+import ../rules/readings { Standing }
 import ../rules/round { Entry, Line, Remark, Side, judge }
 import ../sheet
 import ../words
